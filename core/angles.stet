@@ -1,0 +1,25 @@
+// The search counts angles in whole millionths of a degree. That makes whole turns, limits and
+// steps exact, so a track that just touches a limit isn't refused for a float's last bit.
+
+pub const degree = 1_000_000
+pub const quarter_turn = 90 * degree
+pub const half_turn = 180 * degree
+pub const turn = 360 * degree
+
+// The angles of the three motors, from the gimbal's mount inward to the camera.
+pub type Pose = [Int; 3]
+
+pub fn from_radians(radians: F64) -> Int {
+  (radians.to_degrees() * F64(degree)).round().to_int() else panic("a rotation's angles are finite")
+}
+
+// Returns the angle between two directions, by the shorter way around.
+pub fn separation(a: Int, b: Int) -> Int {
+  forward = (b - a).floor_mod(turn)
+  min(forward, turn - forward)
+}
+
+// Returns the largest separation on any axis.
+pub fn pose_separation(a: Pose, b: Pose) -> Int {
+  max(separation(a[0], b[0]), max(separation(a[1], b[1]), separation(a[2], b[2])))
+}

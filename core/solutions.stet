@@ -1,0 +1,55 @@
+// The poses that give an orientation, whatever the gimbal's limits.
+
+import extra/space
+import ./angles { Pose, half_turn, quarter_turn }
+
+// Away from gimbal lock there are two solutions, `principal` and its `mirror`, and any axis may add
+// whole turns. At lock the outer axes turn about the same line, so they may also slide: the first
+// moves by any amount, and the third by `slope` times that.
+pub data Solutions {
+  principal: Pose,
+  lock_angle: Int,  // The middle axis's angle at the nearest lock.
+  slope: Int,       // 1 or -1.
+  is_locked: Bool,
+}
+
+// `orientation` has to be normalized. It counts as locked if no slide would take the camera further
+// than `tolerance` from it.
+pub fn solve(orientation: space.Quat<F64>, order: space.EulerOrder, tolerance: Int) -> Solutions {
+  (first, middle, third) = orientation.to_euler(order)
+  principal = [angles.from_radians(first), angles.from_radians(middle), angles.from_radians(third)]
+  lock_angle = nearest_lock(order, principal[1])
+  slope = if are_outer_axes_aligned(order, lock_angle) { -1 } else { 1 }
+
+  // Sliding takes the camera around a circle whose radius is its distance from the lock.
+  is_locked = 2 * (principal[1] - lock_angle).abs() <= tolerance
+  Solutions { principal, lock_angle, slope, is_locked }
+}
+
+fn nearest_lock(order: space.EulerOrder, middle: Int) -> Int {
+  if order.repeats {
+    return if middle < quarter_turn { 0 } else { half_turn }
+  }
+
+  if middle < 0 { -quarter_turn } else { quarter_turn }
+}
+
+// Whether the outer axes point the same way at this lock, and not opposite ways.
+fn are_outer_axes_aligned(order: space.EulerOrder, lock_angle: Int) -> Bool {
+  if order.repeats { return lock_angle == 0 }
+  is_cyclic = order.second == (order.first + 1) % 3
+  is_cyclic == (lock_angle > 0)
+}
+
+// Returns how far the middle axis is from the nearest lock.
+pub fn Solutions.clearance(self) -> Int { (@principal[1] - @lock_angle).abs() }
+
+// Returns the other solution for the same orientation as `pose`.
+pub fn Solutions.mirror(self, pose: Pose) -> Pose {
+  [pose[0] + half_turn, 2 * @lock_angle - pose[1], pose[2] + half_turn]
+}
+
+// Whether a move to `to`, which is one of these solutions, passes over a nearer one.
+pub fn Solutions.is_switch(self, from: Pose, to: Pose) -> Bool {
+  angles.pose_separation(from, @mirror(to)) < angles.pose_separation(from, to)
+}
