@@ -1,0 +1,22 @@
+// Lets the core's tests give their angles in whole degrees.
+
+import extra/space
+import ./angles { Pose, degree }
+import ./poses { Limits, PoseSet }
+import ./solutions
+import ./span { Span }
+
+pub const endless: Limits = [none, none, none]
+
+pub fn degrees(yaw: Int, pitch: Int, roll: Int) -> Pose {
+  [yaw * degree, pitch * degree, roll * degree]
+}
+
+pub fn between(low: Int, high: Int) -> Span? { Span { low: low * degree, high: high * degree } }
+
+// Returns the poses within the limits that give this orientation.
+pub fn poses_for(yaw: Int, pitch: Int, roll: Int, limits: Limits) -> PoseSet {
+  radians = [yaw, pitch, roll].map(angle => F64(angle).to_radians())
+  orientation = space.Quat.from_euler(:zyx, radians[0], radians[1], radians[2])
+  PoseSet.within(solutions.solve(orientation, :zyx, 0), limits)
+}
