@@ -38,3 +38,76 @@ fn Patch.nearest_on_axis(self, axis: Int, angle: Int, target: Int) -> Int {
 
 // Returns the numbers of whole turns that bring `angle` into `range`.
 pub fn turns_into(range: Span, angle: Int) -> Span { range.shifted(-angle).divided(turn) }
+
+pub fn Patch.of(pose: Pose) -> Patch {
+  no_turns = Span.point(0)
+  Patch { base: pose, slope: 1, slide: Span.point(0), turns: [no_turns, no_turns, no_turns] }
+}
+
+// Adds to `found` the poses of this patch that are within `step` of a pose of `from` on every axis.
+pub fn Patch.add_near(self, from: Patch, step: Int, edit found: List<Patch>) {
+  // The whole turns by which each axis could wrap, given all that the two slides can make up.
+  first_wraps = turns_into(from.slide.minus(@slide).widened(step), @base[0] - from.base[0])
+  middle_wraps = turns_into(Span.point(0).widened(step), @base[1] - from.base[1])
+  third_slides = from.slide.times(from.slope).minus(@slide.times(@slope))
+  third_wraps = turns_into(third_slides.widened(step), @base[2] - from.base[2])
+
+  for first in first_wraps.low..=first_wraps.high {
+    for middle in middle_wraps.low..=middle_wraps.high {
+      for third in third_wraps.low..=third_wraps.high {
+        part = @near_with_wraps(from, [first, middle, third], step)
+        if not part.is_empty() { add(edit found, part) }
+      }
+    }
+  }
+}
+
+// Returns the poses within a step of a pose of `from` that has `wraps` fewer whole turns.
+fn Patch.near_with_wraps(self, from: Patch, wraps: [Int; 3], step: Int) -> Patch {
+  var turns = @turns
+  for axis, before in from.turns {
+    reached = (before else continue).shifted(wraps[axis])
+    turns[axis] = if turns[axis] is some(allowed) { allowed.intersection(reached) } else { reached }
+  }
+
+  // A slide of u here needs a slide of `from` that's within a step of both `first + u` and
+  // `third + sign * u`. Three ranges share a member just when each two of them do.
+  first = @base[0] + wraps[0] * turn - from.base[0]
+  third = (@base[2] + wraps[2] * turn - from.base[2]) * from.slope
+  sign = @slope * from.slope
+  near = from.slide.widened(step)
+  slide = @slide.intersection(near.shifted(-first)).intersection(near.shifted(-third).times(sign))
+
+  // This is where (1 - sign) * u has to be, for the first and third axes to agree.
+  agreed = Span.point(third - first).widened(2 * step)
+  if sign < 0 {
+    return Patch { ..self, turns, slide: slide.intersection(agreed.divided(2)) }
+  }
+
+  Patch { ..self, turns, slide: if agreed.has(0) { slide } else { Span { low: 1, high: 0 } } }
+}
+
+// Joins what it can, or a long stay at lock would multiply the patches at every sample.
+fn add(edit patches: List<Patch>, part: Patch) {
+  if patches.any(other => other.covers(part)) { return }
+  var joined = part
+  for other in patches {
+    if other.base == part.base and other.turns == part.turns {
+      if joined.slide.union(other.slide) is some(both) { joined.slide = both }
+    }
+  }
+
+  patches.retain(other => not joined.covers(other))
+  patches.push(joined)
+}
+
+// Both patches have to be for the same sample, so that their slopes are equal.
+fn Patch.covers(self, other: Patch) -> Bool {
+  if @base != other.base or not @slide.covers(other.slide) { return false }
+  for axis, turns in @turns {
+    mine = turns else continue
+    if not (other.turns[axis] is some(theirs) and mine.covers(theirs)) { return false }
+  }
+
+  true
+}

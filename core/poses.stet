@@ -1,6 +1,6 @@
 // Sets of poses that all give one sample's orientation.
 
-import ./angles { Pose, turn }
+import ./angles { Pose, half_turn, turn }
 import ./patch { Patch, turns_into }
 import ./solutions { Solutions }
 import ./span { Span }
@@ -56,4 +56,28 @@ pub fn PoseSet.nearest(self, target: Pose) -> Pose? {
     moves = [(pose[0] - target[0]).abs(), (pose[1] - target[1]).abs(), (pose[2] - target[2]).abs()]
     (moves.sum(), moves[2])
   })
+}
+
+// Returns the poses that the gimbal can reach without a flip from some pose of `from`. That works
+// the same both forward and backward in time.
+pub fn PoseSet.near(self, from: PoseSet, max_step: Int) -> PoseSet {
+  // Flips have to be told from steps even if the maximum step is large enough to hide one. So no
+  // step goes the long way around, or to the further of two solutions.
+  step = min(max_step, half_turn)
+  are_solutions_distinct = not @solutions.is_locked and not from.solutions.is_locked
+
+  var patches = List<Patch>()
+  for part in @patches {
+    for source in from.patches {
+      if are_solutions_distinct and @solutions.is_switch(source.base, part.base) { continue }
+      part.add_near(source, step, edit patches)
+    }
+  }
+
+  PoseSet { solutions: @solutions, patches }
+}
+
+// Returns the set that holds just `pose`, which has to be one of this set's.
+pub fn PoseSet.only(self, pose: Pose) -> PoseSet {
+  PoseSet { solutions: @solutions, patches: [Patch.of(pose)] }
 }

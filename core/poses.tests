@@ -29,3 +29,42 @@ test "at lock the first axis takes the turn, and the third takes what the first 
   expect poses_for(55, 90, 0, limits).nearest(home) == degrees(40, 90, -15)
   expect poses_for(56, each(-90, 90), 0, limits).is_empty()
 }
+
+const step = 10 * angles.degree
+
+test "a step may be as long as the maximum, and no longer" {
+  from = poses_for(0, 0, 0, endless).only(home)
+  expect poses_for(10, -10, 10, endless).near(from, step).nearest(home) == degrees(10, -10, 10)
+  expect poses_for(0, 0, 11, endless).near(from, step).is_empty()
+}
+
+test "a step goes on past half a turn only if the limits do" {
+  narrow = [between(-180, 180), between(-90, 90), none]
+  expect poses_for(185, 0, 0, narrow).near(poses_for(175, 0, 0, narrow), step).is_empty()
+  wide = [between(-180, 190), between(-90, 90), none]
+  expect poses_for(185, 0, 0, wide).near(poses_for(175, 0, 0, wide), step).nearest(home)
+    == degrees(185, 0, 0)
+}
+
+test "a huge maximum step hides neither an unwinding nor a switch" {
+  limits = [between(-180, 180), between(-90, 90), between(-180, 180)]
+  huge = 1000 * angles.degree
+  expect poses_for(185, 0, 0, limits).near(poses_for(175, 0, 0, limits), huge).is_empty()
+  expect poses_for(0, 95, 0, limits).near(poses_for(0, 85, 0, limits), huge).is_empty()
+}
+
+test "at lock the outer axes share a turn that's too fast for one" {
+  down = degrees(0, -90, 0)
+  from = poses_for(0, -90, 0, endless).only(down)
+  expect poses_for(16, -90, 0, endless).near(from, step).nearest(down) == degrees(10, -90, 6)
+  expect poses_for(21, -90, 0, endless).near(from, step).is_empty()
+}
+
+test "a long spin at lock doesn't multiply the patches" {
+  limits = [between(-720, 720), between(-120, 120), between(-720, 720)]
+  var reach = poses_for(0, -80, 0, limits)
+  for yaw in 0..2000 {
+    reach = poses_for(yaw, -90, 0, limits).near(reach, step)
+    expect 1 <= reach.patches.size <= 30
+  }
+}

@@ -23,3 +23,22 @@ pub fn Span.divided(self, divisor: Int) -> Span {
 
 // Returns the member that's nearest to `n`.
 pub fn Span.nearest(self, n: Int) -> Int { n.clamp(@low, @high) }
+
+pub fn Span.widened(self, by: Int) -> Span { Span { low: @low - by, high: @high + by } }
+
+// Returns the numbers that are a member of this span less a member of `other`.
+pub fn Span.minus(self, other: Span) -> Span {
+  Span { low: @low - other.high, high: @high - other.low }
+}
+
+pub fn Span.intersection(self, other: Span) -> Span {
+  Span { low: max(@low, other.low), high: min(@high, other.high) }
+}
+
+pub fn Span.covers(self, other: Span) -> Bool { @low <= other.low and other.high <= @high }
+
+// Returns the members of both spans, or none if there's a gap between them.
+pub fn Span.union(self, other: Span) -> Span? {
+  if @widened(1).intersection(other).is_empty() { return none }
+  Span { low: min(@low, other.low), high: max(@high, other.high) }
+}
