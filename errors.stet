@@ -1,0 +1,52 @@
+// Why there's no plan.
+
+part of gimbal
+
+// `bad_travel` holds an axis's index, and the other numbers are indexes into the track.
+pub type PlanError =
+  | blocked(List<Conflict>)
+  | out_of_reach(Int)
+  | out_of_order(Int)
+  | not_a_rotation(Int)
+  | empty_window(Window)
+  | bad_travel(Int)
+  | negative_step
+  | negative_tolerance
+
+// A window in which the gimbal would have to flip.
+pub data Conflict {
+  // The window after merging, which may be several of the caller's.
+  window: Window,
+
+  // The middle axis's angle at the gimbal lock that's nearest to the flip.
+  lock_angle: Degrees,
+
+  // How far the track is from that lock there. If it's far, the cause is a limit and not the lock.
+  clearance: Degrees,
+
+  // The window's first sample that can't be reached without a flip, or the one just after the
+  // window.
+  sample: Int,
+}
+
+pub Conflict is Shown {
+  fn text(self) -> Text {
+    lock = "{@clearance.text().without_trailing_zeros()}° from the lock at {@lock_angle.text().without_trailing_zeros()}°"
+    "the window from {@window} needs a flip by sample {@sample}, {lock}"
+  }
+}
+
+pub PlanError is Shown {
+  fn text(self) -> Text {
+    match self {
+      :blocked(conflicts) => conflicts.map(conflict => conflict.text()).join("; ")
+      :out_of_reach(sample) => "no motor angles within the limits give sample {sample}"
+      :out_of_order(sample) => "sample {sample} isn't later than the one before it"
+      :not_a_rotation(sample) => "the orientation of sample {sample} can't be normalized"
+      :empty_window(window) => EmptyWindow { window }.text()
+      :bad_travel(axis) => "the limits of axis {axis} are backward, or beyond a trillion degrees"
+      :negative_step => "the maximum step is negative"
+      :negative_tolerance => "the lock tolerance is negative"
+    }
+  }
+}

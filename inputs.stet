@@ -1,0 +1,66 @@
+// What a caller says about the shot and the gimbal.
+
+part of gimbal
+
+// Degrees holds about nine times this, which leaves room to add up three axes' moves.
+const largest_limit: Degrees = 1_000_000_000_000
+
+// The camera's orientation relative to the gimbal's mount. It needn't be normalized.
+pub data Sample { time_ms: Int, orientation: space.Quat<F64> }
+
+// How far a motor can turn. `between` has its lowest and highest angles, which may be more than a
+// turn apart, and `endless` is for a motor on a slip ring.
+pub type Travel = between(Degrees, Degrees) | endless
+
+pub data Gimbal {
+  // The axes from the mount inward to the camera, so `:zyx` is pan, then tilt, then roll.
+  order: space.EulerOrder,
+  travel: [Travel; 3],
+
+  // The most that any motor may move between two samples, except at a flip.
+  max_step: Degrees,
+
+  // How far off the track the camera may point at gimbal lock, where a tiny error in an orientation
+  // would otherwise send the outer axes anywhere. The default absorbs the rounding of 32-bit
+  // floats.
+  lock_tolerance: Degrees = 0.001,
+}
+
+// Makes a sample from three angles in degrees. Their order needn't be the gimbal's.
+pub fn Sample.from_degrees(
+  time_ms: Int,
+  order: space.EulerOrder,
+  first: F64,
+  second: F64,
+  third: F64,
+) -> Sample {
+  orientation =
+    space.Quat.from_euler(order, first.to_radians(), second.to_radians(), third.to_radians())
+  Sample { time_ms, orientation }
+}
+
+fn Gimbal.validate(self) fails PlanError {
+  for axis, travel in @travel {
+    if travel is :between(low, high) and not (-largest_limit <= low <= high <= largest_limit) {
+      fail :bad_travel(axis)
+    }
+  }
+
+  if @max_step < 0 { fail :negative_step }
+  if @lock_tolerance < 0 { fail :negative_tolerance }
+}
+
+fn validate_times(track: [Sample]) fails PlanError {
+  for at in 1..track.size {
+    if track[at].time_ms <= track[at - 1].time_ms { fail :out_of_order(at) }
+  }
+}
+
+fn Gimbal.limits(self) -> Limits { [@travel[0].range(), @travel[1].range(), @travel[2].range()] }
+
+fn Travel.range(self) -> Span? {
+  match self {
+    :between(low, high) => Span { low: low.units, high: high.units }
+    :endless => none
+  }
+}

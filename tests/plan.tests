@@ -1,0 +1,128 @@
+import gimbal { Conflict, Degrees, Flip, Gimbal, Plan, Sample, Window, plan }
+import extra/space
+
+const drone = Gimbal {
+  order: :zyx,
+  travel: [:between(-180, 180), :between(-120, 120), :between(-180, 180)],
+  max_step: 10,
+}
+
+// Makes a track with a sample every 100 ms, from its pan, tilt and roll.
+fn track_of(poses: [(Int, Int, Int)]) -> List<Sample> {
+  List.filled_by(poses.size, at => {
+    (pan, tilt, roll) = poses[at]
+    Sample.from_degrees(100 * at, :zyx, F64(pan), F64(tilt), F64(roll))
+  })
+}
+
+// Tilts from 50 degrees to 130, through the lock at 400 ms. The drone's tilt ends at 700 ms.
+fn over_the_top() -> List<Sample> { track_of(List.filled_by(9, at => (0, 50 + 10 * at, 0))) }
+
+fn window(start_ms: Int, end_ms: Int) -> Window { Window { start_ms, end_ms } }
+
+fn flipped_samples(made: Plan) -> List<Int> { made.flips.map(flip => flip.sample) }
+
+test "a gentle shot gives back its own angles" {
+  made = plan(track_of([(0, 0, 0), (10, -5, 1), (20, -15, 2)]), drone, [window(0, 300)])
+  expect made == Plan { angles: [[0, 0, 0], [10, -5, 1], [20, -15, 2]], flips: [] }
+}
+
+test "a track may have no samples, or one" {
+  expect plan([], drone, [window(0, 1)]) == Plan { angles: [], flips: [] }
+  expect plan(track_of([(1, 2, 3)]), drone, []) == Plan { angles: [[1, 2, 3]], flips: [] }
+}
+
+test "a gimbal that tilts far enough records straight through the lock" {
+  crane = Gimbal { ..drone, travel: [:endless, :endless, :endless] }
+  made = plan(over_the_top(), crane, [window(0, 900)])
+  expect made.flips.is_empty()
+  expect made.angles.map(angles => angles[1]) == [50, 60, 70, 80, 90, 100, 110, 120, 130]
+  expect made.angles.all(angles => angles[0] == 0 and angles[2] == 0)
+}
+
+test "a flip is brought forward to before the window" {
+  expect plan(over_the_top(), drone, []).flips == [Flip { sample: 8, start_ms: 700, end_ms: 800 }]
+
+  made = plan(over_the_top(), drone, [window(250, 900)])
+  expect made.flips == [Flip { sample: 2, start_ms: 100, end_ms: 200 }]
+  expect made.angles[1] == [0, 60, 0] and made.angles[2] == [180, 110, 180]
+}
+
+test "a flip may start as a window ends, but has to end before the next starts" {
+  expect flipped_samples(plan(over_the_top(), drone, [window(0, 300), window(401, 900)])) == [4]
+  expect plan(over_the_top(), drone, [window(0, 301), window(401, 900)]) fails :blocked(_)
+  expect plan(over_the_top(), drone, [window(0, 300), window(400, 900)]) fails :blocked(_)
+}
+
+test "a flip that can't be avoided is reported with its merged window and the lock angle" {
+  conflict = Conflict { window: window(0, 900), lock_angle: 90, clearance: 30, sample: 8 }
+  expect plan(over_the_top(), drone, [window(500, 900), window(0, 500)]) fails :blocked([conflict])
+  expect "{conflict}"
+    == "the window from 0 to 900 ms needs a flip by sample 8, 30° from the lock at 90°"
+}
+
+test "each window in trouble is reported once" {
+  stiff = Gimbal { ..drone, travel: [:endless, :between(-90, 90), :endless] }
+  tilts = [-85, -95, -85, -85, -85, -85, -95, -95]
+  track = track_of(tilts.map(tilt => (0, tilt, 0)))
+
+  // The second window has no sample in it, and the third is fine.
+  expect plan(track, stiff, [window(0, 250), window(540, 560), window(650, 800)]) fails :blocked([
+    Conflict { window: window(0, 250), lock_angle: -90, clearance: 5, sample: 1 },
+    Conflict { window: window(540, 560), lock_angle: -90, clearance: 5, sample: 6 },
+  ])
+}
+
+test "a spin straight down survives the rounding of 32-bit floats" {
+  level = Gimbal { ..drone, travel: [:endless, :between(-90, 30), :between(-45, 45)] }
+  track = track_of(List.filled_by(200, at => (7 * at, -90, 0))).map(sample => {
+    parts = sample.orientation.to_f32().parts
+    tilted = [F64(parts[0]) + 3e-8, F64(parts[1]), F64(parts[2]), F64(parts[3])]
+    Sample { ..sample, orientation: space.Quat { parts: tilted } }
+  })
+
+  made = plan(track, level, [window(0, 20_000)])
+  expect made.angles.all(angles => angles[2] == 0)
+  expect (made.angles[199][0] - 1393).abs() < 0.001
+  expect plan(track, Gimbal { ..level, lock_tolerance: 0 }, []) fails :out_of_reach(_)
+}
+
+test "a quaternion's sign and length don't matter" {
+  track = over_the_top().map(sample => {
+    [x, y, z, w] = sample.orientation.parts
+    scale = if sample.time_ms % 200 == 0 { -3.0 } else { 0.01 }
+    Sample {
+      ..sample,
+      orientation: space.Quat { parts: [x * scale, y * scale, z * scale, w * scale] },
+    }
+  })
+
+  expect plan(track, drone, []) == plan(over_the_top(), drone, [])
+}
+
+test "a sample that the limits rule out is named" {
+  narrow = Gimbal { ..drone, travel: [:endless, :between(-90, 60), :endless] }
+  expect plan(over_the_top(), narrow, []) fails :out_of_reach(2)
+}
+
+test "a bad track or window is refused" {
+  var track = over_the_top()
+  expect plan(track, drone, [window(5, 5)]) fails :empty_window(window(5, 5))
+
+  track[3].orientation.parts = [each(0.0, F64.nan(), F64.infinity()), 0.0, 0.0, 0.0]
+  expect plan(track, drone, []) fails :not_a_rotation(3)
+
+  track[2].time_ms = each(100, 99)
+  expect plan(track, drone, []) fails :out_of_order(2)
+}
+
+test "a bad gimbal is refused" {
+  expect plan([], Gimbal { ..drone, max_step: -0.000001 }, []) fails :negative_step
+  expect plan([], Gimbal { ..drone, lock_tolerance: -1 }, []) fails :negative_tolerance
+  high: Degrees = each(-1, 1_000_000_000_001)
+  expect plan(
+    [],
+    Gimbal { ..drone, travel: [:endless, :between(0, high), :endless] },
+    [],
+  ) fails :bad_travel(1)
+}
