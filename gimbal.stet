@@ -7,6 +7,7 @@ part inputs, errors
 
 import extra/space
 import ./core/angles { Pose }
+import ./core/moves
 import ./core/poses { Limits, PoseSet }
 import ./core/route
 import ./core/solutions
@@ -25,7 +26,10 @@ pub data Plan { angles: List<[Degrees; 3]>, flips: List<Flip> }
 
 // A move that's exempt from the maximum step. It leaves the sample before `sample` at `start_ms`,
 // and arrives at `end_ms`. The camera isn't recording at either time, or between them.
-pub data Flip { sample: Int, start_ms: Int, end_ms: Int }
+pub data Flip { sample: Int, start_ms: Int, end_ms: Int, kind: FlipKind }
+
+// This is `:other_solution`, `:unwind` or `:swing`.
+pub type FlipKind = moves.FlipKind
 
 // Joins the windows that overlap or touch, and returns them in order of time.
 pub fn merge_windows(recording: [Window]) -> List<Window> fails EmptyWindow {
@@ -48,7 +52,7 @@ pub fn plan(track: [Sample], gimbal: Gimbal, recording: [Window]) -> Plan fails 
   gimbal.validate()
   validate_times(track)
   merged = windows.merge(recording) catch e { fail :empty_window(e.window) }
-  choices = choices_for(track, gimbal)
+  var choices = choices_for(track, gimbal)
 
   may_flip = List.filled_by(track.size, at => {
     at > 0 and windows.during(merged, track[at - 1].time_ms, track[at].time_ms).is_empty()
@@ -59,9 +63,10 @@ pub fn plan(track: [Sample], gimbal: Gimbal, recording: [Window]) -> Plan fails 
     fail :blocked(conflicts_at(schedule.blocked, track, choices, merged))
   }
 
-  path = route.follow(choices, schedule.flips, gimbal.max_step.units)
+  path = route.follow(edit choices, schedule.flips, gimbal.max_step.units)
   flips = schedule.flips.map(sample => {
-    Flip { sample, start_ms: track[sample - 1].time_ms, end_ms: track[sample].time_ms }
+    kind = moves.flip_kind(path[sample - 1], path[sample], choices[sample].solutions)
+    Flip { sample, start_ms: track[sample - 1].time_ms, end_ms: track[sample].time_ms, kind }
   })
 
   Plan { angles: path.map(pose => in_degrees(pose)), flips }
@@ -76,6 +81,10 @@ fn choices_for(track: [Sample], gimbal: Gimbal) -> List<PoseSet> fails PlanError
     all = solutions.solve(orientation, gimbal.order, gimbal.lock_tolerance.units)
     choice = PoseSet.within(all, limits)
     if choice.is_empty() { fail :out_of_reach(at) }
+    if at > 0 and moves.is_too_fast(choices[at - 1].solutions, all, gimbal.max_step.units) {
+      fail :too_fast(at)
+    }
+
     choices.push(choice)
   }
 

@@ -50,8 +50,9 @@ fn run_end(choices: [PoseSet], start: Int, max_step: Int) -> Int {
 }
 
 // Returns a pose for each sample, given the flips of a schedule in which nothing is blocked.
-pub fn follow(take choices: List<PoseSet>, flips: [Int], max_step: Int) -> List<Pose> {
-  claim result.size == old choices.size
+// It narrows `choices` in place, since a copy would double a long track's memory.
+pub fn follow(edit choices: List<PoseSet>, flips: [Int], max_step: Int) -> List<Pose> {
+  claim result.size == choices.size and choices.size == old choices.size
 
   var is_flip = List.filled(choices.size, false)
   for flip in flips { is_flip[flip] = true }

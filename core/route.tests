@@ -2,6 +2,10 @@ import ./helpers { between, degrees, poses_for }
 
 const step = 30 * angles.degree
 
+fn route_through(take choices: List<PoseSet>, flips: [Int]) -> List<Pose> {
+  follow(edit choices, flips, step)
+}
+
 // The pan can't get past 180 degrees, which it reaches at the third sample.
 fn pan_past_the_limit() -> List<PoseSet> {
   limits = [between(-180, 180), between(-90, 90), between(-45, 45)]
@@ -13,7 +17,7 @@ test "a flip comes when it's needed, or at the last chance before that" {
   expect schedule(choices, [true; 5], step) == Schedule { flips: [3], blocked: [] }
   expect schedule(choices, [true, true, true, false, false], step)
     == Schedule { flips: [2], blocked: [] }
-  expect follow(choices, [2], step).map(pose => pose[0] / angles.degree)
+  expect route_through(choices, [2]).map(pose => pose[0] / angles.degree)
     == [120, 150, -180, -150, -120]
 }
 
@@ -25,10 +29,10 @@ test "the route starts wound back if that saves a flip" {
   limits = [between(-270, 270), between(-90, 90), between(-45, 45)]
   choices = [240, 270, 300].map(yaw => poses_for(-yaw, 0, 0, limits))
   expect schedule(choices, [false; 3], step) == Schedule { flips: [], blocked: [] }
-  expect follow(choices, [], step) == [degrees(120, 0, 0), degrees(90, 0, 0), degrees(60, 0, 0)]
+  expect route_through(choices, []) == [degrees(120, 0, 0), degrees(90, 0, 0), degrees(60, 0, 0)]
 
   further = List.filled_by(8, i => poses_for(120 + 30 * i, 0, 0, limits))
-  expect follow(further, [], step)[0] == degrees(-240, 0, 0)
+  expect route_through(further, [])[0] == degrees(-240, 0, 0)
 }
 
 test "a stay at lock is used to line up for the way out" {
@@ -37,6 +41,6 @@ test "a stay at lock is used to line up for the way out" {
   down = poses_for(0, -90, 0, limits)
   leave = poses_for(90, -80, -90, limits)
   expect schedule([enter, down, leave], [false; 3], step).blocked == [2]
-  expect follow([enter, down, down, leave], [], step)
+  expect route_through([enter, down, down, leave], [])
     == [degrees(0, -80, 0), degrees(30, -90, -30), degrees(60, -90, -60), degrees(90, -80, -90)]
 }

@@ -7,6 +7,7 @@ import ./angles { Pose, half_turn, quarter_turn }
 // whole turns. At lock the outer axes turn about the same line, so they may also slide: the first
 // moves by any amount, and the third by `slope` times that.
 pub data Solutions {
+  orientation: space.Quat<F64>,
   principal: Pose,
   lock_angle: Int,  // The middle axis's angle at the nearest lock.
   slope: Int,       // 1 or -1.
@@ -23,7 +24,7 @@ pub fn solve(orientation: space.Quat<F64>, order: space.EulerOrder, tolerance: I
 
   // Sliding takes the camera around a circle whose radius is its distance from the lock.
   is_locked = 2 * (principal[1] - lock_angle).abs() <= tolerance
-  Solutions { principal, lock_angle, slope, is_locked }
+  Solutions { orientation, principal, lock_angle, slope, is_locked }
 }
 
 fn nearest_lock(order: space.EulerOrder, middle: Int) -> Int {
@@ -43,6 +44,11 @@ fn are_outer_axes_aligned(order: space.EulerOrder, lock_angle: Int) -> Bool {
 
 // Returns how far the middle axis is from the nearest lock.
 pub fn Solutions.clearance(self) -> Int { (@principal[1] - @lock_angle).abs() }
+
+// Returns the angle that the camera turns through on its shortest way to `next`.
+pub fn Solutions.camera_turn(self, next: Solutions) -> Int {
+  angles.from_radians(@orientation.inverse().times(next.orientation).to_rotation_vector().length())
+}
 
 // Returns the other solution for the same orientation as `pose`.
 pub fn Solutions.mirror(self, pose: Pose) -> Pose {

@@ -41,10 +41,11 @@ test "a gimbal that tilts far enough records straight through the lock" {
 }
 
 test "a flip is brought forward to before the window" {
-  expect plan(over_the_top(), drone, []).flips == [Flip { sample: 8, start_ms: 700, end_ms: 800 }]
+  expect plan(over_the_top(), drone, []).flips
+    == [Flip { sample: 8, start_ms: 700, end_ms: 800, kind: :other_solution }]
 
   made = plan(over_the_top(), drone, [window(250, 900)])
-  expect made.flips == [Flip { sample: 2, start_ms: 100, end_ms: 200 }]
+  expect made.flips == [Flip { sample: 2, start_ms: 100, end_ms: 200, kind: :other_solution }]
   expect made.angles[1] == [0, 60, 0] and made.angles[2] == [180, 110, 180]
 }
 
@@ -71,6 +72,40 @@ test "each window in trouble is reported once" {
     Conflict { window: window(0, 250), lock_angle: -90, clearance: 5, sample: 1 },
     Conflict { window: window(540, 560), lock_angle: -90, clearance: 5, sample: 6 },
   ])
+}
+
+test "a pan that reaches its limit is unwound between takes" {
+  level = Gimbal { ..drone, travel: [:between(-200, 200), :between(-90, 30), :between(-45, 45)] }
+  track = track_of(List.filled_by(50, at => (10 * at, 0, 0)))
+  made = plan(track, level, [window(0, 1700), window(1900, 5000)])
+  expect made.flips == [Flip { sample: 18, start_ms: 1700, end_ms: 1800, kind: :unwind }]
+  expect made.angles[17][0] == 170 and made.angles[18][0] == -180
+}
+
+test "a track that just misses the lock swings, unless the tolerance lets it through" {
+  level = Gimbal { ..drone, travel: [:endless, :between(-120, 30), :endless] }
+
+  // The camera tilts under the drone, and passes a quarter of a degree to one side.
+  track =
+    List.filled_by(5, at => Sample.from_degrees(100 * at, :yzx, -80.0 - 5.0 * F64(at), 0.25, 0.0))
+  made = plan(track, level, [])
+  expect made.flips.map(flip => (flip.sample, flip.kind)) == [(2, :swing), (3, :swing)]
+
+  recording = [window(0, 500)]
+  expect plan(track, level, recording) fails :blocked([
+    Conflict { window: window(0, 500), lock_angle: -90, clearance: 0.25, sample: 2 },
+  ])
+  expect plan(track, Gimbal { ..level, lock_tolerance: 0.5 }, recording).flips.is_empty()
+}
+
+test "a track that outruns the motors isn't passed off as a flip" {
+  tilt = each(0, 80)
+  recording = [window(each(0, 1000), 2000)]
+  expect plan(
+    track_of([(0, tilt, 0), (10, tilt, 0), (21, tilt, 0)]),
+    drone,
+    recording,
+  ) fails :too_fast(2)
 }
 
 test "a spin straight down survives the rounding of 32-bit floats" {

@@ -1,0 +1,29 @@
+// What it means when a move between two samples is longer than the maximum step.
+
+import ./angles { Pose, degree, half_turn }
+import ./poses { Limits, PoseSet }
+import ./solutions { Solutions }
+
+// Within this of a lock, the first axis may have to turn twice as fast as the camera, or more.
+const near_lock = 30 * degree
+
+pub type FlipKind =
+  | other_solution  // The outer axes go half a turn, and the middle one goes across the lock.
+  | unwind          // An axis goes the long way around, to stay within its limits.
+  | swing           // The outer axes have to hurry, because the track is near the lock.
+
+// `to` has to be one of `arriving`.
+pub fn flip_kind(from: Pose, to: Pose, arriving: Solutions) -> FlipKind {
+  if arriving.is_switch(from, to) { return :other_solution }
+  if [0, 1, 2].any(axis => (to[axis] - from[axis]).abs() > half_turn) { :unwind } else { :swing }
+}
+
+// Whether the track outruns the motors, through no fault of the limits or the lock. Calling such a
+// move a flip would only hide that.
+pub fn is_too_fast(from: Solutions, to: Solutions, max_step: Int) -> Bool {
+  is_near_lock = min(from.clearance(), to.clearance()) <= near_lock
+  if is_near_lock and from.camera_turn(to) <= max_step { return false }
+
+  endless: Limits = [none, none, none]
+  PoseSet.within(to, endless).near(PoseSet.within(from, endless), max_step).is_empty()
+}
