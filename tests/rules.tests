@@ -1,0 +1,126 @@
+// Tries the rules on random shots with fine angles, where no search of every pose is possible.
+
+import gimbal { Degrees, Gimbal, Plan, Sample, Travel, Window, plan }
+import random
+import extra/space
+import ./matrices { degrees_apart, rotation }
+
+// `path` has the motor angles that the track was made from. The samples are 10 ms apart.
+data Shot { gimbal: Gimbal, path: List<[Degrees; 3]> }
+
+fn floats(angles: [Degrees; 3]) -> [F64; 3] {
+  [float(angles[0]), float(angles[1]), float(angles[2])]
+}
+
+fn float(angle: Degrees) -> F64 { F64(angle.units) / 1e6 }
+
+fn Shot.track(self) -> List<Sample> {
+  List.filled_by(@path.size, at => {
+    [first, second, third] = floats(@path[at])
+    Sample.from_degrees(10 * at, @gimbal.order, first, second, third)
+  })
+}
+
+fn random_angle(edit rng: random.Rng, most: Degrees) -> Degrees {
+  Degrees.units(rng.below(2 * most.units + 1)) - most
+}
+
+// Makes a path that keeps to the step and often rests at or beside a lock. The limits just hold it.
+fn random_shot(edit rng: random.Rng) -> Shot {
+  order = space.EulerOrder.all[rng.below(12)]
+  steps: [Degrees; 5] = [0, 0.5, 7, 40, 90]
+  max_step = steps[rng.below(5)]
+  lock: Degrees = if order.repeats { 180 } else { -90 }
+  beside: [Degrees; 4] = [0, 0.0004, 0.0006, 0.3]
+  rest = lock + beside[rng.below(4)]
+
+  var pose = [
+    random_angle(edit rng, 400),
+    rest + random_angle(edit rng, max_step * 3),
+    random_angle(edit rng, 400),
+  ]
+  var velocity: [Degrees; 3] = [0, 0, 0], path = List<[Degrees; 3]>()
+  for _ in 0..1 + rng.below(60) {
+    path.push(pose)
+    for axis in 0..3 {
+      if rng.below(5) == 0 {
+        velocity[axis] = random_angle(edit rng, max_step * 2).clamp(-max_step, max_step)
+      }
+
+      rests = axis == 1 and (pose[1] - rest).abs() <= max_step and rng.below(5) > 0
+      pose[axis] = if rests { rest } else { pose[axis] + velocity[axis] }
+    }
+  }
+
+  var travel: [Travel; 3] = [:endless, :endless, :endless]
+  for axis in 0..3 {
+    visited = path.map(angles => angles[axis]).sorted()
+    if rng.below(4) > 0 {
+      travel[axis] = :between(visited[0], visited[visited.size - 1])
+    }
+  }
+
+  Shot { gimbal: Gimbal { order, travel, max_step }, path }
+}
+
+fn Shot.expect_rules(self, made: Plan, recording: [Window]) {
+  expect made.angles.size == @path.size
+  for at, angles in made.angles {
+    wanted = rotation(@gimbal.order, floats(@path[at]))
+    error = degrees_apart(rotation(@gimbal.order, floats(angles)), wanted)
+    expect error <= float(@gimbal.lock_tolerance) + 2e-6
+    for axis, travel in @gimbal.travel {
+      if travel is :between(low, high) { expect low <= angles[axis] <= high }
+    }
+
+    if at > 0 and not made.flips.any(flip => flip.sample == at) {
+      expect [0, 1, 2].all(
+        axis => (angles[axis] - made.angles[at - 1][axis]).abs() <= @gimbal.max_step
+      )
+    }
+  }
+
+  for flip in made.flips {
+    expect flip.start_ms == 10 * (flip.sample - 1) and flip.end_ms == 10 * flip.sample
+    expect recording.all(window => flip.end_ms < window.start_ms or window.end_ms <= flip.start_ms)
+  }
+}
+
+test "a shot that the motors can follow gets a plan with no flips" {
+  var rng = random.new(2)
+  for _ in 0..2000 {
+    shot = random_shot(edit rng)
+    recording = [Window { start_ms: 0, end_ms: 1000 }]
+    made = plan(shot.track(), shot.gimbal, recording)
+    expect made.flips.is_empty()
+    shot.expect_rules(made, recording)
+  }
+}
+
+test "a plan keeps the rules on a gimbal that the shot wasn't made for" {
+  steps: [Degrees; 6] = [3, 20, 89, 135, 180, 1000]
+  tolerances: [Degrees; 5] = [0, 0.001, 1, 40, 180]
+  var rng = random.new(3), flips = 0
+  for _ in 0..4000 {
+    var shot = random_shot(edit rng)
+    shot.gimbal.max_step = steps[rng.below(6)]
+    shot.gimbal.lock_tolerance = tolerances[rng.below(5)]
+    for edit travel in shot.gimbal.travel {
+      center = random_angle(edit rng, 200)
+      reach = Degrees.units(90_000_000 + rng.below(150_000_000))
+      travel = :between(center - reach, center + reach)
+    }
+
+    start_ms = rng.below(500)
+    recording = [Window { start_ms, end_ms: start_ms + 1 + rng.below(100) }]
+    made = plan(shot.track(), shot.gimbal, recording) catch e {
+      expect e is :blocked(_) | :out_of_reach(_) | :too_fast(_)
+      continue
+    }
+
+    shot.expect_rules(made, recording)
+    flips += made.flips.size
+  }
+
+  expect flips >= 500
+}
