@@ -3,7 +3,7 @@
 
 pub module
 
-part inputs, errors
+part inputs, errors, rules
 
 import extra/space
 import ./core/angles { Pose }
@@ -49,6 +49,17 @@ pub fn merge_windows(recording: [Window]) -> List<Window> fails EmptyWindow {
 // recording window. If that can't be done, it fails with `:blocked` and the windows at fault. The
 // windows may overlap, and be in any order.
 pub fn plan(track: [Sample], gimbal: Gimbal, recording: [Window]) -> Plan fails PlanError {
+  claim if succeeds { result.angles.size == track.size }
+  claim if succeeds {
+    every flip in result.flips { is_unseen(flip, track, recording) }
+  }
+
+  claim if succeeds {
+    every pose in result.angles { is_within_limits(pose, gimbal) }
+  }
+
+  claim if succeeds { keeps_to_step(result, gimbal) }
+
   gimbal.validate()
   validate_times(track)
   merged = windows.merge(recording) catch e { fail :empty_window(e.window) }
@@ -69,7 +80,9 @@ pub fn plan(track: [Sample], gimbal: Gimbal, recording: [Window]) -> Plan fails 
     Flip { sample, start_ms: track[sample - 1].time_ms, end_ms: track[sample].time_ms, kind }
   })
 
-  Plan { angles: path.map(pose => in_degrees(pose)), flips }
+  made = Plan { angles: path.map(pose => in_degrees(pose)), flips }
+  if not is_safe_for_motors(made, gimbal) { panic("the search kept to the limits and the step") }
+  made
 }
 
 // Returns the poses that each sample may have.
@@ -98,6 +111,8 @@ fn conflicts_at(
   choices: [PoseSet],
   merged: [Window],
 ) -> List<Conflict> {
+  proved require is_in_order(track) and windows.are_sorted_and_apart(merged)
+
   var conflicts = List<Conflict>()
   for sample in blocked {
     before = choices[sample - 1].solutions

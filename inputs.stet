@@ -51,6 +51,8 @@ fn Gimbal.validate(self) fails PlanError {
 }
 
 fn validate_times(track: [Sample]) fails PlanError {
+  claim succeeds == is_in_order(track)
+
   for at in 1..track.size {
     if track[at].time_ms <= track[at - 1].time_ms { fail :out_of_order(at) }
   }
