@@ -87,7 +87,7 @@ pub fn plan(track: [Sample], gimbal: Gimbal, recording: [Window]) -> Plan fails 
 
 // Returns the poses that each sample may have.
 fn choices_for(track: [Sample], gimbal: Gimbal) -> List<PoseSet> fails PlanError {
-  limits = gimbal.limits()
+  limits = gimbal.limits(track.size)
   var choices = List<PoseSet>()
   for at, sample in track {
     orientation = sample.orientation.normalize() else fail :not_a_rotation(at)

@@ -58,11 +58,17 @@ fn validate_times(track: [Sample]) fails PlanError {
   }
 }
 
-fn Gimbal.limits(self) -> Limits { [@travel[0].range(), @travel[1].range(), @travel[2].range()] }
+// Leaves out limits that a track of this many samples can't get to. Keeping count of the turns on
+// both outer axes makes a long spin at lock slow, and a caller may write a huge limit to mean none.
+fn Gimbal.limits(self, samples: Size) -> Limits {
+  var limits: Limits = [none, none, none]
+  for axis, travel in @travel {
+    :between(low, high) = travel else continue
 
-fn Travel.range(self) -> Span? {
-  match self {
-    :between(low, high) => Span { low: low.units, high: high.units }
-    :endless => none
+    // An endless axis starts within half a turn of zero, and moves at most that for each sample.
+    is_out_of_the_way = min(-low.units, high.units) / angles.half_turn > samples
+    if not is_out_of_the_way { limits[axis] = Span { low: low.units, high: high.units } }
   }
+
+  limits
 }

@@ -1,4 +1,4 @@
-// A patch holds many poses in a few numbers, so wide limits cost no more than narrow ones.
+// A patch holds many poses in a few numbers, so the search never has to list them.
 
 import ./angles { Pose, half_turn, turn }
 import ./span { Span }

@@ -1,4 +1,4 @@
-import gimbal { Conflict, Degrees, Flip, Gimbal, Plan, Sample, Window, plan }
+import gimbal { Conflict, Degrees, Flip, Gimbal, Plan, Sample, Travel, Window, plan }
 import extra/space
 
 const drone = Gimbal {
@@ -120,6 +120,17 @@ test "a spin straight down survives the rounding of 32-bit floats" {
   expect made.angles.all(angles => angles[2] == 0)
   expect (made.angles[199][0] - 1393).abs() < 0.001
   expect plan(track, Gimbal { ..level, lock_tolerance: 0 }, []) fails :out_of_reach(_)
+}
+
+test "the widest limits, the largest step and the furthest times don't overflow" {
+  far: Degrees = 1_000_000_000_000
+  largest = Degrees.units(Int.max_value())
+  travel: [Travel; 3] = [:between(far - 400, far), :between(-far, far), :between(-far, 400 - far)]
+  var track = over_the_top()
+  track[0].time_ms = Int.min_value()
+  track[8].time_ms = Int.max_value()
+  rig = Gimbal { order: :zyx, travel, max_step: largest, lock_tolerance: each(0, largest) }
+  expect plan(track, rig, [window(Int.min_value(), Int.max_value())]).angles.size == 9
 }
 
 test "a quaternion's sign and length don't matter" {
