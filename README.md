@@ -1,3 +1,63 @@
 # gimbal
 
 A Stet package that turns a camera's orientation track into motor angles for a three-axis gimbal, and schedules flips so that none happens while the camera is recording.
+
+Add it to your project with `stet add PATH/TO/THIS/FOLDER camera/gimbal`.
+
+```stet
+import camera/gimbal { Gimbal, Sample, Window }
+
+fn main() {
+  drone = Gimbal {
+    order: :zyx,  // Pan, then tilt, then roll.
+    travel: [:endless, :between(-120, 30), :between(-200, 200)],
+    max_step: 15,
+  }
+
+  // The camera tilts down, passes under the drone and looks back.
+  track = List.filled_by(9, at => {
+    Sample.from_degrees(250 * at, :zyx, 0.0, -45.0 - 12.5 * F64(at), 0.0)
+  })
+
+  made = gimbal.plan(track, drone, [Window { start_ms: 900, end_ms: 2100 }])
+  for flip in made.flips { Console.print("flip from {flip.start_ms} to {flip.end_ms} ms") }
+  Console.print("the last tilt is {made.angles[8][1]}")
+}
+```
+
+This prints `flip from 500 to 750 ms` and `the last tilt is -35.000000`. If the window starts at 0 instead, `plan` fails with "the window from 0 to 2100 ms needs a flip by sample 7, 30° from the lock at -90°". demo/main.stet prints a whole plan, and handles that failure.
+
+## What you give it
+- **A track** of `Sample { time_ms, orientation }`, in order of time. An orientation is a quaternion from `extra/space`, relative to the gimbal's mount.
+- **A gimbal,** with any of the twelve axis orders, from the mount inward. Angles are `Degrees`, which are exact to six places. Near gimbal lock the camera may point up to `lock_tolerance` off the track, which is 0.001° unless you set it. A larger one lets a track that just misses the lock go through without a flip.
+- **Recording windows,** in any order. Each includes `start_ms` and not `end_ms`. `merge_windows` joins those that overlap or touch, as `plan` does.
+
+## What you get back
+A plan has three motor angles for each sample, and as few flips as possible. A flip takes all the time from one sample to the next, so a pause between windows has to hold two samples to be of use.
+
+| A flip's `kind` | What the gimbal does |
+|-|-|
+| `:other_solution` | Changes to the other motor angles that give the same orientation. |
+| `:unwind` | Takes an axis the long way around, to stay within its limits. |
+| `:swing` | Turns the outer axes faster than the maximum step, because the track is near the lock. |
+
+| `plan` fails with | When |
+|-|-|
+| `:blocked(conflicts)` | A flip can't be avoided while recording. Each conflict has the `window`, the `lock_angle`, the track's `clearance` from that lock, and the `sample`. |
+| `:out_of_reach(sample)` | No angles within the limits give that orientation. |
+| `:too_fast(sample)` | The track outruns the motors, and neither the lock nor a limit is the cause. |
+| another `PlanError` | An input is malformed. errors.stet lists them. |
+
+An hour at 250 samples a second takes a second or two, and about 1 GB. A spin of dozens of turns at lock is far slower if both outer axes have limits that are dozens of turns wide, so use `:endless` for a slip ring.
+
+## How sure it is
+**Proved:**
+- In a plan, no millisecond of a flip is in a recording window, and there's one set of angles for each sample.
+- Merged windows are sorted, no two touch, and they cover just the milliseconds that yours did. Merging fails only if a window is empty or backward.
+
+**Checked on every call,** with a panic if the search were ever wrong: every angle is within its limits, and no axis moves more than the maximum step except at a flip. It's proved that no plan gets past that check while breaking either rule.
+
+**Only tested:**
+- That a plan is found whenever there is one, with the fewest flips. This is compared with a search of every pose, on shots in steps of 30°.
+- That the angles point the camera as the track says, to within the lock tolerance and 0.000002° of rounding.
+- The windows and lock angles that are reported, and each flip's kind.
