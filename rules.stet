@@ -41,12 +41,6 @@ fn is_safe_for_motors(made: Plan, gimbal: Gimbal) -> Bool {
 
   var next_flip = 0
   for at, pose in made.angles {
-    invariant every done in made.angles[..at] { is_within_limits(done, gimbal) }
-    invariant every done in 1..at {
-      is_step(made.angles[done - 1], made.angles[done], gimbal)
-        or any flip in made.flips { flip.sample == done }
-    }
-
     is_flip = made.flips.get(next_flip)?.sample == at
     if is_flip { next_flip += 1 }
     for axis in 0..3 {

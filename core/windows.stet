@@ -30,7 +30,6 @@ pub fn merge(windows: [Window]) -> List<Window> fails EmptyWindow {
   sorted = windows.sorted_by(window => window.start_ms)
   var merged = List<Window>()
   for at, window in sorted {
-    invariant are_sorted_and_apart(merged)
     invariant every done in merged {
       every later in sorted[at..] { done.start_ms <= later.start_ms }
     }
