@@ -108,6 +108,16 @@ test "a track that outruns the motors isn't passed off as a flip" {
   ) fails :too_fast(2)
 }
 
+// Returns a track in which the tilted camera turns 9 degrees to its own side.
+fn glance_aside(tilt: F64) -> List<Sample> {
+  [Sample.from_degrees(0, :yzx, tilt, 0.0, 0.0), Sample.from_degrees(100, :yzx, tilt, 9.0, 0.0)]
+}
+
+test "the lock only takes the blame for a long move within 30 degrees of it" {
+  expect plan(glance_aside(60.0), drone, []).flips.map(flip => flip.kind) == [:swing]
+  expect plan(glance_aside(59.0), drone, []) fails :too_fast(1)
+}
+
 test "a spin straight down survives the rounding of 32-bit floats" {
   level = Gimbal { ..drone, travel: [:endless, :between(-90, 30), :between(-45, 45)] }
   track = track_of(List.filled_by(200, at => (7 * at, -90, 0))).map(sample => {
