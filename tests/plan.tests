@@ -74,6 +74,83 @@ test "each window in trouble is reported once" {
   ])
 }
 
+test "each lock of each axis order is reported by its own angle" {
+  order = each(space.EulerOrder.all)
+  side = each(-1, 1)
+  lock = 90 * side + if order.repeats { 90 } else { 0 }
+
+  // The middle axis ends at the lock, and the track steps across it.
+  travel: Travel = if order.repeats { :between(0, 180) } else { :between(-90, 90) }
+  stiff = Gimbal { order, travel: [:endless, travel, :endless], max_step: 10 }
+  track = [
+    Sample.from_degrees(0, order, 0.0, F64(lock - 4 * side), 0.0),
+    Sample.from_degrees(100, order, 0.0, F64(lock + 4 * side), 0.0),
+  ]
+
+  lock_angle = Degrees.units(1_000_000 * lock)
+  expect plan(track, stiff, [window(0, 200)]) fails :blocked([
+    Conflict { window: window(0, 200), lock_angle, clearance: 4, sample: 1 },
+  ])
+}
+
+test "the lock is taken from the nearer end of the move, and from the earlier on a tie" {
+  (from, to, lock_angle, clearance) = each((20, -10, 90, 70), (10, -20, -90, 70), (15, -15, 90, 75))
+  rig = Gimbal {
+    ..drone,
+    travel: [:between(-180, 180), :between(-90, 90), :between(0, 0)],
+    max_step: 30,
+  }
+
+  expect plan(track_of([(175, from, 0), (185, to, 0)]), rig, [window(0, 200)]) fails :blocked([
+    Conflict {
+      window: window(0, 200),
+      lock_angle: Degrees.units(1_000_000 * lock_angle),
+      clearance: Degrees.units(1_000_000 * clearance),
+      sample: 1,
+    },
+  ])
+}
+
+test "every window that one move crosses is reported" {
+  stiff = Gimbal { ..drone, travel: [:endless, :between(-90, 90), :endless] }
+  crossed = [window(-50, 1), window(40, 60), window(100, 150)]
+  recording = [window(200, 300), crossed[2], crossed[0], crossed[1], window(-90, -80)]
+  conflicts =
+    crossed.map(seen => Conflict { window: seen, lock_angle: 90, clearance: 5, sample: 1 })
+  expect plan(track_of([(0, 85, 0), (0, 95, 0)]), stiff, recording) fails :blocked(conflicts)
+}
+
+// Returns a track that turns one axis by `pace` for each sample.
+fn spin(axis: Int, pace: Int, samples: Size) -> List<Sample> {
+  track_of(List.filled_by(samples, at => {
+    var pose = [0, 0, 0]
+    pose[axis] = pace * at
+    (pose[0], pose[1], pose[2])
+  }))
+}
+
+test "any axis may be the one that unwinds, in either direction" {
+  axis = each(0..3)
+  var rig = Gimbal { ..drone, travel: [:between(0, 0), :between(0, 0), :between(0, 0)] }
+  rig.travel[axis] = :between(-180, 180)
+  expect plan(spin(axis, each(-10, 10), 25), rig, []).flips
+    == [Flip { sample: 19, start_ms: 1800, end_ms: 1900, kind: :unwind }]
+}
+
+test "a wide limit holds against the fastest spin, wherever it is" {
+  axis = each(0, 2)
+  track = spin(axis, each(-179, 179), 12)
+  for reach in 180..2600 by 20 {
+    limit = Degrees.units(1_000_000 * reach)
+    for travel in [Travel.between(-limit, limit), :between(-limit, 9000), :between(-9000, limit)] {
+      var rig = Gimbal { ..drone, travel: [:endless, :endless, :endless], max_step: 180 }
+      rig.travel[axis] = travel
+      :between(low, high) = travel else continue
+      expect plan(track, rig, []).angles.all(pose => low <= pose[axis] <= high)
+    }
+  }
+}
+
 test "a pan that reaches its limit is unwound between takes" {
   level = Gimbal { ..drone, travel: [:between(-200, 200), :between(-90, 30), :between(-45, 45)] }
   track = track_of(List.filled_by(50, at => (10 * at, 0, 0)))
