@@ -10,7 +10,7 @@ import ./core/angles { Pose }
 import ./core/moves
 import ./core/poses { Limits, PoseSet }
 import ./core/route
-import ./core/solutions
+import ./core/solutions { Solutions }
 import ./core/span { Span }
 import ./core/windows
 
@@ -60,6 +60,16 @@ pub fn plan(track: [Sample], gimbal: Gimbal, recording: [Window]) -> Plan fails 
 
   claim if succeeds { keeps_to_step(result, gimbal) }
 
+  claim if fails :blocked(conflicts) {
+    not conflicts.is_empty() and every conflict in conflicts { names_lock(conflict, track, gimbal) }
+  }
+
+  claim if fails :blocked(conflicts) and windows.merge(recording) returns merged {
+    names_windows(conflicts, track, merged)
+  }
+
+  claim if recording.is_empty() { never fails :blocked(_) }
+
   gimbal.validate()
   validate_times(track)
   merged = windows.merge(recording) catch e { fail :empty_window(e.window) }
@@ -87,11 +97,16 @@ pub fn plan(track: [Sample], gimbal: Gimbal, recording: [Window]) -> Plan fails 
 
 // Returns the poses that each sample may have.
 fn choices_for(track: [Sample], gimbal: Gimbal) -> List<PoseSet> fails PlanError {
+  claim if succeeds {
+    result.size == track.size and every at, choice in result {
+      identical(gimbal.solutions_for(track[at]), some(choice.solutions))
+    }
+  }
+
   limits = gimbal.limits(track.size)
   var choices = List<PoseSet>()
   for at, sample in track {
-    orientation = sample.orientation.normalize() else fail :not_a_rotation(at)
-    all = solutions.solve(orientation, gimbal.order, gimbal.lock_tolerance.units)
+    all = gimbal.solutions_for(sample) else fail :not_a_rotation(at)
     choice = PoseSet.within(all, limits)
     if choice.is_empty() { fail :out_of_reach(at) }
     if at > 0 and moves.is_too_fast(choices[at - 1].solutions, all, gimbal.max_step.units) {
@@ -112,15 +127,54 @@ fn conflicts_at(
   merged: [Window],
 ) -> List<Conflict> {
   proved require is_in_order(track) and windows.are_sorted_and_apart(merged)
+  proved require choices.size == track.size
+  proved require every sample in blocked { 0 < sample < track.size }
+  proved require every i in 1..blocked.size { blocked[i - 1] < blocked[i] }
+  claim names_windows(result, track, merged)
+  claim every sample in blocked { lists_all_that_see(result, sample, track, merged) }
+  claim every conflict in result {
+    blocked.has(conflict.sample)
+      and is_nearer_lock(
+        conflict,
+        choices[conflict.sample - 1].solutions,
+        choices[conflict.sample].solutions,
+      )
+  }
 
   var conflicts = List<Conflict>()
-  for sample in blocked {
+  for at, sample in blocked {
+    invariant are_in_order(conflicts)
+    invariant every conflict in conflicts {
+      merged.has(conflict.window)
+        and sees(conflict.window, conflict.sample, track)
+        and blocked[..at].has(conflict.sample)
+    }
+
+    invariant every done in blocked[..at] { lists_all_that_see(conflicts, done, track, merged) }
+
+    prove every done in blocked[..at] { done < sample }
+    prove every earlier in 0..sample { track[earlier].time_ms <= track[sample - 1].time_ms }
     before = choices[sample - 1].solutions
     after = choices[sample].solutions
     nearer = if before.clearance() <= after.clearance() { before } else { after }
     lock_angle = Degrees.units(nearer.lock_angle)
     clearance = Degrees.units(nearer.clearance())
-    for window in windows.during(merged, track[sample - 1].time_ms, track[sample].time_ms) {
+    seen_by = windows.during(merged, track[sample - 1].time_ms, track[sample].time_ms)
+    for next, window in seen_by {
+      invariant are_in_order(conflicts)
+      invariant every conflict in conflicts {
+        merged.has(conflict.window)
+          and sees(conflict.window, conflict.sample, track)
+          and blocked[..=at].has(conflict.sample)
+      }
+
+      invariant every conflict in conflicts {
+        every later in seen_by[next..] { conflict.window.start_ms < later.end_ms }
+      }
+
+      invariant every done in blocked[..at] { lists_all_that_see(conflicts, done, track, merged) }
+      invariant every done in seen_by[..next] { is_listed(done, conflicts, sample) }
+
       if conflicts.last()?.window == window { continue }
       conflicts.push(Conflict { window, lock_angle, clearance, sample })
     }

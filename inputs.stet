@@ -58,6 +58,11 @@ fn validate_times(track: [Sample]) fails PlanError {
   }
 }
 
+// Returns none if the sample's orientation can't be normalized.
+fn Gimbal.solutions_for(self, sample: Sample) -> Solutions? {
+  solutions.solve(try sample.orientation.normalize(), @order, @lock_tolerance.units)
+}
+
 // Leaves out limits that a track of this many samples can't get to. Keeping count of the turns on
 // both outer axes makes a long spin at lock slow, and a caller may write a huge limit to mean none.
 fn Gimbal.limits(self, samples: Size) -> Limits {

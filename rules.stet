@@ -31,6 +31,60 @@ spec fn is_step(from: [Degrees; 3], to: [Degrees; 3], gimbal: Gimbal) -> Bool {
   every axis in 0..3 { -gimbal.max_step <= to[axis] - from[axis] <= gimbal.max_step }
 }
 
+// Each conflict has a merged window that would see the move to its sample, and no window that would
+// see one of those moves is left out. The windows are in order of time, so none is there twice.
+spec fn names_windows(conflicts: [Conflict], track: [Sample], merged: [Window]) -> Bool {
+  are_in_order(conflicts) and every conflict in conflicts {
+    merged.has(conflict.window)
+      and sees(conflict.window, conflict.sample, track)
+      and lists_all_that_see(conflicts, conflict.sample, track, merged)
+  }
+}
+
+spec fn are_in_order(conflicts: [Conflict]) -> Bool {
+  every i in 1..conflicts.size {
+    conflicts[i - 1].window.end_ms < conflicts[i].window.start_ms
+  }
+}
+
+spec fn sees(window: Window, sample: Int, track: [Sample]) -> Bool {
+  0 < sample < track.size and window.overlaps(track[sample - 1].time_ms, track[sample].time_ms)
+}
+
+spec fn lists_all_that_see(
+  conflicts: [Conflict],
+  sample: Int,
+  track: [Sample],
+  merged: [Window],
+) -> Bool {
+  every window in merged {
+    if sees(window, sample, track) { is_listed(window, conflicts, sample) }
+  }
+}
+
+// A window that sees several moves is listed for the first.
+spec fn is_listed(window: Window, conflicts: [Conflict], sample: Int) -> Bool {
+  any conflict in conflicts { conflict.window == window and conflict.sample <= sample }
+}
+
+spec fn names_lock(conflict: Conflict, track: [Sample], gimbal: Gimbal) -> Bool {
+  0 < conflict.sample < track.size
+    and gimbal.solutions_for(track[conflict.sample - 1]) is some(before)
+    and gimbal.solutions_for(track[conflict.sample]) is some(after)
+    and is_nearer_lock(conflict, before, after)
+}
+
+// The conflict has the lock that one end of the move is nearest to, and how near that is.
+spec fn is_nearer_lock(conflict: Conflict, before: Solutions, after: Solutions) -> Bool {
+  (any end in [before, after] {
+    conflict.lock_angle.units == end.lock_angle
+      and conflict.clearance.units == (end.principal[1] - end.lock_angle).abs()
+  })
+    and every end in [before, after] {
+      conflict.clearance.units <= (end.principal[1] - end.lock_angle).abs()
+    }
+}
+
 // The search's arithmetic isn't proved, so this keeps a slip in it from ever reaching a motor.
 fn is_safe_for_motors(made: Plan, gimbal: Gimbal) -> Bool {
   claim if result {

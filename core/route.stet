@@ -16,6 +16,7 @@ pub fn schedule(choices: [PoseSet], may_flip: [Bool], max_step: Int) -> Schedule
   require may_flip.size == choices.size
   claim every flip in result.flips { 0 < flip < choices.size and may_flip[flip] }
   claim every sample in result.blocked { 0 < sample < choices.size and not may_flip[sample] }
+  claim every i in 1..result.blocked.size { result.blocked[i - 1] < result.blocked[i] }
 
   var flips = List<Int>(), blocked = List<Int>()
   var start = 0

@@ -17,6 +17,8 @@ pub data Solutions {
 // `orientation` has to be normalized. It counts as locked if no slide would take the camera further
 // than `tolerance` from it.
 pub fn solve(orientation: space.Quat<F64>, order: space.EulerOrder, tolerance: Int) -> Solutions {
+  claim is_nearest_lock(result.lock_angle, order, result.principal[1])
+
   (first, middle, third) = orientation.to_euler(order)
   principal = [angles.from_radians(first), angles.from_radians(middle), angles.from_radians(third)]
   lock_angle = nearest_lock(order, principal[1])
@@ -25,6 +27,14 @@ pub fn solve(orientation: space.Quat<F64>, order: space.EulerOrder, tolerance: I
   // Sliding takes the camera around a circle whose radius is its distance from the lock.
   is_locked = 2 * (principal[1] - lock_angle).abs() <= tolerance
   Solutions { orientation, principal, lock_angle, slope, is_locked }
+}
+
+// An order has two locks, and the middle axis is no nearer to the other one than to `lock`.
+pub spec fn is_nearest_lock(lock: Int, order: space.EulerOrder, middle: Int) -> Bool {
+  low = if order.repeats { 0 } else { -quarter_turn }
+  high = low + half_turn
+  (lock == low or lock == high)
+    and every other in [low, high] { (middle - lock).abs() <= (middle - other).abs() }
 }
 
 fn nearest_lock(order: space.EulerOrder, middle: Int) -> Int {

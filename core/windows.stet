@@ -50,11 +50,20 @@ pub fn merge(windows: [Window]) -> List<Window> fails EmptyWindow {
 pub fn during(merged: [Window], from_ms: Int, to_ms: Int) -> [Window] {
   proved require are_sorted_and_apart(merged) and from_ms <= to_ms
   claim result.is_empty() == every ms in from_ms..=to_ms { not is_recording(merged, ms) }
+  claim are_sorted_and_apart(result)
+  claim every window in result { merged.has(window) and window.overlaps(from_ms, to_ms) }
+  claim every window in merged {
+    if window.overlaps(from_ms, to_ms) { result.has(window) }
+  }
 
   rest = merged[merged.partition_point(window => window.end_ms <= from_ms)..]
   found = rest[..rest.partition_point(window => window.start_ms <= to_ms)]
   prove if found.size > 0 { is_recording(merged, max(from_ms, found[0].start_ms)) }
   found
+}
+
+pub spec fn Window.overlaps(self, from_ms: Int, to_ms: Int) -> Bool {
+  @start_ms <= to_ms and from_ms < @end_ms
 }
 
 pub spec fn is_recording(windows: [Window], ms: Int) -> Bool {
