@@ -68,6 +68,10 @@ pub fn plan(track: [Sample], gimbal: Gimbal, recording: [Window]) -> Plan fails 
     names_windows(conflicts, track, merged)
   }
 
+  // It never takes malformed input, and never calls input malformed that isn't.
+  claim if succeeds { is_well_formed(track, gimbal, recording) }
+  claim if fails error { is_true_of_input(error, track, gimbal, recording) }
+
   claim if recording.is_empty() { never fails :blocked(_) }
 
   gimbal.validate()
@@ -101,6 +105,14 @@ fn choices_for(track: [Sample], gimbal: Gimbal) -> List<PoseSet> fails PlanError
     result.size == track.size and every at, choice in result {
       identical(gimbal.solutions_for(track[at]), some(choice.solutions))
     }
+  }
+
+  claim if fails error {
+    error is :out_of_reach(_) | :too_fast(_) | :not_a_rotation(_)
+  }
+
+  claim if fails :not_a_rotation(at) {
+    0 <= at < track.size and gimbal.solutions_for(track[at]) is none
   }
 
   limits = gimbal.limits(track.size)

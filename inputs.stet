@@ -60,6 +60,8 @@ fn validate_times(track: [Sample]) fails PlanError {
 
 // Returns none if the sample's orientation can't be normalized.
 fn Gimbal.solutions_for(self, sample: Sample) -> Solutions? {
+  claim (result is none) == (sample.orientation.normalize() is none)
+
   solutions.solve(try sample.orientation.normalize(), @order, @lock_tolerance.units)
 }
 

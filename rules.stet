@@ -6,6 +6,37 @@ spec fn is_in_order(track: [Sample]) -> Bool {
   every at in 1..track.size { track[at - 1].time_ms < track[at].time_ms }
 }
 
+spec fn is_well_formed(track: [Sample], gimbal: Gimbal, recording: [Window]) -> Bool {
+  gimbal.max_step >= 0
+    and gimbal.lock_tolerance >= 0
+    and (every travel in gimbal.travel { is_usable(travel) })
+    and is_in_order(track)
+    and (every sample in track { gimbal.solutions_for(sample) is not none })
+    and every window in recording { window.start_ms < window.end_ms }
+}
+
+spec fn is_usable(travel: Travel) -> Bool {
+  if travel is :between(low, high) { -1_000_000_000_000 <= low <= high <= 1_000_000_000_000 }
+}
+
+// An error about the input points at something that really is wrong with it.
+spec fn is_true_of_input(
+  error: PlanError,
+  track: [Sample],
+  gimbal: Gimbal,
+  recording: [Window],
+) -> Bool {
+  match error {
+    :out_of_order(at) => 0 < at < track.size and track[at].time_ms <= track[at - 1].time_ms
+    :not_a_rotation(at) => 0 <= at < track.size and gimbal.solutions_for(track[at]) is none
+    :empty_window(window) => recording.has(window) and window.end_ms <= window.start_ms
+    :bad_travel(axis) => 0 <= axis < 3 and not is_usable(gimbal.travel[axis])
+    :negative_step => gimbal.max_step < 0
+    :negative_tolerance => gimbal.lock_tolerance < 0
+    :blocked(_) | :out_of_reach(_) | :too_fast(_) => true  // These are about the shot.
+  }
+}
+
 // The flip lasts from one sample to the next, and the camera isn't recording at any time in that.
 spec fn is_unseen(flip: Flip, track: [Sample], recording: [Window]) -> Bool {
   0 < flip.sample < track.size

@@ -18,6 +18,7 @@ pub EmptyWindow is Shown {
 // Joins the windows that overlap or touch, and returns them in order of time.
 pub fn merge(windows: [Window]) -> List<Window> fails EmptyWindow {
   claim fails == windows.any(window => window.end_ms <= window.start_ms)
+  claim if fails EmptyWindow { window } { windows.has(window) and window.end_ms <= window.start_ms }
   claim if succeeds { are_sorted_and_apart(result) }
   claim if succeeds {
     every ms: Int { is_recording(result, ms) == is_recording(windows, ms) }
