@@ -9,6 +9,18 @@ pub const turn = 360 * degree
 // The angles of the three motors, from the gimbal's mount inward to the camera.
 pub type Pose = [Int; 3]
 
+// A pose as the claims see it. Its numbers have no bounds, since an endless axis has none.
+pub spec data Point { first: Int, middle: Int, third: Int }
+
+pub spec fn point(pose: Pose) -> Point { Point { first: pose[0], middle: pose[1], third: pose[2] } }
+
+pub spec fn is_whole_turns(angle: Int) -> Bool { angle.floor_mod(turn) == 0 }
+
+// Multiplies an angle by `sign`, which is 1 or -1.
+pub spec fn signed(sign: Int, angle: Int) -> Int {
+  if sign < 0 { -angle } else { angle }
+}
+
 pub fn from_radians(radians: F64) -> Int {
   (radians.to_degrees() * F64(degree)).round().to_int() else panic("a rotation's angles are finite")
 }

@@ -1,11 +1,61 @@
 // A patch holds many poses in a few numbers, so the search never has to list them.
 
-import ./angles { Pose, half_turn, turn }
-import ./span { Span }
+part proofs/patch
+
+import ./angles { Point, Pose, half_turn, point, signed, turn }
+import ./span { Span, allows }
 
 // The poses that come from `base` by any amount of `slide` (see Solutions), and any of each axis's
 // numbers of whole `turns`. An axis with none may add as many as it likes.
 pub data Patch { base: Pose, slope: Int, slide: Span, turns: [Span?; 3] }
+
+// An amount of slide, and each axis's number of whole turns.
+pub spec data Place { slide: Int, first: Int, middle: Int, third: Int }
+
+// Since the slide is less than a turn, a pose has only one place in the patch.
+pub spec fn Patch.is_valid(self) -> Bool {
+  (@slope == 1 or @slope == -1) and 0 <= @slide.low <= @slide.high < turn and every axis in 0..3 {
+    if @turns[axis] is some(span) { span.low <= span.high }
+  }
+}
+
+pub spec fn are_valid(patches: [Patch], slope: Int) -> Bool {
+  every part in patches { part.is_valid() and part.slope == slope }
+}
+
+pub spec fn Patch.has(self, pose: Point) -> Bool {
+  opaque
+  @has_place(@place_of(pose)) and @pose_at(@place_of(pose)) == pose
+}
+
+pub spec fn any_has(patches: [Patch], pose: Point) -> Bool {
+  any part in patches { part.has(pose) }
+}
+
+pub spec fn Patch.has_place(self, place: Place) -> Bool {
+  @slide.low <= place.slide <= @slide.high
+    and allows(@turns[0], place.first)
+    and allows(@turns[1], place.middle)
+    and allows(@turns[2], place.third)
+}
+
+pub spec fn Patch.pose_at(self, place: Place) -> Point {
+  Point {
+    first: @base[0] + place.slide + turn * place.first,
+    middle: @base[1] + turn * place.middle,
+    third: @base[2] + signed(@slope, place.slide) + turn * place.third,
+  }
+}
+
+pub spec fn Patch.place_of(self, pose: Point) -> Place {
+  slide = (pose.first - @base[0]).floor_mod(turn)
+  Place {
+    slide,
+    first: (pose.first - @base[0]).floor_div(turn),
+    middle: (pose.middle - @base[1]).floor_div(turn),
+    third: (pose.third - @base[2] - signed(@slope, slide)).floor_div(turn),
+  }
+}
 
 pub fn Patch.is_empty(self) -> Bool {
   @slide.is_empty() or @turns.any(turns => turns is some(span) and span.is_empty())
@@ -19,14 +69,33 @@ pub fn Patch.slid(self, amount: Int) -> Pose {
 // Returns a pose that's near `target`. The third axis gets as near as it can, so that a spin while
 // the camera looks straight down goes to the first axis.
 pub fn Patch.nearest(self, target: Pose) -> Pose {
+  proved require @is_valid()
+  claim @has(point(result))
+  claim every axis in 0..3 {
+    if @turns[axis] is none { (result[axis] - target[axis]).abs() <= half_turn }
+  }
+
   halfway = @slid((@slide.low + @slide.high) / 2)
   third = @nearest_on_axis(2, halfway[2], target[2])
   unslid_third = @base[2] + third - halfway[2]
-  var pose = @slid(@slide.nearest(@slope * (target[2] - unslid_third)))
-  for axis in 0..3 {
-    pose[axis] = @nearest_on_axis(axis, pose[axis], target[axis])
+  amount = @slide.nearest(@slope * (target[2] - unslid_third))
+  slid = @slid(amount)
+  pose = [
+    @nearest_on_axis(0, slid[0], target[0]),
+    @nearest_on_axis(1, slid[1], target[1]),
+    @nearest_on_axis(2, slid[2], target[2]),
+  ]
+
+  spec place = Place {
+    slide: amount,
+    first: (pose[0] - slid[0]).floor_div(turn),
+    middle: (pose[1] - slid[1]).floor_div(turn),
+    third: (pose[2] - slid[2]).floor_div(turn),
   }
 
+  prove @has_place(place)
+  prove @pose_at(place) == point(pose)
+  proof has_pose_at(self, place)
   pose
 }
 
@@ -39,13 +108,16 @@ fn Patch.nearest_on_axis(self, axis: Int, angle: Int, target: Int) -> Int {
 // Returns the numbers of whole turns that bring `angle` into `range`.
 pub fn turns_into(range: Span, angle: Int) -> Span { range.shifted(-angle).divided(turn) }
 
-pub fn Patch.of(pose: Pose) -> Patch {
+pub fn Patch.of(pose: Pose, slope: Int) -> Patch {
   no_turns = Span.point(0)
-  Patch { base: pose, slope: 1, slide: Span.point(0), turns: [no_turns, no_turns, no_turns] }
+  Patch { base: pose, slope, slide: Span.point(0), turns: [no_turns, no_turns, no_turns] }
 }
 
 // Adds to `found` the poses of this patch that are within `step` of a pose of `from` on every axis.
 pub fn Patch.add_near(self, from: Patch, step: Int, edit found: List<Patch>) {
+  proved require @is_valid() and are_valid(found, @slope)
+  claim are_valid(found, @slope)
+
   // The whole turns by which each axis could wrap, given all that the two slides can make up.
   first_wraps = turns_into(from.slide.minus(@slide).widened(step), @base[0] - from.base[0])
   middle_wraps = turns_into(Span.point(0).widened(step), @base[1] - from.base[1])
@@ -89,6 +161,9 @@ fn Patch.near_with_wraps(self, from: Patch, wraps: [Int; 3], step: Int) -> Patch
 
 // Joins what it can, or a long stay at lock would multiply the patches at every sample.
 fn add(edit patches: List<Patch>, part: Patch) {
+  proved require part.is_valid() and are_valid(patches, part.slope)
+  claim are_valid(patches, part.slope)
+
   if patches.any(other => other.covers(part)) { return }
   var joined = part
   for other in patches {

@@ -1,40 +1,105 @@
 // Sets of poses that all give one sample's orientation.
 
-import ./angles { Pose, half_turn, turn }
+part proofs/poses
+
+import ./angles { Point, Pose, half_turn, point, turn }
 import ./patch { Patch, turns_into }
 import ./solutions { Solutions }
-import ./span { Span }
+import ./span { Span, allows }
 
 // The angles that each axis can reach, or none for an axis that turns without end.
 pub type Limits = [Span?; 3]
 
-// No patch is empty.
+pub spec fn is_inside(limits: Limits, pose: Point) -> Bool {
+  allows(limits[0], pose.first) and allows(limits[1], pose.middle) and allows(limits[2], pose.third)
+}
+
 pub type PoseSet { pub readonly solutions: Solutions, patches: List<Patch> }
+  claim patch.are_valid(@patches, @solutions.slope)
+
+pub spec fn PoseSet.has(self, pose: Point) -> Bool { patch.any_has(@patches, pose) }
+
+// Whether every pose may add any number of whole turns on this axis.
+pub spec fn PoseSet.is_endless(self, axis: Int) -> Bool {
+  0 <= axis < 3 and every part in @patches { part.turns[axis] is none }
+}
 
 // Returns all the solutions that are within the limits.
 pub fn PoseSet.within(solutions: Solutions, limits: Limits) -> PoseSet {
+  claim identical(result.solutions, solutions)
+  claim every pose: Point {
+    result.has(pose) == (solutions.has(pose) and is_inside(limits, pose))
+  }
+
+  claim every axis in 0..3 {
+    if limits[axis] is none { result.is_endless(axis) }
+  }
+
   var patches = List<Patch>()
-  for base in [solutions.principal, solutions.mirror(solutions.principal)] {
-    slides = if solutions.is_locked { arcs(base, solutions.slope, limits) } else { [Span.point(0)] }
-    for slide in slides {
-      var part = Patch { base, slope: solutions.slope, slide, turns: [none, none, none] }
-      for axis, angle in part.slid(slide.low) {
-        part.turns[axis] = limits[axis].map(range => turns_into(range, angle))
-      }
+  add_within(solutions, solutions.principal, limits, edit patches)
 
-      if not part.is_empty() { patches.push(part) }
+  // Exactly at lock, the mirror is only a slide of half a turn.
+  if not solutions.is_locked or solutions.clearance() > 0 {
+    add_within(solutions, solutions.mirror(solutions.principal), limits, edit patches)
+  } else {
+    prove every pose: Point {
+      solutions.has(pose) == solutions.comes_from(point(solutions.principal), pose)
+    } by {
+      mirror_is_slide(solutions, pose)
     }
-
-    // Exactly at lock, the mirror is only a slide of half a turn.
-    if solutions.clearance() == 0 { break }
   }
 
   PoseSet { solutions, patches }
 }
 
+// Adds the poses that come from `base` and are within the limits.
+fn add_within(solutions: Solutions, base: Pose, limits: Limits, edit patches: List<Patch>) {
+  proved require every part in patches { suits(part, solutions, limits) }
+  claim every part in patches { suits(part, solutions, limits) }
+  claim every pose: Point {
+    patch.any_has(patches, pose)
+      == (patch.any_has(old patches, pose)
+        or (solutions.comes_from(point(base), pose) and is_inside(limits, pose)))
+  }
+
+  slides = if solutions.is_locked { arcs(base, solutions.slope, limits) } else { [Span.point(0)] }
+  for at, slide in slides {
+    invariant every part in patches { suits(part, solutions, limits) }
+    invariant every pose: Point {
+      patch.any_has(patches, pose)
+        == (patch.any_has(old patches, pose)
+          or (solutions.comes_from(point(base), pose)
+            and is_inside(limits, pose)
+            and any done in slides[..at] { allows(done, (pose.first - base[0]).floor_mod(turn)) }))
+    }
+
+    var part = Patch { base, slope: solutions.slope, slide, turns: [none, none, none] }
+    for axis, angle in part.slid(slide.low) {
+      part.turns[axis] = limits[axis].map(range => turns_into(range, angle))
+    }
+
+    prove every pose: Point {
+      part.has(pose)
+        == (solutions.comes_from(point(base), pose)
+          and is_inside(limits, pose)
+          and allows(slide, (pose.first - base[0]).floor_mod(turn)))
+    } by {
+      arc_has(part, solutions, limits, pose)
+    }
+
+    if not part.is_empty() { patches.push(part) }
+  }
+}
+
 // Cuts one full turn of slide wherever an outer axis crosses a limit, so that the same whole turns
 // are allowed all along each arc.
 fn arcs(base: Pose, slope: Int, limits: Limits) -> List<Span> {
+  proved require slope == 1 or slope == -1
+  claim every arc in result { is_arc(arc, base, slope, limits) }
+  claim every slide in 0..turn {
+    any arc in result { allows(arc, slide) }
+  }
+
   var cuts: List<Int> = [0, turn]
   for (axis, sign) in [(0, 1), (2, slope)] {
     range = limits[axis] else continue
@@ -51,6 +116,13 @@ pub fn PoseSet.is_empty(self) -> Bool { @patches.is_empty() }
 
 // Returns a pose that the motors can reach from `target` with little movement.
 pub fn PoseSet.nearest(self, target: Pose) -> Pose? {
+  claim (result is none) == @is_empty()
+  claim if result is some(pose) {
+    @has(point(pose)) and every axis in 0..3 {
+      if @is_endless(axis) { (pose[axis] - target[axis]).abs() <= half_turn }
+    }
+  }
+
   candidates = @patches.map(part => part.nearest(target))
   try candidates.min_by(pose => {
     moves = [(pose[0] - target[0]).abs(), (pose[1] - target[1]).abs(), (pose[2] - target[2]).abs()]
@@ -79,5 +151,7 @@ pub fn PoseSet.near(self, from: PoseSet, max_step: Int) -> PoseSet {
 
 // Returns the set that holds just `pose`, which has to be one of this set's.
 pub fn PoseSet.only(self, pose: Pose) -> PoseSet {
-  PoseSet { solutions: @solutions, patches: [Patch.of(pose)] }
+  claim every other: Point { result.has(other) == (other == point(pose)) }
+
+  PoseSet { solutions: @solutions, patches: [Patch.of(pose, @solutions.slope)] }
 }

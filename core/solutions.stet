@@ -1,17 +1,39 @@
 // The poses that give an orientation, whatever the gimbal's limits.
 
 import extra/space
-import ./angles { Pose, half_turn, quarter_turn }
+import ./angles { Point, Pose, half_turn, is_whole_turns, point, quarter_turn, signed, turn }
 
 // Away from gimbal lock there are two solutions, `principal` and its `mirror`, and any axis may add
 // whole turns. At lock the outer axes turn about the same line, so they may also slide: the first
 // moves by any amount, and the third by `slope` times that.
-pub data Solutions {
+pub type Solutions {
   orientation: space.Quat<F64>,
-  principal: Pose,
-  lock_angle: Int,  // The middle axis's angle at the nearest lock.
-  slope: Int,       // 1 or -1.
-  is_locked: Bool,
+  pub readonly principal: Pose,
+  pub readonly lock_angle: Int,  // The middle axis's angle at the nearest lock.
+  pub readonly slope: Int,
+  pub readonly is_locked: Bool,
+}
+  claim @slope == 1 or @slope == -1
+
+// Whether this pose gives the orientation.
+pub spec fn Solutions.has(self, pose: Point) -> Bool {
+  @comes_from(point(@principal), pose) or @comes_from(@mirrored(point(@principal)), pose)
+}
+
+// Whether whole turns, and at lock a slide, can take `base` to `pose`.
+pub spec fn Solutions.comes_from(self, base: Point, pose: Point) -> Bool {
+  slide = (pose.first - base.first).floor_mod(turn)
+  (@is_locked or slide == 0)
+    and is_whole_turns(pose.middle - base.middle)
+    and is_whole_turns(pose.third - base.third - signed(@slope, slide))
+}
+
+pub spec fn Solutions.mirrored(self, pose: Point) -> Point {
+  Point {
+    first: pose.first + half_turn,
+    middle: 2 * @lock_angle - pose.middle,
+    third: pose.third + half_turn,
+  }
 }
 
 // `orientation` has to be normalized. It counts as locked if no slide would take the camera further

@@ -42,3 +42,8 @@ pub fn Span.union(self, other: Span) -> Span? {
   if @widened(1).intersection(other).is_empty() { return none }
   Span { low: min(@low, other.low), high: max(@high, other.high) }
 }
+
+// Whether `n` is in `range`. With no range, every number is.
+pub spec fn allows(range: Span?, n: Int) -> Bool {
+  if range is some(span) { span.low <= n <= span.high }
+}
