@@ -101,6 +101,7 @@ pub fn plan(track: [Sample], gimbal: Gimbal, recording: [Window]) -> Plan fails 
 
 // Returns the poses that each sample may have.
 fn choices_for(track: [Sample], gimbal: Gimbal) -> List<PoseSet> fails PlanError {
+  proved require gimbal.max_step >= 0
   claim if succeeds {
     result.size == track.size and every at, choice in result {
       identical(gimbal.solutions_for(track[at]), some(choice.solutions))

@@ -21,17 +21,38 @@ pub spec fn signed(sign: Int, angle: Int) -> Int {
   if sign < 0 { -angle } else { angle }
 }
 
+// No axis moves more than `step` from one pose to the other.
+pub spec fn are_near(a: Point, b: Point, step: Int) -> Bool {
+  (a.first - b.first).abs() <= step
+    and (a.middle - b.middle).abs() <= step
+    and (a.third - b.third).abs() <= step
+}
+
+// The most that any axis has to move from one pose to the other, if whole turns don't count.
+pub spec fn distance(a: Point, b: Point) -> Int {
+  max(
+    shorter_way(b.first - a.first),
+    max(shorter_way(b.middle - a.middle), shorter_way(b.third - a.third)),
+  )
+}
+
+pub spec fn shorter_way(angle: Int) -> Int { min(angle.floor_mod(turn), (-angle).floor_mod(turn)) }
+
 pub fn from_radians(radians: F64) -> Int {
   (radians.to_degrees() * F64(degree)).round().to_int() else panic("a rotation's angles are finite")
 }
 
 // Returns the angle between two directions, by the shorter way around.
 pub fn separation(a: Int, b: Int) -> Int {
+  claim result == shorter_way(b - a)
+
   forward = (b - a).floor_mod(turn)
   min(forward, turn - forward)
 }
 
 // Returns the largest separation on any axis.
 pub fn pose_separation(a: Pose, b: Pose) -> Int {
+  claim result == distance(point(a), point(b))
+
   max(separation(a[0], b[0]), max(separation(a[1], b[1]), separation(a[2], b[2])))
 }

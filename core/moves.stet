@@ -21,6 +21,8 @@ pub fn flip_kind(from: Pose, to: Pose, arriving: Solutions) -> FlipKind {
 // Whether the track outruns the motors, through no fault of the limits or the lock. Calling such a
 // move a flip would only hide that.
 pub fn is_too_fast(from: Solutions, to: Solutions, max_step: Int) -> Bool {
+  proved require max_step >= 0
+
   is_near_lock = min(from.clearance(), to.clearance()) <= near_lock
   if is_near_lock and from.camera_turn(to) <= max_step { return false }
 

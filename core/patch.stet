@@ -2,7 +2,7 @@
 
 part proofs/patch
 
-import ./angles { Point, Pose, half_turn, point, signed, turn }
+import ./angles { Point, Pose, are_near, half_turn, point, signed, turn }
 import ./span { Span, allows }
 
 // The poses that come from `base` by any amount of `slide` (see Solutions), and any of each axis's
@@ -30,6 +30,20 @@ pub spec fn Patch.has(self, pose: Point) -> Bool {
 
 pub spec fn any_has(patches: [Patch], pose: Point) -> Bool {
   any part in patches { part.has(pose) }
+}
+
+pub spec fn Patch.has_near(self, pose: Point, step: Int) -> Bool {
+  any other: Point { @has(other) and are_near(other, pose, step) }
+}
+
+// None of the patches can slide.
+pub spec fn are_fixed(patches: [Patch]) -> Bool {
+  every part in patches { part.slide.high == 0 }
+}
+
+// Every patch may add any number of whole turns on this axis.
+pub spec fn are_endless(patches: [Patch], axis: Int) -> Bool {
+  0 <= axis < 3 and every part in patches { part.turns[axis] is none }
 }
 
 pub spec fn Patch.has_place(self, place: Place) -> Bool {
@@ -115,8 +129,12 @@ pub fn Patch.of(pose: Pose, slope: Int) -> Patch {
 
 // Adds to `found` the poses of this patch that are within `step` of a pose of `from` on every axis.
 pub fn Patch.add_near(self, from: Patch, step: Int, edit found: List<Patch>) {
-  proved require @is_valid() and are_valid(found, @slope)
-  claim are_valid(found, @slope)
+  proved require @is_valid() and from.is_valid() and step >= 0 and are_valid(found, @slope)
+  claim every pose: Point {
+    any_has(found, pose) == (any_has(old found, pose) or (@has(pose) and from.has_near(pose, step)))
+  }
+
+  claim keeps_shape(found, old found, self, from)
 
   // The whole turns by which each axis could wrap, given all that the two slides can make up.
   first_wraps = turns_into(from.slide.minus(@slide).widened(step), @base[0] - from.base[0])
@@ -124,9 +142,34 @@ pub fn Patch.add_near(self, from: Patch, step: Int, edit found: List<Patch>) {
   third_slides = from.slide.times(from.slope).minus(@slide.times(@slope))
   third_wraps = turns_into(third_slides.widened(step), @base[2] - from.base[2])
 
+  prove every pose: Point {
+    every other: Point {
+      if is_pair(self, pose, from, other, step) {
+        wraps = wraps_between(self, pose, from, other)
+        allows(first_wraps, wraps.first)
+          and allows(middle_wraps, wraps.middle)
+          and allows(third_wraps, wraps.third)
+      }
+    }
+  } by {
+    wraps_are_bounded(self, pose, from, other, step)
+  }
+
   for first in first_wraps.low..=first_wraps.high {
+    invariant keeps_shape(found, old found, self, from)
+      and adds_only_near(found, old found, self, from, step)
+    invariant has_wraps_before(found, self, from, step, first, middle_wraps.low, third_wraps.low)
+
     for middle in middle_wraps.low..=middle_wraps.high {
+      invariant keeps_shape(found, old found, self, from)
+        and adds_only_near(found, old found, self, from, step)
+      invariant has_wraps_before(found, self, from, step, first, middle, third_wraps.low)
+
       for third in third_wraps.low..=third_wraps.high {
+        invariant keeps_shape(found, old found, self, from)
+          and adds_only_near(found, old found, self, from, step)
+        invariant has_wraps_before(found, self, from, step, first, middle, third)
+
         part = @near_with_wraps(from, [first, middle, third], step)
         if not part.is_empty() { add(edit found, part) }
       }
@@ -136,6 +179,26 @@ pub fn Patch.add_near(self, from: Patch, step: Int, edit found: List<Patch>) {
 
 // Returns the poses within a step of a pose of `from` that has `wraps` fewer whole turns.
 fn Patch.near_with_wraps(self, from: Patch, wraps: [Int; 3], step: Int) -> Patch {
+  proved require @is_valid() and from.is_valid()
+  proved require (@base[1] + turn * wraps[1] - from.base[1]).abs() <= step
+  claim is_narrowed(result, self, from, wraps, step)
+  claim every pose: Point {
+    if result.has(pose) { @has(pose) and from.has_near(pose, step) }
+  } by {
+    narrowed_is_near(result, self, from, wraps, step, pose)
+  }
+
+  claim every pose: Point {
+    every other: Point {
+      if is_pair(self, pose, from, other, step)
+          and wraps_between(self, pose, from, other) == point(wraps) {
+        result.has(pose) and not result.is_empty()
+      }
+    }
+  } by {
+    near_is_narrowed(result, self, from, wraps, step, pose, other)
+  }
+
   var turns = @turns
   for axis, before in from.turns {
     reached = (before else continue).shifted(wraps[axis])
@@ -162,14 +225,46 @@ fn Patch.near_with_wraps(self, from: Patch, wraps: [Int; 3], step: Int) -> Patch
 // Joins what it can, or a long stay at lock would multiply the patches at every sample.
 fn add(edit patches: List<Patch>, part: Patch) {
   proved require part.is_valid() and are_valid(patches, part.slope)
+  claim every pose: Point {
+    any_has(patches, pose) == (any_has(old patches, pose) or part.has(pose))
+  }
+
   claim are_valid(patches, part.slope)
+  claim if are_fixed(old patches) and part.slide.high == 0 { are_fixed(patches) }
+  claim every axis in 0..3 {
+    if are_endless(old patches, axis) and part.turns[axis] is none { are_endless(patches, axis) }
+  }
 
   if patches.any(other => other.covers(part)) { return }
   var joined = part
   for other in patches {
-    if other.base == part.base and other.turns == part.turns {
-      if joined.slide.union(other.slide) is some(both) { joined.slide = both }
+    invariant joined == Patch { ..part, slide: joined.slide } and joined.is_valid()
+    invariant joined.slide.low <= part.slide.low and part.slide.high <= joined.slide.high
+    invariant if are_fixed(patches) and part.slide.high == 0 { joined.slide.high == 0 }
+    invariant every pose: Point {
+      if joined.has(pose) { part.has(pose) or any_has(patches, pose) }
     }
+
+    if other.base == part.base and other.turns == part.turns {
+      if joined.slide.union(other.slide) is some(both) {
+        prove every pose: Point {
+          if Patch { ..part, slide: both }.has(pose) { joined.has(pose) or other.has(pose) }
+        } by {
+          unfold Patch { ..part, slide: both }.has(pose)
+          unfold joined.has(pose)
+          unfold other.has(pose)
+        }
+
+        joined.slide = both
+      }
+    }
+  }
+
+  prove every pose: Point {
+    if part.has(pose) { joined.has(pose) }
+  } by {
+    unfold part.has(pose)
+    unfold joined.has(pose)
   }
 
   patches.retain(other => not joined.covers(other))
@@ -178,6 +273,12 @@ fn add(edit patches: List<Patch>, part: Patch) {
 
 // Both patches have to be for the same sample, so that their slopes are equal.
 fn Patch.covers(self, other: Patch) -> Bool {
+  claim if result and @slope == other.slope {
+    every pose: Point {
+      if other.has(pose) { @has(pose) }
+    }
+  }
+
   if @base != other.base or not @slide.covers(other.slide) { return false }
   for axis, turns in @turns {
     mine = turns else continue

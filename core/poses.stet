@@ -4,7 +4,7 @@ part proofs/poses
 
 import ./angles { Point, Pose, half_turn, point, turn }
 import ./patch { Patch, turns_into }
-import ./solutions { Solutions }
+import ./solutions { Solutions, is_step }
 import ./span { Span, allows }
 
 // The angles that each axis can reach, or none for an axis that turns without end.
@@ -16,13 +16,19 @@ pub spec fn is_inside(limits: Limits, pose: Point) -> Bool {
 
 pub type PoseSet { pub readonly solutions: Solutions, patches: List<Patch> }
   claim patch.are_valid(@patches, @solutions.slope)
+  claim @solutions.is_locked or patch.are_fixed(@patches)
 
 pub spec fn PoseSet.has(self, pose: Point) -> Bool { patch.any_has(@patches, pose) }
 
-// Whether every pose may add any number of whole turns on this axis.
-pub spec fn PoseSet.is_endless(self, axis: Int) -> Bool {
-  0 <= axis < 3 and every part in @patches { part.turns[axis] is none }
+// Whether one of these poses is a step from `pose`, which is one of `to`.
+pub spec fn PoseSet.steps_to(self, to: Solutions, pose: Point, max_step: Int) -> Bool {
+  any other: Point {
+    @has(other) and is_step(@solutions, other, to, pose, max_step)
+  }
 }
+
+// Whether every pose may add any number of whole turns on this axis.
+pub spec fn PoseSet.is_endless(self, axis: Int) -> Bool { patch.are_endless(@patches, axis) }
 
 // Returns all the solutions that are within the limits.
 pub fn PoseSet.within(solutions: Solutions, limits: Limits) -> PoseSet {
@@ -133,16 +139,61 @@ pub fn PoseSet.nearest(self, target: Pose) -> Pose? {
 // Returns the poses that the gimbal can reach without a flip from some pose of `from`. That works
 // the same both forward and backward in time.
 pub fn PoseSet.near(self, from: PoseSet, max_step: Int) -> PoseSet {
+  proved require max_step >= 0
+  claim identical(result.solutions, @solutions)
+  claim every pose: Point {
+    result.has(pose) == (@has(pose) and from.steps_to(@solutions, pose, max_step))
+  }
+
+  claim every axis in 0..3 {
+    if @is_endless(axis) and from.is_endless(axis) { result.is_endless(axis) }
+  }
+
   // Flips have to be told from steps even if the maximum step is large enough to hide one. So no
   // step goes the long way around, or to the further of two solutions.
   step = min(max_step, half_turn)
   are_solutions_distinct = not @solutions.is_locked and not from.solutions.is_locked
 
   var patches = List<Patch>()
-  for part in @patches {
-    for source in from.patches {
+  for at, part in @patches {
+    invariant is_shaped_like(patches, self, from)
+    invariant every pose: Point {
+      patch.any_has(patches, pose)
+        == (patch.any_has(@patches[..at], pose) and from.steps_to(@solutions, pose, max_step))
+    }
+
+    spec before = patches
+    for next, source in from.patches {
+      invariant is_shaped_like(patches, self, from)
+      invariant every pose: Point {
+        patch.any_has(patches, pose)
+          == (patch.any_has(before, pose)
+            or (part.has(pose) and any done in from.patches[..next] {
+              leads_to(done, from.solutions, @solutions, pose, max_step)
+            }))
+      }
+
+      prove every pose: Point {
+        if part.has(pose) {
+          leads_to(source, from.solutions, @solutions, pose, max_step)
+            == (source.has_near(pose, step)
+              and not (are_solutions_distinct
+                and @solutions.switches(point(source.base), point(part.base))))
+        }
+      } by {
+        bases_decide(source, from.solutions, part, @solutions, pose, max_step)
+      }
+
       if are_solutions_distinct and @solutions.is_switch(source.base, part.base) { continue }
       part.add_near(source, step, edit patches)
+    }
+
+    prove every pose: Point {
+      from.steps_to(@solutions, pose, max_step) == any source in from.patches {
+        leads_to(source, from.solutions, @solutions, pose, max_step)
+      }
+    } by {
+      steps_by_patch(from, @solutions, pose, max_step)
     }
   }
 

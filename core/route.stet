@@ -13,6 +13,7 @@ pub data Schedule { flips: List<Int>, blocked: List<Int> }
 // A flip may end on any pose, so no earlier one could have got further. Each sample is visited at
 // most twice.
 pub fn schedule(choices: [PoseSet], may_flip: [Bool], max_step: Int) -> Schedule {
+  proved require max_step >= 0
   require may_flip.size == choices.size
   claim every flip in result.flips { 0 < flip < choices.size and may_flip[flip] }
   claim every sample in result.blocked { 0 < sample < choices.size and not may_flip[sample] }
@@ -39,6 +40,7 @@ pub fn schedule(choices: [PoseSet], may_flip: [Bool], max_step: Int) -> Schedule
 // Returns the first sample that can't be reached from `start` without a flip, or the number of
 // samples if all can be.
 fn run_end(choices: [PoseSet], start: Int, max_step: Int) -> Int {
+  proved require max_step >= 0
   claim start < result <= choices.size
 
   var reach = choices[start]
@@ -53,6 +55,7 @@ fn run_end(choices: [PoseSet], start: Int, max_step: Int) -> Int {
 // Returns a pose for each sample, given the flips of a schedule in which nothing is blocked.
 // It narrows `choices` in place, since a copy would double a long track's memory.
 pub fn follow(edit choices: List<PoseSet>, flips: [Int], max_step: Int) -> List<Pose> {
+  proved require max_step >= 0
   claim result.size == choices.size and choices.size == old choices.size
 
   var is_flip = List.filled(choices.size, false)

@@ -89,5 +89,18 @@ pub fn Solutions.mirror(self, pose: Pose) -> Pose {
 
 // Whether a move to `to`, which is one of these solutions, passes over a nearer one.
 pub fn Solutions.is_switch(self, from: Pose, to: Pose) -> Bool {
+  claim result == @switches(point(from), point(to))
+
   angles.pose_separation(from, @mirror(to)) < angles.pose_separation(from, to)
+}
+
+pub spec fn Solutions.switches(self, from: Point, to: Point) -> Bool {
+  opaque
+  angles.distance(from, @mirrored(to)) < angles.distance(from, to)
+}
+
+// Whether the gimbal can go from `a` to `b` without a flip. They're poses of `from` and of `to`.
+pub spec fn is_step(from: Solutions, a: Point, to: Solutions, b: Point, max_step: Int) -> Bool {
+  angles.are_near(a, b, min(max_step, half_turn))
+    and (from.is_locked or to.is_locked or not to.switches(a, b))
 }

@@ -7,3 +7,188 @@ pub proof fn has_pose_at(part: Patch, place: Place) {
   claim part.place_of(part.pose_at(place)) == place
   claim part.has(part.pose_at(place))
 }
+
+// `found` is still valid, and has no slide or bound on its turns that it couldn't have inherited.
+pub spec fn keeps_shape(found: [Patch], before: [Patch], part: Patch, from: Patch) -> Bool {
+  are_valid(found, part.slope)
+    and (if are_fixed(before) and part.slide.high == 0 { are_fixed(found) })
+    and every axis in 0..3 {
+      if are_endless(before, axis) and part.turns[axis] is none and from.turns[axis] is none {
+        are_endless(found, axis)
+      }
+    }
+}
+
+spec fn adds_only_near(
+  found: [Patch],
+  before: [Patch],
+  part: Patch,
+  from: Patch,
+  step: Int,
+) -> Bool {
+  (every pose: Point {
+    if any_has(before, pose) { any_has(found, pose) }
+  })
+    and every pose: Point {
+      if any_has(found, pose) {
+        any_has(before, pose) or (part.has(pose) and from.has_near(pose, step))
+      }
+    }
+}
+
+spec fn is_pair(part: Patch, pose: Point, from: Patch, other: Point, step: Int) -> Bool {
+  part.has(pose) and from.has(other) and are_near(other, pose, step)
+}
+
+// How many more whole turns `pose` has than `other`, on each axis.
+spec fn wraps_between(part: Patch, pose: Point, from: Patch, other: Point) -> Point {
+  opaque
+  (here, there) = (part.place_of(pose), from.place_of(other))
+  Point {
+    first: here.first - there.first,
+    middle: here.middle - there.middle,
+    third: here.third - there.third,
+  }
+}
+
+// `found` has the poses for all the wraps that come before these, in the order of `add_near`'s
+// loops.
+spec fn has_wraps_before(
+  found: [Patch],
+  part: Patch,
+  from: Patch,
+  step: Int,
+  first: Int,
+  middle: Int,
+  third: Int,
+) -> Bool {
+  every pose: Point {
+    every other: Point {
+      wraps = wraps_between(part, pose, from, other)
+      is_before = wraps.first < first
+        or (wraps.first == first
+          and (wraps.middle < middle or (wraps.middle == middle and wraps.third < third)))
+      if is_pair(part, pose, from, other, step) and is_before { any_has(found, pose) }
+    }
+  }
+}
+
+proof fn wraps_are_bounded(part: Patch, pose: Point, from: Patch, other: Point, step: Int) {
+  spec wraps = wraps_between(part, pose, from, other)
+  spec first = part.base[0] + turn * wraps.first - from.base[0]
+  spec third = part.base[2] + turn * wraps.third - from.base[2]
+  claim if is_pair(part, pose, from, other, step) {
+    from.slide.low - part.slide.high - step <= first <= from.slide.high - part.slide.low + step
+      and (part.base[1] + turn * wraps.middle - from.base[1]).abs() <= step
+      and lowest_third(from) - highest_third(part) - step
+        <= third
+        <= highest_third(from) - lowest_third(part) + step
+  }
+
+  unfold part.has(pose)
+  unfold from.has(other)
+  unfold wraps_between(part, pose, from, other)
+}
+
+spec fn lowest_third(part: Patch) -> Int {
+  if part.slope < 0 { -part.slide.high } else { part.slide.low }
+}
+
+spec fn highest_third(part: Patch) -> Int {
+  if part.slope < 0 { -part.slide.low } else { part.slide.high }
+}
+
+// What `near_with_wraps` works out: the places of `part` that some place of `from` is near.
+spec fn is_narrowed(narrowed: Patch, part: Patch, from: Patch, wraps: [Int; 3], step: Int) -> Bool {
+  narrowed.base == part.base
+    and narrowed.slope == part.slope
+    and (every axis in 0..3 {
+      are_shared(narrowed.turns[axis], part.turns[axis], from.turns[axis], wraps[axis])
+    })
+    and every slide in 0..turn {
+      allows(narrowed.slide, slide)
+        == (allows(part.slide, slide) and can_match(part, slide, from, wraps, step))
+    }
+    and (narrowed.slide.low > narrowed.slide.high
+      or (part.slide.low <= narrowed.slide.low and narrowed.slide.high <= part.slide.high))
+}
+
+spec fn are_shared(turns: Span?, own: Span?, before: Span?, wraps: Int) -> Bool {
+  earlier = before else return turns == own
+  span = turns else return false
+  mine = own else return span.low == earlier.low + wraps and span.high == earlier.high + wraps
+  span.low == max(mine.low, earlier.low + wraps)
+    and span.high == min(mine.high, earlier.high + wraps)
+}
+
+// The least slide of `from` that isn't too far below this slide of `part`, on either outer axis.
+spec fn least_match(part: Patch, slide: Int, from: Patch, wraps: [Int; 3], step: Int) -> Int {
+  first = part.base[0] + turn * wraps[0] + slide - from.base[0]
+  third = part.base[2] + turn * wraps[2] + signed(part.slope, slide) - from.base[2]
+  max(from.slide.low, max(first, signed(from.slope, third)) - step)
+}
+
+spec fn can_match(part: Patch, slide: Int, from: Patch, wraps: [Int; 3], step: Int) -> Bool {
+  first = part.base[0] + turn * wraps[0] + slide - from.base[0]
+  third = part.base[2] + turn * wraps[2] + signed(part.slope, slide) - from.base[2]
+  least_match(part, slide, from, wraps, step)
+    <= min(from.slide.high, min(first, signed(from.slope, third)) + step)
+}
+
+proof fn narrowed_is_near(
+  narrowed: Patch,
+  part: Patch,
+  from: Patch,
+  wraps: [Int; 3],
+  step: Int,
+  pose: Point,
+) {
+  require from.is_valid(), is_narrowed(narrowed, part, from, wraps, step)
+  require (part.base[1] + turn * wraps[1] - from.base[1]).abs() <= step
+  claim if narrowed.has(pose) { part.has(pose) and from.has_near(pose, step) }
+
+  if narrowed.has(pose) {
+    unfold narrowed.has(pose)
+    unfold part.has(pose)
+    here = part.place_of(pose)
+    prove narrowed.place_of(pose) == here
+    prove can_match(part, here.slide, from, wraps, step)
+    there = Place {
+      slide: least_match(part, here.slide, from, wraps, step),
+      first: here.first - wraps[0],
+      middle: here.middle - wraps[1],
+      third: here.third - wraps[2],
+    }
+
+    has_pose_at(from, there)
+    prove are_near(from.pose_at(there), part.pose_at(here), step)
+  }
+}
+
+proof fn near_is_narrowed(
+  narrowed: Patch,
+  part: Patch,
+  from: Patch,
+  wraps: [Int; 3],
+  step: Int,
+  pose: Point,
+  other: Point,
+) {
+  require is_narrowed(narrowed, part, from, wraps, step)
+  claim if is_pair(part, pose, from, other, step)
+      and wraps_between(part, pose, from, other) == point(wraps) {
+    narrowed.has(pose) and not narrowed.is_empty()
+  }
+
+  if is_pair(part, pose, from, other, step)
+      and wraps_between(part, pose, from, other) == point(wraps) {
+    unfold narrowed.has(pose)
+    unfold part.has(pose)
+    unfold from.has(other)
+    unfold wraps_between(part, pose, from, other)
+    here = part.place_of(pose)
+    prove narrowed.place_of(pose) == here
+    prove can_match(part, here.slide, from, wraps, step)
+    prove narrowed.has_place(here)
+  }
+}

@@ -3,9 +3,12 @@
 part of poses
 
 spec fn suits(part: Patch, solutions: Solutions, limits: Limits) -> Bool {
-  part.is_valid() and part.slope == solutions.slope and every axis in 0..3 {
-    if limits[axis] is none { part.turns[axis] is none }
-  }
+  part.is_valid()
+    and part.slope == solutions.slope
+    and (solutions.is_locked or part.slide.high == 0)
+    and every axis in 0..3 {
+      if limits[axis] is none { part.turns[axis] is none }
+    }
 }
 
 // Neither outer axis crosses a limit along the arc, whatever its whole turns.
@@ -90,4 +93,91 @@ proof fn arc_has(part: Patch, solutions: Solutions, limits: Limits, pose: Point)
 proof fn mirror_is_slide(solutions: Solutions, pose: Point) {
   require solutions.is_locked, solutions.principal[1] == solutions.lock_angle
   claim solutions.has(pose) == solutions.comes_from(point(solutions.principal), pose)
+}
+
+spec fn is_shaped_like(patches: [Patch], to: PoseSet, from: PoseSet) -> Bool {
+  patch.are_valid(patches, to.solutions.slope)
+    and (to.solutions.is_locked or patch.are_fixed(patches))
+    and every axis in 0..3 {
+      if to.is_endless(axis) and from.is_endless(axis) { patch.are_endless(patches, axis) }
+    }
+}
+
+spec fn leads_to(
+  source: Patch,
+  from: Solutions,
+  to: Solutions,
+  pose: Point,
+  max_step: Int,
+) -> Bool {
+  opaque
+  any other: Point {
+    source.has(other) and is_step(from, other, to, pose, max_step)
+  }
+}
+
+proof fn steps_by_patch(from: PoseSet, to: Solutions, pose: Point, max_step: Int) {
+  claim from.steps_to(to, pose, max_step)
+    == any source in from.patches { leads_to(source, from.solutions, to, pose, max_step) }
+}
+
+// Away from lock, a patch's poses differ only by whole turns, so all of them switch or none does.
+proof fn bases_decide(
+  source: Patch,
+  from: Solutions,
+  part: Patch,
+  to: Solutions,
+  pose: Point,
+  max_step: Int,
+) {
+  spec is_switch =
+    not from.is_locked and not to.is_locked and to.switches(point(source.base), point(part.base))
+
+  require from.is_locked or source.slide.high == 0, to.is_locked or part.slide.high == 0
+
+  claim if part.has(pose) {
+    leads_to(source, from, to, pose, max_step)
+      == (source.has_near(pose, min(max_step, half_turn)) and not is_switch)
+  }
+
+  unfold leads_to(source, from, to, pose, max_step)
+  if part.has(pose) and not from.is_locked and not to.is_locked {
+    prove every other: Point {
+      if source.has(other) { to.switches(other, pose) == is_switch }
+    } by {
+      unfold source.has(other)
+      unfold part.has(pose)
+      turns_dont_switch(to, other, point(source.base), pose, point(part.base))
+    }
+  }
+}
+
+spec fn are_turns_apart(a: Point, b: Point) -> Bool {
+  angles.is_whole_turns(a.first - b.first)
+    and angles.is_whole_turns(a.middle - b.middle)
+    and angles.is_whole_turns(a.third - b.third)
+}
+
+proof fn turns_dont_switch(to: Solutions, a: Point, a_base: Point, b: Point, b_base: Point) {
+  require are_turns_apart(a, a_base), are_turns_apart(b, b_base)
+  claim to.switches(a, b) == to.switches(a_base, b_base)
+
+  unfold to.switches(a, b)
+  unfold to.switches(a_base, b_base)
+  turns_keep_distance(a, a_base, b, b_base)
+  turns_keep_distance(a, a_base, to.mirrored(b), to.mirrored(b_base))
+}
+
+proof fn turns_keep_distance(a: Point, a_base: Point, b: Point, b_base: Point) {
+  require are_turns_apart(a, a_base), are_turns_apart(b, b_base)
+  claim angles.distance(a, b) == angles.distance(a_base, b_base)
+
+  same_way(b.first - a.first, b_base.first - a_base.first)
+  same_way(b.middle - a.middle, b_base.middle - a_base.middle)
+  same_way(b.third - a.third, b_base.third - a_base.third)
+}
+
+proof fn same_way(a: Int, b: Int) {
+  require angles.is_whole_turns(a - b) or angles.is_whole_turns(a + b)
+  claim angles.shorter_way(a) == angles.shorter_way(b)
 }
