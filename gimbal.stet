@@ -3,10 +3,10 @@
 
 pub module
 
-part inputs, errors, rules
+part inputs, errors, rules, proofs/gimbal
 
 import extra/space
-import ./core/angles { Pose }
+import ./core/angles { Point, Pose, point }
 import ./core/moves
 import ./core/poses { Limits, PoseSet }
 import ./core/route
@@ -59,6 +59,9 @@ pub fn plan(track: [Sample], gimbal: Gimbal, recording: [Window]) -> Plan fails 
   }
 
   claim if succeeds { keeps_to_step(result, gimbal) }
+  claim if succeeds {
+    every at, pose in result.angles { gives(pose, track[at], gimbal) }
+  }
 
   claim if fails :blocked(conflicts) {
     not conflicts.is_empty() and every conflict in conflicts { names_lock(conflict, track, gimbal) }
@@ -88,26 +91,24 @@ pub fn plan(track: [Sample], gimbal: Gimbal, recording: [Window]) -> Plan fails 
     fail :blocked(conflicts_at(schedule.blocked, track, choices, merged))
   }
 
+  spec all = choices
   path = route.follow(edit choices, schedule.flips, gimbal.max_step.units)
+  prove every at, pose in path { is_within_limits(in_degrees(pose), gimbal) } by {
+    stays_within_limits(all, track, gimbal, path, at)
+  }
+
   flips = schedule.flips.map(sample => {
     kind = moves.flip_kind(path[sample - 1], path[sample], choices[sample].solutions)
     Flip { sample, start_ms: track[sample - 1].time_ms, end_ms: track[sample].time_ms, kind }
   })
 
-  made = Plan { angles: path.map(pose => in_degrees(pose)), flips }
-  if not is_safe_for_motors(made, gimbal) { panic("the search kept to the limits and the step") }
-  made
+  Plan { angles: path.map(pose => in_degrees(pose)), flips }
 }
 
 // Returns the poses that each sample may have.
 fn choices_for(track: [Sample], gimbal: Gimbal) -> List<PoseSet> fails PlanError {
   proved require gimbal.max_step >= 0
-  claim if succeeds {
-    result.size == track.size and every at, choice in result {
-      identical(gimbal.solutions_for(track[at]), some(choice.solutions))
-    }
-  }
-
+  claim if succeeds { are_choices(result, track, gimbal) }
   claim if fails error {
     error is :out_of_reach(_) | :too_fast(_) | :not_a_rotation(_)
   }
@@ -119,6 +120,9 @@ fn choices_for(track: [Sample], gimbal: Gimbal) -> List<PoseSet> fails PlanError
   limits = gimbal.limits(track.size)
   var choices = List<PoseSet>()
   for at, sample in track {
+    invariant choices.size == at
+      and every done, choice in choices { is_choice(choice, track[done], gimbal, limits) }
+
     all = gimbal.solutions_for(sample) else fail :not_a_rotation(at)
     choice = PoseSet.within(all, limits)
     if choice.is_empty() { fail :out_of_reach(at) }

@@ -68,6 +68,8 @@ fn Gimbal.solutions_for(self, sample: Sample) -> Solutions? {
 // Leaves out limits that a track of this many samples can't get to. Keeping count of the turns on
 // both outer axes makes a long spin at lock slow, and a caller may write a huge limit to mean none.
 fn Gimbal.limits(self, samples: Size) -> Limits {
+  claim every axis in 0..3 { stands_for(result[axis], @travel[axis], samples) }
+
   var limits: Limits = [none, none, none]
   for axis, travel in @travel {
     :between(low, high) = travel else continue

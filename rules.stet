@@ -1,4 +1,4 @@
-// The rules that a plan keeps, and the last check that it goes through.
+// The rules that `plan` keeps, in the words that its claims use.
 
 part of gimbal
 
@@ -49,6 +49,15 @@ spec fn is_within_limits(pose: [Degrees; 3], gimbal: Gimbal) -> Bool {
   every axis in 0..3 {
     if gimbal.travel[axis] is :between(low, high) { low <= pose[axis] <= high }
   }
+}
+
+spec fn exact(pose: [Degrees; 3]) -> Point {
+  Point { first: pose[0].units, middle: pose[1].units, third: pose[2].units }
+}
+
+// The pose is one of those that were worked out for the sample's orientation.
+spec fn gives(pose: [Degrees; 3], sample: Sample, gimbal: Gimbal) -> Bool {
+  gimbal.solutions_for(sample) is some(all) and all.has(exact(pose))
 }
 
 spec fn keeps_to_step(made: Plan, gimbal: Gimbal) -> Bool {
@@ -114,32 +123,4 @@ spec fn is_nearer_lock(conflict: Conflict, before: Solutions, after: Solutions) 
     and every end in [before, after] {
       conflict.clearance.units <= (end.principal[1] - end.lock_angle).abs()
     }
-}
-
-// The search's arithmetic isn't proved, so this keeps a slip in it from ever reaching a motor.
-fn is_safe_for_motors(made: Plan, gimbal: Gimbal) -> Bool {
-  claim if result {
-    every pose in made.angles { is_within_limits(pose, gimbal) }
-  }
-
-  claim if result { keeps_to_step(made, gimbal) }
-
-  var next_flip = 0
-  for at, pose in made.angles {
-    is_flip = made.flips.get(next_flip)?.sample == at
-    if is_flip { next_flip += 1 }
-    for axis in 0..3 {
-      if gimbal.travel[axis] is :between(low, high) and not (low <= pose[axis] <= high) {
-        return false
-      }
-
-      if at > 0
-          and not is_flip
-          and (pose[axis] - made.angles[at - 1][axis]).abs() > gimbal.max_step {
-        return false
-      }
-    }
-  }
-
-  true
 }

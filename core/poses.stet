@@ -202,6 +202,7 @@ pub fn PoseSet.near(self, from: PoseSet, max_step: Int) -> PoseSet {
 
 // Returns the set that holds just `pose`, which has to be one of this set's.
 pub fn PoseSet.only(self, pose: Pose) -> PoseSet {
+  claim identical(result.solutions, @solutions)
   claim every other: Point { result.has(other) == (other == point(pose)) }
 
   PoseSet { solutions: @solutions, patches: [Patch.of(pose, @solutions.slope)] }
