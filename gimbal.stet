@@ -59,8 +59,28 @@ pub fn plan(track: [Sample], gimbal: Gimbal, recording: [Window]) -> Plan fails 
   }
 
   claim if succeeds { keeps_to_step(result, gimbal) }
+  claim if succeeds { keeps_rules(result, track, gimbal, recording) }
+
+  // No other plan has fewer flips, or later ones.
   claim if succeeds {
-    every at, pose in result.angles { gives(pose, track[at], gimbal) }
+    every other: Plan {
+      if keeps_rules(other, track, gimbal, recording) {
+        route.are_no_worse(flipped_samples(result), flipped_samples(other))
+      }
+    }
+  }
+
+  // It's blocked only if there's no plan, and every conflict is one that can't be avoided.
+  claim if fails :blocked(_) {
+    every other: Plan { not keeps_rules(other, track, gimbal, recording) }
+  }
+
+  claim if fails :blocked(conflicts) {
+    every other: Plan {
+      if follows(other, track, gimbal) {
+        every conflict in conflicts { is_caught(other, conflict.sample, track, recording) }
+      }
+    }
   }
 
   claim if fails :blocked(conflicts) {
@@ -87,6 +107,13 @@ pub fn plan(track: [Sample], gimbal: Gimbal, recording: [Window]) -> Plan fails 
   })
 
   schedule = route.schedule(choices, may_flip, gimbal.max_step.units)
+  prove every at in 1..track.size { may_flip[at] == not is_recorded(at, track, recording) }
+  prove every other: Plan {
+    if follows(other, track, gimbal) { is_beaten(other, schedule, track, gimbal, recording) }
+  } by {
+    beats_plan(other, schedule, choices, may_flip, track, gimbal, recording)
+  }
+
   if not schedule.blocked.is_empty() {
     fail :blocked(conflicts_at(schedule.blocked, track, choices, merged))
   }
@@ -102,7 +129,14 @@ pub fn plan(track: [Sample], gimbal: Gimbal, recording: [Window]) -> Plan fails 
     Flip { sample, start_ms: track[sample - 1].time_ms, end_ms: track[sample].time_ms, kind }
   })
 
-  Plan { angles: path.map(pose => in_degrees(pose)), flips }
+  made = Plan { angles: path.map(pose => in_degrees(pose)), flips }
+  prove flipped_samples(made) == schedule.flips
+  prove every at, pose in made.angles { gives(pose, track[at], gimbal) }
+  prove every at in 1..track.size {
+    flipped_samples(made).has(at) or is_smooth(made, at, track, gimbal)
+  }
+
+  made
 }
 
 // Returns the poses that each sample may have.

@@ -60,6 +60,53 @@ spec fn gives(pose: [Degrees; 3], sample: Sample, gimbal: Gimbal) -> Bool {
   gimbal.solutions_for(sample) is some(all) and all.has(exact(pose))
 }
 
+// Whether this is a plan that the caller could use.
+spec fn keeps_rules(made: Plan, track: [Sample], gimbal: Gimbal, recording: [Window]) -> Bool {
+  follows(made, track, gimbal) and every flip in made.flips { is_unseen(flip, track, recording) }
+}
+
+// The plan gives the track within the limits, and owns up to every flip, wherever those fall.
+spec fn follows(made: Plan, track: [Sample], gimbal: Gimbal) -> Bool {
+  made.angles.size == track.size
+    and (every at, pose in made.angles {
+      gives(pose, track[at], gimbal) and is_within_limits(pose, gimbal)
+    })
+    and route.are_ascending(flipped_samples(made))
+    and every at in 1..track.size {
+      flipped_samples(made).has(at) or is_smooth(made, at, track, gimbal)
+    }
+}
+
+spec fn flipped_samples(made: Plan) -> [Int] { made.flips.map(flip => flip.sample) }
+
+// The move to this sample is within the maximum step and half a turn, and doesn't change solution.
+spec fn is_smooth(made: Plan, sample: Int, track: [Sample], gimbal: Gimbal) -> Bool {
+  0 < sample < min(track.size, made.angles.size)
+    and gimbal.solutions_for(track[sample - 1]) is some(from)
+    and gimbal.solutions_for(track[sample]) is some(to)
+    and solutions.is_step(
+      from,
+      exact(made.angles[sample - 1]),
+      to,
+      exact(made.angles[sample]),
+      gimbal.max_step.units,
+    )
+}
+
+// The camera records some of the move to this sample.
+spec fn is_recorded(sample: Int, track: [Sample], recording: [Window]) -> Bool {
+  0 < sample < track.size and any ms in track[sample - 1].time_ms..=track[sample].time_ms {
+    windows.is_recording(recording, ms)
+  }
+}
+
+// The plan flips in the unbroken series of recorded moves that ends at this sample.
+spec fn is_caught(made: Plan, sample: Int, track: [Sample], recording: [Window]) -> Bool {
+  any flip in flipped_samples(made) {
+    flip <= sample and every at in flip..=sample { is_recorded(at, track, recording) }
+  }
+}
+
 spec fn keeps_to_step(made: Plan, gimbal: Gimbal) -> Bool {
   every at in 1..made.angles.size {
     is_step(made.angles[at - 1], made.angles[at], gimbal)

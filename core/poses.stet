@@ -118,7 +118,12 @@ fn arcs(base: Pose, slope: Int, limits: Limits) -> List<Span> {
   List.filled_by(cuts.size - 1, i => Span { low: cuts[i], high: cuts[i + 1] - 1 })
 }
 
-pub fn PoseSet.is_empty(self) -> Bool { @patches.is_empty() }
+pub fn PoseSet.is_empty(self) -> Bool {
+  claim result == every pose: Point { not @has(pose) }
+
+  proof if @patches.first() is some(part) { patch.has_a_pose(part) }
+  @patches.is_empty()
+}
 
 // Returns a pose that the motors can reach from `target` with little movement.
 pub fn PoseSet.nearest(self, target: Pose) -> Pose? {

@@ -18,6 +18,48 @@ pub spec fn is_step_to(choices: [PoseSet], sample: Int, a: Point, b: Point, max_
     and is_step(choices[sample - 1].solutions, a, choices[sample].solutions, b, max_step)
 }
 
+// Any way through the samples, and not only the one that's chosen.
+pub spec data Route { poses: List<Point>, flips: List<Int> }
+
+// The route has one of each sample's poses, and every move that isn't one of its flips is a step.
+pub spec fn Route.fits(self, choices: [PoseSet], max_step: Int) -> Bool {
+  @poses.size == choices.size
+    and are_ascending(@flips)
+    and (every at, pose in @poses { choices[at].has(pose) })
+    and every at in 1..choices.size {
+      @flips.has(at) or is_step_to(choices, at, @poses[at - 1], @poses[at], max_step)
+    }
+}
+
+pub spec fn are_ascending(samples: [Int]) -> Bool {
+  every i in 0..samples.size {
+    every j in 0..i { samples[j] < samples[i] }
+  }
+}
+
+pub spec fn are_allowed(flips: [Int], may_flip: [Bool]) -> Bool {
+  every flip in flips { 0 < flip < may_flip.size and may_flip[flip] }
+}
+
+// `other` has at least as many flips, and each comes no later than its counterpart here.
+pub spec fn are_no_worse(flips: [Int], other: [Int]) -> Bool {
+  flips.size <= other.size and every i, flip in flips { other[i] <= flip }
+}
+
+// One of the flips is among the moves that lead up to this sample with no chance to flip.
+pub spec fn is_caught(flips: [Int], sample: Int, may_flip: [Bool]) -> Bool {
+  sample < may_flip.size and any flip in flips {
+    0 < flip <= sample and every at in flip..=sample { not may_flip[at] }
+  }
+}
+
+// The other route is caught wherever this schedule is blocked. If it's never caught, it has no
+// fewer flips, and no later ones.
+pub spec fn beats(flips: [Int], blocked: [Int], other: Route, may_flip: [Bool]) -> Bool {
+  (every sample in blocked { is_caught(other.flips, sample, may_flip) })
+    and if are_allowed(other.flips, may_flip) { are_no_worse(flips, other.flips) }
+}
+
 pub spec fn is_endless(choices: [PoseSet], axis: Int) -> Bool {
   every choice in choices { choice.is_endless(axis) }
 }
@@ -34,18 +76,40 @@ pub fn schedule(choices: [PoseSet], may_flip: [Bool], max_step: Int) -> Schedule
   require may_flip.size == choices.size
   claim every flip in result.flips { 0 < flip < choices.size and may_flip[flip] }
   claim every sample in result.blocked { 0 < sample < choices.size and not may_flip[sample] }
-  claim every i in 1..result.blocked.size { result.blocked[i - 1] < result.blocked[i] }
+  claim are_ascending(result.flips) and are_ascending(result.blocked)
+  claim every other: Route {
+    if other.fits(choices, max_step) { beats(result.flips, result.blocked, other, may_flip) }
+  }
 
   var flips = List<Int>(), blocked = List<Int>()
   var start = 0
   while start < choices.size {
+    invariant 0 <= start and are_ascending(flips) and are_ascending(blocked)
+    invariant (every flip in flips { flip <= start })
+      and every sample in blocked { sample <= start }
+    invariant every other: Route {
+      if other.fits(choices, max_step) { beats(flips, blocked, other, may_flip) }
+    }
+
     end = run_end(choices, start, max_step)
     if end == choices.size { break }
     if may_flip[start + 1..=end].find_last_where(allowed => allowed) is some(offset) {
+      prove every other: Route {
+        if other.fits(choices, max_step) {
+          beats(flips + [start + 1 + offset], blocked, other, may_flip)
+        }
+      } by {
+        last_chance_is_best(flips, blocked, other, may_flip, start, start + 1 + offset, end)
+      }
+
       start += 1 + offset
       flips.push(start)
     } else {
       // The search carries on, so that one report can name every window that's in trouble.
+      prove every other: Route {
+        if other.fits(choices, max_step) { is_caught(other.flips, end, may_flip) }
+      }
+
       start = end
       blocked.push(end)
     }
@@ -59,10 +123,28 @@ pub fn schedule(choices: [PoseSet], may_flip: [Bool], max_step: Int) -> Schedule
 fn run_end(choices: [PoseSet], start: Int, max_step: Int) -> Int {
   proved require max_step >= 0
   claim start < result <= choices.size
+  claim every other: Route {
+    if result < choices.size and other.fits(choices, max_step) {
+      flips_between(other.flips, start, result)
+    }
+  }
 
   var reach = choices[start]
   for at in start + 1..choices.size {
+    invariant identical(reach.solutions, choices[at - 1].solutions)
+    invariant every other: Route {
+      if other.fits(choices, max_step) {
+        flips_between(other.flips, start, at - 1) or reach.has(other.poses[at - 1])
+      }
+    }
+
     reach = choices[at].near(reach, max_step)
+    prove every other: Route {
+      if other.fits(choices, max_step) {
+        flips_between(other.flips, start, at) or reach.has(other.poses[at])
+      }
+    }
+
     if reach.is_empty() { return at }
   }
 

@@ -41,3 +41,56 @@ proof fn stays_within_limits(
 
   claim is_within_limits(in_degrees(path[at]), gimbal)
 }
+
+spec fn route_of(made: Plan) -> route.Route {
+  route.Route { poses: made.angles.map(pose => exact(pose)), flips: flipped_samples(made) }
+}
+
+proof fn plan_fits(made: Plan, choices: [PoseSet], track: [Sample], gimbal: Gimbal) {
+  require are_choices(choices, track, gimbal), follows(made, track, gimbal)
+  claim route_of(made).fits(choices, gimbal.max_step.units)
+
+  prove every at, pose in made.angles { choices[at].has(exact(pose)) }
+}
+
+spec fn is_beaten(
+  other: Plan,
+  schedule: route.Schedule,
+  track: [Sample],
+  gimbal: Gimbal,
+  recording: [Window],
+) -> Bool {
+  (every sample in schedule.blocked { is_caught(other, sample, track, recording) })
+    and if keeps_rules(other, track, gimbal, recording) {
+      schedule.blocked.is_empty() and route.are_no_worse(schedule.flips, flipped_samples(other))
+    }
+}
+
+proof fn beats_plan(
+  other: Plan,
+  schedule: route.Schedule,
+  choices: [PoseSet],
+  may_flip: [Bool],
+  track: [Sample],
+  gimbal: Gimbal,
+  recording: [Window],
+) {
+  require are_choices(choices, track, gimbal), may_flip.size == track.size
+  require every at in 1..track.size { may_flip[at] == not is_recorded(at, track, recording) }
+  require if route_of(other).fits(choices, gimbal.max_step.units) {
+    route.beats(schedule.flips, schedule.blocked, route_of(other), may_flip)
+  }
+
+  claim if follows(other, track, gimbal) { is_beaten(other, schedule, track, gimbal, recording) }
+
+  if follows(other, track, gimbal) {
+    plan_fits(other, choices, track, gimbal)
+    prove every sample in schedule.blocked { is_caught(other, sample, track, recording) }
+    if keeps_rules(other, track, gimbal, recording) {
+      prove route.are_allowed(flipped_samples(other), may_flip)
+      if schedule.blocked.first() is some(sample) {
+        prove not route.is_caught(flipped_samples(other), sample, may_flip)
+      }
+    }
+  }
+}

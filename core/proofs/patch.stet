@@ -192,3 +192,19 @@ proof fn near_is_narrowed(
     prove narrowed.has_place(here)
   }
 }
+
+pub proof fn has_a_pose(part: Patch) {
+  require part.is_valid()
+  claim any pose: Point { part.has(pose) }
+
+  has_pose_at(part, Place {
+    slide: part.slide.low,
+    first: fewest(part.turns[0]),
+    middle: fewest(part.turns[1]),
+    third: fewest(part.turns[2]),
+  })
+}
+
+spec fn fewest(turns: Span?) -> Int {
+  if turns is some(span) { span.low } else { 0 }
+}
