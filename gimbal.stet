@@ -142,7 +142,10 @@ pub fn plan(track: [Sample], gimbal: Gimbal, recording: [Window]) -> Plan fails 
 // Returns the poses that each sample may have.
 fn choices_for(track: [Sample], gimbal: Gimbal) -> List<PoseSet> fails PlanError {
   proved require gimbal.max_step >= 0
-  claim if succeeds { are_choices(result, track, gimbal) }
+  claim if succeeds {
+    are_choices(result, track, gimbal) and route.are_usable(result)
+  }
+
   claim if fails error {
     error is :out_of_reach(_) | :too_fast(_) | :not_a_rotation(_)
   }
@@ -154,6 +157,15 @@ fn choices_for(track: [Sample], gimbal: Gimbal) -> List<PoseSet> fails PlanError
   limits = gimbal.limits(track.size)
   var choices = List<PoseSet>()
   for at, sample in track {
+    invariant route.are_usable(choices)
+    invariant if choices.last() is some(last) {
+      solutions.is_nearest_lock(
+        last.solutions.lock_angle,
+        gimbal.order,
+        last.solutions.principal[1],
+      )
+    }
+
     invariant choices.size == at
       and every done, choice in choices { is_choice(choice, track[done], gimbal, limits) }
 

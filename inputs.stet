@@ -61,6 +61,9 @@ fn validate_times(track: [Sample]) fails PlanError {
 // Returns none if the sample's orientation can't be normalized.
 fn Gimbal.solutions_for(self, sample: Sample) -> Solutions? {
   claim (result is none) == (sample.orientation.normalize() is none)
+  claim if result is some(all) {
+    solutions.is_nearest_lock(all.lock_angle, @order, all.principal[1])
+  }
 
   solutions.solve(try sample.orientation.normalize(), @order, @lock_tolerance.units)
 }

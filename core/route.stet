@@ -60,6 +60,28 @@ pub spec fn beats(flips: [Int], blocked: [Int], other: Route, may_flip: [Bool]) 
     and if are_allowed(other.flips, may_flip) { are_no_worse(flips, other.flips) }
 }
 
+// Every sample has a pose, and they're all for one axis order, whose locks are half a turn apart.
+pub spec fn are_usable(choices: [PoseSet]) -> Bool {
+  (every choice in choices { has_a_pose(choice) }) and every at in 1..choices.size {
+    solutions.share_locks(choices[at - 1].solutions, choices[at].solutions)
+  }
+}
+
+pub spec fn has_a_pose(choice: PoseSet) -> Bool {
+  any pose: Point { choice.has(pose) }
+}
+
+// Up to `end`, steps can get to each sample from the last flip before it, or else from the start.
+pub spec fn runs_through(choices: [PoseSet], flips: [Int], end: Int, max_step: Int) -> Bool {
+  every start in 0..end {
+    every at in start..end {
+      if (start == 0 or flips.has(start)) and not flips_between(flips, start, at) {
+        is_run(choices, start, at, max_step)
+      }
+    }
+  }
+}
+
 pub spec fn is_endless(choices: [PoseSet], axis: Int) -> Bool {
   every choice in choices { choice.is_endless(axis) }
 }
@@ -72,8 +94,9 @@ pub spec fn gains_half_turns(route: [Pose], axis: Int) -> Bool {
 // A flip may end on any pose, so no earlier one could have got further. Each sample is visited at
 // most twice.
 pub fn schedule(choices: [PoseSet], may_flip: [Bool], max_step: Int) -> Schedule {
-  proved require max_step >= 0
+  proved require max_step >= 0 and are_usable(choices)
   require may_flip.size == choices.size
+  claim if result.blocked.is_empty() { runs_through(choices, result.flips, choices.size, max_step) }
   claim every flip in result.flips { 0 < flip < choices.size and may_flip[flip] }
   claim every sample in result.blocked { 0 < sample < choices.size and not may_flip[sample] }
   claim are_ascending(result.flips) and are_ascending(result.blocked)
@@ -87,11 +110,16 @@ pub fn schedule(choices: [PoseSet], may_flip: [Bool], max_step: Int) -> Schedule
     invariant 0 <= start and are_ascending(flips) and are_ascending(blocked)
     invariant (every flip in flips { flip <= start })
       and every sample in blocked { sample <= start }
+    invariant if blocked.is_empty() {
+      (start == 0 or flips.has(start)) and runs_through(choices, flips, start, max_step)
+    }
+
     invariant every other: Route {
       if other.fits(choices, max_step) { beats(flips, blocked, other, may_flip) }
     }
 
     end = run_end(choices, start, max_step)
+    prove if blocked.is_empty() { runs_through(choices, flips, end, max_step) }
     if end == choices.size { break }
     if may_flip[start + 1..=end].find_last_where(allowed => allowed) is some(offset) {
       prove every other: Route {
@@ -121,8 +149,9 @@ pub fn schedule(choices: [PoseSet], may_flip: [Bool], max_step: Int) -> Schedule
 // Returns the first sample that can't be reached from `start` without a flip, or the number of
 // samples if all can be.
 fn run_end(choices: [PoseSet], start: Int, max_step: Int) -> Int {
-  proved require max_step >= 0
+  proved require max_step >= 0 and are_usable(choices)
   claim start < result <= choices.size
+  claim every at in start..result { is_run(choices, start, at, max_step) }
   claim every other: Route {
     if result < choices.size and other.fits(choices, max_step) {
       flips_between(other.flips, start, result)
@@ -130,7 +159,18 @@ fn run_end(choices: [PoseSet], start: Int, max_step: Int) -> Int {
   }
 
   var reach = choices[start]
+  prove every pose: Point {
+    if reach.has(pose) { can_reach(choices, start, start, pose, max_step) }
+  } by {
+    reach_start(choices, start, pose, max_step)
+  }
+
   for at in start + 1..choices.size {
+    invariant every pose: Point {
+      if reach.has(pose) { can_reach(choices, start, at - 1, pose, max_step) }
+    }
+
+    invariant every done in start..at { is_run(choices, start, done, max_step) }
     invariant identical(reach.solutions, choices[at - 1].solutions)
     invariant every other: Route {
       if other.fits(choices, max_step) {
@@ -138,11 +178,25 @@ fn run_end(choices: [PoseSet], start: Int, max_step: Int) -> Int {
       }
     }
 
+    prove every from: Point {
+      every to: Point {
+        if reach.has(from) and is_step_to(choices, at, from, to, max_step) and choices[at].has(to) {
+          can_reach(choices, start, at, to, max_step)
+        }
+      }
+    } by {
+      reach_next(choices, start, at, from, to, max_step)
+    }
+
     reach = choices[at].near(reach, max_step)
     prove every other: Route {
       if other.fits(choices, max_step) {
         flips_between(other.flips, start, at) or reach.has(other.poses[at])
       }
+    }
+
+    prove every pose: Point {
+      if reach.has(pose) { can_reach(choices, start, at, pose, max_step) }
     }
 
     if reach.is_empty() { return at }
@@ -155,6 +209,8 @@ fn run_end(choices: [PoseSet], start: Int, max_step: Int) -> Int {
 // It narrows `choices` in place, since a copy would double a long track's memory.
 pub fn follow(edit choices: List<PoseSet>, flips: [Int], max_step: Int) -> List<Pose> {
   proved require max_step >= 0
+    and are_usable(choices)
+    and runs_through(choices, flips, choices.size, max_step)
   claim result.size == choices.size and choices.size == old choices.size
   claim every at, pose in result { (old choices)[at].has(point(pose)) }
   claim every at in 1..result.size {
@@ -175,12 +231,24 @@ pub fn follow(edit choices: List<PoseSet>, flips: [Int], max_step: Int) -> List<
     is_flip[flip] = true
   }
 
+  proof if not choices.is_empty() { starts_alive(choices, flips, choices.size - 1, max_step) }
+
   // Dead ends are dropped first, so that any pose that's left will last until the next flip.
   for at in reverse 1..choices.size {
     invariant are_narrowed(choices, old choices)
+    invariant every left in 0..at - 1 { identical(choices[left], (old choices)[left]) }
+    invariant every done in max(at - 1, 0)..choices.size { has_a_pose(choices[done]) }
+    invariant every done in at..choices.size {
+      is_flip[done] or leads_on(choices[done - 1], choices[done], max_step)
+    }
+
+    invariant choices.is_empty() or is_alive(choices[at - 1], old choices, flips, at - 1, max_step)
 
     if not is_flip[at] {
       choices[at - 1] = choices[at - 1].near(choices[at], max_step)
+      proof stays_alive(choices[at - 1], choices[at], old choices, flips, at, max_step)
+    } else {
+      proof starts_alive(old choices, flips, at - 1, max_step)
     }
   }
 
@@ -200,9 +268,27 @@ pub fn follow(edit choices: List<PoseSet>, flips: [Int], max_step: Int) -> List<
     next = if at == 0 or is_flip[at] {
       choice.nearest(pose)
     } else {
-      choice.near(choices[at - 1].only(pose), max_step).nearest(pose)
+      steps = choice.near(choices[at - 1].only(pose), max_step)
+      prove every other: Point {
+        if choice.has(other)
+            and is_step(choice.solutions, other, choices[at - 1].solutions, point(pose), max_step) {
+          steps.has(other)
+        }
+      } by {
+        solutions.step_reverses(
+          choice.solutions,
+          other,
+          choices[at - 1].solutions,
+          point(pose),
+          max_step,
+        )
+      }
+
+      steps.nearest(pose)
     }
 
+    // This is what shows that the claims don't rest on the panic.
+    prove next is not none
     pose = next else panic("the schedule found a way through")
     route.push(pose)
   }

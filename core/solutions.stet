@@ -1,5 +1,7 @@
 // The poses that give an orientation, whatever the gimbal's limits.
 
+part proofs/solutions
+
 import extra/space
 import ./angles { Point, Pose, half_turn, is_whole_turns, point, quarter_turn, signed, turn }
 
@@ -103,4 +105,9 @@ pub spec fn Solutions.switches(self, from: Point, to: Point) -> Bool {
 pub spec fn is_step(from: Solutions, a: Point, to: Solutions, b: Point, max_step: Int) -> Bool {
   angles.are_near(a, b, min(max_step, half_turn))
     and (from.is_locked or to.is_locked or not to.switches(a, b))
+}
+
+// Their locks are the same, or half a turn apart, as they are for any two samples of one gimbal.
+pub spec fn share_locks(a: Solutions, b: Solutions) -> Bool {
+  is_whole_turns(2 * (a.lock_angle - b.lock_angle))
 }

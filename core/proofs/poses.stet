@@ -147,37 +147,7 @@ proof fn bases_decide(
     } by {
       unfold source.has(other)
       unfold part.has(pose)
-      turns_dont_switch(to, other, point(source.base), pose, point(part.base))
+      solutions.turns_dont_switch(to, other, point(source.base), pose, point(part.base))
     }
   }
-}
-
-spec fn are_turns_apart(a: Point, b: Point) -> Bool {
-  angles.is_whole_turns(a.first - b.first)
-    and angles.is_whole_turns(a.middle - b.middle)
-    and angles.is_whole_turns(a.third - b.third)
-}
-
-proof fn turns_dont_switch(to: Solutions, a: Point, a_base: Point, b: Point, b_base: Point) {
-  require are_turns_apart(a, a_base), are_turns_apart(b, b_base)
-  claim to.switches(a, b) == to.switches(a_base, b_base)
-
-  unfold to.switches(a, b)
-  unfold to.switches(a_base, b_base)
-  turns_keep_distance(a, a_base, b, b_base)
-  turns_keep_distance(a, a_base, to.mirrored(b), to.mirrored(b_base))
-}
-
-proof fn turns_keep_distance(a: Point, a_base: Point, b: Point, b_base: Point) {
-  require are_turns_apart(a, a_base), are_turns_apart(b, b_base)
-  claim angles.distance(a, b) == angles.distance(a_base, b_base)
-
-  same_way(b.first - a.first, b_base.first - a_base.first)
-  same_way(b.middle - a.middle, b_base.middle - a_base.middle)
-  same_way(b.third - a.third, b_base.third - a_base.third)
-}
-
-proof fn same_way(a: Int, b: Int) {
-  require angles.is_whole_turns(a - b) or angles.is_whole_turns(a + b)
-  claim angles.shorter_way(a) == angles.shorter_way(b)
 }

@@ -48,3 +48,159 @@ proof fn last_chance_is_best(
     }
   }
 }
+
+// A pose for each sample from `start` on.
+spec data Run { start: Int, poses: List<Point> }
+
+spec fn Run.arrives(self, choices: [PoseSet], at: Int, pose: Point, max_step: Int) -> Bool {
+  0 <= @start <= at < choices.size
+    and @poses.size == at - @start + 1
+    and @poses[at - @start] == pose
+    and (every i, visited in @poses { choices[@start + i].has(visited) })
+    and every i in 1..@poses.size {
+      is_step_to(choices, @start + i, @poses[i - 1], @poses[i], max_step)
+    }
+}
+
+// Steps lead from some pose at `start` to this one at `at`.
+spec fn can_reach(choices: [PoseSet], start: Int, at: Int, pose: Point, max_step: Int) -> Bool {
+  opaque
+  any run: Run {
+    run.start == start and run.arrives(choices, at, pose, max_step)
+  }
+}
+
+proof fn reach_start(choices: [PoseSet], start: Int, pose: Point, max_step: Int) {
+  require 0 <= start < choices.size
+  claim if choices[start].has(pose) { can_reach(choices, start, start, pose, max_step) }
+
+  unfold can_reach(choices, start, start, pose, max_step)
+  prove if choices[start].has(pose) {
+    Run { start, poses: [pose] }.arrives(choices, start, pose, max_step)
+  }
+}
+
+proof fn reach_next(
+  choices: [PoseSet],
+  start: Int,
+  at: Int,
+  from: Point,
+  to: Point,
+  max_step: Int,
+) {
+  claim if can_reach(choices, start, at - 1, from, max_step)
+      and is_step_to(choices, at, from, to, max_step)
+      and choices[at].has(to) {
+    can_reach(choices, start, at, to, max_step)
+  }
+
+  unfold can_reach(choices, start, at - 1, from, max_step)
+  unfold can_reach(choices, start, at, to, max_step)
+  if is_step_to(choices, at, from, to, max_step) and choices[at].has(to) {
+    prove every run: Run {
+      if run.arrives(choices, at - 1, from, max_step) {
+        Run { start: run.start, poses: run.poses + [to] }.arrives(choices, at, to, max_step)
+      }
+    }
+  }
+}
+
+proof fn reach_back(choices: [PoseSet], start: Int, at: Int, pose: Point, max_step: Int) {
+  require 0 <= start < at < choices.size
+  claim if can_reach(choices, start, at, pose, max_step) {
+    any before: Point {
+      choices[at - 1].has(before)
+        and can_reach(choices, start, at - 1, before, max_step)
+        and is_step_to(choices, at, before, pose, max_step)
+    }
+  }
+
+  unfold can_reach(choices, start, at, pose, max_step)
+  prove every run: Run {
+    if run.start == start and run.arrives(choices, at, pose, max_step) {
+      before = run.poses[at - 1 - start]
+      choices[at - 1].has(before)
+        and can_reach(choices, start, at - 1, before, max_step)
+        and is_step_to(choices, at, before, pose, max_step)
+    }
+  } by {
+    before = run.poses[at - 1 - start]
+    prove Run { start, poses: run.poses[..at - start] }.arrives(choices, at - 1, before, max_step)
+    unfold can_reach(choices, start, at - 1, before, max_step)
+  }
+}
+
+spec fn is_run(choices: [PoseSet], start: Int, end: Int, max_step: Int) -> Bool {
+  any pose: Point { can_reach(choices, start, end, pose, max_step) }
+}
+
+// The last flip up to this sample, or else the first sample.
+spec fn run_start(flips: [Int], at: Int) -> Int {
+  claim if at >= 0 {
+    0 <= result <= at
+      and (result == 0 or flips.has(result))
+      and not flips_between(flips, result, at)
+  }
+
+  if at <= 0 or flips.has(at) { at } else { run_start(flips, at - 1) }
+}
+
+// What's left of a sample's poses still has one that can be reached from the start of its run.
+spec fn is_alive(left: PoseSet, choices: [PoseSet], flips: [Int], at: Int, max_step: Int) -> Bool {
+  any pose: Point {
+    left.has(pose) and can_reach(choices, run_start(flips, at), at, pose, max_step)
+  }
+}
+
+spec fn leads_on(from: PoseSet, to: PoseSet, max_step: Int) -> Bool {
+  every pose: Point {
+    if from.has(pose) { to.steps_to(from.solutions, pose, max_step) }
+  }
+}
+
+proof fn starts_alive(choices: [PoseSet], flips: [Int], at: Int, max_step: Int) {
+  require 0 <= at < choices.size, runs_through(choices, flips, choices.size, max_step)
+  claim is_alive(choices[at], choices, flips, at, max_step)
+
+  prove is_run(choices, run_start(flips, at), at, max_step)
+}
+
+proof fn stays_alive(
+  before: PoseSet,
+  after: PoseSet,
+  choices: [PoseSet],
+  flips: [Int],
+  at: Int,
+  max_step: Int,
+) {
+  require 0 < at < choices.size, not flips.has(at), are_usable(choices)
+  require identical(after.solutions, choices[at].solutions),
+    is_alive(after, choices, flips, at, max_step)
+  require every pose: Point {
+    if choices[at - 1].has(pose) and after.steps_to(choices[at - 1].solutions, pose, max_step) {
+      before.has(pose)
+    }
+  }
+
+  claim is_alive(before, choices, flips, at - 1, max_step)
+
+  start = run_start(flips, at)
+  prove start == run_start(flips, at - 1)
+  prove every a: Point {
+    every b: Point {
+      if choices[at - 1].has(a) and after.has(b) and is_step_to(choices, at, a, b, max_step) {
+        before.has(a)
+      }
+    }
+  } by {
+    solutions.step_reverses(choices[at - 1].solutions, a, after.solutions, b, max_step)
+  }
+
+  prove every b: Point {
+    if after.has(b) and can_reach(choices, start, at, b, max_step) {
+      is_alive(before, choices, flips, at - 1, max_step)
+    }
+  } by {
+    reach_back(choices, start, at, b, max_step)
+  }
+}
