@@ -91,6 +91,21 @@ pub fn plan(track: [Sample], gimbal: Gimbal, recording: [Window]) -> Plan fails 
     names_windows(conflicts, track, merged)
   }
 
+  claim if fails :out_of_reach(at) { is_out_of_reach(at, track, gimbal) }
+  claim if fails :too_fast(at) { is_too_fast(at, track, gimbal) }
+  claim if succeeds {
+    every at in 1..track.size { not is_too_fast(at, track, gimbal) }
+  }
+
+  // A shot that needs no flip is never refused.
+  claim every other: Plan {
+    if is_well_formed(track, gimbal, recording)
+        and follows(other, track, gimbal)
+        and other.flips.is_empty() {
+      succeeds and result.flips.is_empty()
+    }
+  }
+
   // It never takes malformed input, and never calls input malformed that isn't.
   claim if succeeds { is_well_formed(track, gimbal, recording) }
   claim if fails error { is_true_of_input(error, track, gimbal, recording) }
@@ -150,6 +165,12 @@ fn choices_for(track: [Sample], gimbal: Gimbal) -> List<PoseSet> fails PlanError
     error is :out_of_reach(_) | :too_fast(_) | :not_a_rotation(_)
   }
 
+  claim if fails :out_of_reach(at) { is_out_of_reach(at, track, gimbal) }
+  claim if fails :too_fast(at) { is_too_fast(at, track, gimbal) }
+  claim if succeeds {
+    every at in 1..track.size { not is_too_fast(at, track, gimbal) }
+  }
+
   claim if fails :not_a_rotation(at) {
     0 <= at < track.size and gimbal.solutions_for(track[at]) is none
   }
@@ -158,6 +179,7 @@ fn choices_for(track: [Sample], gimbal: Gimbal) -> List<PoseSet> fails PlanError
   var choices = List<PoseSet>()
   for at, sample in track {
     invariant route.are_usable(choices)
+    invariant every done in 1..at { not is_too_fast(done, track, gimbal) }
     invariant if choices.last() is some(last) {
       solutions.is_nearest_lock(
         last.solutions.lock_angle,

@@ -93,6 +93,20 @@ spec fn is_smooth(made: Plan, sample: Int, track: [Sample], gimbal: Gimbal) -> B
     )
 }
 
+// No pose within the limits gives this sample.
+spec fn is_out_of_reach(sample: Int, track: [Sample], gimbal: Gimbal) -> Bool {
+  0 <= sample < track.size and every pose: [Degrees; 3] {
+    not (gives(pose, track[sample], gimbal) and is_within_limits(pose, gimbal))
+  }
+}
+
+spec fn is_too_fast(sample: Int, track: [Sample], gimbal: Gimbal) -> Bool {
+  0 < sample < track.size
+    and gimbal.solutions_for(track[sample - 1]) is some(from)
+    and gimbal.solutions_for(track[sample]) is some(to)
+    and moves.outruns(from, to, gimbal.max_step.units)
+}
+
 // The camera records some of the move to this sample.
 spec fn is_recorded(sample: Int, track: [Sample], recording: [Window]) -> Bool {
   0 < sample < track.size and any ms in track[sample - 1].time_ms..=track[sample].time_ms {

@@ -1,8 +1,8 @@
 // What it means when a move between two samples is longer than the maximum step.
 
-import ./angles { Pose, degree, half_turn }
+import ./angles { Point, Pose, are_near, degree, half_turn, point }
 import ./poses { Limits, PoseSet }
-import ./solutions { Solutions }
+import ./solutions { Solutions, is_step }
 
 // Within this of a lock, the first axis may have to turn twice as fast as the camera, or more.
 const near_lock = 30 * degree
@@ -22,10 +22,29 @@ pub fn flip_kind(from: Pose, to: Pose, arriving: Solutions) -> FlipKind {
 // move a flip would only hide that.
 pub fn is_too_fast(from: Solutions, to: Solutions, max_step: Int) -> Bool {
   proved require max_step >= 0
+  claim result == outruns(from, to, max_step)
 
   is_near_lock = min(from.clearance(), to.clearance()) <= near_lock
   if is_near_lock and from.camera_turn(to) <= max_step { return false }
 
   endless: Limits = [none, none, none]
   PoseSet.within(to, endless).near(PoseSet.within(from, endless), max_step).is_empty()
+}
+
+// No step joins any poses of the two, whatever the limits, and the lock isn't to blame.
+pub spec fn outruns(from: Solutions, to: Solutions, max_step: Int) -> Bool {
+  not can_step(from, to, max_step)
+    and not ((is_beside_lock(from) or is_beside_lock(to)) and from.camera_turn(to) <= max_step)
+}
+
+pub spec fn can_step(from: Solutions, to: Solutions, max_step: Int) -> Bool {
+  any a: Point {
+    any b: Point {
+      from.has(a) and to.has(b) and is_step(from, a, to, b, max_step)
+    }
+  }
+}
+
+pub spec fn is_beside_lock(all: Solutions) -> Bool {
+  (all.principal[1] - all.lock_angle).abs() <= 30 * degree
 }
