@@ -61,13 +61,9 @@ pub fn plan(track: [Sample], gimbal: Gimbal, recording: [Window]) -> Plan fails 
   claim if succeeds { keeps_to_step(result, gimbal) }
   claim if succeeds { keeps_rules(result, track, gimbal, recording) }
 
-  // No other plan has fewer flips, or later ones.
+  claim if succeeds { has_fewest_flips(result, track, gimbal, recording) }
   claim if succeeds {
-    every other: Plan {
-      if keeps_rules(other, track, gimbal, recording) {
-        route.are_no_worse(flipped_samples(result), flipped_samples(other))
-      }
-    }
+    every flip in result.flips { is_true_flip(flip, result, track, gimbal) }
   }
 
   // It's blocked only if there's no plan, and every conflict is one that can't be avoided.
@@ -133,19 +129,48 @@ pub fn plan(track: [Sample], gimbal: Gimbal, recording: [Window]) -> Plan fails 
     fail :blocked(conflicts_at(schedule.blocked, track, choices, merged))
   }
 
-  spec all = choices
-  path = route.follow(edit choices, schedule.flips, gimbal.max_step.units)
-  prove every at, pose in path { is_within_limits(in_degrees(pose), gimbal) } by {
-    stays_within_limits(all, track, gimbal, path, at)
+  made = plan_with_flips(schedule.flips, edit choices, track, gimbal)
+  prove keeps_rules(made, track, gimbal, recording)
+  prove has_fewest_flips(made, track, gimbal, recording)
+  prove every i in 0..made.flips.size { is_true_flip(made.flips[i], made, track, gimbal) } by {
+    fewest_are_true(made, i, track, gimbal, recording)
   }
 
-  flips = schedule.flips.map(sample => {
+  made
+}
+
+// Returns the plan that flips on the way to each of these samples. It narrows `choices`.
+fn plan_with_flips(
+  samples: [Int],
+  edit choices: List<PoseSet>,
+  track: [Sample],
+  gimbal: Gimbal,
+) -> Plan {
+  proved require gimbal.max_step >= 0
+    and are_choices(choices, track, gimbal)
+    and route.are_usable(choices)
+  proved require route.are_ascending(samples)
+    and every sample in samples { 0 < sample < track.size }
+  proved require route.runs_through(choices, samples, track.size, gimbal.max_step.units)
+  claim follows(result, track, gimbal)
+    and keeps_to_step(result, gimbal)
+    and flipped_samples(result) == samples
+  claim every flip in result.flips {
+    spans_move(flip, track) and has_its_kind(flip, result, track, gimbal)
+  }
+
+  path = route.follow(edit choices, samples, gimbal.max_step.units)
+  prove every at, pose in path { is_within_limits(in_degrees(pose), gimbal) } by {
+    stays_within_limits(old choices, track, gimbal, path, at)
+  }
+
+  flips = samples.map(sample => {
     kind = moves.flip_kind(path[sample - 1], path[sample], choices[sample].solutions)
     Flip { sample, start_ms: track[sample - 1].time_ms, end_ms: track[sample].time_ms, kind }
   })
 
   made = Plan { angles: path.map(pose => in_degrees(pose)), flips }
-  prove flipped_samples(made) == schedule.flips
+  prove flipped_samples(made) == samples
   prove every at, pose in made.angles { gives(pose, track[at], gimbal) }
   prove every at in 1..track.size {
     flipped_samples(made).has(at) or is_smooth(made, at, track, gimbal)

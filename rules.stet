@@ -37,12 +37,17 @@ spec fn is_true_of_input(
   }
 }
 
-// The flip lasts from one sample to the next, and the camera isn't recording at any time in that.
+// The camera isn't recording at any time in the flip.
 spec fn is_unseen(flip: Flip, track: [Sample], recording: [Window]) -> Bool {
+  spans_move(flip, track)
+    and every ms in flip.start_ms..=flip.end_ms { not windows.is_recording(recording, ms) }
+}
+
+// The flip lasts from one sample to the next.
+spec fn spans_move(flip: Flip, track: [Sample]) -> Bool {
   0 < flip.sample < track.size
     and flip.start_ms == track[flip.sample - 1].time_ms
     and flip.end_ms == track[flip.sample].time_ms
-    and every ms in flip.start_ms..=flip.end_ms { not windows.is_recording(recording, ms) }
 }
 
 spec fn is_within_limits(pose: [Degrees; 3], gimbal: Gimbal) -> Bool {
@@ -91,6 +96,36 @@ spec fn is_smooth(made: Plan, sample: Int, track: [Sample], gimbal: Gimbal) -> B
       exact(made.angles[sample]),
       gimbal.max_step.units,
     )
+}
+
+// No other plan has fewer flips, or later ones.
+spec fn has_fewest_flips(made: Plan, track: [Sample], gimbal: Gimbal, recording: [Window]) -> Bool {
+  every other: Plan {
+    if keeps_rules(other, track, gimbal, recording) {
+      route.are_no_worse(flipped_samples(made), flipped_samples(other))
+    }
+  }
+}
+
+// The move has to be a flip, and it's called the right kind. A swing also has to be the lock's
+// fault, or it would only hide a track that's too fast.
+spec fn is_true_flip(flip: Flip, made: Plan, track: [Sample], gimbal: Gimbal) -> Bool {
+  not is_smooth(made, flip.sample, track, gimbal)
+    and has_its_kind(flip, made, track, gimbal)
+    and if flip.kind is :swing {
+      is_by_lock(track[flip.sample - 1], gimbal) or is_by_lock(track[flip.sample], gimbal)
+    }
+}
+
+spec fn has_its_kind(flip: Flip, made: Plan, track: [Sample], gimbal: Gimbal) -> Bool {
+  at = flip.sample
+  0 < at < min(track.size, made.angles.size)
+    and gimbal.solutions_for(track[at]) is some(to)
+    and moves.is_kind(flip.kind, exact(made.angles[at - 1]), exact(made.angles[at]), to)
+}
+
+spec fn is_by_lock(sample: Sample, gimbal: Gimbal) -> Bool {
+  gimbal.solutions_for(sample) is some(all) and (all.is_locked or moves.is_beside_lock(all))
 }
 
 // No pose within the limits gives this sample.

@@ -2,7 +2,7 @@
 
 import ./angles { Point, Pose, are_near, degree, half_turn, point }
 import ./poses { Limits, PoseSet }
-import ./solutions { Solutions, is_step }
+import ./solutions { Solutions }
 
 // Within this of a lock, the first axis may have to turn twice as fast as the camera, or more.
 const near_lock = 30 * degree
@@ -14,6 +14,8 @@ pub type FlipKind =
 
 // `to` has to be one of `arriving`.
 pub fn flip_kind(from: Pose, to: Pose, arriving: Solutions) -> FlipKind {
+  claim is_kind(result, point(from), point(to), arriving)
+
   if arriving.is_switch(from, to) { return :other_solution }
   if [0, 1, 2].any(axis => (to[axis] - from[axis]).abs() > half_turn) { :unwind } else { :swing }
 }
@@ -31,18 +33,18 @@ pub fn is_too_fast(from: Solutions, to: Solutions, max_step: Int) -> Bool {
   PoseSet.within(to, endless).near(PoseSet.within(from, endless), max_step).is_empty()
 }
 
-// No step joins any poses of the two, whatever the limits, and the lock isn't to blame.
-pub spec fn outruns(from: Solutions, to: Solutions, max_step: Int) -> Bool {
-  not can_step(from, to, max_step)
-    and not ((is_beside_lock(from) or is_beside_lock(to)) and from.camera_turn(to) <= max_step)
+pub spec fn is_kind(kind: FlipKind, from: Point, to: Point, arriving: Solutions) -> Bool {
+  match kind {
+    :other_solution => arriving.switches(from, to)
+    :unwind => not arriving.switches(from, to) and not are_near(from, to, half_turn)
+    :swing => not arriving.switches(from, to) and are_near(from, to, half_turn)
+  }
 }
 
-pub spec fn can_step(from: Solutions, to: Solutions, max_step: Int) -> Bool {
-  any a: Point {
-    any b: Point {
-      from.has(a) and to.has(b) and is_step(from, a, to, b, max_step)
-    }
-  }
+// No step joins any poses of the two, whatever the limits, and the lock isn't to blame.
+pub spec fn outruns(from: Solutions, to: Solutions, max_step: Int) -> Bool {
+  not solutions.can_step(from, to, max_step)
+    and not ((is_beside_lock(from) or is_beside_lock(to)) and from.camera_turn(to) <= max_step)
 }
 
 pub spec fn is_beside_lock(all: Solutions) -> Bool {

@@ -107,6 +107,14 @@ pub spec fn is_step(from: Solutions, a: Point, to: Solutions, b: Point, max_step
     and (from.is_locked or to.is_locked or not to.switches(a, b))
 }
 
+pub spec fn can_step(from: Solutions, to: Solutions, max_step: Int) -> Bool {
+  any a: Point {
+    any b: Point {
+      from.has(a) and to.has(b) and is_step(from, a, to, b, max_step)
+    }
+  }
+}
+
 // Their locks are the same, or half a turn apart, as they are for any two samples of one gimbal.
 pub spec fn share_locks(a: Solutions, b: Solutions) -> Bool {
   is_whole_turns(2 * (a.lock_angle - b.lock_angle))

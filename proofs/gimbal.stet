@@ -94,3 +94,50 @@ proof fn beats_plan(
     }
   }
 }
+
+proof fn fewest_are_true(made: Plan, i: Int, track: [Sample], gimbal: Gimbal, recording: [Window]) {
+  require 0 <= i < made.flips.size,
+    keeps_rules(made, track, gimbal, recording),
+    has_fewest_flips(made, track, gimbal, recording)
+  require has_its_kind(made.flips[i], made, track, gimbal),
+    not is_too_fast(made.flips[i].sample, track, gimbal)
+  claim is_true_flip(made.flips[i], made, track, gimbal)
+
+  no_flip_is_smooth(made, i, track, gimbal, recording)
+  at = made.flips[i].sample
+  if gimbal.solutions_for(track[at - 1]) is some(from)
+      and gimbal.solutions_for(track[at]) is some(to) {
+    solutions.nearer_solution_is_step(
+      from,
+      exact(made.angles[at - 1]),
+      to,
+      exact(made.angles[at]),
+      gimbal.max_step.units,
+    )
+  }
+}
+
+// Otherwise the plan would do just as well with one flip fewer.
+proof fn no_flip_is_smooth(
+  made: Plan,
+  i: Int,
+  track: [Sample],
+  gimbal: Gimbal,
+  recording: [Window],
+) {
+  require 0 <= i < made.flips.size,
+    keeps_rules(made, track, gimbal, recording),
+    has_fewest_flips(made, track, gimbal, recording)
+  claim not is_smooth(made, made.flips[i].sample, track, gimbal)
+
+  fewer = Plan { ..made, flips: made.flips.without(i) }
+  if is_smooth(made, made.flips[i].sample, track, gimbal) {
+    prove flipped_samples(fewer) == flipped_samples(made).without(i)
+    prove route.are_ascending(flipped_samples(fewer))
+    prove every at in 1..track.size {
+      flipped_samples(fewer).has(at) or is_smooth(fewer, at, track, gimbal)
+    }
+
+    prove keeps_rules(fewer, track, gimbal, recording)
+  }
+}

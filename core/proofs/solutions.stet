@@ -49,3 +49,91 @@ pub proof fn step_reverses(from: Solutions, a: Point, to: Solutions, b: Point, m
     prove angles.distance(a, b) == angles.distance(b, a)
   }
 }
+
+// Away from lock, if any move between two samples is a step, then so is every move that neither
+// changes solution nor goes the long way around.
+pub proof fn nearer_solution_is_step(
+  from: Solutions,
+  a: Point,
+  to: Solutions,
+  b: Point,
+  max_step: Int,
+) {
+  spec is_direct = not from.is_locked
+    and not to.is_locked
+    and not to.switches(a, b)
+    and angles.are_near(a, b, half_turn)
+
+  require share_locks(from, to), from.has(a), to.has(b)
+
+  claim if is_direct and can_step(from, to, max_step) { is_step(from, a, to, b, max_step) }
+
+  if is_direct {
+    unfold to.switches(a, b)
+    distance_bounds(a, b, max_step)
+    prove every c: Point {
+      every d: Point {
+        if from.has(c) and to.has(d) and angles.are_near(c, d, max_step) {
+          angles.distance(a, b) <= max_step
+        }
+      }
+    } by {
+      distance_bounds(c, d, max_step)
+      two_distances(from, a, c, to, b, d)
+    }
+  }
+}
+
+proof fn distance_bounds(a: Point, b: Point, step: Int) {
+  claim if angles.are_near(a, b, step) { angles.distance(a, b) <= step }
+  claim if angles.are_near(a, b, half_turn) and angles.distance(a, b) <= step {
+    angles.are_near(a, b, step)
+  }
+}
+
+// Between two samples' solutions, there are only the distances to one of them and to its mirror.
+proof fn two_distances(from: Solutions, a: Point, c: Point, to: Solutions, b: Point, d: Point) {
+  require share_locks(from, to), not from.is_locked, not to.is_locked
+  require from.has(a), from.has(c), to.has(b), to.has(d)
+  claim angles.distance(c, d) == angles.distance(a, b)
+    or angles.distance(c, d) == angles.distance(a, to.mirrored(b))
+
+  one_of_two(from, a, c)
+  one_of_two(to, b, d)
+  if are_turns_apart(c, a) {
+    if are_turns_apart(d, b) {
+      turns_keep_distance(c, a, d, b)
+    } else {
+      turns_keep_distance(c, a, d, to.mirrored(b))
+    }
+  } else {
+    if are_turns_apart(d, b) {
+      mirrors_keep_distance(from, c, a, to, d, to.mirrored(b))
+    } else {
+      mirrors_keep_distance(from, c, a, to, d, b)
+    }
+  }
+}
+
+proof fn one_of_two(all: Solutions, a: Point, other: Point) {
+  require not all.is_locked, all.has(a), all.has(other)
+  claim are_turns_apart(other, a) or are_turns_apart(other, all.mirrored(a))
+}
+
+proof fn mirrors_keep_distance(
+  from: Solutions,
+  c: Point,
+  a: Point,
+  to: Solutions,
+  d: Point,
+  b: Point,
+) {
+  require share_locks(from, to),
+    are_turns_apart(c, from.mirrored(a)),
+    are_turns_apart(d, to.mirrored(b))
+  claim angles.distance(c, d) == angles.distance(a, b)
+
+  same_way(d.first - c.first, b.first - a.first)
+  same_way(d.middle - c.middle, b.middle - a.middle)
+  same_way(d.third - c.third, b.third - a.third)
+}
