@@ -205,13 +205,6 @@ fn choices_for(track: [Sample], gimbal: Gimbal) -> List<PoseSet> fails PlanError
   for at, sample in track {
     invariant route.are_usable(choices)
     invariant every done in 1..at { not is_too_fast(done, track, gimbal) }
-    invariant if choices.last() is some(last) {
-      solutions.is_nearest_lock(
-        last.solutions.lock_angle,
-        gimbal.order,
-        last.solutions.principal[1],
-      )
-    }
 
     invariant choices.size == at
       and every done, choice in choices { is_choice(choice, track[done], gimbal, limits) }

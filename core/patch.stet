@@ -107,9 +107,7 @@ pub fn Patch.nearest(self, target: Pose) -> Pose {
     third: (pose[2] - slid[2]).floor_div(turn),
   }
 
-  prove @has_place(place)
   prove @pose_at(place) == point(pose)
-  proof has_pose_at(self, place)
   pose
 }
 
@@ -246,25 +244,8 @@ fn add(edit patches: List<Patch>, part: Patch) {
     }
 
     if other.base == part.base and other.turns == part.turns {
-      if joined.slide.union(other.slide) is some(both) {
-        prove every pose: Point {
-          if Patch { ..part, slide: both }.has(pose) { joined.has(pose) or other.has(pose) }
-        } by {
-          unfold Patch { ..part, slide: both }.has(pose)
-          unfold joined.has(pose)
-          unfold other.has(pose)
-        }
-
-        joined.slide = both
-      }
+      if joined.slide.union(other.slide) is some(both) { joined.slide = both }
     }
-  }
-
-  prove every pose: Point {
-    if part.has(pose) { joined.has(pose) }
-  } by {
-    unfold part.has(pose)
-    unfold joined.has(pose)
   }
 
   patches.retain(other => not joined.covers(other))

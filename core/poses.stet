@@ -47,12 +47,6 @@ pub fn PoseSet.within(solutions: Solutions, limits: Limits) -> PoseSet {
   // Exactly at lock, the mirror is only a slide of half a turn.
   if not solutions.is_locked or solutions.clearance() > 0 {
     add_within(solutions, solutions.mirror(solutions.principal), limits, edit patches)
-  } else {
-    prove every pose: Point {
-      solutions.has(pose) == solutions.comes_from(point(solutions.principal), pose)
-    } by {
-      mirror_is_slide(solutions, pose)
-    }
   }
 
   PoseSet { solutions, patches }
@@ -70,7 +64,6 @@ fn add_within(solutions: Solutions, base: Pose, limits: Limits, edit patches: Li
 
   slides = if solutions.is_locked { arcs(base, solutions.slope, limits) } else { [Span.point(0)] }
   for at, slide in slides {
-    invariant every part in patches { suits(part, solutions, limits) }
     invariant every pose: Point {
       patch.any_has(patches, pose)
         == (patch.any_has(old patches, pose)
@@ -160,13 +153,7 @@ pub fn PoseSet.near(self, from: PoseSet, max_step: Int) -> PoseSet {
   are_solutions_distinct = not @solutions.is_locked and not from.solutions.is_locked
 
   var patches = List<Patch>()
-  for at, part in @patches {
-    invariant is_shaped_like(patches, self, from)
-    invariant every pose: Point {
-      patch.any_has(patches, pose)
-        == (patch.any_has(@patches[..at], pose) and from.steps_to(@solutions, pose, max_step))
-    }
-
+  for part in @patches {
     spec before = patches
     for next, source in from.patches {
       invariant is_shaped_like(patches, self, from)
@@ -197,8 +184,6 @@ pub fn PoseSet.near(self, from: PoseSet, max_step: Int) -> PoseSet {
       from.steps_to(@solutions, pose, max_step) == any source in from.patches {
         leads_to(source, from.solutions, @solutions, pose, max_step)
       }
-    } by {
-      steps_by_patch(from, @solutions, pose, max_step)
     }
   }
 

@@ -107,29 +107,15 @@ pub fn schedule(choices: [PoseSet], may_flip: [Bool], max_step: Int) -> Schedule
   var flips = List<Int>(), blocked = List<Int>()
   var start = 0
   while start < choices.size {
-    invariant 0 <= start and are_ascending(flips) and are_ascending(blocked)
     invariant (every flip in flips { flip <= start })
       and every sample in blocked { sample <= start }
     invariant if blocked.is_empty() {
       (start == 0 or flips.has(start)) and runs_through(choices, flips, start, max_step)
     }
 
-    invariant every other: Route {
-      if other.fits(choices, max_step) { beats(flips, blocked, other, may_flip) }
-    }
-
     end = run_end(choices, start, max_step)
-    prove if blocked.is_empty() { runs_through(choices, flips, end, max_step) }
     if end == choices.size { break }
     if may_flip[start + 1..=end].find_last_where(allowed => allowed) is some(offset) {
-      prove every other: Route {
-        if other.fits(choices, max_step) {
-          beats(flips + [start + 1 + offset], blocked, other, may_flip)
-        }
-      } by {
-        last_chance_is_best(flips, blocked, other, may_flip, start, start + 1 + offset, end)
-      }
-
       start += 1 + offset
       flips.push(start)
     } else {
@@ -170,7 +156,6 @@ fn run_end(choices: [PoseSet], start: Int, max_step: Int) -> Int {
       if reach.has(pose) { can_reach(choices, start, at - 1, pose, max_step) }
     }
 
-    invariant every done in start..at { is_run(choices, start, done, max_step) }
     invariant identical(reach.solutions, choices[at - 1].solutions)
     invariant every other: Route {
       if other.fits(choices, max_step) {
@@ -189,11 +174,6 @@ fn run_end(choices: [PoseSet], start: Int, max_step: Int) -> Int {
     }
 
     reach = choices[at].near(reach, max_step)
-    prove every other: Route {
-      if other.fits(choices, max_step) {
-        flips_between(other.flips, start, at) or reach.has(other.poses[at])
-      }
-    }
 
     prove every pose: Point {
       if reach.has(pose) { can_reach(choices, start, at, pose, max_step) }

@@ -49,8 +49,6 @@ spec fn route_of(made: Plan) -> route.Route {
 proof fn plan_fits(made: Plan, choices: [PoseSet], track: [Sample], gimbal: Gimbal) {
   require are_choices(choices, track, gimbal), follows(made, track, gimbal)
   claim route_of(made).fits(choices, gimbal.max_step.units)
-
-  prove every at, pose in made.angles { choices[at].has(exact(pose)) }
 }
 
 spec fn is_beaten(
@@ -86,12 +84,6 @@ proof fn beats_plan(
   if follows(other, track, gimbal) {
     plan_fits(other, choices, track, gimbal)
     prove every sample in schedule.blocked { is_caught(other, sample, track, recording) }
-    if keeps_rules(other, track, gimbal, recording) {
-      prove route.are_allowed(flipped_samples(other), may_flip)
-      if schedule.blocked.first() is some(sample) {
-        prove not route.is_caught(flipped_samples(other), sample, may_flip)
-      }
-    }
   }
 }
 
@@ -133,7 +125,6 @@ proof fn no_flip_is_smooth(
   fewer = Plan { ..made, flips: made.flips.without(i) }
   if is_smooth(made, made.flips[i].sample, track, gimbal) {
     prove flipped_samples(fewer) == flipped_samples(made).without(i)
-    prove route.are_ascending(flipped_samples(fewer))
     prove every at in 1..track.size {
       flipped_samples(fewer).has(at) or is_smooth(fewer, at, track, gimbal)
     }

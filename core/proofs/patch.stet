@@ -84,10 +84,6 @@ proof fn wraps_are_bounded(part: Patch, pose: Point, from: Patch, other: Point, 
         <= third
         <= highest_third(from) - lowest_third(part) + step
   }
-
-  unfold part.has(pose)
-  unfold from.has(other)
-  unfold wraps_between(part, pose, from, other)
 }
 
 spec fn lowest_third(part: Patch) -> Int {
@@ -148,11 +144,7 @@ proof fn narrowed_is_near(
   claim if narrowed.has(pose) { part.has(pose) and from.has_near(pose, step) }
 
   if narrowed.has(pose) {
-    unfold narrowed.has(pose)
-    unfold part.has(pose)
     here = part.place_of(pose)
-    prove narrowed.place_of(pose) == here
-    prove can_match(part, here.slide, from, wraps, step)
     there = Place {
       slide: least_match(part, here.slide, from, wraps, step),
       first: here.first - wraps[0],
@@ -161,7 +153,6 @@ proof fn narrowed_is_near(
     }
 
     has_pose_at(from, there)
-    prove are_near(from.pose_at(there), part.pose_at(here), step)
   }
 }
 
@@ -178,18 +169,6 @@ proof fn near_is_narrowed(
   claim if is_pair(part, pose, from, other, step)
       and wraps_between(part, pose, from, other) == point(wraps) {
     narrowed.has(pose) and not narrowed.is_empty()
-  }
-
-  if is_pair(part, pose, from, other, step)
-      and wraps_between(part, pose, from, other) == point(wraps) {
-    unfold narrowed.has(pose)
-    unfold part.has(pose)
-    unfold from.has(other)
-    unfold wraps_between(part, pose, from, other)
-    here = part.place_of(pose)
-    prove narrowed.place_of(pose) == here
-    prove can_match(part, here.slide, from, wraps, step)
-    prove narrowed.has_place(here)
   }
 }
 

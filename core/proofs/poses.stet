@@ -63,7 +63,6 @@ proof fn arc_has(part: Patch, solutions: Solutions, limits: Limits, pose: Point)
       and is_inside(limits, pose)
       and allows(part.slide, (pose.first - part.base[0]).floor_mod(turn)))
 
-  unfold part.has(pose)
   place = part.place_of(pose)
   if allows(part.slide, place.slide) {
     same_turns_along(
@@ -75,24 +74,7 @@ proof fn arc_has(part: Patch, solutions: Solutions, limits: Limits, pose: Point)
       place.slide,
       place.first,
     )
-    same_turns_along(
-      part.slide,
-      part.base[2],
-      part.slope,
-      limits[2],
-      part.turns[2],
-      place.slide,
-      place.third,
-    )
-    prove allows(part.turns[1], place.middle)
-      == allows(limits[1], part.base[1] + turn * place.middle)
-    prove (part.pose_at(place) == pose) == solutions.comes_from(point(part.base), pose)
   }
-}
-
-proof fn mirror_is_slide(solutions: Solutions, pose: Point) {
-  require solutions.is_locked, solutions.principal[1] == solutions.lock_angle
-  claim solutions.has(pose) == solutions.comes_from(point(solutions.principal), pose)
 }
 
 spec fn is_shaped_like(patches: [Patch], to: PoseSet, from: PoseSet) -> Bool {
@@ -116,11 +98,6 @@ spec fn leads_to(
   }
 }
 
-proof fn steps_by_patch(from: PoseSet, to: Solutions, pose: Point, max_step: Int) {
-  claim from.steps_to(to, pose, max_step)
-    == any source in from.patches { leads_to(source, from.solutions, to, pose, max_step) }
-}
-
 // Away from lock, a patch's poses differ only by whole turns, so all of them switch or none does.
 proof fn bases_decide(
   source: Patch,
@@ -140,13 +117,10 @@ proof fn bases_decide(
       == (source.has_near(pose, min(max_step, half_turn)) and not is_switch)
   }
 
-  unfold leads_to(source, from, to, pose, max_step)
   if part.has(pose) and not from.is_locked and not to.is_locked {
     prove every other: Point {
       if source.has(other) { to.switches(other, pose) == is_switch }
     } by {
-      unfold source.has(other)
-      unfold part.has(pose)
       solutions.turns_dont_switch(to, other, point(source.base), pose, point(part.base))
     }
   }

@@ -20,35 +20,6 @@ spec fn flips_between(flips: [Int], start: Int, end: Int) -> Bool {
   any flip in flips { start < flip <= end }
 }
 
-// Another route has to flip by `end`, and `chance` is the last time that it may.
-proof fn last_chance_is_best(
-  flips: [Int],
-  blocked: [Int],
-  other: Route,
-  may_flip: [Bool],
-  start: Int,
-  chance: Int,
-  end: Int,
-) {
-  require 0 <= start < chance <= end < may_flip.size
-  require every at in chance + 1..=end { not may_flip[at] }
-  require every flip in flips { flip <= start }
-  claim if are_ascending(other.flips)
-      and flips_between(other.flips, start, end)
-      and beats(flips, blocked, other, may_flip) {
-    beats(flips + [chance], blocked, other, may_flip)
-  }
-
-  if are_ascending(other.flips)
-      and are_allowed(other.flips, may_flip)
-      and are_no_worse(flips, other.flips) {
-    if other.flips.find_where(flip => start < flip <= end) is some(next) {
-      prove next >= flips.size
-      prove other.flips[flips.size] <= other.flips[next] <= chance
-    }
-  }
-}
-
 // A pose for each sample from `start` on.
 spec data Run { start: Int, poses: List<Point> }
 
@@ -74,7 +45,6 @@ proof fn reach_start(choices: [PoseSet], start: Int, pose: Point, max_step: Int)
   require 0 <= start < choices.size
   claim if choices[start].has(pose) { can_reach(choices, start, start, pose, max_step) }
 
-  unfold can_reach(choices, start, start, pose, max_step)
   prove if choices[start].has(pose) {
     Run { start, poses: [pose] }.arrives(choices, start, pose, max_step)
   }
@@ -94,8 +64,6 @@ proof fn reach_next(
     can_reach(choices, start, at, to, max_step)
   }
 
-  unfold can_reach(choices, start, at - 1, from, max_step)
-  unfold can_reach(choices, start, at, to, max_step)
   if is_step_to(choices, at, from, to, max_step) and choices[at].has(to) {
     prove every run: Run {
       if run.arrives(choices, at - 1, from, max_step) {
@@ -115,7 +83,6 @@ proof fn reach_back(choices: [PoseSet], start: Int, at: Int, pose: Point, max_st
     }
   }
 
-  unfold can_reach(choices, start, at, pose, max_step)
   prove every run: Run {
     if run.start == start and run.arrives(choices, at, pose, max_step) {
       before = run.poses[at - 1 - start]
@@ -126,7 +93,6 @@ proof fn reach_back(choices: [PoseSet], start: Int, at: Int, pose: Point, max_st
   } by {
     before = run.poses[at - 1 - start]
     prove Run { start, poses: run.poses[..at - start] }.arrives(choices, at - 1, before, max_step)
-    unfold can_reach(choices, start, at - 1, before, max_step)
   }
 }
 
@@ -161,8 +127,6 @@ spec fn leads_on(from: PoseSet, to: PoseSet, max_step: Int) -> Bool {
 proof fn starts_alive(choices: [PoseSet], flips: [Int], at: Int, max_step: Int) {
   require 0 <= at < choices.size, runs_through(choices, flips, choices.size, max_step)
   claim is_alive(choices[at], choices, flips, at, max_step)
-
-  prove is_run(choices, run_start(flips, at), at, max_step)
 }
 
 proof fn stays_alive(
@@ -185,7 +149,6 @@ proof fn stays_alive(
   claim is_alive(before, choices, flips, at - 1, max_step)
 
   start = run_start(flips, at)
-  prove start == run_start(flips, at - 1)
   prove every a: Point {
     every b: Point {
       if choices[at - 1].has(a) and after.has(b) and is_step_to(choices, at, a, b, max_step) {

@@ -12,9 +12,7 @@ pub proof fn turns_dont_switch(to: Solutions, a: Point, a_base: Point, b: Point,
   require are_turns_apart(a, a_base), are_turns_apart(b, b_base)
   claim to.switches(a, b) == to.switches(a_base, b_base)
 
-  unfold to.switches(a, b)
-  unfold to.switches(a_base, b_base)
-  turns_keep_distance(a, a_base, b, b_base)
+  turns_keep_distance(a, a_base, b, b_base)  // A switch compares this distance with the next.
   turns_keep_distance(a, a_base, to.mirrored(b), to.mirrored(b_base))
 }
 
@@ -24,7 +22,7 @@ proof fn turns_keep_distance(a: Point, a_base: Point, b: Point, b_base: Point) {
 
   same_way(b.first - a.first, b_base.first - a_base.first)
   same_way(b.middle - a.middle, b_base.middle - a_base.middle)
-  same_way(b.third - a.third, b_base.third - a_base.third)
+  same_way(b.third - a.third, b_base.third - a_base.third)  // All three axes go alike.
 }
 
 proof fn same_way(a: Int, b: Int) {
@@ -39,14 +37,10 @@ pub proof fn step_reverses(from: Solutions, a: Point, to: Solutions, b: Point, m
   }
 
   if share_locks(from, to) {
-    unfold to.switches(a, b)
-    unfold from.switches(b, a)
     (a_mirror, b_mirror) = (from.mirrored(a), to.mirrored(b))
     same_way(b_mirror.first - a.first, a_mirror.first - b.first)
     same_way(b_mirror.middle - a.middle, a_mirror.middle - b.middle)
     same_way(b_mirror.third - a.third, a_mirror.third - b.third)
-    prove angles.distance(a, b_mirror) == angles.distance(b, a_mirror)
-    prove angles.distance(a, b) == angles.distance(b, a)
   }
 }
 
@@ -69,7 +63,6 @@ pub proof fn nearer_solution_is_step(
   claim if is_direct and can_step(from, to, max_step) { is_step(from, a, to, b, max_step) }
 
   if is_direct {
-    unfold to.switches(a, b)
     distance_bounds(a, b, max_step)
     prove every c: Point {
       every d: Point {
@@ -78,7 +71,7 @@ pub proof fn nearer_solution_is_step(
         }
       }
     } by {
-      distance_bounds(c, d, max_step)
+      distance_bounds(c, d, max_step)  // The step that there is bounds one of the two distances.
       two_distances(from, a, c, to, b, d)
     }
   }
@@ -98,13 +91,14 @@ proof fn two_distances(from: Solutions, a: Point, c: Point, to: Solutions, b: Po
   claim angles.distance(c, d) == angles.distance(a, b)
     or angles.distance(c, d) == angles.distance(a, to.mirrored(b))
 
+  // Each end is the same solution or its mirror, which makes four cases.
   one_of_two(from, a, c)
   one_of_two(to, b, d)
   if are_turns_apart(c, a) {
     if are_turns_apart(d, b) {
       turns_keep_distance(c, a, d, b)
     } else {
-      turns_keep_distance(c, a, d, to.mirrored(b))
+      turns_keep_distance(c, a, d, to.mirrored(b))  // Only the far end is mirrored.
     }
   } else {
     if are_turns_apart(d, b) {
