@@ -49,6 +49,7 @@ pub fn merge_windows(recording: [Window]) -> List<Window> fails EmptyWindow {
 // recording window. If that can't be done, it fails with `:blocked` and the windows at fault. The
 // windows may overlap, and be in any order.
 pub fn plan(track: [Sample], gimbal: Gimbal, recording: [Window]) -> Plan fails PlanError {
+  // A plan is safe for the takes and for the motors, and follows the track.
   claim if succeeds { result.angles.size == track.size }
   claim if succeeds {
     every flip in result.flips { is_unseen(flip, track, recording) }
@@ -61,12 +62,18 @@ pub fn plan(track: [Sample], gimbal: Gimbal, recording: [Window]) -> Plan fails 
   claim if succeeds { keeps_to_step(result, gimbal) }
   claim if succeeds { keeps_rules(result, track, gimbal, recording) }
 
+  // It doesn't get around the maximum step by calling moves flips.
   claim if succeeds { has_fewest_flips(result, track, gimbal, recording) }
   claim if succeeds {
     every flip in result.flips { is_true_flip(flip, result, track, gimbal) }
   }
 
+  claim if succeeds {
+    every at in 1..track.size { not is_too_fast(at, track, gimbal) }
+  }
+
   // It's blocked only if there's no plan, and every conflict is one that can't be avoided.
+  claim if recording.is_empty() { never fails :blocked(_) }
   claim if fails :blocked(_) {
     every other: Plan { not keeps_rules(other, track, gimbal, recording) }
   }
@@ -79,6 +86,7 @@ pub fn plan(track: [Sample], gimbal: Gimbal, recording: [Window]) -> Plan fails 
     }
   }
 
+  // The report has the right locks and windows.
   claim if fails :blocked(conflicts) {
     not conflicts.is_empty() and every conflict in conflicts { names_lock(conflict, track, gimbal) }
   }
@@ -87,11 +95,11 @@ pub fn plan(track: [Sample], gimbal: Gimbal, recording: [Window]) -> Plan fails 
     names_windows(conflicts, track, merged)
   }
 
+  // Every other failure is true too, and malformed input never gets a plan.
   claim if fails :out_of_reach(at) { is_out_of_reach(at, track, gimbal) }
   claim if fails :too_fast(at) { is_too_fast(at, track, gimbal) }
-  claim if succeeds {
-    every at in 1..track.size { not is_too_fast(at, track, gimbal) }
-  }
+  claim if fails error { is_true_of_input(error, track, gimbal, recording) }
+  claim if succeeds { is_well_formed(track, gimbal, recording) }
 
   // A shot that needs no flip is never refused.
   claim every other: Plan {
@@ -101,12 +109,6 @@ pub fn plan(track: [Sample], gimbal: Gimbal, recording: [Window]) -> Plan fails 
       succeeds and result.flips.is_empty()
     }
   }
-
-  // It never takes malformed input, and never calls input malformed that isn't.
-  claim if succeeds { is_well_formed(track, gimbal, recording) }
-  claim if fails error { is_true_of_input(error, track, gimbal, recording) }
-
-  claim if recording.is_empty() { never fails :blocked(_) }
 
   gimbal.validate()
   validate_times(track)
@@ -232,7 +234,7 @@ fn conflicts_at(
   proved require is_in_order(track) and windows.are_sorted_and_apart(merged)
   proved require choices.size == track.size
   proved require every sample in blocked { 0 < sample < track.size }
-  proved require every i in 1..blocked.size { blocked[i - 1] < blocked[i] }
+  proved require route.are_ascending(blocked)
   claim names_windows(result, track, merged)
   claim every sample in blocked { lists_all_that_see(result, sample, track, merged) }
   claim every conflict in result {

@@ -9,68 +9,6 @@ import ./span { Span, allows }
 // numbers of whole `turns`. An axis with none may add as many as it likes.
 pub data Patch { base: Pose, slope: Int, slide: Span, turns: [Span?; 3] }
 
-// An amount of slide, and each axis's number of whole turns.
-pub spec data Place { slide: Int, first: Int, middle: Int, third: Int }
-
-// Since the slide is less than a turn, a pose has only one place in the patch.
-pub spec fn Patch.is_valid(self) -> Bool {
-  (@slope == 1 or @slope == -1) and 0 <= @slide.low <= @slide.high < turn and every axis in 0..3 {
-    if @turns[axis] is some(span) { span.low <= span.high }
-  }
-}
-
-pub spec fn are_valid(patches: [Patch], slope: Int) -> Bool {
-  every part in patches { part.is_valid() and part.slope == slope }
-}
-
-pub spec fn Patch.has(self, pose: Point) -> Bool {
-  opaque
-  @has_place(@place_of(pose)) and @pose_at(@place_of(pose)) == pose
-}
-
-pub spec fn any_has(patches: [Patch], pose: Point) -> Bool {
-  any part in patches { part.has(pose) }
-}
-
-pub spec fn Patch.has_near(self, pose: Point, step: Int) -> Bool {
-  any other: Point { @has(other) and are_near(other, pose, step) }
-}
-
-// None of the patches can slide.
-pub spec fn are_fixed(patches: [Patch]) -> Bool {
-  every part in patches { part.slide.high == 0 }
-}
-
-// Every patch may add any number of whole turns on this axis.
-pub spec fn are_endless(patches: [Patch], axis: Int) -> Bool {
-  0 <= axis < 3 and every part in patches { part.turns[axis] is none }
-}
-
-pub spec fn Patch.has_place(self, place: Place) -> Bool {
-  @slide.low <= place.slide <= @slide.high
-    and allows(@turns[0], place.first)
-    and allows(@turns[1], place.middle)
-    and allows(@turns[2], place.third)
-}
-
-pub spec fn Patch.pose_at(self, place: Place) -> Point {
-  Point {
-    first: @base[0] + place.slide + turn * place.first,
-    middle: @base[1] + turn * place.middle,
-    third: @base[2] + signed(@slope, place.slide) + turn * place.third,
-  }
-}
-
-pub spec fn Patch.place_of(self, pose: Point) -> Place {
-  slide = (pose.first - @base[0]).floor_mod(turn)
-  Place {
-    slide,
-    first: (pose.first - @base[0]).floor_div(turn),
-    middle: (pose.middle - @base[1]).floor_div(turn),
-    third: (pose.third - @base[2] - signed(@slope, slide)).floor_div(turn),
-  }
-}
-
 pub fn Patch.is_empty(self) -> Bool {
   @slide.is_empty() or @turns.any(turns => turns is some(span) and span.is_empty())
 }
@@ -267,4 +205,66 @@ fn Patch.covers(self, other: Patch) -> Bool {
   }
 
   true
+}
+
+// An amount of slide, and each axis's number of whole turns.
+pub spec data Place { slide: Int, first: Int, middle: Int, third: Int }
+
+// Since the slide is less than a turn, a pose has only one place in the patch.
+pub spec fn Patch.is_valid(self) -> Bool {
+  (@slope == 1 or @slope == -1) and 0 <= @slide.low <= @slide.high < turn and every axis in 0..3 {
+    if @turns[axis] is some(span) { span.low <= span.high }
+  }
+}
+
+pub spec fn are_valid(patches: [Patch], slope: Int) -> Bool {
+  every part in patches { part.is_valid() and part.slope == slope }
+}
+
+pub spec fn Patch.has(self, pose: Point) -> Bool {
+  opaque
+  @has_place(@place_of(pose)) and @pose_at(@place_of(pose)) == pose
+}
+
+pub spec fn any_has(patches: [Patch], pose: Point) -> Bool {
+  any part in patches { part.has(pose) }
+}
+
+pub spec fn Patch.has_near(self, pose: Point, step: Int) -> Bool {
+  any other: Point { @has(other) and are_near(other, pose, step) }
+}
+
+// None of the patches can slide.
+pub spec fn are_fixed(patches: [Patch]) -> Bool {
+  every part in patches { part.slide.high == 0 }
+}
+
+// Every patch may add any number of whole turns on this axis.
+pub spec fn are_endless(patches: [Patch], axis: Int) -> Bool {
+  0 <= axis < 3 and every part in patches { part.turns[axis] is none }
+}
+
+pub spec fn Patch.has_place(self, place: Place) -> Bool {
+  @slide.low <= place.slide <= @slide.high
+    and allows(@turns[0], place.first)
+    and allows(@turns[1], place.middle)
+    and allows(@turns[2], place.third)
+}
+
+pub spec fn Patch.pose_at(self, place: Place) -> Point {
+  Point {
+    first: @base[0] + place.slide + turn * place.first,
+    middle: @base[1] + turn * place.middle,
+    third: @base[2] + signed(@slope, place.slide) + turn * place.third,
+  }
+}
+
+pub spec fn Patch.place_of(self, pose: Point) -> Place {
+  slide = (pose.first - @base[0]).floor_mod(turn)
+  Place {
+    slide,
+    first: (pose.first - @base[0]).floor_div(turn),
+    middle: (pose.middle - @base[1]).floor_div(turn),
+    third: (pose.third - @base[2] - signed(@slope, slide)).floor_div(turn),
+  }
 }

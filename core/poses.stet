@@ -10,25 +10,9 @@ import ./span { Span, allows }
 // The angles that each axis can reach, or none for an axis that turns without end.
 pub type Limits = [Span?; 3]
 
-pub spec fn is_inside(limits: Limits, pose: Point) -> Bool {
-  allows(limits[0], pose.first) and allows(limits[1], pose.middle) and allows(limits[2], pose.third)
-}
-
 pub type PoseSet { pub readonly solutions: Solutions, patches: List<Patch> }
   claim patch.are_valid(@patches, @solutions.slope)
   claim @solutions.is_locked or patch.are_fixed(@patches)
-
-pub spec fn PoseSet.has(self, pose: Point) -> Bool { patch.any_has(@patches, pose) }
-
-// Whether one of these poses is a step from `pose`, which is one of `to`.
-pub spec fn PoseSet.steps_to(self, to: Solutions, pose: Point, max_step: Int) -> Bool {
-  any other: Point {
-    @has(other) and is_step(@solutions, other, to, pose, max_step)
-  }
-}
-
-// Whether every pose may add any number of whole turns on this axis.
-pub spec fn PoseSet.is_endless(self, axis: Int) -> Bool { patch.are_endless(@patches, axis) }
 
 // Returns all the solutions that are within the limits.
 pub fn PoseSet.within(solutions: Solutions, limits: Limits) -> PoseSet {
@@ -197,3 +181,19 @@ pub fn PoseSet.only(self, pose: Pose) -> PoseSet {
 
   PoseSet { solutions: @solutions, patches: [Patch.of(pose, @solutions.slope)] }
 }
+
+pub spec fn is_inside(limits: Limits, pose: Point) -> Bool {
+  allows(limits[0], pose.first) and allows(limits[1], pose.middle) and allows(limits[2], pose.third)
+}
+
+pub spec fn PoseSet.has(self, pose: Point) -> Bool { patch.any_has(@patches, pose) }
+
+// Whether one of these poses is a step from `pose`, which is one of `to`.
+pub spec fn PoseSet.steps_to(self, to: Solutions, pose: Point, max_step: Int) -> Bool {
+  any other: Point {
+    @has(other) and is_step(@solutions, other, to, pose, max_step)
+  }
+}
+
+// Whether every pose may add any number of whole turns on this axis.
+pub spec fn PoseSet.is_endless(self, axis: Int) -> Bool { patch.are_endless(@patches, axis) }

@@ -12,84 +12,6 @@ const home: Pose = [0, 0, 0]
 // `blocked` has the samples that can only be reached by a flip that isn't allowed.
 pub data Schedule { flips: List<Int>, blocked: List<Int> }
 
-// Whether the gimbal can go from `a` to `b` without a flip, as it arrives at this sample.
-pub spec fn is_step_to(choices: [PoseSet], sample: Int, a: Point, b: Point, max_step: Int) -> Bool {
-  0 < sample < choices.size
-    and is_step(choices[sample - 1].solutions, a, choices[sample].solutions, b, max_step)
-}
-
-// Any way through the samples, and not only the one that's chosen.
-pub spec data Route { poses: List<Point>, flips: List<Int> }
-
-// The route has one of each sample's poses, and every move that isn't one of its flips is a step.
-pub spec fn Route.fits(self, choices: [PoseSet], max_step: Int) -> Bool {
-  @poses.size == choices.size
-    and are_ascending(@flips)
-    and (every at, pose in @poses { choices[at].has(pose) })
-    and every at in 1..choices.size {
-      @flips.has(at) or is_step_to(choices, at, @poses[at - 1], @poses[at], max_step)
-    }
-}
-
-pub spec fn are_ascending(samples: [Int]) -> Bool {
-  every i in 0..samples.size {
-    every j in 0..i { samples[j] < samples[i] }
-  }
-}
-
-pub spec fn are_allowed(flips: [Int], may_flip: [Bool]) -> Bool {
-  every flip in flips { 0 < flip < may_flip.size and may_flip[flip] }
-}
-
-// `other` has at least as many flips, and each comes no later than its counterpart here.
-pub spec fn are_no_worse(flips: [Int], other: [Int]) -> Bool {
-  flips.size <= other.size and every i, flip in flips { other[i] <= flip }
-}
-
-// One of the flips is among the moves that lead up to this sample with no chance to flip.
-pub spec fn is_caught(flips: [Int], sample: Int, may_flip: [Bool]) -> Bool {
-  sample < may_flip.size and any flip in flips {
-    0 < flip <= sample and every at in flip..=sample { not may_flip[at] }
-  }
-}
-
-// The other route is caught wherever this schedule is blocked. If it's never caught, it has no
-// fewer flips, and no later ones.
-pub spec fn beats(flips: [Int], blocked: [Int], other: Route, may_flip: [Bool]) -> Bool {
-  (every sample in blocked { is_caught(other.flips, sample, may_flip) })
-    and if are_allowed(other.flips, may_flip) { are_no_worse(flips, other.flips) }
-}
-
-// Every sample has a pose, and they're all for one axis order, whose locks are half a turn apart.
-pub spec fn are_usable(choices: [PoseSet]) -> Bool {
-  (every choice in choices { has_a_pose(choice) }) and every at in 1..choices.size {
-    solutions.share_locks(choices[at - 1].solutions, choices[at].solutions)
-  }
-}
-
-pub spec fn has_a_pose(choice: PoseSet) -> Bool {
-  any pose: Point { choice.has(pose) }
-}
-
-// Up to `end`, steps can get to each sample from the last flip before it, or else from the start.
-pub spec fn runs_through(choices: [PoseSet], flips: [Int], end: Int, max_step: Int) -> Bool {
-  every start in 0..end {
-    every at in start..end {
-      if (start == 0 or flips.has(start)) and not flips_between(flips, start, at) {
-        is_run(choices, start, at, max_step)
-      }
-    }
-  }
-}
-
-pub spec fn is_endless(choices: [PoseSet], axis: Int) -> Bool {
-  every choice in choices { choice.is_endless(axis) }
-}
-
-pub spec fn gains_half_turns(route: [Pose], axis: Int) -> Bool {
-  0 <= axis < 3 and every at, pose in route { pose[axis].abs() <= half_turn * (at + 1) }
-}
-
 // Follows all the possible poses until none is left, and then goes back to the last chance to flip.
 // A flip may end on any pose, so no earlier one could have got further. Each sample is visited at
 // most twice.
@@ -274,4 +196,82 @@ pub fn follow(edit choices: List<PoseSet>, flips: [Int], max_step: Int) -> List<
   }
 
   route
+}
+
+// Whether the gimbal can go from `a` to `b` without a flip, as it arrives at this sample.
+pub spec fn is_step_to(choices: [PoseSet], sample: Int, a: Point, b: Point, max_step: Int) -> Bool {
+  0 < sample < choices.size
+    and is_step(choices[sample - 1].solutions, a, choices[sample].solutions, b, max_step)
+}
+
+// Any way through the samples, and not only the one that's chosen.
+pub spec data Route { poses: List<Point>, flips: List<Int> }
+
+// The route has one of each sample's poses, and every move that isn't one of its flips is a step.
+pub spec fn Route.fits(self, choices: [PoseSet], max_step: Int) -> Bool {
+  @poses.size == choices.size
+    and are_ascending(@flips)
+    and (every at, pose in @poses { choices[at].has(pose) })
+    and every at in 1..choices.size {
+      @flips.has(at) or is_step_to(choices, at, @poses[at - 1], @poses[at], max_step)
+    }
+}
+
+pub spec fn are_ascending(samples: [Int]) -> Bool {
+  every i in 0..samples.size {
+    every j in 0..i { samples[j] < samples[i] }
+  }
+}
+
+pub spec fn are_allowed(flips: [Int], may_flip: [Bool]) -> Bool {
+  every flip in flips { 0 < flip < may_flip.size and may_flip[flip] }
+}
+
+// `other` has at least as many flips, and each comes no later than its counterpart here.
+pub spec fn are_no_worse(flips: [Int], other: [Int]) -> Bool {
+  flips.size <= other.size and every i, flip in flips { other[i] <= flip }
+}
+
+// One of the flips is among the moves that lead up to this sample with no chance to flip.
+pub spec fn is_caught(flips: [Int], sample: Int, may_flip: [Bool]) -> Bool {
+  sample < may_flip.size and any flip in flips {
+    0 < flip <= sample and every at in flip..=sample { not may_flip[at] }
+  }
+}
+
+// The other route is caught wherever this schedule is blocked. If it's never caught, it has no
+// fewer flips, and no later ones.
+pub spec fn beats(flips: [Int], blocked: [Int], other: Route, may_flip: [Bool]) -> Bool {
+  (every sample in blocked { is_caught(other.flips, sample, may_flip) })
+    and if are_allowed(other.flips, may_flip) { are_no_worse(flips, other.flips) }
+}
+
+// Every sample has a pose, and they're all for one axis order, whose locks are half a turn apart.
+pub spec fn are_usable(choices: [PoseSet]) -> Bool {
+  (every choice in choices { has_a_pose(choice) }) and every at in 1..choices.size {
+    solutions.share_locks(choices[at - 1].solutions, choices[at].solutions)
+  }
+}
+
+pub spec fn has_a_pose(choice: PoseSet) -> Bool {
+  any pose: Point { choice.has(pose) }
+}
+
+// Up to `end`, steps can get to each sample from the last flip before it, or else from the start.
+pub spec fn runs_through(choices: [PoseSet], flips: [Int], end: Int, max_step: Int) -> Bool {
+  every start in 0..end {
+    every at in start..end {
+      if (start == 0 or flips.has(start)) and not flips_between(flips, start, at) {
+        is_run(choices, start, at, max_step)
+      }
+    }
+  }
+}
+
+pub spec fn is_endless(choices: [PoseSet], axis: Int) -> Bool {
+  every choice in choices { choice.is_endless(axis) }
+}
+
+pub spec fn gains_half_turns(route: [Pose], axis: Int) -> Bool {
+  0 <= axis < 3 and every at, pose in route { pose[axis].abs() <= half_turn * (at + 1) }
 }

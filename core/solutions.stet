@@ -17,27 +17,6 @@ pub type Solutions {
 }
   claim @slope == 1 or @slope == -1
 
-// Whether this pose gives the orientation.
-pub spec fn Solutions.has(self, pose: Point) -> Bool {
-  @comes_from(point(@principal), pose) or @comes_from(@mirrored(point(@principal)), pose)
-}
-
-// Whether whole turns, and at lock a slide, can take `base` to `pose`.
-pub spec fn Solutions.comes_from(self, base: Point, pose: Point) -> Bool {
-  slide = (pose.first - base.first).floor_mod(turn)
-  (@is_locked or slide == 0)
-    and is_whole_turns(pose.middle - base.middle)
-    and is_whole_turns(pose.third - base.third - signed(@slope, slide))
-}
-
-pub spec fn Solutions.mirrored(self, pose: Point) -> Point {
-  Point {
-    first: pose.first + half_turn,
-    middle: 2 * @lock_angle - pose.middle,
-    third: pose.third + half_turn,
-  }
-}
-
 // `orientation` has to be normalized. It counts as locked if no slide would take the camera further
 // than `tolerance` from it.
 pub fn solve(orientation: space.Quat<F64>, order: space.EulerOrder, tolerance: Int) -> Solutions {
@@ -118,4 +97,25 @@ pub spec fn can_step(from: Solutions, to: Solutions, max_step: Int) -> Bool {
 // Their locks are the same, or half a turn apart, as they are for any two samples of one gimbal.
 pub spec fn share_locks(a: Solutions, b: Solutions) -> Bool {
   is_whole_turns(2 * (a.lock_angle - b.lock_angle))
+}
+
+// Whether this pose gives the orientation.
+pub spec fn Solutions.has(self, pose: Point) -> Bool {
+  @comes_from(point(@principal), pose) or @comes_from(@mirrored(point(@principal)), pose)
+}
+
+// Whether whole turns, and at lock a slide, can take `base` to `pose`.
+pub spec fn Solutions.comes_from(self, base: Point, pose: Point) -> Bool {
+  slide = (pose.first - base.first).floor_mod(turn)
+  (@is_locked or slide == 0)
+    and is_whole_turns(pose.middle - base.middle)
+    and is_whole_turns(pose.third - base.third - signed(@slope, slide))
+}
+
+pub spec fn Solutions.mirrored(self, pose: Point) -> Point {
+  Point {
+    first: pose.first + half_turn,
+    middle: 2 * @lock_angle - pose.middle,
+    third: pose.third + half_turn,
+  }
 }
