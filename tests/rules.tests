@@ -124,3 +124,38 @@ test "a plan keeps the rules on a gimbal that the shot wasn't made for" {
 
   expect flips >= 500
 }
+
+// A panic would break none of the claims, so only this looks for one.
+test "any input gets a plan or a reason, and no panic" (
+  gimbal: Gimbal,
+  orientations: List<[F64; 4]>,
+  takes: List<(u8, u8)>,
+) {
+  // Most generated gimbals would be refused at once, so each is tried with sound numbers too.
+  var sound = Gimbal {
+    ..gimbal,
+    max_step: max(gimbal.max_step, 0),
+    lock_tolerance: max(gimbal.lock_tolerance, 0),
+  }
+
+  far: Degrees = 1_000_000_000_000
+  for edit travel in sound.travel {
+    :between(a, b) = travel else continue
+    travel = :between(min(a, b).clamp(-far, far), max(a, b).clamp(-far, far))
+  }
+
+  track = List.filled_by(orientations.size, at => Sample {
+    time_ms: 10 * at,
+    orientation: space.Quat { parts: orientations[at] },
+  })
+
+  recording = takes.map(((start, length)) => Window {
+    start_ms: Int(start),
+    end_ms: Int(start) + Int(length) + 1,
+  })
+
+  for rig in [gimbal, sound] {
+    made = plan(track, rig, recording) catch _ { continue }
+    expect made.angles.size == track.size
+  }
+}
