@@ -21,5 +21,6 @@
 - At lock the first axis takes any spin, and the third moves only when it has to. Both may turn against each other there, within the maximum step, to line up for the way out.
 - However large the maximum step is, a move of more than 180° is a flip, and so is a change of solution between two samples that aren't at lock. Any other move within the maximum step isn't a flip, even through the lock.
 - A long move is the lock's fault, and not too fast, if one of its samples is within 30° of the lock and the camera itself turns no more than the maximum step.
+- A conflict's lock is the one that either end of its move is nearest to, and on a tie, the earlier end's. A move that crosses several windows gives a conflict for each.
 - A window is reported once, for its first move that needs a flip. If there's no chance to flip between two windows, the one that's reported is where the gimbal gets stuck, even if it could be shot by itself.
 - A window that doesn't end after it starts is refused, and so are two samples with the same time, and a limit beyond a trillion degrees. An empty track gets an empty plan.

@@ -51,13 +51,28 @@ A plan has three motor angles for each sample, and as few flips as possible. A f
 An hour at 250 samples a second takes a second or two, and about 1 GB. A spin of dozens of turns at lock is far slower if both outer axes have limits that are dozens of turns wide, so use `:endless` for a slip ring.
 
 ## How sure it is
-**Proved:**
+**Proved outright:**
 - In a plan, no millisecond of a flip is in a recording window, and there's one set of angles for each sample.
+- Every angle is within its limits, and no axis moves more than the maximum step except at a flip.
 - Merged windows are sorted, no two touch, and they cover just the milliseconds that yours did. Merging fails only if a window is empty or backward.
+- Malformed input never gets a plan, and an error about the input points at something that's really wrong with it.
+- With no windows, `plan` is never blocked.
 
-**Checked on every call,** with a panic if the search were ever wrong: every angle is within its limits, and no axis moves more than the maximum step except at a flip. It's proved that no plan gets past that check while breaking either rule.
+**Proved, given the motor angles that were worked out for each orientation.** That part uses floats, and is only tested.
+- Each pose in a plan is one of those for its sample.
+- No plan that keeps the rules has fewer flips, or later ones. A move is only called a flip if it's longer than the maximum step or half a turn, or changes solution.
+- Each flip has the right kind. A swing has a sample that's within 30° of the lock, or that the lock tolerance counts as at it.
+- A well-formed shot that needs no flip gets a plan with none.
+- `:blocked` means that no plan keeps the rules. It has at least one conflict, and each is real: any plan would have to flip on the way to that sample, or in the unbroken series of recorded moves before it.
+- A conflict's window is a merged one that overlaps its move, and every window that overlaps that move is reported, once and in order. Its lock angle and clearance are from the end of the move that's nearer to a lock.
+- `:out_of_reach` means that no pose within the limits gives the sample. `:too_fast` means that the move would be a flip even with no limits, and that the lock isn't to blame. No plan has such a move.
+
+The claims are on `plan` and `merge_windows` in gimbal.stet, and rules.stet defines their terms.
 
 **Only tested:**
-- That a plan is found whenever there is one, with the fewest flips. This is compared with a search of every pose, on shots in steps of 30°.
-- That the angles point the camera as the track says, to within the lock tolerance and 0.000002° of rounding.
-- The windows and lock angles that are reported, and each flip's kind.
+- That the angles worked out for an orientation point the camera that way, to within the lock tolerance and 0.000002° of rounding, and that none is missed. The same goes for how far a sample is from the lock, how far the camera turns between two samples, and which quaternions can be normalized.
+- That when several moves are blocked, the report leaves none of their windows out.
+- Which angles are chosen when several plans have the same flips, such as starting near zero.
+- That `plan` ends, and doesn't panic. The proofs are about calls that return or fail. The search is proved never to meet a dead end, but overflow and indexes are checked as it runs.
+
+The tests compare the flips, the conflicts, and the kinds of flips away from lock with a search of every pose. That's on grids of 15°, 30° and 45°, for all twelve axis orders, with maximum steps from 0° to over 180°. Pointing is checked on random shots with fine angles.
