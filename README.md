@@ -60,12 +60,12 @@ An hour at 250 samples a second takes a second or two, and about 1 GB. A spin of
 
 **Proved, given the motor angles that were worked out for each orientation.** That part uses floats, and is only tested.
 - Each pose in a plan is one of those for its sample.
-- No plan that keeps the rules has fewer flips, or later ones. A move is only called a flip if it's longer than the maximum step or half a turn, or changes solution.
+- No plan that keeps the rules has fewer flips, or the same number with any of them later. A move is only called a flip if it's longer than the maximum step or half a turn, or changes solution.
 - Each flip has the right kind. A swing has a sample that's within 30° of the lock, or that the lock tolerance counts as at it.
 - A well-formed shot that needs no flip gets a plan with none.
 - `:blocked` means that no plan keeps the rules. It has at least one conflict, and each is real: any plan would have to flip on the way to that sample, or in the unbroken series of recorded moves before it.
 - A conflict's window is a merged one that overlaps its move, and every window that overlaps that move is reported, once and in order. Its lock angle and clearance are from the end of the move that's nearer to a lock.
-- `:out_of_reach` means that no pose within the limits gives the sample. `:too_fast` means that the move would be a flip even with no limits, and that the lock isn't to blame. No plan has such a move.
+- `:out_of_reach` means that no pose within the limits gives the sample. `:too_fast` means that the move would be a flip even with no limits, and that the lock isn't to blame. Such a move is never passed off as a flip.
 
 The claims are on `plan` and `merge_windows` in gimbal.stet, and rules.stet defines their terms.
 

@@ -98,7 +98,7 @@ spec fn is_smooth(made: Plan, sample: Int, track: [Sample], gimbal: Gimbal) -> B
     )
 }
 
-// No other plan has fewer flips, or later ones.
+// No other plan has fewer flips, or the same number with any of them later.
 spec fn has_fewest_flips(made: Plan, track: [Sample], gimbal: Gimbal, recording: [Window]) -> Bool {
   every other: Plan {
     if keeps_rules(other, track, gimbal, recording) {
