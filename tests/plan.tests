@@ -185,6 +185,15 @@ test "a track that outruns the motors isn't passed off as a flip" {
   ) fails :too_fast(2)
 }
 
+test "a pan at just the maximum step may start from an encoder's count" {
+  start = 360.0 / 1024.0  // 0.3515625 is halfway between two millionths.
+  track = List.filled_by(15, at => {
+    Sample.from_degrees(100 * at, :zyx, start + 10.0 * F64(at), -20.0, 0.0)
+  })
+
+  expect plan(track, drone, [window(0, 1500)]).flips.is_empty()
+}
+
 // Returns a track in which the tilted camera turns 9 degrees to its own side.
 fn glance_aside(tilt: F64) -> List<Sample> {
   [Sample.from_degrees(0, :yzx, tilt, 0.0, 0.0), Sample.from_degrees(100, :yzx, tilt, 9.0, 0.0)]
