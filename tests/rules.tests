@@ -97,6 +97,33 @@ test "a shot that the motors can follow gets a plan with no flips" {
   }
 }
 
+// Returns an angle that's finer than a plan's, as an encoder or a file with more places would give.
+fn fine_angle(edit rng: random.Rng, most: F64) -> F64 {
+  parts = [1024.0 / 360.0, 65_536.0 / 360.0, 128.0, 3.0, 1e7, 1e8][rng.below(6)]
+  ((2.0 * rng.float() - 1.0) * most * parts).round() / parts
+}
+
+test "away from lock, every axis may run at just the maximum step from any start" (seed: u64) {
+  var rng = random.new(seed)
+  for order in space.EulerOrder.all {
+    max_step = Degrees.units(1 + rng.below(2_000_000))
+    level = if order.repeats { 90.0 } else { 0.0 }
+    start = [
+      fine_angle(edit rng, 400.0),
+      level + fine_angle(edit rng, 40.0),
+      fine_angle(edit rng, 400.0),
+    ]
+    pace = [0, 1, 2].map(_ => F64(rng.below(3) - 1) * float(max_step))
+    track = List.filled_by(20, at => {
+      pose = [0, 1, 2].map(axis => start[axis] + F64(at) * pace[axis])
+      Sample.from_degrees(10 * at, order, pose[0], pose[1], pose[2])
+    })
+
+    rig = Gimbal { order, travel: [:endless, :endless, :endless], max_step }
+    expect plan(track, rig, []).flips.is_empty()
+  }
+}
+
 test "a plan keeps the rules on a gimbal that the shot wasn't made for" {
   steps: [Degrees; 6] = [3, 20, 89, 135, 180, 1000]
   tolerances: [Degrees; 5] = [0, 0.001, 1, 40, 180]
