@@ -38,8 +38,12 @@ pub spec fn distance(a: Point, b: Point) -> Int {
 
 pub spec fn shorter_way(angle: Int) -> Int { min(angle.floor_mod(turn), (-angle).floor_mod(turn)) }
 
+// Encoders often give angles that are halfway between two millionths. If a float's last bit rounded
+// one of those down and the next one up, a move of just the maximum step would come out too long.
+// So they all round down.
 pub fn from_radians(radians: F64) -> Int {
-  (radians.to_degrees() * F64(degree)).round().to_int() else panic("a rotation's angles are finite")
+  millionths = radians.to_degrees() * F64(degree)
+  (millionths + 0.49997).floor().to_int() else panic("a rotation's angles are finite")
 }
 
 // Returns the angle between two directions, by the shorter way around.
