@@ -218,6 +218,13 @@ test "a spin straight down survives the rounding of 32-bit floats" {
   expect plan(track, Gimbal { ..level, lock_tolerance: 0 }, []) fails :out_of_reach(_)
 }
 
+test "a long spin straight down is planned in good time, however wide the limits are" {
+  wide: Travel = :between(-99_999, 99_999)
+  rig = Gimbal { ..drone, travel: [wide, :between(-120, 30), wide] }
+  made = plan(track_of(List.filled_by(10_000, at => (9 * at, -90, 0))), rig, [])
+  expect made.flips.is_empty() and made.angles[9999] == [89_991, -90, 0]
+}
+
 test "the widest limits, the largest step and the furthest times don't overflow" {
   far: Degrees = 1_000_000_000_000
   largest = Degrees.units(Int.max_value())
