@@ -1,3 +1,5 @@
+import random
+import extra/space
 import ./helpers { between, degrees, endless, poses_for }
 
 const home = degrees(0, 0, 0)
@@ -66,5 +68,45 @@ test "a long spin at lock doesn't multiply the patches" {
   for yaw in 0..2000 {
     reach = poses_for(yaw, -90, 0, limits).near(reach, step)
     expect 1 <= reach.patches.size <= 30
+  }
+}
+
+fn wide_or_endless(edit rng: random.Rng) -> Span? {
+  reach = [700, 9999, 1_000_000][rng.below(3)]
+  if rng.below(5) > 0 { between(-reach - rng.below(360), reach + rng.below(360)) } else { none }
+}
+
+// A sample's time and memory depend on its patches, so they mustn't grow as the shot goes on. A
+// step of a quarter turn or more, or a tumble from lock to lock, is still slow (see README.md).
+test "the patches stay few, however far a shot turns at a lock or beside it" (seed: u64) {
+  var rng = random.new(seed)
+  max_step = 10 + rng.below(80)
+  limits = [wide_or_endless(edit rng), wide_or_endless(edit rng), wide_or_endless(edit rng)]
+  order = space.EulerOrder.all[rng.below(12)]
+  lock = F64(180 * rng.below(2) - if order.repeats { 0 } else { 90 })
+  drift = [rng.float() - 0.5, 0.0, rng.float() - 0.5]
+
+  var pose = [0.0, lock, 0.0], pace = [0.0; 3], tilt = lock
+  var reach: PoseSet? = none
+  for _ in 0..1500 {
+    if rng.below(50) == 0 {
+      tilt = lock + [0.0, 0.0, 0.0003, 1.0, 30.0, -10.0][rng.below(6)]
+    }
+
+    pose[1] += (tilt - pose[1]).clamp(-F64(max_step), F64(max_step))
+    for axis in [0, 2] {
+      if rng.below(50) == 0 {
+        pace[axis] = (drift[axis] + rng.float() - 0.5) * F64(max_step)
+      }
+
+      pose[axis] += pace[axis]
+    }
+
+    radians = pose.map(angle => angle.to_radians())
+    orientation = space.Quat.from_euler(order, radians[0], radians[1], radians[2])
+    all = PoseSet.within(solutions.solve(orientation, order, 1000), limits)
+    next = if reach is some(before) { all.near(before, max_step * angles.degree) } else { all }
+    expect next.patches.size <= 60
+    reach = if next.is_empty() { none } else { next }
   }
 }
