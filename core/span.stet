@@ -26,6 +26,11 @@ pub fn Span.nearest(self, n: Int) -> Int { n.clamp(@low, @high) }
 
 pub fn Span.widened(self, by: Int) -> Span { Span { low: @low - by, high: @high + by } }
 
+// Returns the numbers that are a member of this span plus a member of `other`.
+pub fn Span.plus(self, other: Span) -> Span {
+  Span { low: @low + other.low, high: @high + other.high }
+}
+
 // Returns the numbers that are a member of this span less a member of `other`.
 pub fn Span.minus(self, other: Span) -> Span {
   Span { low: @low - other.high, high: @high - other.low }
@@ -37,10 +42,20 @@ pub fn Span.intersection(self, other: Span) -> Span {
 
 pub fn Span.covers(self, other: Span) -> Bool { @low <= other.low and other.high <= @high }
 
+// Returns the shortest span that covers both.
+pub fn Span.hull(self, other: Span) -> Span {
+  Span { low: min(@low, other.low), high: max(@high, other.high) }
+}
+
+// Returns the members that are below all of `other`'s, and those that are above them.
+pub fn Span.outside(self, other: Span) -> [Span; 2] {
+  [Span { ..self, high: min(@high, other.low - 1) }, Span { ..self, low: max(@low, other.high + 1) }]
+}
+
 // Returns the members of both spans, or none if there's a gap between them.
 pub fn Span.union(self, other: Span) -> Span? {
   if @widened(1).intersection(other).is_empty() { return none }
-  Span { low: min(@low, other.low), high: max(@high, other.high) }
+  @hull(other)
 }
 
 // Whether `n` is in `range`. With no range, every number is.
