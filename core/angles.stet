@@ -60,3 +60,10 @@ pub fn pose_separation(a: Pose, b: Pose) -> Int {
 
   max(separation(a[0], b[0]), max(separation(a[1], b[1]), separation(a[2], b[2])))
 }
+
+// Returns a key that's least for the move with the least movement, and then the least on the third
+// axis.
+pub fn effort(from: Pose, to: Pose) -> (Int, Int) {
+  moves = [(to[0] - from[0]).abs(), (to[1] - from[1]).abs(), (to[2] - from[2]).abs()]
+  (moves.sum(), moves[2])
+}

@@ -4,30 +4,48 @@ part proofs/patch
 
 import ./angles { Point, Pose, are_near, half_turn, point, signed, turn }
 import ./span { Span, allows }
+import ./turns { Turns }
 
-// The poses that come from `base` by any amount of `slide` (see Solutions), and any of each axis's
-// numbers of whole `turns`. An axis with none may add as many as it likes.
-pub data Patch { base: Pose, slope: Int, slide: Span, turns: [Span?; 3] }
+const no_slide = Span { low: 1, high: 0 }
 
-pub fn Patch.is_empty(self) -> Bool {
-  @slide.is_empty() or @turns.any(turns => turns is some(span) and span.is_empty())
-}
+// The poses that come from `base` by any amount of `slide` (see Solutions), and any of these
+// numbers of whole `turns`.
+pub data Patch { base: Pose, slope: Int, slide: Span, turns: Turns }
+
+pub fn Patch.is_empty(self) -> Bool { @slide.is_empty() or @turns.has_empty_axis() }
 
 // Returns the pose at this amount of slide, before any whole turns are added.
 pub fn Patch.slid(self, amount: Int) -> Pose {
   [@base[0] + amount, @base[1], @base[2] + @slope * amount]
 }
 
-// Returns a pose that's near `target`. The third axis gets as near as it can, so that a spin while
-// the camera looks straight down goes to the first axis.
+// Returns a pose that's near `target`.
 pub fn Patch.nearest(self, target: Pose) -> Pose {
   proved require @is_valid()
   claim @has(point(result))
   claim every axis in 0..3 {
-    if @turns[axis] is none { (result[axis] - target[axis]).abs() <= half_turn }
+    if @turns.axes[axis] is none { (result[axis] - target[axis]).abs() <= half_turn }
   }
 
-  halfway = @slid((@slide.low + @slide.high) / 2)
+  if @turns.diagonals is none { return @nearest_by_axes(target) }
+
+  // One turn of the third axis may save the first axis more than it costs, but a second can't.
+  wanted = nearest_turns(@halfway()[2], target[2])
+  rows = [-1, 0, 1].map(offset => Patch { ..self, turns: @turns.row_near(wanted + offset) })
+  poses = rows.map(row => row.nearest_by_axes(target))
+  poses.min_by(pose => angles.effort(target, pose)) else panic("there are three rows")
+}
+
+// The third axis gets as near as it can, so that a spin while the camera looks straight down goes
+// to the first axis.
+fn Patch.nearest_by_axes(self, target: Pose) -> Pose {
+  proved require @is_valid() and @turns.diagonals is none
+  claim @has(point(result))
+  claim every axis in 0..3 {
+    if @turns.axes[axis] is none { (result[axis] - target[axis]).abs() <= half_turn }
+  }
+
+  halfway = @halfway()
   third = @nearest_on_axis(2, halfway[2], target[2])
   unslid_third = @base[2] + third - halfway[2]
   amount = @slide.nearest(@slope * (target[2] - unslid_third))
@@ -49,18 +67,27 @@ pub fn Patch.nearest(self, target: Pose) -> Pose {
   pose
 }
 
+fn Patch.halfway(self) -> Pose { @slid((@slide.low + @slide.high) / 2) }
+
 // Adds the whole turns that bring `angle` nearest to `target`.
 fn Patch.nearest_on_axis(self, axis: Int, angle: Int, target: Int) -> Int {
-  wanted = (target - angle + half_turn).floor_div(turn)
-  angle + turn * (if @turns[axis] is some(allowed) { allowed.nearest(wanted) } else { wanted })
+  wanted = nearest_turns(angle, target)
+  angle + turn * (if @turns.axes[axis] is some(allowed) { allowed.nearest(wanted) } else { wanted })
 }
+
+fn nearest_turns(angle: Int, target: Int) -> Int { (target - angle + half_turn).floor_div(turn) }
 
 // Returns the numbers of whole turns that bring `angle` into `range`.
 pub fn turns_into(range: Span, angle: Int) -> Span { range.shifted(-angle).divided(turn) }
 
 pub fn Patch.of(pose: Pose, slope: Int) -> Patch {
   no_turns = Span.point(0)
-  Patch { base: pose, slope, slide: Span.point(0), turns: [no_turns, no_turns, no_turns] }
+  Patch {
+    base: pose,
+    slope,
+    slide: Span.point(0),
+    turns: Turns { axes: [no_turns, no_turns, no_turns] },
+  }
 }
 
 // Adds to `found` the poses of this patch that are within `step` of a pose of `from` on every axis.
@@ -135,11 +162,8 @@ fn Patch.near_with_wraps(self, from: Patch, wraps: [Int; 3], step: Int) -> Patch
     near_is_narrowed(result, self, from, wraps, step, pose, other)
   }
 
-  var turns = @turns
-  for axis, before in from.turns {
-    reached = (before else continue).shifted(wraps[axis])
-    turns[axis] = if turns[axis] is some(allowed) { allowed.intersection(reached) } else { reached }
-  }
+  turns = @turns.intersection(from.turns.shifted(wraps))
+    else return Patch { ..self, slide: no_slide }
 
   // A slide of u here needs a slide of `from` that's within a step of both `first + u` and
   // `third + sign * u`. Three ranges share a member just when each two of them do.
@@ -155,7 +179,7 @@ fn Patch.near_with_wraps(self, from: Patch, wraps: [Int; 3], step: Int) -> Patch
     return Patch { ..self, turns, slide: slide.intersection(agreed.divided(2)) }
   }
 
-  Patch { ..self, turns, slide: if agreed.has(0) { slide } else { Span { low: 1, high: 0 } } }
+  Patch { ..self, turns, slide: if agreed.has(0) { slide } else { no_slide } }
 }
 
 // Joins what it can, or a long stay at lock would multiply the patches at every sample.
@@ -168,7 +192,9 @@ fn add(edit patches: List<Patch>, part: Patch) {
   claim are_valid(patches, part.slope)
   claim if are_fixed(old patches) and part.slide.high == 0 { are_fixed(patches) }
   claim every axis in 0..3 {
-    if are_endless(old patches, axis) and part.turns[axis] is none { are_endless(patches, axis) }
+    if are_endless(old patches, axis) and part.turns.axes[axis] is none {
+      are_endless(patches, axis)
+    }
   }
 
   if patches.any(other => other.covers(part)) { return }
@@ -181,8 +207,11 @@ fn add(edit patches: List<Patch>, part: Patch) {
       if joined.has(pose) { part.has(pose) or any_has(patches, pose) }
     }
 
-    if other.base == part.base and other.turns == part.turns {
+    if other.base != part.base { continue }
+    if other.turns == joined.turns {
       if joined.slide.union(other.slide) is some(both) { joined.slide = both }
+    } else if other.slide.covers(joined.slide) {
+      if joined.turns.union(other.turns) is some(both) { joined.turns = both }
     }
   }
 
@@ -198,13 +227,7 @@ fn Patch.covers(self, other: Patch) -> Bool {
     }
   }
 
-  if @base != other.base or not @slide.covers(other.slide) { return false }
-  for axis, turns in @turns {
-    mine = turns else continue
-    if not (other.turns[axis] is some(theirs) and mine.covers(theirs)) { return false }
-  }
-
-  true
+  @base == other.base and @slide.covers(other.slide) and @turns.covers(other.turns)
 }
 
 // An amount of slide, and each axis's number of whole turns.
@@ -213,7 +236,7 @@ pub spec data Place { slide: Int, first: Int, middle: Int, third: Int }
 // Since the slide is less than a turn, a pose has only one place in the patch.
 pub spec fn Patch.is_valid(self) -> Bool {
   (@slope == 1 or @slope == -1) and 0 <= @slide.low <= @slide.high < turn and every axis in 0..3 {
-    if @turns[axis] is some(span) { span.low <= span.high }
+    if @turns.axes[axis] is some(span) { span.low <= span.high }
   }
 }
 
@@ -241,14 +264,14 @@ pub spec fn are_fixed(patches: [Patch]) -> Bool {
 
 // Every patch may add any number of whole turns on this axis.
 pub spec fn are_endless(patches: [Patch], axis: Int) -> Bool {
-  0 <= axis < 3 and every part in patches { part.turns[axis] is none }
+  0 <= axis < 3 and every part in patches { part.turns.axes[axis] is none }
 }
 
 pub spec fn Patch.has_place(self, place: Place) -> Bool {
   @slide.low <= place.slide <= @slide.high
-    and allows(@turns[0], place.first)
-    and allows(@turns[1], place.middle)
-    and allows(@turns[2], place.third)
+    and allows(@turns.axes[0], place.first)
+    and allows(@turns.axes[1], place.middle)
+    and allows(@turns.axes[2], place.third)
 }
 
 pub spec fn Patch.pose_at(self, place: Place) -> Point {

@@ -6,6 +6,7 @@ import ./angles { Point, Pose, half_turn, point, turn }
 import ./patch { Patch, turns_into }
 import ./solutions { Solutions, is_step }
 import ./span { Span, allows }
+import ./turns { Turns }
 
 // The angles that each axis can reach, or none for an axis that turns without end.
 pub type Limits = [Span?; 3]
@@ -33,6 +34,7 @@ pub fn PoseSet.within(solutions: Solutions, limits: Limits) -> PoseSet {
     add_within(solutions, solutions.mirror(solutions.principal), limits, edit patches)
   }
 
+  patches.shrink_to_fit()  // A long track keeps a set for every sample.
   PoseSet { solutions, patches }
 }
 
@@ -56,9 +58,15 @@ fn add_within(solutions: Solutions, base: Pose, limits: Limits, edit patches: Li
             and any done in slides[..at] { allows(done, (pose.first - base[0]).floor_mod(turn)) }))
     }
 
-    var part = Patch { base, slope: solutions.slope, slide, turns: [none, none, none] }
+    var part = Patch {
+      base,
+      slope: solutions.slope,
+      slide,
+      turns: Turns { axes: [none, none, none] },
+    }
+
     for axis, angle in part.slid(slide.low) {
-      part.turns[axis] = limits[axis].map(range => turns_into(range, angle))
+      part.turns.axes[axis] = limits[axis].map(range => turns_into(range, angle))
     }
 
     prove every pose: Point {
@@ -112,10 +120,7 @@ pub fn PoseSet.nearest(self, target: Pose) -> Pose? {
   }
 
   candidates = @patches.map(part => part.nearest(target))
-  try candidates.min_by(pose => {
-    moves = [(pose[0] - target[0]).abs(), (pose[1] - target[1]).abs(), (pose[2] - target[2]).abs()]
-    (moves.sum(), moves[2])
-  })
+  try candidates.min_by(pose => angles.effort(target, pose))
 }
 
 // Returns the poses that the gimbal can reach without a flip from some pose of `from`. That works
@@ -171,6 +176,7 @@ pub fn PoseSet.near(self, from: PoseSet, max_step: Int) -> PoseSet {
     }
   }
 
+  patches.shrink_to_fit()
   PoseSet { solutions: @solutions, patches }
 }
 

@@ -49,7 +49,10 @@ pub fn Span.hull(self, other: Span) -> Span {
 
 // Returns the members that are below all of `other`'s, and those that are above them.
 pub fn Span.outside(self, other: Span) -> [Span; 2] {
-  [Span { ..self, high: min(@high, other.low - 1) }, Span { ..self, low: max(@low, other.high + 1) }]
+  [
+    Span { ..self, high: min(@high, other.low - 1) },
+    Span { ..self, low: max(@low, other.high + 1) },
+  ]
 }
 
 // Returns the members of both spans, or none if there's a gap between them.

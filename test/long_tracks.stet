@@ -28,9 +28,11 @@ fn main() -> u8 {
     count_flips(nodding, :endless, whole_hour),
     count_flips(straight_down, :between(-1_000_000_000, 1_000_000_000), whole_hour),
     count_flips(straight_down, :between(-330, 330), short_takes),
+    count_flips(straight_down, :between(-9999, 9999), []),
   ]
 
-  // Between them, the outer axes can take three whole turns of the spin for each flip.
+  // Between them, the outer axes can take three whole turns of the spin for each flip, or 111 with
+  // the wider limits.
   Console.print("flips: {flips}")
-  if flips == [0, 0, 250] { 0 } else { 1 }
+  if flips == [0, 0, 250, 6] { 0 } else { 1 }
 }

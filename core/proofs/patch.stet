@@ -13,7 +13,9 @@ pub spec fn keeps_shape(found: [Patch], before: [Patch], part: Patch, from: Patc
   are_valid(found, part.slope)
     and (if are_fixed(before) and part.slide.high == 0 { are_fixed(found) })
     and every axis in 0..3 {
-      if are_endless(before, axis) and part.turns[axis] is none and from.turns[axis] is none {
+      if are_endless(before, axis)
+          and part.turns.axes[axis] is none
+          and from.turns.axes[axis] is none {
         are_endless(found, axis)
       }
     }
@@ -99,7 +101,12 @@ spec fn is_narrowed(narrowed: Patch, part: Patch, from: Patch, wraps: [Int; 3], 
   narrowed.base == part.base
     and narrowed.slope == part.slope
     and (every axis in 0..3 {
-      are_shared(narrowed.turns[axis], part.turns[axis], from.turns[axis], wraps[axis])
+      are_shared(
+        narrowed.turns.axes[axis],
+        part.turns.axes[axis],
+        from.turns.axes[axis],
+        wraps[axis],
+      )
     })
     and every slide in 0..turn {
       allows(narrowed.slide, slide)
@@ -178,9 +185,9 @@ pub proof fn has_a_pose(part: Patch) {
 
   has_pose_at(part, Place {
     slide: part.slide.low,
-    first: fewest(part.turns[0]),
-    middle: fewest(part.turns[1]),
-    third: fewest(part.turns[2]),
+    first: fewest(part.turns.axes[0]),
+    middle: fewest(part.turns.axes[1]),
+    third: fewest(part.turns.axes[2]),
   })
 }
 

@@ -7,7 +7,7 @@ spec fn suits(part: Patch, solutions: Solutions, limits: Limits) -> Bool {
     and part.slope == solutions.slope
     and (solutions.is_locked or part.slide.high == 0)
     and every axis in 0..3 {
-      if limits[axis] is none { part.turns[axis] is none }
+      if limits[axis] is none { part.turns.axes[axis] is none }
     }
 }
 
@@ -51,10 +51,10 @@ proof fn same_turns_along(
 proof fn arc_has(part: Patch, solutions: Solutions, limits: Limits, pose: Point) {
   require part.slope == solutions.slope, is_arc(part.slide, part.base, part.slope, limits)
   require solutions.is_locked or part.slide.high == 0
-  require are_turns_into(part.turns[0], limits[0], part.base[0] + part.slide.low)
-  require are_turns_into(part.turns[1], limits[1], part.base[1])
+  require are_turns_into(part.turns.axes[0], limits[0], part.base[0] + part.slide.low)
+  require are_turns_into(part.turns.axes[1], limits[1], part.base[1])
   require are_turns_into(
-    part.turns[2],
+    part.turns.axes[2],
     limits[2],
     part.base[2] + angles.signed(part.slope, part.slide.low),
   )
@@ -70,7 +70,7 @@ proof fn arc_has(part: Patch, solutions: Solutions, limits: Limits, pose: Point)
       part.base[0],
       1,
       limits[0],
-      part.turns[0],
+      part.turns.axes[0],
       place.slide,
       place.first,
     )
