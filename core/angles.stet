@@ -14,6 +14,10 @@ pub spec data Point { first: Int, middle: Int, third: Int }
 
 pub spec fn point(pose: Pose) -> Point { Point { first: pose[0], middle: pose[1], third: pose[2] } }
 
+pub spec fn Point.less(self, by: [Int; 3]) -> Point {
+  Point { first: @first - by[0], middle: @middle - by[1], third: @third - by[2] }
+}
+
 pub spec fn is_whole_turns(angle: Int) -> Bool { angle.floor_mod(turn) == 0 }
 
 // Multiplies an angle by `sign`, which is 1 or -1.

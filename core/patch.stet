@@ -200,8 +200,12 @@ fn add(edit patches: List<Patch>, part: Patch) {
   if patches.any(other => other.covers(part)) { return }
   var joined = part
   for other in patches {
-    invariant joined == Patch { ..part, slide: joined.slide } and joined.is_valid()
-    invariant joined.slide.low <= part.slide.low and part.slide.high <= joined.slide.high
+    invariant joined.base == part.base and joined.slope == part.slope and joined.is_valid()
+    invariant joined.turns.is_endless_like(part.turns)
+    invariant every pose: Point {
+      if part.has(pose) { joined.has(pose) }
+    }
+
     invariant if are_fixed(patches) and part.slide.high == 0 { joined.slide.high == 0 }
     invariant every pose: Point {
       if joined.has(pose) { part.has(pose) or any_has(patches, pose) }
@@ -221,7 +225,7 @@ fn add(edit patches: List<Patch>, part: Patch) {
 
 // Both patches have to be for the same sample, so that their slopes are equal.
 fn Patch.covers(self, other: Patch) -> Bool {
-  claim if result and @slope == other.slope {
+  claim if result and @is_valid() and @slope == other.slope {
     every pose: Point {
       if other.has(pose) { @has(pose) }
     }
@@ -233,11 +237,11 @@ fn Patch.covers(self, other: Patch) -> Bool {
 // An amount of slide, and each axis's number of whole turns.
 pub spec data Place { slide: Int, first: Int, middle: Int, third: Int }
 
+pub spec fn Place.turns(self) -> Point { Point { first: @first, middle: @middle, third: @third } }
+
 // Since the slide is less than a turn, a pose has only one place in the patch.
 pub spec fn Patch.is_valid(self) -> Bool {
-  (@slope == 1 or @slope == -1) and 0 <= @slide.low <= @slide.high < turn and every axis in 0..3 {
-    if @turns.axes[axis] is some(span) { span.low <= span.high }
-  }
+  (@slope == 1 or @slope == -1) and 0 <= @slide.low <= @slide.high < turn and @turns.is_valid()
 }
 
 pub spec fn are_valid(patches: [Patch], slope: Int) -> Bool {
@@ -268,10 +272,7 @@ pub spec fn are_endless(patches: [Patch], axis: Int) -> Bool {
 }
 
 pub spec fn Patch.has_place(self, place: Place) -> Bool {
-  @slide.low <= place.slide <= @slide.high
-    and allows(@turns.axes[0], place.first)
-    and allows(@turns.axes[1], place.middle)
-    and allows(@turns.axes[2], place.third)
+  @slide.low <= place.slide <= @slide.high and @turns.has(place.turns())
 }
 
 pub spec fn Patch.pose_at(self, place: Place) -> Point {

@@ -18,13 +18,7 @@ pub fn Turns.has_empty_axis(self) -> Bool {
 pub fn Turns.shifted(self, by: [Int; 3]) -> Turns {
   proved require @is_valid()
   claim result.is_valid() and result.is_endless_like(self)
-  claim every counts: Point {
-    result.has(counts) == @has(Point {
-      first: counts.first - by[0],
-      middle: counts.middle - by[1],
-      third: counts.third - by[2],
-    })
-  }
+  claim every counts: Point { result.has(counts) == @has(counts.less(by)) }
 
   Turns {
     axes: [
@@ -84,8 +78,7 @@ pub fn Turns.union(self, other: Turns) -> Turns? {
 }
 
 pub fn Turns.covers(self, other: Turns) -> Bool {
-  proved require @is_valid() and other.is_valid()
-  claim if result {
+  claim if result and @is_valid() {
     every counts: Point {
       if other.has(counts) { @has(counts) }
     }
@@ -149,4 +142,21 @@ pub spec fn Turns.is_valid(self) -> Bool {
         and @axes[2] is some(y)
         and Octagon { x, y, sum: lines.sum, difference: lines.difference }.has_every_row()
     }
+}
+
+// Returns the fewest turns for the third axis, and then the fewest for the others.
+pub spec fn Turns.fewest(self) -> Point {
+  claim if @is_valid() { @has(result) }
+
+  (first, middle, third) = (lowest(@axes[0]), lowest(@axes[1]), lowest(@axes[2]))
+  lines = @diagonals else return Point { first, middle, third }
+  Point {
+    first: max(first, max(lines.sum.low - third, lines.difference.low + third)),
+    middle,
+    third,
+  }
+}
+
+spec fn lowest(turns: Span?) -> Int {
+  if turns is some(span) { span.low } else { 0 }
 }

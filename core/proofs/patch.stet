@@ -100,28 +100,20 @@ spec fn highest_third(part: Patch) -> Int {
 spec fn is_narrowed(narrowed: Patch, part: Patch, from: Patch, wraps: [Int; 3], step: Int) -> Bool {
   narrowed.base == part.base
     and narrowed.slope == part.slope
+    and narrowed.turns.is_valid()
     and (every axis in 0..3 {
-      are_shared(
-        narrowed.turns.axes[axis],
-        part.turns.axes[axis],
-        from.turns.axes[axis],
-        wraps[axis],
-      )
+      if part.turns.axes[axis] is none and from.turns.axes[axis] is none {
+        narrowed.turns.axes[axis] is none
+      }
     })
-    and every slide in 0..turn {
-      allows(narrowed.slide, slide)
-        == (allows(part.slide, slide) and can_match(part, slide, from, wraps, step))
-    }
+    and (every place: Place {
+      narrowed.has_place(place)
+        == (part.has_place(place)
+          and from.turns.has(place.turns().less(wraps))
+          and can_match(part, place.slide, from, wraps, step))
+    })
     and (narrowed.slide.low > narrowed.slide.high
       or (part.slide.low <= narrowed.slide.low and narrowed.slide.high <= part.slide.high))
-}
-
-spec fn are_shared(turns: Span?, own: Span?, before: Span?, wraps: Int) -> Bool {
-  earlier = before else return turns == own
-  span = turns else return false
-  mine = own else return span.low == earlier.low + wraps and span.high == earlier.high + wraps
-  span.low == max(mine.low, earlier.low + wraps)
-    and span.high == min(mine.high, earlier.high + wraps)
 }
 
 // The least slide of `from` that isn't too far below this slide of `part`, on either outer axis.
@@ -183,14 +175,11 @@ pub proof fn has_a_pose(part: Patch) {
   require part.is_valid()
   claim any pose: Point { part.has(pose) }
 
+  counts = part.turns.fewest()
   has_pose_at(part, Place {
     slide: part.slide.low,
-    first: fewest(part.turns.axes[0]),
-    middle: fewest(part.turns.axes[1]),
-    third: fewest(part.turns.axes[2]),
+    first: counts.first,
+    middle: counts.middle,
+    third: counts.third,
   })
-}
-
-spec fn fewest(turns: Span?) -> Int {
-  if turns is some(span) { span.low } else { 0 }
 }

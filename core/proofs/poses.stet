@@ -50,7 +50,7 @@ proof fn same_turns_along(
 
 proof fn arc_has(part: Patch, solutions: Solutions, limits: Limits, pose: Point) {
   require part.slope == solutions.slope, is_arc(part.slide, part.base, part.slope, limits)
-  require solutions.is_locked or part.slide.high == 0
+  require solutions.is_locked or part.slide.high == 0, part.turns.diagonals is none
   require are_turns_into(part.turns.axes[0], limits[0], part.base[0] + part.slide.low)
   require are_turns_into(part.turns.axes[1], limits[1], part.base[1])
   require are_turns_into(
