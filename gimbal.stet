@@ -205,9 +205,6 @@ fn choices_for(track: [Sample], gimbal: Gimbal) -> List<PoseSet> fails PlanError
   limits = gimbal.limits(track.size)
   var choices = List<PoseSet>()
   for at, sample in track {
-    invariant route.are_usable(choices)
-    invariant every done in 1..at { not is_too_fast(done, track, gimbal) }
-
     invariant choices.size == at
       and every done, choice in choices { is_choice(choice, track[done], gimbal, limits) }
 
@@ -255,9 +252,6 @@ fn conflicts_at(
         and blocked[..at].has(conflict.sample)
     }
 
-    invariant every done in blocked[..at] { lists_all_that_see(conflicts, done, track, merged) }
-
-    prove every done in blocked[..at] { done < sample }
     prove every earlier in 0..sample { track[earlier].time_ms <= track[sample - 1].time_ms }
     before = choices[sample - 1].solutions
     after = choices[sample].solutions
@@ -267,11 +261,6 @@ fn conflicts_at(
     seen_by = windows.during(merged, track[sample - 1].time_ms, track[sample].time_ms)
     for next, window in seen_by {
       invariant are_in_order(conflicts)
-      invariant every conflict in conflicts {
-        merged.has(conflict.window)
-          and sees(conflict.window, conflict.sample, track)
-          and blocked[..=at].has(conflict.sample)
-      }
 
       invariant every conflict in conflicts {
         every later in seen_by[next..] { conflict.window.start_ms < later.end_ms }

@@ -16,7 +16,6 @@ pub fn Octagon.rectangle(x: Span, y: Span) -> Octagon {
 // Returns each x that pairs with `y`, which has to be in its span.
 pub fn Octagon.row(self, y: Int) -> Span {
   claim every x: Int { @has(x, y) == (allows(@y, y) and allows(result, x)) }
-
   claim if @has_every_row() and allows(@y, y) { not result.is_empty() }
 
   @x.intersection(@sum.shifted(-y)).intersection(@difference.shifted(y))

@@ -114,8 +114,6 @@ pub fn Patch.add_near(self, from: Patch, step: Int, edit found: List<Patch>) {
           and allows(third_wraps, wraps.third)
       }
     }
-  } by {
-    wraps_are_bounded(self, pose, from, other, step)
   }
 
   for first in first_wraps.low..=first_wraps.high {
@@ -124,13 +122,9 @@ pub fn Patch.add_near(self, from: Patch, step: Int, edit found: List<Patch>) {
     invariant has_wraps_before(found, self, from, step, first, middle_wraps.low, third_wraps.low)
 
     for middle in middle_wraps.low..=middle_wraps.high {
-      invariant keeps_shape(found, old found, self, from)
-        and adds_only_near(found, old found, self, from, step)
       invariant has_wraps_before(found, self, from, step, first, middle, third_wraps.low)
 
       for third in third_wraps.low..=third_wraps.high {
-        invariant keeps_shape(found, old found, self, from)
-          and adds_only_near(found, old found, self, from, step)
         invariant has_wraps_before(found, self, from, step, first, middle, third)
 
         part = @near_with_wraps(from, [first, middle, third], step)
@@ -201,7 +195,6 @@ fn add(edit patches: List<Patch>, part: Patch) {
   var joined = part
   for other in patches {
     invariant joined.base == part.base and joined.slope == part.slope and joined.is_valid()
-    invariant joined.turns.is_endless_like(part.turns)
     invariant every pose: Point {
       if part.has(pose) { joined.has(pose) }
     }

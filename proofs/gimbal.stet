@@ -81,10 +81,7 @@ proof fn beats_plan(
 
   claim if follows(other, track, gimbal) { is_beaten(other, schedule, track, gimbal, recording) }
 
-  if follows(other, track, gimbal) {
-    plan_fits(other, choices, track, gimbal)
-    prove every sample in schedule.blocked { is_caught(other, sample, track, recording) }
-  }
+  if follows(other, track, gimbal) { plan_fits(other, choices, track, gimbal) }
 }
 
 proof fn fewest_are_true(made: Plan, i: Int, track: [Sample], gimbal: Gimbal, recording: [Window]) {

@@ -75,27 +75,6 @@ spec fn has_wraps_before(
   }
 }
 
-proof fn wraps_are_bounded(part: Patch, pose: Point, from: Patch, other: Point, step: Int) {
-  spec wraps = wraps_between(part, pose, from, other)
-  spec first = part.base[0] + turn * wraps.first - from.base[0]
-  spec third = part.base[2] + turn * wraps.third - from.base[2]
-  claim if is_pair(part, pose, from, other, step) {
-    from.slide.low - part.slide.high - step <= first <= from.slide.high - part.slide.low + step
-      and (part.base[1] + turn * wraps.middle - from.base[1]).abs() <= step
-      and lowest_third(from) - highest_third(part) - step
-        <= third
-        <= highest_third(from) - lowest_third(part) + step
-  }
-}
-
-spec fn lowest_third(part: Patch) -> Int {
-  if part.slope < 0 { -part.slide.high } else { part.slide.low }
-}
-
-spec fn highest_third(part: Patch) -> Int {
-  if part.slope < 0 { -part.slide.low } else { part.slide.high }
-}
-
 // What `near_with_wraps` works out: the places of `part` that some place of `from` is near.
 spec fn is_narrowed(narrowed: Patch, part: Patch, from: Patch, wraps: [Int; 3], step: Int) -> Bool {
   narrowed.base == part.base

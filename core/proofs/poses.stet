@@ -34,20 +34,6 @@ spec fn are_turns_into(turns: Span?, limit: Span?, angle: Int) -> Bool {
     and span.high == (range.high - angle).floor_div(turn)
 }
 
-proof fn same_turns_along(
-  arc: Span,
-  angle: Int,
-  sign: Int,
-  limit: Span?,
-  turns: Span?,
-  slide: Int,
-  count: Int,
-) {
-  require 0 <= arc.low <= slide <= arc.high < turn, stays_clear(arc, angle, sign, limit)
-  require are_turns_into(turns, limit, angle + angles.signed(sign, arc.low))
-  claim allows(turns, count) == allows(limit, angle + angles.signed(sign, slide) + turn * count)
-}
-
 proof fn arc_has(part: Patch, solutions: Solutions, limits: Limits, pose: Point) {
   require part.slope == solutions.slope, is_arc(part.slide, part.base, part.slope, limits)
   require solutions.is_locked or part.slide.high == 0, part.turns.diagonals is none
@@ -62,19 +48,6 @@ proof fn arc_has(part: Patch, solutions: Solutions, limits: Limits, pose: Point)
     == (solutions.comes_from(point(part.base), pose)
       and is_inside(limits, pose)
       and allows(part.slide, (pose.first - part.base[0]).floor_mod(turn)))
-
-  place = part.place_of(pose)
-  if allows(part.slide, place.slide) {
-    same_turns_along(
-      part.slide,
-      part.base[0],
-      1,
-      limits[0],
-      part.turns.axes[0],
-      place.slide,
-      place.first,
-    )
-  }
 }
 
 spec fn is_shaped_like(patches: [Patch], to: PoseSet, from: PoseSet) -> Bool {

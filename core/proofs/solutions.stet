@@ -21,8 +21,8 @@ proof fn turns_keep_distance(a: Point, a_base: Point, b: Point, b_base: Point) {
   claim angles.distance(a, b) == angles.distance(a_base, b_base)
 
   same_way(b.first - a.first, b_base.first - a_base.first)
-  same_way(b.middle - a.middle, b_base.middle - a_base.middle)
-  same_way(b.third - a.third, b_base.third - a_base.third)  // All three axes go alike.
+  same_way(b.middle - a.middle, b_base.middle - a_base.middle)  // The middle axis is no different.
+  same_way(b.third - a.third, b_base.third - a_base.third)      // All three axes go alike.
 }
 
 proof fn same_way(a: Int, b: Int) {
@@ -93,7 +93,7 @@ proof fn two_distances(from: Solutions, a: Point, c: Point, to: Solutions, b: Po
 
   // Each end is the same solution or its mirror, which makes four cases.
   one_of_two(from, a, c)
-  one_of_two(to, b, d)
+  one_of_two(to, b, d)  // The far end is like the near one.
   if are_turns_apart(c, a) {
     if are_turns_apart(d, b) {
       turns_keep_distance(c, a, d, b)
