@@ -74,6 +74,24 @@ test "each window in trouble is reported once" {
   ])
 }
 
+test "however many windows are in trouble, the report has just those, and the rest can be shot" {
+  stiff = Gimbal { ..drone, travel: [:endless, :between(-90, 90), :endless] }
+
+  // There are four samples to a take, and every other take crosses the lock.
+  track = track_of(List.filled_by(2000, at => (0, if at % 8 == 1 { -95 } else { -85 }, 0)))
+  takes = List.filled_by(500, at => window(400 * at, 400 * at + 250))
+  crossing = takes.filter(shot => shot.start_ms % 800 == 0)
+  conflicts = crossing.map(seen => Conflict {
+    window: seen,
+    lock_angle: -90,
+    clearance: 5,
+    sample: seen.start_ms / 100 + 1,
+  })
+
+  expect plan(track, stiff, takes) fails :blocked(conflicts)
+  expect plan(track, stiff, takes.filter(other => not crossing.has(other))) succeeds
+}
+
 test "each lock of each axis order is reported by its own angle" {
   order = each(space.EulerOrder.all)
   side = each(-1, 1)
@@ -204,6 +222,23 @@ test "the lock only takes the blame for a long move within 30 degrees of it" {
   expect plan(glance_aside(59.0), drone, []) fails :too_fast(1)
 }
 
+test "by default, only a sample within half a thousandth of a degree counts as at the lock" {
+  no_roll = Gimbal { ..drone, travel: [:endless, :between(-90, 30), :between(0, 0)] }
+  expect plan([Sample.from_degrees(0, :zyx, 0.0, -89.9995, 40.0)], no_roll, []).angles
+    == [[40, -89.9995, 0]]
+  expect plan(
+    [Sample.from_degrees(0, :zyx, 0.0, -89.999499, 40.0)],
+    no_roll,
+    [],
+  ) fails :out_of_reach(0)
+}
+
+test "at lock the third axis stays where it is, if the first can take the spin" {
+  track = track_of([(0, -80, 30), (0, -90, 30), (5, -90, 30), (0, -90, 30), (0, -90, 25)])
+  expect plan(track, drone, []).angles
+    == [[0, -80, 30], [0, -90, 30], [5, -90, 30], [0, -90, 30], [-5, -90, 30]]
+}
+
 test "a spin straight down survives the rounding of 32-bit floats" {
   level = Gimbal { ..drone, travel: [:endless, :between(-90, 30), :between(-45, 45)] }
   track = track_of(List.filled_by(200, at => (7 * at, -90, 0))).map(sample => {
@@ -263,6 +298,11 @@ test "a bad track or window is refused" {
 
   track[2].time_ms = each(100, 99)
   expect plan(track, drone, []) fails :out_of_order(2)
+}
+
+test "a caller can merge windows as a plan does" {
+  expect gimbal.merge_windows([window(11, 20), window(5, 10), window(0, 5)])
+    == [window(0, 10), window(11, 20)]
 }
 
 test "a bad gimbal is refused" {
