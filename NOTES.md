@@ -1,6 +1,10 @@
 # Notes
 
 ## Open questions
+- **Is it a flip to change solution at the lock itself, within the maximum step?** No, so it can happen while recording, and isn't reported. The outer axes turn against each other there, which leaves the picture still. But with a maximum step of 90° or more, one sample at lock is enough: a tilt of 80°, 90°, 100° on a motor that ends at 90° turns both outer axes by 180° in one or two moves. The alternative is to limit that turning while recording, which would block some shots that hover at lock.
+- **How long does a flip take?** The time from one sample to the next, however short or long that is. So at 250 samples a second, a half turn gets 4 ms, and may end 1 ms before a take. And a pause that holds fewer than two samples can't be used. The alternative is for the gimbal to state a time for a flip.
+- **May the camera be slightly off the track, to keep within a limit or the step?** Only at lock. Elsewhere a track that's a millionth of a degree over is refused. So one that's stored as 32-bit floats usually fails if it rests on a limit, runs at just the maximum step, or has an axis that's fixed. The alternative is one tolerance for the whole track.
+- **Whose fault is a long move near the lock, if the camera itself turns more than the maximum step?** The track's, so it fails as too fast and names no window. That includes 8° on each of two axes with a maximum step of 10°, which gets a plan away from the lock. The alternative is to allow a swing for any turn that the three motors could make together.
 - **Is a plan returned when a flip can't be avoided in a window?** No. Without that flip, the angles would break the step limit or miss the shot, so planning fails, and the failure lists the windows.
 - **What is "the lock angle"?** It's taken to be the middle axis's angle at the nearest gimbal lock: 90° or -90°, or 0° or 180° if the order repeats an axis. The report also says how far the track is from it.
 - **Is changing solution the only kind of flip?** Two other moves can't keep to the maximum step: unwinding an axis that has reached its limit, and the outer axes' swing on a track that just misses lock. Refusing them would refuse ordinary shots, so they're scheduled as flips, by the same rules, and each flip says which kind it is.
@@ -17,7 +21,8 @@
 ## Other rules
 - A flip may start at the moment that a window ends, but has to end before the next one starts.
 - A flip comes as late as it can.
-- A plan starts near zero on every axis, unless starting wound back saves a flip. An endless axis keeps counting past 360°.
+- An angle that's halfway between two millionths of a degree is rounded the same way at every sample, until the track crosses a lock.
+- A plan starts near zero on every axis, unless starting wound back, or in the other solution, saves a flip or puts one off. An endless axis keeps counting past 360°.
 - At lock the first axis takes any spin, and the third moves only when it has to. Both may turn against each other there, within the maximum step, to line up for the way out.
 - However large the maximum step is, a move of more than 180° is a flip, and so is a change of solution between two samples that aren't at lock. Any other move within the maximum step isn't a flip, even through the lock.
 - A long move is the lock's fault, and not too fast, if one of its samples is within 30° of the lock and the camera itself turns no more than the maximum step.

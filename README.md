@@ -29,11 +29,11 @@ This prints `flip from 500 to 750 ms` and `the last tilt is -35.000000`. If the 
 
 ## What you give it
 - **A track** of `Sample { time_ms, orientation }`, in order of time. An orientation is a quaternion from `extra/space`, relative to the gimbal's mount.
-- **A gimbal,** with any of the twelve axis orders, from the mount inward. Angles are `Degrees`, which are exact to six places. Near gimbal lock the camera may point up to `lock_tolerance` off the track, which is 0.001° unless you set it. A larger one lets a track that just misses the lock go through without a flip.
+- **A gimbal,** with any of the twelve axis orders, from the mount inward. Angles are `Degrees`, which are exact to six places. Near gimbal lock the camera may point up to `lock_tolerance` off the track, which is 0.001° unless you set it. A larger one lets a track that just misses the lock go through without a flip. The limits and the maximum step have no tolerance, so leave them a little room if the track has been through 32-bit floats, or goes through the lock at full speed.
 - **Recording windows,** in any order. Each includes `start_ms` and not `end_ms`. `merge_windows` joins those that overlap or touch, as `plan` does.
 
 ## What you get back
-A plan has three motor angles for each sample, and as few flips as possible. A flip takes all the time from one sample to the next, so a pause between windows has to hold two samples to be of use.
+A plan has three motor angles for each sample, and as few flips as possible. A flip takes all the time from one sample to the next, so a pause between windows has to hold two samples to be of use. At the lock itself, the outer axes may turn against each other within the maximum step, even as far as the other solution. That isn't counted as a flip, so it may happen while recording. Give the motors' real maximum step, since with 90° or more it can happen all but at once.
 
 | A flip's `kind` | What the gimbal does |
 |-|-|
@@ -45,14 +45,14 @@ A plan has three motor angles for each sample, and as few flips as possible. A f
 |-|-|
 | `:blocked(conflicts)` | A flip can't be avoided while recording. Each conflict has the `window`, the `lock_angle`, the track's `clearance` from that lock, and the `sample`. |
 | `:out_of_reach(sample)` | No angles within the limits give that orientation. |
-| `:too_fast(sample)` | The track outruns the motors, and neither the lock nor a limit is the cause. |
+| `:too_fast(sample)` | The track outruns the motors, whatever their limits. Near the lock, the camera itself has to turn more than the maximum step too. |
 | another `PlanError` | An input is malformed. errors.stet lists them. |
 
-An hour at 250 samples a second takes a second or two, and about 1 GB. A spin of dozens of turns at lock is far slower if both outer axes have limits that are dozens of turns wide, so use `:endless` for a slip ring.
+An hour at 250 samples a second takes about a second and 300 MB, or up to ten seconds and 2 GB if it's all at lock. Limits that are dozens of turns wide can be far slower if the maximum step is 90° or more, or the shot keeps tumbling from one lock to the other. Use `:endless` for a slip ring.
 
 ## How sure it is
 **Proved outright:**
-- In a plan, no millisecond of a flip is in a recording window, and there's one set of angles for each sample.
+- In a plan, no millisecond of a listed flip is in a recording window, and there's one set of angles for each sample.
 - Every angle is within its limits, and no axis moves more than the maximum step except at a flip.
 - Merged windows are sorted, no two touch, and they cover just the milliseconds that yours did. Merging fails only if a window is empty or backward.
 - Malformed input never gets a plan, and an error about the input points at something that's really wrong with it.
@@ -65,7 +65,7 @@ An hour at 250 samples a second takes a second or two, and about 1 GB. A spin of
 - A well-formed shot that needs no flip gets a plan with none.
 - `:blocked` means that no plan keeps the rules. It has at least one conflict, and each is real: any plan would have to flip on the way to that sample, or in the unbroken series of recorded moves before it.
 - A conflict's window is a merged one that overlaps its move, and every window that overlaps that move is reported, once and in order. Its lock angle and clearance are from the end of the move that's nearer to a lock.
-- `:out_of_reach` means that no pose within the limits gives the sample. `:too_fast` means that the move would be a flip even with no limits, and that the lock isn't to blame. Such a move is never passed off as a flip.
+- `:out_of_reach` means that no pose within the limits gives the sample. `:too_fast` means that the move would be a flip even with no limits, and that it's over 30° from the lock or the camera itself turns more than the maximum step. Such a move is never passed off as a flip.
 
 The claims are on `plan` and `merge_windows` in gimbal.stet, and rules.stet defines their terms.
 
@@ -73,6 +73,7 @@ The claims are on `plan` and `merge_windows` in gimbal.stet, and rules.stet defi
 - That the angles worked out for an orientation point the camera that way, to within the lock tolerance and 0.000002° of rounding, and that none is missed. The same goes for how far a sample is from the lock, how far the camera turns between two samples, and which quaternions can be normalized.
 - That when several moves are blocked, the report leaves none of their windows out.
 - Which angles are chosen when several plans have the same flips, such as starting near zero.
+- That the work for a sample doesn't grow as a shot goes on turning at one lock, with a maximum step under 90°.
 - That `plan` ends, and doesn't panic. The proofs are about calls that return or fail. The search is proved never to meet a dead end, but overflow and indexes are checked as it runs.
 
 The tests compare the flips, the conflicts, and the kinds of flips away from lock with a search of every pose. That's on grids of 15°, 30° and 45°, for all twelve axis orders, with maximum steps from 0° to over 180°. Pointing is checked on random shots with fine angles.

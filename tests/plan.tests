@@ -40,6 +40,22 @@ test "a gimbal that tilts far enough records straight through the lock" {
   expect made.angles.all(angles => angles[0] == 0 and angles[2] == 0)
 }
 
+// NOTES.md asks the owner whether this should count as a flip.
+test "with a step of a quarter turn, the gimbal changes solution at the lock without a flip" {
+  stiff = Gimbal { ..drone, travel: [:endless, :between(-90, 90), :endless], max_step: 90 }
+  made = plan(over_the_top(), stiff, [window(0, 900)])
+  expect made.flips.is_empty()
+  expect made.angles[3..6].map(angles => angles[0].abs()) == [0, 90, 180]
+  slower = Gimbal { ..stiff, max_step: 89.999999 }
+  expect plan(over_the_top(), slower, [window(0, 900)]) fails :blocked(_)
+}
+
+test "a plan starts wound back to put off a flip that it can't save" {
+  level = Gimbal { ..drone, travel: [:between(-400, 400), :between(-90, 30), :between(-45, 45)] }
+  made = plan(spin(0, 10, 91), level, [])
+  expect made.angles[0] == [-360, 0, 0] and flipped_samples(made) == [77]
+}
+
 test "a flip is brought forward to before the window" {
   expect plan(over_the_top(), drone, []).flips
     == [Flip { sample: 8, start_ms: 700, end_ms: 800, kind: :other_solution }]
