@@ -1,0 +1,53 @@
+// The owner's shots, on the owner's drone. The samples are a second apart.
+
+import gimbal { Conflict, Degrees, Flip, Gimbal, Sample, Window, plan }
+
+fn drone(max_step: Degrees) -> Gimbal {
+  Gimbal {
+    order: :zyx,
+    travel: [:between(-320, 320), :between(-120, 30), :between(-200, 200)],
+    max_step,
+  }
+}
+
+fn sample(at: Int, pan: F64, tilt: F64) -> Sample {
+  Sample.from_degrees(1000 * at, :zyx, pan, tilt, 0.0)
+}
+
+fn tilting(tilts: [F64]) -> List<Sample> {
+  List.filled_by(tilts.size, at => sample(at, 0.0, tilts[at]))
+}
+
+fn window(start_ms: Int, end_ms: Int) -> Window { Window { start_ms, end_ms } }
+
+const whole_shot = window(0, 5000)
+
+fn conflict_at(sample: Int, clearance: Degrees) -> Conflict {
+  Conflict { window: whole_shot, lock_angle: -90, clearance, sample }
+}
+
+test "a flip in a take is reported, even if a sample is exactly on the lock" {
+  rig = drone(each(180, 90))
+  expect plan(tilting([-45.0, -90.0, -135.0]), rig, [whole_shot]) fails :blocked([
+    conflict_at(2, 0),
+  ])
+}
+
+test "a flip on the way out of the lock is scheduled in a pause" {
+  expect plan(tilting([-45.0, -90.0, -135.0]), drone(180), [window(0, 1000)]).flips
+    == [Flip { sample: 2, start_ms: 1000, end_ms: 2000, kind: :other_solution }]
+}
+
+test "both outer axes may turn 45 degrees into the lock and out, and a whole step at it" {
+  track = tilting([-45.0, -90.0, -90.0, -135.0])
+  made = plan(track, drone(90), [whole_shot])
+  pans = made.angles.map(angles => angles[0])
+  expect made.flips.is_empty()
+  expect pans == [0, 45, 135, 180] or pans == [0, -45, -135, -180]
+  expect plan(track, drone(each(89, 89.999999)), [whole_shot]) fails :blocked([conflict_at(3, 0)])
+}
+
+test "one outer axis may turn a whole step on the way into the lock" {
+  made = plan([sample(0, 0.0, -60.0), sample(1, 100.0, -90.0)], drone(120), [whole_shot])
+  expect made.flips.is_empty() and made.angles == [[0, -60, 0], [100, -90, 0]]
+}
