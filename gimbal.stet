@@ -60,6 +60,7 @@ pub fn plan(track: [Sample], gimbal: Gimbal, recording: [Window]) -> Plan fails 
   }
 
   claim if succeeds { keeps_to_step(result, gimbal) }
+  claim if succeeds { hides_no_flip_at_lock(result, track, gimbal) }
   claim if succeeds { keeps_rules(result, track, gimbal, recording) }
 
   // It doesn't get around the maximum step by calling moves flips.

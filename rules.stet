@@ -167,6 +167,20 @@ spec fn is_step(from: [Degrees; 3], to: [Degrees; 3], gimbal: Gimbal) -> Bool {
   every axis in 0..3 { -gimbal.max_step <= to[axis] - from[axis] <= gimbal.max_step }
 }
 
+// Only a listed flip turns both outer axes over 45 degrees on the way into the lock or out of it.
+spec fn hides_no_flip_at_lock(made: Plan, track: [Sample], gimbal: Gimbal) -> Bool {
+  made.angles.size == track.size and every at in 1..track.size {
+    is_at_lock(track[at - 1], gimbal) == is_at_lock(track[at], gimbal)
+      or -45 <= made.angles[at][0] - made.angles[at - 1][0] <= 45
+      or -45 <= made.angles[at][2] - made.angles[at - 1][2] <= 45
+      or any flip in made.flips { flip.sample == at }
+  }
+}
+
+spec fn is_at_lock(sample: Sample, gimbal: Gimbal) -> Bool {
+  gimbal.solutions_for(sample) is some(all) and all.is_locked
+}
+
 // Each conflict has a merged window that would see the move to its sample, and no window that would
 // see one of those moves is left out. The windows are in order of time, so none is there twice.
 spec fn names_windows(conflicts: [Conflict], track: [Sample], merged: [Window]) -> Bool {

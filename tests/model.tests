@@ -98,13 +98,19 @@ fn Shot.changes_solution(self, a: Notches, b: Notches, arriving: [Notches]) -> B
   arriving.any(other => @furthest_axis(a, other) < @furthest_axis(a, b))
 }
 
-fn Shot.is_step(self, limits: [Limit; 3], a: Notches, b: Notches, arriving: [Notches]) -> Bool {
-  for axis, limit in limits {
+fn Shot.is_step(self, a: Notches, b: Notches, arriving: [Notches]) -> Bool {
+  var moves = [0, 0, 0]
+  for axis, limit in @limits {
     move = if limit is none { @shorter_way(a[axis], b[axis]) } else { (a[axis] - b[axis]).abs() }
     if move > @step or move > @turn / 2 { return false }
+    moves[axis] = move
   }
 
-  @lock(a).1 == 0 or @lock(b).1 == 0 or not @changes_solution(a, b, arriving)
+  match [a, b].count(pose => @lock(pose).1 == 0) {
+    0 => not @changes_solution(a, b, arriving)
+    1 => not (@degrees(moves[0]) > 45 and @degrees(moves[2]) > 45)
+    else => true
+  }
 }
 
 fn Shot.is_too_fast(self, equivalents: Equivalents, at: Int) -> Bool {
@@ -112,9 +118,7 @@ fn Shot.is_too_fast(self, equivalents: Equivalents, at: Int) -> Bool {
   is_near_lock = @degrees(min(@lock(from).1, @lock(to).1)) <= 30
   camera_turn = degrees_apart(@rotation(from), @rotation(to))
   if is_near_lock and camera_turn < F64(360 / @turn * @step) + 1e-5 { return false }
-  not equivalents[at - 1].any(
-    a => equivalents[at].any(b => @is_step([none, none, none], a, b, equivalents[at]))
-  )
+  equivalents[at - 1].all(a => equivalents[at].all(b => @furthest_axis(a, b) > @step))
 }
 
 fn Shot.is_recording(self, ms: Int) -> Bool {
@@ -162,7 +166,7 @@ fn Shot.modeled(self, equivalents: Equivalents) -> Outcome {
       var ways = List<List<Int>>()
       if takes.is_empty() { ways.push(flipped) }
       for (from, flips) in reached {
-        if @is_step(@limits, from, pose, equivalents[at]) { ways.push_unique(flips) }
+        if @is_step(from, pose, equivalents[at]) { ways.push_unique(flips) }
       }
 
       best(ways).map(flips => (pose, flips))

@@ -124,6 +124,27 @@ test "away from lock, every axis may run at just the maximum step from any start
   }
 }
 
+// The middle axis ends at the lock, so the only way across is to turn both outer axes around.
+test "a sample on the lock, or any distance beside it, never hides a turn-around" (seed: u64) {
+  var rng = random.new(seed)
+  for order in space.EulerOrder.all {
+    low: Degrees = if order.repeats { 0 } else { -90 }
+    lock = low + if rng.below(2) == 0 { 0 } else { 180 }
+    max_step = 200 + random_angle(edit rng, 190)
+    pace = Degrees.units(2_000_000 + rng.below(min(max_step, 80).units - 4_000_000))
+    misses: [Degrees; 5] = [0, 0.0004, -0.0004, 0.0006, 1]
+    (first, third) = (random_angle(edit rng, 180), random_angle(edit rng, 180))
+    shot = Shot {
+      gimbal: Gimbal { order, travel: [:endless, :between(low, low + 180), :endless], max_step },
+      path: [-pace, misses[rng.below(5)], pace].map(off => [first, lock + off, third]),
+    }
+
+    window = Window { start_ms: 0, end_ms: 30 }
+    expect plan(shot.track(), shot.gimbal, [window]) fails :blocked([_])
+    expect plan(shot.track(), shot.gimbal, []).flips.size == 1
+  }
+}
+
 test "a plan keeps the rules on a gimbal that the shot wasn't made for" {
   steps: [Degrees; 6] = [3, 20, 89, 135, 180, 1000]
   tolerances: [Degrees; 5] = [0, 0.001, 1, 40, 180]
