@@ -1,7 +1,6 @@
 # Notes
 
 ## Open questions
-- **Is it a flip to change solution at the lock itself, within the maximum step?** No, so it can happen while recording, and isn't reported. The outer axes turn against each other there, which leaves the picture still. But with a maximum step of 90° or more, one sample at lock is enough: a tilt of 80°, 90°, 100° on a motor that ends at 90° turns both outer axes by 180° in one or two moves. The alternative is to limit that turning while recording, which would block some shots that hover at lock.
 - **How long does a flip take?** The time from one sample to the next, however short or long that is. So at 250 samples a second, a half turn gets 4 ms, and may end 1 ms before a take. And a pause that holds fewer than two samples can't be used. The alternative is for the gimbal to state a time for a flip.
 - **May the camera be slightly off the track, to keep within a limit or the step?** Only at lock. Elsewhere a track that's a millionth of a degree over is refused. So one that's stored as 32-bit floats usually fails if it rests on a limit, runs at just the maximum step, or has an axis that's fixed. The alternative is one tolerance for the whole track.
 - **Whose fault is a long move near the lock, if the camera itself turns more than the maximum step?** The track's, so it fails as too fast and names no window. That includes 8° on each of two axes with a maximum step of 10°, which gets a plan away from the lock. The alternative is to allow a swing for any turn that the three motors could make together.
@@ -11,7 +10,7 @@
 - **Does a window include its end?** No. So 0 to 10 touches 10 to 20, and doesn't touch 11 to 20.
 
 ## Rules that must always hold
-1. The gimbal never flips while the camera is recording.
+1. The gimbal never flips while the camera is recording, even if a sample falls exactly on the lock.
 2. If a flip can't be avoided in a window, I'm told the window and the lock angle. If it can be avoided, I get a plan.
 3. No motor is sent past its limits.
 4. No motor moves more than the maximum step between two samples, except at a scheduled flip.
@@ -23,8 +22,8 @@
 - A flip comes as late as it can.
 - An angle that's halfway between two millionths of a degree is rounded the same way at every sample, until the track crosses a lock.
 - A plan starts near zero on every axis, unless starting wound back, or in the other solution, saves a flip or puts one off. An endless axis keeps counting past 360°.
-- At lock the first axis takes any spin, and the third moves only when it has to. Both may turn against each other there, within the maximum step, to line up for the way out.
-- However large the maximum step is, a move of more than 180° is a flip, and so is a change of solution between two samples that aren't at lock. Any other move within the maximum step isn't a flip, even through the lock.
+- At lock the first axis takes any spin, and the third moves only when it has to. Between two samples at lock, both may turn against each other, within the maximum step, to line up for the way out.
+- However large the maximum step is, a move of more than 180° is a flip, and so is a change of solution between two samples that aren't at lock. So is a move with just one sample at lock that turns both outer axes by more than 45°. Any other move within the maximum step isn't a flip, even through the lock.
 - A long move is the lock's fault, and not too fast, if one of its samples is within 30° of the lock and the camera itself turns no more than the maximum step.
 - A conflict's lock is the one that either end of its move is nearest to, and on a tie, the earlier end's. A move that crosses several windows gives a conflict for each.
 - A window is reported once, for its first move that needs a flip. If there's no chance to flip between two windows, the one that's reported is where the gimbal gets stuck, even if it could be shot by itself.

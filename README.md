@@ -33,7 +33,7 @@ This prints `flip from 500 to 750 ms` and `the last tilt is -35.000000`. If the 
 - **Recording windows,** in any order. Each includes `start_ms` and not `end_ms`. `merge_windows` joins those that overlap or touch, as `plan` does.
 
 ## What you get back
-A plan has three motor angles for each sample, and as few flips as possible. A flip takes all the time from one sample to the next, so a pause between windows has to hold two samples to be of use. At the lock itself, the outer axes may turn against each other within the maximum step, even as far as the other solution. That isn't counted as a flip, so it may happen while recording. Give the motors' real maximum step, since with 90° or more it can happen all but at once.
+A plan has three motor angles for each sample, and as few flips as possible. A flip takes all the time from one sample to the next, so a pause between windows has to hold two samples to be of use. A move into the lock or out of it is a flip if it turns both outer axes by more than 45°, however large the maximum step is. Between two samples that are both at lock, they may turn against each other within the maximum step. That leaves the picture still, and isn't a flip.
 
 | A flip's `kind` | What the gimbal does |
 |-|-|
@@ -60,12 +60,13 @@ An hour at 250 samples a second takes about a second and 300 MB, or up to ten se
 
 **Proved, given the motor angles that were worked out for each orientation.** That part uses floats, and is only tested.
 - Each pose in a plan is one of those for its sample.
-- No plan that keeps the rules has fewer flips, or the same number with any of them later. A move is only called a flip if it's longer than the maximum step or half a turn, or changes solution.
+- Only a listed flip turns both outer axes by more than 45° on the way into the lock or out of it, or changes solution between two samples that are off it.
+- No plan that keeps the rules has fewer flips, or the same number with any of them later. A move is only called a flip if it's one of those, or is longer than the maximum step or half a turn.
 - Each flip has the right kind. A swing has a sample that's within 30° of the lock, or that the lock tolerance counts as at it.
 - A well-formed shot that needs no flip gets a plan with none.
 - `:blocked` means that no plan keeps the rules. It has at least one conflict, and each is real: any plan would have to flip on the way to that sample, or in the unbroken series of recorded moves before it.
 - A conflict's window is a merged one that overlaps its move, and every window that overlaps that move is reported, once and in order. Its lock angle and clearance are from the end of the move that's nearer to a lock.
-- `:out_of_reach` means that no pose within the limits gives the sample. `:too_fast` means that the move would be a flip even with no limits, and that it's over 30° from the lock or the camera itself turns more than the maximum step. Such a move is never passed off as a flip.
+- `:out_of_reach` means that no pose within the limits gives the sample. `:too_fast` means that some axis would have to move more than the maximum step even with no limits, and that it's over 30° from the lock or the camera itself turns more than the maximum step. Such a move is never passed off as a flip.
 
 The claims are on `plan` and `merge_windows` in gimbal.stet, and rules.stet defines their terms.
 

@@ -157,6 +157,7 @@ fn plan_with_flips(
   proved require route.runs_through(choices, samples, track.size, gimbal.max_step.units)
   claim follows(result, track, gimbal)
     and keeps_to_step(result, gimbal)
+    and hides_no_flip_at_lock(result, track, gimbal)
     and flipped_samples(result) == samples
   claim every flip in result.flips {
     spans_move(flip, track) and has_its_kind(flip, result, track, gimbal)
@@ -179,6 +180,7 @@ fn plan_with_flips(
     flipped_samples(made).has(at) or is_smooth(made, at, track, gimbal)
   }
 
+  proof smooth_hides_nothing(made, track, gimbal)
   made
 }
 

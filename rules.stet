@@ -85,6 +85,7 @@ spec fn follows(made: Plan, track: [Sample], gimbal: Gimbal) -> Bool {
 spec fn flipped_samples(made: Plan) -> [Int] { made.flips.map(flip => flip.sample) }
 
 // The move to this sample is within the maximum step and half a turn, and doesn't change solution.
+// Into the lock or out of it, one outer axis turns no more than 45 degrees.
 spec fn is_smooth(made: Plan, sample: Int, track: [Sample], gimbal: Gimbal) -> Bool {
   0 < sample < min(track.size, made.angles.size)
     and gimbal.solutions_for(track[sample - 1]) is some(from)

@@ -9,6 +9,9 @@ pub const turn = 360 * degree
 // The angles of the three motors, from the gimbal's mount inward to the camera.
 pub type Pose = [Int; 3]
 
+// The most that each of the three motors may move.
+pub type Steps = [Int; 3]
+
 // A pose as the claims see it. Its numbers have no bounds, since an endless axis has none.
 pub spec data Point { first: Int, middle: Int, third: Int }
 
@@ -30,6 +33,13 @@ pub spec fn are_near(a: Point, b: Point, step: Int) -> Bool {
   (a.first - b.first).abs() <= step
     and (a.middle - b.middle).abs() <= step
     and (a.third - b.third).abs() <= step
+}
+
+// No axis moves more than its own step.
+pub spec fn are_within(a: Point, b: Point, steps: Steps) -> Bool {
+  (a.first - b.first).abs() <= steps[0]
+    and (a.middle - b.middle).abs() <= steps[1]
+    and (a.third - b.third).abs() <= steps[2]
 }
 
 // The most that any axis has to move from one pose to the other, if whole turns don't count.

@@ -30,7 +30,8 @@ pub fn is_too_fast(from: Solutions, to: Solutions, max_step: Int) -> Bool {
   if is_near_lock and from.camera_turn(to) <= max_step { return false }
 
   endless: Limits = [none, none, none]
-  PoseSet.within(to, endless).near(PoseSet.within(from, endless), max_step).is_empty()
+  not PoseSet.within(to, endless)
+    .comes_within(PoseSet.within(from, endless), min(max_step, half_turn))
 }
 
 pub spec fn is_kind(kind: FlipKind, from: Point, to: Point, arriving: Solutions) -> Bool {
@@ -41,9 +42,9 @@ pub spec fn is_kind(kind: FlipKind, from: Point, to: Point, arriving: Solutions)
   }
 }
 
-// No step joins any poses of the two, whatever the limits, and the lock isn't to blame.
+// The motors are too slow, whatever their limits, and the lock isn't to blame.
 pub spec fn outruns(from: Solutions, to: Solutions, max_step: Int) -> Bool {
-  not solutions.can_step(from, to, max_step)
+  not solutions.can_keep_up(from, to, max_step)
     and not ((is_beside_lock(from) or is_beside_lock(to)) and from.camera_turn(to) <= max_step)
 }
 

@@ -2,7 +2,7 @@
 
 part proofs/patch
 
-import ./angles { Point, Pose, are_near, half_turn, point, signed, turn }
+import ./angles { Point, Pose, Steps, are_within, half_turn, point, signed, turn }
 import ./span { Span, allows }
 import ./turns { Turns }
 
@@ -90,24 +90,26 @@ pub fn Patch.of(pose: Pose, slope: Int) -> Patch {
   }
 }
 
-// Adds to `found` the poses of this patch that are within `step` of a pose of `from` on every axis.
-pub fn Patch.add_near(self, from: Patch, step: Int, edit found: List<Patch>) {
-  proved require @is_valid() and from.is_valid() and step >= 0 and are_valid(found, @slope)
+// Adds to `found` the poses of this patch that are within `steps` of a pose of `from`.
+pub fn Patch.add_near(self, from: Patch, steps: Steps, edit found: List<Patch>) {
+  proved require @is_valid() and from.is_valid() and are_valid(found, @slope)
+  proved require steps[0] >= 0 and steps[2] >= 0
   claim every pose: Point {
-    any_has(found, pose) == (any_has(old found, pose) or (@has(pose) and from.has_near(pose, step)))
+    any_has(found, pose)
+      == (any_has(old found, pose) or (@has(pose) and from.has_near(pose, steps)))
   }
 
   claim keeps_shape(found, old found, self, from)
 
   // The whole turns by which each axis could wrap, given all that the two slides can make up.
-  first_wraps = turns_into(from.slide.minus(@slide).widened(step), @base[0] - from.base[0])
-  middle_wraps = turns_into(Span.point(0).widened(step), @base[1] - from.base[1])
+  first_wraps = turns_into(from.slide.minus(@slide).widened(steps[0]), @base[0] - from.base[0])
+  middle_wraps = turns_into(Span.point(0).widened(steps[1]), @base[1] - from.base[1])
   third_slides = from.slide.times(from.slope).minus(@slide.times(@slope))
-  third_wraps = turns_into(third_slides.widened(step), @base[2] - from.base[2])
+  third_wraps = turns_into(third_slides.widened(steps[2]), @base[2] - from.base[2])
 
   prove every pose: Point {
     every other: Point {
-      if is_pair(self, pose, from, other, step) {
+      if is_pair(self, pose, from, other, steps) {
         wraps = wraps_between(self, pose, from, other)
         allows(first_wraps, wraps.first)
           and allows(middle_wraps, wraps.middle)
@@ -118,42 +120,53 @@ pub fn Patch.add_near(self, from: Patch, step: Int, edit found: List<Patch>) {
 
   for first in first_wraps.low..=first_wraps.high {
     invariant keeps_shape(found, old found, self, from)
-      and adds_only_near(found, old found, self, from, step)
-    invariant has_wraps_before(found, self, from, step, first, middle_wraps.low, third_wraps.low)
+      and adds_only_near(found, old found, self, from, steps)
+    invariant has_wraps_before(found, self, from, steps, first, middle_wraps.low, third_wraps.low)
 
     for middle in middle_wraps.low..=middle_wraps.high {
-      invariant has_wraps_before(found, self, from, step, first, middle, third_wraps.low)
+      invariant has_wraps_before(found, self, from, steps, first, middle, third_wraps.low)
 
       for third in third_wraps.low..=third_wraps.high {
-        invariant has_wraps_before(found, self, from, step, first, middle, third)
+        invariant has_wraps_before(found, self, from, steps, first, middle, third)
 
-        part = @near_with_wraps(from, [first, middle, third], step)
+        part = @near_with_wraps(from, [first, middle, third], steps)
         if not part.is_empty() { add(edit found, part) }
       }
     }
   }
 }
 
+// Whether any of these poses is within `step` of a pose of `from` on every axis.
+pub fn Patch.comes_within(self, from: Patch, step: Int) -> Bool {
+  proved require @is_valid() and from.is_valid() and step >= 0
+  claim result == any pose: Point { @has(pose) and from.has_near(pose, [step, step, step]) }
+
+  var found = List<Patch>()
+  @add_near(from, [step, step, step], edit found)
+  proof if found.first() is some(part) { has_a_pose(part) }
+  not found.is_empty()
+}
+
 // Returns the poses within a step of a pose of `from` that has `wraps` fewer whole turns.
-fn Patch.near_with_wraps(self, from: Patch, wraps: [Int; 3], step: Int) -> Patch {
-  proved require @is_valid() and from.is_valid()
-  proved require (@base[1] + turn * wraps[1] - from.base[1]).abs() <= step
-  claim is_narrowed(result, self, from, wraps, step)
+fn Patch.near_with_wraps(self, from: Patch, wraps: [Int; 3], steps: Steps) -> Patch {
+  proved require @is_valid() and from.is_valid() and steps[0] >= 0 and steps[2] >= 0
+  proved require (@base[1] + turn * wraps[1] - from.base[1]).abs() <= steps[1]
+  claim is_narrowed(result, self, from, wraps, steps)
   claim every pose: Point {
-    if result.has(pose) { @has(pose) and from.has_near(pose, step) }
+    if result.has(pose) { @has(pose) and from.has_near(pose, steps) }
   } by {
-    narrowed_is_near(result, self, from, wraps, step, pose)
+    narrowed_is_near(result, self, from, wraps, steps, pose)
   }
 
   claim every pose: Point {
     every other: Point {
-      if is_pair(self, pose, from, other, step)
+      if is_pair(self, pose, from, other, steps)
           and wraps_between(self, pose, from, other) == point(wraps) {
         result.has(pose) and not result.is_empty()
       }
     }
   } by {
-    near_is_narrowed(result, self, from, wraps, step, pose, other)
+    near_is_narrowed(result, self, from, wraps, steps, pose, other)
   }
 
   turns = @turns.intersection(from.turns.shifted(wraps))
@@ -164,11 +177,12 @@ fn Patch.near_with_wraps(self, from: Patch, wraps: [Int; 3], step: Int) -> Patch
   first = @base[0] + wraps[0] * turn - from.base[0]
   third = (@base[2] + wraps[2] * turn - from.base[2]) * from.slope
   sign = @slope * from.slope
-  near = from.slide.widened(step)
-  slide = @slide.intersection(near.shifted(-first)).intersection(near.shifted(-third).times(sign))
+  slide = @slide
+    .intersection(from.slide.widened(steps[0]).shifted(-first))
+    .intersection(from.slide.widened(steps[2]).shifted(-third).times(sign))
 
   // This is where (1 - sign) * u has to be, for the first and third axes to agree.
-  agreed = Span.point(third - first).widened(2 * step)
+  agreed = Span.point(third - first).widened(steps[0] + steps[2])
   if sign < 0 {
     return Patch { ..self, turns, slide: slide.intersection(agreed.divided(2)) }
   }
@@ -250,8 +264,8 @@ pub spec fn any_has(patches: [Patch], pose: Point) -> Bool {
   any part in patches { part.has(pose) }
 }
 
-pub spec fn Patch.has_near(self, pose: Point, step: Int) -> Bool {
-  any other: Point { @has(other) and are_near(other, pose, step) }
+pub spec fn Patch.has_near(self, pose: Point, steps: Steps) -> Bool {
+  any other: Point { @has(other) and are_within(other, pose, steps) }
 }
 
 // None of the patches can slide.

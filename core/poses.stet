@@ -8,6 +8,9 @@ import ./solutions { Solutions, is_step }
 import ./span { Span, allows }
 import ./turns { Turns }
 
+// A move into the lock or out of it is a flip if both outer axes turn more than this.
+const most_slide = 45 * angles.degree
+
 // The angles that each axis can reach, or none for an axis that turns without end.
 pub type Limits = [Span?; 3]
 
@@ -141,6 +144,14 @@ pub fn PoseSet.near(self, from: PoseSet, max_step: Int) -> PoseSet {
   step = min(max_step, half_turn)
   are_solutions_distinct = not @solutions.is_locked and not from.solutions.is_locked
 
+  // Nor may a change of solution pass for a slide. So where just one sample is at lock, either
+  // outer axis may take a whole step, but then the other gets a short one.
+  short = if @solutions.is_locked == from.solutions.is_locked {
+    step
+  } else {
+    min(step, most_slide)
+  }
+
   var patches = List<Patch>()
   for part in @patches {
     spec before = patches
@@ -157,7 +168,8 @@ pub fn PoseSet.near(self, from: PoseSet, max_step: Int) -> PoseSet {
       prove every pose: Point {
         if part.has(pose) {
           leads_to(source, from.solutions, @solutions, pose, max_step)
-            == (source.has_near(pose, step)
+            == ((source.has_near(pose, [step, step, short])
+                or source.has_near(pose, [short, step, step]))
               and not (are_solutions_distinct
                 and @solutions.switches(point(source.base), point(part.base))))
         }
@@ -166,7 +178,8 @@ pub fn PoseSet.near(self, from: PoseSet, max_step: Int) -> PoseSet {
       }
 
       if are_solutions_distinct and @solutions.is_switch(source.base, part.base) { continue }
-      part.add_near(source, step, edit patches)
+      part.add_near(source, [step, step, short], edit patches)
+      if short < step { part.add_near(source, [short, step, step], edit patches) }
     }
 
     prove every pose: Point {
@@ -178,6 +191,16 @@ pub fn PoseSet.near(self, from: PoseSet, max_step: Int) -> PoseSet {
 
   patches.shrink_to_fit()
   PoseSet { solutions: @solutions, patches }
+}
+
+// Whether no axis has to move more than `step` to get here from `from`, with a flip or without.
+pub fn PoseSet.comes_within(self, from: PoseSet, step: Int) -> Bool {
+  proved require step >= 0
+  claim result == any a: Point {
+    any b: Point { from.has(a) and @has(b) and angles.are_near(a, b, step) }
+  }
+
+  @patches.any(part => from.patches.any(source => part.comes_within(source, step)))
 }
 
 // Returns the set that holds just `pose`, which has to be one of this set's.

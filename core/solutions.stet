@@ -84,12 +84,15 @@ pub spec fn Solutions.switches(self, from: Point, to: Point) -> Bool {
 pub spec fn is_step(from: Solutions, a: Point, to: Solutions, b: Point, max_step: Int) -> Bool {
   angles.are_near(a, b, min(max_step, half_turn))
     and (from.is_locked or to.is_locked or not to.switches(a, b))
+    and (from.is_locked == to.is_locked
+      or min((a.first - b.first).abs(), (a.third - b.third).abs()) <= 45 * angles.degree)
 }
 
-pub spec fn can_step(from: Solutions, to: Solutions, max_step: Int) -> Bool {
+// Whether motors with no limits are fast enough to go from one to the other.
+pub spec fn can_keep_up(from: Solutions, to: Solutions, max_step: Int) -> Bool {
   any a: Point {
     any b: Point {
-      from.has(a) and to.has(b) and is_step(from, a, to, b, max_step)
+      from.has(a) and to.has(b) and angles.are_near(a, b, min(max_step, half_turn))
     }
   }
 }

@@ -42,6 +42,15 @@ proof fn stays_within_limits(
   claim is_within_limits(in_degrees(path[at]), gimbal)
 }
 
+proof fn smooth_hides_nothing(made: Plan, track: [Sample], gimbal: Gimbal) {
+  require made.angles.size == track.size
+  require every at in 1..track.size {
+    flipped_samples(made).has(at) or is_smooth(made, at, track, gimbal)
+  }
+
+  claim hides_no_flip_at_lock(made, track, gimbal)
+}
+
 spec fn route_of(made: Plan) -> route.Route {
   route.Route { poses: made.angles.map(pose => exact(pose)), flips: flipped_samples(made) }
 }

@@ -2,6 +2,7 @@
 // whole notches of 15, 30 or 45 degrees. At those sizes, tracks keep meeting the locks and the
 // limits exactly.
 
+import arrays
 import gimbal { Conflict, Degrees, FlipKind, Gimbal, Plan, PlanError, Sample, Travel, Window, plan }
 import random
 import extra/space
@@ -285,16 +286,29 @@ fn Shot.redraw(edit self, edit rng: random.Rng) {
   }
 }
 
+// Returns the same shot with each notch cut into parts.
+fn Shot.finer(self, parts: Int) -> Shot {
+  Shot {
+    ..self,
+    turn: parts * @turn,
+    limits: arrays.map(@limits, limit => limit.map(((low, high)) => (parts * low, parts * high))),
+    step: parts * @step,
+    track: @track.map(pose => arrays.map(pose, angle => parts * angle)),
+  }
+}
+
 test "the flips and the conflicts are those that a search of every pose finds" {
   set_time_limit(120s)
   var rng = random.new(1), seen = Map<Text, Int>()
-  for (turn, shots) in [(8, 300), (12, 500), (24, 200)] {
+
+  // A plan may need to turn just 45 degrees at the lock, so notches of 30 are searched in halves.
+  for (turn, parts, shots) in [(8, 1, 300), (12, 2, 500), (24, 1, 200)] {
     for order in space.EulerOrder.all {
       var shot = Shot { turn, order, limits: [none, none, none], step: 0, track: [], recording: [] }
-      grid = shot.grid()
+      grid = shot.finer(parts).grid()
       for _ in 0..shots {
         shot.redraw(edit rng)
-        for name in shot.expect_as_modeled(grid) { seen.increment(name) }
+        for name in shot.finer(parts).expect_as_modeled(grid) { seen.increment(name) }
       }
     }
   }

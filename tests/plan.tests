@@ -40,14 +40,41 @@ test "a gimbal that tilts far enough records straight through the lock" {
   expect made.angles.all(angles => angles[0] == 0 and angles[2] == 0)
 }
 
-// NOTES.md asks the owner whether this should count as a flip.
-test "with a step of a quarter turn, the gimbal changes solution at the lock without a flip" {
-  stiff = Gimbal { ..drone, travel: [:endless, :between(-90, 90), :endless], max_step: 90 }
-  made = plan(over_the_top(), stiff, [window(0, 900)])
-  expect made.flips.is_empty()
-  expect made.angles[3..6].map(angles => angles[0].abs()) == [0, 90, 180]
-  slower = Gimbal { ..stiff, max_step: 89.999999 }
-  expect plan(over_the_top(), slower, [window(0, 900)]) fails :blocked(_)
+test "with a step of a quarter turn, changing solution at the lock is still a flip" {
+  max_step: Degrees = each(90, 89.999999)
+  stiff = Gimbal { ..drone, travel: [:endless, :between(-90, 90), :endless], max_step }
+  expect plan(over_the_top(), stiff, [window(0, 900)]) fails :blocked(_)
+  expect flipped_samples(plan(over_the_top(), stiff, [])) == [5]
+}
+
+test "into the lock or out of it, a move is a flip if both outer axes go over 45 degrees" {
+  rig = Gimbal { ..drone, travel: [:endless, :between(-90, 0), :endless], max_step: 100 }
+
+  // The outer axes share this spin, and one of them can take 100 degrees of it.
+  (spin, flips) = each((145.0, 0), (145.000001, 1))
+  (locked_ms, other_ms) = each((0, 100), (100, 0))
+  track = [
+    Sample.from_degrees(locked_ms, :zyx, 0.0, -90.0, 0.0),
+    Sample.from_degrees(other_ms, :zyx, spin, -80.0, 0.0),
+  ]
+
+  expect plan(track.sorted_by(sample => sample.time_ms), rig, []).flips.size == flips
+}
+
+test "a flip within the maximum step isn't too fast, however far the lock tolerance reaches" {
+  rig = Gimbal {
+    ..drone,
+    travel: [:endless, :between(-90, 90), :endless],
+    max_step: 90,
+    lock_tolerance: 80,
+  }
+
+  expect flipped_samples(plan(track_of([(0, -50, 0), (80, -49, 80)]), rig, [])) == [1]
+  expect plan(
+    track_of([(0, -50, 0), (80, -49, 80)]),
+    Gimbal { ..rig, max_step: 79 },
+    [],
+  ) fails :too_fast(1)
 }
 
 test "a plan starts wound back to put off a flip that it can't save" {

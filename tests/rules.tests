@@ -86,13 +86,30 @@ fn Shot.expect_rules(self, made: Plan, recording: [Window]) {
   }
 }
 
-test "a shot that the motors can follow gets a plan with no flips" {
+// With the default tolerance, which reaches 0.0005 degrees to either side.
+fn Shot.is_at_lock(self, at: Int) -> Bool {
+  lock: Degrees = if @gimbal.order.repeats { 0 } else { 90 }
+  (@path[at][1] - lock + 0.0005).units.floor_mod(180_000_000) <= 1000
+}
+
+fn Shot.flips_at_lock(self, at: Int) -> Bool {
+  @is_at_lock(at - 1) != @is_at_lock(at)
+    and [0, 2].all(axis => (@path[at][axis] - @path[at - 1][axis]).abs() > 45)
+}
+
+test "a shot that the motors can follow gets a plan with no flips, but for its own at the lock" {
   var rng = random.new(2)
   for _ in 0..2000 {
     shot = random_shot(edit rng)
-    recording = [Window { start_ms: 0, end_ms: 1000 }]
+    var recording = List<Window>()
+    for at in 1..shot.path.size {
+      if not shot.flips_at_lock(at) {
+        recording.push(Window { start_ms: 10 * at - 9, end_ms: 10 * at })
+      }
+    }
+
     made = plan(shot.track(), shot.gimbal, recording)
-    expect made.flips.is_empty()
+    expect made.flips.all(flip => shot.flips_at_lock(flip.sample))
     shot.expect_rules(made, recording)
   }
 }

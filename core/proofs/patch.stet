@@ -26,20 +26,20 @@ spec fn adds_only_near(
   before: [Patch],
   part: Patch,
   from: Patch,
-  step: Int,
+  steps: Steps,
 ) -> Bool {
   (every pose: Point {
     if any_has(before, pose) { any_has(found, pose) }
   })
     and every pose: Point {
       if any_has(found, pose) {
-        any_has(before, pose) or (part.has(pose) and from.has_near(pose, step))
+        any_has(before, pose) or (part.has(pose) and from.has_near(pose, steps))
       }
     }
 }
 
-spec fn is_pair(part: Patch, pose: Point, from: Patch, other: Point, step: Int) -> Bool {
-  part.has(pose) and from.has(other) and are_near(other, pose, step)
+spec fn is_pair(part: Patch, pose: Point, from: Patch, other: Point, steps: Steps) -> Bool {
+  part.has(pose) and from.has(other) and are_within(other, pose, steps)
 }
 
 // How many more whole turns `pose` has than `other`, on each axis.
@@ -59,7 +59,7 @@ spec fn has_wraps_before(
   found: [Patch],
   part: Patch,
   from: Patch,
-  step: Int,
+  steps: Steps,
   first: Int,
   middle: Int,
   third: Int,
@@ -70,13 +70,19 @@ spec fn has_wraps_before(
       is_before = wraps.first < first
         or (wraps.first == first
           and (wraps.middle < middle or (wraps.middle == middle and wraps.third < third)))
-      if is_pair(part, pose, from, other, step) and is_before { any_has(found, pose) }
+      if is_pair(part, pose, from, other, steps) and is_before { any_has(found, pose) }
     }
   }
 }
 
 // What `near_with_wraps` works out: the places of `part` that some place of `from` is near.
-spec fn is_narrowed(narrowed: Patch, part: Patch, from: Patch, wraps: [Int; 3], step: Int) -> Bool {
+spec fn is_narrowed(
+  narrowed: Patch,
+  part: Patch,
+  from: Patch,
+  wraps: [Int; 3],
+  steps: Steps,
+) -> Bool {
   narrowed.base == part.base
     and narrowed.slope == part.slope
     and narrowed.turns.is_valid()
@@ -89,24 +95,24 @@ spec fn is_narrowed(narrowed: Patch, part: Patch, from: Patch, wraps: [Int; 3], 
       narrowed.has_place(place)
         == (part.has_place(place)
           and from.turns.has(place.turns().less(wraps))
-          and can_match(part, place.slide, from, wraps, step))
+          and can_match(part, place.slide, from, wraps, steps))
     })
     and (narrowed.slide.low > narrowed.slide.high
       or (part.slide.low <= narrowed.slide.low and narrowed.slide.high <= part.slide.high))
 }
 
 // The least slide of `from` that isn't too far below this slide of `part`, on either outer axis.
-spec fn least_match(part: Patch, slide: Int, from: Patch, wraps: [Int; 3], step: Int) -> Int {
+spec fn least_match(part: Patch, slide: Int, from: Patch, wraps: [Int; 3], steps: Steps) -> Int {
   first = part.base[0] + turn * wraps[0] + slide - from.base[0]
   third = part.base[2] + turn * wraps[2] + signed(part.slope, slide) - from.base[2]
-  max(from.slide.low, max(first, signed(from.slope, third)) - step)
+  max(from.slide.low, max(first - steps[0], signed(from.slope, third) - steps[2]))
 }
 
-spec fn can_match(part: Patch, slide: Int, from: Patch, wraps: [Int; 3], step: Int) -> Bool {
+spec fn can_match(part: Patch, slide: Int, from: Patch, wraps: [Int; 3], steps: Steps) -> Bool {
   first = part.base[0] + turn * wraps[0] + slide - from.base[0]
   third = part.base[2] + turn * wraps[2] + signed(part.slope, slide) - from.base[2]
-  least_match(part, slide, from, wraps, step)
-    <= min(from.slide.high, min(first, signed(from.slope, third)) + step)
+  least_match(part, slide, from, wraps, steps)
+    <= min(from.slide.high, min(first + steps[0], signed(from.slope, third) + steps[2]))
 }
 
 proof fn narrowed_is_near(
@@ -114,17 +120,17 @@ proof fn narrowed_is_near(
   part: Patch,
   from: Patch,
   wraps: [Int; 3],
-  step: Int,
+  steps: Steps,
   pose: Point,
 ) {
-  require from.is_valid(), is_narrowed(narrowed, part, from, wraps, step)
-  require (part.base[1] + turn * wraps[1] - from.base[1]).abs() <= step
-  claim if narrowed.has(pose) { part.has(pose) and from.has_near(pose, step) }
+  require from.is_valid(), is_narrowed(narrowed, part, from, wraps, steps)
+  require (part.base[1] + turn * wraps[1] - from.base[1]).abs() <= steps[1]
+  claim if narrowed.has(pose) { part.has(pose) and from.has_near(pose, steps) }
 
   if narrowed.has(pose) {
     here = part.place_of(pose)
     there = Place {
-      slide: least_match(part, here.slide, from, wraps, step),
+      slide: least_match(part, here.slide, from, wraps, steps),
       first: here.first - wraps[0],
       middle: here.middle - wraps[1],
       third: here.third - wraps[2],
@@ -139,12 +145,12 @@ proof fn near_is_narrowed(
   part: Patch,
   from: Patch,
   wraps: [Int; 3],
-  step: Int,
+  steps: Steps,
   pose: Point,
   other: Point,
 ) {
-  require is_narrowed(narrowed, part, from, wraps, step)
-  claim if is_pair(part, pose, from, other, step)
+  require is_narrowed(narrowed, part, from, wraps, steps)
+  claim if is_pair(part, pose, from, other, steps)
       and wraps_between(part, pose, from, other) == point(wraps) {
     narrowed.has(pose) and not narrowed.is_empty()
   }

@@ -82,12 +82,16 @@ proof fn bases_decide(
 ) {
   spec is_switch =
     not from.is_locked and not to.is_locked and to.switches(point(source.base), point(part.base))
+  spec step = min(max_step, half_turn)
+  spec short = if from.is_locked == to.is_locked { step } else { min(step, most_slide) }
 
+  require max_step >= 0
   require from.is_locked or source.slide.high == 0, to.is_locked or part.slide.high == 0
 
   claim if part.has(pose) {
     leads_to(source, from, to, pose, max_step)
-      == (source.has_near(pose, min(max_step, half_turn)) and not is_switch)
+      == ((source.has_near(pose, [step, step, short]) or source.has_near(pose, [short, step, step]))
+        and not is_switch)
   }
 
   if part.has(pose) and not from.is_locked and not to.is_locked {

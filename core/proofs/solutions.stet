@@ -44,8 +44,8 @@ pub proof fn step_reverses(from: Solutions, a: Point, to: Solutions, b: Point, m
   }
 }
 
-// Away from lock, if any move between two samples is a step, then so is every move that neither
-// changes solution nor goes the long way around.
+// Away from lock, if the motors can keep up, then a move is a step unless it changes solution or
+// goes the long way around.
 pub proof fn nearer_solution_is_step(
   from: Solutions,
   a: Point,
@@ -60,7 +60,7 @@ pub proof fn nearer_solution_is_step(
 
   require share_locks(from, to), from.has(a), to.has(b)
 
-  claim if is_direct and can_step(from, to, max_step) { is_step(from, a, to, b, max_step) }
+  claim if is_direct and can_keep_up(from, to, max_step) { is_step(from, a, to, b, max_step) }
 
   if is_direct {
     distance_bounds(a, b, max_step)
