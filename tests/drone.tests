@@ -51,3 +51,26 @@ test "one outer axis may turn a whole step on the way into the lock" {
   made = plan([sample(0, 0.0, -60.0), sample(1, 100.0, -90.0)], drone(120), [whole_shot])
   expect made.flips.is_empty() and made.angles == [[0, -60, 0], [100, -90, 0]]
 }
+
+fn flyover(tilt: F64) -> List<Sample> {
+  pans = [0.0, 0.0, 20.0, 40.0, 40.0]
+  List.filled_by(pans.size, at => sample(at, pans[at], tilt))
+}
+
+const around_pause = [window(0, 1000), window(3001, 5000)]
+
+test "a flyover's pan swings in a pause" {
+  expect plan(flyover(each(-85.0, -60.0)), drone(10), around_pause).flips == [
+    Flip { sample: 2, start_ms: 1000, end_ms: 2000, kind: :swing },
+    Flip { sample: 3, start_ms: 2000, end_ms: 3000, kind: :swing },
+  ]
+}
+
+test "a flyover in a take is reported with its window and the lock" {
+  expect plan(flyover(-85.0), drone(10), [whole_shot]) fails :blocked([conflict_at(2, 5)])
+}
+
+test "a move is too fast if it's over 30 degrees from the lock, or outruns the tilt" {
+  expect plan(flyover(-59.0), drone(10), around_pause) fails :too_fast(2)
+  expect plan(tilting([-70.0, -85.0]), drone(10), []) fails :too_fast(1)
+}
