@@ -45,7 +45,16 @@ pub spec fn is_kind(kind: FlipKind, from: Point, to: Point, arriving: Solutions)
 // The motors are too slow, whatever their limits, and the lock isn't to blame.
 pub spec fn outruns(from: Solutions, to: Solutions, max_step: Int) -> Bool {
   not solutions.can_keep_up(from, to, max_step)
-    and not ((is_beside_lock(from) or is_beside_lock(to)) and from.camera_turn(to) <= max_step)
+    and not ((is_beside_lock(from) or is_beside_lock(to)) and middle_keeps_up(from, to, max_step))
+}
+
+// With no limits, some pose of each has the middle axis within a step of the other's.
+pub spec fn middle_keeps_up(from: Solutions, to: Solutions, max_step: Int) -> Bool {
+  any a: Point {
+    any b: Point {
+      from.has(a) and to.has(b) and (a.middle - b.middle).abs() <= max_step
+    }
+  }
 }
 
 pub spec fn is_beside_lock(all: Solutions) -> Bool {

@@ -117,8 +117,9 @@ fn Shot.is_step(self, a: Notches, b: Notches, arriving: [Notches]) -> Bool {
 fn Shot.is_too_fast(self, equivalents: Equivalents, at: Int) -> Bool {
   (from, to) = (@track[at - 1], @track[at])
   is_near_lock = @degrees(min(@lock(from).1, @lock(to).1)) <= 30
-  camera_turn = degrees_apart(@rotation(from), @rotation(to))
-  if is_near_lock and camera_turn < F64(360 / @turn * @step) + 1e-5 { return false }
+  middle_keeps_up =
+    equivalents[at - 1].any(a => equivalents[at].any(b => @shorter_way(a[1], b[1]) <= @step))
+  if is_near_lock and middle_keeps_up { return false }
   equivalents[at - 1].all(a => equivalents[at].all(b => @furthest_axis(a, b) > @step))
 }
 

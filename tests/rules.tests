@@ -162,6 +162,34 @@ test "a sample on the lock, or any distance beside it, never hides a turn-around
   }
 }
 
+test "beside the lock, nothing that the outer axes do is too fast" (seed: u64) {
+  var rng = random.new(seed)
+  for order in space.EulerOrder.all {
+    lock: Degrees = if order.repeats { 0 } else { -90 }
+    near = lock + random_angle(edit rng, 30) + if rng.below(2) == 0 { 0 } else { 180 }
+    max_step = 20 + random_angle(edit rng, 19)
+    var middles = [near, near + random_angle(edit rng, max_step - 0.000002)]
+    rng.shuffle(edit middles)
+    shot = Shot {
+      gimbal: Gimbal { order, travel: [:endless, :endless, :endless], max_step },
+      path: middles.map(middle => [
+        random_angle(edit rng, 180),
+        middle,
+        random_angle(edit rng, 180),
+      ]),
+    }
+
+    // It's planned in a pause. In a take, any flip that it needs is reported.
+    made = plan(shot.track(), shot.gimbal, [])
+    shot.expect_rules(made, [])
+    if not made.flips.is_empty() {
+      expect plan(shot.track(), shot.gimbal, [Window { start_ms: 0, end_ms: 20 }]) fails :blocked([
+        _,
+      ])
+    }
+  }
+}
+
 test "a plan keeps the rules on a gimbal that the shot wasn't made for" {
   steps: [Degrees; 6] = [3, 20, 89, 135, 180, 1000]
   tolerances: [Degrees; 5] = [0, 0.001, 1, 40, 180]
