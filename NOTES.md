@@ -3,7 +3,6 @@
 ## Open questions
 - **How long does a flip take?** The time from one sample to the next, however short or long that is. So at 250 samples a second, a half turn gets 4 ms, and may end 1 ms before a take. And a pause that holds fewer than two samples can't be used. The alternative is for the gimbal to state a time for a flip.
 - **May the camera be slightly off the track, to keep within a limit or the step?** Only at lock. Elsewhere a track that's a millionth of a degree over is refused. So one that's stored as 32-bit floats usually fails if it rests on a limit, runs at just the maximum step, or has an axis that's fixed. The alternative is one tolerance for the whole track.
-- **Whose fault is a long move near the lock, if the camera itself turns more than the maximum step?** The track's, so it fails as too fast and names no window. That includes 8° on each of two axes with a maximum step of 10°, which gets a plan away from the lock. The alternative is to allow a swing for any turn that the three motors could make together.
 - **Is a plan returned when a flip can't be avoided in a window?** No. Without that flip, the angles would break the step limit or miss the shot, so planning fails, and the failure lists the windows.
 - **What is "the lock angle"?** It's taken to be the middle axis's angle at the nearest gimbal lock: 90° or -90°, or 0° or 180° if the order repeats an axis. The report also says how far the track is from it.
 - **Is changing solution the only kind of flip?** Two other moves can't keep to the maximum step: unwinding an axis that has reached its limit, and the outer axes' swing on a track that just misses lock. Refusing them would refuse ordinary shots, so they're scheduled as flips, by the same rules, and each flip says which kind it is.
@@ -24,7 +23,7 @@
 - A plan starts near zero on every axis, unless starting wound back, or in the other solution, saves a flip or puts one off. An endless axis keeps counting past 360°.
 - At lock the first axis takes any spin, and the third moves only when it has to. Between two samples at lock, both may turn against each other, within the maximum step, to line up for the way out.
 - However large the maximum step is, a move of more than 180° is a flip, and so is a change of solution between two samples that aren't at lock. So is a move with just one sample at lock that turns both outer axes by more than 45°. Any other move within the maximum step isn't a flip, even through the lock.
-- A long move is the lock's fault, and not too fast, if one of its samples is within 30° of the lock and the camera itself turns no more than the maximum step.
+- A long move is the lock's fault, and not too fast, if one of its samples is within 30° of the lock and the middle axis needn't move more than the maximum step, in either solution and whatever its limits. The flip may still move that axis further, if that's less movement in all.
 - A conflict's lock is the one that either end of its move is nearest to, and on a tie, the earlier end's. A move that crosses several windows gives a conflict for each.
 - A window is reported once, for its first move that needs a flip. If there's no chance to flip between two windows, the one that's reported is where the gimbal gets stuck, even if it could be shot by itself.
 - A window that doesn't end after it starts is refused, and so are two samples with the same time, and a limit beyond a trillion degrees. An empty track gets an empty plan.

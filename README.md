@@ -39,13 +39,13 @@ A plan has three motor angles for each sample, and as few flips as possible. A f
 |-|-|
 | `:other_solution` | Changes to the other motor angles that give the same orientation. |
 | `:unwind` | Takes an axis the long way around, to stay within its limits. |
-| `:swing` | Turns the outer axes faster than the maximum step, because the track is near the lock. |
+| `:swing` | Moves more than the maximum step, or turns both outer axes over 45° into or out of the lock. The track is near the lock. |
 
 | `plan` fails with | When |
 |-|-|
 | `:blocked(conflicts)` | A flip can't be avoided while recording. Each conflict has the `window`, the `lock_angle`, the track's `clearance` from that lock, and the `sample`. |
 | `:out_of_reach(sample)` | No angles within the limits give that orientation. |
-| `:too_fast(sample)` | The track outruns the motors, whatever their limits. Near the lock, the camera itself has to turn more than the maximum step too. |
+| `:too_fast(sample)` | The track outruns the motors, whatever their limits. If either end of the move is within 30° of the lock, only the middle axis can be too slow. Any other long move there is a flip. |
 | another `PlanError` | An input is malformed. errors.stet lists them. |
 
 An hour at 250 samples a second takes about a second and 300 MB, or up to ten seconds and 2 GB if it's all at lock. Limits that are dozens of turns wide can be far slower if the maximum step is 90° or more, or the shot keeps tumbling from one lock to the other. Use `:endless` for a slip ring.
@@ -66,12 +66,12 @@ An hour at 250 samples a second takes about a second and 300 MB, or up to ten se
 - A well-formed shot that needs no flip gets a plan with none.
 - `:blocked` means that no plan keeps the rules. It has at least one conflict, and each is real: any plan would have to flip on the way to that sample, or in the unbroken series of recorded moves before it.
 - A conflict's window is a merged one that overlaps its move, and every window that overlaps that move is reported, once and in order. Its lock angle and clearance are from the end of the move that's nearer to a lock.
-- `:out_of_reach` means that no pose within the limits gives the sample. `:too_fast` means that some axis would have to move more than the maximum step even with no limits, and that it's over 30° from the lock or the camera itself turns more than the maximum step. Such a move is never passed off as a flip.
+- `:out_of_reach` means that no pose within the limits gives the sample. `:too_fast` means that some axis would have to move more than the maximum step even with no limits, and that it's over 30° from the lock or the middle axis is such an axis in either solution. Such a move is never passed off as a flip.
 
 The claims are on `plan` and `merge_windows` in gimbal.stet, and rules.stet defines their terms.
 
 **Only tested:**
-- That the angles worked out for an orientation point the camera that way, to within the lock tolerance and 0.000002° of rounding, and that none is missed. The same goes for how far a sample is from the lock, how far the camera turns between two samples, and which quaternions can be normalized.
+- That the angles worked out for an orientation point the camera that way, to within the lock tolerance and 0.000002° of rounding, and that none is missed. The same goes for how far a sample is from the lock, and which quaternions can be normalized.
 - That when several moves are blocked, the report leaves none of their windows out.
 - Which angles are chosen when several plans have the same flips, such as starting near zero.
 - That the work for a sample doesn't grow as a shot goes on turning at one lock, with a maximum step under 90°.

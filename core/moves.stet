@@ -23,11 +23,11 @@ pub fn flip_kind(from: Pose, to: Pose, arriving: Solutions) -> FlipKind {
 // Whether the track outruns the motors, through no fault of the limits or the lock. Calling such a
 // move a flip would only hide that.
 pub fn is_too_fast(from: Solutions, to: Solutions, max_step: Int) -> Bool {
-  proved require max_step >= 0
+  proved require max_step >= 0 and solutions.share_locks(from, to)
   claim result == outruns(from, to, max_step)
 
   is_near_lock = min(from.clearance(), to.clearance()) <= near_lock
-  if is_near_lock and from.camera_turn(to) <= max_step { return false }
+  if is_near_lock and from.middle_move(to) <= max_step { return false }
 
   endless: Limits = [none, none, none]
   not PoseSet.within(to, endless)
@@ -45,16 +45,8 @@ pub spec fn is_kind(kind: FlipKind, from: Point, to: Point, arriving: Solutions)
 // The motors are too slow, whatever their limits, and the lock isn't to blame.
 pub spec fn outruns(from: Solutions, to: Solutions, max_step: Int) -> Bool {
   not solutions.can_keep_up(from, to, max_step)
-    and not ((is_beside_lock(from) or is_beside_lock(to)) and middle_keeps_up(from, to, max_step))
-}
-
-// With no limits, some pose of each has the middle axis within a step of the other's.
-pub spec fn middle_keeps_up(from: Solutions, to: Solutions, max_step: Int) -> Bool {
-  any a: Point {
-    any b: Point {
-      from.has(a) and to.has(b) and (a.middle - b.middle).abs() <= max_step
-    }
-  }
+    and not ((is_beside_lock(from) or is_beside_lock(to))
+      and solutions.middle_keeps_up(from, to, max_step))
 }
 
 pub spec fn is_beside_lock(all: Solutions) -> Bool {

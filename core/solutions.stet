@@ -9,7 +9,6 @@ import ./angles { Point, Pose, half_turn, is_whole_turns, point, quarter_turn, s
 // whole turns. At lock the outer axes turn about the same line, so they may also slide: the first
 // moves by any amount, and the third by `slope` times that.
 pub type Solutions {
-  orientation: space.Quat<F64>,
   pub readonly principal: Pose,
   pub readonly lock_angle: Int,  // The middle axis's angle at the nearest lock.
   pub readonly slope: Int,
@@ -29,7 +28,7 @@ pub fn solve(orientation: space.Quat<F64>, order: space.EulerOrder, tolerance: I
 
   // Sliding takes the camera around a circle whose radius is its distance from the lock.
   is_locked = 2 * (principal[1] - lock_angle).abs() <= tolerance
-  Solutions { orientation, principal, lock_angle, slope, is_locked }
+  Solutions { principal, lock_angle, slope, is_locked }
 }
 
 // An order has two locks, and the middle axis is no nearer to the other one than to `lock`.
@@ -58,9 +57,18 @@ fn are_outer_axes_aligned(order: space.EulerOrder, lock_angle: Int) -> Bool {
 // Returns how far the middle axis is from the nearest lock.
 pub fn Solutions.clearance(self) -> Int { (@principal[1] - @lock_angle).abs() }
 
-// Returns the angle that the camera turns through on its shortest way to `next`.
-pub fn Solutions.camera_turn(self, next: Solutions) -> Int {
-  angles.from_radians(@orientation.inverse().times(next.orientation).to_rotation_vector().length())
+// Returns the least that the middle axis has to move, if it has no limits and may change solution.
+pub fn Solutions.middle_move(self, next: Solutions) -> Int {
+  proved require share_locks(self, next)
+  claim every step: Int { middle_keeps_up(self, next, step) == (result <= step) } by {
+    middle_move_is_least(self, next, result, step)
+  }
+
+  mirrored = next.mirror(next.principal)
+  min(
+    angles.separation(@principal[1], next.principal[1]),
+    angles.separation(@principal[1], mirrored[1]),
+  )
 }
 
 // Returns the other solution for the same orientation as `pose`.
@@ -93,6 +101,15 @@ pub spec fn can_keep_up(from: Solutions, to: Solutions, max_step: Int) -> Bool {
   any a: Point {
     any b: Point {
       from.has(a) and to.has(b) and angles.are_near(a, b, min(max_step, half_turn))
+    }
+  }
+}
+
+// With no limits, some pose of each has the middle axis within a step of the other's.
+pub spec fn middle_keeps_up(from: Solutions, to: Solutions, max_step: Int) -> Bool {
+  any a: Point {
+    any b: Point {
+      from.has(a) and to.has(b) and (a.middle - b.middle).abs() <= max_step
     }
   }
 }

@@ -237,13 +237,20 @@ test "a track that just misses the lock swings, unless the tolerance lets it thr
 }
 
 test "a track that outruns the motors isn't passed off as a flip" {
-  tilt = each(0, 80)
-  recording = [window(each(0, 1000), 2000)]
-  expect plan(
-    track_of([(0, tilt, 0), (10, tilt, 0), (21, tilt, 0)]),
-    drone,
-    recording,
-  ) fails :too_fast(2)
+  poses = each([(0, 0, 0), (10, 0, 0), (21, 0, 0)], [(0, 59, 0), (0, 69, 0), (0, 80, 0)])
+  expect plan(track_of(poses), drone, [window(each(0, 1000), 2000)]) fails :too_fast(2)
+}
+
+test "beside the lock, a pan that outruns the motors is a swing" {
+  track = track_of([(0, 80, 0), (10, 80, 0), (21, 80, 0)])
+  expect plan(track, drone, [window(1000, 2000)]).flips.map(flip => flip.kind) == [:swing]
+  expect plan(track, drone, [window(0, 2000)]) fails :blocked(_)
+}
+
+test "the lock takes the blame if the middle axis could keep up in either solution" {
+  rig = Gimbal { ..drone, travel: [:endless, each(Travel.endless, :between(70, 90)), :endless] }
+  expect flipped_samples(plan(track_of([(0, 85, 0), (0, 105, 0)]), rig, [])) == [1]
+  expect plan(track_of([(0, 85, 0), (0, 106, 0)]), rig, []) fails :too_fast(1)
 }
 
 test "a pan at just the maximum step may start from an encoder's count" {

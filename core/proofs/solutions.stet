@@ -131,3 +131,63 @@ proof fn mirrors_keep_distance(
   same_way(d.middle - c.middle, b.middle - a.middle)
   same_way(d.third - c.third, b.third - a.third)
 }
+
+proof fn middle_move_is_least(from: Solutions, to: Solutions, least: Int, step: Int) {
+  spec start = point(from.principal)
+  spec end = point(to.principal)
+
+  require share_locks(from, to)
+  require least == min(
+    angles.shorter_way(end.middle - start.middle),
+    angles.shorter_way(to.mirrored(end).middle - start.middle),
+  )
+
+  claim middle_keeps_up(from, to, step) == (least <= step)
+
+  middle_goes_shorter_way(from, to, end, step)
+  middle_goes_shorter_way(from, to, to.mirrored(end), step)
+  prove every a: Point {
+    every b: Point {
+      if from.has(a) and to.has(b) { least <= (a.middle - b.middle).abs() }
+    }
+  } by {
+    two_middle_moves(from, a, to, b)
+  }
+}
+
+proof fn middle_goes_shorter_way(from: Solutions, to: Solutions, base: Point, step: Int) {
+  spec start = point(from.principal)
+
+  require base == point(to.principal) or base == to.mirrored(point(to.principal))
+
+  claim if angles.shorter_way(base.middle - start.middle) <= step {
+    middle_keeps_up(from, to, step)
+  }
+
+  turns = (start.middle - base.middle + half_turn).floor_div(turn)
+  end = Point { ..base, middle: base.middle + turn * turns }
+  prove from.has(start) and to.has(end)
+  prove (start.middle - end.middle).abs() == angles.shorter_way(base.middle - start.middle)
+}
+
+// Mirroring both ends of a move only reverses it, so four pairs of solutions make just two moves.
+proof fn two_middle_moves(from: Solutions, a: Point, to: Solutions, b: Point) {
+  spec start = point(from.principal)
+  spec end = point(to.principal)
+  spec move = (a.middle - b.middle).abs()
+
+  require share_locks(from, to)
+
+  claim if from.has(a) and to.has(b) {
+    angles.shorter_way(end.middle - start.middle) <= move
+      or angles.shorter_way(to.mirrored(end).middle - start.middle) <= move
+  }
+
+  if from.has(a) and to.has(b) {
+    if is_whole_turns(a.middle - start.middle) == is_whole_turns(b.middle - end.middle) {
+      same_way(b.middle - a.middle, end.middle - start.middle)
+    } else {
+      same_way(b.middle - a.middle, to.mirrored(end).middle - start.middle)
+    }
+  }
+}
