@@ -1,6 +1,7 @@
 // The owner's shots, on the owner's drone. The samples are a second apart.
 
 import gimbal { Conflict, Degrees, Flip, Gimbal, Sample, Window, plan }
+import ./samples { in_32_bits }
 
 fn drone(max_step: Degrees) -> Gimbal {
   Gimbal {
@@ -73,4 +74,33 @@ test "a flyover in a take is reported with its window and the lock" {
 test "a move is too fast if it's over 30 degrees from the lock, or outruns the tilt" {
   expect plan(flyover(-59.0), drone(10), around_pause) fails :too_fast(2)
   expect plan(tilting([-70.0, -85.0]), drone(10), []) fails :too_fast(1)
+}
+
+test "a tilt may be a thousandth of a degree past its limit, and is given the limit" {
+  made = plan(tilting([25.0, each(30.0009, 30.001), 25.0]), drone(10), [])
+  expect made.angles.map(angles => angles[1]) == [25, 30, 25]
+  expect plan(tilting([25.0, each(30.0011, 30.001001), 25.0]), drone(10), []) fails :out_of_reach(1)
+}
+
+test "a pan from just past one limit to just past the other needs no flip" {
+  pans = [-320.0009, -240.0, -160.0, -80.0, 0.0, 80.0, 160.0, 240.0, 320.0009]
+  made = plan(List.filled_by(9, at => sample(at, pans[at], 0.0)), drone(100), [window(0, 9000)])
+  expect made.flips.is_empty()
+  expect made.angles.map(angles => angles[0]) == [-320, -240, -160, -80, 0, 80, 160, 240, 320]
+}
+
+fn pan_in_32_bits(tilt: F64) -> List<Sample> {
+  List.filled_by(50, at => in_32_bits(sample(at, F64(at), tilt)))
+}
+
+test "a track of 32-bit floats may rest on a limit" {
+  made = plan(pan_in_32_bits(30.0), drone(10), [])
+  expect made.flips.is_empty() and made.angles.all(angles => angles[1] <= 30)
+}
+
+test "a track of 32-bit floats may have a fixed axis" {
+  var no_roll = drone(10)
+  no_roll.travel[2] = :between(0, 0)
+  made = plan(pan_in_32_bits(-40.0), no_roll, [])
+  expect made.flips.is_empty() and made.angles.all(angles => angles[2] == 0)
 }
