@@ -56,6 +56,12 @@ spec fn is_within_limits(pose: [Degrees; 3], gimbal: Gimbal) -> Bool {
   }
 }
 
+spec fn is_nearly_within_limits(pose: [Degrees; 3], gimbal: Gimbal) -> Bool {
+  every axis in 0..3 {
+    if gimbal.travel[axis] is :between(low, high) { low - 0.001 <= pose[axis] <= high + 0.001 }
+  }
+}
+
 spec fn exact(pose: [Degrees; 3]) -> Point {
   Point { first: pose[0].units, middle: pose[1].units, third: pose[2].units }
 }
@@ -129,10 +135,10 @@ spec fn is_by_lock(sample: Sample, gimbal: Gimbal) -> Bool {
   gimbal.solutions_for(sample) is some(all) and (all.is_locked or moves.is_beside_lock(all))
 }
 
-// No pose within the limits gives this sample.
+// No pose that's within the limits, or nearly so, gives this sample.
 spec fn is_out_of_reach(sample: Int, track: [Sample], gimbal: Gimbal) -> Bool {
   0 <= sample < track.size and every pose: [Degrees; 3] {
-    not (gives(pose, track[sample], gimbal) and is_within_limits(pose, gimbal))
+    not (gives(pose, track[sample], gimbal) and is_nearly_within_limits(pose, gimbal))
   }
 }
 

@@ -1,9 +1,11 @@
 // Tries the rules on random shots with fine angles, where no search of every pose is possible.
 
+import arrays
 import gimbal { Degrees, Gimbal, Plan, Sample, Travel, Window, plan }
 import random
 import extra/space
 import ./matrices { degrees_apart, rotation }
+import ./samples { in_32_bits }
 
 // `path` has the motor angles that the track was made from. The samples are 10 ms apart.
 data Shot { gimbal: Gimbal, path: List<[Degrees; 3]> }
@@ -63,16 +65,20 @@ fn random_shot(edit rng: random.Rng) -> Shot {
   Shot { gimbal: Gimbal { order, travel, max_step }, path }
 }
 
-fn Shot.expect_rules(self, made: Plan, recording: [Window]) {
+// The camera may be a further `past_limit` degrees off the track for each axis that's on a limit.
+fn Shot.expect_rules(self, made: Plan, recording: [Window], past_limit: F64 = 0.0) {
   expect made.angles.size == @path.size
   for at, angles in made.angles {
     wanted = rotation(@gimbal.order, floats(@path[at]))
     error = degrees_apart(rotation(@gimbal.order, floats(angles)), wanted)
-    expect error <= float(@gimbal.lock_tolerance) + 2e-6
+    var allowed = float(@gimbal.lock_tolerance) + 2e-6
     for axis, travel in @gimbal.travel {
-      if travel is :between(low, high) { expect low <= angles[axis] <= high }
+      :between(low, high) = travel else continue
+      expect low <= angles[axis] <= high
+      if angles[axis] == low or angles[axis] == high { allowed += past_limit }
     }
 
+    expect error <= allowed
     if at > 0 and not made.flips.any(flip => flip.sample == at) {
       expect [0, 1, 2].all(
         axis => (angles[axis] - made.angles[at - 1][axis]).abs() <= @gimbal.max_step
@@ -86,10 +92,10 @@ fn Shot.expect_rules(self, made: Plan, recording: [Window]) {
   }
 }
 
-// With the default tolerance, which reaches 0.0005 degrees to either side.
 fn Shot.is_at_lock(self, at: Int) -> Bool {
   lock: Degrees = if @gimbal.order.repeats { 0 } else { 90 }
-  (@path[at][1] - lock + 0.0005).units.floor_mod(180_000_000) <= 1000
+  tolerance = @gimbal.lock_tolerance.units
+  ((@path[at][1] - lock).units + tolerance / 2).floor_mod(180_000_000) <= tolerance
 }
 
 fn Shot.flips_at_lock(self, at: Int) -> Bool {
@@ -97,20 +103,62 @@ fn Shot.flips_at_lock(self, at: Int) -> Bool {
     and [0, 2].all(axis => (@path[at][axis] - @path[at - 1][axis]).abs() > 45)
 }
 
+// Returns a window for every move that the shot's own path makes without a flip.
+fn Shot.takes(self) -> List<Window> {
+  var recording = List<Window>()
+  for at in 1..@path.size {
+    if not @flips_at_lock(at) {
+      recording.push(Window { start_ms: 10 * at - 9, end_ms: 10 * at })
+    }
+  }
+
+  recording
+}
+
 test "a shot that the motors can follow gets a plan with no flips, but for its own at the lock" {
   var rng = random.new(2)
   for _ in 0..2000 {
     shot = random_shot(edit rng)
-    var recording = List<Window>()
-    for at in 1..shot.path.size {
-      if not shot.flips_at_lock(at) {
-        recording.push(Window { start_ms: 10 * at - 9, end_ms: 10 * at })
-      }
+    made = plan(shot.track(), shot.gimbal, shot.takes())
+    expect made.flips.all(flip => shot.flips_at_lock(flip.sample))
+    shot.expect_rules(made, shot.takes())
+  }
+}
+
+test "limits that cut a thousandth of a degree into a shot cause no refusal or flip" (seed: u64) {
+  var rng = random.new(seed)
+  tolerances: [Degrees; 4] = [0, 0.001, 1, 40]
+  cuts: [Degrees; 4] = [0, 0.000001, 0.0007, 0.001]
+  for _ in 0..20 {
+    var shot = random_shot(edit rng)
+    shot.gimbal.lock_tolerance = tolerances[rng.below(4)]
+    for edit travel in shot.gimbal.travel {
+      :between(low, high) = travel else continue
+      (raised, lowered) = (low + cuts[rng.below(4)], high - cuts[rng.below(4)])
+
+      // An axis with no room for both cuts is fixed at one of them.
+      fixed = [raised, lowered][rng.below(2)]
+      travel = if raised <= lowered { :between(raised, lowered) } else { :between(fixed, fixed) }
     }
 
-    made = plan(shot.track(), shot.gimbal, recording)
+    made = plan(shot.track(), shot.gimbal, shot.takes())
     expect made.flips.all(flip => shot.flips_at_lock(flip.sample))
-    shot.expect_rules(made, recording)
+    shot.expect_rules(made, shot.takes(), past_limit: 0.001)
+  }
+}
+
+// README.md gives this distance.
+test "from 0.4 degrees off the lock, 32-bit floats may rest on any limits" (seed: u64) {
+  var rng = random.new(seed)
+  clearances: [Degrees; 5] = [0.4, -0.4, 179.6, 3, 70]
+  for order in space.EulerOrder.all {
+    for clearance in clearances {
+      lock: Degrees = if order.repeats { 0 } else { -90 }
+      pose = [random_angle(edit rng, 400), lock + clearance, random_angle(edit rng, 400)]
+      travel = arrays.map(pose, angle => Travel.between(angle, angle))
+      shot = Shot { gimbal: Gimbal { order, travel, max_step: 0, lock_tolerance: 0 }, path: [pose] }
+      expect plan(shot.track().map(sample => in_32_bits(sample)), shot.gimbal, []).angles == [pose]
+    }
   }
 }
 
