@@ -49,7 +49,7 @@ pub fn merge_windows(recording: [Window]) -> List<Window> fails EmptyWindow {
 // recording window. If that can't be done, it fails with `:blocked` and the windows at fault. The
 // windows may overlap, and be in any order.
 pub fn plan(track: [Sample], gimbal: Gimbal, recording: [Window]) -> Plan fails PlanError {
-  // A plan is safe for the takes and for the motors, and follows the track.
+  // A plan is safe for the takes and for the motors.
   claim if succeeds { result.angles.size == track.size }
   claim if succeeds {
     every flip in result.flips { is_unseen(flip, track, recording) }
@@ -61,14 +61,18 @@ pub fn plan(track: [Sample], gimbal: Gimbal, recording: [Window]) -> Plan fails 
 
   claim if succeeds { keeps_to_step(result, gimbal) }
   claim if succeeds { hides_no_flip_at_lock(result, track, gimbal) }
-  claim if succeeds { keeps_rules(result, track, gimbal, recording) }
 
-  // It doesn't get around the maximum step by calling moves flips.
-  claim if succeeds { has_fewest_flips(result, track, gimbal, recording) }
+  // It follows the track, but for stopping at the limits. It doesn't get around the maximum step by
+  // calling moves flips.
   claim if succeeds {
-    every flip in result.flips { is_true_flip(flip, result, track, gimbal) }
+    any wanted: Plan {
+      is_stopped_at_limits(result, wanted, gimbal)
+        and keeps_rules(wanted, track, gimbal, recording)
+        and every flip in wanted.flips { is_true_flip(flip, wanted, track, gimbal) }
+    }
   }
 
+  claim if succeeds { has_fewest_flips(result, track, gimbal, recording) }
   claim if succeeds {
     every at in 1..track.size { not is_too_fast(at, track, gimbal) }
   }
@@ -114,7 +118,8 @@ pub fn plan(track: [Sample], gimbal: Gimbal, recording: [Window]) -> Plan fails 
   gimbal.validate()
   validate_times(track)
   merged = windows.merge(recording) catch e { fail :empty_window(e.window) }
-  var choices = choices_for(track, gimbal)
+  limits = gimbal.limits(track.size)
+  var choices = choices_for(track, gimbal, limits)
 
   may_flip = List.filled_by(track.size, at => {
     at > 0 and windows.during(merged, track[at - 1].time_ms, track[at].time_ms).is_empty()
@@ -125,32 +130,36 @@ pub fn plan(track: [Sample], gimbal: Gimbal, recording: [Window]) -> Plan fails 
   prove every other: Plan {
     if follows(other, track, gimbal) { is_beaten(other, schedule, track, gimbal, recording) }
   } by {
-    beats_plan(other, schedule, choices, may_flip, track, gimbal, recording)
+    beats_plan(other, schedule, choices, limits, may_flip, track, gimbal, recording)
   }
 
   if not schedule.blocked.is_empty() {
     fail :blocked(conflicts_at(schedule.blocked, track, choices, merged))
   }
 
-  made = plan_with_flips(schedule.flips, edit choices, track, gimbal)
+  made = plan_with_flips(schedule.flips, edit choices, limits, track, gimbal)
   prove keeps_rules(made, track, gimbal, recording)
   prove has_fewest_flips(made, track, gimbal, recording)
   prove every i in 0..made.flips.size { is_true_flip(made.flips[i], made, track, gimbal) } by {
     fewest_are_true(made, i, track, gimbal, recording)
   }
 
-  made
+  safe = gimbal.stop_at_limits(made)
+  proof stopping_is_safe(safe, made, track, gimbal)
+  safe
 }
 
-// Returns the plan that flips on the way to each of these samples. It narrows `choices`.
+// Returns the plan that flips on the way to each of these samples, with angles that may be just
+// past the limits. It narrows `choices`.
 fn plan_with_flips(
   samples: [Int],
   edit choices: List<PoseSet>,
+  limits: Limits,
   track: [Sample],
   gimbal: Gimbal,
 ) -> Plan {
   proved require gimbal.max_step >= 0
-    and are_choices(choices, track, gimbal)
+    and are_choices(choices, limits, track, gimbal)
     and route.are_usable(choices)
   proved require route.are_ascending(samples)
     and every sample in samples { 0 < sample < track.size }
@@ -163,9 +172,17 @@ fn plan_with_flips(
     spans_move(flip, track) and has_its_kind(flip, result, track, gimbal)
   }
 
-  path = route.follow(edit choices, samples, gimbal.max_step.units)
-  prove every at, pose in path { is_within_limits(in_degrees(pose), gimbal) } by {
-    stays_within_limits(old choices, track, gimbal, path, at)
+  // At lock the first axis takes all of a spin that it can, but it mustn't go on into its allowance
+  // while the third has room. So we try with neither axis's allowance, and then with the third's.
+  [first, middle, third] = limits
+  preferred: [Limits; 2] = [
+    [without_allowance(first), middle, without_allowance(third)],
+    [without_allowance(first), middle, third],
+  ]
+
+  path = route.choose(edit choices, samples, gimbal.max_step.units, limits, preferred)
+  prove every at, pose in path { is_nearly_within_limits(in_degrees(pose), gimbal) } by {
+    stays_within_limits(old choices, limits, track, gimbal, path, at)
   }
 
   flips = samples.map(sample => {
@@ -185,10 +202,11 @@ fn plan_with_flips(
 }
 
 // Returns the poses that each sample may have.
-fn choices_for(track: [Sample], gimbal: Gimbal) -> List<PoseSet> fails PlanError {
+fn choices_for(track: [Sample], gimbal: Gimbal, limits: Limits) -> List<PoseSet> fails PlanError {
   proved require gimbal.max_step >= 0
+  proved require every axis in 0..3 { stands_for(limits[axis], gimbal.travel[axis], track.size) }
   claim if succeeds {
-    are_choices(result, track, gimbal) and route.are_usable(result)
+    are_choices(result, limits, track, gimbal) and route.are_usable(result)
   }
 
   claim if fails error {
@@ -205,7 +223,6 @@ fn choices_for(track: [Sample], gimbal: Gimbal) -> List<PoseSet> fails PlanError
     0 <= at < track.size and gimbal.solutions_for(track[at]) is none
   }
 
-  limits = gimbal.limits(track.size)
   var choices = List<PoseSet>()
   for at, sample in track {
     invariant choices.size == at

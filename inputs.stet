@@ -5,6 +5,9 @@ part of gimbal
 // Degrees holds about nine times this, which leaves room to add up three axes' moves.
 const largest_limit: Degrees = 1_000_000_000_000
 
+// An angle that's past a limit by no more than this counts as within it, and is given the limit.
+const limit_allowance: Degrees = 0.001
+
 // The camera's orientation relative to the gimbal's mount. It needn't be normalized.
 pub data Sample { time_ms: Int, orientation: space.Quat<F64> }
 
@@ -68,8 +71,9 @@ fn Gimbal.solutions_for(self, sample: Sample) -> Solutions? {
   solutions.solve(try sample.orientation.normalize(), @order, @lock_tolerance.units)
 }
 
-// Leaves out limits that a track of this many samples can't get to. Keeping count of the turns on
-// both outer axes makes a long spin at lock slow, and a caller may write a huge limit to mean none.
+// Returns the limits with their allowance, but leaves out any that a track of this many samples
+// can't get to. Keeping count of the turns on both outer axes makes a long spin at lock slow, and a
+// caller may write a huge limit to mean none.
 fn Gimbal.limits(self, samples: Size) -> Limits {
   claim every axis in 0..3 { stands_for(result[axis], @travel[axis], samples) }
 
@@ -79,8 +83,34 @@ fn Gimbal.limits(self, samples: Size) -> Limits {
 
     // An endless axis starts within half a turn of zero, and moves at most that for each sample.
     is_out_of_the_way = min(-low.units, high.units) / angles.half_turn > samples
-    if not is_out_of_the_way { limits[axis] = Span { low: low.units, high: high.units } }
+    if not is_out_of_the_way {
+      limits[axis] = Span { low: low.units, high: high.units }.widened(limit_allowance.units)
+    }
   }
 
   limits
+}
+
+fn without_allowance(limit: Span?) -> Span? {
+  limit.map(span => span.widened(-limit_allowance.units))
+}
+
+// Moves each angle that's past a limit onto it. That never makes a motor's move longer.
+fn Gimbal.stop_at_limits(self, wanted: Plan) -> Plan {
+  proved require every travel in @travel { is_usable(travel) }
+  claim is_stopped_at_limits(result, wanted, self)
+
+  [first, middle, third] = @travel
+  Plan {
+    ..wanted,
+    angles: wanted.angles.map(pose => [
+      first.nearest(pose[0]),
+      middle.nearest(pose[1]),
+      third.nearest(pose[2]),
+    ]),
+  }
+}
+
+fn Travel.nearest(self, angle: Degrees) -> Degrees {
+  if self is :between(low, high) { angle.clamp(low, high) } else { angle }
 }

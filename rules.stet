@@ -62,6 +62,25 @@ spec fn is_nearly_within_limits(pose: [Degrees; 3], gimbal: Gimbal) -> Bool {
   }
 }
 
+// `made` is the same as `wanted`, but has the limit itself for each angle that's past one.
+spec fn is_stopped_at_limits(made: Plan, wanted: Plan, gimbal: Gimbal) -> Bool {
+  made.flips == wanted.flips
+    and made.angles.size == wanted.angles.size
+    and every at, pose in wanted.angles {
+      every axis in 0..3 {
+        made.angles[at][axis] == stopped(pose[axis], gimbal.travel[axis])
+      }
+    }
+}
+
+spec fn stopped(angle: Degrees, travel: Travel) -> Degrees {
+  match travel {
+    :between(low, _) if angle < low => low
+    :between(_, high) if angle > high => high
+    else => angle
+  }
+}
+
 spec fn exact(pose: [Degrees; 3]) -> Point {
   Point { first: pose[0].units, middle: pose[1].units, third: pose[2].units }
 }
@@ -71,16 +90,17 @@ spec fn gives(pose: [Degrees; 3], sample: Sample, gimbal: Gimbal) -> Bool {
   gimbal.solutions_for(sample) is some(all) and all.has(exact(pose))
 }
 
-// Whether this is a plan that the caller could use.
+// Whether the caller could use this plan, once it's stopped at the limits.
 spec fn keeps_rules(made: Plan, track: [Sample], gimbal: Gimbal, recording: [Window]) -> Bool {
   follows(made, track, gimbal) and every flip in made.flips { is_unseen(flip, track, recording) }
 }
 
-// The plan gives the track within the limits, and owns up to every flip, wherever those fall.
+// The plan gives the track within the limits, or nearly so, and owns up to every flip, wherever
+// those fall.
 spec fn follows(made: Plan, track: [Sample], gimbal: Gimbal) -> Bool {
   made.angles.size == track.size
     and (every at, pose in made.angles {
-      gives(pose, track[at], gimbal) and is_within_limits(pose, gimbal)
+      gives(pose, track[at], gimbal) and is_nearly_within_limits(pose, gimbal)
     })
     and route.are_ascending(flipped_samples(made))
     and every at in 1..track.size {

@@ -215,7 +215,28 @@ pub spec fn is_inside(limits: Limits, pose: Point) -> Bool {
   allows(limits[0], pose.first) and allows(limits[1], pose.middle) and allows(limits[2], pose.third)
 }
 
+// They allow no pose that the others don't, and leave the same axes endless.
+pub spec fn are_tighter(limits: Limits, others: Limits) -> Bool {
+  every axis in 0..3 {
+    if others[axis] is some(wider) {
+      limits[axis] is some(span) and wider.covers(span)
+    } else {
+      limits[axis] is none
+    }
+  }
+}
+
 pub spec fn PoseSet.has(self, pose: Point) -> Bool { patch.any_has(@patches, pose) }
+
+// This is the set that `within` gives.
+pub spec fn PoseSet.is_all_within(self, limits: Limits) -> Bool {
+  (every pose: Point {
+    @has(pose) == (@solutions.has(pose) and is_inside(limits, pose))
+  })
+    and every axis in 0..3 {
+      if limits[axis] is none { @is_endless(axis) }
+    }
+}
 
 // Whether one of these poses is a step from `pose`, which is one of `to`.
 pub spec fn PoseSet.steps_to(self, to: Solutions, pose: Point, max_step: Int) -> Bool {

@@ -4,7 +4,7 @@
 part proofs/route
 
 import ./angles { Point, Pose, half_turn, point }
-import ./poses { PoseSet }
+import ./poses { Limits, PoseSet, are_tighter }
 import ./solutions { is_step }
 
 const home: Pose = [0, 0, 0]
@@ -108,22 +108,69 @@ fn run_end(choices: [PoseSet], start: Int, max_step: Int) -> Int {
 }
 
 // Returns a pose for each sample, given the flips of a schedule in which nothing is blocked.
-// It narrows `choices` in place, since a copy would double a long track's memory.
-pub fn follow(edit choices: List<PoseSet>, flips: [Int], max_step: Int) -> List<Pose> {
+// `choices` has all the poses within `limits`, and is used up. The samples at lock keep within the
+// first of the `preferred` limits that leaves a way through.
+pub fn choose(
+  edit choices: List<PoseSet>,
+  flips: [Int],
+  max_step: Int,
+  limits: Limits,
+  preferred: [Limits],
+) -> List<Pose> {
   proved require max_step >= 0
     and are_usable(choices)
     and runs_through(choices, flips, choices.size, max_step)
-  claim result.size == choices.size and choices.size == old choices.size
-  claim every at, pose in result { (old choices)[at].has(point(pose)) }
-  claim every at in 1..result.size {
-    flips.has(at) or is_step_to(old choices, at, point(result[at - 1]), point(result[at]), max_step)
+  proved require every choice in choices { choice.is_all_within(limits) }
+  proved require every tighter in preferred { are_tighter(tighter, limits) }
+  claim is_way_through(result, old choices, flips, max_step)
+  claim are_alike(choices, old choices)
+  claim every axis in 0..3 {
+    if limits[axis] is none { gains_half_turns(result, axis) }
   }
 
-  claim every at, choice in choices { identical(choice.solutions, (old choices)[at].solutions) }
+  for tighter in preferred {
+    invariant are_alike(choices, old choices)
+      and every choice in choices { choice.is_all_within(limits) }
+
+    tighten_at_lock(edit choices, tighter)
+    if follow(edit choices, flips, max_step) is some(route) { return route }
+    for edit choice in choices { choice = PoseSet.within(choice.solutions, limits) }
+  }
+
+  proof runs_through_same(old choices, choices, flips, max_step)
+  follow(edit choices, flips, max_step) else panic("the schedule found a way through")
+}
+
+// A sample that has no pose within the `tighter` limits keeps those that it has.
+fn tighten_at_lock(edit choices: List<PoseSet>, tighter: Limits) {
+  proved require are_usable(choices)
+  claim are_alike(choices, old choices) and are_usable(choices)
+  claim every at, choice in choices {
+    identical(choice, (old choices)[at]) or choice.is_all_within(tighter)
+  }
+
+  for edit choice in choices {
+    if not choice.solutions.is_locked { continue }
+    inside = PoseSet.within(choice.solutions, tighter)
+    if not inside.is_empty() { choice = inside }
+  }
+}
+
+// Returns a pose for each sample, or none if there's no way through with just these flips.
+// It narrows `choices` in place, since a copy would double a long track's memory.
+fn follow(edit choices: List<PoseSet>, flips: [Int], max_step: Int) -> List<Pose>? {
+  spec has_way = runs_through(old choices, flips, old choices.size, max_step)
+
+  proved require max_step >= 0 and are_usable(choices)
+  claim if has_way { result is not none }
+  claim if result is some(route) { is_way_through(route, old choices, flips, max_step) }
+  claim are_alike(choices, old choices)
 
   // An endless axis starts within half a turn of zero, and moves at most that for each sample.
-  claim every axis in 0..3 {
-    if is_endless(old choices, axis) { gains_half_turns(result, axis) }
+  claim if result is some(route) {
+    every axis in 0..3 {
+      if is_endless(old choices, axis) { gains_half_turns(route, axis) }
+    }
   }
 
   var is_flip = List.filled(choices.size, false)
@@ -133,7 +180,9 @@ pub fn follow(edit choices: List<PoseSet>, flips: [Int], max_step: Int) -> List<
     is_flip[flip] = true
   }
 
-  proof if not choices.is_empty() { starts_alive(choices, flips, choices.size - 1, max_step) }
+  proof if has_way and not choices.is_empty() {
+    starts_alive(choices, flips, choices.size - 1, max_step)
+  }
 
   // Dead ends are dropped first, so that any pose that's left will last until the next flip.
   for at in reverse 1..choices.size {
@@ -144,13 +193,19 @@ pub fn follow(edit choices: List<PoseSet>, flips: [Int], max_step: Int) -> List<
       is_flip[done] or leads_on(choices[done - 1], choices[done], max_step)
     }
 
-    invariant choices.is_empty() or is_alive(choices[at - 1], old choices, flips, at - 1, max_step)
+    invariant if has_way and not choices.is_empty() {
+      is_alive(choices[at - 1], old choices, flips, at - 1, max_step)
+    }
 
     if not is_flip[at] {
       choices[at - 1] = choices[at - 1].near(choices[at], max_step)
-      proof stays_alive(choices[at - 1], choices[at], old choices, flips, at, max_step)
+      proof if has_way {
+        stays_alive(choices[at - 1], choices[at], old choices, flips, at, max_step)
+      }
+
+      if choices[at - 1].is_empty() { return none }
     } else {
-      proof starts_alive(old choices, flips, at - 1, max_step)
+      proof if has_way { starts_alive(old choices, flips, at - 1, max_step) }
     }
   }
 
@@ -191,7 +246,7 @@ pub fn follow(edit choices: List<PoseSet>, flips: [Int], max_step: Int) -> List<
 
     // This is what shows that the claims don't rest on the panic.
     prove next is not none
-    pose = next else panic("the schedule found a way through")
+    pose = next else panic("the dead ends were dropped")
     route.push(pose)
   }
 
@@ -202,6 +257,21 @@ pub fn follow(edit choices: List<PoseSet>, flips: [Int], max_step: Int) -> List<
 pub spec fn is_step_to(choices: [PoseSet], sample: Int, a: Point, b: Point, max_step: Int) -> Bool {
   0 < sample < choices.size
     and is_step(choices[sample - 1].solutions, a, choices[sample].solutions, b, max_step)
+}
+
+// The route has one of each sample's poses, and every move but these flips is a step.
+pub spec fn is_way_through(route: [Pose], choices: [PoseSet], flips: [Int], max_step: Int) -> Bool {
+  route.size == choices.size
+    and (every at, pose in route { choices[at].has(point(pose)) })
+    and (every at in 1..route.size {
+      flips.has(at) or is_step_to(choices, at, point(route[at - 1]), point(route[at]), max_step)
+    })
+}
+
+// They're for the same samples, whichever of those samples' poses they have.
+pub spec fn are_alike(choices: [PoseSet], others: [PoseSet]) -> Bool {
+  choices.size == others.size
+    and every at, choice in choices { identical(choice.solutions, others[at].solutions) }
 }
 
 // Any way through the samples, and not only the one that's chosen.
@@ -268,7 +338,7 @@ pub spec fn runs_through(choices: [PoseSet], flips: [Int], end: Int, max_step: I
   }
 }
 
-pub spec fn is_endless(choices: [PoseSet], axis: Int) -> Bool {
+spec fn is_endless(choices: [PoseSet], axis: Int) -> Bool {
   every choice in choices { choice.is_endless(axis) }
 }
 

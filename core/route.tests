@@ -3,7 +3,7 @@ import ./helpers { between, degrees, poses_for }
 const step = 30 * angles.degree
 
 fn route_through(take choices: List<PoseSet>, flips: [Int]) -> List<Pose> {
-  follow(edit choices, flips, step)
+  follow(edit choices, flips, step) else panic("there's no way through")
 }
 
 // The pan can't get past 180 degrees, which it reaches at the third sample.

@@ -2,44 +2,39 @@
 
 part of gimbal
 
-// The limit is the axis's own, or is left out since so few samples can't get to it.
+// The limit is the axis's own with its allowance, or is left out since so few samples can't get to
+// it.
 spec fn stands_for(limit: Span?, travel: Travel, samples: Int) -> Bool {
   :between(low, high) = travel else return limit is none
   span = limit else return min(-low.units, high.units) >= angles.half_turn * samples
-  span.low == low.units and span.high == high.units
+  span.low == low.units - 1000 and span.high == high.units + 1000
 }
 
-spec fn are_choices(choices: [PoseSet], track: [Sample], gimbal: Gimbal) -> Bool {
-  choices.size == track.size and any limits: Limits {
-    (every axis in 0..3 { stands_for(limits[axis], gimbal.travel[axis], track.size) })
-      and every at, choice in choices { is_choice(choice, track[at], gimbal, limits) }
-  }
+spec fn are_choices(choices: [PoseSet], limits: Limits, track: [Sample], gimbal: Gimbal) -> Bool {
+  choices.size == track.size
+    and (every axis in 0..3 { stands_for(limits[axis], gimbal.travel[axis], track.size) })
+    and every at, choice in choices { is_choice(choice, track[at], gimbal, limits) }
 }
 
 spec fn is_choice(choice: PoseSet, sample: Sample, gimbal: Gimbal, limits: Limits) -> Bool {
-  identical(gimbal.solutions_for(sample), some(choice.solutions))
-    and (every pose: Point {
-      choice.has(pose) == (choice.solutions.has(pose) and poses.is_inside(limits, pose))
-    })
-    and every axis in 0..3 {
-      if limits[axis] is none { choice.is_endless(axis) }
-    }
+  identical(gimbal.solutions_for(sample), some(choice.solutions)) and choice.is_all_within(limits)
 }
 
 proof fn stays_within_limits(
   choices: [PoseSet],
+  limits: Limits,
   track: [Sample],
   gimbal: Gimbal,
   path: [Pose],
   at: Int,
 ) {
-  require are_choices(choices, track, gimbal), path.size == track.size, 0 <= at < path.size
+  require are_choices(choices, limits, track, gimbal), path.size == track.size, 0 <= at < path.size
   require choices[at].has(point(path[at]))
   require every axis in 0..3 {
-    if route.is_endless(choices, axis) { route.gains_half_turns(path, axis) }
+    if limits[axis] is none { route.gains_half_turns(path, axis) }
   }
 
-  claim is_within_limits(in_degrees(path[at]), gimbal)
+  claim is_nearly_within_limits(in_degrees(path[at]), gimbal)
 }
 
 proof fn smooth_hides_nothing(made: Plan, track: [Sample], gimbal: Gimbal) {
@@ -51,12 +46,28 @@ proof fn smooth_hides_nothing(made: Plan, track: [Sample], gimbal: Gimbal) {
   claim hides_no_flip_at_lock(made, track, gimbal)
 }
 
+// Stopping at the limits only shortens a move.
+proof fn stopping_is_safe(made: Plan, wanted: Plan, track: [Sample], gimbal: Gimbal) {
+  require is_stopped_at_limits(made, wanted, gimbal),
+    every travel in gimbal.travel { is_usable(travel) }
+  require keeps_to_step(wanted, gimbal), hides_no_flip_at_lock(wanted, track, gimbal)
+  claim every pose in made.angles { is_within_limits(pose, gimbal) }
+  claim keeps_to_step(made, gimbal)
+  claim hides_no_flip_at_lock(made, track, gimbal)
+}
+
 spec fn route_of(made: Plan) -> route.Route {
   route.Route { poses: made.angles.map(pose => exact(pose)), flips: flipped_samples(made) }
 }
 
-proof fn plan_fits(made: Plan, choices: [PoseSet], track: [Sample], gimbal: Gimbal) {
-  require are_choices(choices, track, gimbal), follows(made, track, gimbal)
+proof fn plan_fits(
+  made: Plan,
+  choices: [PoseSet],
+  limits: Limits,
+  track: [Sample],
+  gimbal: Gimbal,
+) {
+  require are_choices(choices, limits, track, gimbal), follows(made, track, gimbal)
   claim route_of(made).fits(choices, gimbal.max_step.units)
 }
 
@@ -77,12 +88,13 @@ proof fn beats_plan(
   other: Plan,
   schedule: route.Schedule,
   choices: [PoseSet],
+  limits: Limits,
   may_flip: [Bool],
   track: [Sample],
   gimbal: Gimbal,
   recording: [Window],
 ) {
-  require are_choices(choices, track, gimbal), may_flip.size == track.size
+  require are_choices(choices, limits, track, gimbal), may_flip.size == track.size
   require every at in 1..track.size { may_flip[at] == not is_recorded(at, track, recording) }
   require if route_of(other).fits(choices, gimbal.max_step.units) {
     route.beats(schedule.flips, schedule.blocked, route_of(other), may_flip)
@@ -90,7 +102,7 @@ proof fn beats_plan(
 
   claim if follows(other, track, gimbal) { is_beaten(other, schedule, track, gimbal, recording) }
 
-  if follows(other, track, gimbal) { plan_fits(other, choices, track, gimbal) }
+  if follows(other, track, gimbal) { plan_fits(other, choices, limits, track, gimbal) }
 }
 
 proof fn fewest_are_true(made: Plan, i: Int, track: [Sample], gimbal: Gimbal, recording: [Window]) {

@@ -104,3 +104,34 @@ test "a track of 32-bit floats may have a fixed axis" {
   made = plan(pan_in_32_bits(-40.0), no_roll, [])
   expect made.flips.is_empty() and made.angles.all(angles => angles[2] == 0)
 }
+
+test "the maximum step gets no allowance" {
+  expect plan(tilting([0.0, 10.0009]), drone(10), []) fails :too_fast(1)
+  expect plan(tilting([20.0, 30.0009]), drone(10), []) fails :too_fast(1)
+}
+
+fn spinning_down(pans: [F64]) -> List<Sample> {
+  List.filled_by(pans.size, at => sample(at, pans[at], -90.0))
+}
+
+const narrow = Gimbal {
+  ..drone(10),
+  travel: [:between(-40, 40), :between(-120, 30), :between(-20, 20)],
+}
+
+test "at lock the pan stops at its limit, and the roll takes all the rest of a spin" {
+  expect plan(spinning_down([40.0, 45.0, 60.0]), narrow, []).angles
+    == [[40, -90, 0], [35, -90, 10], [40, -90, 20]]
+}
+
+test "at lock both outer axes may be just past their limits" {
+  made = plan(spinning_down([50.0, 60.002]), Gimbal { ..narrow, max_step: 11 }, [whole_shot])
+  expect made.angles == [[40, -90, 10], [40, -90, 20]]
+  expect plan(spinning_down([60.002001]), narrow, []) fails :out_of_reach(0)
+}
+
+test "at lock the allowance saves a flip, even if the sample could be reached by one" {
+  track = spinning_down(List.filled_by(105, at => 10.0 * F64(at - 52) * 520.0009 / 520.0))
+  made = plan(track, drone(10), [window(0, 105_000)])
+  expect made.angles[0] == [-320, -90, -200] and made.angles[104] == [320, -90, 200]
+}

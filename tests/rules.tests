@@ -147,16 +147,28 @@ test "limits that cut a thousandth of a degree into a shot cause no refusal or f
   }
 }
 
-// README.md gives this distance.
-test "from 0.4 degrees off the lock, 32-bit floats may rest on any limits" (seed: u64) {
+// README.md gives this distance and this tolerance.
+test "32-bit floats may rest on any limits, from 0.4 degrees off the lock or within its tolerance" (
+  seed: u64,
+) {
   var rng = random.new(seed)
-  clearances: [Degrees; 5] = [0.4, -0.4, 179.6, 3, 70]
+  places: [(Degrees, Degrees); 9] = [
+    (0.4, 0),
+    (-0.4, 0),
+    (179.6, 0),
+    (3, 0),
+    (70, 0),
+    (0, 0.001),
+    (0.001, 0.8),
+    (-0.05, 0.8),
+    (0.4, 0.8),
+  ]
   for order in space.EulerOrder.all {
-    for clearance in clearances {
+    for (clearance, lock_tolerance) in places {
       lock: Degrees = if order.repeats { 0 } else { -90 }
       pose = [random_angle(edit rng, 400), lock + clearance, random_angle(edit rng, 400)]
       travel = arrays.map(pose, angle => Travel.between(angle, angle))
-      shot = Shot { gimbal: Gimbal { order, travel, max_step: 0, lock_tolerance: 0 }, path: [pose] }
+      shot = Shot { gimbal: Gimbal { order, travel, max_step: 0, lock_tolerance }, path: [pose] }
       expect plan(shot.track().map(sample => in_32_bits(sample)), shot.gimbal, []).angles == [pose]
     }
   }

@@ -167,3 +167,29 @@ proof fn stays_alive(
     reach_back(choices, start, at, b, max_step)
   }
 }
+
+// A run depends only on which poses each sample has, and not on how they're held.
+proof fn runs_through_same(before: [PoseSet], after: [PoseSet], flips: [Int], max_step: Int) {
+  require are_alike(after, before), runs_through(before, flips, before.size, max_step)
+  require every at, choice in before {
+    every pose: Point {
+      if choice.has(pose) { after[at].has(pose) }
+    }
+  }
+
+  claim runs_through(after, flips, after.size, max_step)
+
+  prove every start: Int {
+    every at: Int {
+      every pose: Point {
+        if can_reach(before, start, at, pose, max_step) {
+          can_reach(after, start, at, pose, max_step)
+        }
+      }
+    }
+  } by {
+    prove every run: Run {
+      if run.arrives(before, at, pose, max_step) { run.arrives(after, at, pose, max_step) }
+    }
+  }
+}
