@@ -225,9 +225,6 @@ fn choices_for(track: [Sample], gimbal: Gimbal, limits: Limits) -> List<PoseSet>
 
   var choices = List<PoseSet>()
   for at, sample in track {
-    invariant choices.size == at
-      and every done, choice in choices { is_choice(choice, track[done], gimbal, limits) }
-
     all = gimbal.solutions_for(sample) else fail :not_a_rotation(at)
     choice = PoseSet.within(all, limits)
     if choice.is_empty() { fail :out_of_reach(at) }

@@ -121,9 +121,12 @@ pub fn Patch.add_near(self, from: Patch, steps: Steps, edit found: List<Patch>) 
   for first in first_wraps.low..=first_wraps.high {
     invariant keeps_shape(found, old found, self, from)
       and adds_only_near(found, old found, self, from, steps)
+
+    // The poses for every earlier choice of wraps have been found.
     invariant has_wraps_before(found, self, from, steps, first, middle_wraps.low, third_wraps.low)
 
     for middle in middle_wraps.low..=middle_wraps.high {
+      // So have those with this first wrap and an earlier middle one.
       invariant has_wraps_before(found, self, from, steps, first, middle, third_wraps.low)
 
       for third in third_wraps.low..=third_wraps.high {

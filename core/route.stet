@@ -180,6 +180,7 @@ fn follow(edit choices: List<PoseSet>, flips: [Int], max_step: Int) -> List<Pose
     is_flip[flip] = true
   }
 
+  // If there's a way, steps lead to some pose of the last sample.
   proof if has_way and not choices.is_empty() {
     starts_alive(choices, flips, choices.size - 1, max_step)
   }
@@ -193,6 +194,7 @@ fn follow(edit choices: List<PoseSet>, flips: [Int], max_step: Int) -> List<Pose
       is_flip[done] or leads_on(choices[done - 1], choices[done], max_step)
     }
 
+    // Dropping dead ends never loses that way.
     invariant if has_way and not choices.is_empty() {
       is_alive(choices[at - 1], old choices, flips, at - 1, max_step)
     }

@@ -187,9 +187,5 @@ proof fn runs_through_same(before: [PoseSet], after: [PoseSet], flips: [Int], ma
         }
       }
     }
-  } by {
-    prove every run: Run {
-      if run.arrives(before, at, pose, max_step) { run.arrives(after, at, pose, max_step) }
-    }
   }
 }

@@ -20,7 +20,7 @@ proof fn turns_keep_distance(a: Point, a_base: Point, b: Point, b_base: Point) {
   require are_turns_apart(a, a_base), are_turns_apart(b, b_base)
   claim angles.distance(a, b) == angles.distance(a_base, b_base)
 
-  same_way(b.first - a.first, b_base.first - a_base.first)
+  same_way(b.first - a.first, b_base.first - a_base.first)      // Whole turns change no distance.
   same_way(b.middle - a.middle, b_base.middle - a_base.middle)  // The middle axis is no different.
   same_way(b.third - a.third, b_base.third - a_base.third)      // All three axes go alike.
 }
@@ -167,7 +167,6 @@ proof fn middle_goes_shorter_way(from: Solutions, to: Solutions, base: Point, st
   turns = (start.middle - base.middle + half_turn).floor_div(turn)
   end = Point { ..base, middle: base.middle + turn * turns }
   prove from.has(start) and to.has(end)
-  prove (start.middle - end.middle).abs() == angles.shorter_way(base.middle - start.middle)
 }
 
 // Mirroring both ends of a move only reverses it, so four pairs of solutions make just two moves.
@@ -187,7 +186,7 @@ proof fn two_middle_moves(from: Solutions, a: Point, to: Solutions, b: Point) {
     if is_whole_turns(a.middle - start.middle) == is_whole_turns(b.middle - end.middle) {
       same_way(b.middle - a.middle, end.middle - start.middle)
     } else {
-      same_way(b.middle - a.middle, to.mirrored(end).middle - start.middle)
+      same_way(b.middle - a.middle, to.mirrored(end).middle - start.middle)  // One is mirrored.
     }
   }
 }
