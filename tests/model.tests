@@ -2,7 +2,6 @@
 // whole notches of 15, 30 or 45 degrees. At those sizes, tracks keep meeting the locks and the
 // limits exactly.
 
-import arrays
 import gimbal { Conflict, Degrees, FlipKind, Gimbal, Plan, PlanError, Sample, Travel, Window, plan }
 import random
 import extra/space
@@ -289,13 +288,13 @@ fn Shot.redraw(edit self, edit rng: random.Rng) {
 
 // Returns the same shot with each notch cut into parts.
 fn Shot.finer(self, parts: Int) -> Shot {
-  Shot {
-    ..self,
-    turn: parts * @turn,
-    limits: arrays.map(@limits, limit => limit.map(((low, high)) => (parts * low, parts * high))),
-    step: parts * @step,
-    track: @track.map(pose => arrays.map(pose, angle => parts * angle)),
+  var shot = Shot { ..self, turn: parts * @turn, step: parts * @step }
+  for edit limit in shot.limits {
+    limit = limit.map(((low, high)) => (parts * low, parts * high))
   }
+
+  for edit pose in shot.track { pose = [parts * pose[0], parts * pose[1], parts * pose[2]] }
+  shot
 }
 
 test "the flips and the conflicts are those that a search of every pose finds" {

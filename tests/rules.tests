@@ -1,6 +1,5 @@
 // Tries the rules on random shots with fine angles, where no search of every pose is possible.
 
-import arrays
 import gimbal { Degrees, Gimbal, Plan, Sample, Travel, Window, plan }
 import random
 import extra/space
@@ -167,7 +166,8 @@ test "32-bit floats may rest on any limits, from 0.4 degrees off the lock or wit
     for (clearance, lock_tolerance) in places {
       lock: Degrees = if order.repeats { 0 } else { -90 }
       pose = [random_angle(edit rng, 400), lock + clearance, random_angle(edit rng, 400)]
-      travel = arrays.map(pose, angle => Travel.between(angle, angle))
+      var travel: [Travel; 3] = [:endless, :endless, :endless]
+      for axis, angle in pose { travel[axis] = :between(angle, angle) }
       shot = Shot { gimbal: Gimbal { order, travel, max_step: 0, lock_tolerance }, path: [pose] }
       expect plan(shot.track().map(sample => in_32_bits(sample)), shot.gimbal, []).angles == [pose]
     }
