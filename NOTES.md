@@ -1,15 +1,18 @@
 # Notes
 
 ## Open questions
-- **Is a move onto a limit measured to the limit, or to the track's angle just past it?** To the track's, since the maximum step gets no allowance. So with a step of 10° and a limit of 30°, a tilt from 20° to 30.0009° is too fast, as it is with no limit. The alternative is to accept it, since the motor would only move 10°.
+- **If the move after a pause counts as in several windows, which of them does the pause come "just before"?** Each of them, so each conflict may have a shortfall, for getting through its own window. That takes windows less than one move apart. The alternative is to give only the first a shortfall.
+- **Should the message for a shot that's too fast mention the speeds?** It still says "the track moves more than the maximum step", since every answer without timing stays as it was. With timing, read that as the motor's step for that move, or at the last sample, as no flip getting there in time.
 
 ## Rules that must always hold
 1. The gimbal never flips while the camera is recording, even if a sample falls exactly on the lock.
-2. If a flip can't be avoided in a window, I'm told the window and the lock angle. If it can be avoided, I get a plan.
-3. No motor is sent past its limits, by any amount.
+2. If a flip can't be avoided in a window, I'm told the window and the lock angle. If some plan keeps all the rules, I get a plan.
+3. No motor is sent past its limits, by any amount, even in a flip.
 4. No motor moves more than the maximum step between two samples, except at a scheduled flip.
-5. The motor angles point the camera the way my track says, to within the lock tolerance, and 0.001° for each axis that's stopped at a limit.
+5. The motor angles point the camera the way my track says, to within the lock tolerance, and 0.001° for each axis that's stopped at a limit. Only the samples between a flip's two ends may be off the track.
 6. Merged windows are sorted, no two of them touch, and they cover just the milliseconds that mine did.
+7. With timing, no motor ever turns faster than its speed between two samples, even in a flip.
+8. While I'm recording, and for the settling time before, the gimbal is on the track and isn't flipping.
 
 ## Other rules
 - A blocked shot gets no partial plan.
@@ -17,6 +20,7 @@
 - A window leaves out its end, so 0 to 10 touches 10 to 20, and doesn't touch 11 to 20.
 - A flip may start at the moment that a window ends, but has to end before the next one starts.
 - A flip comes as late as it can.
+- A move onto a limit is measured to the track's angle just past it, for the maximum step and for the speeds. So with a step of 10° and a limit of 30°, a tilt from 20° to 30.0009° is too fast.
 - An angle that's halfway between two millionths of a degree is rounded the same way at every sample, until the track crosses a lock.
 - A plan starts near zero on every axis, unless starting wound back, or in the other solution, saves a flip or puts one off. An endless axis keeps counting past 360°.
 - At lock the first axis takes any spin, and the third moves only when it has to. Between two samples at lock, both may turn against each other, within the maximum step, to line up for the way out.
@@ -26,3 +30,14 @@
 - A conflict's lock is the one that either end of its move is nearest to, and on a tie, the earlier end's. A move that crosses several windows gives a conflict for each.
 - A window is reported once, for its first move that needs a flip. If there's no chance to flip between two windows, the one that's reported is where the gimbal gets stuck, even if it could be shot by itself.
 - A window that doesn't end after it starts is refused, and so are two samples with the same time, and a limit beyond a trillion degrees. An empty track gets an empty plan.
+
+## With timing
+- A speed below 1 is refused, naming its axis, and so is a negative settling time.
+- A motor's step for a move is the maximum step, or what its speed allows in that move's time if that's less. The rules above use that step.
+- A move counts as in a window if that window overlaps it or the settling time after it, inclusive. A pause is an unbroken series of the other moves.
+- A flip lasts from one sample of a pause to any later one. It's exempt from the maximum step, but not from the speeds. At the samples between, each motor moves evenly in time between the angles that the plan gives at the two ends, to within a millionth of a degree. Those samples still have to be in reach.
+- A move in a pause isn't too fast if a flip can carry the gimbal over it.
+- A flip's kind comes from its two ends. A swing with neither end at the lock or within 30° of it is a reposition.
+- Of the plans with the fewest flips, the first flip starts as late as it can, and then ends as early as it can. Then the same goes for the second, and so on.
+- If the gimbal can't be back on the track by the end of a pause, the conflict has the next window and the pause's last sample, and its lock is from the move to that sample. If that's the track's last sample there's no conflict for it, and unless a window is blocked, the shot is too fast there.
+- A conflict's shortfall is the fewest extra whole milliseconds that a flip across the whole pause just before its window would need, to get the gimbal through that window. There's none if no amount would do, or no pause comes just before the window. After an earlier conflict, the gimbal is taken to go on from any pose for that conflict's sample.
