@@ -2,7 +2,8 @@
 
 part of gimbal
 
-// `bad_travel` holds an axis's index, and the other numbers are indexes into the track.
+// `bad_travel` and `bad_speed` hold an axis's index, and the other numbers are indexes into the
+// track.
 pub type PlanError =
   | blocked(List<Conflict>)
   | out_of_reach(Int)
@@ -13,6 +14,7 @@ pub type PlanError =
   | bad_travel(Int)
   | negative_step
   | negative_tolerance
+  | bad_speed(Int)
 
 // A window in which the gimbal would have to flip.
 pub data Conflict {
@@ -49,6 +51,7 @@ pub PlanError is Shown {
       :bad_travel(axis) => "the limits of axis {axis} are backward, or beyond a trillion degrees"
       :negative_step => "the maximum step is negative"
       :negative_tolerance => "the lock tolerance is negative"
+      :bad_speed(axis) => "the speed of axis {axis} is less than a degree a second"
     }
   }
 }

@@ -6,8 +6,9 @@ pub module
 part inputs, errors, rules, proofs/gimbal
 
 import extra/space
-import ./core/angles { Point, Pose, point }
+import ./core/angles { Point, Pose, Steps, point }
 import ./core/moves
+import ./core/pace { Pace, top_move }
 import ./core/poses { Limits, PoseSet }
 import ./core/route
 import ./core/solutions { Solutions }
@@ -119,25 +120,26 @@ pub fn plan(track: [Sample], gimbal: Gimbal, recording: [Window]) -> Plan fails 
   validate_times(track)
   merged = windows.merge(recording) catch e { fail :empty_window(e.window) }
   limits = gimbal.limits(track.size)
-  var choices = choices_for(track, gimbal, limits)
+  pace = gimbal.pace(track)
+  var choices = choices_for(track, gimbal, limits, pace)
 
   may_flip = List.filled_by(track.size, at => {
     at > 0 and windows.during(merged, track[at - 1].time_ms, track[at].time_ms).is_empty()
   })
 
-  schedule = route.schedule(choices, may_flip, gimbal.max_step.units)
+  schedule = route.schedule(choices, may_flip, pace)
   prove every at in 1..track.size { may_flip[at] == not is_recorded(at, track, recording) }
   prove every other: Plan {
     if follows(other, track, gimbal) { is_beaten(other, schedule, track, gimbal, recording) }
   } by {
-    beats_plan(other, schedule, choices, limits, may_flip, track, gimbal, recording)
+    beats_plan(other, schedule, choices, limits, pace, may_flip, track, gimbal, recording)
   }
 
   if not schedule.blocked.is_empty() {
     fail :blocked(conflicts_at(schedule.blocked, track, choices, merged))
   }
 
-  made = plan_with_flips(schedule.flips, edit choices, limits, track, gimbal)
+  made = plan_with_flips(schedule.flips, edit choices, limits, pace, track, gimbal)
   prove keeps_rules(made, track, gimbal, recording)
   prove has_fewest_flips(made, track, gimbal, recording)
   prove every i in 0..made.flips.size { is_true_flip(made.flips[i], made, track, gimbal) } by {
@@ -155,15 +157,16 @@ fn plan_with_flips(
   samples: [Int],
   edit choices: List<PoseSet>,
   limits: Limits,
+  pace: Pace,
   track: [Sample],
   gimbal: Gimbal,
 ) -> Plan {
-  proved require gimbal.max_step >= 0
+  proved require is_pace_of(pace, track, gimbal)
     and are_choices(choices, limits, track, gimbal)
     and route.are_usable(choices)
   proved require route.are_ascending(samples)
     and every sample in samples { 0 < sample < track.size }
-  proved require route.runs_through(choices, samples, track.size, gimbal.max_step.units)
+  proved require route.runs_through(choices, samples, track.size, pace)
   claim follows(result, track, gimbal)
     and keeps_to_step(result, gimbal)
     and hides_no_flip_at_lock(result, track, gimbal)
@@ -180,7 +183,7 @@ fn plan_with_flips(
     [without_allowance(first), middle, third],
   ]
 
-  path = route.choose(edit choices, samples, gimbal.max_step.units, limits, preferred)
+  path = route.choose(edit choices, samples, pace, limits, preferred)
   prove every at, pose in path { is_nearly_within_limits(in_degrees(pose), gimbal) } by {
     stays_within_limits(old choices, limits, track, gimbal, path, at)
   }
@@ -202,8 +205,9 @@ fn plan_with_flips(
 }
 
 // Returns the poses that each sample may have.
-fn choices_for(track: [Sample], gimbal: Gimbal, limits: Limits) -> List<PoseSet> fails PlanError {
-  proved require gimbal.max_step >= 0
+fn choices_for(track: [Sample], gimbal: Gimbal, limits: Limits, pace: Pace) -> List<PoseSet>
+    fails PlanError {
+  proved require is_pace_of(pace, track, gimbal)
   proved require every axis in 0..3 { stands_for(limits[axis], gimbal.travel[axis], track.size) }
   claim if succeeds {
     are_choices(result, limits, track, gimbal) and route.are_usable(result)
@@ -228,7 +232,7 @@ fn choices_for(track: [Sample], gimbal: Gimbal, limits: Limits) -> List<PoseSet>
     all = gimbal.solutions_for(sample) else fail :not_a_rotation(at)
     choice = PoseSet.within(all, limits)
     if choice.is_empty() { fail :out_of_reach(at) }
-    if at > 0 and moves.is_too_fast(choices[at - 1].solutions, all, gimbal.max_step.units) {
+    if at > 0 and moves.is_too_fast(choices[at - 1].solutions, all, pace.steps(at)) {
       fail :too_fast(at)
     }
 

@@ -27,6 +27,14 @@ pub data Gimbal {
   // would otherwise send the outer axes anywhere. The default absorbs the rounding of 32-bit
   // floats.
   lock_tolerance: Degrees = 0.001,
+
+  // Without it, a flip takes just one move, however short that is.
+  timing: Timing? = none,
+}
+
+pub data Timing {
+  // Each motor's top speed in degrees a second, in the gimbal's axis order.
+  speeds: [Int; 3],
 }
 
 // Makes a sample from three angles in degrees. Their order needn't be the gimbal's.
@@ -51,6 +59,13 @@ fn Gimbal.validate(self) fails PlanError {
 
   if @max_step < 0 { fail :negative_step }
   if @lock_tolerance < 0 { fail :negative_tolerance }
+  timing = @timing else return
+  if timing.speeds.find_where(speed => speed < 1) is some(axis) { fail :bad_speed(axis) }
+}
+
+fn Gimbal.pace(self, track: [Sample]) -> Pace {
+  times = track.map(sample => sample.time_ms)
+  Pace { max_step: @max_step.units, speeds: @timing?.speeds, times }
 }
 
 fn validate_times(track: [Sample]) fails PlanError {

@@ -10,6 +10,9 @@ spec fn is_well_formed(track: [Sample], gimbal: Gimbal, recording: [Window]) -> 
   gimbal.max_step >= 0
     and gimbal.lock_tolerance >= 0
     and (every travel in gimbal.travel { is_usable(travel) })
+    and (if gimbal.timing is some(timing) {
+      every speed in timing.speeds { speed >= 1 }
+    })
     and is_in_order(track)
     and (every sample in track { gimbal.solutions_for(sample) is not none })
     and every window in recording { window.start_ms < window.end_ms }
@@ -33,6 +36,7 @@ spec fn is_true_of_input(
     :bad_travel(axis) => 0 <= axis < 3 and not is_usable(gimbal.travel[axis])
     :negative_step => gimbal.max_step < 0
     :negative_tolerance => gimbal.lock_tolerance < 0
+    :bad_speed(axis) => 0 <= axis < 3 and gimbal.timing is some(timing) and timing.speeds[axis] < 1
     :blocked(_) | :out_of_reach(_) | :too_fast(_) => true  // These are about the shot.
   }
 }
@@ -110,7 +114,19 @@ spec fn follows(made: Plan, track: [Sample], gimbal: Gimbal) -> Bool {
 
 spec fn flipped_samples(made: Plan) -> [Int] { made.flips.map(flip => flip.sample) }
 
-// The move to this sample is within the maximum step and half a turn, and doesn't change solution.
+// Each motor's step for the move to this sample.
+spec fn steps_for(sample: Int, track: [Sample], gimbal: Gimbal) -> Steps {
+  ms = if 0 < sample < track.size { track[sample].time_ms - track[sample - 1].time_ms } else { 0 }
+  most = gimbal.max_step.units
+  timing = gimbal.timing else return [most; 3]
+  [
+    min(most, max(top_move(timing.speeds[0], ms), 0)),
+    min(most, max(top_move(timing.speeds[1], ms), 0)),
+    min(most, max(top_move(timing.speeds[2], ms), 0)),
+  ]
+}
+
+// The move to this sample is within each motor's step and half a turn, and doesn't change solution.
 // Into the lock or out of it, one outer axis turns no more than 45 degrees.
 spec fn is_smooth(made: Plan, sample: Int, track: [Sample], gimbal: Gimbal) -> Bool {
   0 < sample < min(track.size, made.angles.size)
@@ -121,7 +137,7 @@ spec fn is_smooth(made: Plan, sample: Int, track: [Sample], gimbal: Gimbal) -> B
       exact(made.angles[sample - 1]),
       to,
       exact(made.angles[sample]),
-      gimbal.max_step.units,
+      steps_for(sample, track, gimbal),
     )
 }
 
@@ -166,7 +182,7 @@ spec fn is_too_fast(sample: Int, track: [Sample], gimbal: Gimbal) -> Bool {
   0 < sample < track.size
     and gimbal.solutions_for(track[sample - 1]) is some(from)
     and gimbal.solutions_for(track[sample]) is some(to)
-    and moves.outruns(from, to, gimbal.max_step.units)
+    and moves.outruns(from, to, steps_for(sample, track, gimbal))
 }
 
 // The camera records some of the move to this sample.

@@ -42,6 +42,8 @@ pub spec fn are_within(a: Point, b: Point, steps: Steps) -> Bool {
     and (a.third - b.third).abs() <= steps[2]
 }
 
+pub spec fn are_steps(steps: Steps) -> Bool { steps[0] >= 0 and steps[1] >= 0 and steps[2] >= 0 }
+
 // The most that any axis has to move from one pose to the other, if whole turns don't count.
 pub spec fn distance(a: Point, b: Point) -> Int {
   max(
@@ -51,6 +53,11 @@ pub spec fn distance(a: Point, b: Point) -> Int {
 }
 
 pub spec fn shorter_way(angle: Int) -> Int { min(angle.floor_mod(turn), (-angle).floor_mod(turn)) }
+
+// Returns the same steps, but with none longer than `most`.
+pub fn capped(steps: Steps, most: Int) -> Steps {
+  [min(steps[0], most), min(steps[1], most), min(steps[2], most)]
+}
 
 // Encoders often give angles that are halfway between two millionths. If a float's last bit rounded
 // one of those down and the next one up, a move of just the maximum step would come out too long.

@@ -1,6 +1,6 @@
 // What it means when a move between two samples is longer than the maximum step.
 
-import ./angles { Point, Pose, are_near, degree, half_turn, point }
+import ./angles { Point, Pose, Steps, are_near, degree, half_turn, point }
 import ./poses { Limits, PoseSet }
 import ./solutions { Solutions }
 
@@ -22,16 +22,16 @@ pub fn flip_kind(from: Pose, to: Pose, arriving: Solutions) -> FlipKind {
 
 // Whether the track outruns the motors, through no fault of the limits or the lock. Calling such a
 // move a flip would only hide that.
-pub fn is_too_fast(from: Solutions, to: Solutions, max_step: Int) -> Bool {
-  proved require max_step >= 0 and solutions.share_locks(from, to)
-  claim result == outruns(from, to, max_step)
+pub fn is_too_fast(from: Solutions, to: Solutions, steps: Steps) -> Bool {
+  proved require angles.are_steps(steps) and solutions.share_locks(from, to)
+  claim result == outruns(from, to, steps)
 
   is_near_lock = min(from.clearance(), to.clearance()) <= near_lock
-  if is_near_lock and from.middle_move(to) <= max_step { return false }
+  if is_near_lock and from.middle_move(to) <= steps[1] { return false }
 
   endless: Limits = [none, none, none]
   not PoseSet.within(to, endless)
-    .comes_within(PoseSet.within(from, endless), min(max_step, half_turn))
+    .comes_within(PoseSet.within(from, endless), angles.capped(steps, half_turn))
 }
 
 pub spec fn is_kind(kind: FlipKind, from: Point, to: Point, arriving: Solutions) -> Bool {
@@ -43,10 +43,10 @@ pub spec fn is_kind(kind: FlipKind, from: Point, to: Point, arriving: Solutions)
 }
 
 // The motors are too slow, whatever their limits, and the lock isn't to blame.
-pub spec fn outruns(from: Solutions, to: Solutions, max_step: Int) -> Bool {
-  not solutions.can_keep_up(from, to, max_step)
+pub spec fn outruns(from: Solutions, to: Solutions, steps: Steps) -> Bool {
+  not solutions.can_keep_up(from, to, steps)
     and not ((is_beside_lock(from) or is_beside_lock(to))
-      and solutions.middle_keeps_up(from, to, max_step))
+      and solutions.middle_keeps_up(from, to, steps[1]))
 }
 
 pub spec fn is_beside_lock(all: Solutions) -> Bool {

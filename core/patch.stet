@@ -139,13 +139,13 @@ pub fn Patch.add_near(self, from: Patch, steps: Steps, edit found: List<Patch>) 
   }
 }
 
-// Whether any of these poses is within `step` of a pose of `from` on every axis.
-pub fn Patch.comes_within(self, from: Patch, step: Int) -> Bool {
-  proved require @is_valid() and from.is_valid() and step >= 0
-  claim result == any pose: Point { @has(pose) and from.has_near(pose, [step, step, step]) }
+// Whether any of these poses is within `steps` of a pose of `from`.
+pub fn Patch.comes_within(self, from: Patch, steps: Steps) -> Bool {
+  proved require @is_valid() and from.is_valid() and angles.are_steps(steps)
+  claim result == any pose: Point { @has(pose) and from.has_near(pose, steps) }
 
   var found = List<Patch>()
-  @add_near(from, [step, step, step], edit found)
+  @add_near(from, steps, edit found)
   proof if found.first() is some(part) { has_a_pose(part) }
   not found.is_empty()
 }

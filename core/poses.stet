@@ -2,7 +2,7 @@
 
 part proofs/poses
 
-import ./angles { Point, Pose, half_turn, point, turn }
+import ./angles { Point, Pose, Steps, half_turn, point, turn }
 import ./patch { Patch, turns_into }
 import ./solutions { Solutions, is_step }
 import ./span { Span, allows }
@@ -128,11 +128,11 @@ pub fn PoseSet.nearest(self, target: Pose) -> Pose? {
 
 // Returns the poses that the gimbal can reach without a flip from some pose of `from`. That works
 // the same both forward and backward in time.
-pub fn PoseSet.near(self, from: PoseSet, max_step: Int) -> PoseSet {
-  proved require max_step >= 0
+pub fn PoseSet.near(self, from: PoseSet, steps: Steps) -> PoseSet {
+  proved require angles.are_steps(steps)
   claim identical(result.solutions, @solutions)
   claim every pose: Point {
-    result.has(pose) == (@has(pose) and from.steps_to(@solutions, pose, max_step))
+    result.has(pose) == (@has(pose) and from.steps_to(@solutions, pose, steps))
   }
 
   claim every axis in 0..3 {
@@ -141,16 +141,14 @@ pub fn PoseSet.near(self, from: PoseSet, max_step: Int) -> PoseSet {
 
   // Flips have to be told from steps even if the maximum step is large enough to hide one. So no
   // step goes the long way around, or to the further of two solutions.
-  step = min(max_step, half_turn)
+  [first, middle, third] = angles.capped(steps, half_turn)
   are_solutions_distinct = not @solutions.is_locked and not from.solutions.is_locked
 
   // Nor may a change of solution pass for a slide. So where just one sample is at lock, either
   // outer axis may take a whole step, but then the other gets a short one.
-  short = if @solutions.is_locked == from.solutions.is_locked {
-    step
-  } else {
-    min(step, most_slide)
-  }
+  short = if @solutions.is_locked == from.solutions.is_locked { half_turn } else { most_slide }
+  short_third = [first, middle, min(third, short)]
+  short_first = [min(first, short), middle, third]
 
   var patches = List<Patch>()
   for part in @patches {
@@ -161,31 +159,29 @@ pub fn PoseSet.near(self, from: PoseSet, max_step: Int) -> PoseSet {
         patch.any_has(patches, pose)
           == (patch.any_has(before, pose)
             or (part.has(pose) and any done in from.patches[..next] {
-              leads_to(done, from.solutions, @solutions, pose, max_step)
+              leads_to(done, from.solutions, @solutions, pose, steps)
             }))
       }
 
       prove every pose: Point {
         if part.has(pose) {
-          leads_to(source, from.solutions, @solutions, pose, max_step)
-            == ((source.has_near(pose, [step, step, short])
-                or source.has_near(pose, [short, step, step]))
+          leads_to(source, from.solutions, @solutions, pose, steps)
+            == ((source.has_near(pose, short_third) or source.has_near(pose, short_first))
               and not (are_solutions_distinct
                 and @solutions.switches(point(source.base), point(part.base))))
         }
       } by {
-        bases_decide(source, from.solutions, part, @solutions, pose, max_step)
+        bases_decide(source, from.solutions, part, @solutions, pose, steps)
       }
 
       if are_solutions_distinct and @solutions.is_switch(source.base, part.base) { continue }
-      part.add_near(source, [step, step, short], edit patches)
-      if short < step { part.add_near(source, [short, step, step], edit patches) }
+      part.add_near(source, short_third, edit patches)
+      if short < third { part.add_near(source, short_first, edit patches) }
     }
 
     prove every pose: Point {
-      from.steps_to(@solutions, pose, max_step) == any source in from.patches {
-        leads_to(source, from.solutions, @solutions, pose, max_step)
-      }
+      from.steps_to(@solutions, pose, steps)
+        == any source in from.patches { leads_to(source, from.solutions, @solutions, pose, steps) }
     }
   }
 
@@ -193,14 +189,14 @@ pub fn PoseSet.near(self, from: PoseSet, max_step: Int) -> PoseSet {
   PoseSet { solutions: @solutions, patches }
 }
 
-// Whether no axis has to move more than `step` to get here from `from`, with a flip or without.
-pub fn PoseSet.comes_within(self, from: PoseSet, step: Int) -> Bool {
-  proved require step >= 0
+// Whether no axis has to move more than its step to get here from `from`, with a flip or without.
+pub fn PoseSet.comes_within(self, from: PoseSet, steps: Steps) -> Bool {
+  proved require angles.are_steps(steps)
   claim result == any a: Point {
-    any b: Point { from.has(a) and @has(b) and angles.are_near(a, b, step) }
+    any b: Point { from.has(a) and @has(b) and angles.are_within(a, b, steps) }
   }
 
-  @patches.any(part => from.patches.any(source => part.comes_within(source, step)))
+  @patches.any(part => from.patches.any(source => part.comes_within(source, steps)))
 }
 
 // Returns the set that holds just `pose`, which has to be one of this set's.
@@ -239,10 +235,8 @@ pub spec fn PoseSet.is_all_within(self, limits: Limits) -> Bool {
 }
 
 // Whether one of these poses is a step from `pose`, which is one of `to`.
-pub spec fn PoseSet.steps_to(self, to: Solutions, pose: Point, max_step: Int) -> Bool {
-  any other: Point {
-    @has(other) and is_step(@solutions, other, to, pose, max_step)
-  }
+pub spec fn PoseSet.steps_to(self, to: Solutions, pose: Point, steps: Steps) -> Bool {
+  any other: Point { @has(other) and is_step(@solutions, other, to, pose, steps) }
 }
 
 // Whether every pose may add any number of whole turns on this axis.

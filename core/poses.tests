@@ -32,12 +32,24 @@ test "at lock the first axis takes the turn, and the third takes what the first 
   expect poses_for(56, each(-90, 90), 0, limits).is_empty()
 }
 
-const step = 10 * angles.degree
+const step = degrees(10, 10, 10)
 
 test "a step may be as long as the maximum, and no longer" {
   from = poses_for(0, 0, 0, endless).only(home)
   expect poses_for(10, -10, 10, endless).near(from, step).nearest(home) == degrees(10, -10, 10)
   expect poses_for(0, 0, 11, endless).near(from, step).is_empty()
+}
+
+test "each axis has its own step, and at lock they add up" {
+  steps = degrees(10, 2, 5)
+  from = poses_for(0, 0, 0, endless).only(home)
+  expect poses_for(10, 2, 5, endless).near(from, steps).nearest(home) == steps
+  expect poses_for(each(0, 10), 3, 0, endless).near(from, steps).is_empty()
+  expect poses_for(0, 0, 6, endless).near(from, steps).is_empty()
+
+  down = poses_for(0, -90, 0, endless)
+  expect not poses_for(15, -90, 0, endless).near(down, steps).is_empty()
+  expect poses_for(16, -90, 0, endless).near(down, steps).is_empty()
 }
 
 test "a step goes on past half a turn only if the limits do" {
@@ -50,7 +62,7 @@ test "a step goes on past half a turn only if the limits do" {
 
 test "a huge maximum step hides neither an unwinding nor a switch" {
   limits = [between(-180, 180), between(-90, 90), between(-180, 180)]
-  huge = 1000 * angles.degree
+  huge = degrees(1000, 1000, 1000)
   expect poses_for(185, 0, 0, limits).near(poses_for(175, 0, 0, limits), huge).is_empty()
   expect poses_for(0, 95, 0, limits).near(poses_for(0, 85, 0, limits), huge).is_empty()
 }
@@ -105,7 +117,7 @@ test "the patches stay few, however far a shot turns at a lock or beside it" (se
     radians = pose.map(angle => angle.to_radians())
     orientation = space.Quat.from_euler(order, radians[0], radians[1], radians[2])
     all = PoseSet.within(solutions.solve(orientation, order, 1000), limits)
-    next = if reach is some(before) { all.near(before, max_step * angles.degree) } else { all }
+    next = if reach is some(before) { all.near(before, [max_step * angles.degree; 3]) } else { all }
     expect next.patches.size <= 60
     reach = if next.is_empty() { none } else { next }
   }

@@ -4,6 +4,7 @@
 part proofs/route
 
 import ./angles { Point, Pose, half_turn, point }
+import ./pace { Pace }
 import ./poses { Limits, PoseSet, are_tighter }
 import ./solutions { is_step }
 
@@ -15,15 +16,15 @@ pub data Schedule { flips: List<Int>, blocked: List<Int> }
 // Follows all the possible poses until none is left, and then goes back to the last chance to flip.
 // A flip may end on any pose, so no earlier one could have got further. Each sample is visited at
 // most twice.
-pub fn schedule(choices: [PoseSet], may_flip: [Bool], max_step: Int) -> Schedule {
-  proved require max_step >= 0 and are_usable(choices)
+pub fn schedule(choices: [PoseSet], may_flip: [Bool], pace: Pace) -> Schedule {
+  proved require is_pace_for(pace, choices) and are_usable(choices)
   require may_flip.size == choices.size
-  claim if result.blocked.is_empty() { runs_through(choices, result.flips, choices.size, max_step) }
+  claim if result.blocked.is_empty() { runs_through(choices, result.flips, choices.size, pace) }
   claim every flip in result.flips { 0 < flip < choices.size and may_flip[flip] }
   claim every sample in result.blocked { 0 < sample < choices.size and not may_flip[sample] }
   claim are_ascending(result.flips) and are_ascending(result.blocked)
   claim every other: Route {
-    if other.fits(choices, max_step) { beats(result.flips, result.blocked, other, may_flip) }
+    if other.fits(choices, pace) { beats(result.flips, result.blocked, other, may_flip) }
   }
 
   var flips = List<Int>(), blocked = List<Int>()
@@ -32,10 +33,10 @@ pub fn schedule(choices: [PoseSet], may_flip: [Bool], max_step: Int) -> Schedule
     invariant (every flip in flips { flip <= start })
       and every sample in blocked { sample <= start }
     invariant if blocked.is_empty() {
-      (start == 0 or flips.has(start)) and runs_through(choices, flips, start, max_step)
+      (start == 0 or flips.has(start)) and runs_through(choices, flips, start, pace)
     }
 
-    end = run_end(choices, start, max_step)
+    end = run_end(choices, start, pace)
     if end == choices.size { break }
     if may_flip[start + 1..=end].find_last_where(allowed => allowed) is some(offset) {
       start += 1 + offset
@@ -43,7 +44,7 @@ pub fn schedule(choices: [PoseSet], may_flip: [Bool], max_step: Int) -> Schedule
     } else {
       // The search carries on, so that one report can name every window that's in trouble.
       prove every other: Route {
-        if other.fits(choices, max_step) { is_caught(other.flips, end, may_flip) }
+        if other.fits(choices, pace) { is_caught(other.flips, end, may_flip) }
       }
 
       start = end
@@ -56,49 +57,49 @@ pub fn schedule(choices: [PoseSet], may_flip: [Bool], max_step: Int) -> Schedule
 
 // Returns the first sample that can't be reached from `start` without a flip, or the number of
 // samples if all can be.
-fn run_end(choices: [PoseSet], start: Int, max_step: Int) -> Int {
-  proved require max_step >= 0 and are_usable(choices)
+fn run_end(choices: [PoseSet], start: Int, pace: Pace) -> Int {
+  proved require is_pace_for(pace, choices) and are_usable(choices)
   claim start < result <= choices.size
-  claim every at in start..result { is_run(choices, start, at, max_step) }
+  claim every at in start..result { is_run(choices, start, at, pace) }
   claim every other: Route {
-    if result < choices.size and other.fits(choices, max_step) {
+    if result < choices.size and other.fits(choices, pace) {
       flips_between(other.flips, start, result)
     }
   }
 
   var reach = choices[start]
   prove every pose: Point {
-    if reach.has(pose) { can_reach(choices, start, start, pose, max_step) }
+    if reach.has(pose) { can_reach(choices, start, start, pose, pace) }
   } by {
-    reach_start(choices, start, pose, max_step)
+    reach_start(choices, start, pose, pace)
   }
 
   for at in start + 1..choices.size {
     invariant every pose: Point {
-      if reach.has(pose) { can_reach(choices, start, at - 1, pose, max_step) }
+      if reach.has(pose) { can_reach(choices, start, at - 1, pose, pace) }
     }
 
     invariant identical(reach.solutions, choices[at - 1].solutions)
     invariant every other: Route {
-      if other.fits(choices, max_step) {
+      if other.fits(choices, pace) {
         flips_between(other.flips, start, at - 1) or reach.has(other.poses[at - 1])
       }
     }
 
     prove every from: Point {
       every to: Point {
-        if reach.has(from) and is_step_to(choices, at, from, to, max_step) and choices[at].has(to) {
-          can_reach(choices, start, at, to, max_step)
+        if reach.has(from) and is_step_to(choices, at, from, to, pace) and choices[at].has(to) {
+          can_reach(choices, start, at, to, pace)
         }
       }
     } by {
-      reach_next(choices, start, at, from, to, max_step)
+      reach_next(choices, start, at, from, to, pace)
     }
 
-    reach = choices[at].near(reach, max_step)
+    reach = choices[at].near(reach, pace.steps(at))
 
     prove every pose: Point {
-      if reach.has(pose) { can_reach(choices, start, at, pose, max_step) }
+      if reach.has(pose) { can_reach(choices, start, at, pose, pace) }
     }
 
     if reach.is_empty() { return at }
@@ -113,16 +114,16 @@ fn run_end(choices: [PoseSet], start: Int, max_step: Int) -> Int {
 pub fn choose(
   edit choices: List<PoseSet>,
   flips: [Int],
-  max_step: Int,
+  pace: Pace,
   limits: Limits,
   preferred: [Limits],
 ) -> List<Pose> {
-  proved require max_step >= 0
+  proved require is_pace_for(pace, choices)
     and are_usable(choices)
-    and runs_through(choices, flips, choices.size, max_step)
+    and runs_through(choices, flips, choices.size, pace)
   proved require every choice in choices { choice.is_all_within(limits) }
   proved require every tighter in preferred { are_tighter(tighter, limits) }
-  claim is_way_through(result, old choices, flips, max_step)
+  claim is_way_through(result, old choices, flips, pace)
   claim are_alike(choices, old choices)
   claim every axis in 0..3 {
     if limits[axis] is none { gains_half_turns(result, axis) }
@@ -133,12 +134,12 @@ pub fn choose(
       and every choice in choices { choice.is_all_within(limits) }
 
     tighten_at_lock(edit choices, tighter)
-    if follow(edit choices, flips, max_step) is some(route) { return route }
+    if follow(edit choices, flips, pace) is some(route) { return route }
     for edit choice in choices { choice = PoseSet.within(choice.solutions, limits) }
   }
 
-  proof runs_through_same(old choices, choices, flips, max_step)
-  follow(edit choices, flips, max_step) else panic("the schedule found a way through")
+  proof runs_through_same(old choices, choices, flips, pace)
+  follow(edit choices, flips, pace) else panic("the schedule found a way through")
 }
 
 // A sample that has no pose within the `tighter` limits keeps those that it has.
@@ -158,12 +159,12 @@ fn tighten_at_lock(edit choices: List<PoseSet>, tighter: Limits) {
 
 // Returns a pose for each sample, or none if there's no way through with just these flips.
 // It narrows `choices` in place, since a copy would double a long track's memory.
-fn follow(edit choices: List<PoseSet>, flips: [Int], max_step: Int) -> List<Pose>? {
-  spec has_way = runs_through(old choices, flips, old choices.size, max_step)
+fn follow(edit choices: List<PoseSet>, flips: [Int], pace: Pace) -> List<Pose>? {
+  spec has_way = runs_through(old choices, flips, old choices.size, pace)
 
-  proved require max_step >= 0 and are_usable(choices)
+  proved require is_pace_for(pace, choices) and are_usable(choices)
   claim if has_way { result is not none }
-  claim if result is some(route) { is_way_through(route, old choices, flips, max_step) }
+  claim if result is some(route) { is_way_through(route, old choices, flips, pace) }
   claim are_alike(choices, old choices)
 
   // An endless axis starts within half a turn of zero, and moves at most that for each sample.
@@ -182,7 +183,7 @@ fn follow(edit choices: List<PoseSet>, flips: [Int], max_step: Int) -> List<Pose
 
   // If there's a way, steps lead to some pose of the last sample.
   proof if has_way and not choices.is_empty() {
-    starts_alive(choices, flips, choices.size - 1, max_step)
+    starts_alive(choices, flips, choices.size - 1, pace)
   }
 
   // Dead ends are dropped first, so that any pose that's left will last until the next flip.
@@ -191,23 +192,23 @@ fn follow(edit choices: List<PoseSet>, flips: [Int], max_step: Int) -> List<Pose
     invariant every left in 0..at - 1 { identical(choices[left], (old choices)[left]) }
     invariant every done in max(at - 1, 0)..choices.size { has_a_pose(choices[done]) }
     invariant every done in at..choices.size {
-      is_flip[done] or leads_on(choices[done - 1], choices[done], max_step)
+      is_flip[done] or leads_on(choices[done - 1], choices[done], pace.steps_to(done))
     }
 
     // Dropping dead ends never loses that way.
     invariant if has_way and not choices.is_empty() {
-      is_alive(choices[at - 1], old choices, flips, at - 1, max_step)
+      is_alive(choices[at - 1], old choices, flips, at - 1, pace)
     }
 
     if not is_flip[at] {
-      choices[at - 1] = choices[at - 1].near(choices[at], max_step)
+      choices[at - 1] = choices[at - 1].near(choices[at], pace.steps(at))
       proof if has_way {
-        stays_alive(choices[at - 1], choices[at], old choices, flips, at, max_step)
+        stays_alive(choices[at - 1], choices[at], old choices, flips, at, pace)
       }
 
       if choices[at - 1].is_empty() { return none }
     } else {
-      proof if has_way { starts_alive(old choices, flips, at - 1, max_step) }
+      proof if has_way { starts_alive(old choices, flips, at - 1, pace) }
     }
   }
 
@@ -217,7 +218,7 @@ fn follow(edit choices: List<PoseSet>, flips: [Int], max_step: Int) -> List<Pose
     invariant every done, chosen in route { choices[done].has(point(chosen)) }
     invariant every done in 1..at {
       is_flip[done]
-        or is_step_to(old choices, done, point(route[done - 1]), point(route[done]), max_step)
+        or is_step_to(old choices, done, point(route[done - 1]), point(route[done]), pace)
     }
 
     invariant every axis in 0..3 {
@@ -227,10 +228,16 @@ fn follow(edit choices: List<PoseSet>, flips: [Int], max_step: Int) -> List<Pose
     next = if at == 0 or is_flip[at] {
       choice.nearest(pose)
     } else {
-      steps = choice.near(choices[at - 1].only(pose), max_step)
+      steps = choice.near(choices[at - 1].only(pose), pace.steps(at))
       prove every other: Point {
         if choice.has(other)
-            and is_step(choice.solutions, other, choices[at - 1].solutions, point(pose), max_step) {
+            and is_step(
+              choice.solutions,
+              other,
+              choices[at - 1].solutions,
+              point(pose),
+              pace.steps_to(at),
+            ) {
           steps.has(other)
         }
       } by {
@@ -239,7 +246,7 @@ fn follow(edit choices: List<PoseSet>, flips: [Int], max_step: Int) -> List<Pose
           other,
           choices[at - 1].solutions,
           point(pose),
-          max_step,
+          pace.steps_to(at),
         )
       }
 
@@ -256,17 +263,23 @@ fn follow(edit choices: List<PoseSet>, flips: [Int], max_step: Int) -> List<Pose
 }
 
 // Whether the gimbal can go from `a` to `b` without a flip, as it arrives at this sample.
-pub spec fn is_step_to(choices: [PoseSet], sample: Int, a: Point, b: Point, max_step: Int) -> Bool {
+pub spec fn is_step_to(choices: [PoseSet], sample: Int, a: Point, b: Point, pace: Pace) -> Bool {
   0 < sample < choices.size
-    and is_step(choices[sample - 1].solutions, a, choices[sample].solutions, b, max_step)
+    and is_step(
+      choices[sample - 1].solutions,
+      a,
+      choices[sample].solutions,
+      b,
+      pace.steps_to(sample),
+    )
 }
 
 // The route has one of each sample's poses, and every move but these flips is a step.
-pub spec fn is_way_through(route: [Pose], choices: [PoseSet], flips: [Int], max_step: Int) -> Bool {
+pub spec fn is_way_through(route: [Pose], choices: [PoseSet], flips: [Int], pace: Pace) -> Bool {
   route.size == choices.size
     and (every at, pose in route { choices[at].has(point(pose)) })
     and (every at in 1..route.size {
-      flips.has(at) or is_step_to(choices, at, point(route[at - 1]), point(route[at]), max_step)
+      flips.has(at) or is_step_to(choices, at, point(route[at - 1]), point(route[at]), pace)
     })
 }
 
@@ -280,12 +293,12 @@ pub spec fn are_alike(choices: [PoseSet], others: [PoseSet]) -> Bool {
 pub spec data Route { poses: List<Point>, flips: List<Int> }
 
 // The route has one of each sample's poses, and every move that isn't one of its flips is a step.
-pub spec fn Route.fits(self, choices: [PoseSet], max_step: Int) -> Bool {
+pub spec fn Route.fits(self, choices: [PoseSet], pace: Pace) -> Bool {
   @poses.size == choices.size
     and are_ascending(@flips)
     and (every at, pose in @poses { choices[at].has(pose) })
     and every at in 1..choices.size {
-      @flips.has(at) or is_step_to(choices, at, @poses[at - 1], @poses[at], max_step)
+      @flips.has(at) or is_step_to(choices, at, @poses[at - 1], @poses[at], pace)
     }
 }
 
@@ -325,16 +338,20 @@ pub spec fn are_usable(choices: [PoseSet]) -> Bool {
   }
 }
 
+pub spec fn is_pace_for(pace: Pace, choices: [PoseSet]) -> Bool {
+  pace.is_valid() and pace.times.size == choices.size
+}
+
 pub spec fn has_a_pose(choice: PoseSet) -> Bool {
   any pose: Point { choice.has(pose) }
 }
 
 // Up to `end`, steps can get to each sample from the last flip before it, or else from the start.
-pub spec fn runs_through(choices: [PoseSet], flips: [Int], end: Int, max_step: Int) -> Bool {
+pub spec fn runs_through(choices: [PoseSet], flips: [Int], end: Int, pace: Pace) -> Bool {
   every start in 0..end {
     every at in start..end {
       if (start == 0 or flips.has(start)) and not flips_between(flips, start, at) {
-        is_run(choices, start, at, max_step)
+        is_run(choices, start, at, pace)
       }
     }
   }

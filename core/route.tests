@@ -1,9 +1,11 @@
 import ./helpers { between, degrees, poses_for }
 
-const step = 30 * angles.degree
+fn pace_for(samples: Size) -> Pace {
+  Pace { max_step: 30 * angles.degree, speeds: none, times: List.filled_by(samples, at => at) }
+}
 
 fn route_through(take choices: List<PoseSet>, flips: [Int]) -> List<Pose> {
-  follow(edit choices, flips, step) else panic("there's no way through")
+  follow(edit choices, flips, pace_for(choices.size)) else panic("there's no way through")
 }
 
 // The pan can't get past 180 degrees, which it reaches at the third sample.
@@ -14,21 +16,22 @@ fn pan_past_the_limit() -> List<PoseSet> {
 
 test "a flip comes when it's needed, or at the last chance before that" {
   choices = pan_past_the_limit()
-  expect schedule(choices, [true; 5], step) == Schedule { flips: [3], blocked: [] }
-  expect schedule(choices, [true, true, true, false, false], step)
+  expect schedule(choices, [true; 5], pace_for(5)) == Schedule { flips: [3], blocked: [] }
+  expect schedule(choices, [true, true, true, false, false], pace_for(5))
     == Schedule { flips: [2], blocked: [] }
   expect route_through(choices, [2]).map(pose => pose[0] / angles.degree)
     == [120, 150, -180, -150, -120]
 }
 
 test "a flip that comes too early to help leaves the sample blocked" {
-  expect schedule(pan_past_the_limit(), [true, true, false, false, true], step).blocked == [3]
+  expect schedule(pan_past_the_limit(), [true, true, false, false, true], pace_for(5)).blocked
+    == [3]
 }
 
 test "the route starts wound back if that saves a flip" {
   limits = [between(-270, 270), between(-90, 90), between(-45, 45)]
   choices = [240, 270, 300].map(yaw => poses_for(-yaw, 0, 0, limits))
-  expect schedule(choices, [false; 3], step) == Schedule { flips: [], blocked: [] }
+  expect schedule(choices, [false; 3], pace_for(3)) == Schedule { flips: [], blocked: [] }
   expect route_through(choices, []) == [degrees(120, 0, 0), degrees(90, 0, 0), degrees(60, 0, 0)]
 
   further = List.filled_by(8, i => poses_for(120 + 30 * i, 0, 0, limits))
@@ -40,7 +43,7 @@ test "a stay at lock is used to line up for the way out" {
   enter = poses_for(0, -80, 0, limits)
   down = poses_for(0, -90, 0, limits)
   leave = poses_for(90, -80, -90, limits)
-  expect schedule([enter, down, leave], [false; 3], step).blocked == [2]
+  expect schedule([enter, down, leave], [false; 3], pace_for(3)).blocked == [2]
   expect route_through([enter, down, down, leave], [])
     == [degrees(0, -80, 0), degrees(30, -90, -30), degrees(60, -90, -60), degrees(90, -80, -90)]
 }

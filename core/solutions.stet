@@ -3,7 +3,7 @@
 part proofs/solutions
 
 import extra/space
-import ./angles { Point, Pose, half_turn, is_whole_turns, point, quarter_turn, signed, turn }
+import ./angles { Point, Pose, Steps, half_turn, is_whole_turns, point, quarter_turn, signed, turn }
 
 // Away from gimbal lock there are two solutions, `principal` and its `mirror`, and any axis may add
 // whole turns. At lock the outer axes turn about the same line, so they may also slide: the first
@@ -89,18 +89,22 @@ pub spec fn Solutions.switches(self, from: Point, to: Point) -> Bool {
 }
 
 // Whether the gimbal can go from `a` to `b` without a flip. They're poses of `from` and of `to`.
-pub spec fn is_step(from: Solutions, a: Point, to: Solutions, b: Point, max_step: Int) -> Bool {
-  angles.are_near(a, b, min(max_step, half_turn))
+pub spec fn is_step(from: Solutions, a: Point, to: Solutions, b: Point, steps: Steps) -> Bool {
+  angles.are_within(a, b, steps)
+    and angles.are_near(a, b, half_turn)
     and (from.is_locked or to.is_locked or not to.switches(a, b))
     and (from.is_locked == to.is_locked
       or min((a.first - b.first).abs(), (a.third - b.third).abs()) <= 45 * angles.degree)
 }
 
 // Whether motors with no limits are fast enough to go from one to the other.
-pub spec fn can_keep_up(from: Solutions, to: Solutions, max_step: Int) -> Bool {
+pub spec fn can_keep_up(from: Solutions, to: Solutions, steps: Steps) -> Bool {
   any a: Point {
     any b: Point {
-      from.has(a) and to.has(b) and angles.are_near(a, b, min(max_step, half_turn))
+      from.has(a)
+        and to.has(b)
+        and angles.are_within(a, b, steps)
+        and angles.are_near(a, b, half_turn)
     }
   }
 }

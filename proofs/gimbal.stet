@@ -10,6 +10,14 @@ spec fn stands_for(limit: Span?, travel: Travel, samples: Int) -> Bool {
   span.low == low.units - 1000 and span.high == high.units + 1000
 }
 
+spec fn is_pace_of(pace: Pace, track: [Sample], gimbal: Gimbal) -> Bool {
+  pace.is_valid()
+    and pace.max_step == gimbal.max_step.units
+    and pace.speeds == gimbal.timing?.speeds
+    and pace.times.size == track.size
+    and every at in 1..track.size { pace.steps_to(at) == steps_for(at, track, gimbal) }
+}
+
 spec fn are_choices(choices: [PoseSet], limits: Limits, track: [Sample], gimbal: Gimbal) -> Bool {
   choices.size == track.size
     and (every axis in 0..3 { stands_for(limits[axis], gimbal.travel[axis], track.size) })
@@ -64,11 +72,13 @@ proof fn plan_fits(
   made: Plan,
   choices: [PoseSet],
   limits: Limits,
+  pace: Pace,
   track: [Sample],
   gimbal: Gimbal,
 ) {
+  require is_pace_of(pace, track, gimbal)
   require are_choices(choices, limits, track, gimbal), follows(made, track, gimbal)
-  claim route_of(made).fits(choices, gimbal.max_step.units)
+  claim route_of(made).fits(choices, pace)
 }
 
 spec fn is_beaten(
@@ -89,20 +99,22 @@ proof fn beats_plan(
   schedule: route.Schedule,
   choices: [PoseSet],
   limits: Limits,
+  pace: Pace,
   may_flip: [Bool],
   track: [Sample],
   gimbal: Gimbal,
   recording: [Window],
 ) {
   require are_choices(choices, limits, track, gimbal), may_flip.size == track.size
+  require is_pace_of(pace, track, gimbal)
   require every at in 1..track.size { may_flip[at] == not is_recorded(at, track, recording) }
-  require if route_of(other).fits(choices, gimbal.max_step.units) {
+  require if route_of(other).fits(choices, pace) {
     route.beats(schedule.flips, schedule.blocked, route_of(other), may_flip)
   }
 
   claim if follows(other, track, gimbal) { is_beaten(other, schedule, track, gimbal, recording) }
 
-  if follows(other, track, gimbal) { plan_fits(other, choices, limits, track, gimbal) }
+  if follows(other, track, gimbal) { plan_fits(other, choices, limits, pace, track, gimbal) }
 }
 
 proof fn fewest_are_true(made: Plan, i: Int, track: [Sample], gimbal: Gimbal, recording: [Window]) {

@@ -58,17 +58,9 @@ spec fn is_shaped_like(patches: [Patch], to: PoseSet, from: PoseSet) -> Bool {
     }
 }
 
-spec fn leads_to(
-  source: Patch,
-  from: Solutions,
-  to: Solutions,
-  pose: Point,
-  max_step: Int,
-) -> Bool {
+spec fn leads_to(source: Patch, from: Solutions, to: Solutions, pose: Point, steps: Steps) -> Bool {
   opaque
-  any other: Point {
-    source.has(other) and is_step(from, other, to, pose, max_step)
-  }
+  any other: Point { source.has(other) and is_step(from, other, to, pose, steps) }
 }
 
 // Away from lock, a patch's poses differ only by whole turns, so all of them switch or none does.
@@ -78,19 +70,22 @@ proof fn bases_decide(
   part: Patch,
   to: Solutions,
   pose: Point,
-  max_step: Int,
+  steps: Steps,
 ) {
   spec is_switch =
     not from.is_locked and not to.is_locked and to.switches(point(source.base), point(part.base))
-  spec step = min(max_step, half_turn)
-  spec short = if from.is_locked == to.is_locked { step } else { min(step, most_slide) }
+  spec first = min(steps[0], half_turn)
+  spec middle = min(steps[1], half_turn)
+  spec third = min(steps[2], half_turn)
+  spec short = if from.is_locked == to.is_locked { half_turn } else { most_slide }
 
-  require max_step >= 0
+  require angles.are_steps(steps)
   require from.is_locked or source.slide.high == 0, to.is_locked or part.slide.high == 0
 
   claim if part.has(pose) {
-    leads_to(source, from, to, pose, max_step)
-      == ((source.has_near(pose, [step, step, short]) or source.has_near(pose, [short, step, step]))
+    leads_to(source, from, to, pose, steps)
+      == ((source.has_near(pose, [first, middle, min(third, short)])
+          or source.has_near(pose, [min(first, short), middle, third]))
         and not is_switch)
   }
 

@@ -31,9 +31,9 @@ proof fn same_way(a: Int, b: Int) {
 }
 
 // A step is a step in either direction, so the search may go backward in time.
-pub proof fn step_reverses(from: Solutions, a: Point, to: Solutions, b: Point, max_step: Int) {
+pub proof fn step_reverses(from: Solutions, a: Point, to: Solutions, b: Point, steps: Steps) {
   claim if share_locks(from, to) {
-    is_step(from, a, to, b, max_step) == is_step(to, b, from, a, max_step)
+    is_step(from, a, to, b, steps) == is_step(to, b, from, a, steps)
   }
 
   if share_locks(from, to) {
@@ -44,8 +44,8 @@ pub proof fn step_reverses(from: Solutions, a: Point, to: Solutions, b: Point, m
   }
 }
 
-// Away from lock, if the motors can keep up, then a move is a step unless it changes solution or
-// goes the long way around.
+// Away from lock, if the motors share a step and can keep up, then a move is a step unless it
+// changes solution or goes the long way around.
 pub proof fn nearer_solution_is_step(
   from: Solutions,
   a: Point,
@@ -60,7 +60,9 @@ pub proof fn nearer_solution_is_step(
 
   require share_locks(from, to), from.has(a), to.has(b)
 
-  claim if is_direct and can_keep_up(from, to, max_step) { is_step(from, a, to, b, max_step) }
+  claim if is_direct and can_keep_up(from, to, [max_step; 3]) {
+    is_step(from, a, to, b, [max_step; 3])
+  }
 
   if is_direct {
     distance_bounds(a, b, max_step)
