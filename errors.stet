@@ -15,6 +15,7 @@ pub type PlanError =
   | negative_step
   | negative_tolerance
   | bad_speed(Int)
+  | negative_settling
 
 // A window in which the gimbal would have to flip.
 pub data Conflict {
@@ -52,6 +53,7 @@ pub PlanError is Shown {
       :negative_step => "the maximum step is negative"
       :negative_tolerance => "the lock tolerance is negative"
       :bad_speed(axis) => "the speed of axis {axis} is less than a degree a second"
+      :negative_settling => "the settling time is negative"
     }
   }
 }

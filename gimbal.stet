@@ -26,7 +26,8 @@ pub type EmptyWindow = windows.EmptyWindow
 pub data Plan { angles: List<[Degrees; 3]>, flips: List<Flip> }
 
 // A move that's exempt from the maximum step. It leaves the sample before `sample` at `start_ms`,
-// and arrives at `end_ms`. The camera isn't recording at either time, or between them.
+// and arrives at `end_ms`. The camera isn't recording from the one until the settling time after
+// the other.
 pub data Flip { sample: Int, start_ms: Int, end_ms: Int, kind: FlipKind }
 
 // This is `:other_solution`, `:unwind` or `:swing`.
@@ -53,7 +54,7 @@ pub fn plan(track: [Sample], gimbal: Gimbal, recording: [Window]) -> Plan fails 
   // A plan is safe for the takes and for the motors.
   claim if succeeds { result.angles.size == track.size }
   claim if succeeds {
-    every flip in result.flips { is_unseen(flip, track, recording) }
+    every flip in result.flips { is_unseen(flip, track, gimbal, recording) }
   }
 
   claim if succeeds {
@@ -87,7 +88,7 @@ pub fn plan(track: [Sample], gimbal: Gimbal, recording: [Window]) -> Plan fails 
   claim if fails :blocked(conflicts) {
     every other: Plan {
       if follows(other, track, gimbal) {
-        every conflict in conflicts { is_caught(other, conflict.sample, track, recording) }
+        every conflict in conflicts { is_caught(other, conflict.sample, track, gimbal, recording) }
       }
     }
   }
@@ -98,7 +99,7 @@ pub fn plan(track: [Sample], gimbal: Gimbal, recording: [Window]) -> Plan fails 
   }
 
   claim if fails :blocked(conflicts) and windows.merge(recording) returns merged {
-    names_windows(conflicts, track, merged)
+    names_windows(conflicts, track, gimbal, merged)
   }
 
   // Every other failure is true too, and malformed input never gets a plan.
@@ -124,11 +125,14 @@ pub fn plan(track: [Sample], gimbal: Gimbal, recording: [Window]) -> Plan fails 
   var choices = choices_for(track, gimbal, limits, pace)
 
   may_flip = List.filled_by(track.size, at => {
-    at > 0 and windows.during(merged, track[at - 1].time_ms, track[at].time_ms).is_empty()
+    at > 0 and gimbal.windows_for(at, track, merged).is_empty()
   })
 
   schedule = route.schedule(choices, may_flip, pace)
-  prove every at in 1..track.size { may_flip[at] == not is_recorded(at, track, recording) }
+  prove every at in 1..track.size {
+    may_flip[at] == not is_recorded(at, track, gimbal, recording)
+  }
+
   prove every other: Plan {
     if follows(other, track, gimbal) { is_beaten(other, schedule, track, gimbal, recording) }
   } by {
@@ -136,7 +140,7 @@ pub fn plan(track: [Sample], gimbal: Gimbal, recording: [Window]) -> Plan fails 
   }
 
   if not schedule.blocked.is_empty() {
-    fail :blocked(conflicts_at(schedule.blocked, track, choices, merged))
+    fail :blocked(conflicts_at(schedule.blocked, track, gimbal, choices, merged))
   }
 
   made = plan_with_flips(schedule.flips, edit choices, limits, pace, track, gimbal)
@@ -246,15 +250,18 @@ fn choices_for(track: [Sample], gimbal: Gimbal, limits: Limits, pace: Pace) -> L
 fn conflicts_at(
   blocked: [Int],
   track: [Sample],
+  gimbal: Gimbal,
   choices: [PoseSet],
   merged: [Window],
 ) -> List<Conflict> {
-  proved require is_in_order(track) and windows.are_sorted_and_apart(merged)
+  proved require is_in_order(track)
+    and settling(gimbal) >= 0
+    and windows.are_sorted_and_apart(merged)
   proved require choices.size == track.size
   proved require every sample in blocked { 0 < sample < track.size }
   proved require route.are_ascending(blocked)
-  claim names_windows(result, track, merged)
-  claim every sample in blocked { lists_all_that_see(result, sample, track, merged) }
+  claim names_windows(result, track, gimbal, merged)
+  claim every sample in blocked { lists_all_that_see(result, sample, track, gimbal, merged) }
   claim every conflict in result {
     blocked.has(conflict.sample)
       and is_nearer_lock(
@@ -269,7 +276,7 @@ fn conflicts_at(
     invariant are_in_order(conflicts)
     invariant every conflict in conflicts {
       merged.has(conflict.window)
-        and sees(conflict.window, conflict.sample, track)
+        and sees(conflict.window, conflict.sample, track, gimbal)
         and blocked[..at].has(conflict.sample)
     }
 
@@ -279,7 +286,7 @@ fn conflicts_at(
     nearer = if before.clearance() <= after.clearance() { before } else { after }
     lock_angle = Degrees.units(nearer.lock_angle)
     clearance = Degrees.units(nearer.clearance())
-    seen_by = windows.during(merged, track[sample - 1].time_ms, track[sample].time_ms)
+    seen_by = gimbal.windows_for(sample, track, merged)
     for next, window in seen_by {
       invariant are_in_order(conflicts)
 
@@ -287,10 +294,14 @@ fn conflicts_at(
         every later in seen_by[next..] { conflict.window.start_ms < later.end_ms }
       }
 
-      invariant every done in blocked[..at] { lists_all_that_see(conflicts, done, track, merged) }
+      invariant every done in blocked[..at] {
+        lists_all_that_see(conflicts, done, track, gimbal, merged)
+      }
+
       invariant every done in seen_by[..next] { is_listed(done, conflicts, sample) }
 
-      if conflicts.last()?.window == window { continue }
+      // With a settling time, the last move may have counted as in several of the same windows.
+      if conflicts.last() is some(last) and window.start_ms <= last.window.start_ms { continue }
       conflicts.push(Conflict { window, lock_angle, clearance, sample })
     }
   }

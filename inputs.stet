@@ -35,6 +35,9 @@ pub data Gimbal {
 pub data Timing {
   // Each motor's top speed in degrees a second, in the gimbal's axis order.
   speeds: [Int; 3],
+
+  // How long the gimbal needs after a flip, before the camera can record.
+  settling_ms: Int = 0,
 }
 
 // Makes a sample from three angles in degrees. Their order needn't be the gimbal's.
@@ -61,6 +64,14 @@ fn Gimbal.validate(self) fails PlanError {
   if @lock_tolerance < 0 { fail :negative_tolerance }
   timing = @timing else return
   if timing.speeds.find_where(speed => speed < 1) is some(axis) { fail :bad_speed(axis) }
+  if timing.settling_ms < 0 { fail :negative_settling }
+}
+
+// Returns the merged windows that the move to this sample counts as in.
+fn Gimbal.windows_for(self, sample: Int, track: [Sample], merged: [Window]) -> [Window] {
+  // No window starts after the last time that an Int holds, so it's safe to stop there.
+  settled_ms = track[sample].time_ms.saturating_add(@timing?.settling_ms else 0)
+  windows.during(merged, track[sample - 1].time_ms, settled_ms)
 }
 
 fn Gimbal.pace(self, track: [Sample]) -> Pace {

@@ -13,6 +13,7 @@ spec fn is_well_formed(track: [Sample], gimbal: Gimbal, recording: [Window]) -> 
     and (if gimbal.timing is some(timing) {
       every speed in timing.speeds { speed >= 1 }
     })
+    and settling(gimbal) >= 0
     and is_in_order(track)
     and (every sample in track { gimbal.solutions_for(sample) is not none })
     and every window in recording { window.start_ms < window.end_ms }
@@ -37,14 +38,20 @@ spec fn is_true_of_input(
     :negative_step => gimbal.max_step < 0
     :negative_tolerance => gimbal.lock_tolerance < 0
     :bad_speed(axis) => 0 <= axis < 3 and gimbal.timing is some(timing) and timing.speeds[axis] < 1
+    :negative_settling => settling(gimbal) < 0
     :blocked(_) | :out_of_reach(_) | :too_fast(_) => true  // These are about the shot.
   }
 }
 
-// The camera isn't recording at any time in the flip.
-spec fn is_unseen(flip: Flip, track: [Sample], recording: [Window]) -> Bool {
-  spans_move(flip, track)
-    and every ms in flip.start_ms..=flip.end_ms { not windows.is_recording(recording, ms) }
+spec fn settling(gimbal: Gimbal) -> Int {
+  if gimbal.timing is some(timing) { timing.settling_ms } else { 0 }
+}
+
+// The camera isn't recording at any time in the flip, or in the settling time after it.
+spec fn is_unseen(flip: Flip, track: [Sample], gimbal: Gimbal, recording: [Window]) -> Bool {
+  spans_move(flip, track) and every ms in flip.start_ms..=flip.end_ms + settling(gimbal) {
+    not windows.is_recording(recording, ms)
+  }
 }
 
 // The flip lasts from one sample to the next.
@@ -96,7 +103,8 @@ spec fn gives(pose: [Degrees; 3], sample: Sample, gimbal: Gimbal) -> Bool {
 
 // Whether the caller could use this plan, once it's stopped at the limits.
 spec fn keeps_rules(made: Plan, track: [Sample], gimbal: Gimbal, recording: [Window]) -> Bool {
-  follows(made, track, gimbal) and every flip in made.flips { is_unseen(flip, track, recording) }
+  follows(made, track, gimbal)
+    and every flip in made.flips { is_unseen(flip, track, gimbal, recording) }
 }
 
 // The plan gives the track within the limits, or nearly so, and owns up to every flip, wherever
@@ -185,17 +193,24 @@ spec fn is_too_fast(sample: Int, track: [Sample], gimbal: Gimbal) -> Bool {
     and moves.outruns(from, to, steps_for(sample, track, gimbal))
 }
 
-// The camera records some of the move to this sample.
-spec fn is_recorded(sample: Int, track: [Sample], recording: [Window]) -> Bool {
-  0 < sample < track.size and any ms in track[sample - 1].time_ms..=track[sample].time_ms {
-    windows.is_recording(recording, ms)
-  }
+// The camera records some of the move to this sample, or of the settling time after it.
+spec fn is_recorded(sample: Int, track: [Sample], gimbal: Gimbal, recording: [Window]) -> Bool {
+  0 < sample < track.size
+    and any ms in track[sample - 1].time_ms..=track[sample].time_ms + settling(gimbal) {
+      windows.is_recording(recording, ms)
+    }
 }
 
 // The plan flips in the unbroken series of recorded moves that ends at this sample.
-spec fn is_caught(made: Plan, sample: Int, track: [Sample], recording: [Window]) -> Bool {
+spec fn is_caught(
+  made: Plan,
+  sample: Int,
+  track: [Sample],
+  gimbal: Gimbal,
+  recording: [Window],
+) -> Bool {
   any flip in flipped_samples(made) {
-    flip <= sample and every at in flip..=sample { is_recorded(at, track, recording) }
+    flip <= sample and every at in flip..=sample { is_recorded(at, track, gimbal, recording) }
   }
 }
 
@@ -226,11 +241,16 @@ spec fn is_at_lock(sample: Sample, gimbal: Gimbal) -> Bool {
 
 // Each conflict has a merged window that would see the move to its sample, and no window that would
 // see one of those moves is left out. The windows are in order of time, so none is there twice.
-spec fn names_windows(conflicts: [Conflict], track: [Sample], merged: [Window]) -> Bool {
+spec fn names_windows(
+  conflicts: [Conflict],
+  track: [Sample],
+  gimbal: Gimbal,
+  merged: [Window],
+) -> Bool {
   are_in_order(conflicts) and every conflict in conflicts {
     merged.has(conflict.window)
-      and sees(conflict.window, conflict.sample, track)
-      and lists_all_that_see(conflicts, conflict.sample, track, merged)
+      and sees(conflict.window, conflict.sample, track, gimbal)
+      and lists_all_that_see(conflicts, conflict.sample, track, gimbal, merged)
   }
 }
 
@@ -240,18 +260,20 @@ spec fn are_in_order(conflicts: [Conflict]) -> Bool {
   }
 }
 
-spec fn sees(window: Window, sample: Int, track: [Sample]) -> Bool {
-  0 < sample < track.size and window.overlaps(track[sample - 1].time_ms, track[sample].time_ms)
+spec fn sees(window: Window, sample: Int, track: [Sample], gimbal: Gimbal) -> Bool {
+  0 < sample < track.size
+    and window.overlaps(track[sample - 1].time_ms, track[sample].time_ms + settling(gimbal))
 }
 
 spec fn lists_all_that_see(
   conflicts: [Conflict],
   sample: Int,
   track: [Sample],
+  gimbal: Gimbal,
   merged: [Window],
 ) -> Bool {
   every window in merged {
-    if sees(window, sample, track) { is_listed(window, conflicts, sample) }
+    if sees(window, sample, track, gimbal) { is_listed(window, conflicts, sample) }
   }
 }
 

@@ -88,7 +88,7 @@ spec fn is_beaten(
   gimbal: Gimbal,
   recording: [Window],
 ) -> Bool {
-  (every sample in schedule.blocked { is_caught(other, sample, track, recording) })
+  (every sample in schedule.blocked { is_caught(other, sample, track, gimbal, recording) })
     and if keeps_rules(other, track, gimbal, recording) {
       schedule.blocked.is_empty() and route.are_no_worse(schedule.flips, flipped_samples(other))
     }
@@ -107,7 +107,10 @@ proof fn beats_plan(
 ) {
   require are_choices(choices, limits, track, gimbal), may_flip.size == track.size
   require is_pace_of(pace, track, gimbal)
-  require every at in 1..track.size { may_flip[at] == not is_recorded(at, track, recording) }
+  require every at in 1..track.size {
+    may_flip[at] == not is_recorded(at, track, gimbal, recording)
+  }
+
   require if route_of(other).fits(choices, pace) {
     route.beats(schedule.flips, schedule.blocked, route_of(other), may_flip)
   }
