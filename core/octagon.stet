@@ -52,6 +52,27 @@ pub fn Octagon.tightened(self) -> Octagon? {
   Octagon { x, y, sum, difference }
 }
 
+// Returns the pairs that are within `x` and `y` of one of these.
+pub fn Octagon.widened(self, x: Int, y: Int) -> Octagon {
+  proved require @has_every_row() and x >= 0 and y >= 0
+  claim result.has_every_row()
+  claim every a: Int {
+    every b: Int { result.has(a, b) == @has_near(a, b, x, y) }
+  }
+
+  @with_longer_rows(x).transposed().with_longer_rows(y).transposed()
+}
+
+fn Octagon.with_longer_rows(self, by: Int) -> Octagon {
+  Octagon { x: @x.widened(by), y: @y, sum: @sum.widened(by), difference: @difference.widened(by) }
+}
+
+// Swaps x and y. A column in the slack would become an empty row, so the slack is taken out.
+fn Octagon.transposed(self) -> Octagon {
+  swapped = Octagon { x: @y, y: @x, sum: @sum, difference: @difference.times(-1) }
+  swapped.tightened() else panic("every row has a pair")
+}
+
 // It may say no if `other` has slack.
 pub fn Octagon.covers(self, other: Octagon) -> Bool {
   @x.covers(other.x)
@@ -101,6 +122,12 @@ fn Octagon.includes(self, other: Octagon) -> Bool {
 
 pub spec fn Octagon.has(self, x: Int, y: Int) -> Bool {
   allows(@x, x) and allows(@y, y) and allows(@sum, x + y) and allows(@difference, x - y)
+}
+
+pub spec fn Octagon.has_near(self, a: Int, b: Int, x: Int, y: Int) -> Bool {
+  any c in a - x..=a + x {
+    any d in b - y..=b + y { @has(c, d) }
+  }
 }
 
 // There's a y in its span, and each of them pairs with some x.

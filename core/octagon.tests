@@ -57,3 +57,19 @@ test "two octagons are joined just when their pairs make one" {
 
   expect joined >= 500 and apart >= 500
 }
+
+test "a widened octagon has just the pairs that are near one of its own" {
+  var rng = random.new(3)
+  for _ in 0..2000 {
+    octagon = random_octagon(edit rng).tightened() else continue
+    (x, y) = (rng.below(3), rng.below(3))
+    var near = Set<(Int, Int)>()
+    for (a, b) in octagon.pairs() {
+      for c in a - x..=a + x {
+        for d in b - y..=b + y { near.add((c, d)) }
+      }
+    }
+
+    expect octagon.widened(x, y).pairs() == near.keys().sorted()
+  }
+}

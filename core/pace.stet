@@ -1,6 +1,6 @@
 // How far each motor may turn between two samples.
 
-import ./angles { Steps, degree }
+import ./angles { Point, Steps, degree }
 
 // Each motor's top speed, in degrees a second.
 pub type Speeds = [Int; 3]
@@ -32,6 +32,11 @@ pub fn Pace.steps(self, sample: Int) -> Steps {
 // Returns the milliseconds from one sample to another.
 pub fn Pace.elapsed(self, from: Int, to: Int) -> i128 { i128(@times[to]) - @times[from] }
 
+// Returns how far each motor can turn from one sample to a later one.
+pub fn Pace.reach(self, from: Int, to: Int) -> Reach {
+  reach_in(@speeds else panic("only a gimbal with timing has a reach"), @elapsed(from, to))
+}
+
 pub fn reach_in(speeds: Speeds, ms: i128) -> Reach {
   claim every axis in 0..3 {
     result[axis] == min(top_move(speeds[axis], ms), longest_reach)
@@ -44,6 +49,16 @@ fn reach_at(speed: Int, ms: i128) -> i128 { per_ms * min(speed * ms, longest_rea
 
 // The furthest that a motor with this top speed turns in this time.
 pub spec fn top_move(speed: Int, ms: Int) -> Int { 1000 * speed * ms }
+
+pub spec fn is_reach(reach: Reach) -> Bool {
+  every far in reach { 0 <= far <= longest_reach }
+}
+
+pub spec fn are_in_reach(a: Point, b: Point, reach: Reach) -> Bool {
+  (a.first - b.first).abs() <= reach[0]
+    and (a.middle - b.middle).abs() <= reach[1]
+    and (a.third - b.third).abs() <= reach[2]
+}
 
 pub spec fn Pace.is_valid(self) -> Bool {
   @max_step >= 0

@@ -3,6 +3,7 @@
 part proofs/patch
 
 import ./angles { Point, Pose, Steps, are_within, half_turn, point, signed, turn }
+import ./pace { Reach, are_in_reach }
 import ./span { Span, allows }
 import ./turns { Turns }
 
@@ -139,6 +140,29 @@ pub fn Patch.add_near(self, from: Patch, steps: Steps, edit found: List<Patch>) 
   }
 }
 
+// Adds to `found` the poses of this patch that are within `reach` of a pose of `from`. A long pause
+// may allow thousands of turns, so the whole ones are added all at once.
+pub fn Patch.add_in_reach(self, from: Patch, reach: Reach, edit found: List<Patch>) {
+  proved require @is_valid() and from.is_valid() and are_valid(found, @slope)
+  proved require pace.is_reach(reach)
+  claim every pose: Point {
+    any_has(found, pose)
+      == (any_has(old found, pose) or (@has(pose) and from.has_in_reach(pose, reach)))
+  }
+
+  claim keeps_shape(found, old found, self, from)
+
+  (first, middle, third) = (split(reach[0]), split(reach[1]), split(reach[2]))
+  spread = Patch { ..from, turns: from.turns.widened([first.0, middle.0, third.0]) }
+  @add_near(spread, [first.1, middle.1, third.1], edit found)
+}
+
+// Returns whole turns and the rest. That keeps half a turn, to cover the gaps between the turns.
+fn split(reach: i128) -> (Int, Int) {
+  turns = max(reach - half_turn, 0) / turn
+  (Int(turns), Int(reach - turn * turns))
+}
+
 // Whether any of these poses is within `steps` of a pose of `from`.
 pub fn Patch.comes_within(self, from: Patch, steps: Steps) -> Bool {
   proved require @is_valid() and from.is_valid() and angles.are_steps(steps)
@@ -269,6 +293,10 @@ pub spec fn any_has(patches: [Patch], pose: Point) -> Bool {
 
 pub spec fn Patch.has_near(self, pose: Point, steps: Steps) -> Bool {
   any other: Point { @has(other) and are_within(other, pose, steps) }
+}
+
+pub spec fn Patch.has_in_reach(self, pose: Point, reach: Reach) -> Bool {
+  any other: Point { @has(other) and are_in_reach(other, pose, reach) }
 }
 
 // None of the patches can slide.

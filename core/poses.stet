@@ -3,6 +3,7 @@
 part proofs/poses
 
 import ./angles { Point, Pose, Steps, half_turn, point, turn }
+import ./pace { Reach, are_in_reach }
 import ./patch { Patch, turns_into }
 import ./solutions { Solutions, is_step }
 import ./span { Span, allows }
@@ -189,6 +190,26 @@ pub fn PoseSet.near(self, from: PoseSet, steps: Steps) -> PoseSet {
   PoseSet { solutions: @solutions, patches }
 }
 
+// Returns the poses that are within `reach` of some pose of `from`, as a flip's two ends must be.
+pub fn PoseSet.in_reach(self, from: PoseSet, reach: Reach) -> PoseSet {
+  proved require pace.is_reach(reach)
+  claim identical(result.solutions, @solutions)
+  claim every pose: Point {
+    result.has(pose) == (@has(pose) and from.reaches(pose, reach))
+  }
+
+  claim every axis in 0..3 {
+    if @is_endless(axis) and from.is_endless(axis) { result.is_endless(axis) }
+  }
+
+  var patches = List<Patch>()
+  for part in @patches {
+    for source in from.patches { part.add_in_reach(source, reach, edit patches) }
+  }
+
+  PoseSet { solutions: @solutions, patches }
+}
+
 // Whether no axis has to move more than its step to get here from `from`, with a flip or without.
 pub fn PoseSet.comes_within(self, from: PoseSet, steps: Steps) -> Bool {
   proved require angles.are_steps(steps)
@@ -237,6 +258,10 @@ pub spec fn PoseSet.is_all_within(self, limits: Limits) -> Bool {
 // Whether one of these poses is a step from `pose`, which is one of `to`.
 pub spec fn PoseSet.steps_to(self, to: Solutions, pose: Point, steps: Steps) -> Bool {
   any other: Point { @has(other) and is_step(@solutions, other, to, pose, steps) }
+}
+
+pub spec fn PoseSet.reaches(self, pose: Point, reach: Reach) -> Bool {
+  any other: Point { @has(other) and are_in_reach(other, pose, reach) }
 }
 
 // Whether every pose may add any number of whole turns on this axis.

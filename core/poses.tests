@@ -74,6 +74,27 @@ test "at lock the outer axes share a turn that's too fast for one" {
   expect poses_for(21, -90, 0, endless).near(from, step).is_empty()
 }
 
+fn reach_of(steps: Steps) -> Reach { [steps[0], steps[1], steps[2]] }
+
+test "a flip may change solution or go any number of turns, as far as each motor's reach" {
+  from = poses_for(0, -80, 0, endless).only(degrees(0, -80, 0))
+  far = degrees(each(10, 370, 360_010), -80, 0)
+  target = each(far, degrees(180, -100, -540))
+  to = poses_for(10, -80, 0, endless).only(target)
+
+  var reach = reach_of([target[0], -80 * angles.degree - target[1], -target[2]])
+  expect to.in_reach(from, reach).nearest(home) == target
+  reach[0] -= 1
+  expect to.in_reach(from, reach).is_empty()
+}
+
+test "the longest reach gets from one end of the widest limits to the other" {
+  limits = [between(-1_000_000_000_000, 1_000_000_000_000), none, none]
+  all = poses_for(0, -90, 0, limits)
+  (low, high) = (degrees(-999_999_999_720, -90, 0), degrees(999_999_999_720, -90, 0))
+  expect all.in_reach(all.only(low), [pace.longest_reach; 3]).nearest(high) == high
+}
+
 test "a long spin at lock doesn't multiply the patches" {
   limits = [between(-720, 720), between(-120, 120), between(-720, 720)]
   var reach = poses_for(0, -80, 0, limits)

@@ -33,6 +33,19 @@ pub fn Turns.shifted(self, by: [Int; 3]) -> Turns {
   }
 }
 
+// Returns the turns that are within `by` of these on every axis.
+pub fn Turns.widened(self, by: [Int; 3]) -> Turns {
+  proved require @is_valid() and angles.are_steps(by)
+  claim result.is_valid() and result.is_endless_like(self)
+  claim every counts: Point {
+    result.has(counts) == any other: Point { @has(other) and angles.are_within(other, counts, by) }
+  }
+
+  var wider = @with_outer(@outer().widened(by[0], by[2]))
+  wider.axes[1] = @axes[1].map(span => span.widened(by[1]))
+  wider
+}
+
 // Returns the turns that both allow, or none if there aren't any.
 pub fn Turns.intersection(self, other: Turns) -> Turns? {
   proved require @is_valid() and other.is_valid()
