@@ -108,6 +108,23 @@ pub fn Octagon.union(self, other: Octagon) -> Octagon? {
   if is_exact { hull.tightened() } else { none }
 }
 
+// Returns octagons that have just the pairs that `other` doesn't. They may be empty, or have slack.
+pub fn Octagon.without(self, other: Octagon) -> List<Octagon> {
+  if other.tightened() is none { return [self] }
+  var parts = List<Octagon>(), rest = self
+  for x in rest.x.outside(other.x) { parts.push(Octagon { ..rest, x }) }
+  rest.x = rest.x.intersection(other.x)
+  for y in rest.y.outside(other.y) { parts.push(Octagon { ..rest, y }) }
+  rest.y = rest.y.intersection(other.y)
+  for sum in rest.sum.outside(other.sum) { parts.push(Octagon { ..rest, sum }) }
+  rest.sum = rest.sum.intersection(other.sum)
+  for difference in rest.difference.outside(other.difference) {
+    parts.push(Octagon { ..rest, difference })
+  }
+
+  parts
+}
+
 fn Octagon.includes(self, other: Octagon) -> Bool {
   claim if result {
     every x: Int {

@@ -73,3 +73,12 @@ test "a widened octagon has just the pairs that are near one of its own" {
     expect octagon.widened(x, y).pairs() == near.keys().sorted()
   }
 }
+
+test "what's left of an octagon has each pair that the other lacks, once" {
+  var rng = random.new(4)
+  for _ in 0..2000 {
+    (a, b) = (random_octagon(edit rng), random_octagon(edit rng))
+    expect a.without(b).flat_map(part => part.pairs()).sorted()
+      == a.pairs().filter(pair => not b.pairs().has(pair))
+  }
+}

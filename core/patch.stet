@@ -218,7 +218,7 @@ fn Patch.near_with_wraps(self, from: Patch, wraps: [Int; 3], steps: Steps) -> Pa
 }
 
 // Joins what it can, or a long stay at lock would multiply the patches at every sample.
-fn add(edit patches: List<Patch>, part: Patch) {
+pub fn add(edit patches: List<Patch>, part: Patch) {
   proved require part.is_valid() and are_valid(patches, part.slope)
   claim every pose: Point {
     any_has(patches, pose) == (any_has(old patches, pose) or part.has(pose))
@@ -255,6 +255,33 @@ fn add(edit patches: List<Patch>, part: Patch) {
 
   patches.retain(other => not joined.covers(other))
   patches.push(joined)
+}
+
+// Whether each of these poses is in one of the patches, which are for the same sample and limits.
+pub fn Patch.is_covered_by(self, patches: [Patch]) -> Bool {
+  proved require @is_valid() and are_valid(patches, @slope)
+
+  if patches.any(other => other.covers(self)) { return true }
+  var left: List<Patch> = [self]
+  for other in patches { left = left.flat_map(part => part.without(other)) }
+  left.is_empty()
+}
+
+fn Patch.without(self, other: Patch) -> List<Patch> {
+  proved require @is_valid() and other.is_valid()
+  claim are_valid(result, @slope)
+
+  slide = @slide.intersection(other.slide)
+  if @base != other.base or slide.is_empty() or @turns.intersection(other.turns) is none {
+    return [self]
+  }
+
+  var parts = @turns.without(other.turns).map(turns => Patch { ..self, slide, turns })
+  for rest in @slide.outside(slide) {
+    if not rest.is_empty() { parts.push(Patch { ..self, slide: rest }) }
+  }
+
+  parts
 }
 
 // Both patches have to be for the same sample, so that their slopes are equal.

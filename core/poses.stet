@@ -220,6 +220,15 @@ pub fn PoseSet.comes_within(self, from: PoseSet, steps: Steps) -> Bool {
   @patches.any(part => from.patches.any(source => part.comes_within(source, steps)))
 }
 
+// Adds the poses of `other`, which is for the same sample and limits. Returns whether any was new.
+pub fn PoseSet.add_all(edit self, other: PoseSet) -> Bool {
+  require @solutions == other.solutions
+
+  new = other.patches.filter(part => not part.is_covered_by(@patches))
+  for part in new { patch.add(edit @patches, part) }
+  not new.is_empty()
+}
+
 // Returns the set that holds just `pose`, which has to be one of this set's.
 pub fn PoseSet.only(self, pose: Pose) -> PoseSet {
   claim identical(result.solutions, @solutions)

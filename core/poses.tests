@@ -95,6 +95,19 @@ test "the longest reach gets from one end of the widest limits to the other" {
   expect all.in_reach(all.only(low), [pace.longest_reach; 3]).nearest(high) == high
 }
 
+test "a set knows poses that it already has, even if it holds them in other patches" {
+  wide = between(-1000, 1000)
+  all = poses_for(0, -90, 0, [wide, wide, wide])
+  start = all.only(degrees(0, -90, 0))
+  var known = all.in_reach(start, reach_of(degrees(500, 400, 700)))
+  expect not known.add_all(all.in_reach(start, reach_of(degrees(500, 0, 100))))
+  expect not known.add_all(all.in_reach(start, reach_of(degrees(499, 360, 700))))
+
+  further = each(degrees(501, 0, 700), degrees(0, 720, 0))
+  expect known.add_all(all.in_reach(start, reach_of(further)))
+  expect not known.add_all(all.in_reach(start, reach_of(further)))
+}
+
 test "a long spin at lock doesn't multiply the patches" {
   limits = [between(-720, 720), between(-120, 120), between(-720, 720)]
   var reach = poses_for(0, -80, 0, limits)

@@ -90,6 +90,26 @@ pub fn Turns.union(self, other: Turns) -> Turns? {
   @with_outer(try @outer().union(other.outer()))
 }
 
+// Returns the turns that `other` doesn't allow. The two have to overlap, and be endless alike.
+pub fn Turns.without(self, other: Turns) -> List<Turns> {
+  var parts = List<Turns>(), rest = self
+  if @axes[1] is some(mine) and other.axes[1] is some(theirs) {
+    for middle in mine.outside(theirs) {
+      if not middle.is_empty() {
+        parts.push(Turns { ..self, axes: [@axes[0], middle, @axes[2]] })
+      }
+    }
+
+    rest.axes[1] = mine.intersection(theirs)
+  }
+
+  for outer in @outer().without(other.outer()) {
+    if outer.tightened() is some(tight) { parts.push(rest.with_outer(tight)) }
+  }
+
+  parts
+}
+
 pub fn Turns.covers(self, other: Turns) -> Bool {
   claim if result and @is_valid() {
     every counts: Point {
