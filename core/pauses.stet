@@ -1,0 +1,49 @@
+// With timing, a flip has to fit in a pause. A step keeps to the speeds too, so whatever the gimbal
+// can do in a pause, it can do with one flip across all of it.
+
+import ./pace { Pace }
+import ./poses { PoseSet }
+import ./span { Span }
+
+// Returns the first and last sample of each unbroken series of moves that may be flips.
+pub fn find(may_flip: [Bool]) -> List<Span> {
+  claim are_in_order(result) and every pause in result { is_free(pause, may_flip) }
+
+  var pauses = List<Span>()
+  for at in 1..may_flip.size {
+    if not may_flip[at] { continue }
+    if pauses.last()?.high == at - 1 {
+      pauses[pauses.size - 1].high = at
+    } else {
+      pauses.push(Span { low: at - 1, high: at })
+    }
+  }
+
+  pauses
+}
+
+// Returns the poses that steps lead to from these, on the way from one sample to another. That may
+// be backward in time.
+pub fn walk(take poses: PoseSet, from: Int, to: Int, choices: [PoseSet], pace: Pace) -> PoseSet {
+  var at = from
+  while at != to and not poses.is_empty() {
+    next = at + (to - at).sign()
+    poses = choices[next].near(poses, pace.steps(max(at, next)))
+    at = next
+  }
+
+  poses
+}
+
+// The span has at least one move, and each of its moves may be a flip.
+pub spec fn is_free(moves: Span, may_flip: [Bool]) -> Bool {
+  0 <= moves.low < moves.high < may_flip.size
+    and every at in moves.low + 1..=moves.high { may_flip[at] }
+}
+
+// No two have a move in common, though one may start at the sample where another ends.
+pub spec fn are_in_order(spans: [Span]) -> Bool {
+  every i in 0..spans.size {
+    every j in 0..i { spans[j].high <= spans[i].low }
+  }
+}
