@@ -29,7 +29,8 @@ pub data Conflict {
   clearance: Degrees,
 
   // The window's first sample that can't be reached without a flip, or the one just after the
-  // window.
+  // window. If the gimbal can't be back on the track by the end of the pause before the window,
+  // it's that pause's last sample.
   sample: Int,
 }
 

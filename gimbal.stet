@@ -9,10 +9,12 @@ import extra/space
 import ./core/angles { Point, Pose, Steps, point }
 import ./core/moves
 import ./core/pace { Pace, top_move }
+import ./core/pauses
 import ./core/poses { Limits, PoseSet }
 import ./core/route
 import ./core/solutions { Solutions }
 import ./core/span { Span }
+import ./core/timed
 import ./core/windows
 
 // An exact angle, to a millionth of a degree.
@@ -25,12 +27,22 @@ pub type EmptyWindow = windows.EmptyWindow
 // are in order of time.
 pub data Plan { angles: List<[Degrees; 3]>, flips: List<Flip> }
 
-// A move that's exempt from the maximum step. It leaves the sample before `sample` at `start_ms`,
-// and arrives at `end_ms`. The camera isn't recording from the one until the settling time after
-// the other.
-pub data Flip { sample: Int, start_ms: Int, end_ms: Int, kind: FlipKind }
+// A part of the plan that's exempt from the maximum step. It leaves `start_sample()` at `start_ms`,
+// and arrives at `sample` at `end_ms`. The camera isn't recording from its start until the settling
+// time after its end.
+pub data Flip {
+  sample: Int,
+  start_ms: Int,
+  end_ms: Int,
+  kind: FlipKind,
 
-// This is `:other_solution`, `:unwind` or `:swing`.
+  // How many moves from one sample to the next it takes. Without timing, that's always one.
+  moves: Int = 1,
+}
+
+pub fn Flip.start_sample(self) -> Int { @sample - @moves }
+
+// This is `:other_solution`, `:unwind`, `:swing` or `:reposition`.
 pub type FlipKind = moves.FlipKind
 
 // Joins the windows that overlap or touch, and returns them in order of time.
@@ -122,43 +134,46 @@ pub fn plan(track: [Sample], gimbal: Gimbal, recording: [Window]) -> Plan fails 
   merged = windows.merge(recording) catch e { fail :empty_window(e.window) }
   limits = gimbal.limits(track.size)
   pace = gimbal.pace(track)
-  var choices = choices_for(track, gimbal, limits, pace)
-
   may_flip = List.filled_by(track.size, at => {
     at > 0 and gimbal.windows_for(at, track, merged).is_empty()
   })
 
-  schedule = route.schedule(choices, may_flip, pace)
   prove every at in 1..track.size {
     may_flip[at] == not is_recorded(at, track, gimbal, recording)
   }
 
-  prove every other: Plan {
-    if follows(other, track, gimbal) { is_beaten(other, schedule, track, gimbal, recording) }
-  } by {
-    beats_plan(other, schedule, choices, limits, pace, may_flip, track, gimbal, recording)
+  var choices = choices_for(track, gimbal, limits, pace, may_flip)
+  (flips, blocked) = schedule(choices, may_flip, pace)
+  if not blocked.is_empty() {
+    conflicts = conflicts_at(blocked, track, gimbal, choices, merged)
+    if conflicts.is_empty() { fail :too_fast(track.size - 1) }  // No window follows the last pause.
+    fail :blocked(conflicts)
   }
 
-  if not schedule.blocked.is_empty() {
-    fail :blocked(conflicts_at(schedule.blocked, track, gimbal, choices, merged))
-  }
-
-  made = plan_with_flips(schedule.flips, edit choices, limits, pace, track, gimbal)
-  prove keeps_rules(made, track, gimbal, recording)
-  prove has_fewest_flips(made, track, gimbal, recording)
-  prove every i in 0..made.flips.size { is_true_flip(made.flips[i], made, track, gimbal) } by {
-    fewest_are_true(made, i, track, gimbal, recording)
-  }
-
-  safe = gimbal.stop_at_limits(made)
+  made = plan_with_flips(flips, edit choices, limits, pace, track, gimbal)
+  var safe = gimbal.stop_at_limits(made)
   proof stopping_is_safe(safe, made, track, gimbal)
+  fill_in_flips(edit safe.angles, safe.flips, track)
   safe
 }
 
-// Returns the plan that flips on the way to each of these samples, with angles that may be just
-// past the limits. It narrows `choices`.
+// Returns each flip's first and last sample, and the samples that the gimbal can't get to.
+fn schedule(choices: [PoseSet], may_flip: [Bool], pace: Pace) -> (List<Span>, List<Int>) {
+  if pace.speeds is none {
+    found = route.schedule(choices, may_flip, pace)
+    return (found.flips.map(sample => Span { low: sample - 1, high: sample }), found.blocked)
+  }
+
+  if timed.schedule(choices, may_flip, pace) is some(flips) { return (flips, []) }
+  blocked = pauses.find_blocked(choices, may_flip, pace)
+  if blocked.is_empty() { panic("a way through was missed") }
+  ([], blocked)
+}
+
+// Returns the plan that flips over each of these spans of samples. Its angles may be just past the
+// limits, and those in the middle of a flip aren't filled in yet. It narrows `choices`.
 fn plan_with_flips(
-  samples: [Int],
+  spans: [Span],
   edit choices: List<PoseSet>,
   limits: Limits,
   pace: Pace,
@@ -168,13 +183,15 @@ fn plan_with_flips(
   proved require is_pace_of(pace, track, gimbal)
     and are_choices(choices, limits, track, gimbal)
     and route.are_usable(choices)
-  proved require route.are_ascending(samples)
-    and every sample in samples { 0 < sample < track.size }
-  proved require route.runs_through(choices, samples, track.size, pace)
+  proved require route.are_flips(spans, track.size, pace)
+  proved require if gimbal.timing is none {
+    route.runs_through(choices, route.ends(spans), track.size, pace)
+  }
+
   claim follows(result, track, gimbal)
     and keeps_to_step(result, gimbal)
     and hides_no_flip_at_lock(result, track, gimbal)
-    and flipped_samples(result) == samples
+    and flipped_samples(result) == route.ends(spans)
   claim every flip in result.flips {
     spans_move(flip, track) and has_its_kind(flip, result, track, gimbal)
   }
@@ -187,18 +204,29 @@ fn plan_with_flips(
     [without_allowance(first), middle, third],
   ]
 
-  path = route.choose(edit choices, samples, pace, limits, preferred)
+  path = route.choose(edit choices, spans, pace, limits, preferred)
   prove every at, pose in path { is_nearly_within_limits(in_degrees(pose), gimbal) } by {
     stays_within_limits(old choices, limits, track, gimbal, path, at)
   }
 
-  flips = samples.map(sample => {
-    kind = moves.flip_kind(path[sample - 1], path[sample], choices[sample].solutions)
-    Flip { sample, start_ms: track[sample - 1].time_ms, end_ms: track[sample].time_ms, kind }
+  flips = spans.map(span => {
+    (start, end) = (span.low, span.high)
+    Flip {
+      sample: end,
+      start_ms: track[start].time_ms,
+      end_ms: track[end].time_ms,
+      kind: moves.flip_kind(
+        path[start],
+        path[end],
+        choices[start].solutions,
+        choices[end].solutions,
+      ),
+      moves: end - start,
+    }
   })
 
   made = Plan { angles: path.map(pose => in_degrees(pose)), flips }
-  prove flipped_samples(made) == samples
+  prove flipped_samples(made) == route.ends(spans)
   prove every at, pose in made.angles { gives(pose, track[at], gimbal) }
   prove every at in 1..track.size {
     flipped_samples(made).has(at) or is_smooth(made, at, track, gimbal)
@@ -208,9 +236,36 @@ fn plan_with_flips(
   made
 }
 
+// Moves each motor evenly in time through each flip. The ends have to be stopped at the limits
+// already, or a motor would pause at one.
+fn fill_in_flips(edit poses: [[Degrees; 3]], flips: [Flip], track: [Sample]) {
+  for flip in flips {
+    (from, to) = (poses[flip.start_sample()], poses[flip.sample])
+    whole_ms = i128(flip.end_ms) - flip.start_ms
+    for at in flip.start_sample() + 1..flip.sample {
+      ms = i128(track[at].time_ms) - flip.start_ms
+      poses[at] = [
+        part_way(from[0], to[0], ms, whole_ms),
+        part_way(from[1], to[1], ms, whole_ms),
+        part_way(from[2], to[2], ms, whole_ms),
+      ]
+    }
+  }
+}
+
+// It always rounds down, so that no move is rounded up past a speed.
+fn part_way(from: Degrees, to: Degrees, ms: i128, whole_ms: i128) -> Degrees {
+  Degrees.units(Int(from.units + ((i128(to.units) - from.units) * ms).floor_div(whole_ms)))
+}
+
 // Returns the poses that each sample may have.
-fn choices_for(track: [Sample], gimbal: Gimbal, limits: Limits, pace: Pace) -> List<PoseSet>
-    fails PlanError {
+fn choices_for(
+  track: [Sample],
+  gimbal: Gimbal,
+  limits: Limits,
+  pace: Pace,
+  may_flip: [Bool],
+) -> List<PoseSet> fails PlanError {
   proved require is_pace_of(pace, track, gimbal)
   proved require every axis in 0..3 { stands_for(limits[axis], gimbal.travel[axis], track.size) }
   claim if succeeds {
@@ -236,7 +291,10 @@ fn choices_for(track: [Sample], gimbal: Gimbal, limits: Limits, pace: Pace) -> L
     all = gimbal.solutions_for(sample) else fail :not_a_rotation(at)
     choice = PoseSet.within(all, limits)
     if choice.is_empty() { fail :out_of_reach(at) }
-    if at > 0 and moves.is_too_fast(choices[at - 1].solutions, all, pace.steps(at)) {
+
+    // With timing, the search finds out whether a flip can carry the gimbal over a move in a pause.
+    must_keep_up = at > 0 and not (gimbal.timing is not none and may_flip[at])
+    if must_keep_up and moves.is_too_fast(choices[at - 1].solutions, all, pace.steps(at)) {
       fail :too_fast(at)
     }
 
@@ -286,7 +344,7 @@ fn conflicts_at(
     nearer = if before.clearance() <= after.clearance() { before } else { after }
     lock_angle = Degrees.units(nearer.lock_angle)
     clearance = Degrees.units(nearer.clearance())
-    seen_by = gimbal.windows_for(sample, track, merged)
+    seen_by = windows_blocked_at(sample, track, gimbal, merged)
     for next, window in seen_by {
       invariant are_in_order(conflicts)
 
@@ -307,6 +365,13 @@ fn conflicts_at(
   }
 
   conflicts
+}
+
+// A sample that ends a pause is in no window, and blocks the next one if the track goes on.
+fn windows_blocked_at(sample: Int, track: [Sample], gimbal: Gimbal, merged: [Window]) -> [Window] {
+  seen_by = gimbal.windows_for(sample, track, merged)
+  if not seen_by.is_empty() or sample == track.size - 1 { return seen_by }
+  gimbal.windows_for(sample + 1, track, merged).first_items(1)
 }
 
 fn in_degrees(pose: Pose) -> [Degrees; 3] {

@@ -169,10 +169,11 @@ spec fn is_true_flip(flip: Flip, made: Plan, track: [Sample], gimbal: Gimbal) ->
 }
 
 spec fn has_its_kind(flip: Flip, made: Plan, track: [Sample], gimbal: Gimbal) -> Bool {
-  at = flip.sample
-  0 < at < min(track.size, made.angles.size)
-    and gimbal.solutions_for(track[at]) is some(to)
-    and moves.is_kind(flip.kind, exact(made.angles[at - 1]), exact(made.angles[at]), to)
+  (start, end) = (flip.sample - flip.moves, flip.sample)
+  0 <= start < end < min(track.size, made.angles.size)
+    and gimbal.solutions_for(track[start]) is some(from)
+    and gimbal.solutions_for(track[end]) is some(to)
+    and moves.is_kind(flip.kind, exact(made.angles[start]), exact(made.angles[end]), from, to)
 }
 
 spec fn is_by_lock(sample: Sample, gimbal: Gimbal) -> Bool {

@@ -11,13 +11,19 @@ pub type FlipKind =
   | other_solution  // The outer axes go half a turn, and the middle one goes across the lock.
   | unwind          // An axis goes the long way around, to stay within its limits.
   | swing           // The outer axes have to hurry, because the track is near the lock.
+  | reposition      // The same, but away from the lock. Only a gimbal with timing has these.
 
-// `to` has to be one of `arriving`.
-pub fn flip_kind(from: Pose, to: Pose, arriving: Solutions) -> FlipKind {
-  claim is_kind(result, point(from), point(to), arriving)
+// `from` has to be one of `leaving`, and `to` one of `arriving`.
+pub fn flip_kind(from: Pose, to: Pose, leaving: Solutions, arriving: Solutions) -> FlipKind {
+  claim is_kind(result, point(from), point(to), leaving, arriving)
 
   if arriving.is_switch(from, to) { return :other_solution }
-  if [0, 1, 2].any(axis => (to[axis] - from[axis]).abs() > half_turn) { :unwind } else { :swing }
+  if [0, 1, 2].any(axis => (to[axis] - from[axis]).abs() > half_turn) { return :unwind }
+  if [leaving, arriving].any(end => end.is_locked or end.clearance() <= near_lock) {
+    :swing
+  } else {
+    :reposition
+  }
 }
 
 // Whether the track outruns the motors, through no fault of the limits or the lock. Calling such a
@@ -34,11 +40,20 @@ pub fn is_too_fast(from: Solutions, to: Solutions, steps: Steps) -> Bool {
     .comes_within(PoseSet.within(from, endless), angles.capped(steps, half_turn))
 }
 
-pub spec fn is_kind(kind: FlipKind, from: Point, to: Point, arriving: Solutions) -> Bool {
+pub spec fn is_kind(
+  kind: FlipKind,
+  from: Point,
+  to: Point,
+  leaving: Solutions,
+  arriving: Solutions,
+) -> Bool {
   match kind {
     :other_solution => arriving.switches(from, to)
     :unwind => not arriving.switches(from, to) and not are_near(from, to, half_turn)
-    :swing => not arriving.switches(from, to) and are_near(from, to, half_turn)
+    :swing | :reposition => not arriving.switches(from, to)
+      and are_near(from, to, half_turn)
+      and (kind is :swing)
+        == any end in [leaving, arriving] { end.is_locked or is_beside_lock(end) }
   }
 }
 

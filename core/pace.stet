@@ -60,6 +60,18 @@ pub spec fn are_in_reach(a: Point, b: Point, reach: Reach) -> Bool {
     and (a.third - b.third).abs() <= reach[2]
 }
 
+// The motors are fast enough to go from pose `a` at one sample to pose `b` at a later one.
+pub spec fn Pace.allows(self, from: Int, a: Point, to: Int, b: Point) -> Bool {
+  speeds = @speeds else return true
+  0 <= from <= to < @times.size and are_in_time(a, b, speeds, @times[to] - @times[from])
+}
+
+pub spec fn are_in_time(a: Point, b: Point, speeds: Speeds, ms: Int) -> Bool {
+  (a.first - b.first).abs() <= top_move(speeds[0], ms)
+    and (a.middle - b.middle).abs() <= top_move(speeds[1], ms)
+    and (a.third - b.third).abs() <= top_move(speeds[2], ms)
+}
+
 pub spec fn Pace.is_valid(self) -> Bool {
   @max_step >= 0
     and (if @speeds is some(speeds) {

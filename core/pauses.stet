@@ -22,6 +22,32 @@ pub fn find(may_flip: [Bool]) -> List<Span> {
   pauses
 }
 
+// Follows every pose that the gimbal could have, with a flip across each pause. It returns each
+// sample at which none is left, which is in a window or ends a pause, and goes on from any pose
+// there.
+pub fn find_blocked(choices: [PoseSet], may_flip: [Bool], pace: Pace) -> List<Int> {
+  var blocked = List<Int>()
+  if choices.is_empty() { return blocked }
+  var poses = choices[0], last = 0
+  for at in 1..choices.size {
+    if may_flip[at] and may_flip.get(at + 1) == true { continue }
+    poses = if may_flip[at] {
+      choices[at].in_reach(poses, pace.reach(last, at))
+    } else {
+      choices[at].near(poses, pace.steps(at))
+    }
+
+    if poses.is_empty() {
+      blocked.push(at)
+      poses = choices[at]
+    }
+
+    last = at
+  }
+
+  blocked
+}
+
 // Returns the poses that steps lead to from these, on the way from one sample to another. That may
 // be backward in time.
 pub fn walk(take poses: PoseSet, from: Int, to: Int, choices: [PoseSet], pace: Pace) -> PoseSet {

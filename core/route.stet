@@ -1,17 +1,23 @@
-// Chooses one pose for each sample, with as few flips as possible. A flip is known by the sample
-// that it arrives at.
+// Chooses one pose for each sample, with as few flips as possible. A schedule knows a flip by the
+// sample that it arrives at. With timing a flip may take several moves, and timed.stet schedules
+// it.
 
 part proofs/route
 
 import ./angles { Point, Pose, half_turn, point }
-import ./pace { Pace }
+import ./pace { Pace, Reach, are_in_reach }
+import ./pauses { are_in_order }
 import ./poses { Limits, PoseSet, are_tighter }
 import ./solutions { is_step }
+import ./span { Span }
 
 const home: Pose = [0, 0, 0]
 
 // `blocked` has the samples that can only be reached by a flip that isn't allowed.
 pub data Schedule { flips: List<Int>, blocked: List<Int> }
+
+// How the gimbal gets to a sample. A flip has the sample that it starts from.
+type Arrival = step | flip(Int) | mid_flip
 
 // Follows all the possible poses until none is left, and then goes back to the last chance to flip.
 // A flip may end on any pose, so no earlier one could have got further. Each sample is visited at
@@ -108,19 +114,21 @@ fn run_end(choices: [PoseSet], start: Int, pace: Pace) -> Int {
   choices.size
 }
 
-// Returns a pose for each sample, given the flips of a schedule in which nothing is blocked.
+// Returns a pose for each sample, given the first and last sample of each flip in a schedule that
+// gets through. The samples between those two repeat the first one's pose.
 // `choices` has all the poses within `limits`, and is used up. The samples at lock keep within the
 // first of the `preferred` limits that leaves a way through.
 pub fn choose(
   edit choices: List<PoseSet>,
-  flips: [Int],
+  flips: [Span],
   pace: Pace,
   limits: Limits,
   preferred: [Limits],
 ) -> List<Pose> {
   proved require is_pace_for(pace, choices)
     and are_usable(choices)
-    and runs_through(choices, flips, choices.size, pace)
+    and are_flips(flips, choices.size, pace)
+  proved require if pace.speeds is none { runs_through(choices, ends(flips), choices.size, pace) }
   proved require every choice in choices { choice.is_all_within(limits) }
   proved require every tighter in preferred { are_tighter(tighter, limits) }
   claim is_way_through(result, old choices, flips, pace)
@@ -134,12 +142,12 @@ pub fn choose(
       and every choice in choices { choice.is_all_within(limits) }
 
     tighten_at_lock(edit choices, tighter)
-    if follow(edit choices, flips, pace) is some(route) { return route }
+    if follow(edit choices, flips, pace, limits) is some(route) { return route }
     for edit choice in choices { choice = PoseSet.within(choice.solutions, limits) }
   }
 
-  proof runs_through_same(old choices, choices, flips, pace)
-  follow(edit choices, flips, pace) else panic("the schedule found a way through")
+  proof if pace.speeds is none { runs_through_same(old choices, choices, ends(flips), pace) }
+  follow(edit choices, flips, pace, limits) else panic("the schedule found a way through")
 }
 
 // A sample that has no pose within the `tighter` limits keeps those that it has.
@@ -159,10 +167,16 @@ fn tighten_at_lock(edit choices: List<PoseSet>, tighter: Limits) {
 
 // Returns a pose for each sample, or none if there's no way through with just these flips.
 // It narrows `choices` in place, since a copy would double a long track's memory.
-fn follow(edit choices: List<PoseSet>, flips: [Int], pace: Pace) -> List<Pose>? {
-  spec has_way = runs_through(old choices, flips, old choices.size, pace)
+fn follow(edit choices: List<PoseSet>, flips: [Span], pace: Pace, limits: Limits) -> List<Pose>? {
+  spec has_way =
+    pace.speeds is none and runs_through(old choices, ends(flips), old choices.size, pace)
 
   proved require is_pace_for(pace, choices) and are_usable(choices)
+  proved require are_flips(flips, choices.size, pace)
+  proved require every axis in 0..3 {
+    if limits[axis] is none { is_endless(choices, axis) }
+  }
+
   claim if has_way { result is not none }
   claim if result is some(route) { is_way_through(route, old choices, flips, pace) }
   claim are_alike(choices, old choices)
@@ -170,62 +184,74 @@ fn follow(edit choices: List<PoseSet>, flips: [Int], pace: Pace) -> List<Pose>? 
   // An endless axis starts within half a turn of zero, and moves at most that for each sample.
   claim if result is some(route) {
     every axis in 0..3 {
-      if is_endless(old choices, axis) { gains_half_turns(route, axis) }
+      if limits[axis] is none { gains_half_turns(route, axis) }
     }
   }
 
-  var is_flip = List.filled(choices.size, false)
-  for done, flip in flips {
-    invariant every at, marked in is_flip { marked == flips[..done].has(at) }
-
-    is_flip[flip] = true
-  }
+  arrivals = arrivals_for(flips, choices.size)
 
   // If there's a way, steps lead to some pose of the last sample.
   proof if has_way and not choices.is_empty() {
-    starts_alive(choices, flips, choices.size - 1, pace)
+    starts_alive(choices, ends(flips), choices.size - 1, pace)
   }
 
   // Dead ends are dropped first, so that any pose that's left will last until the next flip.
   for at in reverse 1..choices.size {
     invariant are_narrowed(choices, old choices)
-    invariant every left in 0..at - 1 { identical(choices[left], (old choices)[left]) }
-    invariant every done in max(at - 1, 0)..choices.size { has_a_pose(choices[done]) }
+    invariant if has_way {
+      every left in 0..at - 1 { identical(choices[left], (old choices)[left]) }
+    }
+
+    invariant every choice in choices { has_a_pose(choice) }
     invariant every done in at..choices.size {
-      is_flip[done] or leads_on(choices[done - 1], choices[done], pace.steps_to(done))
+      arrivals[done] is not :step or leads_on(choices[done - 1], choices[done], pace.steps_to(done))
     }
 
     // Dropping dead ends never loses that way.
     invariant if has_way and not choices.is_empty() {
-      is_alive(choices[at - 1], old choices, flips, at - 1, pace)
+      is_alive(choices[at - 1], old choices, ends(flips), at - 1, pace)
     }
 
-    if not is_flip[at] {
+    if arrivals[at] is :step {
       choices[at - 1] = choices[at - 1].near(choices[at], pace.steps(at))
       proof if has_way {
-        stays_alive(choices[at - 1], choices[at], old choices, flips, at, pace)
+        stays_alive(choices[at - 1], choices[at], old choices, ends(flips), at, pace)
       }
 
       if choices[at - 1].is_empty() { return none }
+    } else if arrivals[at] is :flip(start) and pace.speeds is not none {
+      choices[start] = choices[start].in_reach(choices[at], pace.reach(start, at))
+      if choices[start].is_empty() { return none }
     } else {
-      proof if has_way { starts_alive(old choices, flips, at - 1, pace) }
+      proof if has_way { starts_alive(old choices, ends(flips), at - 1, pace) }
     }
   }
 
   var route = List<Pose>(), pose = home
   for at, choice in choices {
     invariant route.size == at and pose == if at == 0 { home } else { route[at - 1] }
-    invariant every done, chosen in route { choices[done].has(point(chosen)) }
+    invariant every done, chosen in route {
+      if arrivals[done] is :mid_flip {
+        done > 0 and chosen == route[done - 1]
+      } else {
+        choices[done].has(point(chosen))
+      }
+    }
+
     invariant every done in 1..at {
-      is_flip[done]
+      arrivals[done] is not :step
         or is_step_to(old choices, done, point(route[done - 1]), point(route[done]), pace)
     }
 
     invariant every axis in 0..3 {
-      if is_endless(old choices, axis) { gains_half_turns(route, axis) }
+      if limits[axis] is none { gains_half_turns(route, axis) }
     }
 
-    next = if at == 0 or is_flip[at] {
+    next: Pose? = if arrivals[at] is :mid_flip {
+      pose
+    } else if arrivals[at] is :flip(start) and pace.speeds is not none {
+      land(choice, choices[start], pose, pace.reach(start, at), limits)
+    } else if at == 0 or arrivals[at] is :flip(_) {
       choice.nearest(pose)
     } else {
       steps = choice.near(choices[at - 1].only(pose), pace.steps(at))
@@ -254,12 +280,39 @@ fn follow(edit choices: List<PoseSet>, flips: [Int], pace: Pace) -> List<Pose>? 
     }
 
     // This is what shows that the claims don't rest on the panic.
-    prove next is not none
+    prove if pace.speeds is none { next is not none }
     pose = next else panic("the dead ends were dropped")
     route.push(pose)
   }
 
   route
+}
+
+fn arrivals_for(flips: [Span], samples: Size) -> List<Arrival> {
+  var arrivals = List.filled(samples, Arrival.step)
+  for flip in flips {
+    for at in flip.low + 1..flip.high { arrivals[at] = :mid_flip }
+    arrivals[flip.high] = :flip(flip.low)
+  }
+
+  arrivals
+}
+
+// Returns the nearest of the poses `to` that a flip can reach from `pose`, which is one of `from`.
+fn land(to: PoseSet, from: PoseSet, pose: Pose, reach: Reach, limits: Limits) -> Pose? {
+  // Ties are settled as they are without timing, unless the speeds rule that out.
+  nearest = try to.nearest(pose)
+  if [0, 1, 2].all(axis => (i128(nearest[axis]) - pose[axis]).abs() <= reach[axis]) {
+    return nearest
+  }
+
+  // An endless axis never has to go the long way around.
+  var needed = reach
+  for axis, limit in limits {
+    if limit is none { needed[axis] = min(reach[axis], half_turn) }
+  }
+
+  to.in_reach(from.only(pose), needed).nearest(pose)
 }
 
 // Whether the gimbal can go from `a` to `b` without a flip, as it arrives at this sample.
@@ -274,13 +327,37 @@ pub spec fn is_step_to(choices: [PoseSet], sample: Int, a: Point, b: Point, pace
     )
 }
 
-// The route has one of each sample's poses, and every move but these flips is a step.
-pub spec fn is_way_through(route: [Pose], choices: [PoseSet], flips: [Int], pace: Pace) -> Bool {
+// The route has one of each sample's poses, but for those in the middle of a flip. Every move
+// outside the flips is a step, and with timing, each flip keeps to the speeds.
+pub spec fn is_way_through(route: [Pose], choices: [PoseSet], flips: [Span], pace: Pace) -> Bool {
   route.size == choices.size
-    and (every at, pose in route { choices[at].has(point(pose)) })
+    and (every at, pose in route { is_mid_flip(flips, at) or choices[at].has(point(pose)) })
     and (every at in 1..route.size {
-      flips.has(at) or is_step_to(choices, at, point(route[at - 1]), point(route[at]), pace)
+      is_flipping(flips, at)
+        or is_step_to(choices, at, point(route[at - 1]), point(route[at]), pace)
     })
+    and every flip in flips {
+      0 <= flip.low < flip.high < route.size
+        and pace.allows(flip.low, point(route[flip.low]), flip.high, point(route[flip.high]))
+    }
+}
+
+// They're in order, and only take more than one move if there's timing.
+pub spec fn are_flips(flips: [Span], samples: Int, pace: Pace) -> Bool {
+  are_in_order(flips) and every flip in flips {
+    0 <= flip.low < flip.high < samples and (pace.speeds is not none or flip.high == flip.low + 1)
+  }
+}
+
+pub spec fn ends(flips: [Span]) -> [Int] { flips.map(flip => flip.high) }
+
+// The move to this sample is part of a flip.
+pub spec fn is_flipping(flips: [Span], sample: Int) -> Bool {
+  any flip in flips { flip.low < sample <= flip.high }
+}
+
+pub spec fn is_mid_flip(flips: [Span], sample: Int) -> Bool {
+  any flip in flips { flip.low < sample < flip.high }
 }
 
 // They're for the same samples, whichever of those samples' poses they have.

@@ -5,7 +5,9 @@ fn pace_for(samples: Size) -> Pace {
 }
 
 fn route_through(take choices: List<PoseSet>, flips: [Int]) -> List<Pose> {
-  follow(edit choices, flips, pace_for(choices.size)) else panic("there's no way through")
+  spans = flips.map(flip => Span { low: flip - 1, high: flip })
+  follow(edit choices, spans, pace_for(choices.size), [between(-270, 270); 3])
+    else panic("there's no way through")
 }
 
 // The pan can't get past 180 degrees, which it reaches at the third sample.
@@ -46,4 +48,14 @@ test "a stay at lock is used to line up for the way out" {
   expect schedule([enter, down, leave], [false; 3], pace_for(3)).blocked == [2]
   expect route_through([enter, down, down, leave], [])
     == [degrees(0, -80, 0), degrees(30, -90, -30), degrees(60, -90, -60), degrees(90, -80, -90)]
+}
+
+test "with timing, a flip starts and ends on poses that are in reach of each other" {
+  limits = [between(-180, 400), between(-90, 90), between(-45, 45)]
+  var choices = [0, 90, 300, 330, 360, 390].map(yaw => poses_for(yaw, 0, 0, limits))
+  choices[5] = choices[5].only(degrees(390, 0, 0))
+  (speed, start) = each((150_000, 0), (149_999, 360))
+  pace = Pace { ..pace_for(6), speeds: [speed; 3] }
+  route = follow(edit choices, [Span { low: 0, high: 2 }], pace, limits) else panic("there's a way")
+  expect route.map(pose => pose[0] / angles.degree) == [start, start, 300, 330, 360, 390]
 }

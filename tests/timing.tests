@@ -1,6 +1,6 @@
 // The owner's shots, on the owner's drone with its timing.
 
-import gimbal { Conflict, Gimbal, Sample, Timing, Window, plan }
+import gimbal { Conflict, Degrees, FlipKind, Gimbal, Plan, Sample, Timing, Window, plan }
 
 const drone = Gimbal {
   order: :zyx,
@@ -26,6 +26,14 @@ fn panning(pans: [F64], tilt: F64 = 0.0, apart_ms: Int = 500) -> List<Sample> {
 }
 
 fn window(start_ms: Int, end_ms: Int) -> Window { Window { start_ms, end_ms } }
+
+const two_takes = [window(0, 2000), window(8001, 10001)]
+
+fn flip_times(made: Plan) -> List<(FlipKind, Int, Int)> {
+  made.flips.map(flip => (flip.kind, flip.start_ms, flip.end_ms))
+}
+
+fn angles_of(made: Plan, axis: Int) -> List<Degrees> { made.angles.map(angles => angles[axis]) }
 
 test "a motor's step is what its speed allows, if that's less than the maximum" {
   shot = window(0, 1000)
@@ -66,15 +74,73 @@ test "a negative settling time is refused" {
   expect plan([], with_settling(-1), []) fails :negative_settling
 }
 
-test "a flip ends more than the settling time before a window" {
-  (settling_ms, end_ms) = each((0, 8000), (500, 7500), (501, 7000))
-  made = plan(under_the_drone(), with_settling(settling_ms), [window(0, 2000), window(8001, 10001)])
-  expect made.flips.map(flip => flip.end_ms) == [end_ms]
-}
-
 test "a move counts as in every window in its settling time, and each is reported once" {
   takes = [window(2000, 2100), window(2200, 2300), window(2400, 2500)]
   conflicts = takes.map(seen => Conflict { window: seen, lock_angle: -90, clearance: 5, sample: 1 })
   rig = with_settling(each(1900, Int.max_value()))
   expect plan(panning([0.0, 20.0, 40.0, 60.0], -85.0), rig, takes) fails :blocked(conflicts)
+}
+
+test "a flip gets the time that the motors need, and they move evenly" {
+  made = plan(under_the_drone(), drone, two_takes)
+  expect flip_times(made) == [(:other_solution, 6000, 8000)]
+  expect (made.flips[0].start_sample(), made.flips[0].sample) == (12, 16)
+  expect angles_of(made, 1)[12..=16] == [-105, -92.5, -80, -67.5, -55]
+  outer = angles_of(made, each(0, 2))[12..=16]
+  expect outer == [0, 45, 90, 135, 180] or outer == [0, -45, -90, -135, -180]
+  expect flip_times(plan(under_the_drone(), drone, [window(0, 2000), window(9900, 10001)]))
+    == [(:other_solution, 7500, 9500)]
+}
+
+test "a settling time brings a flip forward, and a slower motor makes it longer" {
+  (rig, start_ms, end_ms) = each(
+    (with_settling(500), 5500, 7500),
+    (with_settling(501), 5000, 7000),
+    (with_speeds([90, 60, 60]), 5000, 8000),
+    (Gimbal { ..drone, timing: none }, 7500, 8000),
+  )
+
+  expect flip_times(plan(under_the_drone(), rig, two_takes))
+    == [(:other_solution, start_ms, end_ms)]
+}
+
+test "a pause that's too short for the flip blocks the next window" {
+  (first, second) =
+    each((window(0, 6500), window(8001, 10001)), (window(0, 5000), window(6001, 10001)))
+  expect plan(under_the_drone(), drone, [first, second]) fails :blocked([
+    Conflict { window: second, lock_angle: -90, clearance: 30, sample: 16 },
+  ])
+}
+
+test "a jump to a new mark is a reposition in a pause, and too fast in a window" {
+  track = panning(List.filled_by(11, at => if at < 5 { 0.0 } else { 90.0 }), -10.0)
+  made = plan(track, drone, [window(0, 500), window(4500, 5001)])
+  expect flip_times(made) == [(:reposition, 2000, 3000)] and made.angles[5] == [45, -10, 0]
+  expect flip_times(plan(track, drone, [window(0, 500), window(2501, 5001)]))
+    == [(:reposition, 1500, 2500)]
+  expect plan(track, drone, [window(0, 5001)]) fails :too_fast(5)
+}
+
+test "an unwind meets the track where it has got to" {
+  track = panning(List.filled_by(45, at => 15.0 * F64(at)))
+  made = plan(track, drone, [window(0, 8000), window(15000, 22001)])
+  expect flip_times(made) == [(:unwind, 10500, 13500)]
+  expect angles_of(made, 0)[21..=27] == [315, 270, 225, 180, 135, 90, 45]
+  expect made.angles[44][0] == 300
+}
+
+test "one swing covers several long moves" {
+  track = panning([0.0, 0.0, 0.0, 20.0, 100.0, 120.0, 120.0, 120.0], -85.0)
+  takes = [window(0, 500), window(3400, 4000)]
+  made = plan(track, drone, takes)
+  expect flip_times(made) == [(:swing, 1000, 2500)]
+  expect angles_of(made, 0)[2..=5] == [0, 40, 80, 120]
+  expect flip_times(plan(track, Gimbal { ..drone, timing: none }, takes))
+    == [(:swing, 1000, 1500), (:swing, 1500, 2000), (:swing, 2000, 2500)]
+}
+
+test "a flip may take the whole track, which is too fast if that isn't enough" {
+  made = plan(panning([0.0, 0.0, 0.0, 135.0]), drone, [])
+  expect flip_times(made) == [(:reposition, 0, 1500)] and angles_of(made, 0) == [0, 45, 90, 135]
+  expect plan(panning([0.0, 0.0, 0.0, 136.0]), drone, []) fails :too_fast(3)
 }
