@@ -32,12 +32,19 @@ pub data Conflict {
   // window. If the gimbal can't be back on the track by the end of the pause before the window,
   // it's that pause's last sample.
   sample: Int,
+
+  // The fewest extra milliseconds that a flip across the whole pause just before the window would
+  // need, to get the gimbal through the window. It's none if no amount would do, if no pause comes
+  // just before the window, or if the gimbal has no timing.
+  shortfall_ms: Int? = none,
 }
 
 pub Conflict is Shown {
   fn text(self) -> Text {
     lock = "{@clearance.text().without_trailing_zeros()}° from the lock at {@lock_angle.text().without_trailing_zeros()}°"
-    "the window from {@window} needs a flip by sample {@sample}, {lock}"
+    need = "the window from {@window} needs a flip by sample {@sample}, {lock}"
+    shortfall_ms = @shortfall_ms else return need
+    "{need}, and the pause before it is {shortfall_ms} ms too short"
   }
 }
 

@@ -9,7 +9,7 @@ import extra/space
 import ./core/angles { Point, Pose, Steps, point }
 import ./core/moves
 import ./core/pace { Pace, top_move }
-import ./core/pauses
+import ./core/pauses { Blocked }
 import ./core/poses { Limits, PoseSet }
 import ./core/route
 import ./core/solutions { Solutions }
@@ -144,8 +144,8 @@ pub fn plan(track: [Sample], gimbal: Gimbal, recording: [Window]) -> Plan fails 
 
   var choices = choices_for(track, gimbal, limits, pace, may_flip)
   (flips, blocked) = schedule(choices, may_flip, pace)
-  if not blocked.is_empty() {
-    conflicts = conflicts_at(blocked, track, gimbal, choices, merged)
+  if not blocked.samples.is_empty() {
+    conflicts = conflicts_at(blocked, track, gimbal, choices, pace, merged)
     if conflicts.is_empty() { fail :too_fast(track.size - 1) }  // No window follows the last pause.
     fail :blocked(conflicts)
   }
@@ -158,15 +158,18 @@ pub fn plan(track: [Sample], gimbal: Gimbal, recording: [Window]) -> Plan fails 
 }
 
 // Returns each flip's first and last sample, and the samples that the gimbal can't get to.
-fn schedule(choices: [PoseSet], may_flip: [Bool], pace: Pace) -> (List<Span>, List<Int>) {
+fn schedule(choices: [PoseSet], may_flip: [Bool], pace: Pace) -> (List<Span>, Blocked) {
   if pace.speeds is none {
     found = route.schedule(choices, may_flip, pace)
-    return (found.flips.map(sample => Span { low: sample - 1, high: sample }), found.blocked)
+    return (
+      found.flips.map(sample => Span { low: sample - 1, high: sample }),
+      Blocked { samples: found.blocked },
+    )
   }
 
-  if timed.schedule(choices, may_flip, pace) is some(flips) { return (flips, []) }
+  if timed.schedule(choices, may_flip, pace) is some(flips) { return (flips, Blocked {}) }
   blocked = pauses.find_blocked(choices, may_flip, pace)
-  if blocked.is_empty() { panic("a way through was missed") }
+  if blocked.samples.is_empty() { panic("a way through was missed") }
   ([], blocked)
 }
 
@@ -306,22 +309,26 @@ fn choices_for(
 
 // Returns a conflict for each window that a move to one of the blocked samples would be seen in.
 fn conflicts_at(
-  blocked: [Int],
+  blocked: Blocked,
   track: [Sample],
   gimbal: Gimbal,
   choices: [PoseSet],
+  pace: Pace,
   merged: [Window],
 ) -> List<Conflict> {
   proved require is_in_order(track)
     and settling(gimbal) >= 0
     and windows.are_sorted_and_apart(merged)
   proved require choices.size == track.size
-  proved require every sample in blocked { 0 < sample < track.size }
-  proved require route.are_ascending(blocked)
+  proved require every sample in blocked.samples { 0 < sample < track.size }
+  proved require route.are_ascending(blocked.samples)
   claim names_windows(result, track, gimbal, merged)
-  claim every sample in blocked { lists_all_that_see(result, sample, track, gimbal, merged) }
+  claim every sample in blocked.samples {
+    lists_all_that_see(result, sample, track, gimbal, merged)
+  }
+
   claim every conflict in result {
-    blocked.has(conflict.sample)
+    blocked.samples.has(conflict.sample)
       and is_nearer_lock(
         conflict,
         choices[conflict.sample - 1].solutions,
@@ -330,12 +337,12 @@ fn conflicts_at(
   }
 
   var conflicts = List<Conflict>()
-  for at, sample in blocked {
+  for at, sample in blocked.samples {
     invariant are_in_order(conflicts)
     invariant every conflict in conflicts {
       merged.has(conflict.window)
         and sees(conflict.window, conflict.sample, track, gimbal)
-        and blocked[..at].has(conflict.sample)
+        and blocked.samples[..at].has(conflict.sample)
     }
 
     prove every earlier in 0..sample { track[earlier].time_ms <= track[sample - 1].time_ms }
@@ -352,7 +359,7 @@ fn conflicts_at(
         every later in seen_by[next..] { conflict.window.start_ms < later.end_ms }
       }
 
-      invariant every done in blocked[..at] {
+      invariant every done in blocked.samples[..at] {
         lists_all_that_see(conflicts, done, track, gimbal, merged)
       }
 
@@ -360,7 +367,9 @@ fn conflicts_at(
 
       // With a settling time, the last move may have counted as in several of the same windows.
       if conflicts.last() is some(last) and window.start_ms <= last.window.start_ms { continue }
-      conflicts.push(Conflict { window, lock_angle, clearance, sample })
+      span = gimbal.samples_for(window, track)
+      shortfall_ms = blocked.pauses.get(span.low)?.shortfall(span.high, choices, pace)
+      conflicts.push(Conflict { window, lock_angle, clearance, sample, shortfall_ms })
     }
   }
 

@@ -14,6 +14,9 @@ pub const longest_reach: i128 = 100_000_000_000_000_000_000
 // A degree a second is this many millionths in a millisecond.
 const per_ms = degree / 1000
 
+// In this time, even the slowest motor has the longest reach.
+pub const longest_flip_ms = Int(longest_reach / per_ms)
+
 // `times` has each sample's time in milliseconds. Without `speeds`, only the maximum step counts.
 pub data Pace { max_step: Int, speeds: Speeds?, times: List<Int> }
 
@@ -45,7 +48,9 @@ pub fn reach_in(speeds: Speeds, ms: i128) -> Reach {
   [reach_at(speeds[0], ms), reach_at(speeds[1], ms), reach_at(speeds[2], ms)]
 }
 
-fn reach_at(speed: Int, ms: i128) -> i128 { per_ms * min(speed * ms, longest_reach / per_ms) }
+fn reach_at(speed: Int, ms: i128) -> i128 {
+  per_ms * min(speed * min(ms, longest_flip_ms), longest_flip_ms)
+}
 
 // The furthest that a motor with this top speed turns in this time.
 pub spec fn top_move(speed: Int, ms: Int) -> Int { 1000 * speed * ms }

@@ -1,9 +1,16 @@
 // With timing, a flip has to fit in a pause. A step keeps to the speeds too, so whatever the gimbal
 // can do in a pause, it can do with one flip across all of it.
 
-import ./pace { Pace }
+import ./pace { Pace, longest_flip_ms, reach_in }
 import ./poses { PoseSet }
 import ./span { Span }
+
+// A pause's first and last sample, and the poses that the gimbal could have as it begins.
+pub data Pause { samples: Span, poses: PoseSet }
+
+// `samples` has those at which the gimbal has no pose left. Each is in a window or ends a pause.
+// `pauses` are listed by their last sample.
+pub data Blocked { samples: List<Int> = [], pauses: Map<Int, Pause> = Map() }
 
 // Returns the first and last sample of each unbroken series of moves that may be flips.
 pub fn find(may_flip: [Bool]) -> List<Span> {
@@ -22,23 +29,23 @@ pub fn find(may_flip: [Bool]) -> List<Span> {
   pauses
 }
 
-// Follows every pose that the gimbal could have, with a flip across each pause. It returns each
-// sample at which none is left, which is in a window or ends a pause, and goes on from any pose
-// there.
-pub fn find_blocked(choices: [PoseSet], may_flip: [Bool], pace: Pace) -> List<Int> {
-  var blocked = List<Int>()
+// Follows every pose that the gimbal could have, with a flip across each pause. Where none is left,
+// it goes on from any pose.
+pub fn find_blocked(choices: [PoseSet], may_flip: [Bool], pace: Pace) -> Blocked {
+  var blocked = Blocked {}
   if choices.is_empty() { return blocked }
   var poses = choices[0], last = 0
   for at in 1..choices.size {
     if may_flip[at] and may_flip.get(at + 1) == true { continue }
-    poses = if may_flip[at] {
-      choices[at].in_reach(poses, pace.reach(last, at))
+    if may_flip[at] {
+      blocked.pauses[at] = Pause { samples: Span { low: last, high: at }, poses }
+      poses = choices[at].in_reach(poses, pace.reach(last, at))
     } else {
-      choices[at].near(poses, pace.steps(at))
+      poses = choices[at].near(poses, pace.steps(at))
     }
 
     if poses.is_empty() {
-      blocked.push(at)
+      blocked.samples.push(at)
       poses = choices[at]
     }
 
@@ -46,6 +53,27 @@ pub fn find_blocked(choices: [PoseSet], may_flip: [Bool], pace: Pace) -> List<In
   }
 
   blocked
+}
+
+// Returns the fewest extra milliseconds that a flip across this pause needs, for steps to go on
+// from it to a later sample. It's none if no amount would do.
+pub fn Pause.shortfall(self, sample: Int, choices: [PoseSet], pace: Pace) -> Int? {
+  speeds = try pace.speeds
+  goal = walk(choices[sample], sample, @samples.high, choices, pace)
+  if goal.is_empty() { return none }
+
+  ms = pace.elapsed(@samples.low, @samples.high)
+  var too_little = -1, enough = longest_flip_ms
+  while enough - too_little > 1 {
+    extra = (too_little + enough) / 2
+    if goal.in_reach(@poses, reach_in(speeds, ms + extra)).is_empty() {
+      too_little = extra
+    } else {
+      enough = extra
+    }
+  }
+
+  enough
 }
 
 // Returns the poses that steps lead to from these, on the way from one sample to another. That may

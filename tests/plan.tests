@@ -112,8 +112,20 @@ test "each window in trouble is reported once" {
 
   // The second window has no sample in it, and the third is fine.
   expect plan(track, stiff, [window(0, 250), window(540, 560), window(650, 800)]) fails :blocked([
-    Conflict { window: window(0, 250), lock_angle: -90, clearance: 5, sample: 1 },
-    Conflict { window: window(540, 560), lock_angle: -90, clearance: 5, sample: 6 },
+    Conflict {
+      window: window(0, 250),
+      lock_angle: -90,
+      clearance: 5,
+      sample: 1,
+      shortfall_ms: none,
+    },
+    Conflict {
+      window: window(540, 560),
+      lock_angle: -90,
+      clearance: 5,
+      sample: 6,
+      shortfall_ms: none,
+    },
   ])
 }
 
@@ -150,7 +162,7 @@ test "each lock of each axis order is reported by its own angle" {
 
   lock_angle = Degrees.units(1_000_000 * lock)
   expect plan(track, stiff, [window(0, 200)]) fails :blocked([
-    Conflict { window: window(0, 200), lock_angle, clearance: 4, sample: 1 },
+    Conflict { window: window(0, 200), lock_angle, clearance: 4, sample: 1, shortfall_ms: none },
   ])
 }
 
@@ -168,6 +180,7 @@ test "the lock is taken from the nearer end of the move, and from the earlier on
       lock_angle: Degrees.units(1_000_000 * lock_angle),
       clearance: Degrees.units(1_000_000 * clearance),
       sample: 1,
+      shortfall_ms: none,
     },
   ])
 }
@@ -231,7 +244,13 @@ test "a track that just misses the lock swings, unless the tolerance lets it thr
 
   recording = [window(0, 500)]
   expect plan(track, level, recording) fails :blocked([
-    Conflict { window: window(0, 500), lock_angle: -90, clearance: 0.25, sample: 2 },
+    Conflict {
+      window: window(0, 500),
+      lock_angle: -90,
+      clearance: 0.25,
+      sample: 2,
+      shortfall_ms: none,
+    },
   ])
   expect plan(track, Gimbal { ..level, lock_tolerance: 0.5 }, recording).flips.is_empty()
 }

@@ -40,7 +40,7 @@ test "a motor's step is what its speed allows, if that's less than the maximum" 
   expect plan(panning([0.0, 9.0, 18.0], 0.0, 100), drone, [shot]).flips.is_empty()
   expect plan(panning([0.0, 10.0, 20.0], 0.0, 100), drone, [shot]) fails :too_fast(1)
   expect plan(panning([0.0, 10.0, 20.0], -85.0, 100), drone, [shot]) fails :blocked([
-    Conflict { window: shot, lock_angle: -90, clearance: 5, sample: 1 },
+    Conflict { window: shot, lock_angle: -90, clearance: 5, sample: 1, shortfall_ms: none },
   ])
 }
 
@@ -104,11 +104,51 @@ test "a settling time brings a flip forward, and a slower motor makes it longer"
     == [(:other_solution, start_ms, end_ms)]
 }
 
-test "a pause that's too short for the flip blocks the next window" {
-  (first, second) =
-    each((window(0, 6500), window(8001, 10001)), (window(0, 5000), window(6001, 10001)))
-  expect plan(under_the_drone(), drone, [first, second]) fails :blocked([
-    Conflict { window: second, lock_angle: -90, clearance: 30, sample: 16 },
+fn tilt_conflict(seen: Window, shortfall_ms: Int?) -> Conflict {
+  Conflict { window: seen, lock_angle: -90, clearance: 30, sample: 16, shortfall_ms }
+}
+
+test "a pause that's too short for the flip blocks the next window, and says by how much" {
+  (end_ms, start_ms, shortfall_ms) = each((6500, 8001, 500), (5000, 6001, 1000))
+  second = window(start_ms, 10001)
+  expect plan(under_the_drone(), drone, [window(0, end_ms), second]) fails :blocked([
+    tilt_conflict(second, shortfall_ms),
+  ])
+}
+
+test "a conflict's message has its shortfall" {
+  expect "{tilt_conflict(window(8001, 10001), 500)}"
+    == "the window from 8001 to 10001 ms needs a flip by sample 16, 30° from the lock at -90°, and the pause before it is 500 ms too short"
+}
+
+test "there's no shortfall without a pause just before the window, or if no time would do" {
+  // The pause is before another window in the second of these, and ends too soon in the third.
+  takes = each(
+    [window(-9, -8), window(0, 10001)],
+    [window(2001, 2100), window(2600, 10001)],
+    [window(-9, -8), window(501, 10001)],
+  )
+  conflict = tilt_conflict(takes[1], none)
+  expect plan(under_the_drone(), with_speeds([1000, 10, 1]), takes) fails :blocked([conflict])
+}
+
+test "a shortfall is rounded up, and is just for getting through its own window" {
+  track = panning([0.0, 0.0, 90.0, 90.0, 90.0, 90.0], -70.0)
+    + [Sample.from_degrees(3000, :zyx, 0.0, -70.0, 0.0)]
+  (first, second) = (window(1001, 1600), window(2001, 4000))
+  expect plan(track, with_speeds([89, 60, 90]), [first, second]) fails :blocked([
+    Conflict { window: first, lock_angle: -90, clearance: 20, sample: 2, shortfall_ms: 12 },
+    Conflict { window: second, lock_angle: -90, clearance: 20, sample: 6, shortfall_ms: none },
+  ])
+}
+
+test "a last pause that's too short has no conflict, so another window's is reported alone" {
+  seen = window(0, 500)
+  expect plan(panning([0.0, 20.0, 20.0, 160.0], -70.0), drone, [
+    seen,
+    window(1501, 2000),
+  ]) fails :blocked([
+    Conflict { window: seen, lock_angle: -90, clearance: 20, sample: 1, shortfall_ms: none },
   ])
 }
 
