@@ -2,15 +2,20 @@
 // whole notches of 15, 30 or 45 degrees. At those sizes, tracks keep meeting the locks and the
 // limits exactly.
 
-import gimbal { Conflict, Degrees, FlipKind, Gimbal, Plan, PlanError, Sample, Travel, Window, plan }
+import gimbal {
+  Conflict, Degrees, FlipKind, Gimbal, Plan, PlanError, Sample, Timing, Travel, Window, plan,
+}
 import random
 import extra/space
 import ./matrices { Matrix, degrees_apart, rotation }
 
+const tick_ms = 10
+
 type Notches = [Int; 3]
 type Limit = (Int, Int)?
 
-// A full turn has `turn` notches. The samples are 10 ms apart.
+// A full turn has `turn` notches. The samples are a whole number of ticks apart, and speeds are in
+// notches a tick.
 data Shot {
   turn: Int,
   order: space.EulerOrder,
@@ -18,10 +23,18 @@ data Shot {
   step: Int,
   track: List<Notches>,
   recording: List<Window>,
+  times: List<Int> = [],
+  speeds: Notches? = none,
+  settling_ms: Int = 0,
 }
 
-// `flips` has the samples that the flips arrive at.
-type Outcome = flips(List<Int>) | refused(PlanError)
+// Each flip's first and last sample.
+type Flips = List<(Int, Int)>
+
+type Outcome = flips(Flips) | refused(PlanError)
+
+// Each pose that can be reached at a sample, with the best flips that get there. The best is first.
+type Reached = List<(Notches, Flips)>
 
 // Every pose within one turn, with the rotation that it gives.
 type Grid = List<(Notches, Matrix)>
@@ -98,12 +111,28 @@ fn Shot.changes_solution(self, a: Notches, b: Notches, arriving: [Notches]) -> B
   arriving.any(other => @furthest_axis(a, other) < @furthest_axis(a, b))
 }
 
-fn Shot.is_step(self, a: Notches, b: Notches, arriving: [Notches]) -> Bool {
+fn Shot.move(self, a: Notches, b: Notches, axis: Int) -> Int {
+  if @limits[axis] is none { @shorter_way(a[axis], b[axis]) } else { (a[axis] - b[axis]).abs() }
+}
+
+// Returns the milliseconds that the slowest motor needs for this move.
+fn Shot.time_for(self, a: Notches, b: Notches) -> Int {
+  speeds = @speeds else return 0
+  var ms = 0
+  for axis, speed in speeds { ms = max(ms, (tick_ms * @move(a, b, axis)).ceil_div(speed)) }
+  ms
+}
+
+fn Shot.step_for(self, at: Int, axis: Int) -> Int {
+  speeds = @speeds else return @step
+  min(@step, speeds[axis] * (@times[at] - @times[at - 1]) / tick_ms)
+}
+
+fn Shot.is_step(self, a: Notches, b: Notches, at: Int, arriving: [Notches]) -> Bool {
   var moves = [0, 0, 0]
-  for axis, limit in @limits {
-    move = if limit is none { @shorter_way(a[axis], b[axis]) } else { (a[axis] - b[axis]).abs() }
-    if move > @step or move > @turn / 2 { return false }
-    moves[axis] = move
+  for axis in 0..3 {
+    moves[axis] = @move(a, b, axis)
+    if moves[axis] > @step_for(at, axis) or moves[axis] > @turn / 2 { return false }
   }
 
   match [a, b].count(pose => @lock(pose).1 == 0) {
@@ -116,20 +145,24 @@ fn Shot.is_step(self, a: Notches, b: Notches, arriving: [Notches]) -> Bool {
 fn Shot.is_too_fast(self, equivalents: Equivalents, at: Int) -> Bool {
   (from, to) = (@track[at - 1], @track[at])
   is_near_lock = @degrees(min(@lock(from).1, @lock(to).1)) <= 30
-  middle_keeps_up =
-    equivalents[at - 1].any(a => equivalents[at].any(b => @shorter_way(a[1], b[1]) <= @step))
+  middle_keeps_up = equivalents[at - 1].any(
+    a => equivalents[at].any(b => @shorter_way(a[1], b[1]) <= @step_for(at, 1))
+  )
   if is_near_lock and middle_keeps_up { return false }
-  equivalents[at - 1].all(a => equivalents[at].all(b => @furthest_axis(a, b) > @step))
+  equivalents[at - 1].all(a => equivalents[at].all(b => {
+    [0, 1, 2].any(axis => @shorter_way(a[axis], b[axis]) > @step_for(at, axis))
+  }))
 }
 
 fn Shot.is_recording(self, ms: Int) -> Bool {
   @recording.any(window => window.start_ms <= ms < window.end_ms)
 }
 
-// Returns each unbroken stretch of recording that would see the move to this sample.
+// Returns each unbroken stretch of recording that would see the move to this sample, or the
+// settling time after it.
 fn Shot.takes_during(self, sample: Int) -> List<Window> {
   var takes = List<Window>()
-  for ms in 10 * (sample - 1)..=10 * sample {
+  for ms in @times[sample - 1]..=@times[sample] + @settling_ms {
     if not @is_recording(ms) { continue }
     var stretch = Window { start_ms: ms, end_ms: ms }
     while @is_recording(stretch.start_ms - 1) { stretch.start_ms -= 1 }
@@ -146,47 +179,106 @@ fn Shot.conflict(self, window: Window, sample: Int) -> Conflict {
   Conflict { window, lock_angle: @degrees(lock), clearance: @degrees(clearance), sample }
 }
 
-// Returns the shortest list of flips, and of those, the latest.
-fn best(schedules: [List<Int>]) -> List<Int>? {
-  try schedules.min_by(flips => (flips.size, flips.map(sample => -sample)))
+// The best flips are the fewest. Then each in turn starts latest, and ends earliest.
+fn rank(flips: Flips) -> (Int, Flips) { (flips.size, flips.map(((start, end)) => (-start, end))) }
+
+// Returns the first sample of the pause that goes on up to this one.
+fn pause_start(takes: [List<Window>], sample: Int) -> Int {
+  var start = sample
+  while start > 0 and takes[start].is_empty() { start -= 1 }
+  start
 }
 
 fn Shot.modeled(self, equivalents: Equivalents) -> Outcome {
   choices = equivalents.map(poses => @within_limits(poses))
+  takes = List.filled_by(choices.size, at => if at == 0 { [] } else { @takes_during(at) })
   for at, poses in choices {
     if poses.is_empty() { return :refused(:out_of_reach(at)) }
-    if at > 0 and @is_too_fast(equivalents, at) { return :refused(:too_fast(at)) }
+    if at == 0 or (@speeds is not none and takes[at].is_empty()) { continue }
+    if @is_too_fast(equivalents, at) { return :refused(:too_fast(at)) }
   }
 
-  // This has each pose that can be reached, with the best flips that get there.
-  var reached = choices[0].map(pose => (pose, List<Int>())), conflicts = List<Conflict>()
+  var reached: List<Reached> = [choices[0].map(pose => (pose, Flips()))]
+  var conflicts = List<Conflict>()
   for at in 1..choices.size {
-    takes = @takes_during(at)
-    flipped = (best(reached.map(((_, flips)) => flips)) else panic("some pose was reached")) + [at]
+    first_start = max(pause_start(takes, at), if @speeds is none { at - 1 } else { 0 })
     next = choices[at].filter_map(pose => {
-      var ways = List<List<Int>>()
-      if takes.is_empty() { ways.push(flipped) }
-      for (from, flips) in reached {
-        if @is_step(from, pose, equivalents[at]) { ways.push_unique(flips) }
+      var ways = List<Flips>()
+      if reached[at - 1].first_where(((from, _)) => @is_step(from, pose, at, equivalents[at]))
+          is some((_, flips)) {
+        ways.push(flips)
       }
 
-      best(ways).map(flips => (pose, flips))
+      for start in first_start..at {
+        ms = @times[at] - @times[start]
+        (_, flips) =
+          reached[start].first_where(((from, _)) => @time_for(from, pose) <= ms) else continue
+        ways.push(flips + [(start, at)])
+      }
+
+      ways.min_by(flips => rank(flips)).map(flips => (pose, flips))
     })
 
-    if not next.is_empty() {
-      reached = next
-      continue
+    // In a pause, a later flip may still get back to the track.
+    reached.push(next.sorted_by(((_, flips)) => rank(flips)))
+    if not next.is_empty() { continue }
+    if takes[at].is_empty() and (at + 1 == takes.size or takes[at + 1].is_empty()) { continue }
+
+    for window in if takes[at].is_empty() { takes[at + 1][..1] } else { takes[at][..] } {
+      if conflicts.any(other => other.window == window) { continue }
+      shortfall_ms = @shortfall(window, takes, reached, choices, equivalents)
+      conflicts.push(Conflict { ..@conflict(window, at), shortfall_ms })
     }
 
-    for window in takes {
-      if conflicts.all(other => other.window != window) { conflicts.push(@conflict(window, at)) }
-    }
-
-    reached = choices[at].map(pose => (pose, flipped))
+    reached[at] = choices[at].map(pose => (pose, Flips()))
   }
 
   if not conflicts.is_empty() { return :refused(:blocked(conflicts)) }
-  :flips(best(reached.map(((_, flips)) => flips)) else panic("some pose was reached"))
+  (_, flips) = reached[choices.size - 1].first() else return :refused(:too_fast(choices.size - 1))
+  :flips(flips)
+}
+
+fn Shot.shortfall(
+  self,
+  window: Window,
+  takes: [List<Window>],
+  reached: [Reached],
+  choices: [List<Notches>],
+  equivalents: Equivalents,
+) -> Int? {
+  end = (try takes.find_where(seen_by => seen_by.has(window))) - 1
+  last = try takes.find_last_where(seen_by => seen_by.has(window))
+  start = pause_start(takes, end)
+  if @speeds is none or start == end { return none }
+
+  var goal = choices[last]
+  for at in reverse end..last {
+    goal = choices[at].filter(a => goal.any(b => @is_step(a, b, at + 1, equivalents[at + 1])))
+  }
+
+  needed = try reached[start].flat_map(((a, _)) => goal.map(b => @time_for(a, b))).min()
+  needed - (@times[end] - @times[start])
+}
+
+// At lock the outer axes can share a flip more finely than the grid does, and need up to a tick
+// less. Returns the modeled outcome, with any such shortfall taken from the planner's conflicts.
+fn Shot.with_finer_shortfalls(self, take outcome: Outcome, found: PlanError) -> Outcome {
+  :blocked(planned) = found else return outcome
+  :refused(:blocked(modeled)) = outcome else return outcome
+  if planned.size != modeled.size { return outcome }
+  var conflicts = copy modeled
+  takes = List.filled_by(@track.size, at => if at == 0 { [] } else { @takes_during(at) })
+  for at, conflict in modeled {
+    coarse = conflict.shortfall_ms else continue
+    fine = planned[at].shortfall_ms else continue
+    end = (takes.find_where(seen_by => seen_by.has(conflict.window)) else panic("it was seen")) - 1
+    is_at_lock = [pause_start(takes, end), end].any(sample => @lock(@track[sample]).1 == 0)
+    if is_at_lock and max(coarse - tick_ms, 0) < fine <= coarse {
+      conflicts[at].shortfall_ms = fine
+    }
+  }
+
+  :refused(:blocked(conflicts))
 }
 
 fn Shot.travel(self, axis: Int) -> Travel {
@@ -200,11 +292,17 @@ fn Shot.travel(self, axis: Int) -> Travel {
 fn Shot.planned(self) -> Plan fails PlanError {
   track = List.filled_by(@track.size, at => {
     [first, second, third] = @floats(@track[at])
-    Sample.from_degrees(10 * at, @order, first, second, third)
+    Sample.from_degrees(@times[at], @order, first, second, third)
   })
 
   travel = [@travel(0), @travel(1), @travel(2)]
-  plan(track, Gimbal { order: @order, travel, max_step: @degrees(@step) }, @recording)
+  notch_a_tick = 360 / @turn * 1000 / tick_ms
+  timing = @speeds.map(speeds => Timing {
+    speeds: [notch_a_tick * speeds[0], notch_a_tick * speeds[1], notch_a_tick * speeds[2]],
+    settling_ms: @settling_ms,
+  })
+
+  plan(track, Gimbal { order: @order, travel, max_step: @degrees(@step), timing }, @recording)
 }
 
 fn Shot.notches(self, angles: [Degrees; 3]) -> Notches {
@@ -214,11 +312,13 @@ fn Shot.notches(self, angles: [Degrees; 3]) -> Notches {
 
 // Returns none at lock, where the plan's angles may be off the grid, and there aren't two
 // solutions.
-fn Shot.kind(self, equivalents: Equivalents, made: Plan, at: Int) -> FlipKind? {
-  if @lock(@track[at - 1]).1 == 0 or @lock(@track[at]).1 == 0 { return none }
-  (a, b) = (@notches(made.angles[at - 1]), @notches(made.angles[at]))
-  if @changes_solution(a, b, equivalents[at]) { return :other_solution }
-  if [0, 1, 2].any(axis => (a[axis] - b[axis]).abs() > @turn / 2) { :unwind } else { :swing }
+fn Shot.kind(self, equivalents: Equivalents, made: Plan, start: Int, end: Int) -> FlipKind? {
+  clearance = min(@lock(@track[start]).1, @lock(@track[end]).1)
+  if clearance == 0 { return none }
+  (a, b) = (@notches(made.angles[start]), @notches(made.angles[end]))
+  if @changes_solution(a, b, equivalents[end]) { return :other_solution }
+  if [0, 1, 2].any(axis => (a[axis] - b[axis]).abs() > @turn / 2) { return :unwind }
+  if @degrees(clearance) <= 30 { :swing } else { :reposition }
 }
 
 // Returns the name of the outcome, and of each kind of flip that was compared.
@@ -226,9 +326,12 @@ fn Shot.expect_as_modeled(self, grid: Grid) -> List<Text> {
   equivalents = @equivalents(grid)
   outcome = @modeled(equivalents)
   made = @planned() catch e {
-    expect (self, Outcome.refused(e)) == (self, outcome)  // A failure then prints the shot.
+    // A failure then prints the shot.
+    expect (self, Outcome.refused(e)) == (self, @with_finer_shortfalls(outcome, e))
     return [
       match e {
+        :blocked(conflicts) if conflicts.any(conflict => conflict.shortfall_ms is not none) =>
+          "shortfall"
         :blocked([_]) => "one conflict"
         :blocked(_) => "more conflicts"
         :out_of_reach(_) => "out of reach"
@@ -237,10 +340,11 @@ fn Shot.expect_as_modeled(self, grid: Grid) -> List<Text> {
     ]
   }
 
-  expect (self, Outcome.flips(made.flips.map(flip => flip.sample))) == (self, outcome)
+  expect (self, Outcome.flips(made.flips.map(flip => (flip.start_sample(), flip.sample))))
+    == (self, outcome)
   var seen: List<Text> = [["smooth", "one flip", "more flips"][min(made.flips.size, 2)]]
   for flip in made.flips {
-    kind = @kind(equivalents, made, flip.sample) else continue
+    kind = @kind(equivalents, made, flip.start_sample(), flip.sample) else continue
     expect (self, flip.kind) == (self, kind)
     seen.push(kind.name)
   }
@@ -280,10 +384,59 @@ fn Shot.redraw(edit self, edit rng: random.Rng) {
     }
 
     if rng.below(7) == 0 {
-      start_ms = 10 * at - rng.below(12)
+      start_ms = tick_ms * at - rng.below(12)
       @recording.push(Window { start_ms, end_ms: start_ms + 1 + rng.below(40) })
     }
   }
+
+  @times = List.filled_by(@track.size, at => tick_ms * at)
+}
+
+// Gives the shot a timing, and some longer moves. Its windows are drawn again, to leave short
+// pauses.
+fn Shot.draw_timing(edit self, edit rng: random.Rng) {
+  // The motors can mostly keep up with the track, but a flip takes several moves.
+  @speeds = [1 + rng.below(3), 1 + rng.below(3), 1 + rng.below(3)]
+  @settling_ms = if rng.below(2) == 0 { 0 } else { rng.below(25) }
+  for at in 1..@times.size {
+    needed = @time_for(@track[at - 1], @track[at])
+    ticks = if rng.below(12) == 0 { 1 + rng.below(4) } else { max(needed.ceil_div(tick_ms), 1) }
+    @times[at] = @times[at - 1] + tick_ms * ticks
+  }
+
+  @recording.clear()
+  var ms = rng.below(60) - 30
+  while ms < @times[@times.size - 1] + 20 {
+    end_ms = ms + 1 + rng.below(50)
+    @recording.push(Window { start_ms: ms, end_ms })
+    ms = end_ms + rng.below(120)
+  }
+}
+
+// Gives the shot a track that keeps turning, on limits of a few turns. It needs several flips, and
+// how far each one gets decides how many.
+fn Shot.draw_spin(edit self, edit rng: random.Rng) {
+  @step = 1 + rng.below(2)
+  for axis in 0..3 {
+    low = -rng.below(2 * @turn)
+    turns = if axis == 1 { 1 } else { 1 + rng.below(3) }
+    @limits[axis] = if rng.below(6) > 0 {
+      (low, low + turns * @turn - 2 + rng.below(@turn))
+    } else {
+      none
+    }
+  }
+
+  var pose = [0, rng.below(@turn), 0], velocity = [1, 0, rng.below(3) - 1]
+  @track.clear()
+  for _ in 0..40 + rng.below(80) {
+    @track.push(pose)
+    if rng.below(25) == 0 { velocity[2 * rng.below(2)] = rng.below(3) - 1 }
+    velocity[1] = if rng.below(12) == 0 { rng.below(3) - 1 } else { 0 }
+    for axis in 0..3 { pose[axis] += velocity[axis] }
+  }
+
+  @times = List.filled_by(@track.size, at => tick_ms * at)
 }
 
 // Returns the same shot with each notch cut into parts.
@@ -293,6 +446,7 @@ fn Shot.finer(self, parts: Int) -> Shot {
     limit = limit.map(((low, high)) => (parts * low, parts * high))
   }
 
+  shot.speeds = @speeds.map(speeds => [parts * speeds[0], parts * speeds[1], parts * speeds[2]])
   for edit pose in shot.track { pose = [parts * pose[0], parts * pose[1], parts * pose[2]] }
   shot
 }
@@ -315,4 +469,47 @@ test "the flips and the conflicts are those that a search of every pose finds" {
 
   // The shots have to try all seven kinds of outcome, and all three of flip.
   expect seen.size == 10 and seen.all((_, count) => count >= 50)
+}
+
+test "with timing, the flips, conflicts and shortfalls are those that a search of every pose finds" {
+  set_time_limit(120s)
+  var rng = random.new(2), seen = Map<Text, Int>()
+  for (turn, parts, shots) in [(8, 1, 400), (12, 2, 200), (24, 1, 200)] {
+    for order in space.EulerOrder.all {
+      var shot = Shot { turn, order, limits: [none, none, none], step: 0, track: [], recording: [] }
+      grid = shot.finer(parts).grid()
+      for _ in 0..shots {
+        shot.redraw(edit rng)
+        shot.draw_timing(edit rng)
+        for name in shot.finer(parts).expect_as_modeled(grid) { seen.increment(name) }
+      }
+    }
+  }
+
+  // There's one more kind of outcome, and one more of flip.
+  expect seen.size == 12 and seen.all((_, count) => count >= 50)
+}
+
+test "with timing, a long spin has the flips that a search of every pose finds" {
+  set_time_limit(120s)
+  var rng = random.new(3), seen = Map<Text, Int>()
+  for order in space.EulerOrder.all {
+    var shot = Shot {
+      turn: 8,
+      order,
+      limits: [none, none, none],
+      step: 0,
+      track: [],
+      recording: [],
+    }
+
+    grid = shot.grid()
+    for _ in 0..150 {
+      shot.draw_spin(edit rng)
+      shot.draw_timing(edit rng)
+      for name in shot.expect_as_modeled(grid) { seen.increment(name) }
+    }
+  }
+
+  expect ["more flips", "shortfall"].all(name => seen.get(name) is some(count) and count >= 100)
 }
