@@ -229,6 +229,15 @@ pub fn PoseSet.add_all(edit self, other: PoseSet) -> Bool {
   not new.is_empty()
 }
 
+// Moves every pose. They may then give another orientation, so they're only of use to measure from.
+pub fn PoseSet.shifted(self, by: Pose) -> PoseSet {
+  patches = @patches.map(part => {
+    Patch { ..part, base: [part.base[0] + by[0], part.base[1] + by[1], part.base[2] + by[2]] }
+  })
+
+  PoseSet { solutions: @solutions, patches }
+}
+
 // Returns the set that holds just `pose`, which has to be one of this set's.
 pub fn PoseSet.only(self, pose: Pose) -> PoseSet {
   claim identical(result.solutions, @solutions)

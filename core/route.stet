@@ -63,7 +63,7 @@ pub fn schedule(choices: [PoseSet], may_flip: [Bool], pace: Pace) -> Schedule {
 
 // Returns the first sample that can't be reached from `start` without a flip, or the number of
 // samples if all can be.
-fn run_end(choices: [PoseSet], start: Int, pace: Pace) -> Int {
+pub fn run_end(choices: [PoseSet], start: Int, pace: Pace) -> Int {
   proved require is_pace_for(pace, choices) and are_usable(choices)
   claim start < result <= choices.size
   claim every at in start..result { is_run(choices, start, at, pace) }

@@ -4,9 +4,11 @@
 // first go backward through the track, to learn how many flips each pose needs to get to the end.
 // Then we go forward, and put each flip off for as long as that costs no more of them.
 
+import ./legs
 import ./pace { Pace }
 import ./pauses { are_in_order, is_free, walk }
 import ./poses { PoseSet }
+import ./route
 import ./span { Span }
 
 // The poses of one sample that can get to the end of the track with no more than this many flips.
@@ -24,7 +26,7 @@ pub fn schedule(choices: [PoseSet], may_flip: [Bool], pace: Pace) -> List<Span>?
   }
 
   var flips = List<Span>()
-  if choices.is_empty() { return flips }
+  if choices.is_empty() or route.run_end(choices, 0, pace) == choices.size { return flips }
   all_pauses = pauses.find(may_flip)
   (fewest, ahead) = try count_flips(all_pauses, choices, pace)
 
@@ -74,7 +76,8 @@ fn count_flips(all_pauses: [Span], choices: [PoseSet], pace: Pace) -> (Int, List
 }
 
 fn walk_back(layers: [Layer], from: Int, to: Int, choices: [PoseSet], pace: Pace) -> List<Layer> {
-  layers.map(layer => Layer { ..layer, poses: walk(layer.poses, from, to, choices, pace) })
+  sets = legs.walk_back(layers.map(layer => layer.poses), from, to, choices, pace)
+  List.filled_by(layers.size, at => Layer { flips: layers[at].flips, poses: sets[at] })
 }
 
 // Drops each layer that has no new pose, or there would be one more for every pause. They have to
