@@ -513,3 +513,31 @@ test "with timing, a long spin has the flips that a search of every pose finds" 
 
   expect ["more flips", "shortfall"].all(name => seen.get(name) is some(count) and count >= 100)
 }
+
+// On a grid, many poses are equally near.
+test "ties are settled as they are without timing, if the motors are fast enough for any flip" {
+  var rng = random.new(4), flips = 0
+  for order in space.EulerOrder.all {
+    var shot = Shot {
+      turn: 8,
+      order,
+      limits: [none, none, none],
+      step: 0,
+      track: [],
+      recording: [],
+    }
+
+    for _ in 0..1000 {
+      shot.redraw(edit rng)
+
+      // Each pause is one move.
+      shot.recording =
+        List.filled_by(16, at => Window { start_ms: 20 * at + 1, end_ms: 20 * at + 10 })
+      untimed = shot.planned() catch _ { continue }
+      expect (shot, Shot { ..shot, speeds: [100; 3] }.planned()) == (shot, untimed)
+      flips += untimed.flips.size
+    }
+  }
+
+  expect flips >= 500
+}

@@ -1,6 +1,6 @@
 // Tries the rules on random shots with fine angles, where no search of every pose is possible.
 
-import gimbal { Degrees, Gimbal, Plan, Sample, Travel, Window, plan }
+import gimbal { Conflict, Degrees, Gimbal, Plan, Sample, Timing, Travel, Window, plan }
 import random
 import extra/space
 import ./matrices { degrees_apart, rotation }
@@ -278,6 +278,137 @@ test "a plan keeps the rules on a gimbal that the shot wasn't made for" {
   expect flips >= 500
 }
 
+// Returns a shot on a gimbal that it wasn't made for, whose motors only just keep up.
+fn timed_shot(edit rng: random.Rng) -> Shot {
+  var shot = random_shot(edit rng)
+  tolerances: [Degrees; 4] = [0, 0.001, 1, 40]
+  shot.gimbal.lock_tolerance = tolerances[rng.below(4)]
+  for axis in 0..3 {
+    // Some limits cut just into the path, so that a flip may end in their allowance.
+    low = shot.path[rng.below(shot.path.size)][axis] + 0.0007
+    width = Degrees.units(200_000_000 + rng.below(400_000_000))
+    shot.gimbal.travel[axis] = match rng.below(4) {
+      0 => :endless
+      1 => :between(low, low + width)
+      else => :between(-width, 100)
+    }
+  }
+
+  least = shot.gimbal.max_step.units / 10_000 + 1
+  shot.gimbal.timing = Timing {
+    speeds: [least + rng.below(least), least + rng.below(least), least + rng.below(least)],
+    settling_ms: rng.below(2) * rng.below(30),
+  }
+
+  shot
+}
+
+fn random_takes(edit rng: random.Rng) -> List<Window> {
+  List.filled_by(rng.below(4), _ => {
+    start_ms = rng.below(600)
+    Window { start_ms, end_ms: start_ms + 1 + rng.below(80) }
+  })
+}
+
+fn Shot.expect_timed_rules(self, made: Plan, recording: [Window], timing: Timing) {
+  for at, angles in made.angles {
+    flip = made.flips.first_where(flip => flip.start_sample() < at <= flip.sample)
+    for axis, travel in @gimbal.travel {
+      if travel is :between(low, high) { expect low <= angles[axis] <= high }
+      move = (angles[axis] - made.angles[max(at - 1, 0)][axis]).abs()
+      expect move.units * 100 <= timing.speeds[axis] * 1_000_000
+      expect flip is not none or move <= @gimbal.max_step
+    }
+
+    if flip is some(found) and at < found.sample {
+      for axis, from in made.angles[found.start_sample()] {
+        whole = (made.angles[found.sample][axis] - from).units
+        done = (angles[axis] - from).units
+        expect (done * found.moves - whole * (at - found.start_sample())).abs() <= found.moves
+      }
+    } else {
+      wanted = rotation(@gimbal.order, floats(@path[at]))
+      expect degrees_apart(rotation(@gimbal.order, floats(angles)), wanted)
+        <= float(@gimbal.lock_tolerance) + 0.003002
+    }
+  }
+
+  for flip in made.flips {
+    expect flip.start_ms == 10 * flip.start_sample() and flip.end_ms == 10 * flip.sample
+    expect recording.all(window => {
+      flip.end_ms + timing.settling_ms < window.start_ms or window.end_ms <= flip.start_ms
+    })
+  }
+}
+
+test "a timed plan keeps to the speeds, and only leaves the track in a flip" {
+  var rng = random.new(4), long_flips = 0
+  for _ in 0..6000 {
+    shot = timed_shot(edit rng)
+    recording = random_takes(edit rng)
+    made = plan(shot.track(), shot.gimbal, recording) catch e {
+      expect e is :blocked(_) | :out_of_reach(_) | :too_fast(_)
+      continue
+    }
+
+    shot.expect_timed_rules(made, recording, shot.gimbal.timing else panic("it's timed"))
+    long_flips += made.flips.count(flip => flip.moves > 1)
+  }
+
+  expect long_flips >= 500
+}
+
+// Records all but the move to sample `end`, which is made longer by `extra_ms`.
+fn Shot.conflicts_with_pause(self, end: Int, extra_ms: Int) -> List<Conflict> {
+  var track = @track()
+  for edit sample in track[end..] { sample.time_ms += extra_ms }
+  recording = [
+    Window { start_ms: -1, end_ms: 10 * (end - 1) },
+    Window { start_ms: 10 * end + extra_ms + 1, end_ms: Int.max_value() },
+  ]
+
+  _ = plan(track, @gimbal, recording) catch e {
+    if e is :blocked(conflicts) { return conflicts }
+    expect extra_ms == 0  // More time is no reason for any other refusal.
+  }
+
+  []
+}
+
+test "a pause that's made longer by its shortfall is just long enough" {
+  var rng = random.new(5), tried = 0
+  for _ in 0..6000 {
+    var shot = timed_shot(edit rng)
+    if edit shot.gimbal.timing is some(timing) { timing.settling_ms = 0 }
+
+    end = 1 + rng.below(shot.path.size)
+    [conflict] = shot.conflicts_with_pause(end, 0) else continue
+    shortfall_ms = conflict.shortfall_ms else continue
+    expect shot.conflicts_with_pause(end, shortfall_ms).is_empty()
+    expect shot.conflicts_with_pause(end, shortfall_ms - 1).map(other => other.shortfall_ms) == [1]
+    tried += 1
+  }
+
+  expect tried >= 100
+}
+
+test "motors that are fast enough for any flip in one move get the plan that they would untimed" {
+  var rng = random.new(6), flips = 0
+  for _ in 0..6000 {
+    var shot = timed_shot(edit rng)
+
+    // Each pause is one move.
+    recording = List.filled_by(31, at => Window { start_ms: 20 * at + 1, end_ms: 20 * at + 10 })
+    shot.gimbal.timing = none
+    untimed = plan(shot.track(), shot.gimbal, recording) catch _ { continue }
+    shot.gimbal.timing = Timing { speeds: [1_000_000; 3] }
+    expect plan(shot.track(), shot.gimbal, recording) == untimed
+    flips += untimed.flips.size
+  }
+
+  expect flips >= 500
+}
+
 // A panic would break none of the claims, so only this looks for one.
 test "any input gets a plan or a reason, and no panic" (
   gimbal: Gimbal,
@@ -287,6 +418,10 @@ test "any input gets a plan or a reason, and no panic" (
   // Most generated gimbals would be refused at once, so each is tried with sound numbers too.
   var sound = Gimbal {
     ..gimbal,
+    timing: gimbal.timing.map(timing => Timing {
+      speeds: [max(timing.speeds[0], 1), max(timing.speeds[1], 1), max(timing.speeds[2], 1)],
+      settling_ms: max(timing.settling_ms, 0),
+    }),
     max_step: max(gimbal.max_step, 0),
     lock_tolerance: max(gimbal.lock_tolerance, 0),
   }

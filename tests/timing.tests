@@ -1,6 +1,6 @@
 // The owner's shots, on the owner's drone with its timing.
 
-import gimbal { Conflict, Degrees, FlipKind, Gimbal, Plan, Sample, Timing, Window, plan }
+import gimbal { Conflict, Degrees, FlipKind, Gimbal, Plan, Sample, Timing, Travel, Window, plan }
 
 const drone = Gimbal {
   order: :zyx,
@@ -183,4 +183,39 @@ test "a flip may take the whole track, which is too fast if that isn't enough" {
   made = plan(panning([0.0, 0.0, 0.0, 135.0]), drone, [])
   expect flip_times(made) == [(:reposition, 0, 1500)] and angles_of(made, 0) == [0, 45, 90, 135]
   expect plan(panning([0.0, 0.0, 0.0, 136.0]), drone, []) fails :too_fast(3)
+}
+
+test "a flip from a limit's allowance moves evenly from the limit, and is timed from the track" {
+  tilts = [30.0009, 30.0009, 30.0009, each(-29.9991, -29.9992)]
+  track = List.filled_by(4, at => Sample.from_degrees(500 * at, :zyx, 0.0, tilts[at], 0.0))
+  expected: List<Degrees> = if tilts[3] == -29.9991 {
+    [30, 30, 0.00045, -29.9991]
+  } else {
+    [30, 10.000266, -9.999467, -29.9992]
+  }
+
+  expect angles_of(plan(track, drone, []), 1) == expected
+}
+
+test "the motors move evenly in time, however the samples are spaced" {
+  track = [(0, 0.0), (100, 0.0), (700, 0.0), (1000, 90.0)].map(
+    ((ms, pan)) => Sample.from_degrees(ms, :zyx, pan, 0.0, 0.0)
+  )
+  expect angles_of(plan(track, drone, []), 0) == [0, 9, 63, 90]
+}
+
+test "a sample in the middle of a flip still has to be in reach" {
+  tilts = [0.0, 0.0, 45.0, 0.0, 0.0]
+  track = List.filled_by(5, at => Sample.from_degrees(500 * at, :zyx, 0.0, tilts[at], 0.0))
+  expect plan(track, drone, []) fails :out_of_reach(2)
+}
+
+test "the fastest motors, the widest limits and the furthest times don't overflow" {
+  far: Degrees = 1_000_000_000_000
+  speed = each(1, Int.max_value())
+  travel: [Travel; 3] = [:between(far - 400, far), :between(-far, far), :between(-far, 400 - far)]
+  var track = panning([0.0, 90.0, 90.0, 200.0, 20.0], each(0.0, -90.0))
+  track[0].time_ms = Int.min_value()
+  track[4].time_ms = Int.max_value()
+  expect plan(track, Gimbal { ..with_speeds([speed; 3]), travel }, []).flips.size == 1
 }
