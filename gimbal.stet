@@ -3,13 +3,13 @@
 
 pub module
 
-part inputs, errors, rules, proofs/gimbal
+part inputs, errors, rules, proofs/gimbal, proofs/timing
 
 import extra/space
 import ./core/angles { Point, Pose, Steps, point }
 import ./core/moves
-import ./core/pace { Pace, top_move }
-import ./core/pauses { Blocked }
+import ./core/pace { Pace, are_in_time, top_move }
+import ./core/pauses { Blocked, is_free, is_on_track }
 import ./core/poses { Limits, PoseSet }
 import ./core/route
 import ./core/solutions { Solutions }
@@ -75,29 +75,43 @@ pub fn plan(track: [Sample], gimbal: Gimbal, recording: [Window]) -> Plan fails 
 
   claim if succeeds { keeps_to_step(result, gimbal) }
   claim if succeeds { hides_no_flip_at_lock(result, track, gimbal) }
+  claim if succeeds { keeps_to_speeds(result, track, gimbal) }
+  claim if succeeds {
+    every flip in result.flips { moves_evenly(flip, result.angles, track) }
+  }
 
-  // It follows the track, but for stopping at the limits. It doesn't get around the maximum step by
-  // calling moves flips.
+  claim if succeeds {
+    every at in 0..track.size { is_ready(result, at, track, gimbal, recording) }
+  }
+
+  // It follows the track, but for stopping at the limits. Without timing, it doesn't get around
+  // the maximum step by calling moves flips.
   claim if succeeds {
     any wanted: Plan {
       is_stopped_at_limits(result, wanted, gimbal)
         and keeps_rules(wanted, track, gimbal, recording)
-        and every flip in wanted.flips { is_true_flip(flip, wanted, track, gimbal) }
+        and every flip in wanted.flips {
+          has_its_kind(flip, wanted, track, gimbal)
+            and (gimbal.timing is not none or is_true_flip(flip, wanted, track, gimbal))
+        }
     }
   }
 
-  claim if succeeds { has_fewest_flips(result, track, gimbal, recording) }
+  claim if succeeds and gimbal.timing is none { has_fewest_flips(result, track, gimbal, recording) }
   claim if succeeds {
-    every at in 1..track.size { not is_too_fast(at, track, gimbal) }
+    every at in 1..track.size {
+      not is_too_fast(at, track, gimbal) or may_skip(at, track, gimbal, recording)
+    }
   }
 
-  // It's blocked only if there's no plan, and every conflict is one that can't be avoided.
+  // It's blocked only if there's no plan, and without timing, every conflict is one that can't be
+  // avoided.
   claim if recording.is_empty() { never fails :blocked(_) }
   claim if fails :blocked(_) {
     every other: Plan { not keeps_rules(other, track, gimbal, recording) }
   }
 
-  claim if fails :blocked(conflicts) {
+  claim if fails :blocked(conflicts) and gimbal.timing is none {
     every other: Plan {
       if follows(other, track, gimbal) {
         every conflict in conflicts { is_caught(other, conflict.sample, track, gimbal, recording) }
@@ -116,7 +130,18 @@ pub fn plan(track: [Sample], gimbal: Gimbal, recording: [Window]) -> Plan fails 
 
   // Every other failure is true too, and malformed input never gets a plan.
   claim if fails :out_of_reach(at) { is_out_of_reach(at, track, gimbal) }
-  claim if fails :too_fast(at) { is_too_fast(at, track, gimbal) }
+  claim if fails :too_fast(at) {
+    if may_skip(at, track, gimbal, recording) {
+      at == track.size - 1
+    } else {
+      is_too_fast(at, track, gimbal)
+    }
+  }
+
+  claim if fails :too_fast(_) and gimbal.timing is not none {
+    every other: Plan { not keeps_rules(other, track, gimbal, recording) }
+  }
+
   claim if fails error { is_true_of_input(error, track, gimbal, recording) }
   claim if succeeds { is_well_formed(track, gimbal, recording) }
 
@@ -144,6 +169,16 @@ pub fn plan(track: [Sample], gimbal: Gimbal, recording: [Window]) -> Plan fails 
 
   var choices = choices_for(track, gimbal, limits, pace, may_flip)
   (flips, blocked) = schedule(choices, may_flip, pace)
+  prove every other: Plan {
+    if follows(other, track, gimbal) {
+      is_beaten(other, route.ends(flips), blocked.samples, track, gimbal, recording)
+    }
+  } by {
+    beats_plan(
+      other, flips, blocked.samples, choices, limits, pace, may_flip, track, gimbal, recording,
+    )
+  }
+
   if not blocked.samples.is_empty() {
     conflicts = conflicts_at(blocked, track, gimbal, choices, pace, merged)
     if conflicts.is_empty() { fail :too_fast(track.size - 1) }  // No window follows the last pause.
@@ -151,14 +186,39 @@ pub fn plan(track: [Sample], gimbal: Gimbal, recording: [Window]) -> Plan fails 
   }
 
   made = plan_with_flips(flips, edit choices, limits, pace, track, gimbal)
+  proof free_flips_are_unseen(made.flips, flips, may_flip, track, gimbal, recording)
+  prove keeps_rules(made, track, gimbal, recording)
+  prove if gimbal.timing is none { has_fewest_flips(made, track, gimbal, recording) }
+  prove every i in 0..made.flips.size {
+    if gimbal.timing is none { is_true_flip(made.flips[i], made, track, gimbal) }
+  } by {
+    fewest_are_true(made, i, track, gimbal, recording)
+  }
+
   var safe = gimbal.stop_at_limits(made)
-  proof stopping_is_safe(safe, made, track, gimbal)
   fill_in_flips(edit safe.angles, safe.flips, track)
+  prove is_stopped_at_limits(safe, made, gimbal)
+  proof finishing_is_safe(safe, made, track, gimbal, recording)
   safe
 }
 
 // Returns each flip's first and last sample, and the samples that the gimbal can't get to.
 fn schedule(choices: [PoseSet], may_flip: [Bool], pace: Pace) -> (List<Span>, Blocked) {
+  proved require pace.times.size == choices.size == may_flip.size and route.are_usable(choices)
+  claim route.are_flips(result.0, choices.size, pace)
+  claim every flip in result.0 { is_free(flip, may_flip) }
+  claim route.are_ascending(result.1.samples) and every sample in result.1.samples {
+    0 < sample < choices.size
+      and is_on_track(sample, may_flip)
+      and (pace.speeds is not none or not may_flip[sample])
+  }
+
+  claim if pace.speeds is none and result.1.samples.is_empty() {
+    route.runs_through(choices, route.ends(result.0), choices.size, pace)
+  }
+
+  claim beats_all(result.0, result.1.samples, choices, may_flip, pace)
+
   if pace.speeds is none {
     found = route.schedule(choices, may_flip, pace)
     return (
@@ -194,9 +254,10 @@ fn plan_with_flips(
   claim follows(result, track, gimbal)
     and keeps_to_step(result, gimbal)
     and hides_no_flip_at_lock(result, track, gimbal)
+    and are_over(result.flips, spans)
     and flipped_samples(result) == route.ends(spans)
   claim every flip in result.flips {
-    spans_move(flip, track) and has_its_kind(flip, result, track, gimbal)
+    spans_moves(flip, track) and has_its_kind(flip, result, track, gimbal)
   }
 
   // At lock the first axis takes all of a spin that it can, but it mustn't go on into its allowance
@@ -208,7 +269,9 @@ fn plan_with_flips(
   ]
 
   path = route.choose(edit choices, spans, pace, limits, preferred)
-  prove every at, pose in path { is_nearly_within_limits(in_degrees(pose), gimbal) } by {
+  prove every at, pose in path {
+    if not route.is_mid_flip(spans, at) { is_nearly_within_limits(in_degrees(pose), gimbal) }
+  } by {
     stays_within_limits(old choices, limits, track, gimbal, path, at)
   }
 
@@ -230,9 +293,18 @@ fn plan_with_flips(
 
   made = Plan { angles: path.map(pose => in_degrees(pose)), flips }
   prove flipped_samples(made) == route.ends(spans)
-  prove every at, pose in made.angles { gives(pose, track[at], gimbal) }
+  prove are_over(made.flips, spans)
+  prove every at in 0..track.size {
+    is_mid_flip(made.flips, at) == route.is_mid_flip(spans, at)
+      and is_flipping(made.flips, at) == route.is_flipping(spans, at)
+  }
+
+  prove every at, pose in made.angles {
+    is_mid_flip(made.flips, at) or gives(pose, track[at], gimbal)
+  }
+
   prove every at in 1..track.size {
-    flipped_samples(made).has(at) or is_smooth(made, at, track, gimbal)
+    is_flipping(made.flips, at) or is_smooth(made, at, track, gimbal)
   }
 
   proof smooth_hides_nothing(made, track, gimbal)
@@ -242,23 +314,51 @@ fn plan_with_flips(
 // Moves each motor evenly in time through each flip. The ends have to be stopped at the limits
 // already, or a motor would pause at one.
 fn fill_in_flips(edit poses: [[Degrees; 3]], flips: [Flip], track: [Sample]) {
-  for flip in flips {
-    (from, to) = (poses[flip.start_sample()], poses[flip.sample])
-    whole_ms = i128(flip.end_ms) - flip.start_ms
-    for at in flip.start_sample() + 1..flip.sample {
-      ms = i128(track[at].time_ms) - flip.start_ms
-      poses[at] = [
-        part_way(from[0], to[0], ms, whole_ms),
-        part_way(from[1], to[1], ms, whole_ms),
-        part_way(from[2], to[2], ms, whole_ms),
-      ]
+  proved require poses.size == track.size and is_in_order(track) and are_one_at_a_time(flips)
+  proved require every flip in flips { spans_moves(flip, track) }
+  claim every at, pose in poses { is_mid_flip(flips, at) or pose == (old poses)[at] }
+  claim every flip in flips { moves_evenly(flip, poses, track) }
+
+  for next, flip in flips {
+    invariant every at, pose in poses { is_mid_flip(flips, at) or pose == (old poses)[at] }
+    invariant every done in flips[..next] { moves_evenly(done, poses, track) }
+
+    fill_in_flip(edit poses, flip, track)
+  }
+}
+
+fn fill_in_flip(edit poses: [[Degrees; 3]], flip: Flip, track: [Sample]) {
+  proved require poses.size == track.size and is_in_order(track) and spans_moves(flip, track)
+  claim every at, pose in poses { start_of(flip) < at < flip.sample or pose == (old poses)[at] }
+  claim moves_evenly(flip, poses, track)
+
+  (from, to) = (poses[flip.start_sample()], poses[flip.sample])
+  whole_ms = i128(flip.end_ms) - flip.start_ms
+  for at in flip.start_sample() + 1..flip.sample {
+    invariant every other, pose in poses {
+      if start_of(flip) < other < at {
+        is_pose_part_way(pose, from, to, track[other].time_ms - flip.start_ms, whole_ms)
+      } else {
+        pose == (old poses)[other]
+      }
     }
+
+    poses[at] = part_way(from, to, i128(track[at].time_ms) - flip.start_ms, whole_ms)
   }
 }
 
 // It always rounds down, so that no move is rounded up past a speed.
-fn part_way(from: Degrees, to: Degrees, ms: i128, whole_ms: i128) -> Degrees {
-  Degrees.units(Int(from.units + ((i128(to.units) - from.units) * ms).floor_div(whole_ms)))
+fn part_way(from: [Degrees; 3], to: [Degrees; 3], ms: i128, whole_ms: i128) -> [Degrees; 3] {
+  require whole_ms > 0
+  claim is_pose_part_way(result, from, to, ms, whole_ms)
+
+  var pose = from
+  for axis in 0..3 {
+    way = i128(to[axis].units) - from[axis].units
+    pose[axis] += Degrees.units(Int((way * ms).floor_div(whole_ms)))
+  }
+
+  pose
 }
 
 // Returns the poses that each sample may have.
@@ -269,7 +369,7 @@ fn choices_for(
   pace: Pace,
   may_flip: [Bool],
 ) -> List<PoseSet> fails PlanError {
-  proved require is_pace_of(pace, track, gimbal)
+  proved require is_pace_of(pace, track, gimbal) and may_flip.size == track.size
   proved require every axis in 0..3 { stands_for(limits[axis], gimbal.travel[axis], track.size) }
   claim if succeeds {
     are_choices(result, limits, track, gimbal) and route.are_usable(result)
@@ -280,9 +380,14 @@ fn choices_for(
   }
 
   claim if fails :out_of_reach(at) { is_out_of_reach(at, track, gimbal) }
-  claim if fails :too_fast(at) { is_too_fast(at, track, gimbal) }
+  claim if fails :too_fast(at) {
+    is_too_fast(at, track, gimbal) and not (gimbal.timing is not none and may_flip[at])
+  }
+
   claim if succeeds {
-    every at in 1..track.size { not is_too_fast(at, track, gimbal) }
+    every at in 1..track.size {
+      not is_too_fast(at, track, gimbal) or (gimbal.timing is not none and may_flip[at])
+    }
   }
 
   claim if fails :not_a_rotation(at) {
@@ -320,11 +425,17 @@ fn conflicts_at(
     and settling(gimbal) >= 0
     and windows.are_sorted_and_apart(merged)
   proved require choices.size == track.size
-  proved require every sample in blocked.samples { 0 < sample < track.size }
+  proved require every sample in blocked.samples { can_block(sample, track, gimbal, merged) }
   proved require route.are_ascending(blocked.samples)
   claim names_windows(result, track, gimbal, merged)
   claim every sample in blocked.samples {
     lists_all_that_see(result, sample, track, gimbal, merged)
+  }
+
+  claim if result.is_empty() {
+    every sample in blocked.samples {
+      sample == track.size - 1 and may_skip(sample, track, gimbal, merged)
+    }
   }
 
   claim every conflict in result {
@@ -341,32 +452,66 @@ fn conflicts_at(
     invariant are_in_order(conflicts)
     invariant every conflict in conflicts {
       merged.has(conflict.window)
-        and sees(conflict.window, conflict.sample, track, gimbal)
+        and is_blocked_at(conflict.window, conflict.sample, track, gimbal, merged)
         and blocked.samples[..at].has(conflict.sample)
+        and is_nearer_lock(
+          conflict,
+          choices[conflict.sample - 1].solutions,
+          choices[conflict.sample].solutions,
+        )
     }
 
-    prove every earlier in 0..sample { track[earlier].time_ms <= track[sample - 1].time_ms }
+    invariant every done in blocked.samples[..at] {
+      lists_all_that_see(conflicts, done, track, gimbal, merged)
+    }
+
+    invariant if conflicts.is_empty() {
+      every done in blocked.samples[..at] {
+        done == track.size - 1 and may_skip(done, track, gimbal, merged)
+      }
+    }
+
     before = choices[sample - 1].solutions
     after = choices[sample].solutions
     nearer = if before.clearance() <= after.clearance() { before } else { after }
     lock_angle = Degrees.units(nearer.lock_angle)
     clearance = Degrees.units(nearer.clearance())
+    spec was_empty = conflicts.is_empty()
     seen_by = windows_blocked_at(sample, track, gimbal, merged)
     for next, window in seen_by {
       invariant are_in_order(conflicts)
 
       invariant every conflict in conflicts {
-        every later in seen_by[next..] { conflict.window.start_ms < later.end_ms }
+        merged.has(conflict.window)
+          and is_blocked_at(conflict.window, conflict.sample, track, gimbal, merged)
+          and blocked.samples[..=at].has(conflict.sample)
+          and is_nearer_lock(
+            conflict,
+            choices[conflict.sample - 1].solutions,
+            choices[conflict.sample].solutions,
+          )
       }
+
+      invariant every conflict in conflicts {
+        blocked.samples[..at].has(conflict.sample) or seen_by[..next].has(conflict.window)
+      }
+
+      invariant if conflicts.is_empty() { next == 0 and was_empty }
 
       invariant every done in blocked.samples[..at] {
         lists_all_that_see(conflicts, done, track, gimbal, merged)
       }
 
-      invariant every done in seen_by[..next] { is_listed(done, conflicts, sample) }
+      invariant every done in seen_by[..next] {
+        if sees(done, sample, track, gimbal) { is_listed(done, conflicts, sample) }
+      }
 
       // With a settling time, the last move may have counted as in several of the same windows.
-      if conflicts.last() is some(last) and window.start_ms <= last.window.start_ms { continue }
+      if conflicts.last() is some(last) and window.start_ms <= last.window.start_ms {
+        proof earlier_window_is_listed(window, sample, last, conflicts, track, gimbal, merged)
+        continue
+      }
+
       span = gimbal.samples_for(window, track)
       shortfall_ms = blocked.pauses.get(span.low)?.shortfall(span.high, choices, pace)
       conflicts.push(Conflict { window, lock_angle, clearance, sample, shortfall_ms })
@@ -378,6 +523,23 @@ fn conflicts_at(
 
 // A sample that ends a pause is in no window, and blocks the next one if the track goes on.
 fn windows_blocked_at(sample: Int, track: [Sample], gimbal: Gimbal, merged: [Window]) -> [Window] {
+  proved require windows.are_sorted_and_apart(merged)
+    and is_in_order(track)
+    and settling(gimbal) >= 0
+  proved require can_block(sample, track, gimbal, merged)
+  claim windows.are_sorted_and_apart(result)
+  claim every window in result {
+    merged.has(window) and is_blocked_at(window, sample, track, gimbal, merged)
+  }
+
+  claim every window in merged {
+    if sees(window, sample, track, gimbal) { result.has(window) }
+  }
+
+  claim if result.is_empty() {
+    sample == track.size - 1 and may_skip(sample, track, gimbal, merged)
+  }
+
   seen_by = gimbal.windows_for(sample, track, merged)
   if not seen_by.is_empty() or sample == track.size - 1 { return seen_by }
   gimbal.windows_for(sample + 1, track, merged).first_items(1)

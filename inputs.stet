@@ -69,6 +69,15 @@ fn Gimbal.validate(self) fails PlanError {
 
 // Returns the merged windows that the move to this sample counts as in.
 fn Gimbal.windows_for(self, sample: Int, track: [Sample], merged: [Window]) -> [Window] {
+  proved require windows.are_sorted_and_apart(merged) and is_in_order(track) and settling(self) >= 0
+  require 0 < sample < track.size
+  claim result.is_empty() == not is_recorded(sample, track, self, merged)
+  claim windows.are_sorted_and_apart(result)
+  claim every window in result { merged.has(window) and sees(window, sample, track, self) }
+  claim every window in merged {
+    if sees(window, sample, track, self) { result.has(window) }
+  }
+
   windows.during(merged, track[sample - 1].time_ms, @settled_ms(track[sample]))
 }
 
@@ -85,8 +94,11 @@ fn Gimbal.settled_ms(self, sample: Sample) -> Int {
 }
 
 fn Gimbal.pace(self, track: [Sample]) -> Pace {
+  proved require @max_step >= 0 and has_usable_timing(self) and is_in_order(track)
+  claim is_pace_of(result, track, self)
+
   times = track.map(sample => sample.time_ms)
-  Pace { max_step: @max_step.units, speeds: @timing?.speeds, times }
+  Pace(@max_step.units, @timing?.speeds, times)
 }
 
 fn validate_times(track: [Sample]) fails PlanError {

@@ -10,10 +10,7 @@ spec fn is_well_formed(track: [Sample], gimbal: Gimbal, recording: [Window]) -> 
   gimbal.max_step >= 0
     and gimbal.lock_tolerance >= 0
     and (every travel in gimbal.travel { is_usable(travel) })
-    and (if gimbal.timing is some(timing) {
-      every speed in timing.speeds { speed >= 1 }
-    })
-    and settling(gimbal) >= 0
+    and has_usable_timing(gimbal)
     and is_in_order(track)
     and (every sample in track { gimbal.solutions_for(sample) is not none })
     and every window in recording { window.start_ms < window.end_ms }
@@ -21,6 +18,12 @@ spec fn is_well_formed(track: [Sample], gimbal: Gimbal, recording: [Window]) -> 
 
 spec fn is_usable(travel: Travel) -> Bool {
   if travel is :between(low, high) { -1_000_000_000_000 <= low <= high <= 1_000_000_000_000 }
+}
+
+spec fn has_usable_timing(gimbal: Gimbal) -> Bool {
+  if gimbal.timing is some(timing) {
+    timing.settling_ms >= 0 and every speed in timing.speeds { speed >= 1 }
+  }
 }
 
 // An error about the input points at something that really is wrong with it.
@@ -49,15 +52,33 @@ spec fn settling(gimbal: Gimbal) -> Int {
 
 // The camera isn't recording at any time in the flip, or in the settling time after it.
 spec fn is_unseen(flip: Flip, track: [Sample], gimbal: Gimbal, recording: [Window]) -> Bool {
-  spans_move(flip, track) and every ms in flip.start_ms..=flip.end_ms + settling(gimbal) {
+  spans_moves(flip, track) and every ms in flip.start_ms..=flip.end_ms + settling(gimbal) {
     not windows.is_recording(recording, ms)
   }
 }
 
-// The flip lasts from one sample to the next.
-spec fn spans_move(flip: Flip, track: [Sample]) -> Bool {
-  0 < flip.sample < track.size
-    and flip.start_ms == track[flip.sample - 1].time_ms
+spec fn start_of(flip: Flip) -> Int { flip.sample - flip.moves }
+
+// The move to this sample is part of a flip.
+spec fn is_flipping(flips: [Flip], sample: Int) -> Bool {
+  any flip in flips { start_of(flip) < sample <= flip.sample }
+}
+
+spec fn is_mid_flip(flips: [Flip], sample: Int) -> Bool {
+  any flip in flips { start_of(flip) < sample < flip.sample }
+}
+
+// Each flip starts no earlier than the one before it ends.
+spec fn are_one_at_a_time(flips: [Flip]) -> Bool {
+  every i in 0..flips.size {
+    every j in 0..i { flips[j].sample <= start_of(flips[i]) }
+  }
+}
+
+// The flip lasts from one sample to a later one.
+spec fn spans_moves(flip: Flip, track: [Sample]) -> Bool {
+  0 <= start_of(flip) < flip.sample < track.size
+    and flip.start_ms == track[start_of(flip)].time_ms
     and flip.end_ms == track[flip.sample].time_ms
 }
 
@@ -73,15 +94,18 @@ spec fn is_nearly_within_limits(pose: [Degrees; 3], gimbal: Gimbal) -> Bool {
   }
 }
 
-// `made` is the same as `wanted`, but has the limit itself for each angle that's past one.
+// `made` is the same as `wanted`, but has the limit itself for each angle that's past one. That
+// leaves out the samples in the middle of a flip.
 spec fn is_stopped_at_limits(made: Plan, wanted: Plan, gimbal: Gimbal) -> Bool {
   made.flips == wanted.flips
     and made.angles.size == wanted.angles.size
     and every at, pose in wanted.angles {
-      every axis in 0..3 {
-        made.angles[at][axis] == stopped(pose[axis], gimbal.travel[axis])
-      }
+      is_mid_flip(made.flips, at) or is_stopped(made.angles[at], pose, gimbal)
     }
+}
+
+spec fn is_stopped(pose: [Degrees; 3], wanted: [Degrees; 3], gimbal: Gimbal) -> Bool {
+  every axis in 0..3 { pose[axis] == stopped(wanted[axis], gimbal.travel[axis]) }
 }
 
 spec fn stopped(angle: Degrees, travel: Travel) -> Degrees {
@@ -112,11 +136,95 @@ spec fn keeps_rules(made: Plan, track: [Sample], gimbal: Gimbal, recording: [Win
 spec fn follows(made: Plan, track: [Sample], gimbal: Gimbal) -> Bool {
   made.angles.size == track.size
     and (every at, pose in made.angles {
-      gives(pose, track[at], gimbal) and is_nearly_within_limits(pose, gimbal)
+      is_mid_flip(made.flips, at)
+        or (gives(pose, track[at], gimbal) and is_nearly_within_limits(pose, gimbal))
     })
-    and route.are_ascending(flipped_samples(made))
+    and are_one_at_a_time(made.flips)
+    and (every flip in made.flips { has_time(flip, made, track, gimbal) })
     and every at in 1..track.size {
-      flipped_samples(made).has(at) or is_smooth(made, at, track, gimbal)
+      is_flipping(made.flips, at) or is_smooth(made, at, track, gimbal)
+    }
+}
+
+// Without timing, a flip takes one move. With it, each motor can get from one end to the other.
+spec fn has_time(flip: Flip, made: Plan, track: [Sample], gimbal: Gimbal) -> Bool {
+  timing = gimbal.timing else return flip.moves == 1
+  flip.moves >= 1 and is_in_time(made, start_of(flip), flip.sample, track, timing)
+}
+
+// No motor has further to go between these two samples than its speed allows.
+spec fn is_in_time(made: Plan, from: Int, to: Int, track: [Sample], timing: Timing) -> Bool {
+  0 <= from <= to < min(track.size, made.angles.size)
+    and are_in_time(
+      exact(made.angles[from]),
+      exact(made.angles[to]),
+      timing.speeds,
+      track[to].time_ms - track[from].time_ms,
+    )
+}
+
+spec fn keeps_to_speeds(made: Plan, track: [Sample], gimbal: Gimbal) -> Bool {
+  if gimbal.timing is some(timing) {
+    every at in 1..track.size { is_in_time(made, at - 1, at, track, timing) }
+  }
+}
+
+// At each sample of the flip, each motor has gone the same part of its way as of the flip's time.
+spec fn moves_evenly(flip: Flip, poses: [[Degrees; 3]], track: [Sample]) -> Bool {
+  spans_moves(flip, track)
+    and poses.size == track.size
+    and every at in start_of(flip)..=flip.sample {
+      is_pose_part_way(
+        poses[at],
+        poses[start_of(flip)],
+        poses[flip.sample],
+        track[at].time_ms - flip.start_ms,
+        flip.end_ms - flip.start_ms,
+      )
+    }
+}
+
+spec fn is_pose_part_way(
+  pose: [Degrees; 3],
+  from: [Degrees; 3],
+  to: [Degrees; 3],
+  ms: Int,
+  whole_ms: Int,
+) -> Bool {
+  opaque
+  every axis in 0..3 {
+    is_part_way(
+      pose[axis].units - from[axis].units,
+      to[axis].units - from[axis].units,
+      ms,
+      whole_ms,
+    )
+  }
+}
+
+// `gone` is `way * ms / whole_ms`, or less than a millionth of a degree below it.
+spec fn is_part_way(gone: Int, way: Int, ms: Int, whole_ms: Int) -> Bool {
+  0 <= way * ms - gone * whole_ms < whole_ms
+}
+
+// If the camera is recording at this sample, or will be within the settling time, it's on the
+// track.
+spec fn is_ready(
+  made: Plan,
+  sample: Int,
+  track: [Sample],
+  gimbal: Gimbal,
+  recording: [Window],
+) -> Bool {
+  0 <= sample < min(track.size, made.angles.size)
+    and if any ms in track[sample].time_ms..=track[sample].time_ms + settling(gimbal) {
+      windows.is_recording(recording, ms)
+    } {
+      any wanted: [Degrees; 3] {
+        gives(wanted, track[sample], gimbal)
+          and is_nearly_within_limits(wanted, gimbal)
+          and is_stopped(made.angles[sample], wanted, gimbal)
+      }
     }
 }
 
@@ -158,26 +266,20 @@ spec fn has_fewest_flips(made: Plan, track: [Sample], gimbal: Gimbal, recording:
   }
 }
 
-// The move has to be a flip, and it's called the right kind. A swing also has to be the lock's
-// fault, or it would only hide a track that's too fast.
+// The move has to be a flip, and it's called the right kind. It's no reposition, which without
+// timing would only hide a track that's too fast.
 spec fn is_true_flip(flip: Flip, made: Plan, track: [Sample], gimbal: Gimbal) -> Bool {
   not is_smooth(made, flip.sample, track, gimbal)
     and has_its_kind(flip, made, track, gimbal)
-    and if flip.kind is :swing {
-      is_by_lock(track[flip.sample - 1], gimbal) or is_by_lock(track[flip.sample], gimbal)
-    }
+    and flip.kind is not :reposition
 }
 
 spec fn has_its_kind(flip: Flip, made: Plan, track: [Sample], gimbal: Gimbal) -> Bool {
-  (start, end) = (flip.sample - flip.moves, flip.sample)
+  (start, end) = (start_of(flip), flip.sample)
   0 <= start < end < min(track.size, made.angles.size)
     and gimbal.solutions_for(track[start]) is some(from)
     and gimbal.solutions_for(track[end]) is some(to)
     and moves.is_kind(flip.kind, exact(made.angles[start]), exact(made.angles[end]), from, to)
-}
-
-spec fn is_by_lock(sample: Sample, gimbal: Gimbal) -> Bool {
-  gimbal.solutions_for(sample) is some(all) and (all.is_locked or moves.is_beside_lock(all))
 }
 
 // No pose that's within the limits, or nearly so, gives this sample.
@@ -202,6 +304,11 @@ spec fn is_recorded(sample: Int, track: [Sample], gimbal: Gimbal, recording: [Wi
     }
 }
 
+// With timing, a flip may carry the gimbal over a move that's too fast, if the camera won't see it.
+spec fn may_skip(sample: Int, track: [Sample], gimbal: Gimbal, recording: [Window]) -> Bool {
+  gimbal.timing is not none and not is_recorded(sample, track, gimbal, recording)
+}
+
 // The plan flips in the unbroken series of recorded moves that ends at this sample.
 spec fn is_caught(
   made: Plan,
@@ -217,8 +324,7 @@ spec fn is_caught(
 
 spec fn keeps_to_step(made: Plan, gimbal: Gimbal) -> Bool {
   every at in 1..made.angles.size {
-    is_step(made.angles[at - 1], made.angles[at], gimbal)
-      or any flip in made.flips { flip.sample == at }
+    is_step(made.angles[at - 1], made.angles[at], gimbal) or is_flipping(made.flips, at)
   }
 }
 
@@ -232,7 +338,7 @@ spec fn hides_no_flip_at_lock(made: Plan, track: [Sample], gimbal: Gimbal) -> Bo
     is_at_lock(track[at - 1], gimbal) == is_at_lock(track[at], gimbal)
       or -45 <= made.angles[at][0] - made.angles[at - 1][0] <= 45
       or -45 <= made.angles[at][2] - made.angles[at - 1][2] <= 45
-      or any flip in made.flips { flip.sample == at }
+      or is_flipping(made.flips, at)
   }
 }
 
@@ -240,8 +346,9 @@ spec fn is_at_lock(sample: Sample, gimbal: Gimbal) -> Bool {
   gimbal.solutions_for(sample) is some(all) and all.is_locked
 }
 
-// Each conflict has a merged window that would see the move to its sample, and no window that would
-// see one of those moves is left out. The windows are in order of time, so none is there twice.
+// Each conflict has a merged window that's blocked at its sample, and no window that would
+// see the move to one of those samples is left out. The windows are in order of time, so none is
+// there twice.
 spec fn names_windows(
   conflicts: [Conflict],
   track: [Sample],
@@ -250,9 +357,26 @@ spec fn names_windows(
 ) -> Bool {
   are_in_order(conflicts) and every conflict in conflicts {
     merged.has(conflict.window)
-      and sees(conflict.window, conflict.sample, track, gimbal)
+      and is_blocked_at(conflict.window, conflict.sample, track, gimbal, merged)
       and lists_all_that_see(conflicts, conflict.sample, track, gimbal, merged)
   }
+}
+
+// The window sees the move to this sample. Or with timing, that move ends a pause, and the window
+// is the first to see the next.
+spec fn is_blocked_at(
+  window: Window,
+  sample: Int,
+  track: [Sample],
+  gimbal: Gimbal,
+  merged: [Window],
+) -> Bool {
+  sees(window, sample, track, gimbal)
+    or (may_skip(sample, track, gimbal, merged)
+      and sees(window, sample + 1, track, gimbal)
+      and every other in merged {
+        if sees(other, sample + 1, track, gimbal) { window.start_ms <= other.start_ms }
+      })
 }
 
 spec fn are_in_order(conflicts: [Conflict]) -> Bool {

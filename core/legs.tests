@@ -39,7 +39,7 @@ test "sets that are walked together end up as they would one at a time" (seed: u
     var times: List<Int> = [0]
     for at in 0..1 + rng.below(80) { times.push(times[at] + 20 + rng.below(40)) }
     speeds = [1 + rng.below(3000), 1 + rng.below(100), 1 + rng.below(3000)]
-    pace = Pace { max_step: 1 + rng.below([5, 30, 200][rng.below(3)] * degree), speeds, times }
+    pace = Pace(1 + rng.below([5, 30, 200][rng.below(3)] * degree), speeds, times)
     choices = random_choices(edit rng, pace)
     last = choices.size - 1
     all = choices[last]

@@ -28,6 +28,9 @@ pub fn Octagon.tightened(self) -> Octagon? {
   }
 
   claim if result is some(tight) { tight.has_every_row() }
+  claim if result is some(tight) and (@x.low >= @x.high or @y.low >= @y.high) {
+    tight == Octagon.rectangle(tight.x, tight.y)
+  }
 
   // A row is where three spans meet, which they do if each two of them do.
   y = @y
@@ -64,11 +67,29 @@ pub fn Octagon.widened(self, x: Int, y: Int) -> Octagon {
 }
 
 fn Octagon.with_longer_rows(self, by: Int) -> Octagon {
+  proved require @has_every_row() and by >= 0
+  claim result.has_every_row()
+  claim every a: Int {
+    every b: Int {
+      result.has(a, b) == any c in a - by..=a + by { @has(c, b) }
+    }
+  } by {
+    spec low = max(@x.low, max(@sum.low - b, @difference.low + b))
+    spec high = min(@x.high, min(@sum.high - b, @difference.high + b))
+    spec nearest = max(low, min(a, high))
+    prove if result.has(a, b) { @has(nearest, b) and a - by <= nearest <= a + by }
+  }
+
   Octagon { x: @x.widened(by), y: @y, sum: @sum.widened(by), difference: @difference.widened(by) }
 }
 
 // Swaps x and y. A column in the slack would become an empty row, so the slack is taken out.
 fn Octagon.transposed(self) -> Octagon {
+  claim result.has_every_row()
+  claim every x: Int {
+    every y: Int { result.has(x, y) == @has(y, x) }
+  }
+
   swapped = Octagon { x: @y, y: @x, sum: @sum, difference: @difference.times(-1) }
   swapped.tightened() else panic("every row has a pair")
 }
@@ -110,6 +131,8 @@ pub fn Octagon.union(self, other: Octagon) -> Octagon? {
 
 // Returns octagons that have just the pairs that `other` doesn't. They may be empty, or have slack.
 pub fn Octagon.without(self, other: Octagon) -> List<Octagon> {
+  claim every part in result { @x.covers(part.x) and @y.covers(part.y) }
+
   if other.tightened() is none { return [self] }
   var parts = List<Octagon>(), rest = self
   for x in rest.x.outside(other.x) { parts.push(Octagon { ..rest, x }) }

@@ -1,6 +1,6 @@
 // How far each motor may turn between two samples.
 
-import ./angles { Point, Steps, degree }
+import ./angles { Point, Steps, are_near, degree }
 
 // Each motor's top speed, in degrees a second.
 pub type Speeds = [Int; 3]
@@ -18,37 +18,54 @@ const per_ms = degree / 1000
 pub const longest_flip_ms = Int(longest_reach / per_ms)
 
 // `times` has each sample's time in milliseconds. Without `speeds`, only the maximum step counts.
-pub data Pace { max_step: Int, speeds: Speeds?, times: List<Int> }
+pub type Pace {
+  pub readonly max_step: Int,
+  pub readonly speeds: Speeds?,
+  pub readonly times: List<Int>,
+}
+  claim is_valid(@max_step, @speeds, @times)
+
+pub fn Pace.new(max_step: Int, speeds: Speeds?, take times: List<Int>) -> Pace {
+  proved require is_valid(max_step, speeds, times)
+
+  Pace { max_step, speeds, times }
+}
 
 // Returns the most that each motor may move on the way to this sample, except in a flip.
 pub fn Pace.steps(self, sample: Int) -> Steps {
-  proved require @is_valid()
-  claim if 0 < sample < @times.size { result == @steps_to(sample) }
-  claim angles.are_steps(result)
+  claim result == @steps_to(sample) and angles.are_steps(result)
 
-  speeds = @speeds else return [@max_step; 3]
-  [first, middle, third] = reach_in(speeds, @elapsed(sample - 1, sample))
+  if @speeds is none { return [@max_step; 3] }
+  [first, middle, third] = @reach(sample - 1, sample)
   most = i128(@max_step)
   [Int(min(first, most)), Int(min(middle, most)), Int(min(third, most))]
 }
 
-// Returns the milliseconds from one sample to another.
-pub fn Pace.elapsed(self, from: Int, to: Int) -> i128 { i128(@times[to]) - @times[from] }
-
-// Returns how far each motor can turn from one sample to a later one.
-pub fn Pace.reach(self, from: Int, to: Int) -> Reach {
-  reach_in(@speeds else panic("only a gimbal with timing has a reach"), @elapsed(from, to))
-}
-
-pub fn reach_in(speeds: Speeds, ms: i128) -> Reach {
-  claim every axis in 0..3 {
-    result[axis] == min(top_move(speeds[axis], ms), longest_reach)
+// Returns how far each motor can turn from one sample to a later one, given some extra time.
+pub fn Pace.reach(self, from: Int, to: Int, extra_ms: Int = 0) -> Reach {
+  require 0 <= from <= to < @times.size and extra_ms >= 0
+  claim is_reach(result)
+  claim @speeds is some(speeds) and every axis in 0..3 {
+    result[axis] == min(top_move(speeds[axis], @times[to] - @times[from] + extra_ms), longest_reach)
   }
 
-  [reach_at(speeds[0], ms), reach_at(speeds[1], ms), reach_at(speeds[2], ms)]
+  claim if extra_ms == 0 {
+    every a: Point {
+      every b: Point {
+        are_in_reach(a, b, result) == (@allows(from, a, to, b) and are_near(a, b, longest_reach))
+      }
+    }
+  }
+
+  [first, middle, third] = @speeds else panic("only a gimbal with timing has a reach")
+  ms = i128(@times[to]) - @times[from] + extra_ms
+  [reach_at(first, ms), reach_at(middle, ms), reach_at(third, ms)]
 }
 
 fn reach_at(speed: Int, ms: i128) -> i128 {
+  proved require speed >= 1 and ms >= 0
+  claim 0 <= result == min(top_move(speed, ms), longest_reach)
+
   per_ms * min(speed * min(ms, longest_flip_ms), longest_flip_ms)
 }
 
@@ -77,12 +94,12 @@ pub spec fn are_in_time(a: Point, b: Point, speeds: Speeds, ms: Int) -> Bool {
     and (a.third - b.third).abs() <= top_move(speeds[2], ms)
 }
 
-pub spec fn Pace.is_valid(self) -> Bool {
-  @max_step >= 0
-    and (if @speeds is some(speeds) {
-      every speed in speeds { speed >= 1 }
+pub spec fn is_valid(max_step: Int, speeds: Speeds?, times: [Int]) -> Bool {
+  max_step >= 0
+    and (if speeds is some(all) {
+      every speed in all { speed >= 1 }
     })
-    and every at in 1..@times.size { @times[at - 1] < @times[at] }
+    and times.is_sorted()
 }
 
 pub spec fn Pace.steps_to(self, sample: Int) -> Steps {

@@ -154,11 +154,27 @@ pub fn Patch.add_in_reach(self, from: Patch, reach: Reach, edit found: List<Patc
 
   (first, middle, third) = (split(reach[0]), split(reach[1]), split(reach[2]))
   spread = Patch { ..from, turns: from.turns.widened([first.0, middle.0, third.0]) }
+  prove every pose: Point {
+    spread.has_near(pose, [first.1, middle.1, third.1]) == from.has_in_reach(pose, reach)
+  } by {
+    spread_is_in_reach(
+      spread,
+      from,
+      [first.0, middle.0, third.0],
+      [first.1, middle.1, third.1],
+      reach,
+      pose,
+    )
+  }
+
   @add_near(spread, [first.1, middle.1, third.1], edit found)
 }
 
 // Returns whole turns and the rest. That keeps half a turn, to cover the gaps between the turns.
 fn split(reach: i128) -> (Int, Int) {
+  proved require reach >= 0
+  claim is_split(reach, result.0, result.1)
+
   turns = max(reach - half_turn, 0) / turn
   (Int(turns), Int(reach - turn * turns))
 }
@@ -263,7 +279,14 @@ pub fn Patch.is_covered_by(self, patches: [Patch]) -> Bool {
 
   if patches.any(other => other.covers(self)) { return true }
   var left: List<Patch> = [self]
-  for other in patches { left = left.flat_map(part => part.without(other)) }
+  for other in patches {
+    invariant are_valid(left, @slope)
+
+    var rest = List<Patch>()
+    for part in left { rest.append(part.without(other)) }
+    left = rest
+  }
+
   left.is_empty()
 }
 

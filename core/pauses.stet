@@ -1,8 +1,10 @@
 // With timing, a flip has to fit in a pause. A step keeps to the speeds too, so whatever the gimbal
 // can do in a pause, it can do with one flip across all of it.
 
-import ./pace { Pace, longest_flip_ms, reach_in }
+import ./angles { Point, are_near }
+import ./pace { Pace, longest_flip_ms, longest_reach }
 import ./poses { PoseSet }
+import ./route
 import ./span { Span }
 
 // A pause's first and last sample, and the poses that the gimbal could have as it begins.
@@ -32,10 +34,30 @@ pub fn find(may_flip: [Bool]) -> List<Span> {
 // Follows every pose that the gimbal could have, with a flip across each pause. Where none is left,
 // it goes on from any pose.
 pub fn find_blocked(choices: [PoseSet], may_flip: [Bool], pace: Pace) -> Blocked {
+  require may_flip.size == choices.size
+  claim route.are_ascending(result.samples)
+  claim every sample in result.samples {
+    0 < sample < choices.size and is_on_track(sample, may_flip)
+  }
+
+  claim every other: Path {
+    if other.gets_through(choices, may_flip, pace) { result.samples.is_empty() }
+  }
+
   var blocked = Blocked {}
   if choices.is_empty() { return blocked }
   var poses = choices[0], last = 0
   for at in 1..choices.size {
+    invariant 0 <= last < at and is_on_track(last, may_flip)
+    invariant last == at - 1 or (at < choices.size and may_flip[at])
+    invariant identical(poses.solutions, choices[last].solutions)
+    invariant every sample in blocked.samples { 0 < sample < at and is_on_track(sample, may_flip) }
+    invariant every other: Path {
+      if other.gets_through(choices, may_flip, pace) {
+        blocked.samples.is_empty() and poses.has(other.poses[last])
+      }
+    }
+
     if may_flip[at] and may_flip.get(at + 1) == true { continue }
     if may_flip[at] {
       blocked.pauses[at] = Pause { samples: Span { low: last, high: at }, poses }
@@ -58,15 +80,13 @@ pub fn find_blocked(choices: [PoseSet], may_flip: [Bool], pace: Pace) -> Blocked
 // Returns the fewest extra milliseconds that a flip across this pause needs, for steps to go on
 // from it to a later sample. It's none if no amount would do.
 pub fn Pause.shortfall(self, sample: Int, choices: [PoseSet], pace: Pace) -> Int? {
-  speeds = try pace.speeds
   goal = walk(choices[sample], sample, @samples.high, choices, pace)
   if goal.is_empty() { return none }
 
-  ms = pace.elapsed(@samples.low, @samples.high)
   var too_little = -1, enough = longest_flip_ms
   while enough - too_little > 1 {
     extra = (too_little + enough) / 2
-    if goal.in_reach(@poses, reach_in(speeds, ms + extra)).is_empty() {
+    if goal.in_reach(@poses, pace.reach(@samples.low, @samples.high, extra)).is_empty() {
       too_little = extra
     } else {
       enough = extra
@@ -87,6 +107,32 @@ pub fn walk(take poses: PoseSet, from: Int, to: Int, choices: [PoseSet], pace: P
   }
 
   poses
+}
+
+// No flip can pass over this sample.
+pub spec fn is_on_track(sample: Int, may_flip: [Bool]) -> Bool {
+  not (0 < sample < may_flip.size - 1 and may_flip[sample] and may_flip[sample + 1])
+}
+
+// A pose for each sample, from any plan and not only the one that's chosen.
+pub spec data Path { poses: List<Point> }
+
+// Outside the pauses it follows the track by steps, and it gets across each pause in time.
+pub spec fn Path.gets_through(self, choices: [PoseSet], may_flip: [Bool], pace: Pace) -> Bool {
+  @poses.size == choices.size == may_flip.size
+    and (every at, pose in @poses {
+      if is_on_track(at, may_flip) { choices[at].has(pose) }
+    })
+    and (every at in 1..choices.size {
+      may_flip[at] or route.is_step_to(choices, at, @poses[at - 1], @poses[at], pace)
+    })
+    and every to, b in @poses {
+      every from in 0..to {
+        if is_on_track(from, may_flip) and is_on_track(to, may_flip) {
+          pace.allows(from, @poses[from], to, b) and are_near(@poses[from], b, longest_reach)
+        }
+      }
+    }
 }
 
 // The span has at least one move, and each of its moves may be a flip.

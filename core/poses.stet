@@ -203,8 +203,29 @@ pub fn PoseSet.in_reach(self, from: PoseSet, reach: Reach) -> PoseSet {
   }
 
   var patches = List<Patch>()
-  for part in @patches {
-    for source in from.patches { part.add_in_reach(source, reach, edit patches) }
+  for at, part in @patches {
+    invariant is_shaped_like(patches, self, from)
+    invariant every pose: Point {
+      patch.any_has(patches, pose)
+        == (patch.any_has(@patches[..at], pose) and from.reaches(pose, reach))
+    }
+
+    spec before = patches
+    for next, source in from.patches {
+      invariant is_shaped_like(patches, self, from)
+      invariant every pose: Point {
+        patch.any_has(patches, pose)
+          == (patch.any_has(before, pose)
+            or (part.has(pose)
+              and any done in from.patches[..next] { done.has_in_reach(pose, reach) }))
+      }
+
+      part.add_in_reach(source, reach, edit patches)
+    }
+
+    prove every pose: Point {
+      from.reaches(pose, reach) == any source in from.patches { source.has_in_reach(pose, reach) }
+    }
   }
 
   PoseSet { solutions: @solutions, patches }
@@ -224,9 +245,17 @@ pub fn PoseSet.comes_within(self, from: PoseSet, steps: Steps) -> Bool {
 pub fn PoseSet.add_all(edit self, other: PoseSet) -> Bool {
   require @solutions == other.solutions
 
-  new = other.patches.filter(part => not part.is_covered_by(@patches))
-  for part in new { patch.add(edit @patches, part) }
-  not new.is_empty()
+  var has_grown = false
+  for part in other.patches {
+    invariant patch.are_valid(@patches, @solutions.slope)
+    invariant @solutions.is_locked or patch.are_fixed(@patches)
+
+    if part.is_covered_by(@patches) { continue }
+    patch.add(edit @patches, part)
+    has_grown = true
+  }
+
+  has_grown
 }
 
 // Moves every pose. They may then give another orientation, so they're only of use to measure from.

@@ -5,7 +5,7 @@
 part proofs/route
 
 import ./angles { Point, Pose, half_turn, point }
-import ./pace { Pace, Reach, are_in_reach }
+import ./pace { Pace, Reach, are_in_reach, is_reach }
 import ./pauses { are_in_order }
 import ./poses { Limits, PoseSet, are_tighter }
 import ./solutions { is_step }
@@ -23,7 +23,7 @@ type Arrival = step | flip(Int) | mid_flip
 // A flip may end on any pose, so no earlier one could have got further. Each sample is visited at
 // most twice.
 pub fn schedule(choices: [PoseSet], may_flip: [Bool], pace: Pace) -> Schedule {
-  proved require is_pace_for(pace, choices) and are_usable(choices)
+  proved require pace.times.size == choices.size and are_usable(choices)
   require may_flip.size == choices.size
   claim if result.blocked.is_empty() { runs_through(choices, result.flips, choices.size, pace) }
   claim every flip in result.flips { 0 < flip < choices.size and may_flip[flip] }
@@ -64,7 +64,7 @@ pub fn schedule(choices: [PoseSet], may_flip: [Bool], pace: Pace) -> Schedule {
 // Returns the first sample that can't be reached from `start` without a flip, or the number of
 // samples if all can be.
 pub fn run_end(choices: [PoseSet], start: Int, pace: Pace) -> Int {
-  proved require is_pace_for(pace, choices) and are_usable(choices)
+  proved require pace.times.size == choices.size and are_usable(choices)
   claim start < result <= choices.size
   claim every at in start..result { is_run(choices, start, at, pace) }
   claim every other: Route {
@@ -125,7 +125,7 @@ pub fn choose(
   limits: Limits,
   preferred: [Limits],
 ) -> List<Pose> {
-  proved require is_pace_for(pace, choices)
+  proved require pace.times.size == choices.size
     and are_usable(choices)
     and are_flips(flips, choices.size, pace)
   proved require if pace.speeds is none { runs_through(choices, ends(flips), choices.size, pace) }
@@ -171,7 +171,7 @@ fn follow(edit choices: List<PoseSet>, flips: [Span], pace: Pace, limits: Limits
   spec has_way =
     pace.speeds is none and runs_through(old choices, ends(flips), old choices.size, pace)
 
-  proved require is_pace_for(pace, choices) and are_usable(choices)
+  proved require pace.times.size == choices.size and are_usable(choices)
   proved require are_flips(flips, choices.size, pace)
   proved require every axis in 0..3 {
     if limits[axis] is none { is_endless(choices, axis) }
@@ -231,10 +231,18 @@ fn follow(edit choices: List<PoseSet>, flips: [Span], pace: Pace, limits: Limits
   for at, choice in choices {
     invariant route.size == at and pose == if at == 0 { home } else { route[at - 1] }
     invariant every done, chosen in route {
-      if arrivals[done] is :mid_flip {
-        done > 0 and chosen == route[done - 1]
-      } else {
-        choices[done].has(point(chosen))
+      arrivals[done] is :mid_flip or choices[done].has(point(chosen))
+    }
+
+    invariant if at > 0 and at < choices.size and arrivals[at] is not :step {
+      every flip in flips {
+        if flip.low < at <= flip.high { route[flip.low] == pose }
+      }
+    }
+
+    invariant every flip in flips {
+      if flip.high < at {
+        pace.allows(flip.low, point(route[flip.low]), flip.high, point(route[flip.high]))
       }
     }
 
@@ -289,9 +297,24 @@ fn follow(edit choices: List<PoseSet>, flips: [Span], pace: Pace, limits: Limits
 }
 
 fn arrivals_for(flips: [Span], samples: Size) -> List<Arrival> {
+  proved require are_in_order(flips) and every flip in flips { 0 <= flip.low < flip.high < samples }
+  claim result.size == samples and every at, arrival in result { is_arrival(arrival, flips, at) }
+  claim every flip in flips { result[flip.high] == :flip(flip.low) }
+
   var arrivals = List.filled(samples, Arrival.step)
-  for flip in flips {
-    for at in flip.low + 1..flip.high { arrivals[at] = :mid_flip }
+  for next, flip in flips {
+    invariant every at, arrival in arrivals { is_arrival(arrival, flips[..next], at) }
+    invariant every done in flips[..next] { arrivals[done.high] == :flip(done.low) }
+
+    spec before = arrivals
+    for at in flip.low + 1..flip.high {
+      invariant arrivals.size == samples and every other, arrival in arrivals {
+        arrival == if flip.low < other < at { :mid_flip } else { before[other] }
+      }
+
+      arrivals[at] = :mid_flip
+    }
+
     arrivals[flip.high] = :flip(flip.low)
   }
 
@@ -300,6 +323,17 @@ fn arrivals_for(flips: [Span], samples: Size) -> List<Arrival> {
 
 // Returns the nearest of the poses `to` that a flip can reach from `pose`, which is one of `from`.
 fn land(to: PoseSet, from: PoseSet, pose: Pose, reach: Reach, limits: Limits) -> Pose? {
+  proved require is_reach(reach)
+  claim if result is some(landed) {
+    to.has(point(landed))
+      and are_in_reach(point(pose), point(landed), reach)
+      and every axis in 0..3 {
+        if limits[axis] is none and to.is_endless(axis) {
+          (landed[axis] - pose[axis]).abs() <= half_turn
+        }
+      }
+  }
+
   // Ties are settled as they are without timing, unless the speeds rule that out.
   nearest = try to.nearest(pose)
   if [0, 1, 2].all(axis => (i128(nearest[axis]) - pose[axis]).abs() <= reach[axis]) {
@@ -308,8 +342,8 @@ fn land(to: PoseSet, from: PoseSet, pose: Pose, reach: Reach, limits: Limits) ->
 
   // An endless axis never has to go the long way around.
   var needed = reach
-  for axis, limit in limits {
-    if limit is none { needed[axis] = min(reach[axis], half_turn) }
+  for axis in 0..3 {
+    if limits[axis] is none { needed[axis] = min(reach[axis], half_turn) }
   }
 
   to.in_reach(from.only(pose), needed).nearest(pose)
@@ -413,10 +447,6 @@ pub spec fn are_usable(choices: [PoseSet]) -> Bool {
   (every choice in choices { has_a_pose(choice) }) and every at in 1..choices.size {
     solutions.share_locks(choices[at - 1].solutions, choices[at].solutions)
   }
-}
-
-pub spec fn is_pace_for(pace: Pace, choices: [PoseSet]) -> Bool {
-  pace.is_valid() and pace.times.size == choices.size
 }
 
 pub spec fn has_a_pose(choice: PoseSet) -> Bool {

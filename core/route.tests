@@ -1,7 +1,7 @@
 import ./helpers { between, degrees, poses_for }
 
-fn pace_for(samples: Size) -> Pace {
-  Pace { max_step: 30 * angles.degree, speeds: none, times: List.filled_by(samples, at => at) }
+fn pace_for(samples: Size, speeds: [Int; 3]? = none) -> Pace {
+  Pace(30 * angles.degree, speeds, List.filled_by(samples, at => at))
 }
 
 fn route_through(take choices: List<PoseSet>, flips: [Int]) -> List<Pose> {
@@ -55,7 +55,7 @@ test "with timing, a flip starts and ends on poses that are in reach of each oth
   var choices = [0, 90, 300, 330, 360, 390].map(yaw => poses_for(yaw, 0, 0, limits))
   choices[5] = choices[5].only(degrees(390, 0, 0))
   (speed, start) = each((150_000, 0), (149_999, 360))
-  pace = Pace { ..pace_for(6), speeds: [speed; 3] }
+  pace = pace_for(6, [speed; 3])
   route = follow(edit choices, [Span { low: 0, high: 2 }], pace, limits) else panic("there's a way")
   expect route.map(pose => pose[0] / angles.degree) == [start, start, 300, 330, 360, 390]
 }

@@ -21,6 +21,13 @@ data End { sample: Int, poses: PoseSet }
 // Returns the fewest flips that get through the track, or none if nothing does. Each in turn starts
 // as late as it can, and then ends as early as it can.
 pub fn schedule(choices: [PoseSet], may_flip: [Bool], pace: Pace) -> List<Span>? {
+  proved require pace.times.size == choices.size and route.are_usable(choices)
+  claim every other: route.Route {
+    if other.fits(choices, pace) and other.flips.is_empty() {
+      result is some(flips) and flips.is_empty()
+    }
+  }
+
   claim if result is some(flips) {
     are_in_order(flips) and every flip in flips { is_free(flip, may_flip) }
   }
@@ -32,6 +39,11 @@ pub fn schedule(choices: [PoseSet], may_flip: [Bool], pace: Pace) -> List<Span>?
 
   var poses = choices[0], at = 0
   for i, pause in all_pauses {
+    invariant are_in_order(flips) and every flip in flips { is_free(flip, may_flip) }
+    invariant every flip in flips {
+      every later in all_pauses[i..] { flip.high <= later.low }
+    }
+
     left = fewest - flips.size
     if left == 0 { break }
     start = End { sample: pause.low, poses: walk(poses, at, pause.low, choices, pace) }

@@ -6,7 +6,7 @@ fn flips_for(pans: [Int], limit: Int, speed: Int, moves: Str) -> List<(Int, Int)
   limits = [between(-limit, limit), between(-90, 30), between(0, 0)]
   choices = pans.map(pan => poses_for(pan, 0, 0, limits))
   times = List.filled_by(pans.size, at => 1000 * at)
-  pace = Pace { max_step: 60 * angles.degree, speeds: [speed; 3], times }
+  pace = Pace(60 * angles.degree, [speed; 3], times)
   flips = try schedule(choices, " {moves}".bytes.map(move => move == '-'), pace)
   flips.map(flip => (flip.low, flip.high))
 }

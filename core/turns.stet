@@ -1,5 +1,7 @@
 // The numbers of whole turns that a patch's poses may add to each axis.
 
+part proofs/turns
+
 import ./angles { Point }
 import ./octagon { Octagon }
 import ./span { Span, allows }
@@ -37,12 +39,30 @@ pub fn Turns.shifted(self, by: [Int; 3]) -> Turns {
 pub fn Turns.widened(self, by: [Int; 3]) -> Turns {
   proved require @is_valid() and angles.are_steps(by)
   claim result.is_valid() and result.is_endless_like(self)
-  claim every counts: Point {
-    result.has(counts) == any other: Point { @has(other) and angles.are_within(other, counts, by) }
+  claim every counts: Point { result.has(counts) == @has_near(counts, by) }
+
+  box = Turns {
+    axes: [
+      @axes[0].map(span => span.widened(by[0])),
+      @axes[1].map(span => span.widened(by[1])),
+      @axes[2].map(span => span.widened(by[2])),
+    ],
   }
 
-  var wider = @with_outer(@outer().widened(by[0], by[2]))
-  wider.axes[1] = @axes[1].map(span => span.widened(by[1]))
+  if @diagonals is none {
+    prove every counts: Point { box.has(counts) == @has_near(counts, by) } by {
+      box_widens(box, self, by, counts)
+    }
+
+    return box
+  }
+
+  outer = @outer().widened(by[0], by[2])
+  wider = box.with_outer(outer)
+  prove every counts: Point { wider.has(counts) == @has_near(counts, by) } by {
+    octagon_widens(wider, outer, self, @outer(), by, counts)
+  }
+
   wider
 }
 
@@ -90,11 +110,18 @@ pub fn Turns.union(self, other: Turns) -> Turns? {
   @with_outer(try @outer().union(other.outer()))
 }
 
-// Returns the turns that `other` doesn't allow. The two have to overlap, and be endless alike.
+// Returns the turns that `other` doesn't allow. The two have to be endless on the same axes.
 pub fn Turns.without(self, other: Turns) -> List<Turns> {
+  proved require @is_valid()
+  require @is_endless_like(other)
+  claim every part in result { part.is_valid() }
+
   var parts = List<Turns>(), rest = self
   if @axes[1] is some(mine) and other.axes[1] is some(theirs) {
+    if mine.intersection(theirs).is_empty() { return [self] }
     for middle in mine.outside(theirs) {
+      invariant every part in parts { part.is_valid() }
+
       if not middle.is_empty() {
         parts.push(Turns { ..self, axes: [@axes[0], middle, @axes[2]] })
       }
@@ -104,6 +131,8 @@ pub fn Turns.without(self, other: Turns) -> List<Turns> {
   }
 
   for outer in @outer().without(other.outer()) {
+    invariant every part in parts { part.is_valid() }
+
     if outer.tightened() is some(tight) { parts.push(rest.with_outer(tight)) }
   }
 
@@ -163,6 +192,10 @@ pub spec fn Turns.has(self, counts: Point) -> Bool {
       allows(lines.sum, counts.first + counts.third)
         and allows(lines.difference, counts.first - counts.third)
     }
+}
+
+pub spec fn Turns.has_near(self, counts: Point, by: [Int; 3]) -> Bool {
+  any other: Point { @has(other) and angles.are_within(other, counts, by) }
 }
 
 // No axis is empty. Only limited axes have diagonals, and those leave some turns in every row.

@@ -11,10 +11,10 @@ spec fn stands_for(limit: Span?, travel: Travel, samples: Int) -> Bool {
 }
 
 spec fn is_pace_of(pace: Pace, track: [Sample], gimbal: Gimbal) -> Bool {
-  pace.is_valid()
-    and pace.max_step == gimbal.max_step.units
+  pace.max_step == gimbal.max_step.units
     and pace.speeds == gimbal.timing?.speeds
     and pace.times.size == track.size
+    and (every at, sample in track { pace.times[at] == sample.time_ms })
     and every at in 1..track.size { pace.steps_to(at) == steps_for(at, track, gimbal) }
 }
 
@@ -48,20 +48,25 @@ proof fn stays_within_limits(
 proof fn smooth_hides_nothing(made: Plan, track: [Sample], gimbal: Gimbal) {
   require made.angles.size == track.size
   require every at in 1..track.size {
-    flipped_samples(made).has(at) or is_smooth(made, at, track, gimbal)
+    is_flipping(made.flips, at) or is_smooth(made, at, track, gimbal)
   }
 
   claim hides_no_flip_at_lock(made, track, gimbal)
 }
 
-// Stopping at the limits only shortens a move.
-proof fn stopping_is_safe(made: Plan, wanted: Plan, track: [Sample], gimbal: Gimbal) {
-  require is_stopped_at_limits(made, wanted, gimbal),
-    every travel in gimbal.travel { is_usable(travel) }
-  require keeps_to_step(wanted, gimbal), hides_no_flip_at_lock(wanted, track, gimbal)
-  claim every pose in made.angles { is_within_limits(pose, gimbal) }
-  claim keeps_to_step(made, gimbal)
-  claim hides_no_flip_at_lock(made, track, gimbal)
+// Each flip is over the span of samples that has its place in the list.
+spec fn are_over(flips: [Flip], spans: [Span]) -> Bool {
+  flips.size == spans.size and every i, flip in flips {
+    start_of(flip) == spans[i].low and flip.sample == spans[i].high
+  }
+}
+
+// The move to the sample is recorded. Or with timing, the sample ends a pause.
+spec fn can_block(sample: Int, track: [Sample], gimbal: Gimbal, recording: [Window]) -> Bool {
+  0 < sample < track.size
+    and (is_recorded(sample, track, gimbal, recording)
+      or (gimbal.timing is not none
+        and (sample == track.size - 1 or is_recorded(sample + 1, track, gimbal, recording))))
 }
 
 spec fn route_of(made: Plan) -> route.Route {
@@ -78,25 +83,53 @@ proof fn plan_fits(
 ) {
   require is_pace_of(pace, track, gimbal)
   require are_choices(choices, limits, track, gimbal), follows(made, track, gimbal)
+  require gimbal.timing is none or made.flips.is_empty()
   claim route_of(made).fits(choices, pace)
+}
+
+// What the two searches claim, about any other way through the samples.
+spec fn beats_all(
+  flips: [Span],
+  blocked: [Int],
+  choices: [PoseSet],
+  may_flip: [Bool],
+  pace: Pace,
+) -> Bool {
+  (every other: route.Route {
+    if other.fits(choices, pace) and (pace.speeds is none or other.flips.is_empty()) {
+      route.beats(route.ends(flips), blocked, other, may_flip)
+    }
+  })
+    and every other: pauses.Path {
+      if pace.speeds is not none and other.gets_through(choices, may_flip, pace) {
+        blocked.is_empty()
+      }
+    }
 }
 
 spec fn is_beaten(
   other: Plan,
-  schedule: route.Schedule,
+  flips: [Int],
+  blocked: [Int],
   track: [Sample],
   gimbal: Gimbal,
   recording: [Window],
 ) -> Bool {
-  (every sample in schedule.blocked { is_caught(other, sample, track, gimbal, recording) })
+  (if gimbal.timing is none {
+    every sample in blocked { is_caught(other, sample, track, gimbal, recording) }
+  })
     and if keeps_rules(other, track, gimbal, recording) {
-      schedule.blocked.is_empty() and route.are_no_worse(schedule.flips, flipped_samples(other))
+      blocked.is_empty()
+        and if gimbal.timing is none or other.flips.is_empty() {
+          route.are_no_worse(flips, flipped_samples(other))
+        }
     }
 }
 
 proof fn beats_plan(
   other: Plan,
-  schedule: route.Schedule,
+  flips: [Span],
+  blocked: [Int],
   choices: [PoseSet],
   limits: Limits,
   pace: Pace,
@@ -106,22 +139,25 @@ proof fn beats_plan(
   recording: [Window],
 ) {
   require are_choices(choices, limits, track, gimbal), may_flip.size == track.size
-  require is_pace_of(pace, track, gimbal)
+  require is_pace_of(pace, track, gimbal), is_in_order(track), has_usable_timing(gimbal)
   require every at in 1..track.size {
     may_flip[at] == not is_recorded(at, track, gimbal, recording)
   }
 
-  require if route_of(other).fits(choices, pace) {
-    route.beats(schedule.flips, schedule.blocked, route_of(other), may_flip)
+  require beats_all(flips, blocked, choices, may_flip, pace), follows(other, track, gimbal)
+  claim is_beaten(other, route.ends(flips), blocked, track, gimbal, recording)
+
+  if gimbal.timing is none or other.flips.is_empty() {
+    plan_fits(other, choices, limits, pace, track, gimbal)
+    prove route.beats(route.ends(flips), blocked, route_of(other), may_flip)
+  } else if keeps_rules(other, track, gimbal, recording) {
+    plan_gets_through(other, choices, limits, pace, may_flip, track, gimbal, recording)
   }
-
-  claim if follows(other, track, gimbal) { is_beaten(other, schedule, track, gimbal, recording) }
-
-  if follows(other, track, gimbal) { plan_fits(other, choices, limits, pace, track, gimbal) }
 }
 
 proof fn fewest_are_true(made: Plan, i: Int, track: [Sample], gimbal: Gimbal, recording: [Window]) {
-  require 0 <= i < made.flips.size,
+  require gimbal.timing is none,
+    0 <= i < made.flips.size,
     keeps_rules(made, track, gimbal, recording),
     has_fewest_flips(made, track, gimbal, recording)
   require has_its_kind(made.flips[i], made, track, gimbal),
@@ -150,7 +186,8 @@ proof fn no_flip_is_smooth(
   gimbal: Gimbal,
   recording: [Window],
 ) {
-  require 0 <= i < made.flips.size,
+  require gimbal.timing is none,
+    0 <= i < made.flips.size,
     keeps_rules(made, track, gimbal, recording),
     has_fewest_flips(made, track, gimbal, recording)
   claim not is_smooth(made, made.flips[i].sample, track, gimbal)
@@ -159,7 +196,7 @@ proof fn no_flip_is_smooth(
   if is_smooth(made, made.flips[i].sample, track, gimbal) {
     prove flipped_samples(fewer) == flipped_samples(made).without(i)
     prove every at in 1..track.size {
-      flipped_samples(fewer).has(at) or is_smooth(fewer, at, track, gimbal)
+      is_flipping(fewer.flips, at) or is_smooth(fewer, at, track, gimbal)
     }
 
     prove keeps_rules(fewer, track, gimbal, recording)

@@ -168,3 +168,76 @@ pub proof fn has_a_pose(part: Patch) {
     third: counts.third,
   })
 }
+
+spec fn is_split(reach: Int, turns: Int, rest: Int) -> Bool {
+  reach == turn * turns + rest and turns >= 0 and rest >= (if turns == 0 { 0 } else { half_turn })
+}
+
+// The whole turns, within `most`, that leave the least of a move.
+spec fn turns_in(move: Int, most: Int) -> Int {
+  max(-most, min((move + half_turn).floor_div(turn), most))
+}
+
+proof fn rest_is_left(move: Int, reach: Int, turns: Int, rest: Int) {
+  require is_split(reach, turns, rest), move.abs() <= reach
+  claim turns_in(move, turns).abs() <= turns and (move - turn * turns_in(move, turns)).abs() <= rest
+}
+
+// Going some whole turns and then the rest gets to the same poses as going the whole reach.
+proof fn spread_is_in_reach(
+  spread: Patch,
+  from: Patch,
+  turns: [Int; 3],
+  rest: Steps,
+  reach: Reach,
+  pose: Point,
+) {
+  require from.is_valid(), spread.is_valid()
+  require spread.base == from.base, spread.slope == from.slope, spread.slide == from.slide
+  require every axis in 0..3 { is_split(reach[axis], turns[axis], rest[axis]) }
+  require every counts: Point {
+    spread.turns.has(counts) == from.turns.has_near(counts, turns)
+  }
+
+  claim spread.has_near(pose, rest) == from.has_in_reach(pose, reach)
+
+  prove every start: Point {
+    if from.has(start) and are_in_reach(start, pose, reach) { spread.has_near(pose, rest) }
+  } by {
+    rest_is_left(pose.first - start.first, reach[0], turns[0], rest[0])
+    rest_is_left(pose.middle - start.middle, reach[1], turns[1], rest[1])
+    rest_is_left(pose.third - start.third, reach[2], turns[2], rest[2])
+    place = from.place_of(start)
+    moved = Place {
+      slide: place.slide,
+      first: place.first + turns_in(pose.first - start.first, turns[0]),
+      middle: place.middle + turns_in(pose.middle - start.middle, turns[1]),
+      third: place.third + turns_in(pose.third - start.third, turns[2]),
+    }
+
+    prove from.turns.has(place.turns()) and are_within(place.turns(), moved.turns(), turns)
+    has_pose_at(spread, moved)
+    prove are_within(spread.pose_at(moved), pose, rest)
+  }
+
+  prove every via: Point {
+    every counts: Point {
+      if spread.has(via)
+          and are_within(via, pose, rest)
+          and from.turns.has(counts)
+          and are_within(counts, spread.place_of(via).turns(), turns) {
+        from.has_in_reach(pose, reach)
+      }
+    }
+  } by {
+    place = Place {
+      slide: spread.place_of(via).slide,
+      first: counts.first,
+      middle: counts.middle,
+      third: counts.third,
+    }
+
+    has_pose_at(from, place)
+    prove are_in_reach(from.pose_at(place), pose, reach)
+  }
+}

@@ -16,6 +16,14 @@ spec fn is_narrowed(choice: PoseSet, before: PoseSet) -> Bool {
   }
 }
 
+spec fn is_arrival(arrival: Arrival, flips: [Span], sample: Int) -> Bool {
+  match arrival {
+    :step => not is_flipping(flips, sample)
+    :flip(start) => any flip in flips { flip.low == start and flip.high == sample }
+    :mid_flip => is_mid_flip(flips, sample)
+  }
+}
+
 spec fn flips_between(flips: [Int], start: Int, end: Int) -> Bool {
   any flip in flips { start < flip <= end }
 }
