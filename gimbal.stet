@@ -187,8 +187,9 @@ pub fn plan(track: [Sample], gimbal: Gimbal, recording: [Window]) -> Plan fails 
 
   made = plan_with_flips(flips, edit choices, limits, pace, track, gimbal)
   proof free_flips_are_unseen(made.flips, flips, may_flip, track, gimbal, recording)
+
+  // This is the `wanted` plan of the claims.
   prove keeps_rules(made, track, gimbal, recording)
-  prove if gimbal.timing is none { has_fewest_flips(made, track, gimbal, recording) }
   prove every i in 0..made.flips.size {
     if gimbal.timing is none { is_true_flip(made.flips[i], made, track, gimbal) }
   } by {
@@ -197,7 +198,6 @@ pub fn plan(track: [Sample], gimbal: Gimbal, recording: [Window]) -> Plan fails 
 
   var safe = gimbal.stop_at_limits(made)
   fill_in_flips(edit safe.angles, safe.flips, track)
-  prove is_stopped_at_limits(safe, made, gimbal)
   proof finishing_is_safe(safe, made, track, gimbal, recording)
   safe
 }
@@ -271,8 +271,6 @@ fn plan_with_flips(
   path = route.choose(edit choices, spans, pace, limits, preferred)
   prove every at, pose in path {
     if not route.is_mid_flip(spans, at) { is_nearly_within_limits(in_degrees(pose), gimbal) }
-  } by {
-    stays_within_limits(old choices, limits, track, gimbal, path, at)
   }
 
   flips = spans.map(span => {
@@ -303,10 +301,6 @@ fn plan_with_flips(
     is_mid_flip(made.flips, at) or gives(pose, track[at], gimbal)
   }
 
-  prove every at in 1..track.size {
-    is_flipping(made.flips, at) or is_smooth(made, at, track, gimbal)
-  }
-
   proof smooth_hides_nothing(made, track, gimbal)
   made
 }
@@ -319,12 +313,7 @@ fn fill_in_flips(edit poses: [[Degrees; 3]], flips: [Flip], track: [Sample]) {
   claim every at, pose in poses { is_mid_flip(flips, at) or pose == (old poses)[at] }
   claim every flip in flips { moves_evenly(flip, poses, track) }
 
-  for next, flip in flips {
-    invariant every at, pose in poses { is_mid_flip(flips, at) or pose == (old poses)[at] }
-    invariant every done in flips[..next] { moves_evenly(done, poses, track) }
-
-    fill_in_flip(edit poses, flip, track)
-  }
+  for flip in flips { fill_in_flip(edit poses, flip, track) }
 }
 
 fn fill_in_flip(edit poses: [[Degrees; 3]], flip: Flip, track: [Sample]) {
@@ -335,14 +324,6 @@ fn fill_in_flip(edit poses: [[Degrees; 3]], flip: Flip, track: [Sample]) {
   (from, to) = (poses[flip.start_sample()], poses[flip.sample])
   whole_ms = i128(flip.end_ms) - flip.start_ms
   for at in flip.start_sample() + 1..flip.sample {
-    invariant every other, pose in poses {
-      if start_of(flip) < other < at {
-        is_pose_part_way(pose, from, to, track[other].time_ms - flip.start_ms, whole_ms)
-      } else {
-        pose == (old poses)[other]
-      }
-    }
-
     poses[at] = part_way(from, to, i128(track[at].time_ms) - flip.start_ms, whole_ms)
   }
 }

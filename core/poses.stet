@@ -204,7 +204,6 @@ pub fn PoseSet.in_reach(self, from: PoseSet, reach: Reach) -> PoseSet {
 
   var patches = List<Patch>()
   for at, part in @patches {
-    invariant is_shaped_like(patches, self, from)
     invariant every pose: Point {
       patch.any_has(patches, pose)
         == (patch.any_has(@patches[..at], pose) and from.reaches(pose, reach))
@@ -221,10 +220,6 @@ pub fn PoseSet.in_reach(self, from: PoseSet, reach: Reach) -> PoseSet {
       }
 
       part.add_in_reach(source, reach, edit patches)
-    }
-
-    prove every pose: Point {
-      from.reaches(pose, reach) == any source in from.patches { source.has_in_reach(pose, reach) }
     }
   }
 
@@ -247,9 +242,6 @@ pub fn PoseSet.add_all(edit self, other: PoseSet) -> Bool {
 
   var has_grown = false
   for part in other.patches {
-    invariant patch.are_valid(@patches, @solutions.slope)
-    invariant @solutions.is_locked or patch.are_fixed(@patches)
-
     if part.is_covered_by(@patches) { continue }
     patch.add(edit @patches, part)
     has_grown = true

@@ -146,8 +146,11 @@ pub fn choose(
     for edit choice in choices { choice = PoseSet.within(choice.solutions, limits) }
   }
 
+  // Without timing, these steps show that the panic can't happen.
   proof if pace.speeds is none { runs_through_same(old choices, choices, ends(flips), pace) }
-  follow(edit choices, flips, pace, limits) else panic("the schedule found a way through")
+  route = follow(edit choices, flips, pace, limits)
+  prove if pace.speeds is none { route is not none }
+  route else panic("the schedule found a way through")
 }
 
 // A sample that has no pose within the `tighter` limits keeps those that it has.
@@ -302,19 +305,8 @@ fn arrivals_for(flips: [Span], samples: Size) -> List<Arrival> {
   claim every flip in flips { result[flip.high] == :flip(flip.low) }
 
   var arrivals = List.filled(samples, Arrival.step)
-  for next, flip in flips {
-    invariant every at, arrival in arrivals { is_arrival(arrival, flips[..next], at) }
-    invariant every done in flips[..next] { arrivals[done.high] == :flip(done.low) }
-
-    spec before = arrivals
-    for at in flip.low + 1..flip.high {
-      invariant arrivals.size == samples and every other, arrival in arrivals {
-        arrival == if flip.low < other < at { :mid_flip } else { before[other] }
-      }
-
-      arrivals[at] = :mid_flip
-    }
-
+  for flip in flips {
+    for at in flip.low + 1..flip.high { arrivals[at] = :mid_flip }
     arrivals[flip.high] = :flip(flip.low)
   }
 

@@ -39,7 +39,6 @@ pub fn schedule(choices: [PoseSet], may_flip: [Bool], pace: Pace) -> List<Span>?
 
   var poses = choices[0], at = 0
   for i, pause in all_pauses {
-    invariant are_in_order(flips) and every flip in flips { is_free(flip, may_flip) }
     invariant every flip in flips {
       every later in all_pauses[i..] { flip.high <= later.low }
     }

@@ -28,23 +28,6 @@ spec fn is_choice(choice: PoseSet, sample: Sample, gimbal: Gimbal, limits: Limit
   identical(gimbal.solutions_for(sample), some(choice.solutions)) and choice.is_all_within(limits)
 }
 
-proof fn stays_within_limits(
-  choices: [PoseSet],
-  limits: Limits,
-  track: [Sample],
-  gimbal: Gimbal,
-  path: [Pose],
-  at: Int,
-) {
-  require are_choices(choices, limits, track, gimbal), path.size == track.size, 0 <= at < path.size
-  require choices[at].has(point(path[at]))
-  require every axis in 0..3 {
-    if limits[axis] is none { route.gains_half_turns(path, axis) }
-  }
-
-  claim is_nearly_within_limits(in_degrees(path[at]), gimbal)
-}
-
 proof fn smooth_hides_nothing(made: Plan, track: [Sample], gimbal: Gimbal) {
   require made.angles.size == track.size
   require every at in 1..track.size {

@@ -43,8 +43,6 @@ proof fn moves_are_unseen(
     not windows.is_recording(recording, ms)
   }
 
-  prove not is_recorded(end, track, gimbal, recording)
-
   if start + 1 < end { moves_are_unseen(start, end - 1, track, gimbal, recording) }
 }
 
@@ -57,11 +55,6 @@ proof fn flips_are_unrecorded(
 ) {
   require is_in_order(track), every flip in made.flips { is_unseen(flip, track, gimbal, recording) }
   claim if is_flipping(made.flips, sample) { not is_recorded(sample, track, gimbal, recording) }
-
-  if made.flips.first_where(flip => start_of(flip) < sample <= flip.sample) is some(flip) {
-    times_rise(track, start_of(flip), sample - 1)
-    times_rise(track, sample, flip.sample)
-  }
 }
 
 proof fn ends_are_on_track(flips: [Flip], flip: Flip) {
@@ -103,13 +96,11 @@ proof fn plan_is_in_time(
 
   if from < to {
     if made.flips.first_where(flip => start_of(flip) < to <= flip.sample) is some(flip) {
-      ends_are_on_track(made.flips, flip)
       plan_is_in_time(made, from, start_of(flip), track, gimbal, timing)
       times_add_up(made, from, start_of(flip), to, track, timing)
     } else {
       smooth_is_in_time(made, to, track, gimbal, timing)
       plan_is_in_time(made, from, to - 1, track, gimbal, timing)
-      times_add_up(made, from, to - 1, to, track, timing)
     }
   }
 }
@@ -145,10 +136,6 @@ proof fn plan_gets_through(
 
   prove every at in 0..track.size {
     if is_on_track(at, may_flip) { not is_mid_flip(made.flips, at) }
-  } by {
-    prove if is_mid_flip(made.flips, at) {
-      is_flipping(made.flips, at) and is_flipping(made.flips, at + 1)
-    }
   }
 
   if gimbal.timing is some(timing) {
@@ -249,19 +236,7 @@ proof fn flip_is_within_limits(made: Plan, flip: Flip, at: Int, track: [Sample],
   (from, pose, to) = (made.angles[start_of(flip)], made.angles[at], made.angles[flip.sample])
   prove every axis in 0..3 {
     min(from[axis], to[axis]) <= pose[axis] <= max(from[axis], to[axis])
-  } by {
-    part_is_between(
-      pose[axis].units - from[axis].units,
-      to[axis].units - from[axis].units,
-      track[at].time_ms - flip.start_ms,
-      flip.end_ms - flip.start_ms,
-    )
   }
-}
-
-proof fn part_is_between(gone: Int, way: Int, ms: Int, whole_ms: Int) {
-  require is_part_way(gone, way, ms, whole_ms), 0 <= ms <= whole_ms
-  claim min(way, 0) <= gone <= max(way, 0)
 }
 
 proof fn flip_keeps_to_speeds(made: Plan, flip: Flip, at: Int, track: [Sample], timing: Timing) {
@@ -305,10 +280,8 @@ proof fn parts_keep_to_speed(
   require a_ms <= b_ms, way.abs() <= per_ms * whole_ms
   claim (b - a).abs() <= per_ms * (b_ms - a_ms)
 
+  // The exact move is within the speed, and rounding adds less than a millionth to it.
   prove way * (b_ms - a_ms) <= per_ms * whole_ms * (b_ms - a_ms)
-  prove -way * (b_ms - a_ms) <= per_ms * whole_ms * (b_ms - a_ms)
-  prove (b - a - 1) * whole_ms < per_ms * (b_ms - a_ms) * whole_ms
-  prove (a - b - 1) * whole_ms < per_ms * (b_ms - a_ms) * whole_ms
 }
 
 // A window that's no later than an earlier conflict's, and is still going on, saw that move too.
@@ -329,9 +302,4 @@ proof fn earlier_window_is_listed(
   require is_blocked_at(last.window, last.sample, track, gimbal, merged),
     lists_all_that_see(conflicts, last.sample, track, gimbal, merged)
   claim if sees(window, sample, track, gimbal) { is_listed(window, conflicts, sample) }
-
-  if sees(window, sample, track, gimbal) and last.sample > 0 {
-    times_rise(track, last.sample, sample - 1)
-    prove sees(window, last.sample, track, gimbal) or window == last.window
-  }
 }

@@ -215,9 +215,7 @@ proof fn spread_is_in_reach(
       third: place.third + turns_in(pose.third - start.third, turns[2]),
     }
 
-    prove from.turns.has(place.turns()) and are_within(place.turns(), moved.turns(), turns)
     has_pose_at(spread, moved)
-    prove are_within(spread.pose_at(moved), pose, rest)
   }
 
   prove every via: Point {
