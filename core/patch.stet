@@ -234,7 +234,7 @@ fn Patch.near_with_wraps(self, from: Patch, wraps: [Int; 3], steps: Steps) -> Pa
 }
 
 // Joins what it can, or a long stay at lock would multiply the patches at every sample.
-pub fn add(edit patches: List<Patch>, part: Patch) {
+pub inline fn add(edit patches: List<Patch>, part: Patch) {
   proved require part.is_valid() and are_valid(patches, part.slope)
   claim every pose: Point {
     any_has(patches, pose) == (any_has(old patches, pose) or part.has(pose))
@@ -308,7 +308,7 @@ fn Patch.without(self, other: Patch) -> List<Patch> {
 }
 
 // Both patches have to be for the same sample, so that their slopes are equal.
-fn Patch.covers(self, other: Patch) -> Bool {
+inline fn Patch.covers(self, other: Patch) -> Bool {
   claim if result and @is_valid() and @slope == other.slope {
     every pose: Point {
       if other.has(pose) { @has(pose) }

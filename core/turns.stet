@@ -67,7 +67,7 @@ pub fn Turns.widened(self, by: [Int; 3]) -> Turns {
 }
 
 // Returns the turns that both allow, or none if there aren't any.
-pub fn Turns.intersection(self, other: Turns) -> Turns? {
+pub inline fn Turns.intersection(self, other: Turns) -> Turns? {
   proved require @is_valid() and other.is_valid()
   claim every counts: Point {
     (result is some(both) and both.has(counts)) == (@has(counts) and other.has(counts))
@@ -139,7 +139,7 @@ pub fn Turns.without(self, other: Turns) -> List<Turns> {
   parts
 }
 
-pub fn Turns.covers(self, other: Turns) -> Bool {
+pub inline fn Turns.covers(self, other: Turns) -> Bool {
   claim if result and @is_valid() {
     every counts: Point {
       if other.has(counts) { @has(counts) }
