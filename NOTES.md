@@ -18,8 +18,8 @@
 - A blocked shot gets no partial plan.
 - The lock angle is the middle axis's angle at the nearest lock: 90° or -90°, or 0° or 180° if the order repeats an axis.
 - A window leaves out its end, so 0 to 10 touches 10 to 20, and doesn't touch 11 to 20.
-- A flip may start at the moment that a window ends, but has to end before the next one starts.
-- A flip comes as late as it can.
+- A flip may start at the moment that a window ends, but it and any settling time have to end before the next one starts.
+- Without timing, a flip takes one move, and comes as late as it can.
 - A move onto a limit is measured to the track's angle just past it, for the maximum step and for the speeds. So with a step of 10° and a limit of 30°, a tilt from 20° to 30.0009° is too fast.
 - An angle that's halfway between two millionths of a degree is rounded the same way at every sample, until the track crosses a lock.
 - A plan starts near zero on every axis, unless starting wound back, or in the other solution, saves a flip or puts one off. An endless axis keeps counting past 360°.

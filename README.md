@@ -33,43 +33,58 @@ This prints `flip from 500 to 750 ms` and `the last tilt is -35.000000`. If the 
   - An angle that's past a limit by 0.001° or less counts as within it, and the plan gives the limit itself. The camera may point that much further off the track for each such axis.
   - That covers a track of 32-bit floats that rests on a limit or has a fixed axis, if it's at least 0.4° from the lock. Nearer than that, rounding can put an outer axis further out, and cause a flip or a refusal. A `lock_tolerance` of 0.8° closes that gap, by counting those samples as at lock.
   - The maximum step has no allowance, so leave it a little room if the track has been through 32-bit floats, or goes through the lock at full speed.
+- **The gimbal's timing,** if you like: `timing: Timing { speeds: [90, 60, 90], settling_ms: 500 }`. See "With timing" below.
 - **Recording windows,** in any order. Each includes `start_ms` and not `end_ms`. `merge_windows` joins those that overlap or touch, as `plan` does.
 
 ## What you get back
-A plan has three motor angles for each sample, and as few flips as possible. A flip takes all the time from one sample to the next, so a pause between windows has to hold two samples to be of use. A move into the lock or out of it is a flip if it turns both outer axes by more than 45°, however large the maximum step is. Between two samples that are both at lock, they may turn against each other within the maximum step. That leaves the picture still, and isn't a flip.
+A plan has three motor angles for each sample, and as few flips as possible. A flip goes from `start_sample()` at `start_ms` to `sample` at `end_ms`. Without timing that's from one sample to the next. Either way, a pause between windows has to hold two samples to be of use. A move into the lock or out of it is a flip if it turns both outer axes by more than 45°, however large the maximum step is. Between two samples that are both at lock, they may turn against each other within the maximum step. That leaves the picture still, and isn't a flip.
 
 | A flip's `kind` | What the gimbal does |
 |-|-|
 | `:other_solution` | Changes to the other motor angles that give the same orientation. |
 | `:unwind` | Takes an axis the long way around, to stay within its limits. |
 | `:swing` | Moves more than the maximum step, or turns both outer axes over 45° into or out of the lock. The track is near the lock. |
+| `:reposition` | The same, with neither end at the lock or within 30° of it. Only a gimbal with timing has these. |
 
 | `plan` fails with | When |
 |-|-|
-| `:blocked(conflicts)` | A flip can't be avoided while recording. Each conflict has the `window`, the `lock_angle`, the track's `clearance` from that lock, and the `sample`. |
+| `:blocked(conflicts)` | A flip can't be avoided while recording. Each conflict has the `window`, the `lock_angle`, the track's `clearance` from that lock, the `sample`, and with timing maybe a `shortfall_ms`. |
 | `:out_of_reach(sample)` | No angles within 0.001° of the limits give that orientation. |
 | `:too_fast(sample)` | The track outruns the motors, whatever their limits. If either end of the move is within 30° of the lock, only the middle axis can be too slow. Any other long move there is a flip. |
 | another `PlanError` | An input is malformed. errors.stet lists them. |
 
 An hour at 250 samples a second takes about a second and 300 MB, or up to ten seconds and 2 GB if it's all at lock. Limits that are dozens of turns wide can be far slower if the maximum step is 90° or more, or the shot keeps tumbling from one lock to the other. Use `:endless` for a slip ring.
 
+## With timing
+`speeds` has each motor's top speed in whole degrees a second, and `settling_ms` is how long the gimbal needs between a flip and a take. A speed below 1 fails with `:bad_speed(axis)`, and a negative settling time with `:negative_settling`.
+
+- **A motor's step** for a move is the maximum step, or what its speed allows in that move's time if that's less. The rules above use that step.
+- **A move counts as in a window** if the window overlaps it or the settling time after it. A pause is an unbroken series of the other moves.
+- **A flip takes as many moves of a pause as it needs.** It's exempt from the maximum step, but not from the speeds. Between its ends each motor moves evenly in time, so the camera may be off the track there, though those samples still have to be in reach.
+- **The plan has as few flips as possible.** Then each in turn starts as late as it can, and ends as early as it can.
+- **A move in a pause isn't too fast,** since a flip may carry the gimbal over it. If no flip gets back to the track by the end of the pause, the conflict has the next window and the pause's last sample. If that's the track's last sample, the shot is `:too_fast` there, unless a window is blocked.
+- **A conflict's `shortfall_ms`** is the fewest extra milliseconds that a flip across the whole pause just before its window would need, to get through that window. Its message then ends like "and the pause before it is 500 ms too short". It's none if no amount would do, or no pause comes just before the window.
+
+An hour at 250 samples a second takes about a second, with hundreds of pauses or one long one. If it's all at lock, it takes 4 to 15 seconds. At lock on limits that are dozens of turns wide, that can grow to about 20 seconds, or a minute with motors that turn tens of degrees for each sample.
+
 ## How sure it is
 **Proved outright:**
-- In a plan, no millisecond of a listed flip is in a recording window, and there's one set of angles for each sample.
-- Every angle is within its limits, and no axis moves more than the maximum step except at a flip.
+- In a plan, no millisecond of a listed flip or of the settling time after it is in a recording window, and there's one set of angles for each sample.
+- Every angle is within its limits, and no axis moves more than the maximum step except in a flip.
+- With timing, no motor turns faster than its speed between any two samples, even in a flip. In a flip each motor moves evenly in time, to within a millionth of a degree.
 - Merged windows are sorted, no two touch, and they cover just the milliseconds that yours did. Merging fails only if a window is empty or backward.
 - Malformed input never gets a plan, and an error about the input points at something that's really wrong with it.
 - With no windows, `plan` is never blocked.
 
 **Proved, given the motor angles that were worked out for each orientation.** That part uses floats, and is only tested. Here a pose within 0.001° of the limits counts as within them, and moves are measured before any angle is stopped at its limit.
-- Each pose in a plan is one of those for its sample, except that an angle past a limit is given that limit.
+- Each pose in a plan is one of those for its sample, except that an angle past a limit is given that limit, and that the samples between a flip's ends may be off the track. No sample is between a flip's ends while the camera is recording, or in the settling time before.
 - Only a listed flip turns both outer axes by more than 45° on the way into the lock or out of it, or changes solution between two samples that are off it.
-- No plan that keeps the rules has fewer flips, or the same number with any of them later. A move is only called a flip if it's one of those, or is longer than the maximum step or half a turn.
-- Each flip has the right kind. A swing has a sample that's within 30° of the lock, or that the lock tolerance counts as at it.
+- Without timing, no plan that keeps the rules has fewer flips, or the same number with any of them later, and a move is only called a flip if it's one of those, or is longer than the maximum step or half a turn.
+- Each flip has the right kind. A swing has an end that's within 30° of the lock, or that the lock tolerance counts as at it. A reposition has no such end, and needs timing.
 - A well-formed shot that needs no flip gets a plan with none.
-- `:blocked` means that no plan keeps the rules. It has at least one conflict, and each is real: any plan would have to flip on the way to that sample, or in the unbroken series of recorded moves before it.
-- A conflict's window is a merged one that overlaps its move, and every window that overlaps that move is reported, once and in order. Its lock angle and clearance are from the end of the move that's nearer to a lock.
-- `:out_of_reach` means that no pose within the limits gives the sample. `:too_fast` means that some axis would have to move more than the maximum step even with no limits, and that within 30° of the lock, the middle axis would have to, whichever solution it took. Such a move is never passed off as a flip.
+- `:blocked` means that no plan keeps the rules. With timing, so does `:too_fast`. `:blocked` has at least one conflict, and without timing each is real: any plan would have to flip on the way to that sample, or in the unbroken series of recorded moves before it.
+- A conflict's window is a merged one that its move counts as in, or with timing, the first one after the pause that its sample ends. Every window that its move counts as in is reported, once and in order. Its lock angle and clearance are from the end of the move that's nearer to a lock.
+- `:out_of_reach` means that no pose within the limits gives the sample. `:too_fast` means that some axis would have to move more than its step even with no limits, and that within 30° of the lock, the middle axis would have to, whichever solution it took. Such a move is never passed off as a flip. A move in a pause with timing is the exception to both: a flip may cover it, and it's only `:too_fast` if it's the track's last.
 
 The claims are on `plan` and `merge_windows` in gimbal.stet, and rules.stet defines their terms.
 
@@ -77,8 +92,9 @@ The claims are on `plan` and `merge_windows` in gimbal.stet, and rules.stet defi
 - That the angles worked out for an orientation point the camera that way, to within the lock tolerance and 0.000002° of rounding, and that none is missed. The same goes for how far a sample is from the lock, and which quaternions can be normalized.
 - That 32-bit floats stay within the limits' allowance from 0.4° off the lock, and that at lock the outer axes don't use it in a shot that can do without.
 - That when several moves are blocked, the report leaves none of their windows out.
+- With timing, that the flips are the fewest, and start and end when they should, that each conflict has the right sample, and the shortfalls.
 - Which angles are chosen when several plans have the same flips, such as starting near zero.
 - That the work for a sample doesn't grow as a shot goes on turning at one lock, with a maximum step under 90°.
-- That `plan` ends, and doesn't panic. The proofs are about calls that return or fail. The search is proved to find a way through with the flips that it scheduled, but overflow and indexes are checked as it runs.
+- That `plan` ends, and doesn't panic. The proofs are about calls that return or fail. Without timing, the search is proved to find a way through with the flips that it scheduled. With timing that's only tested, and so is that it never misses a plan, which would be a panic and not a refusal. Overflow and indexes are checked as it runs.
 
-The tests compare the flips, the conflicts, and the kinds of flips away from lock with a search of every pose. That's on grids of 15°, 30° and 45°, for all twelve axis orders, with maximum steps from 0° to over 180°. Pointing is checked on random shots with fine angles.
+The tests compare the flips, the conflicts, and the kinds of flips away from lock with a search of every pose. That's on grids of 15°, 30° and 45°, for all twelve axis orders, with maximum steps from 0° to over 180°. With timing they compare the shortfalls too, exactly unless the pause starts or ends at lock. Pointing, the speeds and that a shortfall is just enough are checked on random shots with fine angles.

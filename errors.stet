@@ -25,7 +25,8 @@ pub data Conflict {
   // The middle axis's angle at the gimbal lock that's nearest to the flip.
   lock_angle: Degrees,
 
-  // How far the track is from that lock there. If it's far, the cause is a limit and not the lock.
+  // How far the track is from that lock there. If it's far, the cause isn't the lock. It's a limit,
+  // or with timing, a jump in the pause.
   clearance: Degrees,
 
   // The window's first sample that can't be reached without a flip, or the one just after the

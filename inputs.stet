@@ -20,7 +20,7 @@ pub data Gimbal {
   order: space.EulerOrder,
   travel: [Travel; 3],
 
-  // The most that any motor may move between two samples, except at a flip.
+  // The most that any motor may move between two samples, except in a flip.
   max_step: Degrees,
 
   // How far off the track the camera may point at gimbal lock, where a tiny error in an orientation

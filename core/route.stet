@@ -1,6 +1,5 @@
 // Chooses one pose for each sample, with as few flips as possible. A schedule knows a flip by the
-// sample that it arrives at. With timing a flip may take several moves, and timed.stet schedules
-// it.
+// sample that it arrives at. Flips that have to keep to the speeds are scheduled in timed.stet.
 
 part proofs/route
 
