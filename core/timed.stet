@@ -22,6 +22,7 @@ data End { sample: Int, poses: PoseSet }
 // as late as it can, and then ends as early as it can.
 pub fn schedule(choices: [PoseSet], may_flip: [Bool], pace: Pace) -> List<Span>? {
   proved require pace.times.size == choices.size and route.are_usable(choices)
+  require may_flip.size == choices.size
   claim every other: route.Route {
     if other.fits(choices, pace) and other.flips.is_empty() {
       result is some(flips) and flips.is_empty()

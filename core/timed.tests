@@ -7,7 +7,8 @@ fn flips_for(pans: [Int], limit: Int, speed: Int, moves: Str) -> List<(Int, Int)
   choices = pans.map(pan => poses_for(pan, 0, 0, limits))
   times = List.filled_by(pans.size, at => 1000 * at)
   pace = Pace(60 * angles.degree, [speed; 3], times)
-  flips = try schedule(choices, " {moves}".bytes.map(move => move == '-'), pace)
+  may_flip = List.filled_by(pans.size, at => moves.get(at - 1) == '-')
+  flips = try schedule(choices, may_flip, pace)
   flips.map(flip => (flip.low, flip.high))
 }
 
