@@ -1,18 +1,19 @@
 # Notes
 
 ## Open questions
-- **If the move after a pause counts as in several windows, which of them does the pause come "just before"?** Each of them, so each conflict may have a shortfall, for getting through its own window. That takes windows less than one move apart. The alternative is to give only the first a shortfall.
-- **Should the message for a shot that's too fast mention the speeds?** It still says "the track moves more than the maximum step", since every answer without timing stays as it was. With timing, read that as the motor's step for that move, or at the last sample, as no flip getting there in time.
+- **May a start be off the track while the camera is recording?** The ticket lets the gimbal be parked off the track, and rule 8 doesn't allow that in a take. So if the camera is recording at the first sample, or will be within the settling time, a start that's off the track is refused. That's judged at the sample, as rule 8 is everywhere. So a take that begins later in the first move gets a plan, and may see the end of a step onto the track. The alternatives are to refuse that too, or to let the start off rule 8.
 
 ## Rules that must always hold
 1. The gimbal never flips while the camera is recording, even if a sample falls exactly on the lock.
 2. If a flip can't be avoided in a window, I'm told the window and the lock angle. If some plan keeps all the rules, I get a plan.
 3. No motor is sent past its limits, by any amount, even in a flip.
 4. No motor moves more than the maximum step between two samples, except at a scheduled flip.
-5. The motor angles point the camera the way my track says, to within the lock tolerance, and 0.001° for each axis that's stopped at a limit. Only the samples between a flip's two ends may be off the track.
+5. The motor angles point the camera the way my track says, to within the lock tolerance, and 0.001° for each axis that's stopped at a limit. Only the samples between a flip's two ends, and a start that I gave, may be off the track.
 6. Merged windows are sorted, no two of them touch, and they cover just the milliseconds that mine did.
 7. With timing, no motor ever turns faster than its speed between two samples, even in a flip.
 8. While I'm recording, and for the settling time before, the gimbal is on the track and isn't flipping.
+9. A plan begins at the start that I gave.
+10. If some plan from that start keeps all the rules, I get a plan.
 
 ## Other rules
 - A blocked shot gets no partial plan.
@@ -22,7 +23,7 @@
 - Without timing, a flip takes one move, and comes as late as it can.
 - A move onto a limit is measured to the track's angle just past it, for the maximum step and for the speeds. So with a step of 10° and a limit of 30°, a tilt from 20° to 30.0009° is too fast.
 - An angle that's halfway between two millionths of a degree is rounded the same way at every sample, until the track crosses a lock.
-- A plan starts near zero on every axis, unless starting wound back, or in the other solution, saves a flip or puts one off. An endless axis keeps counting past 360°.
+- Without a start, a plan starts near zero on every axis, unless starting wound back, or in the other solution, saves a flip or puts one off. An endless axis keeps counting past 360°.
 - At lock the first axis takes any spin, and the third moves only when it has to. Between two samples at lock, both may turn against each other, within the maximum step, to line up for the way out.
 - At lock the outer axes keep out of their limits' allowance, unless the plan's flips need it somewhere at lock. Then the third axis may use it anywhere at lock, and if that isn't enough, the first too.
 - However large the maximum step is, a move of more than 180° is a flip, and so is a change of solution between two samples that aren't at lock. So is a move with just one sample at lock that turns both outer axes by more than 45°. Any other move within the maximum step isn't a flip, even through the lock.
@@ -30,6 +31,7 @@
 - A conflict's lock is the one that either end of its move is nearest to, and on a tie, the earlier end's. A move that crosses several windows gives a conflict for each.
 - A window is reported once, for its first move that needs a flip. If there's no chance to flip between two windows, the one that's reported is where the gimbal gets stuck, even if it could be shot by itself.
 - A window that doesn't end after it starts is refused, and so are two samples with the same time, and a limit beyond a trillion degrees. An empty track gets an empty plan.
+- The message for a shot that's too fast is like "the track moves too fast for the motors to reach sample 5", with or without timing.
 
 ## With timing
 - A speed below 1 is refused, naming its axis, and so is a negative settling time.
@@ -40,4 +42,12 @@
 - A flip's kind comes from its two ends. A swing with neither end at the lock or within 30° of it is a reposition.
 - Of the plans with the fewest flips, the first flip starts as late as it can, and then ends as early as it can. Then the same goes for the second, and so on.
 - If the gimbal can't be back on the track by the end of a pause, the conflict has the next window and the pause's last sample, and its lock is from the move to that sample. If that's the track's last sample there's no conflict for it, and unless a window is blocked, the shot is too fast there.
-- A conflict's shortfall is the fewest extra whole milliseconds that a flip across the whole pause just before its window would need, to get the gimbal through that window. There's none if no amount would do, or no pause comes just before the window. After an earlier conflict, the gimbal is taken to go on from any pose for that conflict's sample.
+- A conflict's shortfall is the fewest extra whole milliseconds that a flip across the whole pause just before its window would need, to get the gimbal through that window. There's none if no amount would do, or no pause comes just before the window. Each window that the move after a pause counts as in may have one. After an earlier conflict, the gimbal is taken to go on from any pose for that conflict's sample.
+
+## With a start
+- A start is the three motors' angles at the time of the track's first sample. The plan's first angles are exactly those, even at the lock, and an endless axis counts on from there.
+- The first move is judged as though the first sample had the start's orientation. So are a flip that leaves from there, its kind, and a conflict's lock and shortfall. The other rules choose among the plans that begin there.
+- The track's own first sample still has to be in reach.
+- A start beyond a trillion degrees is refused, naming its axis, even if the track is empty. Any other start gets an empty plan for an empty track.
+- A start that's past a limit is refused, naming its axis. It gets no allowance, since a plan can neither begin past the limit nor move the start onto it.
+- A start is on the track if it points the camera as near to the first sample as rule 5 asks. If it isn't, and rule 8 needs it to be, the refusal names the first window that it would spoil. A shot that would be refused anyway, such as one that's blocked or too fast, gets that refusal instead.
