@@ -54,7 +54,7 @@ pub PlanError is Shown {
     match self {
       :blocked(conflicts) => conflicts.map(conflict => conflict.text()).join("; ")
       :out_of_reach(sample) => "no motor angles within the limits give sample {sample}"
-      :too_fast(sample) => "the track moves more than the maximum step to reach sample {sample}"
+      :too_fast(sample) => "the track moves too fast for the motors to reach sample {sample}"
       :out_of_order(sample) => "sample {sample} isn't later than the one before it"
       :not_a_rotation(sample) => "the orientation of sample {sample} can't be normalized"
       :empty_window(window) => EmptyWindow { window }.text()

@@ -56,6 +56,16 @@ test "each motor has its own speed, each move its own time, and the maximum step
   expect plan(track, with_speeds([90, 60, 30]), [window(0, 9000)]) fails :too_fast(2)
 }
 
+test "a shot that's too fast has the same message, with or without timing" {
+  rig = each(drone, Gimbal { ..drone, timing: none })
+  var message = ""
+  _ = plan(panning([0.0, 0.0, 0.0, 0.0, 0.0, 90.0]), rig, [window(0, 9000)]) catch e {
+    message = e.text()
+  }
+
+  expect message == "the track moves too fast for the motors to reach sample 5"
+}
+
 test "a move onto a limit is measured to the track's angle, for speeds too" {
   track = [
     Sample.from_degrees(0, :zyx, 0.0, 24.0, 0.0),
