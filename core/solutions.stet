@@ -23,6 +23,29 @@ pub fn solve(orientation: space.Quat<F64>, order: space.EulerOrder, tolerance: I
 
   (first, middle, third) = orientation.to_euler(order)
   principal = [angles.from_radians(first), angles.from_radians(middle), angles.from_radians(third)]
+  from_principal(principal, order, tolerance)
+}
+
+// Returns the solutions for the orientation that `pose` gives. It uses no floats, so `pose` is
+// exactly one of them, however many turns it has.
+pub fn of_pose(pose: Pose, order: space.EulerOrder, tolerance: Int) -> Solutions {
+  claim result.has(point(pose))
+  claim is_nearest_lock(result.lock_angle, order, result.principal[1])
+
+  // The principal solution has its middle axis between the two locks.
+  low_lock = if order.repeats { 0 } else { -quarter_turn }
+  past_lock = (pose[1].floor_mod(turn) - low_lock).floor_mod(turn)
+  (first, third) = (pose[0].floor_mod(turn), pose[2].floor_mod(turn))
+  principal = if past_lock <= half_turn {
+    [first, low_lock + past_lock, third]
+  } else {
+    [first - half_turn, low_lock + turn - past_lock, third - half_turn]
+  }
+
+  from_principal(principal, order, tolerance)
+}
+
+fn from_principal(principal: Pose, order: space.EulerOrder, tolerance: Int) -> Solutions {
   lock_angle = nearest_lock(order, principal[1])
   slope = if are_outer_axes_aligned(order, lock_angle) { -1 } else { 1 }
 

@@ -16,6 +16,19 @@ test "both solutions give the orientation" (order: space.EulerOrder, a: i16, b: 
   expect are_same_orientation(order, pose, solutions.mirror(solutions.principal))
 }
 
+test "a pose has the solutions that its orientation does, whatever its turns" (a: i16, c: i16) {
+  order = each(space.EulerOrder.all)
+  turns = each(0, -2_000_000_000) * turn
+  for middle in [-270, -180, -135, -91, -90, -89, -1, 0, 1, 45, 90, 135, 179, 180, 181, 360] {
+    pose = [Int(a) * degree, middle * degree, Int(c) * degree]
+    exact = of_pose([pose[0] + turns, pose[1] - turns, pose[2] + turns], order, 2 * degree)
+    solved = solve(rotation(order, pose), order, 2 * degree)
+    expect are_same_orientation(order, pose, exact.principal)
+    expect (exact.principal[1], exact.lock_angle, exact.slope, exact.is_locked)
+      == (solved.principal[1], solved.lock_angle, solved.slope, solved.is_locked)
+  }
+}
+
 test "at each lock of each order, sliding leaves the orientation alone" {
   order = each(space.EulerOrder.all)
   lock = (each(-90, 90) + if order.repeats { 90 } else { 0 }) * degree
