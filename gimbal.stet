@@ -268,7 +268,7 @@ fn plan_with_flips(
     [without_allowance(first), middle, third],
   ]
 
-  path = route.choose(edit choices, spans, pace, limits, preferred)
+  path = route.choose(edit choices, spans, pace, limits, preferred, none)
   prove every at, pose in path {
     if not route.is_mid_flip(spans, at) { is_nearly_within_limits(in_degrees(pose), gimbal) }
   }

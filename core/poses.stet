@@ -42,6 +42,19 @@ pub fn PoseSet.within(solutions: Solutions, limits: Limits) -> PoseSet {
   PoseSet { solutions, patches }
 }
 
+// Returns the set for a gimbal that's parked at `pose`, which is one of the solutions. An endless
+// axis may still add any whole turns, as in every other set, so the search needn't count them.
+pub fn PoseSet.parked(solutions: Solutions, pose: Pose, limits: Limits) -> PoseSet {
+  claim identical(result.solutions, solutions) and result.is_parked(pose, limits)
+
+  var part = Patch.of(pose, solutions.slope)
+  for axis in 0..3 {
+    if limits[axis] is none { part.turns.axes[axis] = none }
+  }
+
+  PoseSet { solutions, patches: [part] }
+}
+
 // Adds the poses that come from `base` and are within the limits.
 fn add_within(solutions: Solutions, base: Pose, limits: Limits, edit patches: List<Patch>) {
   proved require every part in patches { suits(part, solutions, limits) }
@@ -292,6 +305,23 @@ pub spec fn PoseSet.is_all_within(self, limits: Limits) -> Bool {
     and every axis in 0..3 {
       if limits[axis] is none { @is_endless(axis) }
     }
+}
+
+// This is the set that `parked` gives.
+pub spec fn PoseSet.is_parked(self, at: Pose, limits: Limits) -> Bool {
+  (every pose: Point {
+    @has(pose)
+      == (is_same_angle(pose.first, at[0], limits[0])
+        and is_same_angle(pose.middle, at[1], limits[1])
+        and is_same_angle(pose.third, at[2], limits[2]))
+  })
+    and every axis in 0..3 {
+      if limits[axis] is none { @is_endless(axis) }
+    }
+}
+
+pub spec fn is_same_angle(a: Int, b: Int, limit: Span?) -> Bool {
+  if limit is none { angles.is_whole_turns(a - b) } else { a == b }
 }
 
 // Whether one of these poses is a step from `pose`, which is one of `to`.

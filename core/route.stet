@@ -7,7 +7,7 @@ import ./angles { Point, Pose, half_turn, point }
 import ./pace { Pace, Reach, are_in_reach, is_reach }
 import ./pauses { are_in_order }
 import ./poses { Limits, PoseSet, are_tighter }
-import ./solutions { is_step }
+import ./solutions { Solutions, is_step }
 import ./span { Span }
 
 const home: Pose = [0, 0, 0]
@@ -17,6 +17,14 @@ pub data Schedule { flips: List<Int>, blocked: List<Int> }
 
 // How the gimbal gets to a sample. A flip has the sample that it starts from.
 type Arrival = step | flip(Int) | mid_flip
+
+// Returns all the poses that this sample may have. A start takes the place of the first sample's.
+fn choice_for(sample: Int, solutions: Solutions, limits: Limits, start: Pose?) -> PoseSet {
+  claim identical(result.solutions, solutions) and is_whole(result, sample, limits, start)
+
+  if sample == 0 and start is some(pose) { return PoseSet.parked(solutions, pose, limits) }
+  PoseSet.within(solutions, limits)
+}
 
 // Follows all the possible poses until none is left, and then goes back to the last chance to flip.
 // A flip may end on any pose, so no earlier one could have got further. Each sample is visited at
@@ -115,61 +123,71 @@ pub fn run_end(choices: [PoseSet], start: Int, pace: Pace) -> Int {
 
 // Returns a pose for each sample, given the first and last sample of each flip in a schedule that
 // gets through. The samples between those two repeat the first one's pose.
-// `choices` has all the poses within `limits`, and is used up. The samples at lock keep within the
-// first of the `preferred` limits that leaves a way through.
+// `choices` has what `choice_for` gives for each sample, and is used up. The samples at lock keep
+// within the first of the `preferred` limits that leaves a way through.
 pub fn choose(
   edit choices: List<PoseSet>,
   flips: [Span],
   pace: Pace,
   limits: Limits,
   preferred: [Limits],
+  start: Pose?,
 ) -> List<Pose> {
   proved require pace.times.size == choices.size
     and are_usable(choices)
     and are_flips(flips, choices.size, pace)
   proved require if pace.speeds is none { runs_through(choices, ends(flips), choices.size, pace) }
-  proved require every choice in choices { choice.is_all_within(limits) }
+  proved require every at, choice in choices { is_whole(choice, at, limits, start) }
   proved require every tighter in preferred { are_tighter(tighter, limits) }
   claim is_way_through(result, old choices, flips, pace)
   claim are_alike(choices, old choices)
+  claim if start is some(pose) and not result.is_empty() { result[0] == pose }
   claim every axis in 0..3 {
-    if limits[axis] is none { gains_half_turns(result, axis) }
+    if limits[axis] is none { gains_half_turns(result, start else home, axis) }
   }
 
+  origin = start else home
   for tighter in preferred {
     invariant are_alike(choices, old choices)
-      and every choice in choices { choice.is_all_within(limits) }
+      and every at, choice in choices { is_whole(choice, at, limits, start) }
 
-    tighten_at_lock(edit choices, tighter)
-    if follow(edit choices, flips, pace, limits) is some(route) { return route }
-    for edit choice in choices { choice = PoseSet.within(choice.solutions, limits) }
+    tighten_at_lock(edit choices, tighter, start)
+    if follow(edit choices, flips, pace, limits, origin) is some(route) { return route }
+    for at, edit choice in choices { choice = choice_for(at, choice.solutions, limits, start) }
   }
 
   // Without timing, these steps show that the panic can't happen.
   proof if pace.speeds is none { runs_through_same(old choices, choices, ends(flips), pace) }
-  route = follow(edit choices, flips, pace, limits)
+  route = follow(edit choices, flips, pace, limits, origin)
   prove if pace.speeds is none { route is not none }
   route else panic("the schedule found a way through")
 }
 
 // A sample that has no pose within the `tighter` limits keeps those that it has.
-fn tighten_at_lock(edit choices: List<PoseSet>, tighter: Limits) {
+fn tighten_at_lock(edit choices: List<PoseSet>, tighter: Limits, start: Pose?) {
   proved require are_usable(choices)
   claim are_alike(choices, old choices) and are_usable(choices)
   claim every at, choice in choices {
-    identical(choice, (old choices)[at]) or choice.is_all_within(tighter)
+    identical(choice, (old choices)[at]) or is_whole(choice, at, tighter, start)
   }
 
-  for edit choice in choices {
+  for at, edit choice in choices {
     if not choice.solutions.is_locked { continue }
-    inside = PoseSet.within(choice.solutions, tighter)
+    inside = choice_for(at, choice.solutions, tighter, start)
     if not inside.is_empty() { choice = inside }
   }
 }
 
 // Returns a pose for each sample, or none if there's no way through with just these flips.
-// It narrows `choices` in place, since a copy would double a long track's memory.
-fn follow(edit choices: List<PoseSet>, flips: [Span], pace: Pace, limits: Limits) -> List<Pose>? {
+// The first is as near to `origin` as it can be. It narrows `choices` in place, since a copy would
+// double a long track's memory.
+fn follow(
+  edit choices: List<PoseSet>,
+  flips: [Span],
+  pace: Pace,
+  limits: Limits,
+  origin: Pose,
+) -> List<Pose>? {
   spec has_way =
     pace.speeds is none and runs_through(old choices, ends(flips), old choices.size, pace)
 
@@ -183,10 +201,11 @@ fn follow(edit choices: List<PoseSet>, flips: [Span], pace: Pace, limits: Limits
   claim if result is some(route) { is_way_through(route, old choices, flips, pace) }
   claim are_alike(choices, old choices)
 
-  // An endless axis starts within half a turn of zero, and moves at most that for each sample.
+  // An endless axis starts within half a turn of the origin, and moves at most that for each
+  // sample.
   claim if result is some(route) {
     every axis in 0..3 {
-      if limits[axis] is none { gains_half_turns(route, axis) }
+      if limits[axis] is none { gains_half_turns(route, origin, axis) }
     }
   }
 
@@ -229,9 +248,9 @@ fn follow(edit choices: List<PoseSet>, flips: [Span], pace: Pace, limits: Limits
     }
   }
 
-  var route = List<Pose>(), pose = home
+  var route = List<Pose>(), pose = origin
   for at, choice in choices {
-    invariant route.size == at and pose == if at == 0 { home } else { route[at - 1] }
+    invariant route.size == at and pose == if at == 0 { origin } else { route[at - 1] }
     invariant every done, chosen in route {
       arrivals[done] is :mid_flip or choices[done].has(point(chosen))
     }
@@ -254,7 +273,7 @@ fn follow(edit choices: List<PoseSet>, flips: [Span], pace: Pace, limits: Limits
     }
 
     invariant every axis in 0..3 {
-      if limits[axis] is none { gains_half_turns(route, axis) }
+      if limits[axis] is none { gains_half_turns(route, origin, axis) }
     }
 
     next: Pose? = if arrivals[at] is :mid_flip {
@@ -385,6 +404,15 @@ pub spec fn is_mid_flip(flips: [Span], sample: Int) -> Bool {
   any flip in flips { flip.low < sample < flip.high }
 }
 
+// This is the set that `choice_for` gives.
+pub spec fn is_whole(choice: PoseSet, sample: Int, limits: Limits, start: Pose?) -> Bool {
+  if sample == 0 and start is some(pose) {
+    choice.is_parked(pose, limits)
+  } else {
+    choice.is_all_within(limits)
+  }
+}
+
 // They're for the same samples, whichever of those samples' poses they have.
 pub spec fn are_alike(choices: [PoseSet], others: [PoseSet]) -> Bool {
   choices.size == others.size
@@ -459,6 +487,7 @@ spec fn is_endless(choices: [PoseSet], axis: Int) -> Bool {
   every choice in choices { choice.is_endless(axis) }
 }
 
-pub spec fn gains_half_turns(route: [Pose], axis: Int) -> Bool {
-  0 <= axis < 3 and every at, pose in route { pose[axis].abs() <= half_turn * (at + 1) }
+pub spec fn gains_half_turns(route: [Pose], origin: Pose, axis: Int) -> Bool {
+  0 <= axis < 3
+    and every at, pose in route { (pose[axis] - origin[axis]).abs() <= half_turn * (at + 1) }
 }

@@ -6,7 +6,7 @@ fn pace_for(samples: Size, speeds: [Int; 3]? = none) -> Pace {
 
 fn route_through(take choices: List<PoseSet>, flips: [Int]) -> List<Pose> {
   spans = flips.map(flip => Span { low: flip - 1, high: flip })
-  follow(edit choices, spans, pace_for(choices.size), [between(-270, 270); 3])
+  follow(edit choices, spans, pace_for(choices.size), [between(-270, 270); 3], home)
     else panic("there's no way through")
 }
 
@@ -56,6 +56,22 @@ test "with timing, a flip starts and ends on poses that are in reach of each oth
   choices[5] = choices[5].only(degrees(390, 0, 0))
   (speed, start) = each((150_000, 0), (149_999, 360))
   pace = pace_for(6, [speed; 3])
-  route = follow(edit choices, [Span { low: 0, high: 2 }], pace, limits) else panic("there's a way")
+  route =
+    follow(edit choices, [Span { low: 0, high: 2 }], pace, limits, home) else panic("there's a way")
   expect route.map(pose => pose[0] / angles.degree) == [start, start, 300, 330, 360, 390]
+}
+
+test "a route begins at its start, even at lock, and an endless axis counts on from there" {
+  limits = [none, between(-90, 90), between(-45, 45)]
+  start = degrees(760, -90, -40)
+  var choices: List<PoseSet> = [
+    choice_for(0, solutions.of_pose(start, :zyx, 0), limits, start),
+    poses_for(0, -90, 0, limits),
+    poses_for(0, -80, 0, limits),
+  ]
+
+  // The first of these leaves no way through, so the choices are made again.
+  preferred = each([[none, limits[1], between(20, 45)]], [limits])
+  expect choose(edit choices, [], pace_for(3), limits, preferred, start)
+    == [start, degrees(750, -90, -30), degrees(720, -80, 0)]
 }
