@@ -2,8 +2,8 @@
 
 part of gimbal
 
-// `bad_travel` and `bad_speed` hold an axis's index, and the other numbers are indexes into the
-// track.
+// `bad_travel`, `bad_speed`, `bad_start` and `start_past_limit` hold an axis's index, and the other
+// numbers are indexes into the track.
 pub type PlanError =
   | blocked(List<Conflict>)
   | out_of_reach(Int)
@@ -16,6 +16,8 @@ pub type PlanError =
   | negative_tolerance
   | bad_speed(Int)
   | negative_settling
+  | bad_start(Int)
+  | start_past_limit(Int)
 
 // A window in which the gimbal would have to flip.
 pub data Conflict {
@@ -63,6 +65,8 @@ pub PlanError is Shown {
       :negative_tolerance => "the lock tolerance is negative"
       :bad_speed(axis) => "the speed of axis {axis} is less than a degree a second"
       :negative_settling => "the settling time is negative"
+      :bad_start(axis) => "the start of axis {axis} is beyond a trillion degrees"
+      :start_past_limit(axis) => "the start of axis {axis} is past its limits"
     }
   }
 }

@@ -65,6 +65,10 @@ pub fn merge_windows(recording: [Window]) -> List<Window> fails EmptyWindow {
 pub fn plan(track: [Sample], gimbal: Gimbal, recording: [Window]) -> Plan fails PlanError {
   // A plan is safe for the takes and for the motors.
   claim if succeeds { result.angles.size == track.size }
+  claim if succeeds and not track.is_empty() and gimbal.start is some(start) {
+    result.angles[0] == start
+  }
+
   claim if succeeds {
     every flip in result.flips { is_unseen(flip, track, gimbal, recording) }
   }
@@ -157,6 +161,10 @@ pub fn plan(track: [Sample], gimbal: Gimbal, recording: [Window]) -> Plan fails 
   gimbal.validate()
   validate_times(track)
   merged = windows.merge(recording) catch e { fail :empty_window(e.window) }
+  if not track.is_empty() and gimbal.axis_past_limit() is some(axis) {
+    fail :start_past_limit(axis)
+  }
+
   limits = gimbal.limits(track.size)
   pace = gimbal.pace(track)
   may_flip = List.filled_by(track.size, at => {
@@ -268,7 +276,7 @@ fn plan_with_flips(
     [without_allowance(first), middle, third],
   ]
 
-  path = route.choose(edit choices, spans, pace, limits, preferred, none)
+  path = route.choose(edit choices, spans, pace, limits, preferred, gimbal.start.map(in_units))
   prove every at, pose in path {
     if not route.is_mid_flip(spans, at) { is_nearly_within_limits(in_degrees(pose), gimbal) }
   }
@@ -351,7 +359,7 @@ fn choices_for(
   may_flip: [Bool],
 ) -> List<PoseSet> fails PlanError {
   proved require is_pace_of(pace, track, gimbal) and may_flip.size == track.size
-  proved require every axis in 0..3 { stands_for(limits[axis], gimbal.travel[axis], track.size) }
+  proved require stand_for(limits, gimbal, track.size)
   claim if succeeds {
     are_choices(result, limits, track, gimbal) and route.are_usable(result)
   }
@@ -378,8 +386,13 @@ fn choices_for(
   var choices = List<PoseSet>()
   for at, sample in track {
     all = gimbal.solutions_for(sample) else fail :not_a_rotation(at)
-    choice = PoseSet.within(all, limits)
+    var choice = PoseSet.within(all, limits)
     if choice.is_empty() { fail :out_of_reach(at) }
+
+    // From here on, the first sample has the start's orientation.
+    if at == 0 and gimbal.start is some(start) {
+      choice = PoseSet.parked(gimbal.solutions_of(start), in_units(start), limits)
+    }
 
     // With timing, the search finds out whether a flip can carry the gimbal over a move in a pause.
     must_keep_up = at > 0 and not (gimbal.timing is not none and may_flip[at])
@@ -525,6 +538,8 @@ fn windows_blocked_at(sample: Int, track: [Sample], gimbal: Gimbal, merged: [Win
   if not seen_by.is_empty() or sample == track.size - 1 { return seen_by }
   gimbal.windows_for(sample + 1, track, merged).first_items(1)
 }
+
+fn in_units(pose: [Degrees; 3]) -> Pose { [pose[0].units, pose[1].units, pose[2].units] }
 
 fn in_degrees(pose: Pose) -> [Degrees; 3] {
   [Degrees.units(pose[0]), Degrees.units(pose[1]), Degrees.units(pose[2])]

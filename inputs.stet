@@ -30,6 +30,10 @@ pub data Gimbal {
 
   // Without it, a flip takes just one move, however short that is.
   timing: Timing? = none,
+
+  // Where the motors are at the time of the track's first sample, which may be off the track. A
+  // plan begins exactly there. Without it, a plan begins wherever suits the shot.
+  start: [Degrees; 3]? = none,
 }
 
 pub data Timing {
@@ -62,9 +66,20 @@ fn Gimbal.validate(self) fails PlanError {
 
   if @max_step < 0 { fail :negative_step }
   if @lock_tolerance < 0 { fail :negative_tolerance }
+  if @start?.find_where(angle => not (-largest_limit <= angle <= largest_limit)) is some(axis) {
+    fail :bad_start(axis)
+  }
+
   timing = @timing else return
   if timing.speeds.find_where(speed => speed < 1) is some(axis) { fail :bad_speed(axis) }
   if timing.settling_ms < 0 { fail :negative_settling }
+}
+
+// Returns the first axis whose start is past a limit. There's no allowance, since a plan can
+// neither begin past the limit nor move the start onto it.
+fn Gimbal.axis_past_limit(self) -> Int? {
+  start = try @start
+  [0, 1, 2].find_where(axis => @travel[axis].nearest(start[axis]) != start[axis])
 }
 
 // Returns the merged windows that the move to this sample counts as in.
@@ -119,18 +134,25 @@ fn Gimbal.solutions_for(self, sample: Sample) -> Solutions? {
   solutions.solve(try sample.orientation.normalize(), @order, @lock_tolerance.units)
 }
 
+fn Gimbal.solutions_of(self, pose: [Degrees; 3]) -> Solutions {
+  solutions.of_pose(in_units(pose), @order, @lock_tolerance.units)
+}
+
 // Returns the limits with their allowance, but leaves out any that a track of this many samples
 // can't get to. Keeping count of the turns on both outer axes makes a long spin at lock slow, and a
 // caller may write a huge limit to mean none.
 fn Gimbal.limits(self, samples: Size) -> Limits {
-  claim every axis in 0..3 { stands_for(result[axis], @travel[axis], samples) }
+  claim stand_for(result, self, samples)
 
+  origin = @start else [0, 0, 0]
   var limits: Limits = [none, none, none]
   for axis, travel in @travel {
     :between(low, high) = travel else continue
 
-    // An endless axis starts within half a turn of zero, and moves at most that for each sample.
-    is_out_of_the_way = min(-low.units, high.units) / angles.half_turn > samples
+    // An endless axis starts within half a turn of the origin, and moves at most that for each
+    // sample.
+    room = min(origin[axis] - low, high - origin[axis])
+    is_out_of_the_way = room.units / angles.half_turn > samples
     if not is_out_of_the_way {
       limits[axis] = Span { low: low.units, high: high.units }.widened(limit_allowance.units)
     }

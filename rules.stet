@@ -11,6 +11,7 @@ spec fn is_well_formed(track: [Sample], gimbal: Gimbal, recording: [Window]) -> 
     and gimbal.lock_tolerance >= 0
     and (every travel in gimbal.travel { is_usable(travel) })
     and has_usable_timing(gimbal)
+    and has_usable_start(gimbal)
     and is_in_order(track)
     and (every sample in track { gimbal.solutions_for(sample) is not none })
     and every window in recording { window.start_ms < window.end_ms }
@@ -25,6 +26,14 @@ spec fn has_usable_timing(gimbal: Gimbal) -> Bool {
     timing.settling_ms >= 0 and every speed in timing.speeds { speed >= 1 }
   }
 }
+
+spec fn has_usable_start(gimbal: Gimbal) -> Bool {
+  if gimbal.start is some(start) {
+    every angle in start { is_usable_angle(angle) }
+  }
+}
+
+spec fn is_usable_angle(angle: Degrees) -> Bool { -1_000_000_000_000 <= angle <= 1_000_000_000_000 }
 
 // An error about the input points at something that really is wrong with it.
 spec fn is_true_of_input(
@@ -42,6 +51,13 @@ spec fn is_true_of_input(
     :negative_tolerance => gimbal.lock_tolerance < 0
     :bad_speed(axis) => 0 <= axis < 3 and gimbal.timing is some(timing) and timing.speeds[axis] < 1
     :negative_settling => settling(gimbal) < 0
+    :bad_start(axis) =>
+      0 <= axis < 3 and gimbal.start is some(start) and not is_usable_angle(start[axis])
+    :start_past_limit(axis) => 0 <= axis < 3
+      and not track.is_empty()
+      and gimbal.start is some(start)
+      and gimbal.travel[axis] is :between(low, high)
+      and not (low <= start[axis] <= high)
     :blocked(_) | :out_of_reach(_) | :too_fast(_) => true  // These are about the shot.
   }
 }

@@ -2,11 +2,19 @@
 
 part of gimbal
 
+spec fn stand_for(limits: Limits, gimbal: Gimbal, samples: Int) -> Bool {
+  every axis in 0..3 {
+    origin = if gimbal.start is some(start) { start[axis].units } else { 0 }
+    stands_for(limits[axis], gimbal.travel[axis], origin, samples)
+  }
+}
+
 // The limit is the axis's own with its allowance, or is left out since so few samples can't get to
-// it.
-spec fn stands_for(limit: Span?, travel: Travel, samples: Int) -> Bool {
+// it from the origin.
+spec fn stands_for(limit: Span?, travel: Travel, origin: Int, samples: Int) -> Bool {
   :between(low, high) = travel else return limit is none
-  span = limit else return min(-low.units, high.units) >= angles.half_turn * samples
+  span =
+    limit else return min(origin - low.units, high.units - origin) >= angles.half_turn * samples
   span.low == low.units - 1000 and span.high == high.units + 1000
 }
 
@@ -20,7 +28,7 @@ spec fn is_pace_of(pace: Pace, track: [Sample], gimbal: Gimbal) -> Bool {
 
 spec fn are_choices(choices: [PoseSet], limits: Limits, track: [Sample], gimbal: Gimbal) -> Bool {
   choices.size == track.size
-    and (every axis in 0..3 { stands_for(limits[axis], gimbal.travel[axis], track.size) })
+    and stand_for(limits, gimbal, track.size)
     and every at, choice in choices { is_choice(choice, track[at], gimbal, limits) }
 }
 

@@ -432,6 +432,13 @@ test "any input gets a plan or a reason, and no panic" (
     travel = :between(min(a, b).clamp(-far, far), max(a, b).clamp(-far, far))
   }
 
+  if edit sound.start is some(start) {
+    for axis, travel in sound.travel {
+      (low, high) = if travel is :between(a, b) { (a, b) } else { (-far, far) }
+      start[axis] = start[axis].clamp(low, high)
+    }
+  }
+
   track = List.filled_by(orientations.size, at => Sample {
     time_ms: 10 * at,
     orientation: space.Quat { parts: orientations[at] },
@@ -442,7 +449,7 @@ test "any input gets a plan or a reason, and no panic" (
     end_ms: Int(start) + Int(length) + 1,
   })
 
-  for rig in [gimbal, sound] {
+  for rig in [gimbal, sound, Gimbal { ..sound, start: none }] {
     made = plan(track, rig, recording) catch _ { continue }
     expect made.angles.size == track.size
   }
