@@ -18,6 +18,7 @@ pub type PlanError =
   | negative_settling
   | bad_start(Int)
   | start_past_limit(Int)
+  | start_off_track(Window)
 
 // A window in which the gimbal would have to flip.
 pub data Conflict {
@@ -67,6 +68,8 @@ pub PlanError is Shown {
       :negative_settling => "the settling time is negative"
       :bad_start(axis) => "the start of axis {axis} is beyond a trillion degrees"
       :start_past_limit(axis) => "the start of axis {axis} is past its limits"
+      :start_off_track(window) =>
+        "the start is off the track, and the window from {window} needs it on the track"
     }
   }
 }

@@ -193,6 +193,9 @@ pub fn plan(track: [Sample], gimbal: Gimbal, recording: [Window]) -> Plan fails 
     fail :blocked(conflicts)
   }
 
+  // This comes last, so that a shot that's blocked or too fast from its start is reported as that.
+  if gimbal.spoiled_window(track, merged) is some(window) { fail :start_off_track(window) }
+
   made = plan_with_flips(flips, edit choices, limits, pace, track, gimbal)
   proof free_flips_are_unseen(made.flips, flips, may_flip, track, gimbal, recording)
 

@@ -8,6 +8,9 @@ const largest_limit: Degrees = 1_000_000_000_000
 // An angle that's past a limit by no more than this counts as within it, and is given the limit.
 const limit_allowance: Degrees = 0.001
 
+// Rounding a pose to millionths of a degree may point the camera this far off the track.
+const rounding: Degrees = 0.000002
+
 // The camera's orientation relative to the gimbal's mount. It needn't be normalized.
 pub data Sample { time_ms: Int, orientation: space.Quat<F64> }
 
@@ -80,6 +83,29 @@ fn Gimbal.validate(self) fails PlanError {
 fn Gimbal.axis_past_limit(self) -> Int? {
   start = try @start
   [0, 1, 2].find_where(axis => @travel[axis].nearest(start[axis]) != start[axis])
+}
+
+// Returns the first merged window that needs the gimbal on the track at the first sample, if the
+// start isn't.
+fn Gimbal.spoiled_window(self, track: [Sample], merged: [Window]) -> Window? {
+  proved require windows.are_sorted_and_apart(merged) and settling(self) >= 0
+
+  start = try @start
+  first = try track.first()
+  if @is_on_track(start, first) { return none }
+  try windows.during(merged, first.time_ms, @settled_ms(first)).first()
+}
+
+// Whether the pose points the camera as near to the sample as any pose of a plan has to. So a shot
+// may start where the last one ended, or on a track that has been through 32-bit floats.
+fn Gimbal.is_on_track(self, pose: [Degrees; 3], sample: Sample) -> Bool {
+  wanted = sample.orientation.normalize() else return false
+  on_limits = [0, 1, 2].count(axis => {
+    @travel[axis] is :between(low, high) and (pose[axis] == low or pose[axis] == high)
+  })
+
+  error = solutions.pointing_error(in_units(pose), @order, wanted)
+  error - rounding.units - on_limits * limit_allowance.units <= @lock_tolerance.units
 }
 
 // Returns the merged windows that the move to this sample counts as in.

@@ -58,7 +58,9 @@ spec fn is_true_of_input(
       and gimbal.start is some(start)
       and gimbal.travel[axis] is :between(low, high)
       and not (low <= start[axis] <= high)
-    :blocked(_) | :out_of_reach(_) | :too_fast(_) => true  // These are about the shot.
+
+    // These are about the shot.
+    :blocked(_) | :out_of_reach(_) | :too_fast(_) | :start_off_track(_) => true
   }
 }
 

@@ -67,6 +67,9 @@ pub fn from_radians(radians: F64) -> Int {
   (millionths + 0.49997).floor().to_int() else panic("a rotation's angles are finite")
 }
 
+// Leaves out the whole turns, since a float can't hold both many of those and the millionths.
+pub fn to_radians(angle: Int) -> F64 { (F64(angle.floor_mod(turn)) / F64(degree)).to_radians() }
+
 // Returns the angle between two directions, by the shorter way around.
 pub fn separation(a: Int, b: Int) -> Int {
   claim result == shorter_way(b - a)

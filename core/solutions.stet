@@ -54,6 +54,18 @@ fn from_principal(principal: Pose, order: space.EulerOrder, tolerance: Int) -> S
   Solutions { principal, lock_angle, slope, is_locked }
 }
 
+// Returns how far from `orientation`, which has to be normalized, this pose points the camera.
+pub fn pointing_error(pose: Pose, order: space.EulerOrder, orientation: space.Quat<F64>) -> Int {
+  [first, middle, third] = pose
+  given = space.Quat.from_euler(
+    order,
+    angles.to_radians(first),
+    angles.to_radians(middle),
+    angles.to_radians(third),
+  )
+  angles.from_radians(orientation.inverse().times(given).to_rotation_vector().length())
+}
+
 // An order has two locks, and the middle axis is no nearer to the other one than to `lock`.
 pub spec fn is_nearest_lock(lock: Int, order: space.EulerOrder, middle: Int) -> Bool {
   low = if order.repeats { 0 } else { -quarter_turn }

@@ -1,6 +1,9 @@
 // The owner's shots that start from where the motors are, on the owner's drone.
 
-import gimbal { Conflict, Degrees, FlipKind, Gimbal, Plan, Sample, Timing, Travel, Window, plan }
+import gimbal {
+  Conflict, Degrees, FlipKind, Gimbal, Plan, PlanError, Sample, Timing, Travel, Window, plan,
+}
+import ./samples { in_32_bits }
 
 const drone = Gimbal {
   order: :zyx,
@@ -147,4 +150,56 @@ test "a flip's kind and a conflict's lock come from the start, and not from the 
 test "the first sample's own orientation makes no move too fast" {
   made = plan(panning([170.0, 0.0]), untimed(parked_at([0, -10, 0])), [])
   expect made == Plan { angles: [[0, -10, 0], [0, -10, 0]], flips: [] }
+}
+
+test "a start that's off the track is refused while recording, and the window is named" {
+  rig = each(parked_at([75, -10, 0]), untimed(parked_at([75, -10, 0])))
+  track = each(on_the_mark(), panning([90.0]))
+  takes = [window(0, 1), window(-900, -800), window(-100, 0), window(400, 900)]
+  expect plan(track, rig, takes) fails :start_off_track(window(-100, 1))
+  expect plan(track, rig, [window(-100, 0), window(1, 900)]).angles[0] == [75, -10, 0]
+}
+
+test "a start has to be on the track for the settling time before a take too" {
+  rig = Gimbal {
+    ..parked_at([75, -10, 0]),
+    timing: Timing { speeds: [90, 60, 90], settling_ms: 300 },
+  }
+
+  takes = [window(100, 200), window(300, 900)]
+  expect plan(on_the_mark(), rig, takes) fails :start_off_track(window(100, 200))
+  expect plan(on_the_mark(), rig, takes[1..]) fails :start_off_track(window(300, 900))
+  expect pans_of(plan(on_the_mark(), rig, [window(301, 900)]))[..2] == [75, 90]
+}
+
+test "a shot that's too fast or blocked from an off-track start is refused as that" {
+  seen = window(0, 2501)
+  expect plan(on_the_mark(), parked_at([74, -10, 0]), [seen]) fails :too_fast(1)
+  expect plan(panning([320.0, 330.0]), parked_at([319, -10, 0]), [seen]) fails :blocked([_])
+}
+
+test "a start is on the track to within the lock tolerance, and the allowance of a limit it's on" {
+  seen = window(0, 1001)
+  (tilt, lock_tolerance, furthest): (Degrees, Degrees, F64) = each(
+    (-10, 0, -10.000002),
+    (-10, 0.001, -10.001002),
+    (-120, 0, -119.998998),
+    (-10, 2, -12.000002),
+  )
+  rig = Gimbal { ..parked_at([0, tilt, 0]), lock_tolerance }
+  expect plan(tilting([furthest]), rig, [seen]).angles == [[0, tilt, 0]]
+  further = furthest + if tilt == -120 { 0.000001 } else { -0.000001 }
+  expect plan(tilting([further]), rig, [seen]) fails :start_off_track(seen)
+}
+
+test "a track of 32-bit floats may be recorded from its own first angles" {
+  track = panning([33.3, 40.0]).map(sample => in_32_bits(sample))
+  expect plan(track, parked_at([33.3, -10, 0]), [window(0, 1001)]).angles[0] == [33.3, -10, 0]
+}
+
+test "each refusal of a start says why" {
+  expect "{PlanError.bad_start(0)}" == "the start of axis 0 is beyond a trillion degrees"
+  expect "{PlanError.start_past_limit(1)}" == "the start of axis 1 is past its limits"
+  expect "{PlanError.start_off_track(window(0, 900))}"
+    == "the start is off the track, and the window from 0 to 900 ms needs it on the track"
 }
