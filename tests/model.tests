@@ -26,6 +26,7 @@ data Shot {
   times: List<Int> = [],
   speeds: Notches? = none,
   settling_ms: Int = 0,
+  start: Notches? = none,
 }
 
 // Each flip's first and last sample.
@@ -161,8 +162,12 @@ fn Shot.is_recording(self, ms: Int) -> Bool {
 // Returns each unbroken stretch of recording that would see the move to this sample, or the
 // settling time after it.
 fn Shot.takes_during(self, sample: Int) -> List<Window> {
+  @takes_between(@times[sample - 1], @times[sample])
+}
+
+fn Shot.takes_between(self, from_ms: Int, to_ms: Int) -> List<Window> {
   var takes = List<Window>()
-  for ms in @times[sample - 1]..=@times[sample] + @settling_ms {
+  for ms in from_ms..=to_ms + @settling_ms {
     if not @is_recording(ms) { continue }
     var stretch = Window { start_ms: ms, end_ms: ms }
     while @is_recording(stretch.start_ms - 1) { stretch.start_ms -= 1 }
@@ -198,7 +203,8 @@ fn Shot.modeled(self, equivalents: Equivalents) -> Outcome {
     if @is_too_fast(equivalents, at) { return :refused(:too_fast(at)) }
   }
 
-  var reached: List<Reached> = [choices[0].map(pose => (pose, Flips()))]
+  first_poses: List<Notches> = if @start is some(start) { [start] } else { choices[0] }
+  var reached: List<Reached> = [first_poses.map(pose => (pose, Flips()))]
   var conflicts = List<Conflict>()
   for at in 1..choices.size {
     first_start = max(pause_start(takes, at), if @speeds is none { at - 1 } else { 0 })
@@ -236,6 +242,34 @@ fn Shot.modeled(self, equivalents: Equivalents) -> Outcome {
   if not conflicts.is_empty() { return :refused(:blocked(conflicts)) }
   (_, flips) = reached[choices.size - 1].first() else return :refused(:too_fast(choices.size - 1))
   :flips(flips)
+}
+
+// Returns the shot as its moves are judged, with the start's orientation for its first sample.
+fn Shot.judged(self) -> Shot {
+  var shot = self
+  if @start is some(start) { shot.track[0] = start }
+  shot
+}
+
+// Returns the poses of the grid that give the track's own first sample.
+fn Shot.first_equivalents(self, grid: Grid) -> List<Notches> {
+  Shot { ..self, track: [@track[0]] }.equivalents(grid)[0]
+}
+
+// `outcome` is that of the judged shot, which knows nothing of the track's own first sample.
+fn Shot.with_start_checked(self, take outcome: Outcome, grid: Grid) -> Outcome {
+  start = @start else return outcome
+  for axis, limit in @limits {
+    if limit is some((low, high)) and not (low <= start[axis] <= high) {
+      return :refused(:start_past_limit(axis))
+    }
+  }
+
+  own = @first_equivalents(grid)
+  if @within_limits(own).is_empty() { return :refused(:out_of_reach(0)) }
+  if outcome is :refused(_) or own.any(pose => @furthest_axis(pose, start) == 0) { return outcome }
+  window = @takes_between(@times[0], @times[0]).first() else return outcome
+  :refused(:start_off_track(window))
 }
 
 fn Shot.shortfall(
@@ -302,7 +336,16 @@ fn Shot.planned(self) -> Plan fails PlanError {
     settling_ms: @settling_ms,
   })
 
-  plan(track, Gimbal { order: @order, travel, max_step: @degrees(@step), timing }, @recording)
+  start = @start.map(pose => @angles(pose))
+  plan(
+    track,
+    Gimbal { order: @order, travel, max_step: @degrees(@step), timing, start },
+    @recording,
+  )
+}
+
+fn Shot.angles(self, pose: Notches) -> [Degrees; 3] {
+  [@degrees(pose[0]), @degrees(pose[1]), @degrees(pose[2])]
 }
 
 fn Shot.notches(self, angles: [Degrees; 3]) -> Notches {
@@ -323,11 +366,12 @@ fn Shot.kind(self, equivalents: Equivalents, made: Plan, start: Int, end: Int) -
 
 // Returns the name of the outcome, and of each kind of flip that was compared.
 fn Shot.expect_as_modeled(self, grid: Grid) -> List<Text> {
-  equivalents = @equivalents(grid)
-  outcome = @modeled(equivalents)
+  judged = @judged()
+  equivalents = judged.equivalents(grid)
+  outcome = @with_start_checked(judged.modeled(equivalents), grid)
   made = @planned() catch e {
     // A failure then prints the shot.
-    expect (self, Outcome.refused(e)) == (self, @with_finer_shortfalls(outcome, e))
+    expect (self, Outcome.refused(e)) == (self, judged.with_finer_shortfalls(outcome, e))
     return [
       match e {
         :blocked(conflicts) if conflicts.any(conflict => conflict.shortfall_ms is not none) =>
@@ -335,6 +379,8 @@ fn Shot.expect_as_modeled(self, grid: Grid) -> List<Text> {
         :blocked([_]) => "one conflict"
         :blocked(_) => "more conflicts"
         :out_of_reach(_) => "out of reach"
+        :start_past_limit(_) => "start past a limit"
+        :start_off_track(_) => "start off the track"
         else => "too fast"
       },
     ]
@@ -342,9 +388,10 @@ fn Shot.expect_as_modeled(self, grid: Grid) -> List<Text> {
 
   expect (self, Outcome.flips(made.flips.map(flip => (flip.start_sample(), flip.sample))))
     == (self, outcome)
+  if @start is some(start) { expect (self, made.angles[0]) == (self, @angles(start)) }
   var seen: List<Text> = [["smooth", "one flip", "more flips"][min(made.flips.size, 2)]]
   for flip in made.flips {
-    kind = @kind(equivalents, made, flip.start_sample(), flip.sample) else continue
+    kind = judged.kind(equivalents, made, flip.start_sample(), flip.sample) else continue
     expect (self, flip.kind) == (self, kind)
     seen.push(kind.name)
   }
@@ -439,6 +486,20 @@ fn Shot.draw_spin(edit self, edit rng: random.Rng) {
   @times = List.filled_by(@track.size, at => tick_ms * at)
 }
 
+// Gives the shot a start that's on the track, a little off it, or anywhere within the limits.
+fn Shot.draw_start(edit self, edit rng: random.Rng, grid: Grid) {
+  var start = rng.choice(@within_limits(@first_equivalents(grid))) else @track[0]
+  place = rng.below(4)
+  for axis, limit in @limits {
+    (low, high) = limit else (0, @turn - 1)
+    if place == 0 { start[axis] = low + rng.below(high - low + 1) }
+    if place == 1 { start[axis] += rng.below(3) - 1 }
+    if limit is none { start[axis] += @turn * (rng.below(7) - 3) }
+  }
+
+  @start = start
+}
+
 // Returns the same shot with each notch cut into parts.
 fn Shot.finer(self, parts: Int) -> Shot {
   var shot = Shot { ..self, turn: parts * @turn, step: parts * @step }
@@ -507,6 +568,53 @@ test "with timing, a long spin has the flips that a search of every pose finds" 
     for _ in 0..150 {
       shot.draw_spin(edit rng)
       shot.draw_timing(edit rng)
+      for name in shot.expect_as_modeled(grid) { seen.increment(name) }
+    }
+  }
+
+  expect ["more flips", "shortfall"].all(name => seen.get(name) is some(count) and count >= 100)
+}
+
+test "from a start, the outcome is the one that a search of every pose finds" {
+  set_time_limit(120s)
+  is_timed = each(false, true)
+  var rng = random.new(5), seen = Map<Text, Int>()
+  for (turn, parts, shots) in [(8, 1, 400), (12, 2, 100), (24, 1, 100)] {
+    for order in space.EulerOrder.all {
+      var shot = Shot { turn, order, limits: [none, none, none], step: 0, track: [], recording: [] }
+      grid = shot.finer(parts).grid()
+      for _ in 0..shots {
+        shot.redraw(edit rng)
+        if is_timed { shot.draw_timing(edit rng) }
+        var fine = shot.finer(parts)
+        fine.draw_start(edit rng, grid)
+        for name in fine.expect_as_modeled(grid) { seen.increment(name) }
+      }
+    }
+  }
+
+  // A start adds two kinds of outcome.
+  expect seen.size == (if is_timed { 14 } else { 12 }) and seen.all((_, count) => count >= 25)
+}
+
+test "from a start, a long timed spin has the flips that a search of every pose finds" {
+  set_time_limit(120s)
+  var rng = random.new(6), seen = Map<Text, Int>()
+  for order in space.EulerOrder.all {
+    var shot = Shot {
+      turn: 8,
+      order,
+      limits: [none, none, none],
+      step: 0,
+      track: [],
+      recording: [],
+    }
+
+    grid = shot.grid()
+    for _ in 0..100 {
+      shot.draw_spin(edit rng)
+      shot.draw_timing(edit rng)
+      shot.draw_start(edit rng, grid)
       for name in shot.expect_as_modeled(grid) { seen.increment(name) }
     }
   }
