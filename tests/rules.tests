@@ -409,6 +409,69 @@ test "motors that are fast enough for any flip in one move get the plan that the
   expect flips >= 500
 }
 
+test "a shot that the motors can follow gets a plan from its own first angles" {
+  var rng = random.new(7)
+  for _ in 0..2000 {
+    var shot = random_shot(edit rng)
+    shot.gimbal.start = shot.path[0]
+    made = plan(shot.track(), shot.gimbal, shot.takes())
+    expect made.angles[0] == shot.path[0]
+      and made.flips.all(flip => shot.flips_at_lock(flip.sample))
+    shot.expect_rules(made, shot.takes())
+  }
+}
+
+test "a shot may be recorded from wherever the last one's plan left the motors" (seed: u64) {
+  var rng = random.new(seed)
+  for _ in 0..20 {
+    shot = timed_shot(edit rng)
+    track = shot.track().map(sample => if rng.below(2) == 0 { in_32_bits(sample) } else { sample })
+    made = plan(track, shot.gimbal, []) catch _ { continue }
+    for at, start in made.angles {
+      if made.flips.any(flip => flip.start_sample() < at < flip.sample) { continue }
+      expect plan([track[at]], Gimbal { ..shot.gimbal, start }, [
+        Window { start_ms: 0, end_ms: 1000 },
+      ]).angles == [start]
+    }
+  }
+}
+
+test "a timed plan from any start keeps the rules, and is on the track if that's recorded" {
+  var rng = random.new(8), first_flips = 0
+  for _ in 0..6000 {
+    var shot = timed_shot(edit rng)
+    (track, wanted) = (shot.track(), rotation(shot.gimbal.order, floats(shot.path[0])))
+    timing = shot.gimbal.timing else panic("it's timed")
+    most: Degrees = [0.002, shot.gimbal.max_step, 400][rng.below(3)]
+    for axis in 0..3 { shot.path[0][axis] += random_angle(edit rng, most) }
+    shot.gimbal.start = shot.path[0]
+    var recording = random_takes(edit rng)
+    if rng.below(3) == 0 {
+      recording.push(Window { start_ms: timing.settling_ms, end_ms: 40 })
+    }
+
+    made = plan(track, shot.gimbal, recording) catch e {
+      expect e is :blocked(_)
+        | :out_of_reach(_)
+        | :too_fast(_)
+        | :start_past_limit(_)
+        | :start_off_track(_)
+      continue
+    }
+
+    expect made.angles[0] == shot.path[0]
+    shot.expect_timed_rules(made, recording, timing)
+    if recording.any(window => window.start_ms <= timing.settling_ms) {
+      expect degrees_apart(rotation(shot.gimbal.order, floats(shot.path[0])), wanted)
+        <= float(shot.gimbal.lock_tolerance) + 0.003003
+    }
+
+    first_flips += made.flips.count(flip => flip.start_sample() == 0)
+  }
+
+  expect first_flips >= 100
+}
+
 // A panic would break none of the claims, so only this looks for one.
 test "any input gets a plan or a reason, and no panic" (
   gimbal: Gimbal,
