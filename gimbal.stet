@@ -146,13 +146,21 @@ pub fn plan(track: [Sample], gimbal: Gimbal, recording: [Window]) -> Plan fails 
     every other: Plan { not keeps_rules(other, track, gimbal, recording) }
   }
 
+  claim if fails :start_past_limit(_) | :start_off_track(_) {
+    every other: Plan { not keeps_rules(other, track, gimbal, recording) }
+  }
+
+  claim if fails :start_off_track(window) and windows.merge(recording) returns merged {
+    is_first_to_see_start(window, track, gimbal, merged)
+  }
+
   claim if fails error { is_true_of_input(error, track, gimbal, recording) }
   claim if succeeds { is_well_formed(track, gimbal, recording) }
 
   // A shot that needs no flip is never refused.
   claim every other: Plan {
     if is_well_formed(track, gimbal, recording)
-        and follows(other, track, gimbal)
+        and keeps_rules(other, track, gimbal, recording)
         and other.flips.is_empty() {
       succeeds and result.flips.is_empty()
     }
@@ -309,7 +317,7 @@ fn plan_with_flips(
   }
 
   prove every at, pose in made.angles {
-    is_mid_flip(made.flips, at) or gives(pose, track[at], gimbal)
+    is_mid_flip(made.flips, at) or may_have(pose, at, track, gimbal)
   }
 
   proof smooth_hides_nothing(made, track, gimbal)
@@ -363,6 +371,11 @@ fn choices_for(
 ) -> List<PoseSet> fails PlanError {
   proved require is_pace_of(pace, track, gimbal) and may_flip.size == track.size
   proved require stand_for(limits, gimbal, track.size)
+  proved require has_usable_start(gimbal) and every travel in gimbal.travel { is_usable(travel) }
+  proved require if not track.is_empty() and gimbal.start is some(start) {
+    is_within_limits(start, gimbal)
+  }
+
   claim if succeeds {
     are_choices(result, limits, track, gimbal) and route.are_usable(result)
   }
@@ -382,24 +395,31 @@ fn choices_for(
     }
   }
 
+  claim if succeeds {
+    every sample in track { gimbal.solutions_for(sample) is not none }
+  }
+
   claim if fails :not_a_rotation(at) {
     0 <= at < track.size and gimbal.solutions_for(track[at]) is none
   }
 
   var choices = List<PoseSet>()
-  for at, sample in track {
-    all = gimbal.solutions_for(sample) else fail :not_a_rotation(at)
-    var choice = PoseSet.within(all, limits)
-    if choice.is_empty() { fail :out_of_reach(at) }
-
-    // From here on, the first sample has the start's orientation.
-    if at == 0 and gimbal.start is some(start) {
-      choice = PoseSet.parked(gimbal.solutions_of(start), in_units(start), limits)
+  for at in 0..track.size {
+    invariant choices.size == at and route.are_usable(choices)
+    invariant every done, choice in choices { is_choice(choice, done, limits, track, gimbal) }
+    invariant every choice in choices { has_lock_of(choice.solutions, gimbal) }
+    invariant every done in 0..at { gimbal.solutions_for(track[done]) is not none }
+    invariant if at > 0 and gimbal.start is not none { not is_out_of_reach(0, track, gimbal) }
+    invariant every done in 1..at {
+      not is_too_fast(done, track, gimbal) or (gimbal.timing is not none and may_flip[done])
     }
+
+    choice = choice_at(at, track, gimbal, limits)
 
     // With timing, the search finds out whether a flip can carry the gimbal over a move in a pause.
     must_keep_up = at > 0 and not (gimbal.timing is not none and may_flip[at])
-    if must_keep_up and moves.is_too_fast(choices[at - 1].solutions, all, pace.steps(at)) {
+    if must_keep_up
+        and moves.is_too_fast(choices[at - 1].solutions, choice.solutions, pace.steps(at)) {
       fail :too_fast(at)
     }
 
@@ -407,6 +427,42 @@ fn choices_for(
   }
 
   choices
+}
+
+// A start takes the place of the first sample's poses, but the sample still has to be in reach.
+fn choice_at(at: Int, track: [Sample], gimbal: Gimbal, limits: Limits) -> PoseSet fails PlanError {
+  proved require 0 <= at < track.size and stand_for(limits, gimbal, track.size)
+  proved require has_usable_start(gimbal) and every travel in gimbal.travel { is_usable(travel) }
+  claim if succeeds {
+    is_choice(result, at, limits, track, gimbal)
+      and route.has_a_pose(result)
+      and has_lock_of(result.solutions, gimbal)
+  }
+
+  claim if succeeds { gimbal.solutions_for(track[at]) is not none }
+  claim if succeeds and at == 0 and gimbal.start is not none {
+    not is_out_of_reach(0, track, gimbal)
+  }
+
+  claim if fails { is_out_of_reach(at, track, gimbal) }
+  claim if fails error {
+    error
+      == if gimbal.solutions_for(track[at]) is none {
+        :not_a_rotation(at)
+      } else {
+        :out_of_reach(at)
+      }
+  }
+
+  all = gimbal.solutions_for(track[at]) else fail :not_a_rotation(at)
+  own = PoseSet.within(all, limits)
+  if own.is_empty() { fail :out_of_reach(at) }
+  if at == 0 and gimbal.start is some(start) {
+    proof has_pose_in_reach(own, start, limits, track, gimbal)
+    return PoseSet.parked(gimbal.solutions_of(start), in_units(start), limits)
+  }
+
+  own
 }
 
 // Returns a conflict for each window that a move to one of the blocked samples would be seen in.

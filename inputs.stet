@@ -89,6 +89,8 @@ fn Gimbal.axis_past_limit(self) -> Int? {
 // start isn't.
 fn Gimbal.spoiled_window(self, track: [Sample], merged: [Window]) -> Window? {
   proved require windows.are_sorted_and_apart(merged) and settling(self) >= 0
+  claim (result is not none) == is_start_seen_off_track(track, self, merged)
+  claim if result is some(window) { is_first_to_see_start(window, track, self, merged) }
 
   start = try @start
   first = try track.first()

@@ -143,19 +143,56 @@ spec fn gives(pose: [Degrees; 3], sample: Sample, gimbal: Gimbal) -> Bool {
   gimbal.solutions_for(sample) is some(all) and all.has(exact(pose))
 }
 
+// What a move, a flip or a conflict takes this sample's orientation to be. For the first sample,
+// that's the start's if there is one.
+spec fn solutions_at(sample: Int, track: [Sample], gimbal: Gimbal) -> Solutions? {
+  if sample == 0 and gimbal.start is some(start) { return gimbal.solutions_of(start) }
+  gimbal.solutions_for(try track.get(sample))
+}
+
+// The pose gives the sample within the limits, or nearly so. But with a start, the first pose has
+// to be just that, and gets no allowance.
+spec fn may_have(pose: [Degrees; 3], sample: Int, track: [Sample], gimbal: Gimbal) -> Bool {
+  if sample == 0 and gimbal.start is some(start) {
+    return pose == start
+      and is_within_limits(pose, gimbal)
+      and not is_out_of_reach(0, track, gimbal)
+  }
+
+  0 <= sample < track.size
+    and gives(pose, track[sample], gimbal)
+    and is_nearly_within_limits(pose, gimbal)
+}
+
 // Whether the caller could use this plan, once it's stopped at the limits.
 spec fn keeps_rules(made: Plan, track: [Sample], gimbal: Gimbal, recording: [Window]) -> Bool {
   follows(made, track, gimbal)
-    and every flip in made.flips { is_unseen(flip, track, gimbal, recording) }
+    and (every flip in made.flips { is_unseen(flip, track, gimbal, recording) })
+    and not is_start_seen_off_track(track, gimbal, recording)
 }
 
-// The plan gives the track within the limits, or nearly so, and owns up to every flip, wherever
-// those fall.
+spec fn is_start_seen_off_track(track: [Sample], gimbal: Gimbal, recording: [Window]) -> Bool {
+  gimbal.start is some(start)
+    and must_be_ready(0, track, gimbal, recording)
+    and not gimbal.is_on_track(start, track[0])
+}
+
+spec fn is_first_to_see_start(
+  window: Window,
+  track: [Sample],
+  gimbal: Gimbal,
+  merged: [Window],
+) -> Bool {
+  merged.has(window) and must_be_ready(0, track, gimbal, [window]) and every other in merged {
+    if must_be_ready(0, track, gimbal, [other]) { window.start_ms <= other.start_ms }
+  }
+}
+
+// The plan gives the track from its start, and owns up to every flip, wherever those fall.
 spec fn follows(made: Plan, track: [Sample], gimbal: Gimbal) -> Bool {
   made.angles.size == track.size
     and (every at, pose in made.angles {
-      is_mid_flip(made.flips, at)
-        or (gives(pose, track[at], gimbal) and is_nearly_within_limits(pose, gimbal))
+      is_mid_flip(made.flips, at) or may_have(pose, at, track, gimbal)
     })
     and are_one_at_a_time(made.flips)
     and (every flip in made.flips { has_time(flip, made, track, gimbal) })
@@ -225,8 +262,15 @@ spec fn is_part_way(gone: Int, way: Int, ms: Int, whole_ms: Int) -> Bool {
   0 <= way * ms - gone * whole_ms < whole_ms
 }
 
-// If the camera is recording at this sample, or will be within the settling time, it's on the
-// track.
+// The camera is recording at this sample, or will be within the settling time.
+spec fn must_be_ready(sample: Int, track: [Sample], gimbal: Gimbal, recording: [Window]) -> Bool {
+  0 <= sample < track.size
+    and any ms in track[sample].time_ms..=track[sample].time_ms + settling(gimbal) {
+      windows.is_recording(recording, ms)
+    }
+}
+
+// The gimbal is on the track at this sample, if it has to be.
 spec fn is_ready(
   made: Plan,
   sample: Int,
@@ -235,13 +279,15 @@ spec fn is_ready(
   recording: [Window],
 ) -> Bool {
   0 <= sample < min(track.size, made.angles.size)
-    and if any ms in track[sample].time_ms..=track[sample].time_ms + settling(gimbal) {
-      windows.is_recording(recording, ms)
-    } {
-      any wanted: [Degrees; 3] {
-        gives(wanted, track[sample], gimbal)
-          and is_nearly_within_limits(wanted, gimbal)
-          and is_stopped(made.angles[sample], wanted, gimbal)
+    and if must_be_ready(sample, track, gimbal, recording) {
+      if sample == 0 and gimbal.start is not none {
+        gimbal.is_on_track(made.angles[0], track[0])
+      } else {
+        any wanted: [Degrees; 3] {
+          gives(wanted, track[sample], gimbal)
+            and is_nearly_within_limits(wanted, gimbal)
+            and is_stopped(made.angles[sample], wanted, gimbal)
+        }
       }
     }
 }
@@ -264,8 +310,8 @@ spec fn steps_for(sample: Int, track: [Sample], gimbal: Gimbal) -> Steps {
 // Into the lock or out of it, one outer axis turns no more than 45 degrees.
 spec fn is_smooth(made: Plan, sample: Int, track: [Sample], gimbal: Gimbal) -> Bool {
   0 < sample < min(track.size, made.angles.size)
-    and gimbal.solutions_for(track[sample - 1]) is some(from)
-    and gimbal.solutions_for(track[sample]) is some(to)
+    and solutions_at(sample - 1, track, gimbal) is some(from)
+    and solutions_at(sample, track, gimbal) is some(to)
     and solutions.is_step(
       from,
       exact(made.angles[sample - 1]),
@@ -295,8 +341,8 @@ spec fn is_true_flip(flip: Flip, made: Plan, track: [Sample], gimbal: Gimbal) ->
 spec fn has_its_kind(flip: Flip, made: Plan, track: [Sample], gimbal: Gimbal) -> Bool {
   (start, end) = (start_of(flip), flip.sample)
   0 <= start < end < min(track.size, made.angles.size)
-    and gimbal.solutions_for(track[start]) is some(from)
-    and gimbal.solutions_for(track[end]) is some(to)
+    and solutions_at(start, track, gimbal) is some(from)
+    and solutions_at(end, track, gimbal) is some(to)
     and moves.is_kind(flip.kind, exact(made.angles[start]), exact(made.angles[end]), from, to)
 }
 
@@ -309,8 +355,8 @@ spec fn is_out_of_reach(sample: Int, track: [Sample], gimbal: Gimbal) -> Bool {
 
 spec fn is_too_fast(sample: Int, track: [Sample], gimbal: Gimbal) -> Bool {
   0 < sample < track.size
-    and gimbal.solutions_for(track[sample - 1]) is some(from)
-    and gimbal.solutions_for(track[sample]) is some(to)
+    and solutions_at(sample - 1, track, gimbal) is some(from)
+    and solutions_at(sample, track, gimbal) is some(to)
     and moves.outruns(from, to, steps_for(sample, track, gimbal))
 }
 
@@ -353,15 +399,15 @@ spec fn is_step(from: [Degrees; 3], to: [Degrees; 3], gimbal: Gimbal) -> Bool {
 // Only a listed flip turns both outer axes over 45 degrees on the way into the lock or out of it.
 spec fn hides_no_flip_at_lock(made: Plan, track: [Sample], gimbal: Gimbal) -> Bool {
   made.angles.size == track.size and every at in 1..track.size {
-    is_at_lock(track[at - 1], gimbal) == is_at_lock(track[at], gimbal)
+    is_at_lock(at - 1, track, gimbal) == is_at_lock(at, track, gimbal)
       or -45 <= made.angles[at][0] - made.angles[at - 1][0] <= 45
       or -45 <= made.angles[at][2] - made.angles[at - 1][2] <= 45
       or is_flipping(made.flips, at)
   }
 }
 
-spec fn is_at_lock(sample: Sample, gimbal: Gimbal) -> Bool {
-  gimbal.solutions_for(sample) is some(all) and all.is_locked
+spec fn is_at_lock(sample: Int, track: [Sample], gimbal: Gimbal) -> Bool {
+  solutions_at(sample, track, gimbal) is some(all) and all.is_locked
 }
 
 // Each conflict has a merged window that's blocked at its sample, and no window that would
@@ -427,8 +473,8 @@ spec fn is_listed(window: Window, conflicts: [Conflict], sample: Int) -> Bool {
 
 spec fn names_lock(conflict: Conflict, track: [Sample], gimbal: Gimbal) -> Bool {
   0 < conflict.sample < track.size
-    and gimbal.solutions_for(track[conflict.sample - 1]) is some(before)
-    and gimbal.solutions_for(track[conflict.sample]) is some(after)
+    and solutions_at(conflict.sample - 1, track, gimbal) is some(before)
+    and solutions_at(conflict.sample, track, gimbal) is some(after)
     and is_nearer_lock(conflict, before, after)
 }
 

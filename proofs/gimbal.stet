@@ -29,11 +29,60 @@ spec fn is_pace_of(pace: Pace, track: [Sample], gimbal: Gimbal) -> Bool {
 spec fn are_choices(choices: [PoseSet], limits: Limits, track: [Sample], gimbal: Gimbal) -> Bool {
   choices.size == track.size
     and stand_for(limits, gimbal, track.size)
-    and every at, choice in choices { is_choice(choice, track[at], gimbal, limits) }
+    and (if not track.is_empty() and gimbal.start is some(start) {
+      may_have(start, 0, track, gimbal)
+    })
+    and every at, choice in choices { is_choice(choice, at, limits, track, gimbal) }
 }
 
-spec fn is_choice(choice: PoseSet, sample: Sample, gimbal: Gimbal, limits: Limits) -> Bool {
-  identical(gimbal.solutions_for(sample), some(choice.solutions)) and choice.is_all_within(limits)
+spec fn is_choice(
+  choice: PoseSet,
+  sample: Int,
+  limits: Limits,
+  track: [Sample],
+  gimbal: Gimbal,
+) -> Bool {
+  identical(solutions_at(sample, track, gimbal), some(choice.solutions))
+    and route.is_whole(choice, sample, limits, gimbal.start.map(in_units))
+}
+
+spec fn has_lock_of(all: Solutions, gimbal: Gimbal) -> Bool {
+  solutions.is_nearest_lock(all.lock_angle, gimbal.order, all.principal[1])
+}
+
+// A limit that was left out is at least half a turn from the start, so whole turns bring any angle
+// within it.
+proof fn has_pose_in_reach(
+  own: PoseSet,
+  start: [Degrees; 3],
+  limits: Limits,
+  track: [Sample],
+  gimbal: Gimbal,
+) {
+  require not track.is_empty(), gimbal.start == start, stand_for(limits, gimbal, track.size)
+  require has_usable_start(gimbal), every travel in gimbal.travel { is_usable(travel) }
+  require identical(gimbal.solutions_for(track[0]), some(own.solutions)),
+    own.is_all_within(limits),
+    route.has_a_pose(own)
+  claim not is_out_of_reach(0, track, gimbal)
+
+  prove every pose: Point {
+    if own.has(pose) { not is_out_of_reach(0, track, gimbal) }
+  } by {
+    near = [
+      brought_near(pose.first, start[0], limits[0]),
+      brought_near(pose.middle, start[1], limits[1]),
+      brought_near(pose.third, start[2], limits[2]),
+    ]
+
+    found = [Degrees.units(near[0]), Degrees.units(near[1]), Degrees.units(near[2])]
+    prove gives(found, track[0], gimbal) and is_nearly_within_limits(found, gimbal)
+  }
+}
+
+spec fn brought_near(angle: Int, start: Degrees, limit: Span?) -> Int {
+  if limit is not none { return angle }
+  angle + angles.turn * (start.units - angle + angles.half_turn).floor_div(angles.turn)
 }
 
 proof fn smooth_hides_nothing(made: Plan, track: [Sample], gimbal: Gimbal) {
@@ -157,8 +206,8 @@ proof fn fewest_are_true(made: Plan, i: Int, track: [Sample], gimbal: Gimbal, re
 
   no_flip_is_smooth(made, i, track, gimbal, recording)
   at = made.flips[i].sample
-  if gimbal.solutions_for(track[at - 1]) is some(from)
-      and gimbal.solutions_for(track[at]) is some(to) {
+  if solutions_at(at - 1, track, gimbal) is some(from)
+      and solutions_at(at, track, gimbal) is some(to) {
     solutions.nearer_solution_is_step(
       from,
       exact(made.angles[at - 1]),
