@@ -408,8 +408,6 @@ fn choices_for(
     invariant choices.size == at and route.are_usable(choices)
     invariant every done, choice in choices { is_choice(choice, done, limits, track, gimbal) }
     invariant every choice in choices { has_lock_of(choice.solutions, gimbal) }
-    invariant every done in 0..at { gimbal.solutions_for(track[done]) is not none }
-    invariant if at > 0 and gimbal.start is not none { not is_out_of_reach(0, track, gimbal) }
     invariant every done in 1..at {
       not is_too_fast(done, track, gimbal) or (gimbal.timing is not none and may_flip[done])
     }

@@ -156,10 +156,10 @@ pub fn choose(
     for at, edit choice in choices { choice = choice_for(at, choice.solutions, limits, start) }
   }
 
-  // Without timing, these steps show that the panic can't happen.
+  // Without timing, the choices that were made again still have the schedule's way through.
   proof if pace.speeds is none { runs_through_same(old choices, choices, ends(flips), pace) }
   route = follow(edit choices, flips, pace, limits, origin)
-  prove if pace.speeds is none { route is not none }
+  prove if pace.speeds is none { route is not none }  // So the panic can't happen then.
   route else panic("the schedule found a way through")
 }
 

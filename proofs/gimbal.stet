@@ -234,7 +234,6 @@ proof fn no_flip_is_smooth(
 
   fewer = Plan { ..made, flips: made.flips.without(i) }
   if is_smooth(made, made.flips[i].sample, track, gimbal) {
-    prove flipped_samples(fewer) == flipped_samples(made).without(i)
     prove every at in 1..track.size {
       is_flipping(fewer.flips, at) or is_smooth(fewer, at, track, gimbal)
     }

@@ -234,6 +234,8 @@ proof fn flip_is_within_limits(made: Plan, flip: Flip, at: Int, track: [Sample],
   times_rise(track, start_of(flip), at)
   times_rise(track, at, flip.sample)
   (from, pose, to) = (made.angles[start_of(flip)], made.angles[at], made.angles[flip.sample])
+
+  // Each angle is between the flip's two ends, which are within the limits.
   prove every axis in 0..3 {
     min(from[axis], to[axis]) <= pose[axis] <= max(from[axis], to[axis])
   }

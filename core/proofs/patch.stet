@@ -236,6 +236,5 @@ proof fn spread_is_in_reach(
     }
 
     has_pose_at(from, place)
-    prove are_in_reach(from.pose_at(place), pose, reach)
   }
 }
