@@ -34,6 +34,7 @@ This prints `flip from 500 to 750 ms` and `the last tilt is -35.000000`. If the 
   - That covers a track of 32-bit floats that rests on a limit or has a fixed axis, if it's at least 0.4° from the lock. Nearer than that, rounding can put an outer axis further out, and cause a flip or a refusal. A `lock_tolerance` of 0.8° closes that gap, by counting those samples as at lock.
   - The maximum step has no allowance, so leave it a little room if the track has been through 32-bit floats, or goes through the lock at full speed.
 - **The gimbal's timing,** if you like: `timing: Timing { speeds: [90, 60, 90], settling_ms: 500 }`. See "With timing" below.
+- **The gimbal's start,** if you like: `start: [300, -10, 0]`. See "From a start" below.
 - **Recording windows,** in any order. Each includes `start_ms` and not `end_ms`. `merge_windows` joins those that overlap or touch, as `plan` does.
 
 ## What you get back
@@ -51,6 +52,8 @@ A plan has three motor angles for each sample, and as few flips as possible. A f
 | `:blocked(conflicts)` | A flip can't be avoided while recording. Each conflict has the `window`, the `lock_angle`, the track's `clearance` from that lock, the `sample`, and with timing maybe a `shortfall_ms`. |
 | `:out_of_reach(sample)` | No angles within 0.001° of the limits give that orientation. |
 | `:too_fast(sample)` | The track outruns the motors, whatever their limits. If either end of the move is within 30° of the lock, only the middle axis can be too slow. Any other long move there is a flip. |
+| `:start_past_limit(axis)` | The start is past that axis's limits, by any amount. |
+| `:start_off_track(window)` | The start is off the track, and that window is recording at the first sample, or will be within the settling time. |
 | another `PlanError` | An input is malformed. errors.stet lists them. |
 
 An hour at 250 samples a second takes about a second and 300 MB, or up to ten seconds and 2 GB if it's all at lock. Limits that are dozens of turns wide can be far slower if the maximum step is 90° or more, or the shot keeps tumbling from one lock to the other. Use `:endless` for a slip ring.
@@ -67,21 +70,33 @@ An hour at 250 samples a second takes about a second and 300 MB, or up to ten se
 
 An hour at 250 samples a second takes about a second, with hundreds of pauses or one long one. If it's all at lock, it takes 4 to 15 seconds. At lock on limits that are dozens of turns wide, that can grow to about 20 seconds, or a minute with motors that turn tens of degrees for each sample.
 
+## From a start
+`start` has the three motors' angles at the time of the track's first sample, with or without timing. To carry on from the last shot, plan with `Gimbal { ..drone, start: made.angles.last() }`. Without a start, a plan begins wherever suits the shot.
+
+- **The plan's first angles are exactly the start,** even at the lock. An endless axis counts on from there. The usual rules choose among the plans that begin there.
+- **The start may be off the track.** The first move is judged as though the first sample had the start's orientation. So are a flip that leaves from there, its kind, and a conflict's lock and shortfall. The track's own first sample still has to be in reach.
+- **It can't be off the track in a take.** If the camera is recording at the first sample, or will be within the settling time, the start has to point it within `lock_tolerance` of that sample, and 0.001° more for each axis that's on a limit. Otherwise a shot that would have had a plan fails with `:start_off_track`. A take that begins later in the first move may see the end of a step onto the track.
+- **It has to be within the limits,** with no allowance, unless the track is empty. A start beyond a trillion degrees fails with `:bad_start(axis)` even then.
+
+A start adds little time, though flips that it makes necessary can double it at lock. A huge limit is only as fast as `:endless` if the start is far from it too.
+
 ## How sure it is
 **Proved outright:**
 - In a plan, no millisecond of a listed flip or of the settling time after it is in a recording window, and there's one set of angles for each sample.
+- With a start, a plan's first angles are exactly that start, unless the track is empty. `:start_past_limit` names an axis whose start really is past a limit.
 - Every angle is within its limits, and no axis moves more than the maximum step except in a flip.
 - With timing, no motor turns faster than its speed between any two samples, even in a flip. In a flip each motor moves evenly in time, to within a millionth of a degree.
 - Merged windows are sorted, no two touch, and they cover just the milliseconds that yours did. Merging fails only if a window is empty or backward.
 - Malformed input never gets a plan, and an error about the input points at something that's really wrong with it.
 - With no windows, `plan` is never blocked.
 
-**Proved, given the motor angles that were worked out for each orientation.** That part uses floats, and is only tested. Here a pose within 0.001° of the limits counts as within them, and moves are measured before any angle is stopped at its limit.
+**Proved, given the motor angles that were worked out for each orientation.** That part uses floats, and is only tested. Here a pose within 0.001° of the limits counts as within them, and moves are measured before any angle is stopped at its limit. With a start, "plan" means one that begins there, and the first sample has the start's orientation, except that its own has to be in reach.
 - Each pose in a plan is one of those for its sample, except that an angle past a limit is given that limit, and that the samples between a flip's ends may be off the track. No sample is between a flip's ends while the camera is recording, or in the settling time before.
 - Only a listed flip turns both outer axes by more than 45° on the way into the lock or out of it, or changes solution between two samples that are off it.
 - Without timing, no plan that keeps the rules has fewer flips, or the same number with any of them later, and a move is only called a flip if it's one of those, or is longer than the maximum step or half a turn.
 - Each flip has the right kind. A swing has an end that's within 30° of the lock, or that the lock tolerance counts as at it. A reposition has no such end, and needs timing.
-- A well-formed shot that needs no flip gets a plan with none.
+- A well-formed shot that can keep the rules with no flip gets a plan with none.
+- If the camera is recording at the first sample, or will be within the settling time, a plan's start has passed the test of being on the track. `:start_off_track` means that it had to and didn't, and names the first such window. The test itself uses floats, and is only tested.
 - `:blocked` means that no plan keeps the rules. With timing, so does `:too_fast`. `:blocked` has at least one conflict, and without timing each is real: any plan would have to flip on the way to that sample, or in the unbroken series of recorded moves before it.
 - A conflict's window is a merged one that its move counts as in, or with timing, the first one after the pause that its sample ends. Every window that its move counts as in is reported, once and in order. Its lock angle and clearance are from the end of the move that's nearer to a lock.
 - `:out_of_reach` means that no pose within the limits gives the sample. `:too_fast` means that some axis would have to move more than its step even with no limits, and that within 30° of the lock, the middle axis would have to, whichever solution it took. Such a move is never passed off as a flip. A move in a pause with timing is the exception to both: a flip may cover it, and it's only `:too_fast` if it's the track's last.
@@ -90,6 +105,7 @@ The claims are on `plan` and `merge_windows` in gimbal.stet, and rules.stet defi
 
 **Only tested:**
 - That the angles worked out for an orientation point the camera that way, to within the lock tolerance and 0.000002° of rounding, and that none is missed. The same goes for how far a sample is from the lock, and which quaternions can be normalized.
+- That a start counts as on the track just when it points the camera near enough, and that a shot that's blocked or too fast from an off-track start is refused as that.
 - That 32-bit floats stay within the limits' allowance from 0.4° off the lock, and that at lock the outer axes don't use it in a shot that can do without.
 - That when several moves are blocked, the report leaves none of their windows out.
 - With timing, that the flips are the fewest, and start and end when they should, that each conflict has the right sample, and the shortfalls.
@@ -97,4 +113,4 @@ The claims are on `plan` and `merge_windows` in gimbal.stet, and rules.stet defi
 - That the work for a sample doesn't grow as a shot goes on turning at one lock, with a maximum step under 90°.
 - That `plan` ends, and doesn't panic. The proofs are about calls that return or fail. Without timing, the search is proved to find a way through with the flips that it scheduled. With timing that's only tested, and so is that it never misses a plan, which would be a panic and not a refusal. Overflow and indexes are checked as it runs.
 
-The tests compare the flips, the conflicts, and the kinds of flips away from lock with a search of every pose. That's on grids of 15°, 30° and 45°, for all twelve axis orders, with maximum steps from 0° to over 180°. With timing they compare the shortfalls too, exactly unless the pause starts or ends at lock. Pointing, the speeds and that a shortfall is just enough are checked on random shots with fine angles.
+The tests compare the flips, the conflicts, and the kinds of flips away from lock with a search of every pose. That's on grids of 15°, 30° and 45°, for all twelve axis orders, with maximum steps from 0° to over 180°, and with and without a start. With timing they compare the shortfalls too, exactly unless the pause starts or ends at lock. Pointing, the speeds and that a shortfall is just enough are checked on random shots with fine angles.
