@@ -90,21 +90,36 @@ A start adds little time, though flips that it makes necessary can double it at 
 - Malformed input never gets a plan, and an error about the input points at something that's really wrong with it.
 - With no windows, `plan` is never blocked.
 
-**Proved, given the motor angles that were worked out for each orientation.** That part uses floats, and is only tested. Here a pose within 0.001° of the limits counts as within them, and moves are measured before any angle is stopped at its limit. With a start, "plan" means one that begins there, and the first sample has the start's orientation, except that its own has to be in reach.
-- Each pose in a plan is one of those for its sample, except that an angle past a limit is given that limit, and that the samples between a flip's ends may be off the track. No sample is between a flip's ends while the camera is recording, or in the settling time before.
-- Only a listed flip turns both outer axes by more than 45° on the way into the lock or out of it, or changes solution between two samples that are off it.
-- Without timing, no plan that keeps the rules has fewer flips, or the same number with any of them later, and a move is only called a flip if it's one of those, or is longer than the maximum step or half a turn.
-- Each flip has the right kind. A swing has an end that's within 30° of the lock, or that the lock tolerance counts as at it. A reposition has no such end, and needs timing.
+**Proved, given the motor angles that were worked out for each orientation.** Working those out uses floats, and is only tested.
+
+Plans:
+- Each pose is one of those for its sample, with any angle that's just past a limit stopped at it. Only a start, and the samples between a flip's ends, may be off the track.
+- No sample is between a flip's ends while the camera is recording, or in the settling time before.
+- If the camera is recording at the first sample, or will be within the settling time, the start has passed the test of being on the track. That test is itself only tested.
+- Only a listed flip changes solution between two samples that are off the lock, or turns both outer axes by more than 45° on the way into the lock or out of it.
 - A well-formed shot that can keep the rules with no flip gets a plan with none.
-- If the camera is recording at the first sample, or will be within the settling time, a plan's start has passed the test of being on the track. `:start_off_track` means that it had to and didn't, and names the first such window. The test itself uses floats, and is only tested.
-- `:blocked` means that no plan keeps the rules. With timing, so does `:too_fast`. `:blocked` has at least one conflict, and without timing each is real: any plan would have to flip on the way to that sample, or in the unbroken series of recorded moves before it.
+- Without timing, no plan that keeps the rules has fewer flips, or the same number with any of them later. A move is only called a flip if it changes solution, breaks that 45° rule, or is longer than the maximum step or half a turn.
+- A flip that changes solution is `:other_solution`. Any other that turns an axis over 180° is an unwind. The rest are swings if an end is at the lock or within 30° of it, and otherwise repositions, which need timing.
+
+Refusals:
+- `:blocked` means that no plan keeps the rules, and has at least one conflict. Without timing, each conflict is real: any plan would have to flip on the way to that sample, or in the unbroken series of recorded moves before it.
 - A conflict's window is a merged one that its move counts as in, or with timing, the first one after the pause that its sample ends. Every window that its move counts as in is reported, once and in order. Its lock angle and clearance are from the end of the move that's nearer to a lock.
-- `:out_of_reach` means that no pose within the limits gives the sample. `:too_fast` means that some axis would have to move more than its step even with no limits, and that within 30° of the lock, the middle axis would have to, whichever solution it took. Such a move is never passed off as a flip. A move in a pause with timing is the exception to both: a flip may cover it, and it's only `:too_fast` if it's the track's last.
+- `:too_fast` means that some axis would have to move more than its step, even with no limits. Within 30° of the lock, it means that the middle axis would, in either solution. Such a move is never passed off as a flip.
+- With timing, a move in a pause is different: a flip may cover it, and it's only `:too_fast` if it's the track's last. Any `:too_fast` with timing means that no plan keeps the rules.
+- `:out_of_reach` means that no pose within the limits gives the sample.
+- `:start_off_track` means that the start had to pass the test of being on the track, and didn't. It names the first window that needed that.
+
+What those words cover:
+- **"Changes solution" goes by distance, and not by which side of the lock the gimbal is on.** A move changes solution if the other motor angles for its end are nearer, judged by the axis that moves most and ignoring limits and whole turns. So a very long pan with some roll can count, such as 175° with 10° at a tilt of -30°. Its kind is then `:other_solution`, and in a take it can be blocked though it's within the maximum step. REVIEWS.md lists both as bugs.
+- **"No plan" and "no pose" leave out poses that only point near the track.** The lock tolerance just frees the outer axes to turn against each other, at samples within half that tolerance of the lock. It never moves the middle axis off the track.
+- **Being on the track is judged at the samples,** and not between them.
+- A pose within 0.001° of the limits counts as within them, and moves are measured before any angle is stopped at its limit.
+- With a start, only plans that begin there count. The first sample is taken to have the start's orientation, though its own still has to be in reach.
 
 The claims are on `plan` and `merge_windows` in gimbal.stet, and rules.stet defines their terms.
 
 **Only tested:**
-- That the angles worked out for an orientation point the camera that way, to within the lock tolerance and 0.000002° of rounding, and that none is missed. The same goes for how far a sample is from the lock, and which quaternions can be normalized.
+- That the angles worked out for an orientation point the camera that way, to within the lock tolerance and 0.000002° of rounding, and that no solution is missed. The same goes for how far a sample is from the lock, and which quaternions can be normalized.
 - That a start counts as on the track just when it points the camera near enough, and that a shot that's blocked or too fast from an off-track start is refused as that.
 - That 32-bit floats stay within the limits' allowance from 0.4° off the lock, and that at lock the outer axes don't use it in a shot that can do without.
 - That when several moves are blocked, the report leaves none of their windows out.
