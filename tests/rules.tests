@@ -472,6 +472,146 @@ test "a timed plan from any start keeps the rules, and is on the track if that's
   expect first_flips >= 100
 }
 
+// Makes a path whose third axis is still, and whose middle axis wanders through a lock and around
+// the edge of its tolerance. The gimbal can follow it, though its limits may leave little else.
+fn steady_shot(edit rng: random.Rng) -> Shot {
+  order = space.EulerOrder.all[rng.below(12)]
+  lock = Degrees.units(180_000_000 * rng.below(2)) - if order.repeats { 0 } else { 90 }
+  tolerances: [Degrees; 5] = [0.001, 0.8, 0.8, 5, 40]
+  lock_tolerance = tolerances[rng.below(5)]
+  steps: [Degrees; 4] = [0.25, 7, 40, 170]
+  max_step = steps[rng.below(4)]
+  notch = Degrees.units(min(lock_tolerance, max_step).units / 10)
+  place = rng.below(17) - 8
+
+  var pose = [random_angle(edit rng, 400), lock + notch * place, random_angle(edit rng, 400)]
+  var spin: Degrees = 0, tilt: Degrees = 0, path = List<[Degrees; 3]>()
+  for _ in 0..1 + rng.below(60) {
+    path.push(pose)
+    if rng.below(9) == 0 { spin = random_angle(edit rng, max_step) * rng.below(2) }
+    if rng.below(5) == 0 {
+      tilt = notch * (rng.below(3) * if pose[1] < lock { 1 } else { -1 })
+    }
+
+    pose = [pose[0] + spin, pose[1] + tilt, pose[2]]
+  }
+
+  var travel: [Travel; 3] = [:endless, :endless, :endless]
+  for axis in 0..3 {
+    visited = path.map(angles => angles[axis]).sorted()
+    room = random_angle(edit rng, 200).abs() * rng.below(3)
+    if rng.below(4) > 0 {
+      travel[axis] = :between(visited[0] - room, visited[visited.size - 1] + room)
+    }
+  }
+
+  least = max_step.units / 10_000
+  timing: Timing? = if rng.below(2) == 0 {
+    Timing { speeds: [least + rng.below(least); 3] }
+  } else {
+    none
+  }
+
+  Shot { gimbal: Gimbal { order, travel, max_step, lock_tolerance, timing }, path }
+}
+
+fn Shot.is_beside_lock(self, at: Int) -> Bool {
+  @is_at_lock(at) and @path[at][1].units % 90_000_000 != 0
+}
+
+// Outside its flips, the plan points the camera along the track and keeps the third axis still.
+fn Shot.is_followed_exactly(self, made: Plan) -> Bool {
+  for at, angles in made.angles {
+    flip = made.flips.first_where(flip => flip.start_sample() < at <= flip.sample)
+    if flip is none and angles[2] != made.angles[max(at - 1, 0)][2] { return false }
+    if flip is some(found) and at < found.sample { continue }
+    wanted = rotation(@gimbal.order, floats(@path[at]))
+    if degrees_apart(rotation(@gimbal.order, floats(angles)), wanted) > 2e-6 { return false }
+  }
+
+  true
+}
+
+const whole_shot = Window { start_ms: 0, end_ms: 1000 }
+
+test "a take that can be followed exactly with the third axis still is, wherever it begins" {
+  var rng = random.new(9), tried = 0
+  for _ in 0..4000 {
+    shot = steady_shot(edit rng)
+    if not List.filled_by(shot.path.size, at => shot.is_beside_lock(at)).has(true) { continue }
+    made = plan(shot.track(), shot.gimbal, [whole_shot])
+    expect (shot, shot.is_followed_exactly(made)) == (shot, true)
+    tried += 1
+  }
+
+  expect tried >= 3000
+}
+
+test "a take goes on following the track exactly until the track turns the third axis" {
+  var rng = random.new(10)
+  for _ in 0..4000 {
+    var shot = steady_shot(edit rng)
+    shot.gimbal.start = shot.path[0]
+    shot.gimbal.travel[2] = :endless
+    steady = 1 + rng.below(shot.path.size)
+    pace = random_angle(edit rng, min(shot.gimbal.max_step, 10))
+    for at, edit pose in shot.path[steady..] { pose[2] += pace * (at + 1) }
+    made = plan(shot.track(), shot.gimbal, [whole_shot])
+    expect (shot, made.angles[..steady]) == (shot, shot.path[..steady])
+  }
+}
+
+test "a tolerance that changes no flip never takes the gimbal off angles that it follows exactly" {
+  var rng = random.new(11), flips = 0
+  for _ in 0..12_000 {
+    var shot = steady_shot(edit rng)
+    for axis in [0, 2] {
+      reach = 180 + random_angle(edit rng, 300).abs()
+      shot.gimbal.travel[axis] = :between(-reach, reach)
+    }
+
+    // The track jumps to a new mark, so that flips have to land beside the lock too.
+    jump = [random_angle(edit rng, 180), random_angle(edit rng, 180)]
+    for edit pose in shot.path[rng.below(shot.path.size + 1)..] {
+      pose = [pose[0] + jump[0], pose[1], pose[2] + jump[1]]
+    }
+
+    recording = random_takes(edit rng)
+    strict = plan(shot.track(), Gimbal { ..shot.gimbal, lock_tolerance: 0 }, recording) catch _ {
+      continue
+    }
+
+    made = plan(shot.track(), shot.gimbal, recording) catch _ { continue }
+    spans = [made, strict].map(one => one.flips.map(flip => (flip.start_ms, flip.end_ms)))
+    if spans[0] != spans[1] or not shot.is_followed_exactly(strict) { continue }
+    expect (shot, recording, shot.is_followed_exactly(made)) == (shot, recording, true)
+    flips += made.flips.size
+  }
+
+  expect flips >= 500
+}
+
+// Their rounding moves the track's own third axis a little, so no plan is quite exact.
+test "a tilt of 32-bit floats goes straight through the lock, and may begin beside it" (seed: u64) {
+  var rng = random.new(seed)
+  for order in space.EulerOrder.all {
+    lock = Degrees.units(180_000_000 * rng.below(2)) - if order.repeats { 0 } else { 90 }
+    pace = Degrees.units((10_000 + rng.below(50_000)) * (2 * rng.below(2) - 1))
+    (first, third, from) = (random_angle(edit rng, 180), random_angle(edit rng, 180), rng.below(60))
+    shot = Shot {
+      gimbal: Gimbal { order, travel: [:endless; 3], max_step: 15, lock_tolerance: 0.8 },
+      path: List.filled_by(100, at => [first, lock + pace * (from + at - 50), third]),
+    }
+
+    made = plan(shot.track().map(sample => in_32_bits(sample)), shot.gimbal, [whole_shot])
+    for at, angles in made.angles {
+      wanted = rotation(order, floats(shot.path[at]))
+      expect degrees_apart(rotation(order, floats(angles)), wanted) <= 0.0001
+      expect (angles[2] - made.angles[0][2]).abs() <= 0.01
+    }
+  }
+}
+
 // A panic would break none of the claims, so only this looks for one.
 test "any input gets a plan or a reason, and no panic" (
   gimbal: Gimbal,
