@@ -2,6 +2,8 @@
 
 ## Open questions
 - **May a start be off the track while the camera is recording?** The ticket lets the gimbal be parked off the track, and rule 8 doesn't allow that in a take. So if the camera is recording at the first sample, or will be within the settling time, a start that's off the track is refused. That's judged at the sample, as rule 8 is everywhere. So a take that begins later in the first move gets a plan, and may see the end of a step onto the track. The alternatives are to refuse that too, or to let the start off rule 8.
+- **Should a tilt through the lock be protected while the track rolls too?** Rule 11 is about a third axis that can be still. If the track turns it within the lock tolerance, the first axis takes that spin and the camera drifts, so the tilt may still turn back at the lock, and the outer axes may then line up by half a turn in the take. The alternative is to let the third axis follow the track there.
+- **Should a plan start away from zero just to keep the third axis still, when no sample is beside the lock?** The tolerance plays no part then, and the camera is on the track either way, so it starts near zero. A spin straight down from 40° to 60°, on a pan that stops at 40°, starts with the roll at 0° and moves it, though it could have stayed at 20°.
 
 ## Rules that must always hold
 1. The gimbal never flips while the camera is recording, even if a sample falls exactly on the lock.
@@ -14,6 +16,7 @@
 8. While I'm recording, and for the settling time before, the gimbal is on the track and isn't flipping.
 9. A plan begins at the start that I gave.
 10. If some plan from that start keeps all the rules, I get a plan.
+11. If the gimbal can follow my track exactly with its third axis still, and with the same flips, no lock tolerance takes it off those angles.
 
 ## Other rules
 - A blocked shot gets no partial plan.
@@ -24,6 +27,9 @@
 - A move onto a limit is measured to the track's angle just past it, for the maximum step and for the speeds. So with a step of 10° and a limit of 30°, a tilt from 20° to 30.0009° is too fast.
 - An angle that's halfway between two millionths of a degree is rounded the same way at every sample, until the track crosses a lock.
 - Without a start, a plan starts near zero on every axis, unless starting wound back, or in the other solution, saves a flip or puts one off. An endless axis keeps counting past 360°.
+- A pose is exact if it points the camera within 0.0001° of the track, which covers the rounding of 32-bit floats. A sample is beside the lock if it counts as at lock, and is more than 0.00005° from it.
+- If any sample is beside the lock, a plan also starts, and each flip ends, where the gimbal can follow the track exactly with its third axis still, at least until it's off the lock or flips.
+- A gimbal that has drifted within the lock tolerance only jumps across the lock to be exact again if it can then stay so, with its third axis still, until it's off the lock or flips.
 - At lock the first axis takes any spin, and the third moves only when it has to. Between two samples at lock, both may turn against each other, within the maximum step, to line up for the way out.
 - At lock the outer axes keep out of their limits' allowance, unless the plan's flips need it somewhere at lock. Then the third axis may use it anywhere at lock, and if that isn't enough, the first too.
 - However large the maximum step is, a move of more than 180° is a flip, and so is a change of solution between two samples that aren't at lock. So is a move with just one sample at lock that turns both outer axes by more than 45°. Any other move within the maximum step isn't a flip, even through the lock.

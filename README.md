@@ -29,7 +29,7 @@ This prints `flip from 500 to 750 ms` and `the last tilt is -35.000000`. If the 
 
 ## What you give it
 - **A track** of `Sample { time_ms, orientation }`, in order of time. An orientation is a quaternion from `extra/space`, relative to the gimbal's mount.
-- **A gimbal,** with any of the twelve axis orders, from the mount inward. Angles are `Degrees`, which are exact to six places. Near gimbal lock the camera may point up to `lock_tolerance` off the track, which is 0.001° unless you set it. A larger one lets a track that just misses the lock go through without a flip.
+- **A gimbal,** with any of the twelve axis orders, from the mount inward. Angles are `Degrees`, which are exact to six places. Near gimbal lock the camera may point up to `lock_tolerance` off the track, which is 0.001° unless you set it. A larger one lets a track that just misses the lock go through without a flip. Wherever the gimbal can go on following the track exactly with its third axis still, and with the same flips, it does so whatever the tolerance.
   - An angle that's past a limit by 0.001° or less counts as within it, and the plan gives the limit itself. The camera may point that much further off the track for each such axis.
   - That covers a track of 32-bit floats that rests on a limit or has a fixed axis, if it's at least 0.4° from the lock. Nearer than that, rounding can put an outer axis further out, and cause a flip or a refusal. A `lock_tolerance` of 0.8° closes that gap, by counting those samples as at lock.
   - The maximum step has no allowance, so leave it a little room if the track has been through 32-bit floats, or goes through the lock at full speed.
@@ -111,7 +111,7 @@ Refusals:
 
 What those words cover:
 - **"Changes solution" goes by distance, and not by which side of the lock the gimbal is on.** A move changes solution if the other motor angles for its end are nearer, judged by the axis that moves most and ignoring limits and whole turns. So a very long pan with some roll can count, such as 175° with 10° at a tilt of -30°. Its kind is then `:other_solution`, and in a take it can be blocked though it's within the maximum step. REVIEWS.md lists both as bugs.
-- **"No plan" and "no pose" leave out poses that only point near the track.** The lock tolerance just frees the outer axes to turn against each other, at samples within half that tolerance of the lock. It never moves the middle axis off the track.
+- **"No plan" and "no pose" leave out poses that only point near the track.** The lock tolerance just frees the outer axes to turn against each other, at samples within half that tolerance of the lock. The middle axis is always as far from the lock as the track is, on one side or the other.
 - **Being on the track is judged at the samples,** and not between them.
 - A pose within 0.001° of the limits counts as within them, and moves are measured before any angle is stopped at its limit.
 - With a start, only plans that begin there count. The first sample is taken to have the start's orientation, though its own still has to be in reach.
@@ -124,7 +124,7 @@ The claims are on `plan` and `merge_windows` in gimbal.stet, and rules.stet defi
 - That 32-bit floats stay within the limits' allowance from 0.4° off the lock, and that at lock the outer axes don't use it in a shot that can do without.
 - That when several moves are blocked, the report leaves none of their windows out.
 - With timing, that the flips are the fewest, and start and end when they should, that each conflict has the right sample, and the shortfalls.
-- Which angles are chosen when several plans have the same flips, such as starting near zero.
+- Which angles are chosen when several plans have the same flips, such as starting near zero, and following the track exactly where the third axis can be still.
 - That the work for a sample doesn't grow as a shot goes on turning at one lock, with a maximum step under 90°.
 - That `plan` ends, and doesn't panic. The proofs are about calls that return or fail. Without timing, the search is proved to find a way through with the flips that it scheduled. With timing that's only tested, and so is that it never misses a plan, which would be a panic and not a refusal. Overflow and indexes are checked as it runs.
 

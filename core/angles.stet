@@ -5,6 +5,7 @@ pub const degree = 1_000_000
 pub const quarter_turn = 90 * degree
 pub const half_turn = 180 * degree
 pub const turn = 360 * degree
+pub const radian = 57_295_780
 
 // The angles of the three motors, from the gimbal's mount inward to the camera.
 pub type Pose = [Int; 3]

@@ -130,14 +130,38 @@ pub fn PoseSet.is_empty(self) -> Bool {
 // Returns a pose that the motors can reach from `target` with little movement.
 pub fn PoseSet.nearest(self, target: Pose) -> Pose? {
   claim (result is none) == @is_empty()
-  claim if result is some(pose) {
-    @has(point(pose)) and every axis in 0..3 {
-      if @is_endless(axis) { (pose[axis] - target[axis]).abs() <= half_turn }
-    }
-  }
+  claim if result is some(pose) { @has_beside(pose, target) }
 
   candidates = @patches.map(part => part.nearest(target))
   try candidates.min_by(pose => angles.effort(target, pose))
+}
+
+// The same, but just of the exact poses that have the third axis at `third`, if it finds any. Right
+// beside the lock both sides count as exact, so the one that points better comes first.
+pub fn PoseSet.nearest_exact(self, target: Pose, third: Int) -> Pose? {
+  claim if result is some(pose) { @has_beside(pose, target) }
+
+  candidates = @patches
+    .map(part => part.nearest(target))
+    .filter(pose => pose[2] == third and @solutions.is_exact(pose))
+  try candidates.min_by(pose => (@solutions.drift(pose), angles.effort(target, pose)))
+}
+
+// Returns the poses that have no slide, or a small one that they're held at by a later sample. Any
+// slide will do if none can drift.
+pub fn PoseSet.exact(self) -> PoseSet {
+  claim result.is_part_of(self)
+
+  if not @solutions.can_drift() { return self }
+  var patches = List<Patch>()
+  for part in @patches {
+    Span { low, high } = part.slide
+    if (low == 0 or low == high) and @solutions.is_exact(part.slid(low)) {
+      patches.push(Patch { ..part, slide: Span.point(low) })
+    }
+  }
+
+  PoseSet { solutions: @solutions, patches }
 }
 
 // Returns the poses that the gimbal can reach without a flip from some pose of `from`. That works
@@ -296,6 +320,24 @@ pub spec fn are_tighter(limits: Limits, others: Limits) -> Bool {
 }
 
 pub spec fn PoseSet.has(self, pose: Point) -> Bool { patch.any_has(@patches, pose) }
+
+// It has the pose, which is within half a turn of `target` on each endless axis.
+pub spec fn PoseSet.has_beside(self, pose: Pose, target: Pose) -> Bool {
+  @has(point(pose)) and every axis in 0..3 {
+    if @is_endless(axis) { (pose[axis] - target[axis]).abs() <= half_turn }
+  }
+}
+
+// It has only poses of `whole`, and is endless wherever that is.
+pub spec fn PoseSet.is_part_of(self, whole: PoseSet) -> Bool {
+  identical(@solutions, whole.solutions)
+    and (every pose: Point {
+      if @has(pose) { whole.has(pose) }
+    })
+    and every axis in 0..3 {
+      if whole.is_endless(axis) { @is_endless(axis) }
+    }
+}
 
 // This is the set that `within` gives.
 pub spec fn PoseSet.is_all_within(self, limits: Limits) -> Bool {

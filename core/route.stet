@@ -9,6 +9,7 @@ import ./pauses { are_in_order }
 import ./poses { Limits, PoseSet, are_tighter }
 import ./solutions { Solutions, is_step }
 import ./span { Span }
+import ./steady
 
 const home: Pose = [0, 0, 0]
 
@@ -16,7 +17,7 @@ const home: Pose = [0, 0, 0]
 pub data Schedule { flips: List<Int>, blocked: List<Int> }
 
 // How the gimbal gets to a sample. A flip has the sample that it starts from.
-type Arrival = step | flip(Int) | mid_flip
+pub type Arrival = step | flip(Int) | mid_flip
 
 // Returns all the poses that this sample may have. A start takes the place of the first sample's.
 fn choice_for(sample: Int, solutions: Solutions, limits: Limits, start: Pose?) -> PoseSet {
@@ -248,6 +249,7 @@ fn follow(
     }
   }
 
+  lasting = steady.find(choices, arrivals, pace)
   var route = List<Pose>(), pose = origin
   for at, choice in choices {
     invariant route.size == at and pose == if at == 0 { origin } else { route[at - 1] }
@@ -279,9 +281,11 @@ fn follow(
     next: Pose? = if arrivals[at] is :mid_flip {
       pose
     } else if arrivals[at] is :flip(start) and pace.speeds is not none {
-      land(choice, choices[start], pose, pace.reach(start, at), limits)
+      reach = pace.reach(start, at)
+      land(lasting.get(at) else choice, choices[start], pose, reach, limits)
+        else land(choice, choices[start], pose, reach, limits)
     } else if at == 0 or arrivals[at] is :flip(_) {
-      choice.nearest(pose)
+      steady.enter(lasting.get(at) else choice, pose) else steady.enter(choice, pose)
     } else {
       steps = choice.near(choices[at - 1].only(pose), pace.steps(at))
       prove every other: Point {
@@ -305,7 +309,7 @@ fn follow(
         )
       }
 
-      steps.nearest(pose)
+      steady.step(steps, choices[at - 1].solutions, pose, lasting.get(at))
     }
 
     // This is what shows that the claims don't rest on the panic.
@@ -345,7 +349,7 @@ fn land(to: PoseSet, from: PoseSet, pose: Pose, reach: Reach, limits: Limits) ->
   }
 
   // Ties are settled as they are without timing, unless the speeds rule that out.
-  nearest = try to.nearest(pose)
+  nearest = try steady.enter(to, pose)
   if [0, 1, 2].all(axis => (i128(nearest[axis]) - pose[axis]).abs() <= reach[axis]) {
     return nearest
   }
@@ -356,7 +360,7 @@ fn land(to: PoseSet, from: PoseSet, pose: Pose, reach: Reach, limits: Limits) ->
     if limits[axis] is none { needed[axis] = min(reach[axis], half_turn) }
   }
 
-  to.in_reach(from.only(pose), needed).nearest(pose)
+  steady.enter(to.in_reach(from.only(pose), needed), pose)
 }
 
 // Whether the gimbal can go from `a` to `b` without a flip, as it arrives at this sample.

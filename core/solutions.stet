@@ -5,6 +5,10 @@ part proofs/solutions
 import extra/space
 import ./angles { Point, Pose, Steps, half_turn, is_whole_turns, point, quarter_turn, signed, turn }
 
+// A pose counts as exact if it points the camera this near to the orientation. That's enough for
+// the rounding of 32-bit floats, whatever the lock tolerance is.
+const most_exact_drift = angles.degree / 10_000
+
 // Away from gimbal lock there are two solutions, `principal` and its `mirror`, and any axis may add
 // whole turns. At lock the outer axes turn about the same line, so they may also slide: the first
 // moves by any amount, and the third by `slope` times that.
@@ -91,6 +95,18 @@ fn are_outer_axes_aligned(order: space.EulerOrder, lock_angle: Int) -> Bool {
 
 // Returns how far the middle axis is from the nearest lock.
 pub fn Solutions.clearance(self) -> Int { (@principal[1] - @lock_angle).abs() }
+
+// Returns about how far `pose`, which is one of these, points the camera from the orientation.
+// That's the arc of its slide, up to the width of the circle.
+pub fn Solutions.drift(self, pose: Pose) -> Int {
+  base = if (pose[1] - @principal[1]) % turn == 0 { @principal } else { @mirror(@principal) }
+  @clearance() * min(angles.separation(pose[0], base[0]), 2 * angles.radian) / angles.radian
+}
+
+pub fn Solutions.is_exact(self, pose: Pose) -> Bool { @drift(pose) <= most_exact_drift }
+
+// Whether some of these poses aren't exact, and are only allowed by the lock tolerance.
+pub fn Solutions.can_drift(self) -> Bool { @is_locked and 2 * @clearance() > most_exact_drift }
 
 // Returns the least that the middle axis has to move, if it has no limits and may change solution.
 pub fn Solutions.middle_move(self, next: Solutions) -> Int {

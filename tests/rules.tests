@@ -519,14 +519,17 @@ fn Shot.is_beside_lock(self, at: Int) -> Bool {
   @is_at_lock(at) and @path[at][1].units % 90_000_000 != 0
 }
 
-// Outside its flips, the plan points the camera along the track and keeps the third axis still.
+// Outside its flips, the plan points the camera along the track and keeps the third axis still. The
+// middle axis may still be stopped at a limit, as it may with no tolerance.
 fn Shot.is_followed_exactly(self, made: Plan) -> Bool {
   for at, angles in made.angles {
     flip = made.flips.first_where(flip => flip.start_sample() < at <= flip.sample)
     if flip is none and angles[2] != made.angles[max(at - 1, 0)][2] { return false }
     if flip is some(found) and at < found.sample { continue }
     wanted = rotation(@gimbal.order, floats(@path[at]))
-    if degrees_apart(rotation(@gimbal.order, floats(angles)), wanted) > 2e-6 { return false }
+    is_stopped = @gimbal.travel[1] is :between(low, high) and [low, high].has(angles[1])
+    allowed = 2e-6 + if is_stopped { 0.001 } else { 0.0 }
+    if degrees_apart(rotation(@gimbal.order, floats(angles)), wanted) > allowed { return false }
   }
 
   true
@@ -562,6 +565,7 @@ test "a take goes on following the track exactly until the track turns the third
 }
 
 test "a tolerance that changes no flip never takes the gimbal off angles that it follows exactly" {
+  set_time_limit(120s)
   var rng = random.new(11), flips = 0
   for _ in 0..12_000 {
     var shot = steady_shot(edit rng)

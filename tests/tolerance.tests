@@ -1,6 +1,8 @@
 // The owner's shots beside the lock, on the owner's drone with a raised lock tolerance.
 
 import gimbal { Degrees, Gimbal, Plan, Sample, Timing, Window, plan }
+import extra/space
+import ./samples { in_32_bits }
 
 const drone = Gimbal {
   order: :zyx,
@@ -59,4 +61,36 @@ test "the tolerance still saves a flip if the tilt stops at the lock" {
   rig.travel[1] = :between(-90, 30)
   expect plan(track_of(tilting([-89, -89.7, -90.3, -89.7, -89]), 500), rig, [whole_shot])
     == Plan { angles: tilting([-89, -89.7, -89.7, -89.7, -89]), flips: [] }
+}
+
+test "a shot that begins at or beside the lock begins with the track's own roll" {
+  path = tilting_down(each(-89.7, -90, -90.3), -91, 0.1).map(pose => [20, pose[1], 30])
+  expect_followed(path, 4, drone)
+}
+
+test "a spin beside the lock starts wound back, if it would otherwise have to drift" {
+  path: Path = List.filled_by(51, at => [Degrees.units(10_000_000 * at) - 260, -89.7, 0])
+  expect_followed([[-260, -89, 0]] + path, 500, drone)
+}
+
+test "a pan that has taken a roll beside the lock doesn't jump across it on the way past" {
+  rolling: Path = List.filled_by(28, at => [0, -89.7, Degrees.units(10_000_000 * at)])
+  made = plan(track_of(rolling, 500), drone, [whole_shot])
+  expect made.angles == rolling.map(pose => [pose[2], -89.7, 0])
+}
+
+test "a tilt that was held back by its limit goes back to the track once it can" {
+  var rig = drone
+  rig.travel[1] = :between(-90.2, 30)
+  expect plan(track_of(tilting([-89, -90.3, -90.1, -89]), 500), rig, [whole_shot]).angles
+    == tilting([-89, -89.7, -90.1, -89])
+}
+
+test "the rounding of 32-bit floats doesn't choose the roll of a shot that looks straight down" {
+  track = track_of(List.filled_by(3, _ => [33.3, -90, 0]), 500).map(sample => {
+    [x, y, z, w] = in_32_bits(sample).orientation.parts
+    Sample { ..sample, orientation: space.Quat { parts: [x + 6e-8, y, z, w] } }
+  })
+
+  expect plan(track, drone, [whole_shot]).angles.all(pose => pose[2] == 0)
 }

@@ -1,0 +1,83 @@
+// Keeps the gimbal on the track with its third axis still, wherever it can be. The lock tolerance
+// allows poses that drift off the track, and those are often nearer, but they're a last resort.
+
+import ./angles { Pose, Steps }
+import ./pace { Pace }
+import ./poses { PoseSet }
+import ./route { Arrival }
+import ./solutions { Solutions }
+
+// Returns each sample's poses from which the gimbal can follow the track exactly, with its third
+// axis still except in a flip. They last at least until it's off the lock or flips, and further if
+// any do. A sample off the lock is left out if any of its poses will do, and so is every sample of
+// a track that can't drift.
+pub fn find(choices: [PoseSet], arrivals: [Arrival], pace: Pace) -> Map<Int, PoseSet> {
+  claim every at, poses in result { 0 <= at < choices.size and poses.is_part_of(choices[at]) }
+
+  var lasting = Map<Int, PoseSet>()
+  if not choices.any(choice => choice.solutions.can_drift()) { return lasting }
+  var next = choices.size - 1
+  var through_lock = choices[next].exact()
+  if through_lock.solutions.is_locked { lasting[next] = through_lock }
+  for at in reverse 0..next {
+    if arrivals[at] is :mid_flip { continue }
+    choice = choices[at]
+    is_step = arrivals[next] is :step
+    through_lock = if is_step and choice.solutions.is_locked {
+      still_before(through_lock, choice, pace.steps(next))
+    } else {
+      choice.exact()
+    }
+
+    // Without timing a flip may end on any pose, so it makes no difference where it starts.
+    var poses = copy through_lock
+    if lasting.get(next) is some(ahead) and (is_step or pace.speeds is not none) {
+      further = if is_step {
+        still_before(ahead, choice, pace.steps(next))
+      } else {
+        choice.in_reach(ahead, pace.reach(at, next)).exact()
+      }
+
+      if not further.is_empty() { poses = further }
+    }
+
+    if choice.solutions.is_locked or poses != choice { lasting[at] = poses }
+    next = at
+  }
+
+  lasting
+}
+
+// Returns the exact poses of `choice` that lead to some pose of `ahead` with the third axis still.
+fn still_before(ahead: PoseSet, choice: PoseSet, steps: Steps) -> PoseSet {
+  proved require angles.are_steps(steps)
+  claim result.is_part_of(choice)
+
+  choice.near(ahead, [steps[0], steps[1], 0]).exact()
+}
+
+// Returns the pose to begin with, or to end a flip on. That's the nearest to `from`, unless the
+// other side of the lock is exact with the same third angle.
+pub fn enter(poses: PoseSet, from: Pose) -> Pose? {
+  claim (result is none) == poses.is_empty()
+  claim if result is some(pose) { poses.has_beside(pose, from) }
+
+  nearest = try poses.nearest(from)
+  poses.nearest_exact(from, nearest[2]) else nearest
+}
+
+// Returns one of the `steps` from `pose`, which is one of `from`. If one is exact and leaves the
+// third axis still, it's that. But a gimbal that has drifted only jumps back to the track to stay
+// there.
+pub fn step(steps: PoseSet, from: Solutions, pose: Pose, lasting: read PoseSet?) -> Pose? {
+  claim (result is none) == steps.is_empty()
+  claim if result is some(next) { steps.has(angles.point(next)) }
+
+  if lasting is some(poses)
+      and steps.in_reach(poses, [0, 0, 0]).nearest_exact(pose, pose[2]) is some(next) {
+    return next
+  }
+
+  if from.is_exact(pose) and steps.nearest_exact(pose, pose[2]) is some(next) { return next }
+  steps.nearest(pose)
+}
