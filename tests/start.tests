@@ -160,6 +160,30 @@ test "a start that's off the track is refused while recording, and the window is
   expect plan(track, rig, [window(-100, 0), window(1, 900)]).angles[0] == [75, -10, 0]
 }
 
+test "a take that begins during the first move refuses a start that's off the track" {
+  rig = each(parked_at([75, -10, 0]), untimed(parked_at([75, -10, 0])))
+  seen = window(each(1, 500), 2501)
+  expect plan(on_the_mark(), rig, [seen]) fails :start_off_track(seen)
+  expect plan(on_the_mark(), rig, [window(501, 2501)]).flips.is_empty()
+}
+
+test "so does a take that begins in the settling time after the first move" {
+  rig = Gimbal {
+    ..parked_at([75, -10, 0]),
+    timing: Timing { speeds: [90, 60, 90], settling_ms: 200 },
+  }
+
+  expect plan(on_the_mark(), rig, [window(700, 2501)]) fails :start_off_track(window(700, 2501))
+  expect plan(on_the_mark(), rig, [window(701, 2501)])
+    == plan(on_the_mark(), parked_at([75, -10, 0]), [window(501, 2501)])
+}
+
+test "a take in the first move may have a start that's on the track, and one may still be too fast" {
+  seen = window(1, 2501)
+  expect plan(on_the_mark(), parked_at([90, -10, 0]), [seen]).flips.is_empty()
+  expect plan(on_the_mark(), parked_at([74, -10, 0]), [seen]) fails :too_fast(1)
+}
+
 test "a start has to be on the track for the settling time before a take too" {
   rig = Gimbal {
     ..parked_at([75, -10, 0]),
