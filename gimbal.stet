@@ -88,6 +88,10 @@ pub fn plan(track: [Sample], gimbal: Gimbal, recording: [Window]) -> Plan fails 
     every at in 0..track.size { is_ready(result, at, track, gimbal, recording) }
   }
 
+  claim if succeeds {
+    every at in 1..track.size { is_recorded_on_track(result, at, track, gimbal, recording) }
+  }
+
   // It follows the track, but for stopping at the limits. Without timing, it doesn't get around
   // the maximum step by calling moves flips.
   claim if succeeds {

@@ -278,16 +278,33 @@ spec fn is_ready(
   gimbal: Gimbal,
   recording: [Window],
 ) -> Bool {
+  if must_be_ready(sample, track, gimbal, recording) { points_along(made, sample, track, gimbal) }
+}
+
+// If a take or its settling time sees any of the move to this sample, both its ends are on the
+// track. So it never sees the gimbal move onto the track, or off it.
+spec fn is_recorded_on_track(
+  made: Plan,
+  sample: Int,
+  track: [Sample],
+  gimbal: Gimbal,
+  recording: [Window],
+) -> Bool {
+  if is_recorded(sample, track, gimbal, recording) {
+    points_along(made, sample - 1, track, gimbal) and points_along(made, sample, track, gimbal)
+  }
+}
+
+// The plan's pose for this sample is on the track.
+spec fn points_along(made: Plan, sample: Int, track: [Sample], gimbal: Gimbal) -> Bool {
   0 <= sample < min(track.size, made.angles.size)
-    and if must_be_ready(sample, track, gimbal, recording) {
-      if sample == 0 and gimbal.start is not none {
-        gimbal.is_on_track(made.angles[0], track[0])
-      } else {
-        any wanted: [Degrees; 3] {
-          gives(wanted, track[sample], gimbal)
-            and is_nearly_within_limits(wanted, gimbal)
-            and is_stopped(made.angles[sample], wanted, gimbal)
-        }
+    and if sample == 0 and gimbal.start is not none {
+      gimbal.is_on_track(made.angles[0], track[0])
+    } else {
+      any wanted: [Degrees; 3] {
+        gives(wanted, track[sample], gimbal)
+          and is_nearly_within_limits(wanted, gimbal)
+          and is_stopped(made.angles[sample], wanted, gimbal)
       }
     }
 }

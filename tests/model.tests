@@ -268,7 +268,7 @@ fn Shot.with_start_checked(self, take outcome: Outcome, grid: Grid) -> Outcome {
   own = @first_equivalents(grid)
   if @within_limits(own).is_empty() { return :refused(:out_of_reach(0)) }
   if outcome is :refused(_) or own.any(pose => @furthest_axis(pose, start) == 0) { return outcome }
-  window = @takes_between(@times[0], @times[0]).first() else return outcome
+  window = @takes_between(@times[0], @times[min(1, @times.size - 1)]).first() else return outcome
   :refused(:start_off_track(window))
 }
 

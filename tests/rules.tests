@@ -461,7 +461,8 @@ test "a timed plan from any start keeps the rules, and is on the track if that's
 
     expect made.angles[0] == shot.path[0]
     shot.expect_timed_rules(made, recording, timing)
-    if recording.any(window => window.start_ms <= timing.settling_ms) {
+    first_move_ms = 10 * min(1, track.size - 1)
+    if recording.any(window => window.start_ms <= first_move_ms + timing.settling_ms) {
       expect degrees_apart(rotation(shot.gimbal.order, floats(shot.path[0])), wanted)
         <= float(shot.gimbal.lock_tolerance) + 0.003003
     }
