@@ -1,7 +1,6 @@
 # Notes
 
 ## Open questions
-- **May a start be off the track while the camera is recording?** The ticket lets the gimbal be parked off the track, and rule 8 doesn't allow that in a take. So if the camera is recording at the first sample, or will be within the settling time, a start that's off the track is refused. That's judged at the sample, as rule 8 is everywhere. So a take that begins later in the first move gets a plan, and may see the end of a step onto the track. The alternatives are to refuse that too, or to let the start off rule 8.
 - **Should a tilt through the lock be protected while the track rolls too?** Rule 11 is about a third axis that can be still. If the track turns it within the lock tolerance, the first axis takes that spin and the camera drifts, so the tilt may still turn back at the lock, and the outer axes may then line up by half a turn in the take. The alternative is to let the third axis follow the track there.
 - **Should a plan start away from zero just to keep the third axis still, when no sample is beside the lock?** The tolerance plays no part then, and the camera is on the track either way, so it starts near zero. A spin straight down from 40° to 60°, on a pan that stops at 40°, starts with the roll at 0° and moves it, though it could have stayed at 20°.
 
@@ -17,6 +16,7 @@
 9. A plan begins at the start that I gave.
 10. If some plan from that start keeps all the rules, I get a plan.
 11. If the gimbal can follow my track exactly with its third axis still, and with the same flips, no lock tolerance takes it off those angles.
+12. No take, and no settling time before one, sees the gimbal move onto the track from an off-track start.
 
 ## Other rules
 - A blocked shot gets no partial plan.
@@ -56,4 +56,4 @@
 - The track's own first sample still has to be in reach.
 - A start beyond a trillion degrees is refused, naming its axis, even if the track is empty. Any other start gets an empty plan for an empty track.
 - A start that's past a limit is refused, naming its axis. It gets no allowance, since a plan can neither begin past the limit nor move the start onto it.
-- A start is on the track if it points the camera as near to the first sample as rule 5 asks. If it isn't, and rule 8 needs it to be, the refusal names the first window that it would spoil. A shot that would be refused anyway, such as one that's blocked or too fast, gets that refusal instead.
+- A start is on the track if it points the camera as near to the first sample as rule 5 asks. If it isn't, and the first move counts as in a window, the refusal names the first such window. A track of one sample has no move, and is refused if the camera is recording at that sample or within the settling time. A shot that would be refused anyway, such as one that's blocked or too fast, gets that refusal instead.

@@ -53,7 +53,7 @@ A plan has three motor angles for each sample, and as few flips as possible. A f
 | `:out_of_reach(sample)` | No angles within 0.001° of the limits give that orientation. |
 | `:too_fast(sample)` | The track outruns the motors, whatever their limits. If either end of the move is within 30° of the lock, only the middle axis can be too slow. Any other long move there is a flip. |
 | `:start_past_limit(axis)` | The start is past that axis's limits, by any amount. |
-| `:start_off_track(window)` | The start is off the track, and that window is recording at the first sample, or will be within the settling time. |
+| `:start_off_track(window)` | The start is off the track, and that window is the first to overlap the first move, or the settling time after it. |
 | another `PlanError` | An input is malformed. errors.stet lists them. |
 
 An hour at 250 samples a second takes about a second and 300 MB, or up to ten seconds and 2 GB if it's all at lock. Limits that are dozens of turns wide can be far slower if the maximum step is 90° or more, or the shot keeps tumbling from one lock to the other. Use `:endless` for a slip ring.
@@ -75,7 +75,7 @@ An hour at 250 samples a second takes about a second, with hundreds of pauses or
 
 - **The plan's first angles are exactly the start,** even at the lock. An endless axis counts on from there. The usual rules choose among the plans that begin there.
 - **The start may be off the track.** The first move is judged as though the first sample had the start's orientation. So are a flip that leaves from there, its kind, and a conflict's lock and shortfall. The track's own first sample still has to be in reach.
-- **It can't be off the track in a take.** If the camera is recording at the first sample, or will be within the settling time, the start has to point it within `lock_tolerance` of that sample, and 0.001° more for each axis that's on a limit. Otherwise a shot that would have had a plan fails with `:start_off_track`. A take that begins later in the first move may see the end of a step onto the track.
+- **It can't be off the track in a take.** If the camera records any of the first move, or of the settling time after it, the start has to point it within `lock_tolerance` of the first sample, and 0.001° more for each axis that's on a limit. Otherwise a shot that would have had a plan fails with `:start_off_track`. A track of one sample is judged at that sample, and the settling time after it.
 - **It has to be within the limits,** with no allowance, unless the track is empty. A start beyond a trillion degrees fails with `:bad_start(axis)` even then.
 
 A start adds little time, though flips that it makes necessary can double it at lock. A huge limit is only as fast as `:endless` if the start is far from it too.
@@ -95,7 +95,7 @@ A start adds little time, though flips that it makes necessary can double it at 
 Plans:
 - Each pose is one of those for its sample, with any angle that's just past a limit stopped at it. Only a start, and the samples between a flip's ends, may be off the track.
 - No sample is between a flip's ends while the camera is recording, or in the settling time before.
-- If the camera is recording at the first sample, or will be within the settling time, the start has passed the test of being on the track. That test is itself only tested.
+- If the camera records any of a move, or of the settling time after it, both ends of that move are on the track. For a start, that means that it has passed the test of being on the track, which is itself only tested. So has the start of a one-sample track that's recorded.
 - Only a listed flip changes solution between two samples that are off the lock, or turns both outer axes by more than 45° on the way into the lock or out of it.
 - A well-formed shot that can keep the rules with no flip gets a plan with none.
 - Without timing, no plan that keeps the rules has fewer flips, or the same number with any of them later. A move is only called a flip if it changes solution, breaks that 45° rule, or is longer than the maximum step or half a turn.

@@ -85,17 +85,17 @@ fn Gimbal.axis_past_limit(self) -> Int? {
   [0, 1, 2].find_where(axis => @travel[axis].nearest(start[axis]) != start[axis])
 }
 
-// Returns the first merged window that needs the gimbal on the track at the first sample, if the
-// start isn't.
+// Returns the first merged window that the first move counts as in, if the start is off the track.
+// A track of one sample has no move, so it's judged at that sample.
 fn Gimbal.spoiled_window(self, track: [Sample], merged: [Window]) -> Window? {
-  proved require windows.are_sorted_and_apart(merged) and settling(self) >= 0
+  proved require windows.are_sorted_and_apart(merged) and is_in_order(track) and settling(self) >= 0
   claim (result is not none) == is_start_seen_off_track(track, self, merged)
   claim if result is some(window) { is_first_to_see_start(window, track, self, merged) }
 
   start = try @start
   first = try track.first()
   if @is_on_track(start, first) { return none }
-  try windows.during(merged, first.time_ms, @settled_ms(first)).first()
+  try windows.during(merged, first.time_ms, @settled_ms(track.get(1) else first)).first()
 }
 
 // Whether the pose points the camera as near to the sample as any pose of a plan has to. So a shot

@@ -173,8 +173,17 @@ spec fn keeps_rules(made: Plan, track: [Sample], gimbal: Gimbal, recording: [Win
 
 spec fn is_start_seen_off_track(track: [Sample], gimbal: Gimbal, recording: [Window]) -> Bool {
   gimbal.start is some(start)
-    and must_be_ready(0, track, gimbal, recording)
+    and sees_start(track, gimbal, recording)
     and not gimbal.is_on_track(start, track[0])
+}
+
+// The first move counts as in a window. If there's only one sample, it goes by that.
+spec fn sees_start(track: [Sample], gimbal: Gimbal, recording: [Window]) -> Bool {
+  if track.size > 1 {
+    is_recorded(1, track, gimbal, recording)
+  } else {
+    must_be_ready(0, track, gimbal, recording)
+  }
 }
 
 spec fn is_first_to_see_start(
@@ -183,8 +192,8 @@ spec fn is_first_to_see_start(
   gimbal: Gimbal,
   merged: [Window],
 ) -> Bool {
-  merged.has(window) and must_be_ready(0, track, gimbal, [window]) and every other in merged {
-    if must_be_ready(0, track, gimbal, [other]) { window.start_ms <= other.start_ms }
+  merged.has(window) and sees_start(track, gimbal, [window]) and every other in merged {
+    if sees_start(track, gimbal, [other]) { window.start_ms <= other.start_ms }
   }
 }
 

@@ -170,6 +170,7 @@ proof fn finishing_is_safe(
   claim hides_no_flip_at_lock(made, track, gimbal)
   claim keeps_to_speeds(made, track, gimbal)
   claim every at in 0..track.size { is_ready(made, at, track, gimbal, recording) }
+  claim every at in 1..track.size { is_recorded_on_track(made, at, track, gimbal, recording) }
 
   prove every at in 1..track.size {
     is_flipping(made.flips, at)

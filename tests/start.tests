@@ -157,7 +157,8 @@ test "a start that's off the track is refused while recording, and the window is
   track = each(on_the_mark(), panning([90.0]))
   takes = [window(0, 1), window(-900, -800), window(-100, 0), window(400, 900)]
   expect plan(track, rig, takes) fails :start_off_track(window(-100, 1))
-  expect plan(track, rig, [window(-100, 0), window(1, 900)]).angles[0] == [75, -10, 0]
+  after_start = window(if track.size == 1 { 1 } else { 501 }, 900)
+  expect plan(track, rig, [window(-100, 0), after_start]).angles[0] == [75, -10, 0]
 }
 
 test "a take that begins during the first move refuses a start that's off the track" {
@@ -193,7 +194,9 @@ test "a start has to be on the track for the settling time before a take too" {
   takes = [window(100, 200), window(300, 900)]
   expect plan(on_the_mark(), rig, takes) fails :start_off_track(window(100, 200))
   expect plan(on_the_mark(), rig, takes[1..]) fails :start_off_track(window(300, 900))
-  expect pans_of(plan(on_the_mark(), rig, [window(301, 900)]))[..2] == [75, 90]
+  expect pans_of(plan(on_the_mark(), rig, [window(801, 900)]))[..2] == [75, 90]
+  expect plan(panning([90.0]), rig, takes[1..]) fails :start_off_track(window(300, 900))
+  expect pans_of(plan(panning([90.0]), rig, [window(301, 900)])) == [75]
 }
 
 test "a shot that's too fast or blocked from an off-track start is refused as that" {
