@@ -1,6 +1,6 @@
 // The owner's shots, on the owner's drone. The samples are a second apart.
 
-import gimbal { Conflict, Degrees, Flip, Gimbal, Sample, Window, plan }
+import gimbal { Conflict, Degrees, Flip, Gimbal, Plan, Sample, Window, plan }
 import ./samples { in_32_bits }
 
 fn drone(max_step: Degrees) -> Gimbal {
@@ -134,4 +134,29 @@ test "at lock the allowance saves a flip, even if the sample could be reached by
   track = spinning_down(List.filled_by(105, at => 10.0 * F64(at - 52) * 520.0009 / 520.0))
   made = plan(track, drone(10), [window(0, 105_000)])
   expect made.angles[0] == [-320, -90, -200] and made.angles[104] == [320, -90, 200]
+}
+
+fn rolling_pan(pan: F64, tilt: F64, roll: F64) -> List<Sample> {
+  [sample(0, 0.0, tilt), Sample.from_degrees(1000, :zyx, pan, tilt, roll)]
+}
+
+test "a long pan with up to 45 degrees of roll keeps to its side of the lock in a take" {
+  (tilt, roll): (Degrees, Degrees) = each((-30, 10), (-60, 10), (-45, 45), (-85, 45))
+  track = rolling_pan(175.0, F64(tilt.units) / 1e6, F64(roll.units) / 1e6)
+  expect plan(track, drone(180), [whole_shot])
+    == Plan { angles: [[0, tilt, 0], [175, tilt, roll]], flips: [] }
+}
+
+test "any more roll than that, or a turn-around at the lock, is still a change of solution" {
+  expect plan(rolling_pan(175.0, -45.0, each(46.0, 45.000001)), drone(180), [
+    whole_shot,
+  ]) fails :blocked([conflict_at(1, 45)])
+  var stiff = drone(180)
+  stiff.travel[1] = :between(-90, 30)
+  expect plan(tilting([-85.0, -95.0]), stiff, [whole_shot]) fails :blocked([conflict_at(1, 5)])
+}
+
+test "a pan that's longer than the maximum step may be a reposition, even without timing" {
+  expect plan(rolling_pan(160.0, -50.0, 35.0), drone(150), []).flips
+    == [Flip { sample: 1, start_ms: 0, end_ms: 1000, kind: :reposition }]
 }

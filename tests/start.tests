@@ -69,6 +69,15 @@ test "a gimbal that's parked off the track repositions, or without timing is too
   expect plan(on_the_mark(), untimed(rig), takes) fails :too_fast(1)
 }
 
+test "a long turn to the mark with a little roll is a reposition or an unwind" {
+  facing = List.filled_by(8, at => Sample.from_degrees(500 * at, :zyx, 178.0, -10.0, 5.0))
+  expect flip_times(plan(facing, parked_at([0, 0, 0]), [window(2501, 3501)]))
+    == [(:reposition, 0, 2000)]
+  wound = List.filled_by(8, at => Sample.from_degrees(500 * at, :zyx, 115.0, -30.0, 10.0))
+  expect flip_times(plan(wound, parked_at([300, -30, 0]), [window(3001, 3501)]))
+    == [(:unwind, 0, 2500)]
+}
+
 test "a start within a step of the track needs no flip" {
   takes = [window(1500, 2501)]
   made = plan(on_the_mark(), parked_at([75, -10, 0]), takes)
