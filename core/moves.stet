@@ -16,6 +16,9 @@ pub type FlipKind =
 // `from` has to be one of `leaving`, and `to` one of `arriving`.
 pub fn flip_kind(from: Pose, to: Pose, leaving: Solutions, arriving: Solutions) -> FlipKind {
   claim is_kind(result, point(from), point(to), leaving, arriving)
+  claim if solutions.is_plain_move(leaving, point(from), arriving, point(to)) {
+    result is not :other_solution
+  }
 
   if arriving.is_switch(from, to) { return :other_solution }
   if [0, 1, 2].any(axis => (to[axis] - from[axis]).abs() > half_turn) { return :unwind }

@@ -139,6 +139,20 @@ pub spec fn Solutions.switches(self, from: Point, to: Point) -> Bool {
   angles.distance(from, @mirrored(to)) < angles.distance(from, to)
 }
 
+// Both ends of the move are off the lock and on one side of it, and one outer axis turns no more than
+// 45 degrees. Whole turns don't count.
+pub spec fn is_plain_move(from: Solutions, a: Point, to: Solutions, b: Point) -> Bool {
+  not from.is_locked
+    and not to.is_locked
+    and to.is_above_lock(a.middle) == to.is_above_lock(b.middle)
+    and min(angles.shorter_way(b.first - a.first), angles.shorter_way(b.third - a.third)) <= 45 * angles.degree
+}
+
+// The two locks are half a turn apart, so they cut the middle axis's circle in two.
+spec fn Solutions.is_above_lock(self, middle: Int) -> Bool {
+  (middle - @lock_angle).floor_mod(turn) < half_turn
+}
+
 // Whether the gimbal can go from `a` to `b` without a flip. They're poses of `from` and of `to`.
 pub spec fn is_step(from: Solutions, a: Point, to: Solutions, b: Point, steps: Steps) -> Bool {
   angles.are_within(a, b, steps)

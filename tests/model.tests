@@ -107,8 +107,20 @@ fn Shot.within_limits(self, take poses: List<Notches>) -> List<Notches> {
   poses
 }
 
-// Whether a move passes over a nearer one of the poses that it could arrive at.
+// Whether the middle axis can get from one pose to the other without meeting a lock.
+fn Shot.keeps_side(self, a: Notches, b: Notches) -> Bool {
+  [-1, 1].any(way => {
+    var pose = a
+    while @lock(pose).1 > 0 and @shorter_way(pose[1], b[1]) > 0 { pose[1] += way }
+    @lock(pose).1 > 0
+  })
+}
+
+// Whether a move off the lock passes over a nearer one of the poses that it could arrive at. That
+// doesn't count if it keeps to its side of the lock, and one outer axis turns 45 degrees or less.
 fn Shot.changes_solution(self, a: Notches, b: Notches, arriving: [Notches]) -> Bool {
+  is_short = [0, 2].any(axis => @degrees(@shorter_way(a[axis], b[axis])) <= 45)
+  if is_short and @keeps_side(a, b) { return false }
   arriving.any(other => @furthest_axis(a, other) < @furthest_axis(a, b))
 }
 

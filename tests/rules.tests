@@ -6,6 +6,8 @@ import extra/space
 import ./matrices { degrees_apart, rotation }
 import ./samples { in_32_bits }
 
+const whole_shot = Window { start_ms: 0, end_ms: 1000 }
+
 // `path` has the motor angles that the track was made from. The samples are 10 ms apart.
 data Shot { gimbal: Gimbal, path: List<[Degrees; 3]> }
 
@@ -219,6 +221,29 @@ test "a sample on the lock, or any distance beside it, never hides a turn-around
     window = Window { start_ms: 0, end_ms: 30 }
     expect plan(shot.track(), shot.gimbal, [window]) fails :blocked([_])
     expect plan(shot.track(), shot.gimbal, []).flips.size == 1
+  }
+}
+
+test "a take that turns one outer axis any way and the other 45 degrees or less keeps to its side" (
+  seed: u64,
+) {
+  var rng = random.new(seed)
+  for order in space.EulerOrder.all {
+    level = Degrees.units(180_000_000 * rng.below(2)) + if order.repeats { 90 } else { 0 }
+    var turns = [random_angle(edit rng, 179.999999), random_angle(edit rng, 45)]
+    rng.shuffle(edit turns)
+    start = [
+      random_angle(edit rng, 400),
+      level + random_angle(edit rng, 89),
+      random_angle(edit rng, 400),
+    ]
+    end = [start[0] + turns[0], level + random_angle(edit rng, 89), start[2] + turns[1]]
+    shot = Shot {
+      gimbal: Gimbal { order, travel: [:endless; 3], max_step: 180, start },
+      path: [start, end],
+    }
+
+    expect plan(shot.track(), shot.gimbal, [whole_shot]) == Plan { angles: shot.path, flips: [] }
   }
 }
 
@@ -535,8 +560,6 @@ fn Shot.is_followed_exactly(self, made: Plan) -> Bool {
 
   true
 }
-
-const whole_shot = Window { start_ms: 0, end_ms: 1000 }
 
 test "a take that can be followed exactly with the third axis still is, wherever it begins" {
   var rng = random.new(9), tried = 0
