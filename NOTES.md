@@ -17,6 +17,7 @@
 10. If some plan from that start keeps all the rules, I get a plan.
 11. If the gimbal can follow my track exactly with its third axis still, and with the same flips, no lock tolerance takes it off those angles.
 12. No take, and no settling time before one, sees the gimbal move onto the track from an off-track start.
+13. A pan that keeps to one side of the lock, with 45° of roll or less, is never called a change of solution.
 
 ## Other rules
 - A blocked shot gets no partial plan.
@@ -33,6 +34,7 @@
 - At lock the first axis takes any spin, and the third moves only when it has to. Between two samples at lock, both may turn against each other, within the maximum step, to line up for the way out.
 - At lock the outer axes keep out of their limits' allowance, unless the plan's flips need it somewhere at lock. Then the third axis may use it anywhere at lock, and if that isn't enough, the first too.
 - However large the maximum step is, a move of more than 180° is a flip, and so is a change of solution between two samples that aren't at lock. So is a move with just one sample at lock that turns both outer axes by more than 45°. Any other move within the maximum step isn't a flip, even through the lock.
+- If a move that isn't a flip could cross the lock, or keep to its side with one outer axis turning 45° or less, it keeps to its side, even if crossing is less movement. Rule 11 comes first.
 - A long move is the lock's fault, and not too fast, if one of its samples is within 30° of the lock and the middle axis needn't move more than the maximum step, in either solution and whatever its limits. The flip may still move that axis further, if that's less movement in all.
 - A conflict's lock is the one that either end of its move is nearest to, and on a tie, the earlier end's. A move that crosses several windows gives a conflict for each.
 - A window is reported once, for its first move that needs a flip. If there's no chance to flip between two windows, the one that's reported is where the gimbal gets stuck, even if it could be shot by itself.
@@ -45,7 +47,7 @@
 - A move counts as in a window if that window overlaps it or the settling time after it, inclusive. A pause is an unbroken series of the other moves.
 - A flip lasts from one sample of a pause to any later one. It's exempt from the maximum step, but not from the speeds. At the samples between, each motor moves evenly in time between the angles that the plan gives at the two ends, to within a millionth of a degree. Those samples still have to be in reach.
 - A move in a pause isn't too fast if a flip can carry the gimbal over it.
-- A flip's kind comes from its two ends. A swing with neither end at the lock or within 30° of it is a reposition.
+- A flip's kind comes from its two ends.
 - Of the plans with the fewest flips, the first flip starts as late as it can, and then ends as early as it can. Then the same goes for the second, and so on.
 - If the gimbal can't be back on the track by the end of a pause, the conflict has the next window and the pause's last sample, and its lock is from the move to that sample. If that's the track's last sample there's no conflict for it, and unless a window is blocked, the shot is too fast there.
 - A conflict's shortfall is the fewest extra whole milliseconds that a flip across the whole pause just before its window would need, to get the gimbal through that window. There's none if no amount would do, or no pause comes just before the window. Each window that the move after a pause counts as in may have one. After an earlier conflict, the gimbal is taken to go on from any pose for that conflict's sample.

@@ -45,7 +45,9 @@ A plan has three motor angles for each sample, and as few flips as possible. A f
 | `:other_solution` | Changes to the other motor angles that give the same orientation. |
 | `:unwind` | Takes an axis the long way around, to stay within its limits. |
 | `:swing` | Moves more than the maximum step, or turns both outer axes over 45° into or out of the lock. The track is near the lock. |
-| `:reposition` | The same, with neither end at the lock or within 30° of it. Only a gimbal with timing has these. |
+| `:reposition` | The same, with neither end at the lock or within 30° of it. Without timing, that's only a long move that would have been within the step in the other solution. |
+
+A move or a flip changes solution if the other motor angles for its end are nearer, judged by the axis that moves most, and ignoring limits and whole turns. But between two samples that are off the lock, it never does if the middle axis stays on one side of the lock, and at least one outer axis turns 45° or less, whole turns aside. So a pan of 175° at a tilt of -45° is a plain move with 45° of roll, and a change of solution with 46°.
 
 | `plan` fails with | When |
 |-|-|
@@ -99,7 +101,7 @@ Plans:
 - Only a listed flip changes solution between two samples that are off the lock, or turns both outer axes by more than 45° on the way into the lock or out of it.
 - A well-formed shot that can keep the rules with no flip gets a plan with none.
 - Without timing, no plan that keeps the rules has fewer flips, or the same number with any of them later. A move is only called a flip if it changes solution, breaks that 45° rule, or is longer than the maximum step or half a turn.
-- A flip that changes solution is `:other_solution`. Any other that turns an axis over 180° is an unwind. The rest are swings if an end is at the lock or within 30° of it, and otherwise repositions, which need timing.
+- A flip that changes solution is `:other_solution`. Any other that turns an axis over 180° is an unwind. The rest are swings if an end is at the lock or within 30° of it, and otherwise repositions. Without timing, a reposition always passes over a nearer solution.
 
 Refusals:
 - `:blocked` means that no plan keeps the rules, and has at least one conflict. Without timing, each conflict is real: any plan would have to flip on the way to that sample, or in the unbroken series of recorded moves before it.
@@ -110,7 +112,7 @@ Refusals:
 - `:start_off_track` means that the start had to pass the test of being on the track, and didn't. It names the first window that needed that.
 
 What those words cover:
-- **"Changes solution" goes by distance, and not by which side of the lock the gimbal is on.** A move changes solution if the other motor angles for its end are nearer, judged by the axis that moves most and ignoring limits and whole turns. So a very long pan with some roll can count, such as 175° with 10° at a tilt of -30°. Its kind is then `:other_solution`, and in a take it can be blocked though it's within the maximum step. REVIEWS.md lists both as bugs.
+- **"Changes solution" is as "What you get back" defines it.** So a move that keeps to one side of the lock can still count, if both outer axes turn more than 45°.
 - **"No plan" and "no pose" leave out poses that only point near the track.** The lock tolerance just frees the outer axes to turn against each other, at samples within half that tolerance of the lock. The middle axis is always as far from the lock as the track is, on one side or the other.
 - **Being on the track is judged at the samples,** and not between them.
 - A pose within 0.001° of the limits counts as within them, and moves are measured before any angle is stopped at its limit.

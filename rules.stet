@@ -356,12 +356,15 @@ spec fn has_fewest_flips(made: Plan, track: [Sample], gimbal: Gimbal, recording:
   }
 }
 
-// The move has to be a flip, and it's called the right kind. It's no reposition, which without
-// timing would only hide a track that's too fast.
+// The move has to be a flip, and it's called the right kind. Without timing, a reposition could
+// hide a track that's too fast, so it's only one if it passes over a nearer solution.
 spec fn is_true_flip(flip: Flip, made: Plan, track: [Sample], gimbal: Gimbal) -> Bool {
   not is_smooth(made, flip.sample, track, gimbal)
     and has_its_kind(flip, made, track, gimbal)
-    and flip.kind is not :reposition
+    and if flip.kind is :reposition {
+      solutions_at(flip.sample, track, gimbal) is some(to)
+        and to.has_nearer(exact(made.angles[flip.sample - 1]), exact(made.angles[flip.sample]))
+    }
 }
 
 spec fn has_its_kind(flip: Flip, made: Plan, track: [Sample], gimbal: Gimbal) -> Bool {

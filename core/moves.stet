@@ -11,7 +11,7 @@ pub type FlipKind =
   | other_solution  // The outer axes go half a turn, and the middle one goes across the lock.
   | unwind          // An axis goes the long way around, to stay within its limits.
   | swing           // The outer axes have to hurry, because the track is near the lock.
-  | reposition      // The same, but away from the lock. Only a gimbal with timing has these.
+  | reposition      // The same, but away from the lock.
 
 // `from` has to be one of `leaving`, and `to` one of `arriving`.
 pub fn flip_kind(from: Pose, to: Pose, leaving: Solutions, arriving: Solutions) -> FlipKind {
@@ -20,7 +20,7 @@ pub fn flip_kind(from: Pose, to: Pose, leaving: Solutions, arriving: Solutions) 
     result is not :other_solution
   }
 
-  if arriving.is_switch(from, to) { return :other_solution }
+  if solutions.is_switch(leaving, from, arriving, to) { return :other_solution }
   if [0, 1, 2].any(axis => (to[axis] - from[axis]).abs() > half_turn) { return :unwind }
   if [leaving, arriving].any(end => end.is_locked or end.clearance() <= near_lock) {
     :swing
@@ -50,10 +50,11 @@ pub spec fn is_kind(
   leaving: Solutions,
   arriving: Solutions,
 ) -> Bool {
+  switches = solutions.switches(leaving, from, arriving, to)
   match kind {
-    :other_solution => arriving.switches(from, to)
-    :unwind => not arriving.switches(from, to) and not are_near(from, to, half_turn)
-    :swing | :reposition => not arriving.switches(from, to)
+    :other_solution => switches
+    :unwind => not switches and not are_near(from, to, half_turn)
+    :swing | :reposition => not switches
       and are_near(from, to, half_turn)
       and (kind is :swing)
         == any end in [leaving, arriving] { end.is_locked or is_beside_lock(end) }

@@ -132,19 +132,15 @@ pub fn PoseSet.nearest(self, target: Pose) -> Pose? {
   claim (result is none) == @is_empty()
   claim if result is some(pose) { @has_beside(pose, target) }
 
-  candidates = @patches.map(part => part.nearest(target))
-  try candidates.min_by(pose => angles.effort(target, pose))
+  try @candidates(target).min_by(pose => angles.effort(target, pose))
 }
 
-// The same, but just of the exact poses that have the third axis at `third`, if it finds any. Right
-// beside the lock both sides count as exact, so the one that points better comes first.
-pub fn PoseSet.nearest_exact(self, target: Pose, third: Int) -> Pose? {
-  claim if result is some(pose) { @has_beside(pose, target) }
+// Returns a few poses to choose from. Each has its third axis as near to `target`'s as it can.
+pub fn PoseSet.candidates(self, target: Pose) -> List<Pose> {
+  claim result.is_empty() == @is_empty()
+  claim every pose in result { @has_beside(pose, target) }
 
-  candidates = @patches
-    .map(part => part.nearest(target))
-    .filter(pose => pose[2] == third and @solutions.is_exact(pose))
-  try candidates.min_by(pose => (@solutions.drift(pose), angles.effort(target, pose)))
+  @patches.map(part => part.nearest(target))
 }
 
 // Returns the poses that have no slide, or a small one that they're held at by a later sample. Any
@@ -178,7 +174,7 @@ pub fn PoseSet.near(self, from: PoseSet, steps: Steps) -> PoseSet {
   }
 
   // Flips have to be told from steps even if the maximum step is large enough to hide one. So no
-  // step goes the long way around, or to the further of two solutions.
+  // step goes the long way around, or changes solution.
   [first, middle, third] = angles.capped(steps, half_turn)
   are_solutions_distinct = not @solutions.is_locked and not from.solutions.is_locked
 
@@ -206,13 +202,22 @@ pub fn PoseSet.near(self, from: PoseSet, steps: Steps) -> PoseSet {
           leads_to(source, from.solutions, @solutions, pose, steps)
             == ((source.has_near(pose, short_third) or source.has_near(pose, short_first))
               and not (are_solutions_distinct
-                and @solutions.switches(point(source.base), point(part.base))))
+                and solutions.switches(
+                  from.solutions,
+                  point(source.base),
+                  @solutions,
+                  point(part.base),
+                )))
         }
       } by {
         bases_decide(source, from.solutions, part, @solutions, pose, steps)
       }
 
-      if are_solutions_distinct and @solutions.is_switch(source.base, part.base) { continue }
+      if are_solutions_distinct
+          and solutions.is_switch(from.solutions, source.base, @solutions, part.base) {
+        continue
+      }
+
       part.add_near(source, short_third, edit patches)
       if short < third { part.add_near(source, short_first, edit patches) }
     }

@@ -127,25 +127,44 @@ pub fn Solutions.mirror(self, pose: Pose) -> Pose {
   [pose[0] + half_turn, 2 * @lock_angle - pose[1], pose[2] + half_turn]
 }
 
-// Whether a move to `to`, which is one of these solutions, passes over a nearer one.
-pub fn Solutions.is_switch(self, from: Pose, to: Pose) -> Bool {
-  claim result == @switches(point(from), point(to))
+// Whether the move from `a` to `b` changes solution. They're poses of `from` and of `to`.
+pub fn is_switch(from: Solutions, a: Pose, to: Solutions, b: Pose) -> Bool {
+  claim result == switches(from, point(a), to, point(b))
 
-  angles.pose_separation(from, @mirror(to)) < angles.pose_separation(from, to)
+  angles.pose_separation(a, to.mirror(b)) < angles.pose_separation(a, b)
+    and not is_plain(from, a, to, b)
 }
 
-pub spec fn Solutions.switches(self, from: Point, to: Point) -> Bool {
+pub fn is_plain(from: Solutions, a: Pose, to: Solutions, b: Pose) -> Bool {
+  claim result == is_plain_move(from, point(a), to, point(b))
+
+  if from.is_locked or to.is_locked { return false }
+  (before, after) = ((a[1] - to.lock_angle).floor_mod(turn), (b[1] - to.lock_angle).floor_mod(turn))
+  (before < half_turn) == (after < half_turn)
+    and min(angles.separation(a[0], b[0]), angles.separation(a[2], b[2])) <= 45 * angles.degree
+}
+
+// Distance alone would take a long pan with a little roll for a change of solution.
+pub spec fn switches(from: Solutions, a: Point, to: Solutions, b: Point) -> Bool {
+  opaque
+  to.has_nearer(a, b) and not is_plain_move(from, a, to, b)
+}
+
+// A move to `to`, which is one of these solutions, passes over a nearer one.
+pub spec fn Solutions.has_nearer(self, from: Point, to: Point) -> Bool {
   opaque
   angles.distance(from, @mirrored(to)) < angles.distance(from, to)
 }
 
-// Both ends of the move are off the lock and on one side of it, and one outer axis turns no more than
-// 45 degrees. Whole turns don't count.
+// Both ends of the move are off the lock and on one side of it, and one outer axis turns no more
+// than 45 degrees. Whole turns don't count.
 pub spec fn is_plain_move(from: Solutions, a: Point, to: Solutions, b: Point) -> Bool {
+  opaque
   not from.is_locked
     and not to.is_locked
     and to.is_above_lock(a.middle) == to.is_above_lock(b.middle)
-    and min(angles.shorter_way(b.first - a.first), angles.shorter_way(b.third - a.third)) <= 45 * angles.degree
+    and min(angles.shorter_way(b.first - a.first), angles.shorter_way(b.third - a.third))
+      <= 45 * angles.degree
 }
 
 // The two locks are half a turn apart, so they cut the middle axis's circle in two.
@@ -157,7 +176,7 @@ spec fn Solutions.is_above_lock(self, middle: Int) -> Bool {
 pub spec fn is_step(from: Solutions, a: Point, to: Solutions, b: Point, steps: Steps) -> Bool {
   angles.are_within(a, b, steps)
     and angles.are_near(a, b, half_turn)
-    and (from.is_locked or to.is_locked or not to.switches(a, b))
+    and (from.is_locked or to.is_locked or not switches(from, a, to, b))
     and (from.is_locked == to.is_locked
       or min((a.first - b.first).abs(), (a.third - b.third).abs()) <= 45 * angles.degree)
 }

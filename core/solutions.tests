@@ -50,7 +50,7 @@ test "an orientation is locked within half the tolerance" {
 test "going on over the top isn't a switch, and turning around there is" {
   before = [0, 89 * degree, 0]
   over = [0, 91 * degree, 0]
-  solutions = solve(rotation(:zyx, over), :zyx, 0)
-  expect not solutions.is_switch(before, over)
-  expect solutions.is_switch(before, [half_turn, 89 * degree, half_turn])
+  (from, to) = (solve(rotation(:zyx, before), :zyx, 0), solve(rotation(:zyx, over), :zyx, 0))
+  expect not is_switch(from, before, to, over)
+  expect is_switch(from, before, to, [half_turn, 89 * degree, half_turn])
 }

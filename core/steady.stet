@@ -63,7 +63,7 @@ pub fn enter(poses: PoseSet, from: Pose) -> Pose? {
   claim if result is some(pose) { poses.has_beside(pose, from) }
 
   nearest = try poses.nearest(from)
-  poses.nearest_exact(from, nearest[2]) else nearest
+  nearest_exact(poses, from, nearest[2]) else nearest
 }
 
 // Returns one of the `steps` from `pose`, which is one of `from`. If one is exact and leaves the
@@ -74,10 +74,24 @@ pub fn step(steps: PoseSet, from: Solutions, pose: Pose, lasting: read PoseSet?)
   claim if result is some(next) { steps.has(angles.point(next)) }
 
   if lasting is some(poses)
-      and steps.in_reach(poses, [0, 0, 0]).nearest_exact(pose, pose[2]) is some(next) {
+      and nearest_exact(steps.in_reach(poses, [0, 0, 0]), pose, pose[2]) is some(next) {
     return next
   }
 
-  if from.is_exact(pose) and steps.nearest_exact(pose, pose[2]) is some(next) { return next }
-  steps.nearest(pose)
+  if from.is_exact(pose) and nearest_exact(steps, pose, pose[2]) is some(next) { return next }
+
+  // A very long step may have a choice of sides, and crossing the lock can be the shorter way.
+  try steps.candidates(pose).min_by(next => {
+    (not solutions.is_plain(from, pose, steps.solutions, next), angles.effort(pose, next))
+  })
+}
+
+// Returns an exact pose that has the third axis at `third`, if it finds one. Right beside the lock
+// both sides count as exact, so the one that points better comes first, and then the nearer.
+fn nearest_exact(poses: PoseSet, target: Pose, third: Int) -> Pose? {
+  claim if result is some(pose) { poses.has_beside(pose, target) }
+
+  exact =
+    poses.candidates(target).filter(pose => pose[2] == third and poses.solutions.is_exact(pose))
+  try exact.min_by(pose => (poses.solutions.drift(pose), angles.effort(target, pose)))
 }

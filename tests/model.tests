@@ -540,8 +540,9 @@ test "the flips and the conflicts are those that a search of every pose finds" {
     }
   }
 
-  // The shots have to try all seven kinds of outcome, and all three of flip.
-  expect seen.size == 10 and seen.all((_, count) => count >= 50)
+  // The shots have to try all seven kinds of outcome, and all four of flip. Without timing, a
+  // reposition is rare.
+  expect seen.size == 11 and seen.all((name, count) => count >= 50 or name == "reposition")
 }
 
 test "with timing, the flips, conflicts and shortfalls are those that a search of every pose finds" {
@@ -559,7 +560,7 @@ test "with timing, the flips, conflicts and shortfalls are those that a search o
     }
   }
 
-  // There's one more kind of outcome, and one more of flip.
+  // There's one more kind of outcome.
   expect seen.size == 12 and seen.all((_, count) => count >= 50)
 }
 
@@ -606,7 +607,8 @@ test "from a start, the outcome is the one that a search of every pose finds" {
   }
 
   // A start adds two kinds of outcome.
-  expect seen.size == (if is_timed { 14 } else { 12 }) and seen.all((_, count) => count >= 25)
+  expect seen.size == (if is_timed { 14 } else { 13 })
+  expect seen.all((name, count) => count >= 25 or (name == "reposition" and not is_timed))
 }
 
 test "from a start, a long timed spin has the flips that a search of every pose finds" {

@@ -72,8 +72,9 @@ proof fn bases_decide(
   pose: Point,
   steps: Steps,
 ) {
-  spec is_switch =
-    not from.is_locked and not to.is_locked and to.switches(point(source.base), point(part.base))
+  spec is_switch = not from.is_locked
+    and not to.is_locked
+    and solutions.switches(from, point(source.base), to, point(part.base))
   spec first = min(steps[0], half_turn)
   spec middle = min(steps[1], half_turn)
   spec third = min(steps[2], half_turn)
@@ -91,9 +92,9 @@ proof fn bases_decide(
 
   if part.has(pose) and not from.is_locked and not to.is_locked {
     prove every other: Point {
-      if source.has(other) { to.switches(other, pose) == is_switch }
+      if source.has(other) { solutions.switches(from, other, to, pose) == is_switch }
     } by {
-      solutions.turns_dont_switch(to, other, point(source.base), pose, point(part.base))
+      solutions.turns_dont_switch(from, to, other, point(source.base), pose, point(part.base))
     }
   }
 }

@@ -8,12 +8,23 @@ spec fn are_turns_apart(a: Point, b: Point) -> Bool {
     and is_whole_turns(a.third - b.third)
 }
 
-pub proof fn turns_dont_switch(to: Solutions, a: Point, a_base: Point, b: Point, b_base: Point) {
+pub proof fn turns_dont_switch(
+  from: Solutions,
+  to: Solutions,
+  a: Point,
+  a_base: Point,
+  b: Point,
+  b_base: Point,
+) {
   require are_turns_apart(a, a_base), are_turns_apart(b, b_base)
-  claim to.switches(a, b) == to.switches(a_base, b_base)
+  claim switches(from, a, to, b) == switches(from, a_base, to, b_base)
 
   turns_keep_distance(a, a_base, b, b_base)  // A switch compares this distance with the next.
   turns_keep_distance(a, a_base, to.mirrored(b), to.mirrored(b_base))
+  same_way(b.first - a.first, b_base.first - a_base.first)
+  same_way(b.third - a.third, b_base.third - a_base.third)
+  same_side(to, a.middle, a_base.middle)
+  same_side(to, b.middle, b_base.middle)
 }
 
 proof fn turns_keep_distance(a: Point, a_base: Point, b: Point, b_base: Point) {
@@ -30,6 +41,20 @@ proof fn same_way(a: Int, b: Int) {
   claim angles.shorter_way(a) == angles.shorter_way(b)
 }
 
+proof fn same_side(all: Solutions, a: Int, b: Int) {
+  require is_whole_turns(a - b)
+  claim all.is_above_lock(a) == all.is_above_lock(b)
+}
+
+// Either lock cuts the circle in the same two places.
+proof fn plain_move_reverses(from: Solutions, a: Point, to: Solutions, b: Point) {
+  require share_locks(from, to)
+  claim is_plain_move(from, a, to, b) == is_plain_move(to, b, from, a)
+
+  same_way(b.first - a.first, a.first - b.first)
+  same_way(b.third - a.third, a.third - b.third)
+}
+
 // A step is a step in either direction, so the search may go backward in time.
 pub proof fn step_reverses(from: Solutions, a: Point, to: Solutions, b: Point, steps: Steps) {
   claim if share_locks(from, to) {
@@ -41,11 +66,12 @@ pub proof fn step_reverses(from: Solutions, a: Point, to: Solutions, b: Point, s
     same_way(b_mirror.first - a.first, a_mirror.first - b.first)
     same_way(b_mirror.middle - a.middle, a_mirror.middle - b.middle)
     same_way(b_mirror.third - a.third, a_mirror.third - b.third)
+    plain_move_reverses(from, a, to, b)
   }
 }
 
-// Away from lock, if the motors share a step and can keep up, then a move is a step unless it
-// changes solution or goes the long way around.
+// Away from lock, if the motors share a step and can keep up, then a move is a step unless the
+// other solution is nearer, or it goes the long way around.
 pub proof fn nearer_solution_is_step(
   from: Solutions,
   a: Point,
@@ -55,7 +81,7 @@ pub proof fn nearer_solution_is_step(
 ) {
   spec is_direct = not from.is_locked
     and not to.is_locked
-    and not to.switches(a, b)
+    and not to.has_nearer(a, b)
     and angles.are_near(a, b, half_turn)
 
   require share_locks(from, to), from.has(a), to.has(b)
