@@ -58,3 +58,22 @@ test "sets that are walked together end up as they would one at a time" (seed: u
     }
   }
 }
+
+// A short leg would take every set through every sample, which takes minutes on a long track.
+test "a leg lasts through a stay at lock, however near the track is and however slow the middle axis" (
+  seed: u64,
+) {
+  var rng = random.new(seed)
+  order = space.EulerOrder.all[rng.below(12)]
+  lock = F64(180 * rng.below(2) - if order.repeats { 0 } else { 90 })
+  pace = Pace(15 * degree, [90, 1 + rng.below(100), 90], List.filled_by(100, at => 4 * at))
+  beside = 0.7 * rng.float() - 0.35
+  choices = List.filled_by(100, at => {
+    radians =
+      [0.1 * F64(at), lock + beside + 0.003 * rng.float(), 0.0].map(angle => angle.to_radians())
+    orientation = space.Quat.from_euler(order, radians[0], radians[1], radians[2])
+    PoseSet.within(solutions.solve(orientation, order, 800_000), [none, none, none])
+  })
+
+  expect leg_at_lock(99, 0, choices, pace).start == 0
+}

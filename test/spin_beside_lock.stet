@@ -34,5 +34,6 @@ fn keeps_up(tilt: F64) -> Bool {
 }
 
 fn main() -> u8 {
-  if keeps_up(-89.7) { 0 } else { 1 }
+  // The tilt motor can cross the lock in one move from the second of these, but not the first.
+  if keeps_up(-89.7) and keeps_up(-89.9) { 0 } else { 1 }
 }
