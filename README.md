@@ -58,7 +58,7 @@ A move or a flip changes solution if the other motor angles for its end are near
 | `:start_off_track(window)` | The start is off the track, and that window is the first to overlap the first move, or the settling time after it. |
 | another `PlanError` | An input is malformed. errors.stet lists them. |
 
-An hour at 250 samples a second takes about a second and 300 MB, or up to ten seconds and 2 GB if it's all at lock. Limits that are dozens of turns wide can be far slower if the maximum step is 90° or more, or the shot keeps tumbling from one lock to the other. Use `:endless` for a slip ring.
+An hour at 250 samples a second takes about a second and 300 MB, or up to ten seconds and 2 GB if it's all on the lock. Just beside the lock, where the tolerance counts it as at lock, that's up to about 20 seconds and 2.5 GB. Limits that are dozens of turns wide can be far slower if the maximum step is 90° or more, or the shot keeps tumbling from one lock to the other. Use `:endless` for a slip ring.
 
 ## With timing
 `speeds` has each motor's top speed in whole degrees a second, and `settling_ms` is how long the gimbal needs between a flip and a take. A speed below 1 fails with `:bad_speed(axis)`, and a negative settling time with `:negative_settling`.
@@ -70,7 +70,7 @@ An hour at 250 samples a second takes about a second and 300 MB, or up to ten se
 - **A move in a pause isn't too fast,** since a flip may carry the gimbal over it. If no flip gets back to the track by the end of the pause, the conflict has the next window and the pause's last sample. If that's the track's last sample, the shot is `:too_fast` there, unless a window is blocked.
 - **A conflict's `shortfall_ms`** is the fewest extra milliseconds that a flip across the whole pause just before its window would need, to get through that window. Its message then ends like "and the pause before it is 500 ms too short". It's none if no amount would do, or no pause comes just before the window.
 
-An hour at 250 samples a second takes about a second, with hundreds of pauses or one long one. If it's all at lock, it takes 4 to 15 seconds. At lock on limits that are dozens of turns wide, that can grow to about 20 seconds, or a minute with motors that turn tens of degrees for each sample.
+An hour at 250 samples a second takes about a second, with hundreds of pauses or one long one. If it's all on the lock, it takes 4 to 15 seconds. On limits that are dozens of turns wide, that can grow to about 20 seconds, or a minute with motors that turn tens of degrees for each sample. Just beside the lock, where the tolerance counts it as at lock, it takes up to about three times as long. So a steady spin 0.3° from the lock takes 15 to 35 seconds and about 2 GB, on limits of up to ±9999°. The rounding of 32-bit floats can put a track there too.
 
 ## From a start
 `start` has the three motors' angles at the time of the track's first sample, with or without timing. To carry on from the last shot, plan with `Gimbal { ..drone, start: made.angles.last() }`. Without a start, a plan begins wherever suits the shot.
@@ -128,6 +128,7 @@ The claims are on `plan` and `merge_windows` in gimbal.stet, and rules.stet defi
 - With timing, that the flips are the fewest, and start and end when they should, that each conflict has the right sample, and the shortfalls.
 - Which angles are chosen when several plans have the same flips, such as starting near zero, and following the track exactly where the third axis can be still.
 - That the work for a sample doesn't grow as a shot goes on turning at one lock, with a maximum step under 90°.
+- That a timed spin beside the lock takes no more than three times as long as one on it. slow/hour_beside_lock.stet times whole hours, and is run by hand.
 - That `plan` ends, and doesn't panic. The proofs are about calls that return or fail. Without timing, the search is proved to find a way through with the flips that it scheduled. With timing that's only tested, and so is that it never misses a plan, which would be a panic and not a refusal. Overflow and indexes are checked as it runs.
 
 The tests compare the flips, the conflicts, and the kinds of flips away from lock with a search of every pose. That's on grids of 15°, 30° and 45°, for all twelve axis orders, with maximum steps from 0° to over 180°, and with and without a start. With timing they compare the shortfalls too, exactly unless the pause starts or ends at lock. Pointing, the speeds and that a shortfall is just enough are checked on random shots with fine angles.

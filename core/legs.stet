@@ -71,17 +71,17 @@ fn leg_off_lock(from: Int, to: Int, choices: [PoseSet]) -> Leg {
 
 // At lock each move allows the first axis a span of slides, and those add up. The third axis
 // follows it, and takes the track's own spin. The sum stays under a turn, so that it can't be taken
-// for one.
+// for one. The middle axis keeps to its side of the lock, unless some move lets it cross.
 fn leg_at_lock(from: Int, to: Int, choices: [PoseSet], pace: Pace) -> Leg {
   first = choices[from].solutions
-  var start = from, slides = Span.point(0), spin = 0
+  var start = from, slides = Span.point(0), spin = 0, can_cross = false
   while start > to {
     (here, next) = (choices[start].solutions, choices[start - 1].solutions)
     steps = angles.capped(pace.steps(start), half_turn)
     if not next.is_locked or next.lock_angle != here.lock_angle { break }
 
-    // The middle axis has to be free to take either side, and the spin to go only one way around.
-    if here.clearance() + next.clearance() > steps[1] or steps[0] + steps[2] >= half_turn { break }
+    // The spin has to go only one way around.
+    if steps[0] + steps[2] >= half_turn { break }
     turned = (level(next) - level(here) + half_turn).floor_mod(turn) - half_turn
     allowed = Span.point(0)
       .widened(steps[0])
@@ -90,13 +90,15 @@ fn leg_at_lock(from: Int, to: Int, choices: [PoseSet], pace: Pace) -> Leg {
     if allowed.is_empty() or sum.high - sum.low > turn - degree { break }
     slides = sum
     spin += turned
+    can_cross = can_cross or here.clearance() + next.clearance() <= steps[1]
     start -= 1
   }
 
   // If the span has no middle, the first axis's reach ends it above, and the third's below.
   half = (slides.high - slides.low).ceil_div(2)
   shift = [slides.high - half, 0, spin + first.slope * (slides.low + half)]
-  Leg { start, shift, reach: [half, half_turn, half] }
+  (near, far) = (first.clearance(), choices[start].solutions.clearance())
+  Leg { start, shift, reach: [half, if can_cross { near + far } else { (near - far).abs() }, half] }
 }
 
 // Returns the third axis's angle if the first slides to 0.

@@ -8,9 +8,17 @@ fn random_limit(edit rng: random.Rng, least: Int) -> Span? {
 
 // The track drifts, and keeps coming to rest on a lock or just beside it.
 fn random_choices(edit rng: random.Rng, pace: Pace) -> List<PoseSet> {
-  limits = [random_limit(edit rng, 180), random_limit(edit rng, 180), random_limit(edit rng, 180)]
+  var limits = [
+    random_limit(edit rng, 180),
+    random_limit(edit rng, 180),
+    random_limit(edit rng, 180),
+  ]
   order = space.EulerOrder.all[rng.below(12)]
   lock = F64(180 * rng.below(2) - if order.repeats { 0 } else { 90 })
+
+  // A limit just past the lock leaves some samples with only one side of it.
+  stop = angles.from_radians(lock.to_radians()) + rng.below(2 * degree)
+  if rng.below(3) == 0 { limits[1] = Span { low: stop - turn, high: stop } }
   tolerance = [1000, 3 * degree][rng.below(2)]
   var pose = [0.0, lock, 0.0], rate = [0.0; 3], tilt = lock, choices = List<PoseSet>()
   for at in 0..pace.times.size {

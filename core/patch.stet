@@ -103,8 +103,9 @@ pub fn Patch.add_near(self, from: Patch, steps: Steps, edit found: List<Patch>) 
   claim keeps_shape(found, old found, self, from)
 
   // The whole turns by which each axis could wrap, given all that the two slides can make up.
-  first_wraps = turns_into(from.slide.minus(@slide).widened(steps[0]), @base[0] - from.base[0])
   middle_wraps = turns_into(Span.point(0).widened(steps[1]), @base[1] - from.base[1])
+  if middle_wraps.is_empty() { return }  // Beside the lock, that's often so for half of all pairs.
+  first_wraps = turns_into(from.slide.minus(@slide).widened(steps[0]), @base[0] - from.base[0])
   third_slides = from.slide.times(from.slope).minus(@slide.times(@slope))
   third_wraps = turns_into(third_slides.widened(steps[2]), @base[2] - from.base[2])
 
@@ -138,6 +139,14 @@ pub fn Patch.add_near(self, from: Patch, steps: Steps, edit found: List<Patch>) 
       }
     }
   }
+}
+
+// Whether `a` and `b` differ only in their middle angle, and `step` gets from either to this
+// patch's. Then steps lead from both to the same poses of this one.
+pub inline fn Patch.is_between_twins(self, a: Patch, b: Patch, step: Int) -> Bool {
+  a.slide == b.slide
+    and max((@base[1] - a.base[1]).abs(), (@base[1] - b.base[1]).abs()) <= step < half_turn
+    and a == Patch { ..b, base: [b.base[0], a.base[1], b.base[2]] }
 }
 
 // Adds to `found` the poses of this patch that are within `reach` of a pose of `from`. A long pause

@@ -33,9 +33,14 @@ pub fn PoseSet.within(solutions: Solutions, limits: Limits) -> PoseSet {
   var patches = List<Patch>()
   add_within(solutions, solutions.principal, limits, edit patches)
 
-  // Exactly at lock, the mirror is only a slide of half a turn.
-  if not solutions.is_locked or solutions.clearance() > 0 {
-    add_within(solutions, solutions.mirror(solutions.principal), limits, edit patches)
+  // At lock the mirror's outer angles are only a slide of half a turn. So both sides of the lock
+  // get the same ones, which makes their patches twins. Exactly on it, there's just one side.
+  mirror = solutions.mirror(solutions.principal)
+  if not solutions.is_locked {
+    add_within(solutions, mirror, limits, edit patches)
+  } else if solutions.clearance() > 0 {
+    [first, _, third] = solutions.principal
+    add_within(solutions, [first, mirror[1], third], limits, edit patches)
   }
 
   patches.shrink_to_fit()  // A long track keeps a set for every sample.
@@ -143,17 +148,18 @@ pub fn PoseSet.candidates(self, target: Pose) -> List<Pose> {
   @patches.map(part => part.nearest(target))
 }
 
-// Returns the poses that have no slide, or a small one that they're held at by a later sample. Any
-// slide will do if none can drift.
+// Returns the poses that have no drift, or so little that they're exact if they can't slide back.
+// That's all of them if none can drift.
 pub fn PoseSet.exact(self) -> PoseSet {
   claim result.is_part_of(self)
 
   if not @solutions.can_drift() { return self }
   var patches = List<Patch>()
   for part in @patches {
-    Span { low, high } = part.slide
-    if (low == 0 or low == high) and @solutions.is_exact(part.slid(low)) {
-      patches.push(Patch { ..part, slide: Span.point(low) })
+    is_held = part.slide.low == part.slide.high
+    amount = if is_held { part.slide.low } else { @solutions.slide_back(part.base) }
+    if part.slide.has(amount) and @solutions.is_exact(part.slid(amount)) {
+      patches.push(Patch { ..part, slide: Span.point(amount) })
     }
   }
 
@@ -183,6 +189,9 @@ pub fn PoseSet.near(self, from: PoseSet, steps: Steps) -> PoseSet {
   short = if @solutions.is_locked == from.solutions.is_locked { half_turn } else { most_slide }
   short_third = [first, middle, min(third, short)]
   short_first = [min(first, short), middle, third]
+
+  // Beside the lock, the second half of `from` is mostly the twins of the first.
+  half = from.patches.size.ceil_div(2)
 
   var patches = List<Patch>()
   for part in @patches {
@@ -215,6 +224,12 @@ pub fn PoseSet.near(self, from: PoseSet, steps: Steps) -> PoseSet {
 
       if are_solutions_distinct
           and solutions.is_switch(from.solutions, source.base, @solutions, part.base) {
+        continue
+      }
+
+      if not are_solutions_distinct
+          and next >= half
+          and part.is_between_twins(source, from.patches[next - half], middle) {
         continue
       }
 

@@ -99,8 +99,14 @@ pub fn Solutions.clearance(self) -> Int { (@principal[1] - @lock_angle).abs() }
 // Returns about how far `pose`, which is one of these, points the camera from the orientation.
 // That's the arc of its slide, up to the width of the circle.
 pub fn Solutions.drift(self, pose: Pose) -> Int {
-  base = if (pose[1] - @principal[1]) % turn == 0 { @principal } else { @mirror(@principal) }
-  @clearance() * min(angles.separation(pose[0], base[0]), 2 * angles.radian) / angles.radian
+  @clearance() * min(angles.separation(0, @slide_back(pose)), 2 * angles.radian) / angles.radian
+}
+
+// Returns the slide that takes `pose`, which is one of these, to the solution on its side of the
+// lock.
+pub fn Solutions.slide_back(self, pose: Pose) -> Int {
+  solution = if (pose[1] - @principal[1]) % turn == 0 { @principal } else { @mirror(@principal) }
+  (solution[0] - pose[0]).floor_mod(turn)
 }
 
 pub fn Solutions.is_exact(self, pose: Pose) -> Bool { @drift(pose) <= most_exact_drift }
