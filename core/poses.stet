@@ -152,6 +152,9 @@ pub fn PoseSet.candidates(self, target: Pose) -> List<Pose> {
 // That's all of them if none can drift.
 pub fn PoseSet.exact(self) -> PoseSet {
   claim result.is_part_of(self)
+  claim every axis in 0..3 {
+    if @is_endless(axis) { result.is_endless(axis) }
+  }
 
   if not @solutions.can_drift() { return self }
   var patches = List<Patch>()
@@ -230,6 +233,17 @@ pub fn PoseSet.near(self, from: PoseSet, steps: Steps) -> PoseSet {
       if not are_solutions_distinct
           and next >= half
           and part.is_between_twins(source, from.patches[next - half], middle) {
+        spec twin = from.patches[next - half]
+        prove every pose: Point {
+          if part.has(pose) and leads_to(source, from.solutions, @solutions, pose, steps) {
+            leads_to(twin, from.solutions, @solutions, pose, steps)
+          }
+        } by {
+          bases_decide(twin, from.solutions, part, @solutions, pose, steps)
+          patch.twin_is_near(part, source, twin, pose, short_third)
+          patch.twin_is_near(part, source, twin, pose, short_first)
+        }
+
         continue
       }
 
@@ -348,15 +362,11 @@ pub spec fn PoseSet.has_beside(self, pose: Pose, target: Pose) -> Bool {
   }
 }
 
-// It has only poses of `whole`, and is endless wherever that is.
+// It's for the same sample as `whole`, and has only poses that that has.
 pub spec fn PoseSet.is_part_of(self, whole: PoseSet) -> Bool {
-  identical(@solutions, whole.solutions)
-    and (every pose: Point {
-      if @has(pose) { whole.has(pose) }
-    })
-    and every axis in 0..3 {
-      if whole.is_endless(axis) { @is_endless(axis) }
-    }
+  identical(@solutions, whole.solutions) and every pose: Point {
+    if @has(pose) { whole.has(pose) }
+  }
 }
 
 // This is the set that `within` gives.

@@ -487,7 +487,7 @@ pub spec fn runs_through(choices: [PoseSet], flips: [Int], end: Int, pace: Pace)
   }
 }
 
-spec fn is_endless(choices: [PoseSet], axis: Int) -> Bool {
+pub spec fn is_endless(choices: [PoseSet], axis: Int) -> Bool {
   every choice in choices { choice.is_endless(axis) }
 }
 

@@ -12,7 +12,7 @@ import ./solutions { Solutions }
 // any do. A sample off the lock is left out if any of its poses will do, and so is every sample of
 // a track that can't drift.
 pub fn find(choices: [PoseSet], arrivals: [Arrival], pace: Pace) -> Map<Int, PoseSet> {
-  claim every at, poses in result { 0 <= at < choices.size and poses.is_part_of(choices[at]) }
+  claim every at, poses in result { is_among(poses, choices, at) }
 
   var lasting = Map<Int, PoseSet>()
   if not choices.any(choice => choice.solutions.can_drift()) { return lasting }
@@ -20,6 +20,9 @@ pub fn find(choices: [PoseSet], arrivals: [Arrival], pace: Pace) -> Map<Int, Pos
   var through_lock = choices[next].exact()
   if through_lock.solutions.is_locked { lasting[next] = through_lock }
   for at in reverse 0..next {
+    invariant is_among(through_lock, choices, next)
+    invariant every done, poses in lasting { is_among(poses, choices, done) }
+
     if arrivals[at] is :mid_flip { continue }
     choice = choices[at]
     is_step = arrivals[next] is :step
@@ -52,6 +55,9 @@ pub fn find(choices: [PoseSet], arrivals: [Arrival], pace: Pace) -> Map<Int, Pos
 fn still_before(ahead: PoseSet, choice: PoseSet, steps: Steps) -> PoseSet {
   proved require angles.are_steps(steps)
   claim result.is_part_of(choice)
+  claim every axis in 0..3 {
+    if choice.is_endless(axis) and ahead.is_endless(axis) { result.is_endless(axis) }
+  }
 
   choice.near(ahead, [steps[0], steps[1], 0]).exact()
 }
@@ -94,4 +100,11 @@ fn nearest_exact(poses: PoseSet, target: Pose, third: Int) -> Pose? {
   exact =
     poses.candidates(target).filter(pose => pose[2] == third and poses.solutions.is_exact(pose))
   try exact.min_by(pose => (poses.solutions.drift(pose), angles.effort(target, pose)))
+}
+
+// They're some of this sample's poses, and are endless on each axis that the gimbal is.
+pub spec fn is_among(poses: PoseSet, choices: [PoseSet], sample: Int) -> Bool {
+  0 <= sample < choices.size and poses.is_part_of(choices[sample]) and every axis in 0..3 {
+    if route.is_endless(choices, axis) { poses.is_endless(axis) }
+  }
 }

@@ -206,6 +206,31 @@ proof fn finishing_is_safe(
       prove is_stopped(made.angles[at], wanted.angles[at], gimbal)
     }
   }
+
+  prove every at in 1..track.size { is_recorded_on_track(made, at, track, gimbal, recording) } by {
+    recorded_move_is_on_track(made, wanted, at, track, gimbal, recording)
+  }
+}
+
+// A recorded move is part of no flip, so neither of its ends is in the middle of one.
+proof fn recorded_move_is_on_track(
+  made: Plan,
+  wanted: Plan,
+  sample: Int,
+  track: [Sample],
+  gimbal: Gimbal,
+  recording: [Window],
+) {
+  require is_stopped_at_limits(made, wanted, gimbal), keeps_rules(wanted, track, gimbal, recording)
+  require is_in_order(track), 0 < sample < track.size
+  claim is_recorded_on_track(made, sample, track, gimbal, recording)
+
+  flips_are_unrecorded(wanted, sample, track, gimbal, recording)
+  if is_recorded(sample, track, gimbal, recording) {
+    prove not is_mid_flip(made.flips, sample - 1) and not is_mid_flip(made.flips, sample)
+    prove is_stopped(made.angles[sample - 1], wanted.angles[sample - 1], gimbal)
+    prove is_stopped(made.angles[sample], wanted.angles[sample], gimbal)
+  }
 }
 
 proof fn stopping_saves_time(

@@ -238,3 +238,17 @@ proof fn spread_is_in_reach(
     has_pose_at(from, place)
   }
 }
+
+// A step is less than half a turn, so the pose has the same turns of the middle axis as both twins.
+pub proof fn twin_is_near(part: Patch, a: Patch, b: Patch, pose: Point, steps: Steps) {
+  require part.is_between_twins(a, b, steps[1]), part.has(pose)
+  claim if a.has_near(pose, steps) { b.has_near(pose, steps) }
+
+  prove every other: Point {
+    if a.has(other) and are_within(other, pose, steps) { b.has_near(pose, steps) }
+  } by {
+    moved = Point { ..other, middle: other.middle - a.base[1] + b.base[1] }
+    prove a.place_of(other).middle == part.place_of(pose).middle
+    prove b.has(moved) and are_within(moved, pose, steps)
+  }
+}
