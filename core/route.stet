@@ -269,6 +269,7 @@ fn follow(
       }
     }
 
+    // Whichever pose is preferred, every move so far outside the flips is a step.
     invariant every done in 1..at {
       arrivals[done] is not :step
         or is_step_to(old choices, done, point(route[done - 1]), point(route[done]), pace)

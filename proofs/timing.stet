@@ -257,7 +257,7 @@ proof fn flip_is_within_limits(made: Plan, flip: Flip, at: Int, track: [Sample],
     is_within_limits(made.angles[flip.sample], gimbal)
   claim is_within_limits(made.angles[at], gimbal)
 
-  times_rise(track, start_of(flip), at)
+  times_rise(track, start_of(flip), at)  // The sample's time is between those of the flip's ends.
   times_rise(track, at, flip.sample)
   (from, pose, to) = (made.angles[start_of(flip)], made.angles[at], made.angles[flip.sample])
 

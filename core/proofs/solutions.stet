@@ -50,9 +50,6 @@ proof fn same_side(all: Solutions, a: Int, b: Int) {
 proof fn plain_move_reverses(from: Solutions, a: Point, to: Solutions, b: Point) {
   require share_locks(from, to)
   claim is_plain_move(from, a, to, b) == is_plain_move(to, b, from, a)
-
-  same_way(b.first - a.first, a.first - b.first)
-  same_way(b.third - a.third, a.third - b.third)
 }
 
 // A step is a step in either direction, so the search may go backward in time.
@@ -91,7 +88,6 @@ pub proof fn nearer_solution_is_step(
   }
 
   if is_direct {
-    distance_bounds(a, b, max_step)
     prove every c: Point {
       every d: Point {
         if from.has(c) and to.has(d) and angles.are_near(c, d, max_step) {
