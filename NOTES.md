@@ -34,6 +34,7 @@
 - At lock the first axis takes any spin, and the third moves only when it has to. Between two samples at lock, both may turn against each other, within the maximum step, to line up for the way out.
 - At lock the outer axes keep out of their limits' allowance, unless the plan's flips need it somewhere at lock. Then the third axis may use it anywhere at lock, and if that isn't enough, the first too.
 - However large the maximum step is, a move of more than 180° is a flip, and so is a change of solution between two samples that aren't at lock. So is a move with just one sample at lock that turns both outer axes by more than 45°. Any other move within the maximum step isn't a flip, even through the lock.
+- A sample that counts as at lock is on neither side of it. So a flip with an end there is a change of solution whenever the other one is nearer.
 - If a move that isn't a flip could cross the lock, or keep to its side with one outer axis turning 45° or less, it keeps to its side, even if crossing is less movement. Rule 11 comes first.
 - A long move is the lock's fault, and not too fast, if one of its samples is within 30° of the lock and the middle axis needn't move more than the maximum step, in either solution and whatever its limits. The flip may still move that axis further, if that's less movement in all.
 - A conflict's lock is the one that either end of its move is nearest to, and on a tie, the earlier end's. A move that crosses several windows gives a conflict for each.
