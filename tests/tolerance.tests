@@ -94,3 +94,69 @@ test "the rounding of 32-bit floats doesn't choose the roll of a shot that looks
 
   expect plan(track, drone, [whole_shot]).angles.all(pose => pose[2] == 0)
 }
+
+// The roll gains a hundredth of a degree at each sample.
+fn with_slow_roll(path: Path) -> Path {
+  List.filled_by(path.size, at => [path[at][0], path[at][1], Degrees.units(10_000 * at)])
+}
+
+// Returns the plan's angles. They have every tilt of the path, and its pan and roll to `within`.
+fn expect_tilts(path: Path, apart_ms: Int, rig: Gimbal, within: Degrees) -> Path {
+  made = plan(track_of(path, apart_ms), rig, [whole_shot])
+  expect made.flips.is_empty() and made.angles.map(pose => pose[1]) == path.map(pose => pose[1])
+  for at, pose in made.angles {
+    expect [0, 2].all(axis => (pose[axis] - path[at][axis]).abs() <= within)
+  }
+
+  made.angles
+}
+
+test "a tilt with a slow roll doesn't turn back at the lock" {
+  rig = Gimbal { ..drone, timing: each(drone.timing, none) }
+  _ = expect_tilts(with_slow_roll(tilting_down(-89.5, -90.6, 0.1)), 40, rig, 0.2)
+}
+
+test "a tilt with a slow roll goes through a wide tolerance with no half turn" {
+  wide = Gimbal { ..drone, lock_tolerance: 5 }
+  rig = each(
+    wide,
+    Gimbal { ..wide, start: [0, -85, 0] },
+    Gimbal { ..wide, timing: none, max_step: 1 },
+  )
+  expect expect_tilts(with_slow_roll(tilting_down(-85, -95, 0.01)), 10, rig, 6).last()
+    == [0, -95, 10]
+}
+
+test "a tilt with a slow roll goes through even if it ends within the tolerance" {
+  path = tilting_down(-89.5, -90.3, 0.1) + tilting([-90.3, -90.3, -90.3])
+  _ = expect_tilts(with_slow_roll(path), 40, drone, 0.2)
+}
+
+test "a tilt of 32-bit floats with a slow roll goes through the lock of an order that repeats" {
+  var rig = Gimbal { ..drone, order: :zxz, start: [20, 1, 10] }
+  rig.travel[1] = :between(-30, 30)
+  track = List.filled_by(21, at => {
+    in_32_bits(Sample.from_degrees(40 * at, :zxz, 20.0, 1.0 - 0.1 * F64(at), 10.0 - 0.01 * F64(at)))
+  })
+
+  made = plan(track, rig, [whole_shot])
+  expect made.flips.is_empty()
+  for at, pose in made.angles {
+    expect (float(pose[1]) - (1.0 - 0.1 * F64(at))).abs() <= 0.001
+  }
+}
+
+test "a shot that only rolls beside the lock gives the spin to the pan" {
+  path: Path = List.filled_by(191, at => [0, -89.7, Degrees.units(1_000_000 * at)])
+  expect plan(track_of(path, 40), drone, [whole_shot])
+    == Plan { angles: path.map(pose => [pose[2], -89.7, 0]), flips: [] }
+}
+
+test "a tilt that rolls while it goes through and back within the tolerance keeps to its side" {
+  var rig = drone
+  rig.travel[1] = :between(each(-90, -120), 30)
+  made =
+    plan(track_of(with_slow_roll(tilting([-89, -89.7, -90.3, -89.7, -89])), 500), rig, [whole_shot])
+  expect made.flips.is_empty()
+  expect made.angles.map(pose => pose[1]) == [-89, -89.7, -89.7, -89.7, -89]
+}
