@@ -522,6 +522,17 @@ fn steady_shot(edit rng: random.Rng) -> Shot {
     pose = [pose[0] + spin, pose[1] + tilt, pose[2]]
   }
 
+  Shot.around(path, order, max_step, lock_tolerance, edit rng)
+}
+
+// Gives the path a gimbal that can follow it, with or without timing, and with some room or none.
+fn Shot.around(
+  take path: List<[Degrees; 3]>,
+  order: space.EulerOrder,
+  max_step: Degrees,
+  lock_tolerance: Degrees,
+  edit rng: random.Rng,
+) -> Shot {
   var travel: [Travel; 3] = [:endless, :endless, :endless]
   for axis in 0..3 {
     visited = path.map(angles => angles[axis]).sorted()
@@ -638,6 +649,98 @@ test "a tilt of 32-bit floats goes straight through the lock, and may begin besi
       expect (angles[2] - made.angles[0][2]).abs() <= 0.01
     }
   }
+}
+
+// Makes a path that nods through a lock and back, sometimes within the tolerance, while both outer
+// axes wander. Now and then it holds, or goes off far enough for the limits to matter.
+fn nodding_shot(edit rng: random.Rng) -> Shot {
+  order = space.EulerOrder.all[rng.below(12)]
+  lock = Degrees.units(180_000_000 * rng.below(2)) - if order.repeats { 0 } else { 90 }
+  tolerances: [Degrees; 5] = [0.001, 0.8, 0.8, 5, 40]
+  lock_tolerance = tolerances[rng.below(5)]
+  steps: [Degrees; 5] = [0.25, 7, 40, 40, 170]
+  max_step = steps[rng.below(5)]
+  notch = Degrees.units(min(lock_tolerance, max_step).units / 11)
+  fastest: [Degrees; 4] = [0.02, 2, 2, 30]
+  paces = fastest.map(pace => min(pace, Degrees.units(max_step.units / 2)))
+
+  var place = rng.below(19) - 9, mark = -place, path = List<[Degrees; 3]>()
+  var first = random_angle(edit rng, 400), third = random_angle(edit rng, 400)
+  var pan: Degrees = 0, roll = random_angle(edit rng, paces[0])
+  for _ in 0..2 + rng.below(80) {
+    path.push([first, lock + notch * place, third])
+    if place == mark { mark = rng.below(23) - 11 }
+    if rng.below(12) == 0 { pan = random_angle(edit rng, paces[rng.below(4)]) }
+    if rng.below(12) == 0 {
+      roll = random_angle(edit rng, paces[rng.below(3)]) * rng.below(3)
+    }
+
+    place += (mark - place).sign() * min(rng.below(3), (mark - place).abs())
+    first += pan
+    third += roll
+  }
+
+  Shot.around(path, order, max_step, lock_tolerance, edit rng)
+}
+
+// Returns the two ends of each series of samples at lock in which the path goes through it.
+fn Shot.passages(self) -> List<(Int, Int)> {
+  var found = List<(Int, Int)>(), from = 0
+  for at in 0..@path.size {
+    if not @is_at_lock(at) { from = at }
+    if not @is_at_lock(at) or (at + 1 < @path.size and @is_at_lock(at + 1)) { continue }
+    to = min(at + 1, @path.size - 1)
+    if @side_of(@path[from]) * @side_of(@path[to]) < 0
+        and [0, 2].all(axis => (@path[to][axis] - @path[from][axis]).abs() <= 45) {
+      found.push((from, to))
+    }
+  }
+
+  found
+}
+
+// This is 1 or -1, or 0 on a lock.
+fn Shot.side_of(self, pose: [Degrees; 3]) -> Int {
+  past_lock = (pose[1] + if @gimbal.order.repeats { 0 } else { 90 }).units.floor_mod(360_000_000)
+  past_lock.sign() * (180_000_000 - past_lock).sign()
+}
+
+// Between these samples the plan goes through the lock, in either solution, and neither outer axis
+// runs far ahead of the path's. If the path crosses just once, the middle axis keeps to it.
+fn Shot.is_taken_through(self, made: Plan, from: Int, to: Int) -> Bool {
+  (entry, wanted) = (made.angles[from], @path[from])
+  solution = @side_of(entry) * @side_of(wanted)
+  sides = @path[from..=to].map(pose => @side_of(pose) * @side_of(wanted))
+  for at in from..=to {
+    moves =
+      [0, 1, 2].map(axis => (made.angles[at][axis] - entry[axis], @path[at][axis] - wanted[axis]))
+    if [moves[0], moves[2]].any(((done, asked)) => (done - asked).abs() > 90) { return false }
+    is_held = at == to or sides.reversed().is_sorted()
+    if is_held and (moves[1].0 - moves[1].1 * solution).abs() > 0.001 { return false }
+  }
+
+  @side_of(made.angles[to]) == -@side_of(entry)
+}
+
+// Half of the tracks with a raised tolerance have been through 32-bit floats.
+fn Shot.stored_track(self, edit rng: random.Rng) -> List<Sample> {
+  if @gimbal.lock_tolerance < 0.8 or rng.below(2) == 0 { return @track() }
+  @track().map(sample => in_32_bits(sample))
+}
+
+test "a take that starts on the track goes through the lock wherever the track does" {
+  var rng = random.new(12), tried = 0
+  for _ in 0..3000 {
+    var shot = nodding_shot(edit rng)
+    shot.gimbal.start = shot.path[0]
+    made = plan(shot.stored_track(edit rng), shot.gimbal, [whole_shot])
+    for (from, to) in shot.passages() {
+      expect (shot, from, shot.is_taken_through(made, from, to)) == (shot, from, true)
+      tried += 1
+    }
+  }
+
+  expect tried >= 2000
 }
 
 // A panic would break none of the claims, so only this looks for one.
