@@ -291,7 +291,16 @@ fn plan_with_flips(
     [without_allowance(first), middle, third],
   ]
 
-  path = route.choose(edit choices, spans, pace, limits, preferred, gimbal.start.map(in_units))
+  own_first = if track.first() is some(sample) { gimbal.solutions_for(sample) } else { none }
+  path = route.choose(
+    edit choices,
+    spans,
+    pace,
+    limits,
+    preferred,
+    gimbal.start.map(in_units),
+    own_first,
+  )
   prove every at, pose in path {
     if not route.is_mid_flip(spans, at) { is_nearly_within_limits(in_degrees(pose), gimbal) }
   }

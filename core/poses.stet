@@ -169,6 +169,19 @@ pub fn PoseSet.exact(self) -> PoseSet {
   PoseSet { solutions: @solutions, patches }
 }
 
+// Returns the poses that are on the same side of the lock as this angle of the middle axis. That's
+// all of them if they're on the lock.
+pub fn PoseSet.on_side(self, middle: Int) -> PoseSet {
+  claim result.is_part_of(self)
+
+  if @solutions.is_on_lock() { return self }
+  patches = @patches.filter(part => @solutions.share_side(part.base[1], middle))
+  PoseSet { solutions: @solutions, patches }
+}
+
+// Returns the poses that `other` has too.
+pub fn PoseSet.among(self, other: PoseSet) -> PoseSet { @in_reach(other, [0, 0, 0]) }
+
 // Returns the poses that the gimbal can reach without a flip from some pose of `from`. That works
 // the same both forward and backward in time.
 pub fn PoseSet.near(self, from: PoseSet, steps: Steps) -> PoseSet {

@@ -4,11 +4,13 @@
 part proofs/route
 
 import ./angles { Point, Pose, half_turn, point }
+import ./guide { Guide }
 import ./pace { Pace, Reach, are_in_reach, is_reach }
 import ./pauses { are_in_order }
 import ./poses { Limits, PoseSet, are_tighter }
 import ./solutions { Solutions, is_step }
 import ./span { Span }
+import ./stays
 import ./steady
 
 const home: Pose = [0, 0, 0]
@@ -125,7 +127,8 @@ pub fn run_end(choices: [PoseSet], start: Int, pace: Pace) -> Int {
 // Returns a pose for each sample, given the first and last sample of each flip in a schedule that
 // gets through. The samples between those two repeat the first one's pose.
 // `choices` has what `choice_for` gives for each sample, and is used up. The samples at lock keep
-// within the first of the `preferred` limits that leaves a way through.
+// within the first of the `preferred` limits that leaves a way through. With a start, `own_first`
+// is for the track's own first sample.
 pub fn choose(
   edit choices: List<PoseSet>,
   flips: [Span],
@@ -133,6 +136,7 @@ pub fn choose(
   limits: Limits,
   preferred: [Limits],
   start: Pose?,
+  own_first: Solutions? = none,
 ) -> List<Pose> {
   proved require pace.times.size == choices.size
     and are_usable(choices)
@@ -153,13 +157,13 @@ pub fn choose(
       and every at, choice in choices { is_whole(choice, at, limits, start) }
 
     tighten_at_lock(edit choices, tighter, start)
-    if follow(edit choices, flips, pace, limits, origin) is some(route) { return route }
+    if follow(edit choices, flips, pace, limits, origin, own_first) is some(route) { return route }
     for at, edit choice in choices { choice = choice_for(at, choice.solutions, limits, start) }
   }
 
   // Without timing, the choices that were made again still have the schedule's way through.
   proof if pace.speeds is none { runs_through_same(old choices, choices, ends(flips), pace) }
-  route = follow(edit choices, flips, pace, limits, origin)
+  route = follow(edit choices, flips, pace, limits, origin, own_first)
   prove if pace.speeds is none { route is not none }  // So the panic can't happen then.
   route else panic("the schedule found a way through")
 }
@@ -188,6 +192,7 @@ fn follow(
   pace: Pace,
   limits: Limits,
   origin: Pose,
+  own_first: Solutions? = none,
 ) -> List<Pose>? {
   spec has_way =
     pace.speeds is none and runs_through(old choices, ends(flips), old choices.size, pace)
@@ -250,6 +255,7 @@ fn follow(
   }
 
   lasting = steady.find(choices, arrivals, pace)
+  var lock_guide = Guide(stays.find(own_first, choices, arrivals))
   var route = List<Pose>(), pose = origin
   for at, choice in choices {
     invariant route.size == at and pose == if at == 0 { origin } else { route[at - 1] }
@@ -310,7 +316,9 @@ fn follow(
         )
       }
 
-      steady.step(steps, choices[at - 1].solutions, pose, lasting.get(at))
+      from = choices[at - 1].solutions
+      steady.exact_step(steps, from, pose, lasting.get(at))
+        else steady.short_step(lock_guide.steer(steps, route, choices, pace), from, pose)
     }
 
     // This is what shows that the claims don't rest on the panic.

@@ -114,6 +114,14 @@ pub fn Solutions.is_exact(self, pose: Pose) -> Bool { @drift(pose) <= most_exact
 // Whether some of these poses aren't exact, and are only allowed by the lock tolerance.
 pub fn Solutions.can_drift(self) -> Bool { @is_locked and 2 * @clearance() > most_exact_drift }
 
+// Whether it's at lock, and so near that it's on neither side.
+pub fn Solutions.is_on_lock(self) -> Bool { @is_locked and not @can_drift() }
+
+// Whether two angles of the middle axis are on the same side of the lock.
+pub fn Solutions.share_side(self, a: Int, b: Int) -> Bool {
+  ((a - @lock_angle).floor_mod(turn) < half_turn) == ((b - @lock_angle).floor_mod(turn) < half_turn)
+}
+
 // Returns the least that the middle axis has to move, if it has no limits and may change solution.
 pub fn Solutions.middle_move(self, next: Solutions) -> Int {
   proved require share_locks(self, next)
@@ -145,8 +153,7 @@ pub fn is_plain(from: Solutions, a: Pose, to: Solutions, b: Pose) -> Bool {
   claim result == is_plain_move(from, point(a), to, point(b))
 
   if from.is_locked or to.is_locked { return false }
-  (before, after) = ((a[1] - to.lock_angle).floor_mod(turn), (b[1] - to.lock_angle).floor_mod(turn))
-  (before < half_turn) == (after < half_turn)
+  to.share_side(a[1], b[1])
     and min(angles.separation(a[0], b[0]), angles.separation(a[2], b[2])) <= 45 * angles.degree
 }
 

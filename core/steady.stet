@@ -72,19 +72,22 @@ pub fn enter(poses: PoseSet, from: Pose) -> Pose? {
   nearest_exact(poses, from, nearest[2]) else nearest
 }
 
-// Returns one of the `steps` from `pose`, which is one of `from`. If one is exact and leaves the
-// third axis still, it's that. But a gimbal that has drifted only jumps back to the track to stay
-// there.
-pub fn step(steps: PoseSet, from: Solutions, pose: Pose, lasting: read PoseSet?) -> Pose? {
-  claim (result is none) == steps.is_empty()
+// Returns one of the `steps` from `pose`, which is one of `from`, that's exact and leaves the third
+// axis still. But a gimbal that has drifted only jumps back to the track to stay there.
+pub fn exact_step(steps: PoseSet, from: Solutions, pose: Pose, lasting: read PoseSet?) -> Pose? {
   claim if result is some(next) { steps.has(angles.point(next)) }
 
-  if lasting is some(poses)
-      and nearest_exact(steps.in_reach(poses, [0, 0, 0]), pose, pose[2]) is some(next) {
+  if lasting is some(poses) and nearest_exact(steps.among(poses), pose, pose[2]) is some(next) {
     return next
   }
 
-  if from.is_exact(pose) and nearest_exact(steps, pose, pose[2]) is some(next) { return next }
+  if from.is_exact(pose) { nearest_exact(steps, pose, pose[2]) } else { none }
+}
+
+// Returns one of the `steps` from `pose`, which is one of `from`, with little movement.
+pub fn short_step(steps: PoseSet, from: Solutions, pose: Pose) -> Pose? {
+  claim (result is none) == steps.is_empty()
+  claim if result is some(next) { steps.has(angles.point(next)) }
 
   // A very long step may have a choice of sides, and crossing the lock can be the shorter way.
   try steps.candidates(pose).min_by(next => {
