@@ -743,6 +743,48 @@ test "a take that starts on the track goes through the lock wherever the track d
   expect tried >= 2000
 }
 
+test "a take with no start begins where it can go through the lock wherever the track does" {
+  var rng = random.new(13), tried = 0
+  for _ in 0..3000 {
+    shot = nodding_shot(edit rng)
+    if not List.filled_by(shot.path.size, at => shot.is_beside_lock(at)).has(true) { continue }
+    made = plan(shot.stored_track(edit rng), shot.gimbal, [whole_shot])
+    for (from, to) in shot.passages() {
+      expect (shot, from, shot.is_taken_through(made, from, to)) == (shot, from, true)
+      tried += 1
+    }
+  }
+
+  expect tried >= 2000
+}
+
+test "a flip ends where the take after it can go through the lock wherever the track does" {
+  var rng = random.new(14), tried = 0
+  for _ in 0..3000 {
+    var shot = nodding_shot(edit rng), start = shot.path[0]
+    for axis, travel in shot.gimbal.travel {
+      (low, high) = if travel is :between(a, b) { (a, b) } else { (-400, 400) }
+      start[axis] = low + Degrees.units(rng.below((high - low).units + 1))
+    }
+
+    // There's one move to get from anywhere to the track, and it's long enough for any flip.
+    shot.gimbal.start = start
+    shot.gimbal.timing = Timing { speeds: [shot.gimbal.max_step.units / 10_000; 3] }
+    track = shot.stored_track(edit rng)
+    made = plan([Sample { ..track[0], time_ms: -1_000_000 }] + track, shot.gimbal, [
+      Window { ..whole_shot, start_ms: 1 },
+    ])
+    if made.flips.is_empty() { continue }
+    recorded = Plan { angles: made.angles[1..], flips: [] }
+    for (from, to) in shot.passages() {
+      expect (shot, from, shot.is_taken_through(recorded, from, to)) == (shot, from, true)
+      tried += 1
+    }
+  }
+
+  expect tried >= 2000
+}
+
 // A panic would break none of the claims, so only this looks for one.
 test "any input gets a plan or a reason, and no panic" (
   gimbal: Gimbal,

@@ -160,3 +160,31 @@ test "a tilt that rolls while it goes through and back within the tolerance keep
   expect made.flips.is_empty()
   expect made.angles.map(pose => pose[1]) == [-89, -89.7, -89.7, -89.7, -89]
 }
+
+test "a tilt with a slow roll begins in the solution that can go through the lock" {
+  path = with_slow_roll(
+    tilting_down(-70, -85, 5) + tilting_down(-89.7, -90.3, 0.02) + tilting_down(-95, -125, 5)
+  )
+  made = plan(track_of(path, 500), drone, [whole_shot])
+  expect made.flips.is_empty()
+  expect made.angles.map(pose => pose[1]) == path.map(pose => -180 - pose[1])
+}
+
+test "a tilt with a slow roll that begins beside the lock begins with the track's own angles" {
+  path = with_slow_roll(tilting_down(-89.7, -90.6, 0.1)).map(pose => [20, pose[1], pose[2] + 60])
+  _ = expect_tilts(path, 500, drone, 0.2)
+}
+
+test "with no sample beside the lock, a plan starts near zero even if it then has to turn back" {
+  path = tilting_down(-70, -85, 5) + tilting(List.filled(15, -90)) + tilting_down(-95, -125, 5)
+  made = plan(track_of(with_slow_roll(path), 500), drone, [whole_shot])
+  expect made.flips.is_empty() and made.angles[0] == [0, -70, 0]
+}
+
+test "a flip at lock keeps the solution that goes through, though the other is less movement" {
+  path: Path = [[310, -89, 0], [318, -89.7, 1], [320, -90.3, 2], [350, -91, 30]]
+  rig = Gimbal { ..drone, timing: none, start: path[0] }
+  made = plan(track_of(path, 40), rig, [Window { start_ms: 0, end_ms: 80 }])
+  expect made.flips.map(flip => flip.sample) == [3]
+  expect made.angles.map(pose => pose[1]) == path.map(pose => pose[1])
+}
