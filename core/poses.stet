@@ -334,6 +334,16 @@ pub fn PoseSet.add_all(edit self, other: PoseSet) -> Bool {
   has_grown
 }
 
+// Whether it has every pose of `other`, which is for the same sample and limits.
+pub fn PoseSet.covers(self, other: PoseSet) -> Bool {
+  require @solutions == other.solutions
+
+  other.patches.all(part => part.is_covered_by(@patches))
+}
+
+// Returns a set for the same sample, with no poses.
+pub fn PoseSet.emptied(self) -> PoseSet { PoseSet { solutions: @solutions, patches: [] } }
+
 // Moves every pose. They may then give another orientation, so they're only of use to measure from.
 pub fn PoseSet.shifted(self, by: Pose) -> PoseSet {
   patches = @patches.map(part => {

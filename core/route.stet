@@ -3,6 +3,7 @@
 
 part proofs/route
 
+import ./aims { Course }
 import ./angles { Point, Pose, half_turn, point }
 import ./guide { Guide }
 import ./pace { Pace, Reach, are_in_reach, is_reach }
@@ -255,7 +256,8 @@ fn follow(
   }
 
   lasting = steady.find(choices, arrivals, pace)
-  var lock_guide = Guide(stays.find(own_first, choices, arrivals))
+  course = Course { choices, arrivals, pace }
+  var lock_guide = Guide(stays.find(own_first, choices, arrivals), course)
   var route = List<Pose>(), pose = origin
   for at, choice in choices {
     invariant route.size == at and pose == if at == 0 { origin } else { route[at - 1] }
@@ -288,11 +290,13 @@ fn follow(
     next: Pose? = if arrivals[at] is :mid_flip {
       pose
     } else if arrivals[at] is :flip(start) and pace.speeds is not none {
-      reach = pace.reach(start, at)
-      land(lasting.get(at) else choice, choices[start], pose, reach, limits)
-        else land(choice, choices[start], pose, reach, limits)
+      (reach, wishes) = (pace.reach(start, at), lock_guide.wishes(route, choices))
+      land(lasting.get(at) else choice, wishes, choices[start], pose, reach, limits)
+        else land(choice, wishes, choices[start], pose, reach, limits)
     } else if at == 0 or arrivals[at] is :flip(_) {
-      steady.enter(lasting.get(at) else choice, pose) else steady.enter(choice, pose)
+      wishes = lock_guide.wishes(route, choices)
+      steady.enter(lasting.get(at) else choice, wishes, pose)
+        else steady.enter(choice, wishes, pose)
     } else {
       steps = choice.near(choices[at - 1].only(pose), pace.steps(at))
       prove every other: Point {
@@ -318,7 +322,7 @@ fn follow(
 
       from = choices[at - 1].solutions
       steady.exact_step(steps, from, pose, lasting.get(at))
-        else steady.short_step(lock_guide.steer(steps, route, choices, pace), from, pose)
+        else steady.short_step(lock_guide.steer(steps, route, course), from, pose)
     }
 
     // This is what shows that the claims don't rest on the panic.
@@ -345,7 +349,14 @@ fn arrivals_for(flips: [Span], samples: Size) -> List<Arrival> {
 }
 
 // Returns the nearest of the poses `to` that a flip can reach from `pose`, which is one of `from`.
-fn land(to: PoseSet, from: PoseSet, pose: Pose, reach: Reach, limits: Limits) -> Pose? {
+fn land(
+  to: PoseSet,
+  wishes: [PoseSet],
+  from: PoseSet,
+  pose: Pose,
+  reach: Reach,
+  limits: Limits,
+) -> Pose? {
   proved require is_reach(reach)
   claim if result is some(landed) {
     to.has(point(landed))
@@ -358,7 +369,7 @@ fn land(to: PoseSet, from: PoseSet, pose: Pose, reach: Reach, limits: Limits) ->
   }
 
   // Ties are settled as they are without timing, unless the speeds rule that out.
-  nearest = try steady.enter(to, pose)
+  nearest = try steady.enter(to, wishes, pose)
   if [0, 1, 2].all(axis => (i128(nearest[axis]) - pose[axis]).abs() <= reach[axis]) {
     return nearest
   }
@@ -369,7 +380,7 @@ fn land(to: PoseSet, from: PoseSet, pose: Pose, reach: Reach, limits: Limits) ->
     if limits[axis] is none { needed[axis] = min(reach[axis], half_turn) }
   }
 
-  steady.enter(to.in_reach(from.only(pose), needed), pose)
+  steady.enter(to.in_reach(from.only(pose), needed), wishes, pose)
 }
 
 // Whether the gimbal can go from `a` to `b` without a flip, as it arrives at this sample.
@@ -498,6 +509,13 @@ pub spec fn runs_through(choices: [PoseSet], flips: [Int], end: Int, pace: Pace)
 
 pub spec fn is_endless(choices: [PoseSet], axis: Int) -> Bool {
   every choice in choices { choice.is_endless(axis) }
+}
+
+// The poses are endless on each axis that the gimbal is.
+pub spec fn is_endless_like(poses: PoseSet, choices: [PoseSet]) -> Bool {
+  every axis in 0..3 {
+    if is_endless(choices, axis) { poses.is_endless(axis) }
+  }
 }
 
 pub spec fn gains_half_turns(route: [Pose], origin: Pose, axis: Int) -> Bool {

@@ -1,6 +1,6 @@
 // Finds the gimbal's stays at lock, and the track's own angles in those where it goes through.
 
-import ./angles { Pose, degree, half_turn, quarter_turn, separation }
+import ./angles { Pose, degree, half_turn, quarter_turn, separation, turn }
 import ./poses { PoseSet }
 import ./route { Arrival }
 import ./solutions { Solutions }
@@ -14,23 +14,35 @@ const most_turn = 45 * degree
 pub data Stay {
   samples: Span,
 
-  // The track's own angles at each of those, in a solution that goes through the lock.
+  // The track's own angles at each of those, in a solution that goes through the lock. It's empty
+  // if the track doesn't go through in this series.
   own: List<Pose>,
+
+  // The number of the first stay that's cut from the same series.
+  first_of_series: Int,
 }
 
-// Returns the stays of each series in which the track goes through the lock, in order of time.
+pub fn Stay.goes_through(self) -> Bool { not @own.is_empty() }
+
+// Returns the stays in order of time.
 // `first` is for the track's own first sample, since a start takes its place in `choices`.
 pub fn find(first: Solutions?, choices: [PoseSet], arrivals: [Arrival]) -> List<Stay> {
   var stays = List<Stay>(), before = 0
   for at in 0..choices.size {
     after = min(at + 1, choices.size - 1)
-    if not own_at(at, first, choices).is_locked {
+    if not solutions_at(at, first, choices).is_locked {
       before = at
     } else if after == at or not choices[after].solutions.is_locked {
       series = Span { low: before, high: after }
-      own = way_through(series, first, choices) else continue
+      (angles_through, first_of_series) = (way_through(series, first, choices), stays.size)
       for samples in cut_at_flips(series, arrivals) {
-        stays.push(Stay { samples, own: own[samples.low - before..=samples.high - before] })
+        own: List<Pose> = if angles_through is some(all) {
+          all[samples.low - before..=samples.high - before]
+        } else {
+          []
+        }
+
+        stays.push(Stay { samples, own, first_of_series })
       }
     }
   }
@@ -38,13 +50,14 @@ pub fn find(first: Solutions?, choices: [PoseSet], arrivals: [Arrival]) -> List<
   stays
 }
 
-fn own_at(sample: Int, first: Solutions?, choices: [PoseSet]) -> Solutions {
+fn solutions_at(sample: Int, first: Solutions?, choices: [PoseSet]) -> Solutions {
   if sample == 0 and first is some(own) { own } else { choices[sample].solutions }
 }
 
 // Returns the track's own angles for these samples, if it goes through the lock between their ends.
 fn way_through(series: Span, first: Solutions?, choices: [PoseSet]) -> List<Pose>? {
-  (entry, exit) = (own_at(series.low, first, choices), own_at(series.high, first, choices))
+  (entry, exit) =
+    (solutions_at(series.low, first, choices), solutions_at(series.high, first, choices))
   far_side = exit.mirror(exit.principal)
   if entry.is_on_lock() or exit.is_on_lock() or outer_move(entry.principal, far_side) > most_turn {
     return none
@@ -52,7 +65,7 @@ fn way_through(series: Span, first: Solutions?, choices: [PoseSet]) -> List<Pose
 
   var own = List<Pose>(), pose = entry.principal
   for at in series.low..=series.high {
-    all = own_at(at, first, choices)
+    all = solutions_at(at, first, choices)
     (near, far) = (all.principal, all.mirror(all.principal))
     pose = if all.is_on_lock() {
       [pose[0], near[1], pose[2]]  // Such a sample has no outer angles of its own.
@@ -85,10 +98,23 @@ fn cut_at_flips(series: Span, arrivals: [Arrival]) -> List<Span> {
   parts
 }
 
-// Whether a gimbal that begins the stay at `pose`, which is one of `all`, is in the other solution
-// from `own`. One that has drifted may be on the wrong side of the lock, so its third axis comes
-// first.
-pub fn Stay.is_mirrored_by(self, pose: Pose, all: Solutions) -> Bool {
+// Returns how far the first axis turns from one sample of a stay to another, with the third still.
+pub fn spin(from: Int, to: Int, choices: [PoseSet]) -> Int {
+  var total = 0
+  for at in min(from, to)..max(from, to) {
+    (here, next) = (choices[at].solutions, choices[at + 1].solutions)
+    slope = if here.is_locked { here.slope } else { next.slope }
+    move = next.principal[0] - here.principal[0] - slope * (next.principal[2] - here.principal[2])
+    total += (move + half_turn).floor_mod(turn) - half_turn
+  }
+
+  total * (to - from).sign()
+}
+
+// Whether the route begins this stay in the other solution from `own`. A gimbal that has drifted
+// may be on the wrong side of the lock, so its third axis comes first.
+pub fn Stay.is_mirrored_in(self, poses: [Pose], choices: [PoseSet]) -> Bool {
+  (pose, all) = (poses[@samples.low], choices[@samples.low].solutions)
   turned = separation(pose[2], @own[0][2])
   if all.is_on_lock() or min(turned, half_turn - turned) <= most_turn {
     return turned > quarter_turn
@@ -97,8 +123,24 @@ pub fn Stay.is_mirrored_by(self, pose: Pose, all: Solutions) -> Bool {
   not all.share_side(pose[1], @own[0][1])
 }
 
+// Returns those of the first sample's poses that begin the stay in one solution, on its side of the
+// lock. If `is_close`, their third axis is near the track's too.
+pub fn Stay.entering(self, poses: PoseSet, is_mirrored: Bool, is_close: Bool) -> PoseSet {
+  own = PoseSet.parked(
+    poses.solutions,
+    @own_at(@samples.low, poses.solutions, is_mirrored),
+    [none; 3],
+  )
+  furthest = if is_close { most_turn } else { half_turn - most_turn - 1 }
+  @on_side(poses, @samples.low, is_mirrored).in_reach(own, [half_turn, half_turn, furthest])
+}
+
 // Returns those of a sample's poses that are on the track's side of the lock, in one solution.
 pub fn Stay.on_side(self, poses: PoseSet, sample: Int, is_mirrored: Bool) -> PoseSet {
+  poses.on_side(@own_at(sample, poses.solutions, is_mirrored)[1])
+}
+
+fn Stay.own_at(self, sample: Int, all: Solutions, is_mirrored: Bool) -> Pose {
   own = @own[sample - @samples.low]
-  poses.on_side(if is_mirrored { poses.solutions.mirror(own)[1] } else { own[1] })
+  if is_mirrored { all.mirror(own) } else { own }
 }

@@ -62,14 +62,21 @@ fn still_before(ahead: PoseSet, choice: PoseSet, steps: Steps) -> PoseSet {
   choice.near(ahead, [steps[0], steps[1], 0]).exact()
 }
 
-// Returns the pose to begin with, or to end a flip on. That's the nearest to `from`, unless the
-// other side of the lock is exact with the same third angle.
-pub fn enter(poses: PoseSet, from: Pose) -> Pose? {
+// Returns the pose to begin with, or to end a flip on. It's in each of the `wishes` in turn, where
+// that leaves any. Of those it's the nearest to `from`, unless the other side of the lock is exact
+// with the same third angle.
+pub fn enter(poses: PoseSet, wishes: [PoseSet], from: Pose) -> Pose? {
   claim (result is none) == poses.is_empty()
   claim if result is some(pose) { poses.has_beside(pose, from) }
 
-  nearest = try poses.nearest(from)
-  nearest_exact(poses, from, nearest[2]) else nearest
+  var best = poses
+  for wish in wishes {
+    both = best.among(wish)
+    if not both.is_empty() { best = both }
+  }
+
+  nearest = try best.nearest(from)
+  nearest_exact(best, from, nearest[2]) else nearest
 }
 
 // Returns one of the `steps` from `pose`, which is one of `from`, that's exact and leaves the third

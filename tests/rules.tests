@@ -714,7 +714,8 @@ fn Shot.is_taken_through(self, made: Plan, from: Int, to: Int) -> Bool {
   for at in from..=to {
     moves =
       [0, 1, 2].map(axis => (made.angles[at][axis] - entry[axis], @path[at][axis] - wanted[axis]))
-    if [moves[0], moves[2]].any(((done, asked)) => (done - asked).abs() > 90) { return false }
+    most = 90 + moves[2].1.abs()  // The first axis may take the third's spin.
+    if [moves[0], moves[2]].any(((done, asked)) => (done - asked).abs() > most) { return false }
     is_held = at == to or sides.reversed().is_sorted()
     if is_held and (moves[1].0 - moves[1].1 * solution).abs() > 0.001 { return false }
   }
