@@ -2,6 +2,7 @@
 
 import gimbal { Degrees, Gimbal, Plan, Sample, Timing, Window, plan }
 import extra/space
+import ./matrices { degrees_apart, rotation }
 import ./samples { in_32_bits }
 
 const drone = Gimbal {
@@ -187,4 +188,16 @@ test "a flip at lock keeps the solution that goes through, though the other is l
   made = plan(track_of(path, 40), rig, [Window { start_ms: 0, end_ms: 80 }])
   expect made.flips.map(flip => flip.sample) == [3]
   expect made.angles.map(pose => pose[1]) == path.map(pose => pose[1])
+}
+
+test "a tilt that just misses the lock goes through where it comes nearest" {
+  tilts = List.filled_by(201, at => -80.0 - 0.1 * F64(at))
+  track = List.filled_by(201, at => Sample.from_degrees(40 * at, :xyz, 0.01, tilts[at], 0.0))
+  made = plan(track, Gimbal { ..drone, lock_tolerance: each(5, 0.8) }, [whole_shot])
+  expect made.flips.is_empty()
+  for at, pose in made.angles {
+    expect (float(pose[1]) - tilts[at]).abs() <= 0.011
+    given = rotation(:zyx, [float(pose[0]), float(pose[1]), float(pose[2])])
+    expect degrees_apart(given, rotation(:xyz, [0.01, tilts[at], 0.0])) <= 0.03
+  }
 }
