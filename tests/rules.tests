@@ -786,6 +786,60 @@ test "a flip ends where the take after it can go through the lock wherever the t
   expect tried >= 2000
 }
 
+// Returns the path's track, but tipped sideways between the first axis and the middle one. So it
+// passes `miss` degrees from the lock.
+fn Shot.tipped_track(self, miss: F64) -> List<Sample> {
+  order = @gimbal.order
+  var tip: [F64; 3] = [0.0; 3]
+  tip[3 - order.first - order.second] = miss
+  tipped = Sample.from_degrees(0, :xyz, tip[0], tip[1], tip[2]).orientation
+  List.filled_by(@path.size, at => {
+    [first, middle, third] = floats(@path[at])
+    outer = Sample.from_degrees(0, order, first, 0.0, 0.0).orientation
+    inner = Sample.from_degrees(0, order, 0.0, middle, third).orientation
+    Sample { time_ms: 10 * at, orientation: outer.times(tipped).times(inner) }
+  })
+}
+
+test "a tilt that just misses the lock crosses it beside the nearest sample" (seed: u64) {
+  var rng = random.new(seed)
+  for order in space.EulerOrder.all {
+    lock = Degrees.units(180_000_000 * rng.below(2)) - if order.repeats { 0 } else { 90 }
+    tolerances: [Degrees; 3] = [0.8, 5, 20]
+    lock_tolerance = tolerances[rng.below(3)]
+    notch = Degrees.units(lock_tolerance.units / (5 + rng.below(40)) * (2 * rng.below(2) - 1))
+
+    // It goes from just outside the tolerance to just outside it again, or to within it.
+    edge = lock_tolerance.units / 2 / notch.abs().units + 2
+    (first, third) = (random_angle(edit rng, 180), random_angle(edit rng, 180))
+    (pan, roll) = (random_angle(edit rng, 0.1), random_angle(edit rng, 0.1))
+    begin = lock - notch * edge + random_angle(edit rng, notch.abs())
+    var shot = Shot {
+      gimbal: Gimbal { order, travel: [:endless; 3], max_step: 15, lock_tolerance },
+      path: List.filled_by(2 * edge + 2 - rng.below(3), at => [
+        first + pan * at,
+        begin + notch * at,
+        third + roll * at,
+      ]),
+    }
+
+    if rng.below(2) == 0 { shot.gimbal.timing = Timing { speeds: [1500; 3] } }
+    var track = shot.tipped_track(float(random_angle(edit rng, lock_tolerance)) / 12.0)
+    if rng.below(2) == 0 { track = track.map(sample => in_32_bits(sample)) }
+    if rng.below(2) == 0 {
+      shot.gimbal.start = plan(track[..1], shot.gimbal, []).angles[0]
+    }
+
+    made = plan(track, shot.gimbal, [whole_shot])
+    solution = shot.side_of(made.angles[0]) * shot.side_of(shot.path[0])
+    nearest = shot.path.find_min_by(pose => (pose[1] - lock).abs())
+    for at, angles in made.angles {
+      expect nearest == at or shot.side_of(angles) == solution * shot.side_of(shot.path[at])
+      expect [0, 2].all(axis => (angles[axis] - made.angles[0][axis]).abs() <= 45)
+    }
+  }
+}
+
 // A panic would break none of the claims, so only this looks for one.
 test "any input gets a plan or a reason, and no panic" (
   gimbal: Gimbal,
