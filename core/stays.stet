@@ -78,7 +78,19 @@ fn way_through(series: Span, first: Solutions?, choices: [PoseSet]) -> List<Pose
     own.push(pose)
   }
 
-  if pose != far_side { return none }
+  if pose == far_side { return own }
+
+  // The track has gone around the lock, and not over it. So we cross beside the nearest sample, on
+  // the move that turns further around.
+  crossing = List.filled_by(own.size - 1, at => at + 1).min_by(at => {
+    clearances = [at - 1, at].map(end => solutions_at(series.low + end, first, choices).clearance())
+    (min(clearances[0], clearances[1]), -outer_move(own[at - 1], own[at]))
+  }) else panic("the ends are different samples")
+
+  for at in crossing..own.size {
+    own[at] = solutions_at(series.low + at, first, choices).mirror(own[at])
+  }
+
   own
 }
 
