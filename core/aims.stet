@@ -95,14 +95,20 @@ fn Aims.lead_in(edit self, take goal: PoseSet, from: Int, to: Int, course: Cours
 fn Course.entries(self, stay: Stay, goal: PoseSet, is_mirrored: Bool, fit: Fit) -> PoseSet {
   (low, high) = (stay.samples.low, stay.samples.high)
   exits = stay.on_side(goal, high, is_mirrored)
+  var wanted = stay.entering(@choices[low], is_mirrored, fit is :close)
+  if fit is not :roundabout { wanted = @in_line(wanted, low, exits, high) }
+  if wanted.is_empty() { return wanted }  // That saves a walk, and a stay may last an hour.
+
   var left = exits
   for at in reverse low..high {
-    left = @step_back(left, at)
-    if fit is :close { left = stay.on_side(left, at, is_mirrored) }
+    left = if fit is :close {
+      stay.on_side(@choices[at], at, is_mirrored).near(left, @pace.steps(at + 1))
+    } else {
+      @step_back(left, at)
+    }
   }
 
-  entries = stay.entering(left, is_mirrored, fit is :close)
-  if fit is :roundabout { entries } else { @in_line(entries, low, exits, high) }
+  wanted.among(left)
 }
 
 // Returns this sample's poses from which a step leads to one of the next sample's that are `ahead`.

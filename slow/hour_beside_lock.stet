@@ -3,10 +3,11 @@
 
 import gimbal { Degrees, Gimbal, Sample, Timing, Travel, Window }
 
-// Returns the number of flips, and how long the plan took.
-fn spin(limit: Degrees, tilt: F64, wobble: F64) -> (Int, Duration) {
+// Returns the number of flips, and how long the plan took. The tilt goes down by `drop` in all.
+fn spin(limit: Degrees, tilt: F64, wobble: F64, drop: F64 = 0.0) -> (Int, Duration) {
   track = List.filled_by(900_000, at => {
-    Sample.from_degrees(4 * at, :zyx, 0.1 * F64(at), tilt + wobble * (F64(at) / 7.0).sin(), 0.0)
+    off = wobble * (F64(at) / 7.0).sin() - drop * F64(at) / 900_000.0
+    Sample.from_degrees(4 * at, :zyx, 0.1 * F64(at), tilt + off, 0.0)
   })
 
   takes = List.filled_by(500, at => Window { start_ms: 7200 * at, end_ms: 7200 * at + 2200 })
@@ -22,7 +23,7 @@ fn spin(limit: Degrees, tilt: F64, wobble: F64) -> (Int, Duration) {
   began = Clock.monotonic()
   flips = gimbal.plan(track, rig, takes).flips.size
   took = Clock.monotonic() - began
-  Console.print("limit {limit}, tilt {tilt}, wobble {wobble}: {flips} flips in {took}")
+  Console.print("limit {limit}, tilt {tilt}, wobble {wobble}, drop {drop}: {flips} flips in {took}")
   (flips, took)
 }
 
@@ -35,10 +36,16 @@ fn main() -> u8 {
 
     // The tilt motor can cross the lock in one move from up to 0.12 degrees. So it never can in the
     // first of these, always can in the next two, and sometimes can in the last.
+    var slowest = on_lock
     for (tilt, wobble) in [(-89.7, 0.0), (-89.9, 0.0), (-90.0, 0.000005), (-90.15, 0.2)] {
       (count, took) = spin(limit, tilt, wobble)
       if count != wanted or took > on_lock * 3 { has_passed = false }
+      slowest = max(slowest, took)
     }
+
+    // Taking the whole hour to go through the lock may add half as much again.
+    (count, took) = spin(limit, -89.7, 0.0, drop: 0.6)
+    if count != wanted or took > slowest * 3 / 2 { has_passed = false }
   }
 
   if has_passed { 0 } else { 1 }
