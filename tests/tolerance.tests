@@ -201,3 +201,51 @@ test "a tilt that just misses the lock goes through where it comes nearest" {
     expect degrees_apart(given, rotation(:xyz, [0.01, tilts[at], 0.0])) <= 0.03
   }
 }
+
+test "a tilt that touches the lock and comes back goes through where the track does" {
+  path = tilting([-89, -89.7, -90, -89.8, -89.7, -89.9, -90.1, -90.3, -91])
+  _ = expect_tilts(with_slow_roll(path), 500, drone, 0.2)
+}
+
+test "a tilt that wanders back and forth in the tolerance comes out on the far side" {
+  path = tilting([-89, -89.7, -90.2, -90.3, -89.9, -89.7, -90.1, -90.3, -91])
+  _ = expect_tilts(with_slow_roll(path), 500, drone, 0.2)
+}
+
+test "a tilt that a limit keeps from crossing with the track goes through once it can" {
+  var rig = Gimbal { ..drone, start: [0, -89, 0] }
+  rig.travel[1] = :between(-90.2, 30)
+  made = plan(track_of(with_slow_roll(tilting([-89, -89.8, -90.3, -90.1])), 500), rig, [whole_shot])
+  expect made.angles.map(pose => pose[1]) == [-89, -89.8, -89.7, -90.1]
+}
+
+test "a start that's on the lock, has drifted or is on the wrong side goes through with the track" {
+  path = with_slow_roll(tilting_down(-89.7, -90.6, 0.1))
+  start: [Degrees; 3] = each([0, -90, 0], [60, -89.7, -60], [0, -90.3, 0])
+  made = plan(track_of(path, 500), Gimbal { ..drone, start }, [whole_shot])
+  expect made.angles[1..].map(pose => pose[1]) == path[1..].map(pose => pose[1])
+  expect made.angles.last() == path.last()
+}
+
+test "the outer axes may be 45 degrees apart at the two ends, and no more" {
+  (pan, tilt): (Degrees, Degrees) = each((45, -90.3), (45.000001, -89.7))
+  path: Path = [[0, -89.7, 0], [15, -89.9, 1], [30, -90.1, 2], [pan, -90.3, 3]]
+  rig = Gimbal { ..drone, max_step: 20, start: path[0] }
+  expect plan(track_of(path, 500), rig, [whole_shot]).angles[3][1] == tilt
+}
+
+test "a miss that's too wide for the tilt to jump is still planned around the lock, with no flip" {
+  track =
+    List.filled_by(401, at => Sample.from_degrees(40 * at, :xyz, 0.3, -88.0 - 0.01 * F64(at), 0.0))
+  made = plan(track, Gimbal { ..drone, max_step: 0.59, lock_tolerance: 3.5 }, [whole_shot])
+  expect made.flips.is_empty() and made.angles.all(pose => pose[1] > -90)
+}
+
+test "if the outer axes have to turn around somewhere, it isn't where the track goes through" {
+  hold = tilting(List.filled(15, -89.7))
+  path =
+    tilting([-55, -70, -85]) + hold + tilting([-89]) + hold + tilting([-90.3, -100, -112, -125])
+  made = plan(track_of(with_slow_roll(path), 500), drone, [whole_shot])
+  expect made.flips.is_empty()
+  expect made.angles[18..].map(pose => pose[1]) == path[18..].map(pose => -180 - pose[1])
+}
