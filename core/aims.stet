@@ -4,7 +4,7 @@
 import ./angles { quarter_turn }
 import ./pace { Pace, longest_reach }
 import ./poses { PoseSet }
-import ./route { Arrival }
+import ./route { Arrival, is_endless_like }
 import ./stays { Stay }
 
 pub data Aims {
@@ -30,6 +30,8 @@ pub fn find(all_stays: [Stay], course: Course) -> Aims {
 
   var aims = Aims {}
   for i, stay in reverse all_stays {
+    invariant aims.suit(course.choices)
+
     before = if i == 0 { 0 } else { all_stays[i - 1].samples.high }
     ahead: List<PoseSet> = if aims.poses.get(stay.samples.high) is some(aim) { [aim] } else { [] }
     if stay.goes_through()
@@ -46,6 +48,10 @@ pub fn find(all_stays: [Stay], course: Course) -> Aims {
 // Adds the aims from the sample `before` up to this stay, for the best way through it to one of the
 // `goals`. Returns whether there's any.
 fn Aims.go_through(edit self, stay: Stay, goals: [PoseSet], before: Int, course: Course) -> Bool {
+  proved require @suit(course.choices)
+    and every goal in goals { is_endless_like(goal, course.choices) }
+  claim @suit(course.choices)
+
   for fit in Fit.all {
     for goal in goals {
       var entries = course.entries(stay, goal, false, fit)
@@ -59,6 +65,9 @@ fn Aims.go_through(edit self, stay: Stay, goals: [PoseSet], before: Int, course:
 
 // Adds the same for a stay in which the gimbal needn't go through, on the way to one where it does.
 fn Aims.pass_by(edit self, stay: Stay, goal: PoseSet, before: Int, course: Course) {
+  proved require @suit(course.choices) and is_endless_like(goal, course.choices)
+  claim @suit(course.choices)
+
   (low, high) = (stay.samples.low, stay.samples.high)
   var entries = copy goal
   for at in reverse low..high { entries = course.step_back(entries, at) }
@@ -69,8 +78,13 @@ fn Aims.pass_by(edit self, stay: Stay, goal: PoseSet, before: Int, course: Cours
 // Walks these poses back from one sample to an earlier one, and notes the aims on the way. Returns
 // whether anything leads to them.
 fn Aims.lead_in(edit self, take goal: PoseSet, from: Int, to: Int, course: Course) -> Bool {
+  proved require @suit(course.choices) and is_endless_like(goal, course.choices)
+  claim @suit(course.choices)
+
   var at = from, left = goal
   while not left.is_empty() {
+    invariant @suit(course.choices) and is_endless_like(left, course.choices)
+
     if left.covers(course.choices[at]) {
       _ = @poses.swap_remove(at)
       return true
@@ -93,6 +107,8 @@ fn Aims.lead_in(edit self, take goal: PoseSet, from: Int, to: Int, course: Cours
 
 // Returns the poses that can begin a stay and go through it to `goal`, in one of its two solutions.
 fn Course.entries(self, stay: Stay, goal: PoseSet, is_mirrored: Bool, fit: Fit) -> PoseSet {
+  claim if is_endless_like(goal, @choices) { is_endless_like(result, @choices) }
+
   (low, high) = (stay.samples.low, stay.samples.high)
   exits = stay.on_side(goal, high, is_mirrored)
   var wanted = stay.entering(@choices[low], is_mirrored, fit is :close)
@@ -125,5 +141,5 @@ pub fn Course.in_line(self, poses: PoseSet, at: Int, others: PoseSet, other_at: 
 }
 
 pub spec fn Aims.suit(self, choices: [PoseSet]) -> Bool {
-  every _, aim in @poses { route.is_endless_like(aim, choices) }
+  every _, aim in @poses { is_endless_like(aim, choices) }
 }

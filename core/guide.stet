@@ -4,6 +4,7 @@
 import ./aims { Aims, Course }
 import ./angles { Pose }
 import ./poses { PoseSet }
+import ./route { is_endless_like }
 import ./stays { Stay }
 
 // How the gimbal is to get to the end of a stay. `left` has the poses that lead there, as
@@ -14,13 +15,18 @@ data Way { is_mirrored: Bool?, left: List<PoseSet> }
 pub type Guide { stays: List<Stay>, aims: Aims, current: Int? = none, way: Way? = none }
 
 pub fn Guide.new(take stays: List<Stay>, course: Course) -> Guide {
+  claim result.suits(course.choices)
+
   Guide { aims: aims.find(stays, course), stays }
 }
 
 // Returns sets of poses for the plan to begin with, or for a flip to end on, as it goes on from the
-// end of `route`. The one that matters most comes first.
-pub fn Guide.wishes(self, route: [Pose], choices: [PoseSet]) -> List<PoseSet> {
-  at = route.size
+// end of `path`. The one that matters most comes first.
+pub fn Guide.wishes(self, path: [Pose], choices: [PoseSet]) -> List<PoseSet> {
+  proved require @suits(choices)
+  claim every wish in result { is_endless_like(wish, choices) }
+
+  at = path.size
   var wishes = List<PoseSet>()
 
   // If the tolerance plays no part, the plan begins near zero.
@@ -30,7 +36,7 @@ pub fn Guide.wishes(self, route: [Pose], choices: [PoseSet]) -> List<PoseSet> {
     // A flip within a series keeps the solution, or the middle axis wouldn't have gone through.
     entry = @stays[@stays[index].first_of_series]
     if entry.samples.low < at {
-      is_mirrored = entry.is_mirrored_in(route, choices)
+      is_mirrored = entry.is_mirrored_in(path, choices)
       wishes.push(@stays[index].entering(choices[at], is_mirrored, is_close: true))
     }
   } else if wishes.is_empty() {
@@ -41,18 +47,19 @@ pub fn Guide.wishes(self, route: [Pose], choices: [PoseSet]) -> List<PoseSet> {
   wishes + [choices[at].exact()]
 }
 
-// Returns the best of the `steps` that the gimbal can take from the end of `route`. That's all of
+// Returns the best of the `steps` that the gimbal can take from the end of `path`. That's all of
 // them, except in a stay that has to do with going through the lock.
-pub fn Guide.steer(edit self, take steps: PoseSet, route: [Pose], course: Course) -> PoseSet {
+pub fn Guide.steer(edit self, take steps: PoseSet, path: [Pose], course: Course) -> PoseSet {
   claim result.is_part_of(steps) and result.is_empty() == steps.is_empty()
+  claim identical(@aims, old @aims)
 
-  at = route.size
+  at = path.size
   index = @stays.partition_point(stay => stay.samples.high < at)
   stay = @stays.get(index) else return steps
   if at <= stay.samples.low { return steps }
   if @current != index {
     @current = index
-    @way = find_way(stay, @aims.poses.get(stay.samples.high), steps, route, course)
+    @way = find_way(stay, @aims.poses.get(stay.samples.high), steps, path, course)
   }
 
   way = @way else return steps
@@ -67,15 +74,15 @@ pub fn Guide.steer(edit self, take steps: PoseSet, route: [Pose], course: Course
   if on_side.is_empty() { onward } else { on_side }
 }
 
-// Returns the best way that begins with one of the `steps` from the end of `route`. The `aim` may
+// Returns the best way that begins with one of the `steps` from the end of `path`. The `aim` may
 // be out of reach from there, and going through in this stay comes first.
-fn find_way(stay: Stay, aim: read PoseSet?, steps: PoseSet, route: [Pose], course: Course) -> Way? {
-  (at, high) = (route.size, stay.samples.high)
+fn find_way(stay: Stay, aim: read PoseSet?, steps: PoseSet, path: [Pose], course: Course) -> Way? {
+  (at, high) = (path.size, stay.samples.high)
   var goals = List<(PoseSet, Bool?)>()
   if stay.goes_through() {
-    is_mirrored = stay.is_mirrored_in(route, course.choices)
+    is_mirrored = stay.is_mirrored_in(path, course.choices)
     if aim is some(poses) {
-      here = course.choices[at - 1].only(route[at - 1])
+      here = course.choices[at - 1].only(path[at - 1])
       goals.push((course.in_line(poses, high, here, at - 1), is_mirrored))
     }
 
@@ -106,3 +113,5 @@ fn walk_back(take goal: PoseSet, from: Int, to: Int, course: Course) -> List<Pos
 
   sets
 }
+
+pub spec fn Guide.suits(self, choices: [PoseSet]) -> Bool { @aims.suit(choices) }

@@ -173,6 +173,9 @@ pub fn PoseSet.exact(self) -> PoseSet {
 // all of them if they're on the lock.
 pub fn PoseSet.on_side(self, middle: Int) -> PoseSet {
   claim result.is_part_of(self)
+  claim every axis in 0..3 {
+    if @is_endless(axis) { result.is_endless(axis) }
+  }
 
   if @solutions.is_on_lock() { return self }
   patches = @patches.filter(part => @solutions.share_side(part.base[1], middle))
@@ -323,6 +326,9 @@ pub fn PoseSet.comes_within(self, from: PoseSet, steps: Steps) -> Bool {
 // Adds the poses of `other`, which is for the same sample and limits. Returns whether any was new.
 pub fn PoseSet.add_all(edit self, other: PoseSet) -> Bool {
   require @solutions == other.solutions
+  claim every axis in 0..3 {
+    if (old self).is_endless(axis) and other.is_endless(axis) { @is_endless(axis) }
+  }
 
   var has_grown = false
   for part in other.patches {
@@ -340,9 +346,6 @@ pub fn PoseSet.covers(self, other: PoseSet) -> Bool {
 
   other.patches.all(part => part.is_covered_by(@patches))
 }
-
-// Returns a set for the same sample, with no poses.
-pub fn PoseSet.emptied(self) -> PoseSet { PoseSet { solutions: @solutions, patches: [] } }
 
 // Moves every pose. They may then give another orientation, so they're only of use to measure from.
 pub fn PoseSet.shifted(self, by: Pose) -> PoseSet {

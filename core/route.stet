@@ -362,7 +362,7 @@ fn land(
     to.has(point(landed))
       and are_in_reach(point(pose), point(landed), reach)
       and every axis in 0..3 {
-        if limits[axis] is none and to.is_endless(axis) {
+        if limits[axis] is none and to.is_endless(axis) and is_endless(wishes, axis) {
           (landed[axis] - pose[axis]).abs() <= half_turn
         }
       }

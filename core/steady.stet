@@ -67,10 +67,21 @@ fn still_before(ahead: PoseSet, choice: PoseSet, steps: Steps) -> PoseSet {
 // with the same third angle.
 pub fn enter(poses: PoseSet, wishes: [PoseSet], from: Pose) -> Pose? {
   claim (result is none) == poses.is_empty()
-  claim if result is some(pose) { poses.has_beside(pose, from) }
+  claim if result is some(pose) {
+    poses.has(angles.point(pose)) and every axis in 0..3 {
+      if poses.is_endless(axis) and route.is_endless(wishes, axis) {
+        (pose[axis] - from[axis]).abs() <= angles.half_turn
+      }
+    }
+  }
 
   var best = poses
   for wish in wishes {
+    invariant best.is_part_of(poses) and best.is_empty() == poses.is_empty()
+    invariant every axis in 0..3 {
+      if poses.is_endless(axis) and route.is_endless(wishes, axis) { best.is_endless(axis) }
+    }
+
     both = best.among(wish)
     if not both.is_empty() { best = both }
   }
@@ -114,7 +125,7 @@ fn nearest_exact(poses: PoseSet, target: Pose, third: Int) -> Pose? {
 
 // They're some of this sample's poses, and are endless on each axis that the gimbal is.
 pub spec fn is_among(poses: PoseSet, choices: [PoseSet], sample: Int) -> Bool {
-  0 <= sample < choices.size and poses.is_part_of(choices[sample]) and every axis in 0..3 {
-    if route.is_endless(choices, axis) { poses.is_endless(axis) }
-  }
+  0 <= sample < choices.size
+    and poses.is_part_of(choices[sample])
+    and route.is_endless_like(poses, choices)
 }
