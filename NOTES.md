@@ -1,8 +1,8 @@
 # Notes
 
 ## Open questions
-- **Should a tilt through the lock be protected while the track rolls too?** Rule 11 is about a third axis that can be still. If the track turns it within the lock tolerance, the first axis takes that spin and the camera drifts, so the tilt may still turn back at the lock, and the outer axes may then line up by half a turn in the take. The alternative is to let the third axis follow the track there.
-- **Should a plan start away from zero just to keep the third axis still, when no sample is beside the lock?** The tolerance plays no part then, and the camera is on the track either way, so it starts near zero. A spin straight down from 40° to 60°, on a pan that stops at 40°, starts with the roll at 0° and moves it, though it could have stayed at 20°.
+- **Should a shot that begins or ends exactly on the lock count as going through?** That end is on neither side, so rule 14 leaves it out. From a start of (0°, -90°, 0°), a track that tilts on from -90° by 0.1° and rolls 0.1° at each sample can still run back to -89.6°, and then jump. The alternative is to give such an end whichever side suits.
+- **Should the tilt go through if the limits make the outer axes unwind by a whole turn at lock to do so?** It can with the same flips, so it does. But then the pan and roll run a whole turn in the take, where turning back would run half of one.
 
 ## Rules that must always hold
 1. The gimbal never flips while the camera is recording, even if a sample falls exactly on the lock.
@@ -18,6 +18,8 @@
 11. If the gimbal can follow my track exactly with its third axis still, and with the same flips, no lock tolerance takes it off those angles.
 12. No take, and no settling time before one, sees the gimbal move onto the track from an off-track start.
 13. A pan that keeps to one side of the lock, with 45° of roll or less, is never called a change of solution.
+14. When my track goes through the lock or just misses it, and the gimbal can go through with the same flips, the tilt doesn't turn back, and the pan and roll don't run half a turn. README.md says when a track goes through. Rule 11 comes first.
+15. Going through never costs a flip, moves one, or turns a plan into a refusal.
 
 ## Other rules
 - A blocked shot gets no partial plan.
@@ -27,10 +29,14 @@
 - Without timing, a flip takes one move, and comes as late as it can.
 - A move onto a limit is measured to the track's angle just past it, for the maximum step and for the speeds. So with a step of 10° and a limit of 30°, a tilt from 20° to 30.0009° is too fast.
 - An angle that's halfway between two millionths of a degree is rounded the same way at every sample, until the track crosses a lock.
-- Without a start, a plan starts near zero on every axis, unless starting wound back, or in the other solution, saves a flip or puts one off. An endless axis keeps counting past 360°.
+- Without a start, a plan starts near zero on every axis, unless starting wound back, or in the other solution, saves a flip or puts one off. With no sample beside the lock, that's so even if it then can't keep the third axis still, or go through the lock. An endless axis keeps counting past 360°.
 - A pose is exact if it points the camera within 0.0001° of the track, which covers the rounding of 32-bit floats. A sample is beside the lock if it counts as at lock, and is more than 0.00005° from it.
 - If any sample is beside the lock, a plan also starts, and each flip ends, where the gimbal can follow the track exactly with its third axis still, at least until it's off the lock or flips.
-- A gimbal that has drifted within the lock tolerance only jumps across the lock to be exact again if it can then stay so, with its third axis still, until it's off the lock or flips.
+- A gimbal that has drifted within the lock tolerance only jumps across the lock to be exact again if it can then stay so, with its third axis still, until it's off the lock or flips. Rule 14 comes first.
+- A sample that's at lock and isn't beside it is on the lock. If it's an end of a series, the track doesn't go through there.
+- After following the track exactly, a plan starts and each flip ends where the gimbal can go through the lock later, and on the track's own angles if it can. A flip within a series keeps the solution if it can, even if the other is less movement.
+- If the gimbal can't go through in every series, an earlier one comes first. To go through, it may turn its outer axes around at an earlier series where the track doesn't, or unwind them by a whole turn at lock if nothing else will do.
+- If a limit or the step keeps the middle axis from crossing with the track, it crosses at the next move where it can, or else at the last one before.
 - At lock the first axis takes any spin, and the third moves only when it has to. Between two samples at lock, both may turn against each other, within the maximum step, to line up for the way out.
 - At lock the outer axes keep out of their limits' allowance, unless the plan's flips need it somewhere at lock. Then the third axis may use it anywhere at lock, and if that isn't enough, the first too.
 - However large the maximum step is, a move of more than 180° is a flip, and so is a change of solution between two samples that aren't at lock. So is a move with just one sample at lock that turns both outer axes by more than 45°. Any other move within the maximum step isn't a flip, even through the lock.
@@ -56,7 +62,8 @@
 ## With a start
 - A start is the three motors' angles at the time of the track's first sample. The plan's first angles are exactly those, even at the lock, and an endless axis counts on from there.
 - The first move is judged as though the first sample had the start's orientation. So are a flip that leaves from there, its kind, and a conflict's lock and shortfall. The other rules choose among the plans that begin there.
-- The track's own first sample still has to be in reach.
+- The track's own first sample still has to be in reach. It's that sample, and not the start, that says whether the track goes through the lock.
+- A start that has drifted at lock goes through in the solution whose third angle is within 45° of its own. If neither's is, it's the one on its side of the lock.
 - A start beyond a trillion degrees is refused, naming its axis, even if the track is empty. Any other start gets an empty plan for an empty track.
 - A start that's past a limit is refused, naming its axis. It gets no allowance, since a plan can neither begin past the limit nor move the start onto it.
 - A start is on the track if it points the camera as near to the first sample as rule 5 asks. If it isn't, and the first move counts as in a window, the refusal names the first such window. A track of one sample has no move, and is refused if the camera is recording at that sample or within the settling time. A shot that would be refused anyway, such as one that's blocked or too fast, gets that refusal instead.

@@ -29,7 +29,7 @@ This prints `flip from 500 to 750 ms` and `the last tilt is -35.000000`. If the 
 
 ## What you give it
 - **A track** of `Sample { time_ms, orientation }`, in order of time. An orientation is a quaternion from `extra/space`, relative to the gimbal's mount.
-- **A gimbal,** with any of the twelve axis orders, from the mount inward. Angles are `Degrees`, which are exact to six places. Near gimbal lock the camera may point up to `lock_tolerance` off the track, which is 0.001° unless you set it. A larger one lets a track that just misses the lock go through without a flip. Wherever the gimbal can go on following the track exactly with its third axis still, and with the same flips, it does so whatever the tolerance.
+- **A gimbal,** with any of the twelve axis orders, from the mount inward. Angles are `Degrees`, which are exact to six places. Near gimbal lock the camera may point up to `lock_tolerance` off the track, which is 0.001° unless you set it. A larger one lets a track that just misses the lock go through without a flip. Wherever the gimbal can go on following the track exactly with its third axis still, and with the same flips, it does so whatever the tolerance. See "Through the lock" below for a track that rolls there, or just misses.
   - An angle that's past a limit by 0.001° or less counts as within it, and the plan gives the limit itself. The camera may point that much further off the track for each such axis.
   - That covers a track of 32-bit floats that rests on a limit or has a fixed axis, if it's at least 0.4° from the lock. Nearer than that, rounding can put an outer axis further out, and cause a flip or a refusal. A `lock_tolerance` of 0.8° closes that gap, by counting those samples as at lock.
   - The maximum step has no allowance, so leave it a little room if the track has been through 32-bit floats, or goes through the lock at full speed.
@@ -60,6 +60,14 @@ A move or a flip changes solution if the other motor angles for its end are near
 
 An hour at 250 samples a second takes about a second and 300 MB, or up to ten seconds and 2 GB if it's all on the lock. Just beside the lock, where the tolerance counts it as at lock, that's up to about 20 seconds and 2.5 GB. Limits that are dozens of turns wide can be far slower if the maximum step is 90° or more, or the shot keeps tumbling from one lock to the other. Use `:endless` for a slip ring.
 
+## Through the lock
+A sample counts as at lock if it's within half of `lock_tolerance` of it. Take an unbroken series of those, with the sample before it and the one after, where there are any. **The track goes through the lock** there if its own angles at the two ends can be on opposite sides of the lock, with neither outer axis more than 45° apart.
+
+- **The middle axis then goes through too,** if it can without adding or moving a flip. It crosses where the track does, or where the track comes nearest if it just misses. If the track wanders back and forth in there, it may cross only once.
+- **Following the track exactly with the third axis still comes first.** Otherwise the first axis may take the track's roll at lock, and the outer axes line up again on the way out.
+- **A plan with no start begins where it can go through,** unless every sample at lock is exactly on it.
+- **Other shots at lock aren't protected.** That's one that only rolls beside the lock, rolls while it goes through and back inside the tolerance, begins or ends exactly on the lock, or turns an outer axis over 45° between the two ends. There the middle axis may keep to its side or turn back, and the outer axes may line up by half a turn in a take. The camera still points within the tolerance.
+
 ## With timing
 `speeds` has each motor's top speed in whole degrees a second, and `settling_ms` is how long the gimbal needs between a flip and a take. A speed below 1 fails with `:bad_speed(axis)`, and a negative settling time with `:negative_settling`.
 
@@ -70,7 +78,7 @@ An hour at 250 samples a second takes about a second and 300 MB, or up to ten se
 - **A move in a pause isn't too fast,** since a flip may carry the gimbal over it. If no flip gets back to the track by the end of the pause, the conflict has the next window and the pause's last sample. If that's the track's last sample, the shot is `:too_fast` there, unless a window is blocked.
 - **A conflict's `shortfall_ms`** is the fewest extra milliseconds that a flip across the whole pause just before its window would need, to get through that window. Its message then ends like "and the pause before it is 500 ms too short". It's none if no amount would do, or no pause comes just before the window.
 
-An hour at 250 samples a second takes about a second, with hundreds of pauses or one long one. If it's all on the lock, it takes 4 to 15 seconds. On limits that are dozens of turns wide, that can grow to about 20 seconds, or a minute with motors that turn tens of degrees for each sample. Just beside the lock, where the tolerance counts it as at lock, it takes up to about three times as long. So a steady spin 0.3° from the lock takes 15 to 35 seconds and about 2 GB, on limits of up to ±9999°. The rounding of 32-bit floats can put a track there too.
+An hour at 250 samples a second takes about a second, with hundreds of pauses or one long one. If it's all on the lock, it takes 4 to 15 seconds. On limits that are dozens of turns wide, that can grow to about 20 seconds, or a minute with motors that turn tens of degrees for each sample. Just beside the lock, where the tolerance counts it as at lock, it takes up to about three times as long. So a steady spin 0.3° from the lock takes 15 to 35 seconds and about 2 GB, on limits of up to ±9999°, and so does one that takes the whole hour to go through it. The rounding of 32-bit floats can put a track there too.
 
 ## From a start
 `start` has the three motors' angles at the time of the track's first sample, with or without timing. To carry on from the last shot, plan with `Gimbal { ..drone, start: made.angles.last() }`. Without a start, a plan begins wherever suits the shot.
@@ -126,7 +134,7 @@ The claims are on `plan` and `merge_windows` in gimbal.stet, and rules.stet defi
 - That 32-bit floats stay within the limits' allowance from 0.4° off the lock, and that at lock the outer axes don't use it in a shot that can do without.
 - That when several moves are blocked, the report leaves none of their windows out.
 - With timing, that the flips are the fewest, and start and end when they should, that each conflict has the right sample, and the shortfalls.
-- Which angles are chosen when several plans have the same flips, such as starting near zero, and following the track exactly where the third axis can be still.
+- Which angles are chosen when several plans have the same flips, such as starting near zero, following the track exactly where the third axis can be still, and going through the lock with the track. The flips and refusals are settled before any angles are chosen.
 - That the work for a sample doesn't grow as a shot goes on turning at one lock, with a maximum step under 90°.
 - That a timed spin beside the lock takes no more than three times as long as one on it. slow/hour_beside_lock.stet times whole hours, and is run by hand.
 - That `plan` ends, and doesn't panic. The proofs are about calls that return or fail. Without timing, the search is proved to find a way through with the flips that it scheduled. With timing that's only tested, and so is that it never misses a plan, which would be a panic and not a refusal. Overflow and indexes are checked as it runs.

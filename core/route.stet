@@ -348,7 +348,8 @@ fn arrivals_for(flips: [Span], samples: Size) -> List<Arrival> {
   arrivals
 }
 
-// Returns the nearest of the poses `to` that a flip can reach from `pose`, which is one of `from`.
+// Returns one of the poses `to` that a flip can reach from `pose`, which is one of `from`. It's
+// chosen as `steady.enter` does.
 fn land(
   to: PoseSet,
   wishes: [PoseSet],
