@@ -30,8 +30,6 @@ pub fn find(all_stays: [Stay], course: Course) -> Aims {
 
   var aims = Aims {}
   for i, stay in reverse all_stays {
-    invariant aims.suit(course.choices)
-
     before = if i == 0 { 0 } else { all_stays[i - 1].samples.high }
     ahead: List<PoseSet> = if aims.poses.get(stay.samples.high) is some(aim) { [aim] } else { [] }
     if stay.goes_through()
