@@ -1,9 +1,5 @@
 # Notes
 
-## Open questions
-- **Should a shot that begins or ends exactly on the lock count as going through?** That end is on neither side, so rule 14 leaves it out. From a start of (0°, -90°, 0°), a track that tilts on from -90° by 0.1° and rolls 0.1° at each sample can still run back to -89.6°, and then jump. The alternative is to give such an end whichever side suits.
-- **Should the tilt go through if the limits make the outer axes unwind by a whole turn at lock to do so?** It can with the same flips, so it does. But then the pan and roll run a whole turn in the take, where turning back would run half of one.
-
 ## Rules that must always hold
 1. The gimbal never flips while the camera is recording, even if a sample falls exactly on the lock.
 2. If a flip can't be avoided in a window, I'm told the window and the lock angle. If some plan keeps all the rules, I get a plan.
@@ -18,7 +14,7 @@
 11. If the gimbal can follow my track exactly with its third axis still, and with the same flips, no lock tolerance takes it off those angles.
 12. No take, and no settling time before one, sees the gimbal move onto the track from an off-track start.
 13. A pan that keeps to one side of the lock, with 45° of roll or less, is never called a change of solution.
-14. When my track goes through the lock or just misses it, and the gimbal can go through with the same flips, the tilt doesn't turn back, and the pan and roll don't run half a turn. README.md says when a track goes through. Rule 11 comes first.
+14. When my track goes through the lock or just misses it, and the gimbal can go through with the same flips, the tilt doesn't turn back, and the pan and roll don't run half a turn. README.md says when a track goes through, and which shots aren't protected. Rule 11 comes first.
 15. Going through never costs a flip, moves one, or turns a plan into a refusal.
 
 ## Other rules

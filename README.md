@@ -67,6 +67,7 @@ A sample counts as at lock if it's within half of `lock_tolerance` of it. Take a
 - **Following the track exactly with the third axis still comes first.** Otherwise the first axis may take the track's roll at lock, and the outer axes line up again on the way out.
 - **A plan with no start begins where it can go through,** unless every sample at lock is exactly on it.
 - **Other shots at lock aren't protected.** That's one that only rolls beside the lock, rolls while it goes through and back inside the tolerance, begins or ends exactly on the lock, or turns an outer axis over 45° between the two ends. There the middle axis may keep to its side or turn back, and the outer axes may line up by half a turn in a take. The camera still points within the tolerance.
+- **Nor is a shot whose limits leave only a whole turn as the way through.** Its outer axes run that turn, or half of it with the middle axis turning back.
 
 ## With timing
 `speeds` has each motor's top speed in whole degrees a second, and `settling_ms` is how long the gimbal needs between a flip and a take. A speed below 1 fails with `:bad_speed(axis)`, and a negative settling time with `:negative_settling`.
