@@ -1,7 +1,7 @@
 // The owner's shots, on the owner's drone. The samples are a second apart.
 
 import gimbal { Conflict, Degrees, Flip, Gimbal, Plan, Sample, Window, plan }
-import ./samples { in_32_bits }
+import ./helpers { in_32_bits }
 
 fn drone(max_step: Degrees) -> Gimbal {
   Gimbal {

@@ -4,7 +4,7 @@ import gimbal { Conflict, Degrees, Gimbal, Plan, Sample, Timing, Travel, Window,
 import random
 import extra/space
 import ./matrices { degrees_apart, rotation }
-import ./samples { in_32_bits }
+import ./helpers { in_32_bits }
 
 const whole_shot = Window { start_ms: 0, end_ms: 1000 }
 

@@ -3,7 +3,7 @@
 import gimbal {
   Conflict, Degrees, FlipKind, Gimbal, Plan, PlanError, Sample, Timing, Travel, Window, plan,
 }
-import ./samples { in_32_bits }
+import ./helpers { in_32_bits }
 
 const drone = Gimbal {
   order: :zyx,

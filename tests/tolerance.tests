@@ -3,7 +3,7 @@
 import gimbal { Degrees, Gimbal, Plan, Sample, Timing, Window, plan }
 import extra/space
 import ./matrices { degrees_apart, rotation }
-import ./samples { in_32_bits }
+import ./helpers { in_32_bits }
 
 const drone = Gimbal {
   order: :zyx,
