@@ -12,9 +12,12 @@ import ./core/pace { Pace, are_in_time, top_move }
 import ./core/pauses { Blocked, is_free, is_on_track }
 import ./core/poses { Limits, PoseSet }
 import ./core/route
+import ./core/runs
+import ./core/shot { are_usable, has_a_pose }
 import ./core/solutions { Solutions }
 import ./core/span { Span }
 import ./core/timed
+import ./core/untimed
 import ./core/windows
 
 // An exact angle, to a millionth of a degree.
@@ -227,23 +230,23 @@ pub fn plan(track: [Sample], gimbal: Gimbal, recording: [Window]) -> Plan fails 
 
 // Returns each flip's first and last sample, and the samples that the gimbal can't get to.
 fn schedule(choices: [PoseSet], may_flip: [Bool], pace: Pace) -> (List<Span>, Blocked) {
-  proved require pace.times.size == choices.size == may_flip.size and route.are_usable(choices)
+  proved require pace.times.size == choices.size == may_flip.size and are_usable(choices)
   claim route.are_flips(result.0, choices.size, pace)
   claim every flip in result.0 { is_free(flip, may_flip) }
-  claim route.are_ascending(result.1.samples) and every sample in result.1.samples {
+  claim runs.are_ascending(result.1.samples) and every sample in result.1.samples {
     0 < sample < choices.size
       and is_on_track(sample, may_flip)
       and (pace.speeds is not none or not may_flip[sample])
   }
 
   claim if pace.speeds is none and result.1.samples.is_empty() {
-    route.runs_through(choices, route.ends(result.0), choices.size, pace)
+    runs.runs_through(choices, route.ends(result.0), choices.size, pace)
   }
 
   claim beats_all(result.0, result.1.samples, choices, may_flip, pace)
 
   if pace.speeds is none {
-    found = route.schedule(choices, may_flip, pace)
+    found = untimed.schedule(choices, may_flip, pace)
     return (
       found.flips.map(sample => Span { low: sample - 1, high: sample }),
       Blocked { samples: found.blocked },
@@ -268,10 +271,10 @@ fn plan_with_flips(
 ) -> Plan {
   proved require is_pace_of(pace, track, gimbal)
     and are_choices(choices, limits, track, gimbal)
-    and route.are_usable(choices)
+    and are_usable(choices)
   proved require route.are_flips(spans, track.size, pace)
   proved require if gimbal.timing is none {
-    route.runs_through(choices, route.ends(spans), track.size, pace)
+    runs.runs_through(choices, route.ends(spans), track.size, pace)
   }
 
   claim follows(result, track, gimbal)
@@ -390,7 +393,7 @@ fn choices_for(
   }
 
   claim if succeeds {
-    are_choices(result, limits, track, gimbal) and route.are_usable(result)
+    are_choices(result, limits, track, gimbal) and are_usable(result)
   }
 
   claim if fails error {
@@ -418,7 +421,7 @@ fn choices_for(
 
   var choices = List<PoseSet>()
   for at in 0..track.size {
-    invariant choices.size == at and route.are_usable(choices)
+    invariant choices.size == at and are_usable(choices)
     invariant every done, choice in choices { is_choice(choice, done, limits, track, gimbal) }
     invariant every choice in choices { has_lock_of(choice.solutions, gimbal) }
     invariant every done in 1..at {
@@ -446,7 +449,7 @@ fn choice_at(at: Int, track: [Sample], gimbal: Gimbal, limits: Limits) -> PoseSe
   proved require has_usable_start(gimbal) and every travel in gimbal.travel { is_usable(travel) }
   claim if succeeds {
     is_choice(result, at, limits, track, gimbal)
-      and route.has_a_pose(result)
+      and has_a_pose(result)
       and has_lock_of(result.solutions, gimbal)
   }
 
@@ -490,7 +493,7 @@ fn conflicts_at(
     and windows.are_sorted_and_apart(merged)
   proved require choices.size == track.size
   proved require every sample in blocked.samples { can_block(sample, track, gimbal, merged) }
-  proved require route.are_ascending(blocked.samples)
+  proved require runs.are_ascending(blocked.samples)
   claim names_windows(result, track, gimbal, merged)
   claim every sample in blocked.samples {
     lists_all_that_see(result, sample, track, gimbal, merged)

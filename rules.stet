@@ -351,7 +351,7 @@ spec fn is_smooth(made: Plan, sample: Int, track: [Sample], gimbal: Gimbal) -> B
 spec fn has_fewest_flips(made: Plan, track: [Sample], gimbal: Gimbal, recording: [Window]) -> Bool {
   every other: Plan {
     if keeps_rules(other, track, gimbal, recording) {
-      route.are_no_worse(flipped_samples(made), flipped_samples(other))
+      untimed.are_no_worse(flipped_samples(made), flipped_samples(other))
     }
   }
 }

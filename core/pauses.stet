@@ -4,7 +4,8 @@
 import ./angles { Point, are_near }
 import ./pace { Pace, longest_flip_ms, longest_reach }
 import ./poses { PoseSet }
-import ./route
+import ./runs
+import ./shot { is_step_to }
 import ./span { Span }
 
 // A pause's first and last sample, and the poses that the gimbal could have as it begins.
@@ -35,7 +36,7 @@ pub fn find(may_flip: [Bool]) -> List<Span> {
 // it goes on from any pose.
 pub fn find_blocked(choices: [PoseSet], may_flip: [Bool], pace: Pace) -> Blocked {
   require may_flip.size == choices.size
-  claim route.are_ascending(result.samples)
+  claim runs.are_ascending(result.samples)
   claim every sample in result.samples {
     0 < sample < choices.size and is_on_track(sample, may_flip)
   }
@@ -124,7 +125,7 @@ pub spec fn Path.gets_through(self, choices: [PoseSet], may_flip: [Bool], pace: 
       if is_on_track(at, may_flip) { choices[at].has(pose) }
     })
     and (every at in 1..choices.size {
-      may_flip[at] or route.is_step_to(choices, at, @poses[at - 1], @poses[at], pace)
+      may_flip[at] or is_step_to(choices, at, @poses[at - 1], @poses[at], pace)
     })
     and every to, b in @poses {
       every from in 0..to {

@@ -1,5 +1,4 @@
-// Chooses one pose for each sample, with as few flips as possible. A schedule knows a flip by the
-// sample that it arrives at. Flips that have to keep to the speeds are scheduled in timed.stet.
+// Chooses one pose for each sample, once the flips are scheduled.
 
 part proofs/route
 
@@ -9,15 +8,14 @@ import ./guide { Guide }
 import ./pace { Pace, Reach, are_in_reach, is_reach }
 import ./pauses { are_in_order }
 import ./poses { Limits, PoseSet, are_tighter }
+import ./runs { is_alive, runs_through, runs_through_same, starts_alive, stays_alive }
+import ./shot { are_alike, are_usable, has_a_pose, is_endless, is_step_to }
 import ./solutions { Solutions, is_step }
 import ./span { Span }
 import ./stays
 import ./steady
 
 const home: Pose = [0, 0, 0]
-
-// `blocked` has the samples that can only be reached by a flip that isn't allowed.
-pub data Schedule { flips: List<Int>, blocked: List<Int> }
 
 // How the gimbal gets to a sample. A flip has the sample that it starts from.
 pub type Arrival = step | flip(Int) | mid_flip
@@ -28,101 +26,6 @@ fn choice_for(sample: Int, solutions: Solutions, limits: Limits, start: Pose?) -
 
   if sample == 0 and start is some(pose) { return PoseSet.parked(solutions, pose, limits) }
   PoseSet.within(solutions, limits)
-}
-
-// Follows all the possible poses until none is left, and then goes back to the last chance to flip.
-// A flip may end on any pose, so no earlier one could have got further. Each sample is visited at
-// most twice.
-pub fn schedule(choices: [PoseSet], may_flip: [Bool], pace: Pace) -> Schedule {
-  proved require pace.times.size == choices.size and are_usable(choices)
-  require may_flip.size == choices.size
-  claim if result.blocked.is_empty() { runs_through(choices, result.flips, choices.size, pace) }
-  claim every flip in result.flips { 0 < flip < choices.size and may_flip[flip] }
-  claim every sample in result.blocked { 0 < sample < choices.size and not may_flip[sample] }
-  claim are_ascending(result.flips) and are_ascending(result.blocked)
-  claim every other: Route {
-    if other.fits(choices, pace) { beats(result.flips, result.blocked, other, may_flip) }
-  }
-
-  var flips = List<Int>(), blocked = List<Int>()
-  var start = 0
-  while start < choices.size {
-    invariant (every flip in flips { flip <= start })
-      and every sample in blocked { sample <= start }
-    invariant if blocked.is_empty() {
-      (start == 0 or flips.has(start)) and runs_through(choices, flips, start, pace)
-    }
-
-    end = run_end(choices, start, pace)
-    if end == choices.size { break }
-    if may_flip[start + 1..=end].find_last_where(allowed => allowed) is some(offset) {
-      start += 1 + offset
-      flips.push(start)
-    } else {
-      // The search carries on, so that one report can name every window that's in trouble.
-      prove every other: Route {
-        if other.fits(choices, pace) { is_caught(other.flips, end, may_flip) }
-      }
-
-      start = end
-      blocked.push(end)
-    }
-  }
-
-  Schedule { flips, blocked }
-}
-
-// Returns the first sample that can't be reached from `start` without a flip, or the number of
-// samples if all can be.
-pub fn run_end(choices: [PoseSet], start: Int, pace: Pace) -> Int {
-  proved require pace.times.size == choices.size and are_usable(choices)
-  claim start < result <= choices.size
-  claim every at in start..result { is_run(choices, start, at, pace) }
-  claim every other: Route {
-    if result < choices.size and other.fits(choices, pace) {
-      flips_between(other.flips, start, result)
-    }
-  }
-
-  var reach = choices[start]
-  prove every pose: Point {
-    if reach.has(pose) { can_reach(choices, start, start, pose, pace) }
-  } by {
-    reach_start(choices, start, pose, pace)
-  }
-
-  for at in start + 1..choices.size {
-    invariant every pose: Point {
-      if reach.has(pose) { can_reach(choices, start, at - 1, pose, pace) }
-    }
-
-    invariant identical(reach.solutions, choices[at - 1].solutions)
-    invariant every other: Route {
-      if other.fits(choices, pace) {
-        flips_between(other.flips, start, at - 1) or reach.has(other.poses[at - 1])
-      }
-    }
-
-    prove every from: Point {
-      every to: Point {
-        if reach.has(from) and is_step_to(choices, at, from, to, pace) and choices[at].has(to) {
-          can_reach(choices, start, at, to, pace)
-        }
-      }
-    } by {
-      reach_next(choices, start, at, from, to, pace)
-    }
-
-    reach = choices[at].near(reach, pace.steps(at))
-
-    prove every pose: Point {
-      if reach.has(pose) { can_reach(choices, start, at, pose, pace) }
-    }
-
-    if reach.is_empty() { return at }
-  }
-
-  choices.size
 }
 
 // Returns a pose for each sample, given the first and last sample of each flip in a schedule that
@@ -384,18 +287,6 @@ fn land(
   steady.enter(to.in_reach(from.only(pose), needed), wishes, pose)
 }
 
-// Whether the gimbal can go from `a` to `b` without a flip, as it arrives at this sample.
-pub spec fn is_step_to(choices: [PoseSet], sample: Int, a: Point, b: Point, pace: Pace) -> Bool {
-  0 < sample < choices.size
-    and is_step(
-      choices[sample - 1].solutions,
-      a,
-      choices[sample].solutions,
-      b,
-      pace.steps_to(sample),
-    )
-}
-
 // The route has one of each sample's poses, but for those in the middle of a flip. Every move
 // outside the flips is a step, and with timing, each flip keeps to the speeds.
 pub spec fn is_way_through(route: [Pose], choices: [PoseSet], flips: [Span], pace: Pace) -> Bool {
@@ -436,80 +327,6 @@ pub spec fn is_whole(choice: PoseSet, sample: Int, limits: Limits, start: Pose?)
   } else {
     choice.is_all_within(limits)
   }
-}
-
-// They're for the same samples, whichever of those samples' poses they have.
-pub spec fn are_alike(choices: [PoseSet], others: [PoseSet]) -> Bool {
-  choices.size == others.size
-    and every at, choice in choices { identical(choice.solutions, others[at].solutions) }
-}
-
-// Any way through the samples, and not only the one that's chosen.
-pub spec data Route { poses: List<Point>, flips: List<Int> }
-
-// The route has one of each sample's poses, and every move that isn't one of its flips is a step.
-pub spec fn Route.fits(self, choices: [PoseSet], pace: Pace) -> Bool {
-  @poses.size == choices.size
-    and are_ascending(@flips)
-    and (every at, pose in @poses { choices[at].has(pose) })
-    and every at in 1..choices.size {
-      @flips.has(at) or is_step_to(choices, at, @poses[at - 1], @poses[at], pace)
-    }
-}
-
-pub spec fn are_ascending(samples: [Int]) -> Bool {
-  every i in 0..samples.size {
-    every j in 0..i { samples[j] < samples[i] }
-  }
-}
-
-pub spec fn are_allowed(flips: [Int], may_flip: [Bool]) -> Bool {
-  every flip in flips { 0 < flip < may_flip.size and may_flip[flip] }
-}
-
-// `other` has at least as many flips, and each comes no later than its counterpart here.
-pub spec fn are_no_worse(flips: [Int], other: [Int]) -> Bool {
-  flips.size <= other.size and every i, flip in flips { other[i] <= flip }
-}
-
-// One of the flips is among the moves that lead up to this sample with no chance to flip.
-pub spec fn is_caught(flips: [Int], sample: Int, may_flip: [Bool]) -> Bool {
-  sample < may_flip.size and any flip in flips {
-    0 < flip <= sample and every at in flip..=sample { not may_flip[at] }
-  }
-}
-
-// The other route is caught wherever this schedule is blocked. If it's never caught, it has no
-// fewer flips, and no later ones.
-pub spec fn beats(flips: [Int], blocked: [Int], other: Route, may_flip: [Bool]) -> Bool {
-  (every sample in blocked { is_caught(other.flips, sample, may_flip) })
-    and if are_allowed(other.flips, may_flip) { are_no_worse(flips, other.flips) }
-}
-
-// Every sample has a pose, and they're all for one axis order, whose locks are half a turn apart.
-pub spec fn are_usable(choices: [PoseSet]) -> Bool {
-  (every choice in choices { has_a_pose(choice) }) and every at in 1..choices.size {
-    solutions.share_locks(choices[at - 1].solutions, choices[at].solutions)
-  }
-}
-
-pub spec fn has_a_pose(choice: PoseSet) -> Bool {
-  any pose: Point { choice.has(pose) }
-}
-
-// Up to `end`, steps can get to each sample from the last flip before it, or else from the start.
-pub spec fn runs_through(choices: [PoseSet], flips: [Int], end: Int, pace: Pace) -> Bool {
-  every start in 0..end {
-    every at in start..end {
-      if (start == 0 or flips.has(start)) and not flips_between(flips, start, at) {
-        is_run(choices, start, at, pace)
-      }
-    }
-  }
-}
-
-pub spec fn is_endless(choices: [PoseSet], axis: Int) -> Bool {
-  every choice in choices { choice.is_endless(axis) }
 }
 
 // The poses are endless on each axis that the gimbal is.

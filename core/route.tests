@@ -1,8 +1,5 @@
-import ./helpers { between, degrees, poses_for }
-
-fn pace_for(samples: Size, speeds: [Int; 3]? = none) -> Pace {
-  Pace(30 * angles.degree, speeds, List.filled_by(samples, at => at))
-}
+import ./helpers { between, degrees, pace_for, pan_past_the_limit, poses_for }
+import ./untimed { Schedule, schedule }
 
 fn route_through(take choices: List<PoseSet>, flips: [Int]) -> List<Pose> {
   spans = flips.map(flip => Span { low: flip - 1, high: flip })
@@ -10,24 +7,9 @@ fn route_through(take choices: List<PoseSet>, flips: [Int]) -> List<Pose> {
     else panic("there's no way through")
 }
 
-// The pan can't get past 180 degrees, which it reaches at the third sample.
-fn pan_past_the_limit() -> List<PoseSet> {
-  limits = [between(-180, 180), between(-90, 90), between(-45, 45)]
-  [120, 150, 180, 210, 240].map(yaw => poses_for(yaw, 0, 0, limits))
-}
-
-test "a flip comes when it's needed, or at the last chance before that" {
-  choices = pan_past_the_limit()
-  expect schedule(choices, [true; 5], pace_for(5)) == Schedule { flips: [3], blocked: [] }
-  expect schedule(choices, [true, true, true, false, false], pace_for(5))
-    == Schedule { flips: [2], blocked: [] }
-  expect route_through(choices, [2]).map(pose => pose[0] / angles.degree)
+test "the route flips where the schedule says, even if that's before it has to" {
+  expect route_through(pan_past_the_limit(), [2]).map(pose => pose[0] / angles.degree)
     == [120, 150, -180, -150, -120]
-}
-
-test "a flip that comes too early to help leaves the sample blocked" {
-  expect schedule(pan_past_the_limit(), [true, true, false, false, true], pace_for(5)).blocked
-    == [3]
 }
 
 test "the route starts wound back if that saves a flip" {

@@ -5,6 +5,7 @@ import ./angles { Pose, Steps }
 import ./pace { Pace }
 import ./poses { PoseSet }
 import ./route { Arrival }
+import ./shot { is_endless }
 import ./solutions { Solutions }
 
 // Returns each sample's poses from which the gimbal can follow the track exactly, with its third
@@ -69,7 +70,7 @@ pub fn enter(poses: PoseSet, wishes: [PoseSet], from: Pose) -> Pose? {
   claim (result is none) == poses.is_empty()
   claim if result is some(pose) {
     poses.has(angles.point(pose)) and every axis in 0..3 {
-      if poses.is_endless(axis) and route.is_endless(wishes, axis) {
+      if poses.is_endless(axis) and is_endless(wishes, axis) {
         (pose[axis] - from[axis]).abs() <= angles.half_turn
       }
     }
@@ -79,7 +80,7 @@ pub fn enter(poses: PoseSet, wishes: [PoseSet], from: Pose) -> Pose? {
   for wish in wishes {
     invariant best.is_part_of(poses) and best.is_empty() == poses.is_empty()
     invariant every axis in 0..3 {
-      if poses.is_endless(axis) and route.is_endless(wishes, axis) { best.is_endless(axis) }
+      if poses.is_endless(axis) and is_endless(wishes, axis) { best.is_endless(axis) }
     }
 
     both = best.among(wish)

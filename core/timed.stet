@@ -8,7 +8,8 @@ import ./legs
 import ./pace { Pace }
 import ./pauses { are_in_order, is_free, walk }
 import ./poses { PoseSet }
-import ./route
+import ./runs
+import ./shot { are_usable }
 import ./span { Span }
 
 // The poses of one sample that can get to the end of the track with no more than this many flips.
@@ -21,9 +22,9 @@ data End { sample: Int, poses: PoseSet }
 // Returns the fewest flips that get through the track, or none if nothing does. Each in turn starts
 // as late as it can, and then ends as early as it can.
 pub fn schedule(choices: [PoseSet], may_flip: [Bool], pace: Pace) -> List<Span>? {
-  proved require pace.times.size == choices.size and route.are_usable(choices)
+  proved require pace.times.size == choices.size and are_usable(choices)
   require may_flip.size == choices.size
-  claim every other: route.Route {
+  claim every other: runs.Route {
     if other.fits(choices, pace) and other.flips.is_empty() {
       result is some(flips) and flips.is_empty()
     }
@@ -34,7 +35,7 @@ pub fn schedule(choices: [PoseSet], may_flip: [Bool], pace: Pace) -> List<Span>?
   }
 
   var flips = List<Span>()
-  if choices.is_empty() or route.run_end(choices, 0, pace) == choices.size { return flips }
+  if choices.is_empty() or runs.run_end(choices, 0, pace) == choices.size { return flips }
   all_pauses = pauses.find(may_flip)
   (fewest, ahead) = try count_flips(all_pauses, choices, pace)
 

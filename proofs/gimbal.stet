@@ -63,7 +63,7 @@ proof fn has_pose_in_reach(
   require has_usable_start(gimbal), every travel in gimbal.travel { is_usable(travel) }
   require identical(gimbal.solutions_for(track[0]), some(own.solutions)),
     own.is_all_within(limits),
-    route.has_a_pose(own)
+    has_a_pose(own)
   claim not is_out_of_reach(0, track, gimbal)
 
   prove every pose: Point {
@@ -109,8 +109,8 @@ spec fn can_block(sample: Int, track: [Sample], gimbal: Gimbal, recording: [Wind
         and (sample == track.size - 1 or is_recorded(sample + 1, track, gimbal, recording))))
 }
 
-spec fn route_of(made: Plan) -> route.Route {
-  route.Route { poses: made.angles.map(pose => exact(pose)), flips: flipped_samples(made) }
+spec fn route_of(made: Plan) -> runs.Route {
+  runs.Route { poses: made.angles.map(pose => exact(pose)), flips: flipped_samples(made) }
 }
 
 proof fn plan_fits(
@@ -135,9 +135,9 @@ spec fn beats_all(
   may_flip: [Bool],
   pace: Pace,
 ) -> Bool {
-  (every other: route.Route {
+  (every other: runs.Route {
     if other.fits(choices, pace) and (pace.speeds is none or other.flips.is_empty()) {
-      route.beats(route.ends(flips), blocked, other, may_flip)
+      untimed.beats(route.ends(flips), blocked, other, may_flip)
     }
   })
     and every other: pauses.Path {
@@ -161,7 +161,7 @@ spec fn is_beaten(
     and if keeps_rules(other, track, gimbal, recording) {
       blocked.is_empty()
         and if gimbal.timing is none or other.flips.is_empty() {
-          route.are_no_worse(flips, flipped_samples(other))
+          untimed.are_no_worse(flips, flipped_samples(other))
         }
     }
 }
@@ -189,7 +189,7 @@ proof fn beats_plan(
 
   if gimbal.timing is none or other.flips.is_empty() {
     plan_fits(other, choices, limits, pace, track, gimbal)
-    prove route.beats(route.ends(flips), blocked, route_of(other), may_flip)
+    prove untimed.beats(route.ends(flips), blocked, route_of(other), may_flip)
   } else if keeps_rules(other, track, gimbal, recording) {
     plan_gets_through(other, choices, limits, pace, may_flip, track, gimbal, recording)
   }
