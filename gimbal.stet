@@ -7,6 +7,7 @@ part inputs, errors, rules, proofs/gimbal, proofs/timing
 
 import extra/space
 import ./core/angles { Point, Pose, Steps, point }
+import ./core/course
 import ./core/moves
 import ./core/pace { Pace, are_in_time, top_move }
 import ./core/pauses { Blocked, is_free, is_on_track }
@@ -194,7 +195,7 @@ pub fn plan(track: [Sample], gimbal: Gimbal, recording: [Window]) -> Plan fails 
   (flips, blocked) = schedule(choices, may_flip, pace)
   prove every other: Plan {
     if follows(other, track, gimbal) {
-      is_beaten(other, route.ends(flips), blocked.samples, track, gimbal, recording)
+      is_beaten(other, course.ends(flips), blocked.samples, track, gimbal, recording)
     }
   } by {
     beats_plan(
@@ -231,7 +232,7 @@ pub fn plan(track: [Sample], gimbal: Gimbal, recording: [Window]) -> Plan fails 
 // Returns each flip's first and last sample, and the samples that the gimbal can't get to.
 fn schedule(choices: [PoseSet], may_flip: [Bool], pace: Pace) -> (List<Span>, Blocked) {
   proved require pace.times.size == choices.size == may_flip.size and are_usable(choices)
-  claim route.are_flips(result.0, choices.size, pace)
+  claim course.are_flips(result.0, choices.size, pace)
   claim every flip in result.0 { is_free(flip, may_flip) }
   claim runs.are_ascending(result.1.samples) and every sample in result.1.samples {
     0 < sample < choices.size
@@ -240,7 +241,7 @@ fn schedule(choices: [PoseSet], may_flip: [Bool], pace: Pace) -> (List<Span>, Bl
   }
 
   claim if pace.speeds is none and result.1.samples.is_empty() {
-    runs.runs_through(choices, route.ends(result.0), choices.size, pace)
+    runs.runs_through(choices, course.ends(result.0), choices.size, pace)
   }
 
   claim beats_all(result.0, result.1.samples, choices, may_flip, pace)
@@ -272,16 +273,16 @@ fn plan_with_flips(
   proved require is_pace_of(pace, track, gimbal)
     and are_choices(choices, limits, track, gimbal)
     and are_usable(choices)
-  proved require route.are_flips(spans, track.size, pace)
+  proved require course.are_flips(spans, track.size, pace)
   proved require if gimbal.timing is none {
-    runs.runs_through(choices, route.ends(spans), track.size, pace)
+    runs.runs_through(choices, course.ends(spans), track.size, pace)
   }
 
   claim follows(result, track, gimbal)
     and keeps_to_step(result, gimbal)
     and hides_no_flip_at_lock(result, track, gimbal)
     and are_over(result.flips, spans)
-    and flipped_samples(result) == route.ends(spans)
+    and flipped_samples(result) == course.ends(spans)
   claim every flip in result.flips {
     spans_moves(flip, track) and has_its_kind(flip, result, track, gimbal)
   }
@@ -305,7 +306,7 @@ fn plan_with_flips(
     own_first,
   )
   prove every at, pose in path {
-    if not route.is_mid_flip(spans, at) { is_nearly_within_limits(in_degrees(pose), gimbal) }
+    if not course.is_mid_flip(spans, at) { is_nearly_within_limits(in_degrees(pose), gimbal) }
   }
 
   flips = spans.map(span => {
@@ -325,11 +326,11 @@ fn plan_with_flips(
   })
 
   made = Plan { angles: path.map(pose => in_degrees(pose)), flips }
-  prove flipped_samples(made) == route.ends(spans)
+  prove flipped_samples(made) == course.ends(spans)
   prove are_over(made.flips, spans)
   prove every at in 0..track.size {
-    is_mid_flip(made.flips, at) == route.is_mid_flip(spans, at)
-      and is_flipping(made.flips, at) == route.is_flipping(spans, at)
+    is_mid_flip(made.flips, at) == course.is_mid_flip(spans, at)
+      and is_flipping(made.flips, at) == course.is_flipping(spans, at)
   }
 
   prove every at, pose in made.angles {

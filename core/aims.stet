@@ -1,10 +1,8 @@
 // Goes backward through the track, to learn where the gimbal has to be to go through the lock
 // later.
 
-import ./angles { quarter_turn }
-import ./pace { Pace, longest_reach }
+import ./course { Course }
 import ./poses { PoseSet }
-import ./route { Arrival, is_endless_like }
 import ./stays { Stay }
 
 pub data Aims {
@@ -15,9 +13,6 @@ pub data Aims {
   passable: Map<Int, Int> = Map(),
 }
 
-// What the search has settled. `choices` has no dead ends.
-pub data Course { choices: [PoseSet], arrivals: [Arrival], pace: read Pace }
-
 // How well the gimbal follows the track through a stay, from best to worst.
 type Fit =
   | close       // It begins near the track's own angles, and is always on their side of the lock.
@@ -26,14 +21,14 @@ type Fit =
 
 // If the gimbal can't go through in every stay, an earlier one comes before a later one.
 pub fn find(all_stays: [Stay], course: Course) -> Aims {
-  claim result.suit(course.choices)
+  claim result.suit(course)
 
   var aims = Aims {}
   for i, stay in reverse all_stays {
     before = if i == 0 { 0 } else { all_stays[i - 1].samples.high }
     ahead: List<PoseSet> = if aims.poses.get(stay.samples.high) is some(aim) { [aim] } else { [] }
     if stay.goes_through()
-        and aims.go_through(stay, ahead + [course.choices[stay.samples.high]], before, course) {
+        and aims.go_through(stay, ahead + [course.poses(stay.samples.high)], before, course) {
       aims.passable[stay.samples.low] = i
     } else if ahead is [goal] {
       aims.pass_by(stay, goal, before, course)
@@ -46,14 +41,13 @@ pub fn find(all_stays: [Stay], course: Course) -> Aims {
 // Adds the aims from the sample `before` up to this stay, for the best way through it to one of the
 // `goals`. Returns whether there's any.
 fn Aims.go_through(edit self, stay: Stay, goals: [PoseSet], before: Int, course: Course) -> Bool {
-  proved require @suit(course.choices)
-    and every goal in goals { is_endless_like(goal, course.choices) }
-  claim @suit(course.choices)
+  proved require @suit(course) and every goal in goals { course.keeps_endless(goal) }
+  claim @suit(course)
 
   for fit in Fit.all {
     for goal in goals {
-      var entries = course.entries(stay, goal, false, fit)
-      _ = entries.add_all(course.entries(stay, goal, true, fit))
+      var entries = entries_to(goal, stay, false, fit, course)
+      _ = entries.add_all(entries_to(goal, stay, true, fit, course))
       if @lead_in(entries, stay.samples.low, before, course) { return true }
     }
   }
@@ -63,81 +57,49 @@ fn Aims.go_through(edit self, stay: Stay, goals: [PoseSet], before: Int, course:
 
 // Adds the same for a stay in which the gimbal needn't go through, on the way to one where it does.
 fn Aims.pass_by(edit self, stay: Stay, goal: PoseSet, before: Int, course: Course) {
-  proved require @suit(course.choices) and is_endless_like(goal, course.choices)
-  claim @suit(course.choices)
+  proved require @suit(course) and course.keeps_endless(goal)
+  claim @suit(course)
 
   (low, high) = (stay.samples.low, stay.samples.high)
-  var entries = copy goal
-  for at in reverse low..high { entries = course.step_back(entries, at) }
-  if @lead_in(course.in_line(entries, low, goal, high), low, before, course) { return }
+  entries = course.leading_to(goal, high, low)
+  if @lead_in(stays.in_line(entries, low, goal, high, course), low, before, course) { return }
   _ = @lead_in(entries, low, before, course)
 }
 
 // Walks these poses back from one sample to an earlier one, and notes the aims on the way. Returns
 // whether anything leads to them.
 fn Aims.lead_in(edit self, take goal: PoseSet, from: Int, to: Int, course: Course) -> Bool {
-  proved require @suit(course.choices) and is_endless_like(goal, course.choices)
-  claim @suit(course.choices)
+  proved require @suit(course) and course.keeps_endless(goal)
+  claim @suit(course)
 
-  var at = from, left = goal
-  while not left.is_empty() {
-    invariant @suit(course.choices) and is_endless_like(left, course.choices)
-
-    if left.covers(course.choices[at]) {
+  leading = course.walk_back(goal, from, to, (at, poses) => {
+    is_every_pose = poses.covers(course.poses(at))
+    if is_every_pose {
       _ = @poses.swap_remove(at)
-      return true
+    } else if at == to or course.arrivals[at] is :flip(_) {
+      @poses[at] = poses
     }
 
-    if at == to or course.arrivals[at] is :flip(_) { @poses[at] = left }
-    if at == to { return true }
-    if course.arrivals[at] is :flip(start) {
-      if course.pace.speeds is none { return true }  // Such a flip may start from any pose.
-      left = course.choices[start].in_reach(left, course.pace.reach(start, at))
-      at = start
-    } else {
-      at -= 1
-      left = course.step_back(left, at)
-    }
-  }
+    is_every_pose
+  })
 
-  false
+  not leading.is_empty()
 }
 
 // Returns the poses that can begin a stay and go through it to `goal`, in one of its two solutions.
-fn Course.entries(self, stay: Stay, goal: PoseSet, is_mirrored: Bool, fit: Fit) -> PoseSet {
-  claim if is_endless_like(goal, @choices) { is_endless_like(result, @choices) }
+fn entries_to(goal: PoseSet, stay: Stay, is_mirrored: Bool, fit: Fit, course: Course) -> PoseSet {
+  claim if course.keeps_endless(goal) { course.keeps_endless(result) }
 
   (low, high) = (stay.samples.low, stay.samples.high)
   exits = stay.on_side(goal, high, is_mirrored)
-  var wanted = stay.entering(@choices[low], is_mirrored, fit is :close)
-  if fit is not :roundabout { wanted = @in_line(wanted, low, exits, high) }
+  var wanted = stay.entering(course.poses(low), is_mirrored, fit is :close)
+  if fit is not :roundabout { wanted = stays.in_line(wanted, low, exits, high, course) }
   if wanted.is_empty() { return wanted }  // That saves a walk, and a stay may last an hour.
 
-  var left = exits
-  for at in reverse low..high {
-    left = if fit is :close {
-      stay.on_side(@choices[at], at, is_mirrored).near(left, @pace.steps(at + 1))
-    } else {
-      @step_back(left, at)
-    }
-  }
-
-  wanted.among(left)
+  if fit is not :close { return wanted.among(course.leading_to(exits, high, low)) }
+  wanted.among(course.walk_back(exits, high, low, (_, _) => false, stay.sides(is_mirrored, course)))
 }
 
-// Returns this sample's poses from which a step leads to one of the next sample's that are `ahead`.
-pub fn Course.step_back(self, ahead: PoseSet, sample: Int) -> PoseSet {
-  if ahead == @choices[sample + 1] { return @choices[sample] }
-  @choices[sample].near(ahead, @pace.steps(sample + 1))
-}
-
-// Returns the `poses` of one sample that are in line with some of the `others`, in the same stay.
-// Once the first axis has taken the spin, neither outer axis has over a quarter of a turn to go.
-pub fn Course.in_line(self, poses: PoseSet, at: Int, others: PoseSet, other_at: Int) -> PoseSet {
-  spun = others.shifted([stays.spin(other_at, at, @choices), 0, 0])
-  poses.in_reach(spun, [quarter_turn, longest_reach, quarter_turn])
-}
-
-pub spec fn Aims.suit(self, choices: [PoseSet]) -> Bool {
-  every _, aim in @poses { is_endless_like(aim, choices) }
+pub spec fn Aims.suit(self, course: Course) -> Bool {
+  every _, aim in @poses { course.keeps_endless(aim) }
 }

@@ -1,50 +1,51 @@
 // Takes the middle axis through the lock wherever the track goes through. Once the gimbal has
 // drifted within the lock tolerance, turning back is as little movement as going on.
 
-import ./aims { Aims, Course }
+import ./aims { Aims }
 import ./angles { Pose }
+import ./course { Course }
 import ./poses { PoseSet }
-import ./route { is_endless_like }
 import ./stays { Stay }
 
-// How the gimbal is to get to the end of a stay. `left` has the poses that lead there, as
-// `walk_back` returns them. It only has a solution if it goes through the lock with the track.
+// How the gimbal is to get to the end of a stay. `left` has the poses that lead there, for each
+// sample from the end back to where any will do. It only has a solution if it goes through the lock
+// with the track.
 data Way { is_mirrored: Bool?, left: List<PoseSet> }
 
 // `way` is for the stay numbered `current`, and is none if any step will do there.
 pub type Guide { stays: List<Stay>, aims: Aims, current: Int? = none, way: Way? = none }
 
 pub fn Guide.new(take stays: List<Stay>, course: Course) -> Guide {
-  claim result.suits(course.choices)
+  claim result.suits(course)
 
   Guide { aims: aims.find(stays, course), stays }
 }
 
 // Returns sets of poses for the plan to begin with, or for a flip to end on, as it goes on from the
 // end of `path`. The one that matters most comes first.
-pub fn Guide.wishes(self, path: [Pose], choices: [PoseSet]) -> List<PoseSet> {
-  proved require @suits(choices)
-  claim every wish in result { is_endless_like(wish, choices) }
+pub fn Guide.wishes(self, path: [Pose], course: Course) -> List<PoseSet> {
+  proved require @suits(course)
+  claim every wish in result { course.keeps_endless(wish) }
 
   at = path.size
   var wishes = List<PoseSet>()
 
   // If the tolerance plays no part, the plan begins near zero.
-  if at == 0 and not choices.any(choice => choice.solutions.can_drift()) { return wishes }
+  if at == 0 and not course.can_drift() { return wishes }
   if @aims.poses.get(at) is some(aim) { wishes.push(aim) }
   if @aims.passable.get(at) is some(index) {
     // A flip within a series keeps the solution, or the middle axis wouldn't have gone through.
     entry = @stays[@stays[index].first_of_series]
     if entry.samples.low < at {
-      is_mirrored = entry.is_mirrored_in(path, choices)
-      wishes.push(@stays[index].entering(choices[at], is_mirrored, is_close: true))
+      is_mirrored = entry.is_mirrored_in(path, course)
+      wishes.push(@stays[index].entering(course.poses(at), is_mirrored, is_close: true))
     }
   } else if wishes.is_empty() {
     return wishes
   }
 
   // From the track's own angles, the outer axes have the least to line up.
-  wishes + [choices[at].exact()]
+  wishes + [course.poses(at).exact()]
 }
 
 // Returns the best of the `steps` that the gimbal can take from the end of `path`. That's all of
@@ -80,38 +81,28 @@ fn find_way(stay: Stay, aim: read PoseSet?, steps: PoseSet, path: [Pose], course
   (at, high) = (path.size, stay.samples.high)
   var goals = List<(PoseSet, Bool?)>()
   if stay.goes_through() {
-    is_mirrored = stay.is_mirrored_in(path, course.choices)
+    is_mirrored = stay.is_mirrored_in(path, course)
     if aim is some(poses) {
-      here = course.choices[at - 1].only(path[at - 1])
-      goals.push((course.in_line(poses, high, here, at - 1), is_mirrored))
+      here = course.poses(at - 1).only(path[at - 1])
+      goals.push((stays.in_line(poses, high, here, at - 1, course), is_mirrored))
     }
 
-    goals.push((course.choices[high], is_mirrored))
+    goals.push((course.poses(high), is_mirrored))
   }
 
   if aim is some(poses) { goals.push((poses, none)) }
   for (goal, is_mirrored) in goals {
     exits = if is_mirrored is some(mirrors) { stay.on_side(goal, high, mirrors) } else { goal }
-    left = walk_back(exits, high, at, course)
-    if not steps.among(left.get(high - at) else course.choices[at]).is_empty() {
-      return Way { is_mirrored, left }
-    }
+    var left = List<PoseSet>()
+    entries = course.walk_back(exits, high, at, (sample, poses) => {
+      left.push(poses)
+      poses == course.poses(sample)
+    })
+
+    if not steps.among(entries).is_empty() { return Way { is_mirrored, left } }
   }
 
   none
 }
 
-// Returns the poses from which steps lead to `goal`, for each sample from `from` back to `to`. It
-// stops short where any pose will do, since every earlier pose leads to one of those.
-fn walk_back(take goal: PoseSet, from: Int, to: Int, course: Course) -> List<PoseSet> {
-  var sets: List<PoseSet> = [goal]
-  for at in reverse to..from {
-    ahead = sets[sets.size - 1]
-    if ahead == course.choices[at + 1] { break }
-    sets.push(course.step_back(ahead, at))
-  }
-
-  sets
-}
-
-pub spec fn Guide.suits(self, choices: [PoseSet]) -> Bool { @aims.suit(choices) }
+pub spec fn Guide.suits(self, course: Course) -> Bool { @aims.suit(course) }

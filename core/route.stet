@@ -2,11 +2,10 @@
 
 part proofs/route
 
-import ./aims { Course }
 import ./angles { Point, Pose, half_turn, point }
+import ./course { Course, are_flips, arrivals_for, ends, is_flipping, is_mid_flip }
 import ./guide { Guide }
 import ./pace { Pace, Reach, are_in_reach, is_reach }
-import ./pauses { are_in_order }
 import ./poses { Limits, PoseSet, are_tighter }
 import ./runs { is_alive, runs_through, runs_through_same, starts_alive, stays_alive }
 import ./shot { are_alike, are_usable, has_a_pose, is_endless, is_step_to }
@@ -16,9 +15,6 @@ import ./stays
 import ./steady
 
 const home: Pose = [0, 0, 0]
-
-// How the gimbal gets to a sample. A flip has the sample that it starts from.
-pub type Arrival = step | flip(Int) | mid_flip
 
 // Returns all the poses that this sample may have. A start takes the place of the first sample's.
 fn choice_for(sample: Int, solutions: Solutions, limits: Limits, start: Pose?) -> PoseSet {
@@ -158,9 +154,9 @@ fn follow(
     }
   }
 
-  lasting = steady.find(choices, arrivals, pace)
   course = Course { choices, arrivals, pace }
-  var lock_guide = Guide(stays.find(own_first, choices, arrivals), course)
+  lasting = steady.find(course)
+  var lock_guide = Guide(stays.find(own_first, course), course)
   var route = List<Pose>(), pose = origin
   for at, choice in choices {
     invariant route.size == at and pose == if at == 0 { origin } else { route[at - 1] }
@@ -193,11 +189,11 @@ fn follow(
     next: Pose? = if arrivals[at] is :mid_flip {
       pose
     } else if arrivals[at] is :flip(start) and pace.speeds is not none {
-      (reach, wishes) = (pace.reach(start, at), lock_guide.wishes(route, choices))
+      (reach, wishes) = (pace.reach(start, at), lock_guide.wishes(route, course))
       land(lasting.get(at) else choice, wishes, choices[start], pose, reach, limits)
         else land(choice, wishes, choices[start], pose, reach, limits)
     } else if at == 0 or arrivals[at] is :flip(_) {
-      wishes = lock_guide.wishes(route, choices)
+      wishes = lock_guide.wishes(route, course)
       steady.enter(lasting.get(at) else choice, wishes, pose)
         else steady.enter(choice, wishes, pose)
     } else {
@@ -235,20 +231,6 @@ fn follow(
   }
 
   route
-}
-
-fn arrivals_for(flips: [Span], samples: Size) -> List<Arrival> {
-  proved require are_in_order(flips) and every flip in flips { 0 <= flip.low < flip.high < samples }
-  claim result.size == samples and every at, arrival in result { is_arrival(arrival, flips, at) }
-  claim every flip in flips { result[flip.high] == :flip(flip.low) }
-
-  var arrivals = List.filled(samples, Arrival.step)
-  for flip in flips {
-    for at in flip.low + 1..flip.high { arrivals[at] = :mid_flip }
-    arrivals[flip.high] = :flip(flip.low)
-  }
-
-  arrivals
 }
 
 // Returns one of the poses `to` that a flip can reach from `pose`, which is one of `from`. It's
@@ -302,37 +284,12 @@ pub spec fn is_way_through(route: [Pose], choices: [PoseSet], flips: [Span], pac
     }
 }
 
-// They're in order, and only take more than one move if there's timing.
-pub spec fn are_flips(flips: [Span], samples: Int, pace: Pace) -> Bool {
-  are_in_order(flips) and every flip in flips {
-    0 <= flip.low < flip.high < samples and (pace.speeds is not none or flip.high == flip.low + 1)
-  }
-}
-
-pub spec fn ends(flips: [Span]) -> [Int] { flips.map(flip => flip.high) }
-
-// The move to this sample is part of a flip.
-pub spec fn is_flipping(flips: [Span], sample: Int) -> Bool {
-  any flip in flips { flip.low < sample <= flip.high }
-}
-
-pub spec fn is_mid_flip(flips: [Span], sample: Int) -> Bool {
-  any flip in flips { flip.low < sample < flip.high }
-}
-
 // This is the set that `choice_for` gives.
 pub spec fn is_whole(choice: PoseSet, sample: Int, limits: Limits, start: Pose?) -> Bool {
   if sample == 0 and start is some(pose) {
     choice.is_parked(pose, limits)
   } else {
     choice.is_all_within(limits)
-  }
-}
-
-// The poses are endless on each axis that the gimbal is.
-pub spec fn is_endless_like(poses: PoseSet, choices: [PoseSet]) -> Bool {
-  every axis in 0..3 {
-    if is_endless(choices, axis) { poses.is_endless(axis) }
   }
 }
 

@@ -1,8 +1,9 @@
 // Finds the gimbal's stays at lock, and the track's own angles in those where it goes through.
 
 import ./angles { Pose, degree, half_turn, quarter_turn, separation, turn }
+import ./course { Arrival, Course }
+import ./pace { longest_reach }
 import ./poses { PoseSet }
-import ./route { Arrival }
 import ./solutions { Solutions }
 import ./span { Span }
 
@@ -26,16 +27,16 @@ pub fn Stay.goes_through(self) -> Bool { not @own.is_empty() }
 
 // Returns the stays in order of time.
 // `first` is for the track's own first sample, since a start takes its place in `choices`.
-pub fn find(first: Solutions?, choices: [PoseSet], arrivals: [Arrival]) -> List<Stay> {
+pub fn find(first: Solutions?, course: Course) -> List<Stay> {
   var stays = List<Stay>(), before = 0
-  for at in 0..choices.size {
-    after = min(at + 1, choices.size - 1)
-    if not solutions_at(at, first, choices).is_locked {
+  for at in 0..course.size() {
+    after = min(at + 1, course.size() - 1)
+    if not solutions_at(at, first, course).is_locked {
       before = at
-    } else if after == at or not choices[after].solutions.is_locked {
+    } else if after == at or not course.poses(after).solutions.is_locked {
       series = Span { low: before, high: after }
-      (angles_through, first_of_series) = (way_through(series, first, choices), stays.size)
-      for samples in cut_at_flips(series, arrivals) {
+      (angles_through, first_of_series) = (way_through(series, first, course), stays.size)
+      for samples in cut_at_flips(series, course.arrivals) {
         own: List<Pose> = if angles_through is some(all) {
           all[samples.low - before..=samples.high - before]
         } else {
@@ -50,14 +51,14 @@ pub fn find(first: Solutions?, choices: [PoseSet], arrivals: [Arrival]) -> List<
   stays
 }
 
-fn solutions_at(sample: Int, first: Solutions?, choices: [PoseSet]) -> Solutions {
-  if sample == 0 and first is some(own) { own } else { choices[sample].solutions }
+fn solutions_at(sample: Int, first: Solutions?, course: Course) -> Solutions {
+  if sample == 0 and first is some(own) { own } else { course.poses(sample).solutions }
 }
 
 // Returns the track's own angles for these samples, if it goes through the lock between their ends.
-fn way_through(series: Span, first: Solutions?, choices: [PoseSet]) -> List<Pose>? {
+fn way_through(series: Span, first: Solutions?, course: Course) -> List<Pose>? {
   (entry, exit) =
-    (solutions_at(series.low, first, choices), solutions_at(series.high, first, choices))
+    (solutions_at(series.low, first, course), solutions_at(series.high, first, course))
   far_side = exit.mirror(exit.principal)
   if entry.is_on_lock() or exit.is_on_lock() or outer_move(entry.principal, far_side) > most_turn {
     return none
@@ -65,7 +66,7 @@ fn way_through(series: Span, first: Solutions?, choices: [PoseSet]) -> List<Pose
 
   var own = List<Pose>(), pose = entry.principal
   for at in series.low..=series.high {
-    all = solutions_at(at, first, choices)
+    all = solutions_at(at, first, course)
     (near, far) = (all.principal, all.mirror(all.principal))
     pose = if all.is_on_lock() {
       [pose[0], near[1], pose[2]]  // Such a sample has no outer angles of its own.
@@ -83,12 +84,12 @@ fn way_through(series: Span, first: Solutions?, choices: [PoseSet]) -> List<Pose
   // The track has gone around the lock, and not over it. So we cross beside the nearest sample, on
   // the move that turns further around.
   crossing = List.filled_by(own.size - 1, at => at + 1).min_by(at => {
-    clearances = [at - 1, at].map(end => solutions_at(series.low + end, first, choices).clearance())
+    clearances = [at - 1, at].map(end => solutions_at(series.low + end, first, course).clearance())
     (min(clearances[0], clearances[1]), -outer_move(own[at - 1], own[at]))
   }) else panic("the ends are different samples")
 
   for at in crossing..own.size {
-    own[at] = solutions_at(series.low + at, first, choices).mirror(own[at])
+    own[at] = solutions_at(series.low + at, first, course).mirror(own[at])
   }
 
   own
@@ -110,11 +111,18 @@ fn cut_at_flips(series: Span, arrivals: [Arrival]) -> List<Span> {
   parts
 }
 
+// Returns the `poses` of one sample that are in line with some of the `others`, in the same stay.
+// Once the first axis has taken the spin, neither outer axis has over a quarter of a turn to go.
+pub fn in_line(poses: PoseSet, at: Int, others: PoseSet, other_at: Int, course: Course) -> PoseSet {
+  spun = others.shifted([spin(other_at, at, course), 0, 0])
+  poses.in_reach(spun, [quarter_turn, longest_reach, quarter_turn])
+}
+
 // Returns how far the first axis turns from one sample of a stay to another, with the third still.
-pub fn spin(from: Int, to: Int, choices: [PoseSet]) -> Int {
+fn spin(from: Int, to: Int, course: Course) -> Int {
   var total = 0
   for at in min(from, to)..max(from, to) {
-    (here, next) = (choices[at].solutions, choices[at + 1].solutions)
+    (here, next) = (course.poses(at).solutions, course.poses(at + 1).solutions)
     slope = if here.is_locked { here.slope } else { next.slope }
     move = next.principal[0] - here.principal[0] - slope * (next.principal[2] - here.principal[2])
     total += (move + half_turn).floor_mod(turn) - half_turn
@@ -125,8 +133,8 @@ pub fn spin(from: Int, to: Int, choices: [PoseSet]) -> Int {
 
 // Whether the route begins this stay in the other solution from `own`. A gimbal that has drifted
 // may be on the wrong side of the lock, so its third axis comes first.
-pub fn Stay.is_mirrored_in(self, poses: [Pose], choices: [PoseSet]) -> Bool {
-  (pose, all) = (poses[@samples.low], choices[@samples.low].solutions)
+pub fn Stay.is_mirrored_in(self, poses: [Pose], course: Course) -> Bool {
+  (pose, all) = (poses[@samples.low], course.poses(@samples.low).solutions)
   turned = separation(pose[2], @own[0][2])
   if all.is_on_lock() or min(turned, half_turn - turned) <= most_turn {
     return turned > quarter_turn
@@ -150,6 +158,14 @@ pub fn Stay.entering(self, poses: PoseSet, is_mirrored: Bool, is_close: Bool) ->
 // Returns those of a sample's poses that are on the track's side of the lock, in one solution.
 pub fn Stay.on_side(self, poses: PoseSet, sample: Int, is_mirrored: Bool) -> PoseSet {
   poses.on_side(@own_at(sample, poses.solutions, is_mirrored)[1])
+}
+
+// Returns the track's own middle angle at each of the stay's samples, in one solution.
+pub fn Stay.sides(self, is_mirrored: Bool, course: Course) -> List<Int> {
+  List.filled_by(@own.size, offset => {
+    sample = @samples.low + offset
+    @own_at(sample, course.poses(sample).solutions, is_mirrored)[1]
+  })
 }
 
 fn Stay.own_at(self, sample: Int, all: Solutions, is_mirrored: Bool) -> Pose {

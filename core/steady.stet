@@ -2,9 +2,8 @@
 // allows poses that drift off the track, and those are often nearer, but they're a last resort.
 
 import ./angles { Pose, Steps }
-import ./pace { Pace }
+import ./course { Course }
 import ./poses { PoseSet }
-import ./route { Arrival }
 import ./shot { is_endless }
 import ./solutions { Solutions }
 
@@ -12,34 +11,34 @@ import ./solutions { Solutions }
 // axis still except in a flip. They last at least until it's off the lock or flips, and further if
 // any do. A sample off the lock is left out if any of its poses will do, and so is every sample of
 // a track that can't drift.
-pub fn find(choices: [PoseSet], arrivals: [Arrival], pace: Pace) -> Map<Int, PoseSet> {
-  claim every at, poses in result { is_among(poses, choices, at) }
+pub fn find(course: Course) -> Map<Int, PoseSet> {
+  claim every at, poses in result { is_among(poses, course, at) }
 
   var lasting = Map<Int, PoseSet>()
-  if not choices.any(choice => choice.solutions.can_drift()) { return lasting }
-  var next = choices.size - 1
-  var through_lock = choices[next].exact()
+  if not course.can_drift() { return lasting }
+  var next = course.size() - 1
+  var through_lock = course.poses(next).exact()
   if through_lock.solutions.is_locked { lasting[next] = through_lock }
   for at in reverse 0..next {
-    invariant is_among(through_lock, choices, next)
-    invariant every done, poses in lasting { is_among(poses, choices, done) }
+    invariant is_among(through_lock, course, next)
+    invariant every done, poses in lasting { is_among(poses, course, done) }
 
-    if arrivals[at] is :mid_flip { continue }
-    choice = choices[at]
-    is_step = arrivals[next] is :step
+    if course.arrivals[at] is :mid_flip { continue }
+    choice = course.poses(at)
+    is_step = course.arrivals[next] is :step
     through_lock = if is_step and choice.solutions.is_locked {
-      still_before(through_lock, choice, pace.steps(next))
+      still_before(through_lock, choice, course.steps(next))
     } else {
       choice.exact()
     }
 
     // Without timing a flip may end on any pose, so it makes no difference where it starts.
     var poses = copy through_lock
-    if lasting.get(next) is some(ahead) and (is_step or pace.speeds is not none) {
+    if lasting.get(next) is some(ahead) and (is_step or course.pace.speeds is not none) {
       further = if is_step {
-        still_before(ahead, choice, pace.steps(next))
+        still_before(ahead, choice, course.steps(next))
       } else {
-        choice.in_reach(ahead, pace.reach(at, next)).exact()
+        choice.in_reach(ahead, course.pace.reach(at, next)).exact()
       }
 
       if not further.is_empty() { poses = further }
@@ -125,8 +124,8 @@ fn nearest_exact(poses: PoseSet, target: Pose, third: Int) -> Pose? {
 }
 
 // They're some of this sample's poses, and are endless on each axis that the gimbal is.
-pub spec fn is_among(poses: PoseSet, choices: [PoseSet], sample: Int) -> Bool {
-  0 <= sample < choices.size
-    and poses.is_part_of(choices[sample])
-    and route.is_endless_like(poses, choices)
+pub spec fn is_among(poses: PoseSet, course: Course, sample: Int) -> Bool {
+  0 <= sample < course.size()
+    and poses.is_part_of(course.poses(sample))
+    and course.keeps_endless(poses)
 }

@@ -137,7 +137,7 @@ spec fn beats_all(
 ) -> Bool {
   (every other: runs.Route {
     if other.fits(choices, pace) and (pace.speeds is none or other.flips.is_empty()) {
-      untimed.beats(route.ends(flips), blocked, other, may_flip)
+      untimed.beats(course.ends(flips), blocked, other, may_flip)
     }
   })
     and every other: pauses.Path {
@@ -185,11 +185,11 @@ proof fn beats_plan(
   }
 
   require beats_all(flips, blocked, choices, may_flip, pace), follows(other, track, gimbal)
-  claim is_beaten(other, route.ends(flips), blocked, track, gimbal, recording)
+  claim is_beaten(other, course.ends(flips), blocked, track, gimbal, recording)
 
   if gimbal.timing is none or other.flips.is_empty() {
     plan_fits(other, choices, limits, pace, track, gimbal)
-    prove untimed.beats(route.ends(flips), blocked, route_of(other), may_flip)
+    prove untimed.beats(course.ends(flips), blocked, route_of(other), may_flip)
   } else if keeps_rules(other, track, gimbal, recording) {
     plan_gets_through(other, choices, limits, pace, may_flip, track, gimbal, recording)
   }

@@ -10,14 +10,6 @@ spec fn are_narrowed(choices: [PoseSet], before: [PoseSet]) -> Bool {
     }
 }
 
-spec fn is_arrival(arrival: Arrival, flips: [Span], sample: Int) -> Bool {
-  match arrival {
-    :step => not is_flipping(flips, sample)
-    :flip(start) => any flip in flips { flip.low == start and flip.high == sample }
-    :mid_flip => is_mid_flip(flips, sample)
-  }
-}
-
 spec fn leads_on(from: PoseSet, to: PoseSet, steps: angles.Steps) -> Bool {
   every pose: Point {
     if from.has(pose) { to.steps_to(from.solutions, pose, steps) }

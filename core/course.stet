@@ -1,0 +1,116 @@
+// A shot whose flips are settled, and which is ready for its poses to be picked.
+
+import ./angles { Steps }
+import ./pace { Pace }
+import ./pauses { are_in_order }
+import ./poses { PoseSet }
+import ./shot { is_endless }
+import ./span { Span }
+
+// How the gimbal gets to a sample. A flip has the sample that it starts from.
+pub type Arrival = step | flip(Int) | mid_flip
+
+// `choices` has no dead ends, so any of a sample's poses leads on to some pose of the next.
+pub data Course { choices: [PoseSet], arrivals: [Arrival], pace: read Pace }
+
+pub fn arrivals_for(flips: [Span], samples: Size) -> List<Arrival> {
+  proved require are_in_order(flips) and every flip in flips { 0 <= flip.low < flip.high < samples }
+  claim result.size == samples and every at, arrival in result { is_arrival(arrival, flips, at) }
+  claim every flip in flips { result[flip.high] == :flip(flip.low) }
+
+  var arrivals = List.filled(samples, Arrival.step)
+  for flip in flips {
+    for at in flip.low + 1..flip.high { arrivals[at] = :mid_flip }
+    arrivals[flip.high] = :flip(flip.low)
+  }
+
+  arrivals
+}
+
+pub fn Course.size(self) -> Size { @choices.size }
+
+// Returns all the poses that are left for this sample.
+pub fn Course.poses(self, sample: Int) -> read PoseSet { @choices[sample] }
+
+// Returns the most that each motor may move on the way to this sample, except in a flip.
+pub fn Course.steps(self, sample: Int) -> Steps { @pace.steps(sample) }
+
+// Whether the lock tolerance lets the gimbal drift off the track anywhere.
+pub fn Course.can_drift(self) -> Bool { @choices.any(choice => choice.solutions.can_drift()) }
+
+// Returns the poses of sample `to` that lead to the `goal`, which has poses of the later sample
+// `from`. That's by steps, and by the course's own flips.
+//
+// Each sample's poses on the way are shown to `is_every_pose`, until there are none. If it says
+// that they're all that the sample has, the walk stops short, since any earlier pose leads to one.
+//
+// `sides` may have an angle of the middle axis for each sample from `to` on. Each step then starts
+// from that side of the lock.
+pub fn Course.walk_back(
+  self,
+  take goal: PoseSet,
+  from: Int,
+  to: Int,
+  is_every_pose: fn(Int, PoseSet) -> Bool,
+  sides: [Int] = [],
+) -> PoseSet {
+  var at = from, poses = goal
+  while not poses.is_empty() {
+    if is_every_pose(at, poses) { return @poses(to) }
+    if at == to { break }
+    if @arrivals[at] is :flip(start) {
+      if @pace.speeds is none { return @poses(to) }  // Such a flip may start from any pose.
+      poses = @poses(start).in_reach(poses, @pace.reach(start, at))
+      at = start
+    } else {
+      at -= 1
+      poses = if sides.is_empty() {
+        @poses(at).near(poses, @steps(at + 1))
+      } else {
+        @poses(at).on_side(sides[at - to]).near(poses, @steps(at + 1))
+      }
+    }
+  }
+
+  poses
+}
+
+// Returns what `walk_back` does, for a caller that needs nothing on the way.
+pub fn Course.leading_to(self, take goal: PoseSet, from: Int, to: Int) -> PoseSet {
+  claim if @keeps_endless(goal) { @keeps_endless(result) }
+
+  @walk_back(goal, from, to, (at, poses) => poses == @poses(at))
+}
+
+// The poses are endless on each axis that the gimbal is.
+pub spec fn Course.keeps_endless(self, poses: PoseSet) -> Bool {
+  every axis in 0..3 {
+    if is_endless(@choices, axis) { poses.is_endless(axis) }
+  }
+}
+
+pub spec fn is_arrival(arrival: Arrival, flips: [Span], sample: Int) -> Bool {
+  match arrival {
+    :step => not is_flipping(flips, sample)
+    :flip(start) => any flip in flips { flip.low == start and flip.high == sample }
+    :mid_flip => is_mid_flip(flips, sample)
+  }
+}
+
+// They're in order, and only take more than one move if there's timing.
+pub spec fn are_flips(flips: [Span], samples: Int, pace: Pace) -> Bool {
+  are_in_order(flips) and every flip in flips {
+    0 <= flip.low < flip.high < samples and (pace.speeds is not none or flip.high == flip.low + 1)
+  }
+}
+
+pub spec fn ends(flips: [Span]) -> [Int] { flips.map(flip => flip.high) }
+
+// The move to this sample is part of a flip.
+pub spec fn is_flipping(flips: [Span], sample: Int) -> Bool {
+  any flip in flips { flip.low < sample <= flip.high }
+}
+
+pub spec fn is_mid_flip(flips: [Span], sample: Int) -> Bool {
+  any flip in flips { flip.low < sample < flip.high }
+}
