@@ -1,10 +1,10 @@
 // A shot whose flips are settled, and which is ready for its poses to be picked.
 
-import ./angles { Steps }
+import ./angles { Point, Steps }
 import ./pace { Pace }
 import ./pauses { are_in_order }
 import ./poses { PoseSet }
-import ./shot { is_endless }
+import ./shot { has_a_pose, is_endless }
 import ./span { Span }
 
 // How the gimbal gets to a sample. A flip has the sample that it starts from.
@@ -15,8 +15,7 @@ pub data Course { choices: [PoseSet], arrivals: [Arrival], pace: read Pace }
 
 pub fn arrivals_for(flips: [Span], samples: Size) -> List<Arrival> {
   proved require are_in_order(flips) and every flip in flips { 0 <= flip.low < flip.high < samples }
-  claim result.size == samples and every at, arrival in result { is_arrival(arrival, flips, at) }
-  claim every flip in flips { result[flip.high] == :flip(flip.low) }
+  claim result.size == samples and are_arrivals(result, flips)
 
   var arrivals = List.filled(samples, Arrival.step)
   for flip in flips {
@@ -89,7 +88,12 @@ pub spec fn Course.keeps_endless(self, poses: PoseSet) -> Bool {
   }
 }
 
-pub spec fn is_arrival(arrival: Arrival, flips: [Span], sample: Int) -> Bool {
+pub spec fn are_arrivals(arrivals: [Arrival], flips: [Span]) -> Bool {
+  (every at, arrival in arrivals { is_arrival(arrival, flips, at) })
+    and every flip in flips { arrivals.get(flip.high) == :flip(flip.low) }
+}
+
+spec fn is_arrival(arrival: Arrival, flips: [Span], sample: Int) -> Bool {
   match arrival {
     :step => not is_flipping(flips, sample)
     :flip(start) => any flip in flips { flip.low == start and flip.high == sample }
@@ -113,4 +117,19 @@ pub spec fn is_flipping(flips: [Span], sample: Int) -> Bool {
 
 pub spec fn is_mid_flip(flips: [Span], sample: Int) -> Bool {
   any flip in flips { flip.low < sample < flip.high }
+}
+
+// Every sample has a pose, and wherever a step comes next, each of its poses can take one.
+pub spec fn has_no_dead_ends(choices: [PoseSet], arrivals: [Arrival], pace: Pace) -> Bool {
+  arrivals.size == choices.size
+    and (every choice in choices { has_a_pose(choice) })
+    and every at in 1..choices.size {
+      arrivals[at] is not :step or leads_on(choices[at - 1], choices[at], pace.steps_to(at))
+    }
+}
+
+pub spec fn leads_on(from: PoseSet, to: PoseSet, steps: Steps) -> Bool {
+  every pose: Point {
+    if from.has(pose) { to.steps_to(from.solutions, pose, steps) }
+  }
 }

@@ -1,14 +1,13 @@
 // Chooses one pose for each sample, once the flips are scheduled.
 
-part proofs/route
-
 import ./angles { Point, Pose, half_turn, point }
 import ./course { Course, are_flips, arrivals_for, ends, is_flipping, is_mid_flip }
+import ./dead_ends
 import ./guide { Guide }
 import ./pace { Pace, Reach, are_in_reach, is_reach }
 import ./poses { Limits, PoseSet, are_tighter }
-import ./runs { is_alive, runs_through, runs_through_same, starts_alive, stays_alive }
-import ./shot { are_alike, are_usable, has_a_pose, is_endless, is_step_to }
+import ./runs { runs_through, runs_through_same }
+import ./shot { are_alike, are_usable, is_endless, is_step_to }
 import ./solutions { Solutions, is_step }
 import ./span { Span }
 import ./stays
@@ -84,8 +83,7 @@ fn tighten_at_lock(edit choices: List<PoseSet>, tighter: Limits, start: Pose?) {
 }
 
 // Returns a pose for each sample, or none if there's no way through with just these flips.
-// The first is as near to `origin` as it can be. It narrows `choices` in place, since a copy would
-// double a long track's memory.
+// The first is as near to `origin` as it can be. It narrows `choices`.
 fn follow(
   edit choices: List<PoseSet>,
   flips: [Span],
@@ -116,43 +114,7 @@ fn follow(
   }
 
   arrivals = arrivals_for(flips, choices.size)
-
-  // If there's a way, steps lead to some pose of the last sample.
-  proof if has_way and not choices.is_empty() {
-    starts_alive(choices, ends(flips), choices.size - 1, pace)
-  }
-
-  // Dead ends are dropped first, so that any pose that's left will last until the next flip.
-  for at in reverse 1..choices.size {
-    invariant are_narrowed(choices, old choices)
-    invariant if has_way {
-      every left in 0..at - 1 { identical(choices[left], (old choices)[left]) }
-    }
-
-    invariant every choice in choices { has_a_pose(choice) }
-    invariant every done in at..choices.size {
-      arrivals[done] is not :step or leads_on(choices[done - 1], choices[done], pace.steps_to(done))
-    }
-
-    // Dropping dead ends never loses that way.
-    invariant if has_way and not choices.is_empty() {
-      is_alive(choices[at - 1], old choices, ends(flips), at - 1, pace)
-    }
-
-    if arrivals[at] is :step {
-      choices[at - 1] = choices[at - 1].near(choices[at], pace.steps(at))
-      proof if has_way {
-        stays_alive(choices[at - 1], choices[at], old choices, ends(flips), at, pace)
-      }
-
-      if choices[at - 1].is_empty() { return none }
-    } else if arrivals[at] is :flip(start) and pace.speeds is not none {
-      choices[start] = choices[start].in_reach(choices[at], pace.reach(start, at))
-      if choices[start].is_empty() { return none }
-    } else {
-      proof if has_way { starts_alive(old choices, ends(flips), at - 1, pace) }
-    }
-  }
+  if not dead_ends.drop(edit choices, arrivals, flips, pace) { return none }
 
   course = Course { choices, arrivals, pace }
   lasting = steady.find(course)
