@@ -1,12 +1,13 @@
-// Goes backward through the track, to learn where the gimbal has to be to go through the lock
-// later.
+// Finds the aims, which are the poses from which the gimbal can go through the lock later. It goes
+// backward through the track, a stay at a time.
 
 import ./course { Course }
 import ./poses { PoseSet }
 import ./stays { Stay }
 
 pub data Aims {
-  // The poses to prefer at the first sample, and at the end of a flip or a stay.
+  // The aims for the first sample, and for the end of each flip or stay. A sample is left out if
+  // it has none, or if any of its poses will do.
   poses: Map<Int, PoseSet> = Map(),
 
   // The number of each stay in which some pose can go through with the track, by its first sample.
@@ -37,6 +38,9 @@ pub fn find(all_stays: [Stay], course: Course) -> Aims {
 
   aims
 }
+
+// Whether the pose for this sample has a bearing on going through the lock.
+pub fn Aims.bear_on(self, sample: Int) -> Bool { @poses.has(sample) or @passable.has(sample) }
 
 // Adds the aims from the sample `before` up to this stay, for the best way through it to one of the
 // `goals`. Returns whether there's any.

@@ -1,17 +1,29 @@
 // A shot whose flips are settled, and which is ready for its poses to be picked.
 
-import ./angles { Point, Steps }
+import ./angles { Point, Pose, Steps, point }
 import ./pace { Pace }
 import ./pauses { are_in_order }
 import ./poses { PoseSet }
-import ./shot { has_a_pose, is_endless }
+import ./shot { are_usable, has_a_pose, is_endless, is_step_to }
+import ./solutions
 import ./span { Span }
 
 // How the gimbal gets to a sample. A flip has the sample that it starts from.
 pub type Arrival = step | flip(Int) | mid_flip
 
 // `choices` has no dead ends, so any of a sample's poses leads on to some pose of the next.
-pub data Course { choices: [PoseSet], arrivals: [Arrival], pace: read Pace }
+pub type Course {
+  pub readonly choices: [PoseSet],
+  pub readonly arrivals: [Arrival],
+  pub readonly pace: read Pace,
+}
+  claim are_usable(@choices) and has_no_dead_ends(@choices, @arrivals, @pace)
+
+pub fn Course.new(choices: [PoseSet], arrivals: [Arrival], pace: Pace) -> Course {
+  proved require are_usable(choices) and has_no_dead_ends(choices, arrivals, pace)
+
+  Course { choices, arrivals, pace }
+}
 
 pub fn arrivals_for(flips: [Span], samples: Size) -> List<Arrival> {
   proved require are_in_order(flips) and every flip in flips { 0 <= flip.low < flip.high < samples }
@@ -33,6 +45,41 @@ pub fn Course.poses(self, sample: Int) -> read PoseSet { @choices[sample] }
 
 // Returns the most that each motor may move on the way to this sample, except in a flip.
 pub fn Course.steps(self, sample: Int) -> Steps { @pace.steps(sample) }
+
+// Returns the sample where a flip to this one starts, if there's such a flip and it has to keep to
+// the speeds.
+pub fn Course.timed_flip_to(self, sample: Int) -> Int? {
+  if @pace.speeds is not none and @arrivals.get(sample) is some(:flip(start)) {
+    start
+  } else {
+    none
+  }
+}
+
+// Returns this sample's poses that are a step from `pose`, which is one of the last sample's.
+pub fn Course.steps_from(self, pose: Pose, sample: Int) -> PoseSet {
+  proved require 0 < sample < @size() and @arrivals[sample] is :step
+  proved require @poses(sample - 1).has(point(pose))
+  claim not result.is_empty() and result.is_part_of(@poses(sample))
+  claim every next: Point {
+    if result.has(next) { is_step_to(@choices, sample, point(pose), next, @pace) }
+  }
+
+  (from, to) = (@poses(sample - 1), @poses(sample))
+  steps = to.near(from.only(pose), @steps(sample))
+
+  // The pose is no dead end, and a step is a step in either direction.
+  prove every next: Point {
+    if to.has(next)
+        and solutions.is_step(to.solutions, next, from.solutions, point(pose), @steps(sample)) {
+      steps.has(next)
+    }
+  } by {
+    solutions.step_reverses(to.solutions, next, from.solutions, point(pose), @steps(sample))
+  }
+
+  steps
+}
 
 // Whether the lock tolerance lets the gimbal drift off the track anywhere.
 pub fn Course.can_drift(self) -> Bool { @choices.any(choice => choice.solutions.can_drift()) }

@@ -1,17 +1,16 @@
 // Chooses one pose for each sample, once the flips are scheduled.
 
-import ./angles { Point, Pose, half_turn, point }
-import ./course { Course, are_flips, arrivals_for, ends, is_flipping, is_mid_flip }
+import ./angles { Pose, half_turn, point }
+import ./course { Course, are_arrivals, are_flips, arrivals_for, ends, is_flipping, is_mid_flip }
 import ./dead_ends
-import ./guide { Guide }
-import ./pace { Pace, Reach, are_in_reach, is_reach }
+import ./pace { Pace }
+import ./picker { Picker }
 import ./poses { Limits, PoseSet, are_tighter }
 import ./runs { runs_through, runs_through_same }
 import ./shot { are_alike, are_usable, is_endless, is_step_to }
-import ./solutions { Solutions, is_step }
+import ./solutions { Solutions }
 import ./span { Span }
 import ./stays
-import ./steady
 
 const home: Pose = [0, 0, 0]
 
@@ -115,12 +114,33 @@ fn follow(
 
   arrivals = arrivals_for(flips, choices.size)
   if not dead_ends.drop(edit choices, arrivals, flips, pace) { return none }
+  pick_poses(Course(choices, arrivals, pace), flips, limits, origin, own_first)
+}
 
-  course = Course { choices, arrivals, pace }
-  lasting = steady.find(course)
-  var lock_guide = Guide(stays.find(own_first, course), course)
+fn pick_poses(
+  course: Course,
+  flips: [Span],
+  limits: Limits,
+  origin: Pose,
+  own_first: Solutions?,
+) -> List<Pose> {
+  spec choices = course.choices
+  spec arrivals = course.arrivals
+  spec pace = course.pace
+
+  proved require are_flips(flips, choices.size, pace) and are_arrivals(arrivals, flips)
+  proved require every axis in 0..3 {
+    if limits[axis] is none { is_endless(choices, axis) }
+  }
+
+  claim is_way_through(result, choices, flips, pace)
+  claim every axis in 0..3 {
+    if limits[axis] is none { gains_half_turns(result, origin, axis) }
+  }
+
+  var picker = Picker(course, limits, stays.find(own_first, course))
   var route = List<Pose>(), pose = origin
-  for at, choice in choices {
+  for at, arrival in course.arrivals {
     invariant route.size == at and pose == if at == 0 { origin } else { route[at - 1] }
     invariant every done, chosen in route {
       arrivals[done] is :mid_flip or choices[done].has(point(chosen))
@@ -138,52 +158,19 @@ fn follow(
       }
     }
 
-    // Whichever pose is preferred, every move so far outside the flips is a step.
     invariant every done in 1..at {
       arrivals[done] is not :step
-        or is_step_to(old choices, done, point(route[done - 1]), point(route[done]), pace)
+        or is_step_to(choices, done, point(route[done - 1]), point(route[done]), pace)
     }
 
     invariant every axis in 0..3 {
       if limits[axis] is none { gains_half_turns(route, origin, axis) }
     }
 
-    next: Pose? = if arrivals[at] is :mid_flip {
-      pose
-    } else if arrivals[at] is :flip(start) and pace.speeds is not none {
-      (reach, wishes) = (pace.reach(start, at), lock_guide.wishes(route, course))
-      land(lasting.get(at) else choice, wishes, choices[start], pose, reach, limits)
-        else land(choice, wishes, choices[start], pose, reach, limits)
-    } else if at == 0 or arrivals[at] is :flip(_) {
-      wishes = lock_guide.wishes(route, course)
-      steady.enter(lasting.get(at) else choice, wishes, pose)
-        else steady.enter(choice, wishes, pose)
-    } else {
-      steps = choice.near(choices[at - 1].only(pose), pace.steps(at))
-      prove every other: Point {
-        if choice.has(other)
-            and is_step(
-              choice.solutions,
-              other,
-              choices[at - 1].solutions,
-              point(pose),
-              pace.steps_to(at),
-            ) {
-          steps.has(other)
-        }
-      } by {
-        solutions.step_reverses(
-          choice.solutions,
-          other,
-          choices[at - 1].solutions,
-          point(pose),
-          pace.steps_to(at),
-        )
-      }
-
-      from = choices[at - 1].solutions
-      steady.exact_step(steps, from, pose, lasting.get(at))
-        else steady.short_step(lock_guide.steer(steps, route, course), from, pose)
+    next: Pose? = match arrival {
+      :mid_flip => pose
+      :step if at > 0 => picker.step(route)
+      else => picker.land(route, pose)
     }
 
     // This is what shows that the claims don't rest on the panic.
@@ -193,42 +180,6 @@ fn follow(
   }
 
   route
-}
-
-// Returns one of the poses `to` that a flip can reach from `pose`, which is one of `from`. It's
-// chosen as `steady.enter` does.
-fn land(
-  to: PoseSet,
-  wishes: [PoseSet],
-  from: PoseSet,
-  pose: Pose,
-  reach: Reach,
-  limits: Limits,
-) -> Pose? {
-  proved require is_reach(reach)
-  claim if result is some(landed) {
-    to.has(point(landed))
-      and are_in_reach(point(pose), point(landed), reach)
-      and every axis in 0..3 {
-        if limits[axis] is none and to.is_endless(axis) and is_endless(wishes, axis) {
-          (landed[axis] - pose[axis]).abs() <= half_turn
-        }
-      }
-  }
-
-  // Ties are settled as they are without timing, unless the speeds rule that out.
-  nearest = try steady.enter(to, wishes, pose)
-  if [0, 1, 2].all(axis => (i128(nearest[axis]) - pose[axis]).abs() <= reach[axis]) {
-    return nearest
-  }
-
-  // An endless axis never has to go the long way around.
-  var needed = reach
-  for axis in 0..3 {
-    if limits[axis] is none { needed[axis] = min(reach[axis], half_turn) }
-  }
-
-  steady.enter(to.in_reach(from.only(pose), needed), wishes, pose)
 }
 
 // The route has one of each sample's poses, but for those in the middle of a flip. Every move

@@ -151,6 +151,9 @@ pub fn Stay.entering(self, poses: PoseSet, is_mirrored: Bool, is_close: Bool) ->
     @own_at(@samples.low, poses.solutions, is_mirrored),
     [none; 3],
   )
+
+  // Any further, and the third axis is within `most_turn` of the other solution's. Then
+  // `is_mirrored_in` would take the pose for that one, whichever side it's on.
   furthest = if is_close { most_turn } else { half_turn - most_turn - 1 }
   @on_side(poses, @samples.low, is_mirrored).in_reach(own, [half_turn, half_turn, furthest])
 }
