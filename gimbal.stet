@@ -14,7 +14,7 @@ import ./core/pauses { Blocked, is_free, is_on_track }
 import ./core/poses { Limits, PoseSet }
 import ./core/route
 import ./core/runs
-import ./core/shot { are_usable, has_a_pose }
+import ./core/shot { Shot, Start, are_usable, has_a_pose }
 import ./core/solutions { Solutions }
 import ./core/span { Span }
 import ./core/timed
@@ -181,8 +181,6 @@ pub fn plan(track: [Sample], gimbal: Gimbal, recording: [Window]) -> Plan fails 
     fail :start_past_limit(axis)
   }
 
-  limits = gimbal.limits(track.size)
-  pace = gimbal.pace(track)
   may_flip = List.filled_by(track.size, at => {
     at > 0 and gimbal.windows_for(at, track, merged).is_empty()
   })
@@ -191,20 +189,18 @@ pub fn plan(track: [Sample], gimbal: Gimbal, recording: [Window]) -> Plan fails 
     may_flip[at] == not is_recorded(at, track, gimbal, recording)
   }
 
-  var choices = choices_for(track, gimbal, limits, pace, may_flip)
-  (flips, blocked) = schedule(choices, may_flip, pace)
+  var shot = shot_for(track, gimbal, may_flip)
+  (flips, blocked) = schedule(shot.choices, may_flip, shot.pace)
   prove every other: Plan {
     if follows(other, track, gimbal) {
       is_beaten(other, course.ends(flips), blocked.samples, track, gimbal, recording)
     }
   } by {
-    beats_plan(
-      other, flips, blocked.samples, choices, limits, pace, may_flip, track, gimbal, recording,
-    )
+    beats_plan(other, flips, blocked.samples, shot, may_flip, track, gimbal, recording)
   }
 
   if not blocked.samples.is_empty() {
-    conflicts = conflicts_at(blocked, track, gimbal, choices, pace, merged)
+    conflicts = conflicts_at(blocked, track, gimbal, shot.choices, shot.pace, merged)
     if conflicts.is_empty() { fail :too_fast(track.size - 1) }  // No window follows the last pause.
     fail :blocked(conflicts)
   }
@@ -212,7 +208,7 @@ pub fn plan(track: [Sample], gimbal: Gimbal, recording: [Window]) -> Plan fails 
   // This comes last, so that a shot that's blocked or too fast from its start is reported as that.
   if gimbal.spoiled_window(track, merged) is some(window) { fail :start_off_track(window) }
 
-  made = plan_with_flips(flips, edit choices, limits, pace, track, gimbal)
+  made = plan_with_flips(flips, edit shot, track, gimbal)
   proof free_flips_are_unseen(made.flips, flips, may_flip, track, gimbal, recording)
 
   // This is the `wanted` plan of the claims.
@@ -261,23 +257,10 @@ fn schedule(choices: [PoseSet], may_flip: [Bool], pace: Pace) -> (List<Span>, Bl
 }
 
 // Returns the plan that flips over each of these spans of samples. Its angles may be just past the
-// limits, and those in the middle of a flip aren't filled in yet. It narrows `choices`.
-fn plan_with_flips(
-  spans: [Span],
-  edit choices: List<PoseSet>,
-  limits: Limits,
-  pace: Pace,
-  track: [Sample],
-  gimbal: Gimbal,
-) -> Plan {
-  proved require is_pace_of(pace, track, gimbal)
-    and are_choices(choices, limits, track, gimbal)
-    and are_usable(choices)
-  proved require course.are_flips(spans, track.size, pace)
-  proved require if gimbal.timing is none {
-    runs.runs_through(choices, course.ends(spans), track.size, pace)
-  }
-
+// limits, and those in the middle of a flip aren't filled in yet. It narrows the shot.
+fn plan_with_flips(spans: [Span], edit shot: Shot, track: [Sample], gimbal: Gimbal) -> Plan {
+  proved require is_shot_for(shot, track, gimbal) and route.can_take(shot, spans)
+  proved require if gimbal.timing is none { route.has_way(shot, spans) }
   claim follows(result, track, gimbal)
     and keeps_to_step(result, gimbal)
     and hides_no_flip_at_lock(result, track, gimbal)
@@ -289,22 +272,13 @@ fn plan_with_flips(
 
   // At lock the first axis takes all of a spin that it can, but it mustn't go on into its allowance
   // while the third has room. So we try with neither axis's allowance, and then with the third's.
-  [first, middle, third] = limits
+  [first, middle, third] = shot.limits
   preferred: [Limits; 2] = [
     [without_allowance(first), middle, without_allowance(third)],
     [without_allowance(first), middle, third],
   ]
 
-  own_first = if track.first() is some(sample) { gimbal.solutions_for(sample) } else { none }
-  path = route.choose(
-    edit choices,
-    spans,
-    pace,
-    limits,
-    preferred,
-    gimbal.start.map(in_units),
-    own_first,
-  )
+  path = route.choose(edit shot, spans, preferred)
   prove every at, pose in path {
     if not course.is_mid_flip(spans, at) { is_nearly_within_limits(in_degrees(pose), gimbal) }
   }
@@ -318,8 +292,8 @@ fn plan_with_flips(
       kind: moves.flip_kind(
         path[start],
         path[end],
-        choices[start].solutions,
-        choices[end].solutions,
+        shot.choices[start].solutions,
+        shot.choices[end].solutions,
       ),
       moves: end - start,
     }
@@ -378,23 +352,17 @@ fn part_way(from: [Degrees; 3], to: [Degrees; 3], ms: i128, whole_ms: i128) -> [
   pose
 }
 
-// Returns the poses that each sample may have.
-fn choices_for(
-  track: [Sample],
-  gimbal: Gimbal,
-  limits: Limits,
-  pace: Pace,
-  may_flip: [Bool],
-) -> List<PoseSet> fails PlanError {
-  proved require is_pace_of(pace, track, gimbal) and may_flip.size == track.size
-  proved require stand_for(limits, gimbal, track.size)
+// Returns the shot with all the poses that each sample may have.
+fn shot_for(track: [Sample], gimbal: Gimbal, may_flip: [Bool]) -> Shot fails PlanError {
+  proved require gimbal.max_step >= 0 and has_usable_timing(gimbal) and is_in_order(track)
+  proved require may_flip.size == track.size
   proved require has_usable_start(gimbal) and every travel in gimbal.travel { is_usable(travel) }
   proved require if not track.is_empty() and gimbal.start is some(start) {
     is_within_limits(start, gimbal)
   }
 
   claim if succeeds {
-    are_choices(result, limits, track, gimbal) and are_usable(result)
+    is_shot_for(result, track, gimbal) and are_usable(result.choices)
   }
 
   claim if fails error {
@@ -420,41 +388,40 @@ fn choices_for(
     0 <= at < track.size and gimbal.solutions_for(track[at]) is none
   }
 
-  var choices = List<PoseSet>()
+  start =
+    gimbal.start.map(pose => Start { pose: in_units(pose), solutions: gimbal.solutions_of(pose) })
+  var shot = Shot(gimbal.pace(track), gimbal.limits(track.size), start)
   for at in 0..track.size {
-    invariant choices.size == at and are_usable(choices)
-    invariant every done, choice in choices { is_choice(choice, done, limits, track, gimbal) }
-    invariant every choice in choices { has_lock_of(choice.solutions, gimbal) }
+    invariant shot.choices.size == at and are_usable(shot.choices) and shot.is_whole()
+    invariant is_shot_so_far(shot, track, gimbal)
+    invariant every choice in shot.choices { has_lock_of(choice.solutions, gimbal) }
     invariant every done in 1..at {
       not is_too_fast(done, track, gimbal) or (gimbal.timing is not none and may_flip[done])
     }
 
-    choice = choice_at(at, track, gimbal, limits)
+    shot.add(poses_in_reach(at, track, gimbal, shot.limits))
 
     // With timing, the search finds out whether a flip can carry the gimbal over a move in a pause.
-    must_keep_up = at > 0 and not (gimbal.timing is not none and may_flip[at])
-    if must_keep_up
-        and moves.is_too_fast(choices[at - 1].solutions, choice.solutions, pace.steps(at)) {
-      fail :too_fast(at)
-    }
-
-    choices.push(choice)
+    if at == 0 or (gimbal.timing is not none and may_flip[at]) { continue }
+    (from, to) = (shot.choices[at - 1].solutions, shot.choices[at].solutions)
+    if moves.is_too_fast(from, to, shot.pace.steps(at)) { fail :too_fast(at) }
   }
 
-  choices
+  shot
 }
 
-// A start takes the place of the first sample's poses, but the sample still has to be in reach.
-fn choice_at(at: Int, track: [Sample], gimbal: Gimbal, limits: Limits) -> PoseSet fails PlanError {
+// Returns the track's own poses for a sample. Even the first has to have some, with a start or not.
+fn poses_in_reach(at: Int, track: [Sample], gimbal: Gimbal, limits: Limits) -> PoseSet
+    fails PlanError {
   proved require 0 <= at < track.size and stand_for(limits, gimbal, track.size)
   proved require has_usable_start(gimbal) and every travel in gimbal.travel { is_usable(travel) }
   claim if succeeds {
-    is_choice(result, at, limits, track, gimbal)
+    identical(gimbal.solutions_for(track[at]), some(result.solutions))
+      and result.is_all_within(limits)
       and has_a_pose(result)
       and has_lock_of(result.solutions, gimbal)
   }
 
-  claim if succeeds { gimbal.solutions_for(track[at]) is not none }
   claim if succeeds and at == 0 and gimbal.start is not none {
     not is_out_of_reach(0, track, gimbal)
   }
@@ -472,9 +439,8 @@ fn choice_at(at: Int, track: [Sample], gimbal: Gimbal, limits: Limits) -> PoseSe
   all = gimbal.solutions_for(track[at]) else fail :not_a_rotation(at)
   own = PoseSet.within(all, limits)
   if own.is_empty() { fail :out_of_reach(at) }
-  if at == 0 and gimbal.start is some(start) {
-    proof has_pose_in_reach(own, start, limits, track, gimbal)
-    return PoseSet.parked(gimbal.solutions_of(start), in_units(start), limits)
+  proof if at == 0 and gimbal.start is some(start) {
+    has_pose_in_reach(own, start, limits, track, gimbal)
   }
 
   own

@@ -4,25 +4,21 @@ import ./angles { Point, Pose, Steps, point }
 import ./pace { Pace }
 import ./pauses { are_in_order }
 import ./poses { PoseSet }
-import ./shot { are_usable, has_a_pose, is_endless, is_step_to }
+import ./shot { Shot, are_usable, has_a_pose, is_step_to }
 import ./solutions
 import ./span { Span }
 
 // How the gimbal gets to a sample. A flip has the sample that it starts from.
 pub type Arrival = step | flip(Int) | mid_flip
 
-// `choices` has no dead ends, so any of a sample's poses leads on to some pose of the next.
-pub type Course {
-  pub readonly choices: [PoseSet],
-  pub readonly arrivals: [Arrival],
-  pub readonly pace: read Pace,
-}
-  claim are_usable(@choices) and has_no_dead_ends(@choices, @arrivals, @pace)
+// The shot has no dead ends, so any of a sample's poses leads on to some pose of the next.
+pub type Course { pub readonly shot: read Shot, pub readonly arrivals: [Arrival] }
+  claim is_course(@shot, @arrivals)
 
-pub fn Course.new(choices: [PoseSet], arrivals: [Arrival], pace: Pace) -> Course {
-  proved require are_usable(choices) and has_no_dead_ends(choices, arrivals, pace)
+pub fn Course.new(shot: Shot, arrivals: [Arrival]) -> Course {
+  proved require is_course(shot, arrivals)
 
-  Course { choices, arrivals, pace }
+  Course { shot, arrivals }
 }
 
 pub fn arrivals_for(flips: [Span], samples: Size) -> List<Arrival> {
@@ -38,18 +34,18 @@ pub fn arrivals_for(flips: [Span], samples: Size) -> List<Arrival> {
   arrivals
 }
 
-pub fn Course.size(self) -> Size { @choices.size }
+pub fn Course.size(self) -> Size { @shot.choices.size }
 
 // Returns all the poses that are left for this sample.
-pub fn Course.poses(self, sample: Int) -> read PoseSet { @choices[sample] }
+pub fn Course.poses(self, sample: Int) -> read PoseSet { @shot.choices[sample] }
 
 // Returns the most that each motor may move on the way to this sample, except in a flip.
-pub fn Course.steps(self, sample: Int) -> Steps { @pace.steps(sample) }
+pub fn Course.steps(self, sample: Int) -> Steps { @shot.pace.steps(sample) }
 
 // Returns the sample where a flip to this one starts, if there's such a flip and it has to keep to
 // the speeds.
 pub fn Course.timed_flip_to(self, sample: Int) -> Int? {
-  if @pace.speeds is not none and @arrivals.get(sample) is some(:flip(start)) {
+  if @shot.pace.speeds is not none and @arrivals.get(sample) is some(:flip(start)) {
     start
   } else {
     none
@@ -62,7 +58,9 @@ pub fn Course.steps_from(self, pose: Pose, sample: Int) -> PoseSet {
   proved require @poses(sample - 1).has(point(pose))
   claim not result.is_empty() and result.is_part_of(@poses(sample))
   claim every next: Point {
-    if result.has(next) { is_step_to(@choices, sample, point(pose), next, @pace) }
+    if result.has(next) {
+      is_step_to(@shot.choices, sample, point(pose), next, @shot.pace)
+    }
   }
 
   (from, to) = (@poses(sample - 1), @poses(sample))
@@ -82,7 +80,7 @@ pub fn Course.steps_from(self, pose: Pose, sample: Int) -> PoseSet {
 }
 
 // Whether the lock tolerance lets the gimbal drift off the track anywhere.
-pub fn Course.can_drift(self) -> Bool { @choices.any(choice => choice.solutions.can_drift()) }
+pub fn Course.can_drift(self) -> Bool { @shot.choices.any(choice => choice.solutions.can_drift()) }
 
 // Returns the poses of sample `to` that lead to the `goal`, which has poses of the later sample
 // `from`. That's by steps, and by the course's own flips.
@@ -105,8 +103,8 @@ pub fn Course.walk_back(
     if is_every_pose(at, poses) { return @poses(to) }
     if at == to { break }
     if @arrivals[at] is :flip(start) {
-      if @pace.speeds is none { return @poses(to) }  // Such a flip may start from any pose.
-      poses = @poses(start).in_reach(poses, @pace.reach(start, at))
+      if @shot.pace.speeds is none { return @poses(to) }  // Such a flip may start from any pose.
+      poses = @poses(start).in_reach(poses, @shot.pace.reach(start, at))
       at = start
     } else {
       at -= 1
@@ -131,7 +129,7 @@ pub fn Course.leading_to(self, take goal: PoseSet, from: Int, to: Int) -> PoseSe
 // The poses are endless on each axis that the gimbal is.
 pub spec fn Course.keeps_endless(self, poses: PoseSet) -> Bool {
   every axis in 0..3 {
-    if is_endless(@choices, axis) { poses.is_endless(axis) }
+    if @shot.limits[axis] is none { poses.is_endless(axis) }
   }
 }
 
@@ -164,6 +162,12 @@ pub spec fn is_flipping(flips: [Span], sample: Int) -> Bool {
 
 pub spec fn is_mid_flip(flips: [Span], sample: Int) -> Bool {
   any flip in flips { flip.low < sample < flip.high }
+}
+
+pub spec fn is_course(shot: Shot, arrivals: [Arrival]) -> Bool {
+  are_usable(shot.choices)
+    and shot.is_endless_where_unlimited()
+    and has_no_dead_ends(shot.choices, arrivals, shot.pace)
 }
 
 // Every sample has a pose, and wherever a step comes next, each of its poses can take one.

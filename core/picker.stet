@@ -18,8 +18,8 @@
 import ./aims { Aims }
 import ./angles { Pose, half_turn, point }
 import ./course { Course }
-import ./poses { Limits, PoseSet }
-import ./shot { is_endless, is_step_to }
+import ./poses { PoseSet }
+import ./shot { is_step_to }
 import ./solutions
 import ./stays { Stay }
 import ./steady
@@ -27,7 +27,6 @@ import ./ways { Way }
 
 pub type Picker {
   pub readonly course: Course,
-  pub readonly limits: Limits,
   steady: Map<Int, PoseSet>,
   stays: List<Stay>,
   aims: Aims,
@@ -39,10 +38,16 @@ pub type Picker {
   claim @aims.suit(@course)
   claim every at, poses in @steady { steady.is_among(poses, @course, at) }
 
-pub fn Picker.new(course: Course, limits: Limits, take stays: List<Stay>) -> Picker {
-  claim identical(result.course, course) and result.limits == limits
+pub fn Picker.new(course: Course) -> Picker {
+  claim identical(result.course, course)
 
-  Picker { course, limits, steady: steady.find(course), aims: aims.find(stays, course), stays }
+  all_stays = stays.find(course)
+  Picker {
+    course,
+    steady: steady.find(course),
+    aims: aims.find(all_stays, course),
+    stays: all_stays,
+  }
 }
 
 // Returns the pose for the sample after `path`, where the plan begins or a flip ends. `from` is the
@@ -69,12 +74,12 @@ fn Picker.land_in_time(self, poses: PoseSet, path: [Pose], from: Pose) -> Pose? 
   // Ties are settled as they are without timing, unless the speeds rule that out.
   best = try @best_landing(poses, path, from)
   start = @course.timed_flip_to(path.size) else return best
-  var reach = @course.pace.reach(start, path.size)
+  var reach = @course.shot.pace.reach(start, path.size)
   if [0, 1, 2].all(axis => (i128(best[axis]) - from[axis]).abs() <= reach[axis]) { return best }
 
   // An endless axis never has to go the long way around.
   for axis in 0..3 {
-    if @limits[axis] is none { reach[axis] = min(reach[axis], half_turn) }
+    if @course.shot.limits[axis] is none { reach[axis] = min(reach[axis], half_turn) }
   }
 
   @best_landing(poses.in_reach(@course.poses(start).only(from), reach), path, from)
@@ -85,7 +90,7 @@ fn Picker.best_landing(self, take poses: PoseSet, path: [Pose], from: Pose) -> P
   claim (result is none) == poses.is_empty()
   claim if result is some(pose) {
     poses.has(point(pose)) and every axis in 0..3 {
-      if poses.is_endless(axis) and is_endless(@course.choices, axis) {
+      if poses.is_endless(axis) and @course.shot.limits[axis] is none {
         (pose[axis] - from[axis]).abs() <= half_turn
       }
     }
@@ -126,11 +131,11 @@ pub fn Picker.step(edit self, path: [Pose]) -> Pose {
   proved require @course.poses(path.size - 1).has(point(path[path.size - 1]))
   claim @course.poses(path.size).has(point(result))
   claim is_step_to(
-    @course.choices,
+    @course.shot.choices,
     path.size,
     point(path[path.size - 1]),
     point(result),
-    @course.pace,
+    @course.shot.pace,
   )
 
   (at, from) = (path.size, path[path.size - 1])
@@ -200,11 +205,9 @@ fn nearest_exact(poses: PoseSet, target: Pose, third: Int) -> Pose? {
 pub spec fn Picker.is_landing(self, pose: Pose, poses: PoseSet, sample: Int, from: Pose) -> Bool {
   poses.has(point(pose))
     and (if @course.timed_flip_to(sample) is some(start) {
-      @course.pace.allows(start, point(from), sample, point(pose))
+      @course.shot.pace.allows(start, point(from), sample, point(pose))
     })
     and every axis in 0..3 {
-      if @limits[axis] is none and is_endless(@course.choices, axis) {
-        (pose[axis] - from[axis]).abs() <= half_turn
-      }
+      if @course.shot.limits[axis] is none { (pose[axis] - from[axis]).abs() <= half_turn }
     }
 }

@@ -7,138 +7,64 @@ import ./pace { Pace }
 import ./picker { Picker }
 import ./poses { Limits, PoseSet, are_tighter }
 import ./runs { runs_through, runs_through_same }
-import ./shot { are_alike, are_usable, is_endless, is_step_to }
-import ./solutions { Solutions }
+import ./shot { Shot, are_alike, are_usable, is_step_to }
 import ./span { Span }
-import ./stays
-
-const home: Pose = [0, 0, 0]
-
-// Returns all the poses that this sample may have. A start takes the place of the first sample's.
-fn choice_for(sample: Int, solutions: Solutions, limits: Limits, start: Pose?) -> PoseSet {
-  claim identical(result.solutions, solutions) and is_whole(result, sample, limits, start)
-
-  if sample == 0 and start is some(pose) { return PoseSet.parked(solutions, pose, limits) }
-  PoseSet.within(solutions, limits)
-}
 
 // Returns a pose for each sample, given the first and last sample of each flip in a schedule that
-// gets through. The samples between those two repeat the first one's pose.
-// `choices` has what `choice_for` gives for each sample, and is used up. The samples at lock keep
-// within the first of the `preferred` limits that leaves a way through. With a start, `own_first`
-// is for the track's own first sample.
-pub fn choose(
-  edit choices: List<PoseSet>,
-  flips: [Span],
-  pace: Pace,
-  limits: Limits,
-  preferred: [Limits],
-  start: Pose?,
-  own_first: Solutions? = none,
-) -> List<Pose> {
-  proved require pace.times.size == choices.size
-    and are_usable(choices)
-    and are_flips(flips, choices.size, pace)
-  proved require if pace.speeds is none { runs_through(choices, ends(flips), choices.size, pace) }
-  proved require every at, choice in choices { is_whole(choice, at, limits, start) }
-  proved require every tighter in preferred { are_tighter(tighter, limits) }
-  claim is_way_through(result, old choices, flips, pace)
-  claim are_alike(choices, old choices)
-  claim if start is some(pose) and not result.is_empty() { result[0] == pose }
-  claim every axis in 0..3 {
-    if limits[axis] is none { gains_half_turns(result, start else home, axis) }
-  }
+// gets through. The samples between those two repeat the first one's pose. The samples at lock keep
+// within the first of the `preferred` limits that leaves a way through. It narrows the shot.
+pub fn choose(edit shot: Shot, flips: [Span], preferred: [Limits]) -> List<Pose> {
+  proved require shot.is_whole() and can_take(shot, flips)
+  proved require if shot.pace.speeds is none { has_way(shot, flips) }
+  proved require every tighter in preferred { are_tighter(tighter, shot.limits) }
+  claim is_way_through(result, old shot.choices, flips, shot.pace)
+  claim are_alike(shot.choices, old shot.choices)
+  claim if shot.start is some(start) and not result.is_empty() { result[0] == start.pose }
+  claim gains_half_turns(result, shot)
 
-  origin = start else home
   for tighter in preferred {
-    invariant are_alike(choices, old choices)
-      and every at, choice in choices { is_whole(choice, at, limits, start) }
+    invariant are_alike(shot.choices, old shot.choices) and shot.is_whole()
 
-    tighten_at_lock(edit choices, tighter, start)
-    if follow(edit choices, flips, pace, limits, origin, own_first) is some(route) { return route }
-    for at, edit choice in choices { choice = choice_for(at, choice.solutions, limits, start) }
+    shot.tighten_at_lock(tighter)
+    if follow(edit shot, flips) is some(route) { return route }
+    shot.restore()
   }
 
   // Without timing, the choices that were made again still have the schedule's way through.
-  proof if pace.speeds is none { runs_through_same(old choices, choices, ends(flips), pace) }
-  route = follow(edit choices, flips, pace, limits, origin, own_first)
-  prove if pace.speeds is none { route is not none }  // So the panic can't happen then.
+  proof if shot.pace.speeds is none {
+    runs_through_same(old shot.choices, shot.choices, ends(flips), shot.pace)
+  }
+
+  route = follow(edit shot, flips)
+  prove if shot.pace.speeds is none { route is not none }  // So the panic can't happen then.
   route else panic("the schedule found a way through")
 }
 
-// A sample that has no pose within the `tighter` limits keeps those that it has.
-fn tighten_at_lock(edit choices: List<PoseSet>, tighter: Limits, start: Pose?) {
-  proved require are_usable(choices)
-  claim are_alike(choices, old choices) and are_usable(choices)
-  claim every at, choice in choices {
-    identical(choice, (old choices)[at]) or is_whole(choice, at, tighter, start)
-  }
-
-  for at, edit choice in choices {
-    if not choice.solutions.is_locked { continue }
-    inside = choice_for(at, choice.solutions, tighter, start)
-    if not inside.is_empty() { choice = inside }
-  }
-}
-
 // Returns a pose for each sample, or none if there's no way through with just these flips.
-// The first is as near to `origin` as it can be. It narrows `choices`.
-fn follow(
-  edit choices: List<PoseSet>,
-  flips: [Span],
-  pace: Pace,
-  limits: Limits,
-  origin: Pose,
-  own_first: Solutions? = none,
-) -> List<Pose>? {
-  spec has_way =
-    pace.speeds is none and runs_through(old choices, ends(flips), old choices.size, pace)
-
-  proved require pace.times.size == choices.size and are_usable(choices)
-  proved require are_flips(flips, choices.size, pace)
-  proved require every axis in 0..3 {
-    if limits[axis] is none { is_endless(choices, axis) }
-  }
-
-  claim if has_way { result is not none }
-  claim if result is some(route) { is_way_through(route, old choices, flips, pace) }
-  claim are_alike(choices, old choices)
-
-  // An endless axis starts within half a turn of the origin, and moves at most that for each
-  // sample.
+fn follow(edit shot: Shot, flips: [Span]) -> List<Pose>? {
+  proved require can_take(shot, flips) and shot.is_endless_where_unlimited()
+  claim if shot.pace.speeds is none and has_way(old shot, flips) { result is not none }
   claim if result is some(route) {
-    every axis in 0..3 {
-      if limits[axis] is none { gains_half_turns(route, origin, axis) }
-    }
+    is_way_through(route, old shot.choices, flips, shot.pace) and gains_half_turns(route, shot)
   }
 
-  arrivals = arrivals_for(flips, choices.size)
-  if not dead_ends.drop(edit choices, arrivals, flips, pace) { return none }
-  pick_poses(Course(choices, arrivals, pace), flips, limits, origin, own_first)
+  claim are_alike(shot.choices, old shot.choices)
+
+  arrivals = arrivals_for(flips, shot.choices.size)
+  if not dead_ends.drop(edit shot.choices, arrivals, flips, shot.pace) { return none }
+  pick_poses(Course(shot, arrivals), flips)
 }
 
-fn pick_poses(
-  course: Course,
-  flips: [Span],
-  limits: Limits,
-  origin: Pose,
-  own_first: Solutions?,
-) -> List<Pose> {
-  spec choices = course.choices
+fn pick_poses(course: Course, flips: [Span]) -> List<Pose> {
+  spec choices = course.shot.choices
   spec arrivals = course.arrivals
-  spec pace = course.pace
+  spec pace = course.shot.pace
 
   proved require are_flips(flips, choices.size, pace) and are_arrivals(arrivals, flips)
-  proved require every axis in 0..3 {
-    if limits[axis] is none { is_endless(choices, axis) }
-  }
+  claim is_way_through(result, choices, flips, pace) and gains_half_turns(result, course.shot)
 
-  claim is_way_through(result, choices, flips, pace)
-  claim every axis in 0..3 {
-    if limits[axis] is none { gains_half_turns(result, origin, axis) }
-  }
-
-  var picker = Picker(course, limits, stays.find(own_first, course))
+  origin = course.shot.origin()
+  var picker = Picker(course)
   var route = List<Pose>(), pose = origin
   for at, arrival in course.arrivals {
     invariant route.size == at and pose == if at == 0 { origin } else { route[at - 1] }
@@ -163,9 +89,7 @@ fn pick_poses(
         or is_step_to(choices, done, point(route[done - 1]), point(route[done]), pace)
     }
 
-    invariant every axis in 0..3 {
-      if limits[axis] is none { gains_half_turns(route, origin, axis) }
-    }
+    invariant gains_half_turns(route, course.shot)
 
     next: Pose? = match arrival {
       :mid_flip => pose
@@ -197,16 +121,26 @@ pub spec fn is_way_through(route: [Pose], choices: [PoseSet], flips: [Span], pac
     }
 }
 
-// This is the set that `choice_for` gives.
-pub spec fn is_whole(choice: PoseSet, sample: Int, limits: Limits, start: Pose?) -> Bool {
-  if sample == 0 and start is some(pose) {
-    choice.is_parked(pose, limits)
-  } else {
-    choice.is_all_within(limits)
+// An axis with no limits starts within half a turn of the origin, and moves at most that for each
+// sample.
+pub spec fn gains_half_turns(route: [Pose], shot: Shot) -> Bool {
+  every axis in 0..3 {
+    if shot.limits[axis] is none {
+      every at, pose in route {
+        (pose[axis] - shot.origin()[axis]).abs() <= half_turn * (at + 1)
+      }
+    }
   }
 }
 
-pub spec fn gains_half_turns(route: [Pose], origin: Pose, axis: Int) -> Bool {
-  0 <= axis < 3
-    and every at, pose in route { (pose[axis] - origin[axis]).abs() <= half_turn * (at + 1) }
+// The shot has all its samples, and the flips are between those.
+pub spec fn can_take(shot: Shot, flips: [Span]) -> Bool {
+  shot.pace.times.size == shot.choices.size
+    and are_usable(shot.choices)
+    and are_flips(flips, shot.choices.size, shot.pace)
+}
+
+// Steps get from each flip to the next.
+pub spec fn has_way(shot: Shot, flips: [Span]) -> Bool {
+  runs_through(shot.choices, ends(flips), shot.choices.size, shot.pace)
 }

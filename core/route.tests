@@ -1,9 +1,17 @@
 import ./helpers { between, degrees, pace_for, pan_past_the_limit, poses_for }
+import ./shot { Start }
+import ./solutions
 import ./untimed { Schedule, schedule }
 
-fn route_through(take choices: List<PoseSet>, flips: [Int]) -> List<Pose> {
-  spans = flips.map(flip => Span { low: flip - 1, high: flip })
-  follow(edit choices, spans, pace_for(choices.size), [between(-270, 270); 3], home)
+fn shot_of(choices: [PoseSet], take pace: Pace, limits: Limits) -> Shot {
+  var shot = Shot(pace, limits, none)
+  shot.choices.extend(choices)
+  shot
+}
+
+fn route_through(choices: [PoseSet], flips: [Int]) -> List<Pose> {
+  var shot = shot_of(choices, pace_for(choices.size), [between(-270, 270); 3])
+  follow(edit shot, flips.map(flip => Span { low: flip - 1, high: flip }))
     else panic("there's no way through")
 }
 
@@ -37,23 +45,19 @@ test "with timing, a flip starts and ends on poses that are in reach of each oth
   var choices = [0, 90, 300, 330, 360, 390].map(yaw => poses_for(yaw, 0, 0, limits))
   choices[5] = choices[5].only(degrees(390, 0, 0))
   (speed, start) = each((150_000, 0), (149_999, 360))
-  pace = pace_for(6, [speed; 3])
-  route =
-    follow(edit choices, [Span { low: 0, high: 2 }], pace, limits, home) else panic("there's a way")
+  var shot = shot_of(choices, pace_for(6, [speed; 3]), limits)
+  route = follow(edit shot, [Span { low: 0, high: 2 }]) else panic("there's a way")
   expect route.map(pose => pose[0] / angles.degree) == [start, start, 300, 330, 360, 390]
 }
 
 test "a route begins at its start, even at lock, and an endless axis counts on from there" {
   limits = [none, between(-90, 90), between(-45, 45)]
   start = degrees(760, -90, -40)
-  var choices: List<PoseSet> = [
-    choice_for(0, solutions.of_pose(start, :zyx, 0), limits, start),
-    poses_for(0, -90, 0, limits),
-    poses_for(0, -80, 0, limits),
-  ]
+  var shot =
+    Shot(pace_for(3), limits, Start { pose: start, solutions: solutions.of_pose(start, :zyx, 0) })
+  for pitch in [-90, -90, -80] { shot.add(poses_for(0, pitch, 0, limits)) }
 
   // The first of these leaves no way through, so the choices are made again.
   preferred = each([[none, limits[1], between(20, 45)]], [limits])
-  expect choose(edit choices, [], pace_for(3), limits, preferred, start)
-    == [start, degrees(750, -90, -30), degrees(720, -80, 0)]
+  expect choose(edit shot, [], preferred) == [start, degrees(750, -90, -30), degrees(720, -80, 0)]
 }

@@ -4,6 +4,7 @@ import ./angles { Pose, degree, half_turn, quarter_turn, separation, turn }
 import ./course { Arrival, Course }
 import ./pace { longest_reach }
 import ./poses { PoseSet }
+import ./shot { Shot }
 import ./solutions { Solutions }
 import ./span { Span }
 
@@ -26,16 +27,15 @@ pub data Stay {
 pub fn Stay.goes_through(self) -> Bool { not @own.is_empty() }
 
 // Returns the stays in order of time.
-// `first` is for the track's own first sample, since a start takes its place in `choices`.
-pub fn find(first: Solutions?, course: Course) -> List<Stay> {
+pub fn find(course: Course) -> List<Stay> {
   var stays = List<Stay>(), before = 0
   for at in 0..course.size() {
     after = min(at + 1, course.size() - 1)
-    if not solutions_at(at, first, course).is_locked {
+    if not course.shot.track_at(at).is_locked {
       before = at
-    } else if after == at or not course.poses(after).solutions.is_locked {
+    } else if after == at or not course.shot.track_at(after).is_locked {
       series = Span { low: before, high: after }
-      (angles_through, first_of_series) = (way_through(series, first, course), stays.size)
+      (angles_through, first_of_series) = (own_angles_through(series, course.shot), stays.size)
       for samples in cut_at_flips(series, course.arrivals) {
         own: List<Pose> = if angles_through is some(all) {
           all[samples.low - before..=samples.high - before]
@@ -51,14 +51,9 @@ pub fn find(first: Solutions?, course: Course) -> List<Stay> {
   stays
 }
 
-fn solutions_at(sample: Int, first: Solutions?, course: Course) -> Solutions {
-  if sample == 0 and first is some(own) { own } else { course.poses(sample).solutions }
-}
-
 // Returns the track's own angles for these samples, if it goes through the lock between their ends.
-fn way_through(series: Span, first: Solutions?, course: Course) -> List<Pose>? {
-  (entry, exit) =
-    (solutions_at(series.low, first, course), solutions_at(series.high, first, course))
+fn own_angles_through(series: Span, shot: Shot) -> List<Pose>? {
+  (entry, exit) = (shot.track_at(series.low), shot.track_at(series.high))
   far_side = exit.mirror(exit.principal)
   if entry.is_on_lock() or exit.is_on_lock() or outer_move(entry.principal, far_side) > most_turn {
     return none
@@ -66,7 +61,7 @@ fn way_through(series: Span, first: Solutions?, course: Course) -> List<Pose>? {
 
   var own = List<Pose>(), pose = entry.principal
   for at in series.low..=series.high {
-    all = solutions_at(at, first, course)
+    all = shot.track_at(at)
     (near, far) = (all.principal, all.mirror(all.principal))
     pose = if all.is_on_lock() {
       [pose[0], near[1], pose[2]]  // Such a sample has no outer angles of its own.
@@ -84,13 +79,11 @@ fn way_through(series: Span, first: Solutions?, course: Course) -> List<Pose>? {
   // The track has gone around the lock, and not over it. So we cross beside the nearest sample, on
   // the move that turns further around.
   crossing = List.filled_by(own.size - 1, at => at + 1).min_by(at => {
-    clearances = [at - 1, at].map(end => solutions_at(series.low + end, first, course).clearance())
+    clearances = [at - 1, at].map(end => shot.track_at(series.low + end).clearance())
     (min(clearances[0], clearances[1]), -outer_move(own[at - 1], own[at]))
   }) else panic("the ends are different samples")
 
-  for at in crossing..own.size {
-    own[at] = solutions_at(series.low + at, first, course).mirror(own[at])
-  }
+  for at in crossing..own.size { own[at] = shot.track_at(series.low + at).mirror(own[at]) }
 
   own
 }

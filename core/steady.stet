@@ -32,11 +32,11 @@ pub fn find(course: Course) -> Map<Int, PoseSet> {
 
     // Without timing a flip may end on any pose, so it makes no difference where it starts.
     var poses = copy for_the_stay
-    if steady.get(next) is some(ahead) and (steps_next or course.pace.speeds is not none) {
+    if steady.get(next) is some(ahead) and (steps_next or course.shot.pace.speeds is not none) {
       for_longer = if steps_next {
         still_before(ahead, all, course.steps(next))
       } else {
-        all.in_reach(ahead, course.pace.reach(at, next)).exact()
+        all.in_reach(ahead, course.shot.pace.reach(at, next)).exact()
       }
 
       if not for_longer.is_empty() { poses = for_longer }

@@ -26,24 +26,21 @@ spec fn is_pace_of(pace: Pace, track: [Sample], gimbal: Gimbal) -> Bool {
     and every at in 1..track.size { pace.steps_to(at) == steps_for(at, track, gimbal) }
 }
 
-spec fn are_choices(choices: [PoseSet], limits: Limits, track: [Sample], gimbal: Gimbal) -> Bool {
-  choices.size == track.size
-    and stand_for(limits, gimbal, track.size)
-    and (if not track.is_empty() and gimbal.start is some(start) {
-      may_have(start, 0, track, gimbal)
-    })
-    and every at, choice in choices { is_choice(choice, at, limits, track, gimbal) }
+spec fn is_shot_for(shot: Shot, track: [Sample], gimbal: Gimbal) -> Bool {
+  shot.choices.size == track.size and shot.is_whole() and is_shot_so_far(shot, track, gimbal)
 }
 
-spec fn is_choice(
-  choice: PoseSet,
-  sample: Int,
-  limits: Limits,
-  track: [Sample],
-  gimbal: Gimbal,
-) -> Bool {
-  identical(solutions_at(sample, track, gimbal), some(choice.solutions))
-    and route.is_whole(choice, sample, limits, gimbal.start.map(in_units))
+// The shot is for this gimbal, and the samples that it has so far are the track's.
+spec fn is_shot_so_far(shot: Shot, track: [Sample], gimbal: Gimbal) -> Bool {
+  is_pace_of(shot.pace, track, gimbal)
+    and stand_for(shot.limits, gimbal, track.size)
+    and shot.start?.pose == gimbal.start.map(in_units)
+    and (if not shot.choices.is_empty() and gimbal.start is some(start) {
+      may_have(start, 0, track, gimbal)
+    })
+    and every at, choice in shot.choices {
+      identical(solutions_at(at, track, gimbal), some(choice.solutions))
+    }
 }
 
 spec fn has_lock_of(all: Solutions, gimbal: Gimbal) -> Bool {
@@ -113,18 +110,10 @@ spec fn route_of(made: Plan) -> runs.Route {
   runs.Route { poses: made.angles.map(pose => exact(pose)), flips: flipped_samples(made) }
 }
 
-proof fn plan_fits(
-  made: Plan,
-  choices: [PoseSet],
-  limits: Limits,
-  pace: Pace,
-  track: [Sample],
-  gimbal: Gimbal,
-) {
-  require is_pace_of(pace, track, gimbal)
-  require are_choices(choices, limits, track, gimbal), follows(made, track, gimbal)
+proof fn plan_fits(made: Plan, shot: Shot, track: [Sample], gimbal: Gimbal) {
+  require is_shot_for(shot, track, gimbal), follows(made, track, gimbal)
   require gimbal.timing is none or made.flips.is_empty()
-  claim route_of(made).fits(choices, pace)
+  claim route_of(made).fits(shot.choices, shot.pace)
 }
 
 // What the two searches claim, about any other way through the samples.
@@ -170,28 +159,27 @@ proof fn beats_plan(
   other: Plan,
   flips: [Span],
   blocked: [Int],
-  choices: [PoseSet],
-  limits: Limits,
-  pace: Pace,
+  shot: Shot,
   may_flip: [Bool],
   track: [Sample],
   gimbal: Gimbal,
   recording: [Window],
 ) {
-  require are_choices(choices, limits, track, gimbal), may_flip.size == track.size
-  require is_pace_of(pace, track, gimbal), is_in_order(track), has_usable_timing(gimbal)
+  require is_shot_for(shot, track, gimbal), may_flip.size == track.size
+  require is_in_order(track), has_usable_timing(gimbal)
   require every at in 1..track.size {
     may_flip[at] == not is_recorded(at, track, gimbal, recording)
   }
 
-  require beats_all(flips, blocked, choices, may_flip, pace), follows(other, track, gimbal)
+  require beats_all(flips, blocked, shot.choices, may_flip, shot.pace),
+    follows(other, track, gimbal)
   claim is_beaten(other, course.ends(flips), blocked, track, gimbal, recording)
 
   if gimbal.timing is none or other.flips.is_empty() {
-    plan_fits(other, choices, limits, pace, track, gimbal)
+    plan_fits(other, shot, track, gimbal)
     prove untimed.beats(course.ends(flips), blocked, route_of(other), may_flip)
   } else if keeps_rules(other, track, gimbal, recording) {
-    plan_gets_through(other, choices, limits, pace, may_flip, track, gimbal, recording)
+    plan_gets_through(other, shot, may_flip, track, gimbal, recording)
   }
 }
 

@@ -111,22 +111,20 @@ spec fn path_of(made: Plan) -> pauses.Path {
 
 proof fn plan_gets_through(
   made: Plan,
-  choices: [PoseSet],
-  limits: Limits,
-  pace: Pace,
+  shot: Shot,
   may_flip: [Bool],
   track: [Sample],
   gimbal: Gimbal,
   recording: [Window],
 ) {
-  require are_choices(choices, limits, track, gimbal), may_flip.size == track.size
-  require is_pace_of(pace, track, gimbal), is_in_order(track), has_usable_timing(gimbal)
+  require is_shot_for(shot, track, gimbal), may_flip.size == track.size
+  require is_in_order(track), has_usable_timing(gimbal)
   require every at in 1..track.size {
     may_flip[at] == not is_recorded(at, track, gimbal, recording)
   }
 
   require keeps_rules(made, track, gimbal, recording)
-  claim path_of(made).gets_through(choices, may_flip, pace)
+  claim path_of(made).gets_through(shot.choices, may_flip, shot.pace)
 
   prove every at in 1..track.size {
     if is_flipping(made.flips, at) { may_flip[at] }
