@@ -205,7 +205,7 @@ pub fn plan(track: [Sample], gimbal: Gimbal, recording: [Window]) -> Plan fails 
   }
 
   if not blocked.samples.is_empty() {
-    conflicts = conflicts_at(blocked, track, gimbal, shot.choices, shot.pace, merged)
+    conflicts = conflicts_at(blocked, shot, track, gimbal, merged)
     if conflicts.is_empty() { fail :too_fast(track.size - 1) }  // No window follows the last pause.
     fail :blocked(conflicts)
   }

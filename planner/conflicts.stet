@@ -5,110 +5,88 @@ part of gimbal
 // Returns a conflict for each window that a move to one of the blocked samples would be seen in.
 fn conflicts_at(
   blocked: Blocked,
+  shot: Shot,
   track: [Sample],
   gimbal: Gimbal,
-  choices: [PoseSet],
-  pace: Pace,
   merged: [Window],
 ) -> List<Conflict> {
   proved require is_in_order(track)
     and settling(gimbal) >= 0
     and windows.are_sorted_and_apart(merged)
-  proved require choices.size == track.size
+  proved require shot.choices.size == track.size and runs.are_ascending(blocked.samples)
   proved require every sample in blocked.samples { can_block(sample, track, gimbal, merged) }
-  proved require runs.are_ascending(blocked.samples)
-  claim names_windows(result, track, gimbal, merged)
-  claim every sample in blocked.samples {
-    lists_all_that_see(result, sample, track, gimbal, merged)
-  }
-
-  claim if result.is_empty() {
-    every sample in blocked.samples {
-      sample == track.size - 1 and may_skip(sample, track, gimbal, merged)
-    }
-  }
-
-  claim every conflict in result {
-    blocked.samples.has(conflict.sample)
-      and is_nearer_lock(
-        conflict,
-        choices[conflict.sample - 1].solutions,
-        choices[conflict.sample].solutions,
-      )
-  }
+  claim are_conflicts_for(result, blocked.samples, shot, track, gimbal, merged)
 
   var conflicts = List<Conflict>()
   for at, sample in blocked.samples {
-    invariant are_in_order(conflicts)
-    invariant every conflict in conflicts {
-      merged.has(conflict.window)
-        and is_blocked_at(conflict.window, conflict.sample, track, gimbal, merged)
-        and blocked.samples[..at].has(conflict.sample)
-        and is_nearer_lock(
-          conflict,
-          choices[conflict.sample - 1].solutions,
-          choices[conflict.sample].solutions,
-        )
-    }
+    invariant are_conflicts_for(conflicts, blocked.samples[..at], shot, track, gimbal, merged)
 
-    invariant every done in blocked.samples[..at] {
-      lists_all_that_see(conflicts, done, track, gimbal, merged)
-    }
-
-    invariant if conflicts.is_empty() {
-      every done in blocked.samples[..at] {
-        done == track.size - 1 and may_skip(done, track, gimbal, merged)
-      }
-    }
-
-    before = choices[sample - 1].solutions
-    after = choices[sample].solutions
-    nearer = if before.clearance() <= after.clearance() { before } else { after }
-    lock_angle = Degrees.units(nearer.lock_angle)
-    clearance = Degrees.units(nearer.clearance())
-    spec was_empty = conflicts.is_empty()
-    seen_by = windows_blocked_at(sample, track, gimbal, merged)
-    for next, window in seen_by {
-      invariant are_in_order(conflicts)
-
-      invariant every conflict in conflicts {
-        merged.has(conflict.window)
-          and is_blocked_at(conflict.window, conflict.sample, track, gimbal, merged)
-          and blocked.samples[..=at].has(conflict.sample)
-          and is_nearer_lock(
-            conflict,
-            choices[conflict.sample - 1].solutions,
-            choices[conflict.sample].solutions,
-          )
-      }
-
-      invariant every conflict in conflicts {
-        blocked.samples[..at].has(conflict.sample) or seen_by[..next].has(conflict.window)
-      }
-
-      invariant if conflicts.is_empty() { next == 0 and was_empty }
-
-      invariant every done in blocked.samples[..at] {
-        lists_all_that_see(conflicts, done, track, gimbal, merged)
-      }
-
-      invariant every done in seen_by[..next] {
-        if sees(done, sample, track, gimbal) { is_listed(done, conflicts, sample) }
-      }
-
-      // With a settling time, the last move may have counted as in several of the same windows.
-      if conflicts.last() is some(last) and window.start_ms <= last.window.start_ms {
-        proof earlier_window_is_listed(window, sample, last, conflicts, track, gimbal, merged)
-        continue
-      }
-
+    nearer = nearer_to_lock(shot.choices[sample - 1].solutions, shot.choices[sample].solutions)
+    found = unlisted_windows(sample, conflicts, track, gimbal, merged).map(window => {
       span = gimbal.samples_for(window, track)
-      shortfall_ms = blocked.pauses.get(span.low)?.shortfall(span.high, choices, pace)
-      conflicts.push(Conflict { window, lock_angle, clearance, sample, shortfall_ms })
-    }
+      Conflict {
+        window,
+        lock_angle: Degrees.units(nearer.lock_angle),
+        clearance: Degrees.units(nearer.clearance()),
+        sample,
+        shortfall_ms: blocked.pauses.get(span.low)?.shortfall(span.high, shot.choices, shot.pace),
+      }
+    })
+
+    conflicts.append(found)
   }
 
   conflicts
+}
+
+// On a tie, it's the earlier end of the move.
+fn nearer_to_lock(before: Solutions, after: Solutions) -> Solutions {
+  if before.clearance() <= after.clearance() { before } else { after }
+}
+
+// Returns the windows that are blocked at this sample, and that no earlier conflict has. With a
+// settling time, an earlier move may have counted as in several of the same ones.
+fn unlisted_windows(
+  sample: Int,
+  earlier: [Conflict],
+  track: [Sample],
+  gimbal: Gimbal,
+  merged: [Window],
+) -> [Window] {
+  proved require windows.are_sorted_and_apart(merged)
+    and is_in_order(track)
+    and settling(gimbal) >= 0
+  proved require can_block(sample, track, gimbal, merged)
+  proved require names_windows(earlier, track, gimbal, merged)
+    and every conflict in earlier { conflict.sample < sample }
+  claim windows.are_sorted_and_apart(result)
+  claim every window in result {
+    merged.has(window)
+      and is_blocked_at(window, sample, track, gimbal, merged)
+      and if earlier.last() is some(last) { last.window.end_ms < window.start_ms }
+  }
+
+  claim every window in merged {
+    if sees(window, sample, track, gimbal) {
+      result.has(window) or is_listed(window, earlier, sample)
+    }
+  }
+
+  claim if result.is_empty() and earlier.is_empty() {
+    sample == track.size - 1 and may_skip(sample, track, gimbal, merged)
+  }
+
+  all = windows_blocked_at(sample, track, gimbal, merged)
+  last = earlier.last() else return all
+  prove every window in merged {
+    if window.start_ms <= last.window.start_ms and sees(window, sample, track, gimbal) {
+      is_listed(window, earlier, sample)
+    }
+  } by {
+    earlier_window_is_listed(window, sample, last, earlier, track, gimbal, merged)
+  }
+
+  all[all.partition_point(window => window.start_ms <= last.window.start_ms)..]
 }
 
 // A sample that ends a pause is in no window, and blocks the next one if the track goes on.
@@ -133,4 +111,32 @@ fn windows_blocked_at(sample: Int, track: [Sample], gimbal: Gimbal, merged: [Win
   seen_by = gimbal.windows_for(sample, track, merged)
   if not seen_by.is_empty() or sample == track.size - 1 { return seen_by }
   gimbal.windows_for(sample + 1, track, merged).first_items(1)
+}
+
+// The conflicts are all those for these blocked samples, and each has the right window and lock.
+// There are only none if the track ends in a pause that's too short.
+spec fn are_conflicts_for(
+  conflicts: [Conflict],
+  samples: [Int],
+  shot: Shot,
+  track: [Sample],
+  gimbal: Gimbal,
+  merged: [Window],
+) -> Bool {
+  names_windows(conflicts, track, gimbal, merged)
+    and (every sample in samples { lists_all_that_see(conflicts, sample, track, gimbal, merged) })
+    and (every conflict in conflicts {
+      samples.has(conflict.sample)
+        and 0 < conflict.sample < shot.choices.size
+        and is_nearer_lock(
+          conflict,
+          shot.choices[conflict.sample - 1].solutions,
+          shot.choices[conflict.sample].solutions,
+        )
+    })
+    and if conflicts.is_empty() {
+      every sample in samples {
+        sample == track.size - 1 and may_skip(sample, track, gimbal, merged)
+      }
+    }
 }
