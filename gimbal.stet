@@ -15,7 +15,7 @@ import ./core/angles { Point, Pose, Steps, point }
 import ./core/course
 import ./core/moves
 import ./core/pace { Pace, are_in_time, top_move }
-import ./core/pauses { Blocked, is_free, is_on_track }
+import ./core/pauses { Blocked, is_free, is_mid_pause }
 import ./core/poses { Limits, PoseSet }
 import ./core/route
 import ./core/runs

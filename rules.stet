@@ -134,13 +134,13 @@ spec fn stopped(angle: Degrees, travel: Travel) -> Degrees {
   }
 }
 
-spec fn exact(pose: [Degrees; 3]) -> Point {
+spec fn point_of(pose: [Degrees; 3]) -> Point {
   Point { first: pose[0].units, middle: pose[1].units, third: pose[2].units }
 }
 
 // The pose is one of those that were worked out for the sample's orientation.
 spec fn gives(pose: [Degrees; 3], sample: Sample, gimbal: Gimbal) -> Bool {
-  gimbal.solutions_for(sample) is some(all) and all.has(exact(pose))
+  gimbal.solutions_for(sample) is some(all) and all.has(point_of(pose))
 }
 
 // What a move, a flip or a conflict takes this sample's orientation to be. For the first sample,
@@ -220,8 +220,8 @@ spec fn has_time(flip: Flip, made: Plan, track: [Sample], gimbal: Gimbal) -> Boo
 spec fn is_in_time(made: Plan, from: Int, to: Int, track: [Sample], timing: Timing) -> Bool {
   0 <= from <= to < min(track.size, made.angles.size)
     and are_in_time(
-      exact(made.angles[from]),
-      exact(made.angles[to]),
+      point_of(made.angles[from]),
+      point_of(made.angles[to]),
       timing.speeds,
       track[to].time_ms - track[from].time_ms,
     )
@@ -340,9 +340,9 @@ spec fn is_smooth(made: Plan, sample: Int, track: [Sample], gimbal: Gimbal) -> B
     and solutions_at(sample, track, gimbal) is some(to)
     and solutions.is_step(
       from,
-      exact(made.angles[sample - 1]),
+      point_of(made.angles[sample - 1]),
       to,
-      exact(made.angles[sample]),
+      point_of(made.angles[sample]),
       steps_for(sample, track, gimbal),
     )
 }
@@ -363,7 +363,10 @@ spec fn is_true_flip(flip: Flip, made: Plan, track: [Sample], gimbal: Gimbal) ->
     and has_its_kind(flip, made, track, gimbal)
     and if flip.kind is :reposition {
       solutions_at(flip.sample, track, gimbal) is some(to)
-        and to.has_nearer(exact(made.angles[flip.sample - 1]), exact(made.angles[flip.sample]))
+        and to.has_nearer(
+          point_of(made.angles[flip.sample - 1]),
+          point_of(made.angles[flip.sample]),
+        )
     }
 }
 
@@ -372,7 +375,7 @@ spec fn has_its_kind(flip: Flip, made: Plan, track: [Sample], gimbal: Gimbal) ->
   0 <= start < end < min(track.size, made.angles.size)
     and solutions_at(start, track, gimbal) is some(from)
     and solutions_at(end, track, gimbal) is some(to)
-    and moves.is_kind(flip.kind, exact(made.angles[start]), exact(made.angles[end]), from, to)
+    and moves.is_kind(flip.kind, point_of(made.angles[start]), point_of(made.angles[end]), from, to)
 }
 
 // No pose that's within the limits, or nearly so, gives this sample.
@@ -417,11 +420,11 @@ spec fn is_caught(
 
 spec fn keeps_to_step(made: Plan, gimbal: Gimbal) -> Bool {
   every at in 1..made.angles.size {
-    is_step(made.angles[at - 1], made.angles[at], gimbal) or is_flipping(made.flips, at)
+    is_within_max_step(made.angles[at - 1], made.angles[at], gimbal) or is_flipping(made.flips, at)
   }
 }
 
-spec fn is_step(from: [Degrees; 3], to: [Degrees; 3], gimbal: Gimbal) -> Bool {
+spec fn is_within_max_step(from: [Degrees; 3], to: [Degrees; 3], gimbal: Gimbal) -> Bool {
   every axis in 0..3 { -gimbal.max_step <= to[axis] - from[axis] <= gimbal.max_step }
 }
 
@@ -436,7 +439,7 @@ spec fn hides_no_flip_at_lock(made: Plan, track: [Sample], gimbal: Gimbal) -> Bo
 }
 
 spec fn is_at_lock(sample: Int, track: [Sample], gimbal: Gimbal) -> Bool {
-  solutions_at(sample, track, gimbal) is some(all) and all.is_locked
+  solutions_at(sample, track, gimbal) is some(all) and all.is_at_lock
 }
 
 // Each conflict has a merged window that's blocked at its sample, and no window that would

@@ -80,7 +80,9 @@ pub fn Course.steps_from(self, pose: Pose, sample: Int) -> PoseSet {
 }
 
 // Whether the lock tolerance lets the gimbal drift off the track anywhere.
-pub fn Course.can_drift(self) -> Bool { @shot.choices.any(choice => choice.solutions.can_drift()) }
+pub fn Course.has_sample_beside_lock(self) -> Bool {
+  @shot.choices.any(choice => choice.solutions.is_beside_lock())
+}
 
 // Returns the poses of sample `to` that lead to the `goal`, which has poses of the later sample
 // `from`. That's by steps, and by the course's own flips.

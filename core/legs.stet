@@ -25,7 +25,7 @@ pub fn walk_back(
 
   var at = from
   while at > to {
-    leg = if choices[at].solutions.is_locked {
+    leg = if choices[at].solutions.is_at_lock {
       leg_at_lock(at, to, choices, pace)
     } else {
       leg_off_lock(at, to, choices)
@@ -54,7 +54,7 @@ pub fn walk_back(
 // quarter of a turn, each pose leads to the only one that's so near.
 fn leg_off_lock(from: Int, to: Int, choices: [PoseSet]) -> Leg {
   var start = from, gone = 0
-  while start > to and not choices[start - 1].solutions.is_locked {
+  while start > to and not choices[start - 1].solutions.is_at_lock {
     (here, next) = (choices[start].solutions, choices[start - 1].solutions)
     move = min(
       angles.pose_separation(here.principal, next.principal),
@@ -78,7 +78,7 @@ fn leg_at_lock(from: Int, to: Int, choices: [PoseSet], pace: Pace) -> Leg {
   while start > to {
     (here, next) = (choices[start].solutions, choices[start - 1].solutions)
     steps = angles.capped(pace.steps(start), half_turn)
-    if not next.is_locked or next.lock_angle != here.lock_angle { break }
+    if not next.is_at_lock or next.lock_angle != here.lock_angle { break }
 
     // The spin has to go only one way around.
     if steps[0] + steps[2] >= half_turn { break }

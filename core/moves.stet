@@ -22,7 +22,7 @@ pub fn flip_kind(from: Pose, to: Pose, leaving: Solutions, arriving: Solutions) 
 
   if solutions.is_switch(leaving, from, arriving, to) { return :other_solution }
   if [0, 1, 2].any(axis => (to[axis] - from[axis]).abs() > half_turn) { return :unwind }
-  if [leaving, arriving].any(end => end.is_locked or end.clearance() <= near_lock) {
+  if [leaving, arriving].any(end => end.is_at_lock or end.clearance() <= near_lock) {
     :swing
   } else {
     :reposition
@@ -35,8 +35,8 @@ pub fn is_too_fast(from: Solutions, to: Solutions, steps: Steps) -> Bool {
   proved require angles.are_steps(steps) and solutions.share_locks(from, to)
   claim result == outruns(from, to, steps)
 
-  is_near_lock = min(from.clearance(), to.clearance()) <= near_lock
-  if is_near_lock and from.middle_move(to) <= steps[1] { return false }
+  is_near = min(from.clearance(), to.clearance()) <= near_lock
+  if is_near and from.middle_move(to) <= steps[1] { return false }
 
   endless: Limits = [none, none, none]
   not PoseSet.within(to, endless)
@@ -56,18 +56,17 @@ pub spec fn is_kind(
     :unwind => not switches and not are_near(from, to, half_turn)
     :swing | :reposition => not switches
       and are_near(from, to, half_turn)
-      and (kind is :swing)
-        == any end in [leaving, arriving] { end.is_locked or is_beside_lock(end) }
+      and (kind is :swing) == any end in [leaving, arriving] { end.is_at_lock or is_near_lock(end) }
   }
 }
 
 // The motors are too slow, whatever their limits, and the lock isn't to blame.
 pub spec fn outruns(from: Solutions, to: Solutions, steps: Steps) -> Bool {
   not solutions.can_keep_up(from, to, steps)
-    and not ((is_beside_lock(from) or is_beside_lock(to))
+    and not ((is_near_lock(from) or is_near_lock(to))
       and solutions.middle_keeps_up(from, to, steps[1]))
 }
 
-pub spec fn is_beside_lock(all: Solutions) -> Bool {
+pub spec fn is_near_lock(all: Solutions) -> Bool {
   (all.principal[1] - all.lock_angle).abs() <= 30 * degree
 }

@@ -38,7 +38,7 @@ pub fn find_blocked(choices: [PoseSet], may_flip: [Bool], pace: Pace) -> Blocked
   require may_flip.size == choices.size
   claim runs.are_ascending(result.samples)
   claim every sample in result.samples {
-    0 < sample < choices.size and is_on_track(sample, may_flip)
+    0 < sample < choices.size and not is_mid_pause(sample, may_flip)
   }
 
   claim every other: Path {
@@ -49,10 +49,13 @@ pub fn find_blocked(choices: [PoseSet], may_flip: [Bool], pace: Pace) -> Blocked
   if choices.is_empty() { return blocked }
   var poses = choices[0], last = 0
   for at in 1..choices.size {
-    invariant 0 <= last < at and is_on_track(last, may_flip)
+    invariant 0 <= last < at and not is_mid_pause(last, may_flip)
     invariant last == at - 1 or (at < choices.size and may_flip[at])
     invariant identical(poses.solutions, choices[last].solutions)
-    invariant every sample in blocked.samples { 0 < sample < at and is_on_track(sample, may_flip) }
+    invariant every sample in blocked.samples {
+      0 < sample < at and not is_mid_pause(sample, may_flip)
+    }
+
     invariant every other: Path {
       if other.gets_through(choices, may_flip, pace) {
         blocked.samples.is_empty() and poses.has(other.poses[last])
@@ -110,9 +113,9 @@ pub fn walk(take poses: PoseSet, from: Int, to: Int, choices: [PoseSet], pace: P
   poses
 }
 
-// No flip can pass over this sample.
-pub spec fn is_on_track(sample: Int, may_flip: [Bool]) -> Bool {
-  not (0 < sample < may_flip.size - 1 and may_flip[sample] and may_flip[sample + 1])
+// A pause has the moves on both sides of this sample, so a flip may pass over it.
+pub spec fn is_mid_pause(sample: Int, may_flip: [Bool]) -> Bool {
+  0 < sample < may_flip.size - 1 and may_flip[sample] and may_flip[sample + 1]
 }
 
 // A pose for each sample, from any plan and not only the one that's chosen.
@@ -122,14 +125,14 @@ pub spec data Path { poses: List<Point> }
 pub spec fn Path.gets_through(self, choices: [PoseSet], may_flip: [Bool], pace: Pace) -> Bool {
   @poses.size == choices.size == may_flip.size
     and (every at, pose in @poses {
-      if is_on_track(at, may_flip) { choices[at].has(pose) }
+      if not is_mid_pause(at, may_flip) { choices[at].has(pose) }
     })
     and (every at in 1..choices.size {
       may_flip[at] or is_step_to(choices, at, @poses[at - 1], @poses[at], pace)
     })
     and every to, b in @poses {
       every from in 0..to {
-        if is_on_track(from, may_flip) and is_on_track(to, may_flip) {
+        if not is_mid_pause(from, may_flip) and not is_mid_pause(to, may_flip) {
           pace.allows(from, @poses[from], to, b) and are_near(@poses[from], b, longest_reach)
         }
       }

@@ -100,7 +100,7 @@ fn Picker.best_landing(self, take poses: PoseSet, path: [Pose], from: Pose) -> P
   var best = poses
 
   // If the tolerance plays no part, the plan just begins near zero.
-  if @aims.bear_on(at) and (at > 0 or @course.can_drift()) {
+  if @aims.bear_on(at) and (at > 0 or @course.has_sample_beside_lock()) {
     if @aims.poses.get(at) is some(aim) { best = prefer(best, aim) }
     if @in_same_solution(path) is some(same) { best = prefer(best, same) }
 
@@ -193,7 +193,7 @@ fn prefer(take poses: PoseSet, wanted: PoseSet) -> PoseSet {
 // Returns an exact pose that has the third axis at `third`, if it finds one. Right beside the lock
 // both sides count as exact, so the one that points better comes first, and then the nearer.
 fn nearest_exact(poses: PoseSet, target: Pose, third: Int) -> Pose? {
-  claim if result is some(pose) { poses.has_beside(pose, target) }
+  claim if result is some(pose) { poses.has_within_half_turn(pose, target) }
 
   exact =
     poses.candidates(target).filter(pose => pose[2] == third and poses.solutions.is_exact(pose))

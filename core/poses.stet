@@ -17,7 +17,7 @@ pub type Limits = [Span?; 3]
 
 pub type PoseSet { pub readonly solutions: Solutions, patches: List<Patch> }
   claim patch.are_valid(@patches, @solutions.slope)
-  claim @solutions.is_locked or patch.are_fixed(@patches)
+  claim @solutions.is_at_lock or patch.are_fixed(@patches)
 
 // Returns all the solutions that are within the limits.
 pub fn PoseSet.within(solutions: Solutions, limits: Limits) -> PoseSet {
@@ -36,7 +36,7 @@ pub fn PoseSet.within(solutions: Solutions, limits: Limits) -> PoseSet {
   // At lock the mirror's outer angles are only a slide of half a turn. So both sides of the lock
   // get the same ones, which makes their patches twins. Exactly on it, there's just one side.
   mirror = solutions.mirror(solutions.principal)
-  if not solutions.is_locked {
+  if not solutions.is_at_lock {
     add_within(solutions, mirror, limits, edit patches)
   } else if solutions.clearance() > 0 {
     [first, _, third] = solutions.principal
@@ -70,7 +70,7 @@ fn add_within(solutions: Solutions, base: Pose, limits: Limits, edit patches: Li
         or (solutions.comes_from(point(base), pose) and is_inside(limits, pose)))
   }
 
-  slides = if solutions.is_locked { arcs(base, solutions.slope, limits) } else { [Span.point(0)] }
+  slides = if solutions.is_at_lock { arcs(base, solutions.slope, limits) } else { [Span.point(0)] }
   for at, slide in slides {
     invariant every pose: Point {
       patch.any_has(patches, pose)
@@ -135,7 +135,7 @@ pub fn PoseSet.is_empty(self) -> Bool {
 // Returns a pose that the motors can reach from `target` with little movement.
 pub fn PoseSet.nearest(self, target: Pose) -> Pose? {
   claim (result is none) == @is_empty()
-  claim if result is some(pose) { @has_beside(pose, target) }
+  claim if result is some(pose) { @has_within_half_turn(pose, target) }
 
   try @candidates(target).min_by(pose => angles.effort(target, pose))
 }
@@ -143,20 +143,20 @@ pub fn PoseSet.nearest(self, target: Pose) -> Pose? {
 // Returns a few poses to choose from. Each has its third axis as near to `target`'s as it can.
 pub fn PoseSet.candidates(self, target: Pose) -> List<Pose> {
   claim result.is_empty() == @is_empty()
-  claim every pose in result { @has_beside(pose, target) }
+  claim every pose in result { @has_within_half_turn(pose, target) }
 
   @patches.map(part => part.nearest(target))
 }
 
 // Returns the poses that have no drift, or so little that they're exact if they can't slide back.
-// That's all of them if none can drift.
+// That's all of them unless they're beside the lock.
 pub fn PoseSet.exact(self) -> PoseSet {
   claim result.is_part_of(self)
   claim every axis in 0..3 {
     if @is_endless(axis) { result.is_endless(axis) }
   }
 
-  if not @solutions.can_drift() { return self }
+  if not @solutions.is_beside_lock() { return self }
   var patches = List<Patch>()
   for part in @patches {
     is_held = part.slide.low == part.slide.high
@@ -201,11 +201,11 @@ pub fn PoseSet.near(self, from: PoseSet, steps: Steps) -> PoseSet {
   // Flips have to be told from steps even if the maximum step is large enough to hide one. So no
   // step goes the long way around, or changes solution.
   [first, middle, third] = angles.capped(steps, half_turn)
-  are_solutions_distinct = not @solutions.is_locked and not from.solutions.is_locked
+  are_solutions_distinct = not @solutions.is_at_lock and not from.solutions.is_at_lock
 
   // Nor may a change of solution pass for a slide. So where just one sample is at lock, either
   // outer axis may take a whole step, but then the other gets a short one.
-  short = if @solutions.is_locked == from.solutions.is_locked { half_turn } else { most_slide }
+  short = if @solutions.is_at_lock == from.solutions.is_at_lock { half_turn } else { most_slide }
   short_third = [first, middle, min(third, short)]
   short_first = [min(first, short), middle, third]
 
@@ -382,7 +382,7 @@ pub spec fn are_tighter(limits: Limits, others: Limits) -> Bool {
 pub spec fn PoseSet.has(self, pose: Point) -> Bool { patch.any_has(@patches, pose) }
 
 // It has the pose, which is within half a turn of `target` on each endless axis.
-pub spec fn PoseSet.has_beside(self, pose: Pose, target: Pose) -> Bool {
+pub spec fn PoseSet.has_within_half_turn(self, pose: Pose, target: Pose) -> Bool {
   @has(point(pose)) and every axis in 0..3 {
     if @is_endless(axis) { (pose[axis] - target[axis]).abs() <= half_turn }
   }

@@ -15,7 +15,7 @@ import ./span { Span }
 // within the first of the `preferred` limits that leaves a way through. It narrows the shot.
 pub fn choose(edit shot: Shot, flips: [Span], preferred: [Limits]) -> List<Pose> {
   proved require shot.is_whole() and can_take(shot, flips)
-  proved require if shot.pace.speeds is none { has_way(shot, flips) }
+  proved require if shot.pace.speeds is none { has_runs(shot, flips) }
   proved require every tighter in preferred { are_tighter(tighter, shot.limits) }
   claim is_way_through(result, old shot.choices, flips, shot.pace)
   claim are_alike(shot.choices, old shot.choices)
@@ -43,7 +43,7 @@ pub fn choose(edit shot: Shot, flips: [Span], preferred: [Limits]) -> List<Pose>
 // Returns a pose for each sample, or none if there's no way through with just these flips.
 fn follow(edit shot: Shot, flips: [Span]) -> List<Pose>? {
   proved require can_take(shot, flips) and shot.is_endless_where_unlimited()
-  claim if shot.pace.speeds is none and has_way(old shot, flips) { result is not none }
+  claim if shot.pace.speeds is none and has_runs(old shot, flips) { result is not none }
   claim if result is some(route) {
     is_way_through(route, old shot.choices, flips, shot.pace) and gains_half_turns(route, shot)
   }
@@ -141,6 +141,6 @@ pub spec fn can_take(shot: Shot, flips: [Span]) -> Bool {
 }
 
 // Steps get from each flip to the next.
-pub spec fn has_way(shot: Shot, flips: [Span]) -> Bool {
+pub spec fn has_runs(shot: Shot, flips: [Span]) -> Bool {
   runs_through(shot.choices, ends(flips), shot.choices.size, shot.pace)
 }

@@ -68,7 +68,7 @@ pub fn Shot.tighten_at_lock(edit self, tighter: Limits) {
     invariant every left in at..@choices.size { identical(@choices[left], (old @choices)[left]) }
 
     all = @choices[at].solutions
-    if not all.is_locked { continue }
+    if not all.is_at_lock { continue }
     inside = @choice_for(at, PoseSet.within(all, tighter))
     if not inside.is_empty() { @choices[at] = inside }
   }

@@ -1,4 +1,7 @@
 // The poses that give an orientation, whatever the gimbal's limits.
+//
+// An orientation is at lock if it's within half the lock tolerance of one. It's then either on the
+// lock, or beside it. moves.stet has a much wider test, for being near the lock.
 
 part proofs/solutions
 
@@ -16,12 +19,12 @@ pub type Solutions {
   pub readonly principal: Pose,
   pub readonly lock_angle: Int,  // The middle axis's angle at the nearest lock.
   pub readonly slope: Int,
-  pub readonly is_locked: Bool,
+  pub readonly is_at_lock: Bool,
 }
   claim @slope == 1 or @slope == -1
 
-// `orientation` has to be normalized. It counts as locked if no slide would take the camera further
-// than `tolerance` from it.
+// `orientation` has to be normalized. It counts as at lock if no slide would take the camera
+// further than `tolerance` from it.
 pub fn solve(orientation: space.Quat<F64>, order: space.EulerOrder, tolerance: Int) -> Solutions {
   claim is_nearest_lock(result.lock_angle, order, result.principal[1])
 
@@ -54,8 +57,8 @@ fn from_principal(principal: Pose, order: space.EulerOrder, tolerance: Int) -> S
   slope = if are_outer_axes_aligned(order, lock_angle) { -1 } else { 1 }
 
   // Sliding takes the camera around a circle whose radius is its distance from the lock.
-  is_locked = 2 * (principal[1] - lock_angle).abs() <= tolerance
-  Solutions { principal, lock_angle, slope, is_locked }
+  is_at_lock = 2 * (principal[1] - lock_angle).abs() <= tolerance
+  Solutions { principal, lock_angle, slope, is_at_lock }
 }
 
 // Returns how far from `orientation`, which has to be normalized, this pose points the camera.
@@ -111,11 +114,14 @@ pub fn Solutions.slide_back(self, pose: Pose) -> Int {
 
 pub fn Solutions.is_exact(self, pose: Pose) -> Bool { @drift(pose) <= most_exact_drift }
 
-// Whether some of these poses aren't exact, and are only allowed by the lock tolerance.
-pub fn Solutions.can_drift(self) -> Bool { @is_locked and 2 * @clearance() > most_exact_drift }
+// Whether it's at lock, but far enough from it that sliding makes the camera drift. Then some of
+// these poses aren't exact, and are only allowed by the lock tolerance.
+pub fn Solutions.is_beside_lock(self) -> Bool {
+  @is_at_lock and 2 * @clearance() > most_exact_drift
+}
 
 // Whether it's at lock, and so near that it's on neither side.
-pub fn Solutions.is_on_lock(self) -> Bool { @is_locked and not @can_drift() }
+pub fn Solutions.is_on_lock(self) -> Bool { @is_at_lock and not @is_beside_lock() }
 
 // Whether two angles of the middle axis are on the same side of the lock.
 pub fn Solutions.share_side(self, a: Int, b: Int) -> Bool {
@@ -152,7 +158,7 @@ pub fn is_switch(from: Solutions, a: Pose, to: Solutions, b: Pose) -> Bool {
 pub fn is_plain(from: Solutions, a: Pose, to: Solutions, b: Pose) -> Bool {
   claim result == is_plain_move(from, point(a), to, point(b))
 
-  if from.is_locked or to.is_locked { return false }
+  if from.is_at_lock or to.is_at_lock { return false }
   to.share_side(a[1], b[1])
     and min(angles.separation(a[0], b[0]), angles.separation(a[2], b[2])) <= 45 * angles.degree
 }
@@ -173,8 +179,8 @@ pub spec fn Solutions.has_nearer(self, from: Point, to: Point) -> Bool {
 // than 45 degrees. Whole turns don't count.
 pub spec fn is_plain_move(from: Solutions, a: Point, to: Solutions, b: Point) -> Bool {
   opaque
-  not from.is_locked
-    and not to.is_locked
+  not from.is_at_lock
+    and not to.is_at_lock
     and to.is_above_lock(a.middle) == to.is_above_lock(b.middle)
     and min(angles.shorter_way(b.first - a.first), angles.shorter_way(b.third - a.third))
       <= 45 * angles.degree
@@ -189,8 +195,8 @@ spec fn Solutions.is_above_lock(self, middle: Int) -> Bool {
 pub spec fn is_step(from: Solutions, a: Point, to: Solutions, b: Point, steps: Steps) -> Bool {
   angles.are_within(a, b, steps)
     and angles.are_near(a, b, half_turn)
-    and (from.is_locked or to.is_locked or not switches(from, a, to, b))
-    and (from.is_locked == to.is_locked
+    and (from.is_at_lock or to.is_at_lock or not switches(from, a, to, b))
+    and (from.is_at_lock == to.is_at_lock
       or min((a.first - b.first).abs(), (a.third - b.third).abs()) <= 45 * angles.degree)
 }
 
@@ -228,7 +234,7 @@ pub spec fn Solutions.has(self, pose: Point) -> Bool {
 // Whether whole turns, and at lock a slide, can take `base` to `pose`.
 pub spec fn Solutions.comes_from(self, base: Point, pose: Point) -> Bool {
   slide = (pose.first - base.first).floor_mod(turn)
-  (@is_locked or slide == 0)
+  (@is_at_lock or slide == 0)
     and is_whole_turns(pose.middle - base.middle)
     and is_whole_turns(pose.third - base.third - signed(@slope, slide))
 }

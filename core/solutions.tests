@@ -24,8 +24,8 @@ test "a pose has the solutions that its orientation does, whatever its turns" (a
     exact = of_pose([pose[0] + turns, pose[1] - turns, pose[2] + turns], order, 2 * degree)
     solved = solve(rotation(order, pose), order, 2 * degree)
     expect are_same_orientation(order, pose, exact.principal)
-    expect (exact.principal[1], exact.lock_angle, exact.slope, exact.is_locked)
-      == (solved.principal[1], solved.lock_angle, solved.slope, solved.is_locked)
+    expect (exact.principal[1], exact.lock_angle, exact.slope, exact.is_at_lock)
+      == (solved.principal[1], solved.lock_angle, solved.slope, solved.is_at_lock)
   }
 }
 
@@ -34,17 +34,17 @@ test "at each lock of each order, sliding leaves the orientation alone" {
   lock = (each(-90, 90) + if order.repeats { 90 } else { 0 }) * degree
   pose = [40 * degree, lock, 15 * degree]
   solutions = solve(rotation(order, pose), order, 0)
-  expect solutions.is_locked and solutions.lock_angle == lock and solutions.clearance() == 0
+  expect solutions.is_at_lock and solutions.lock_angle == lock and solutions.clearance() == 0
 
   [first, middle, third] = solutions.principal
   slide = 25 * degree
   expect are_same_orientation(order, pose, [first + slide, middle, third + solutions.slope * slide])
 }
 
-test "an orientation is locked within half the tolerance" {
+test "an orientation is at lock within half the tolerance" {
   orientation = rotation(:zyx, [0, -89 * degree, 0])
-  expect solve(orientation, :zyx, 2 * degree).is_locked
-  expect not solve(orientation, :zyx, 2 * degree - 1).is_locked
+  expect solve(orientation, :zyx, 2 * degree).is_at_lock
+  expect not solve(orientation, :zyx, 2 * degree - 1).is_at_lock
 }
 
 test "going on over the top isn't a switch, and turning around there is" {

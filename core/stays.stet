@@ -31,9 +31,9 @@ pub fn find(course: Course) -> List<Stay> {
   var stays = List<Stay>(), before = 0
   for at in 0..course.size() {
     after = min(at + 1, course.size() - 1)
-    if not course.shot.track_at(at).is_locked {
+    if not course.shot.track_at(at).is_at_lock {
       before = at
-    } else if after == at or not course.shot.track_at(after).is_locked {
+    } else if after == at or not course.shot.track_at(after).is_at_lock {
       series = Span { low: before, high: after }
       (angles_through, first_of_series) = (own_angles_through(series, course.shot), stays.size)
       for samples in cut_at_flips(series, course.arrivals) {
@@ -76,7 +76,7 @@ fn own_angles_through(series: Span, shot: Shot) -> List<Pose>? {
 
   if pose == far_side { return own }
 
-  // The track has gone around the lock, and not over it. So we cross beside the nearest sample, on
+  // The track has gone around the lock, and not over it. So we cross next to the nearest sample, on
   // the move that turns further around.
   crossing = List.filled_by(own.size - 1, at => at + 1).min_by(at => {
     clearances = [at - 1, at].map(end => shot.track_at(series.low + end).clearance())
@@ -116,7 +116,7 @@ fn spin(from: Int, to: Int, course: Course) -> Int {
   var total = 0
   for at in min(from, to)..max(from, to) {
     (here, next) = (course.poses(at).solutions, course.poses(at + 1).solutions)
-    slope = if here.is_locked { here.slope } else { next.slope }
+    slope = if here.is_at_lock { here.slope } else { next.slope }
     move = next.principal[0] - here.principal[0] - slope * (next.principal[2] - here.principal[2])
     total += (move + half_turn).floor_mod(turn) - half_turn
   }

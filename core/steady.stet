@@ -8,15 +8,15 @@ import ./poses { PoseSet }
 
 // Returns each sample's steady poses. They last at least to the end of the stay, when the gimbal is
 // off the lock or flips, and further if any do. A sample off the lock is left out if any of its
-// poses will do, and so is every sample of a track that can't drift.
+// poses will do, and so is every sample of a track that's never beside the lock.
 pub fn find(course: Course) -> Map<Int, PoseSet> {
   claim every at, poses in result { is_among(poses, course, at) }
 
   var steady = Map<Int, PoseSet>()
-  if not course.can_drift() { return steady }
+  if not course.has_sample_beside_lock() { return steady }
   var next = course.size() - 1
   var for_the_stay = course.poses(next).exact()
-  if for_the_stay.solutions.is_locked { steady[next] = for_the_stay }
+  if for_the_stay.solutions.is_at_lock { steady[next] = for_the_stay }
   for at in reverse 0..next {
     invariant is_among(for_the_stay, course, next)
     invariant every done, poses in steady { is_among(poses, course, done) }
@@ -24,7 +24,7 @@ pub fn find(course: Course) -> Map<Int, PoseSet> {
     if course.arrivals[at] is :mid_flip { continue }
     all = course.poses(at)
     steps_next = course.arrivals[next] is :step
-    for_the_stay = if steps_next and all.solutions.is_locked {
+    for_the_stay = if steps_next and all.solutions.is_at_lock {
       still_before(for_the_stay, all, course.steps(next))
     } else {
       all.exact()
@@ -42,7 +42,7 @@ pub fn find(course: Course) -> Map<Int, PoseSet> {
       if not for_longer.is_empty() { poses = for_longer }
     }
 
-    if all.solutions.is_locked or poses != all { steady[at] = poses }
+    if all.solutions.is_at_lock or poses != all { steady[at] = poses }
     next = at
   }
 

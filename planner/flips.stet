@@ -9,7 +9,7 @@ fn schedule(choices: [PoseSet], may_flip: [Bool], pace: Pace) -> (List<Span>, Bl
   claim every flip in result.0 { is_free(flip, may_flip) }
   claim runs.are_ascending(result.1.samples) and every sample in result.1.samples {
     0 < sample < choices.size
-      and is_on_track(sample, may_flip)
+      and not is_mid_pause(sample, may_flip)
       and (pace.speeds is not none or not may_flip[sample])
   }
 
@@ -37,7 +37,7 @@ fn schedule(choices: [PoseSet], may_flip: [Bool], pace: Pace) -> (List<Span>, Bl
 // limits, and those in the middle of a flip aren't filled in yet. It narrows the shot.
 fn plan_with_flips(spans: [Span], edit shot: Shot, track: [Sample], gimbal: Gimbal) -> Plan {
   proved require is_shot_for(shot, track, gimbal) and route.can_take(shot, spans)
-  proved require if gimbal.timing is none { route.has_way(shot, spans) }
+  proved require if gimbal.timing is none { route.has_runs(shot, spans) }
   claim follows(result, track, gimbal)
     and keeps_to_step(result, gimbal)
     and hides_no_flip_at_lock(result, track, gimbal)

@@ -107,7 +107,7 @@ spec fn can_block(sample: Int, track: [Sample], gimbal: Gimbal, recording: [Wind
 }
 
 spec fn route_of(made: Plan) -> runs.Route {
-  runs.Route { poses: made.angles.map(pose => exact(pose)), flips: flipped_samples(made) }
+  runs.Route { poses: made.angles.map(pose => point_of(pose)), flips: flipped_samples(made) }
 }
 
 proof fn plan_fits(made: Plan, shot: Shot, track: [Sample], gimbal: Gimbal) {
@@ -198,9 +198,9 @@ proof fn fewest_are_true(made: Plan, i: Int, track: [Sample], gimbal: Gimbal, re
       and solutions_at(at, track, gimbal) is some(to) {
     solutions.nearer_solution_is_step(
       from,
-      exact(made.angles[at - 1]),
+      point_of(made.angles[at - 1]),
       to,
-      exact(made.angles[at]),
+      point_of(made.angles[at]),
       gimbal.max_step.units,
     )
   }

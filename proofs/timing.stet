@@ -106,7 +106,7 @@ proof fn plan_is_in_time(
 }
 
 spec fn path_of(made: Plan) -> pauses.Path {
-  pauses.Path { poses: made.angles.map(pose => exact(pose)) }
+  pauses.Path { poses: made.angles.map(pose => point_of(pose)) }
 }
 
 proof fn plan_gets_through(
@@ -133,13 +133,13 @@ proof fn plan_gets_through(
   }
 
   prove every at in 0..track.size {
-    if is_on_track(at, may_flip) { not is_mid_flip(made.flips, at) }
+    if not is_mid_pause(at, may_flip) { not is_mid_flip(made.flips, at) }
   }
 
   if gimbal.timing is some(timing) {
     prove every to in 0..track.size {
       every from in 0..to {
-        if is_on_track(from, may_flip) and is_on_track(to, may_flip) {
+        if not is_mid_pause(from, may_flip) and not is_mid_pause(to, may_flip) {
           is_in_time(made, from, to, track, timing)
         }
       }

@@ -434,7 +434,7 @@ fn Shot.redraw(edit self, edit rng: random.Rng) {
       pose[axis] += if rng.below(150) == 0 { rng.below(@turn) } else { velocity[axis] }
     }
 
-    // Beside the lock, the outer axes can go a long way while the camera hardly turns.
+    // Near the lock, the outer axes can go a long way while the camera hardly turns.
     if @lock(pose).1 == 1 and rng.below(4) == 0 {
       swing = @step + 1
       pose[0] += swing

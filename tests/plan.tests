@@ -260,7 +260,7 @@ test "a track that outruns the motors isn't passed off as a flip" {
   expect plan(track_of(poses), drone, [window(each(0, 1000), 2000)]) fails :too_fast(2)
 }
 
-test "beside the lock, a pan that outruns the motors is a swing" {
+test "near the lock, a pan that outruns the motors is a swing" {
   track = track_of([(0, 80, 0), (10, 80, 0), (21, 80, 0)])
   expect plan(track, drone, [window(1000, 2000)]).flips.map(flip => flip.kind) == [:swing]
   expect plan(track, drone, [window(0, 2000)]) fails :blocked(_)

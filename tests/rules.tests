@@ -204,7 +204,7 @@ test "away from lock, every axis may run at just the maximum step from any start
 }
 
 // The middle axis ends at the lock, so the only way across is to turn both outer axes around.
-test "a sample on the lock, or any distance beside it, never hides a turn-around" (seed: u64) {
+test "a sample on the lock, or any distance from it, never hides a turn-around" (seed: u64) {
   var rng = random.new(seed)
   for order in space.EulerOrder.all {
     low: Degrees = if order.repeats { 0 } else { -90 }
@@ -247,7 +247,7 @@ test "a take that turns one outer axis any way and the other 45 degrees or less 
   }
 }
 
-test "beside the lock, nothing that the outer axes do is too fast" (seed: u64) {
+test "near the lock, nothing that the outer axes do is too fast" (seed: u64) {
   var rng = random.new(seed)
   for order in space.EulerOrder.all {
     lock: Degrees = if order.repeats { 0 } else { -90 }

@@ -5,7 +5,7 @@ part of poses
 spec fn suits(part: Patch, solutions: Solutions, limits: Limits) -> Bool {
   part.is_valid()
     and part.slope == solutions.slope
-    and (solutions.is_locked or part.slide.high == 0)
+    and (solutions.is_at_lock or part.slide.high == 0)
     and every axis in 0..3 {
       if limits[axis] is none { part.turns.axes[axis] is none }
     }
@@ -36,7 +36,7 @@ spec fn are_turns_into(turns: Span?, limit: Span?, angle: Int) -> Bool {
 
 proof fn arc_has(part: Patch, solutions: Solutions, limits: Limits, pose: Point) {
   require part.slope == solutions.slope, is_arc(part.slide, part.base, part.slope, limits)
-  require solutions.is_locked or part.slide.high == 0, part.turns.diagonals is none
+  require solutions.is_at_lock or part.slide.high == 0, part.turns.diagonals is none
   require are_turns_into(part.turns.axes[0], limits[0], part.base[0] + part.slide.low)
   require are_turns_into(part.turns.axes[1], limits[1], part.base[1])
   require are_turns_into(
@@ -52,7 +52,7 @@ proof fn arc_has(part: Patch, solutions: Solutions, limits: Limits, pose: Point)
 
 spec fn is_shaped_like(patches: [Patch], to: PoseSet, from: PoseSet) -> Bool {
   patch.are_valid(patches, to.solutions.slope)
-    and (to.solutions.is_locked or patch.are_fixed(patches))
+    and (to.solutions.is_at_lock or patch.are_fixed(patches))
     and every axis in 0..3 {
       if to.is_endless(axis) and from.is_endless(axis) { patch.are_endless(patches, axis) }
     }
@@ -72,16 +72,16 @@ proof fn bases_decide(
   pose: Point,
   steps: Steps,
 ) {
-  spec is_switch = not from.is_locked
-    and not to.is_locked
+  spec is_switch = not from.is_at_lock
+    and not to.is_at_lock
     and solutions.switches(from, point(source.base), to, point(part.base))
   spec first = min(steps[0], half_turn)
   spec middle = min(steps[1], half_turn)
   spec third = min(steps[2], half_turn)
-  spec short = if from.is_locked == to.is_locked { half_turn } else { most_slide }
+  spec short = if from.is_at_lock == to.is_at_lock { half_turn } else { most_slide }
 
   require angles.are_steps(steps)
-  require from.is_locked or source.slide.high == 0, to.is_locked or part.slide.high == 0
+  require from.is_at_lock or source.slide.high == 0, to.is_at_lock or part.slide.high == 0
 
   claim if part.has(pose) {
     leads_to(source, from, to, pose, steps)
@@ -90,7 +90,7 @@ proof fn bases_decide(
         and not is_switch)
   }
 
-  if part.has(pose) and not from.is_locked and not to.is_locked {
+  if part.has(pose) and not from.is_at_lock and not to.is_at_lock {
     prove every other: Point {
       if source.has(other) { solutions.switches(from, other, to, pose) == is_switch }
     } by {

@@ -76,8 +76,8 @@ pub proof fn nearer_solution_is_step(
   b: Point,
   max_step: Int,
 ) {
-  spec is_direct = not from.is_locked
-    and not to.is_locked
+  spec is_direct = not from.is_at_lock
+    and not to.is_at_lock
     and not to.has_nearer(a, b)
     and angles.are_near(a, b, half_turn)
 
@@ -110,7 +110,7 @@ proof fn distance_bounds(a: Point, b: Point, step: Int) {
 
 // Between two samples' solutions, there are only the distances to one of them and to its mirror.
 proof fn two_distances(from: Solutions, a: Point, c: Point, to: Solutions, b: Point, d: Point) {
-  require share_locks(from, to), not from.is_locked, not to.is_locked
+  require share_locks(from, to), not from.is_at_lock, not to.is_at_lock
   require from.has(a), from.has(c), to.has(b), to.has(d)
   claim angles.distance(c, d) == angles.distance(a, b)
     or angles.distance(c, d) == angles.distance(a, to.mirrored(b))
@@ -134,7 +134,7 @@ proof fn two_distances(from: Solutions, a: Point, c: Point, to: Solutions, b: Po
 }
 
 proof fn one_of_two(all: Solutions, a: Point, other: Point) {
-  require not all.is_locked, all.has(a), all.has(other)
+  require not all.is_at_lock, all.has(a), all.has(other)
   claim are_turns_apart(other, a) or are_turns_apart(other, all.mirrored(a))
 }
 
