@@ -35,6 +35,8 @@ pub fn PoseSet.within(solutions: Solutions, limits: Limits) -> PoseSet {
 
   // At lock the mirror's outer angles are only a slide of half a turn. So both sides of the lock
   // get the same ones, which makes their patches twins. Exactly on it, there's just one side.
+  // One side's patches all come before the other's, in the same order. `near` counts on that for
+  // its speed.
   mirror = solutions.mirror(solutions.principal)
   if not solutions.is_at_lock {
     add_within(solutions, mirror, limits, edit patches)
@@ -209,7 +211,10 @@ pub fn PoseSet.near(self, from: PoseSet, steps: Steps) -> PoseSet {
   short_third = [first, middle, min(third, short)]
   short_first = [min(first, short), middle, third]
 
-  // Beside the lock, the second half of `from` is mostly the twins of the first.
+  // Beside the lock, a patch's twin often leads to the same poses, so one of the two is enough.
+  // `within` puts twins half the list apart, and narrowing a set mostly keeps them so. That's only
+  // a guess, which `is_between_twins` checks. If it's wrong we do both, which is slower but as
+  // right.
   half = from.patches.size.ceil_div(2)
 
   var patches = List<Patch>()

@@ -108,6 +108,18 @@ test "a set knows poses that it already has, even if it holds them in other patc
   expect not known.add_all(all.in_reach(start, reach_of(further)))
 }
 
+// `near` gives the same poses if they aren't, but takes longer.
+test "beside the lock, each patch's twin is half the list away" {
+  limits = [between(-320, 320), between(-120, 30), between(-200, 200)]
+  beside = solutions.of_pose(degrees(10, -89, 20), :zyx, 4 * angles.degree)
+  patches = PoseSet.within(beside, limits).patches
+  half = patches.size / 2
+  expect half > 1 and patches.size == 2 * half
+  for at, part in patches[..half] {
+    expect part.is_between_twins(part, patches[at + half], 2 * angles.degree)
+  }
+}
+
 test "a long spin at lock doesn't multiply the patches" {
   limits = [between(-720, 720), between(-120, 120), between(-720, 720)]
   var reach = poses_for(0, -80, 0, limits)

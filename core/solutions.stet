@@ -12,6 +12,10 @@ import ./angles { Point, Pose, Steps, half_turn, is_whole_turns, point, quarter_
 // the rounding of 32-bit floats, whatever the lock tolerance is.
 const most_exact_drift = angles.degree / 10_000
 
+// A move that keeps to one side of the lock is plain if an outer axis turns no more than this. A
+// plain move is never a change of solution.
+const most_plain_turn = 45 * angles.degree
+
 // Away from gimbal lock there are two solutions, `principal` and its `mirror`, and any axis may add
 // whole turns. At lock the outer axes turn about the same line, so they may also slide: the first
 // moves by any amount, and the third by `slope` times that.
@@ -160,7 +164,7 @@ pub fn is_plain(from: Solutions, a: Pose, to: Solutions, b: Pose) -> Bool {
 
   if from.is_at_lock or to.is_at_lock { return false }
   to.share_side(a[1], b[1])
-    and min(angles.separation(a[0], b[0]), angles.separation(a[2], b[2])) <= 45 * angles.degree
+    and min(angles.separation(a[0], b[0]), angles.separation(a[2], b[2])) <= most_plain_turn
 }
 
 // Distance alone would take a long pan with a little roll for a change of solution.
