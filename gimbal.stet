@@ -194,6 +194,17 @@ pub fn plan(track: [Sample], gimbal: Gimbal, recording: [Window]) -> Plan fails 
     may_flip[at] == not is_recorded(at, track, gimbal, recording)
   }
 
+  // So a move that's refused as too fast is so for any plan.
+  prove every other: Plan {
+    every at in 1..track.size {
+      if keeps_rules(other, track, gimbal, recording) and not may_flip[at] {
+        not is_too_fast(at, track, gimbal)
+      }
+    }
+  } by {
+    recorded_move_keeps_up(other, at, track, gimbal, recording)
+  }
+
   var shot = shot_for(track, gimbal, may_flip)
   (flips, blocked) = schedule(shot.choices, may_flip, shot.pace)
   prove every other: Plan {

@@ -77,6 +77,8 @@ fn Aims.lead_in(edit self, take goal: PoseSet, from: Int, to: Int, course: Cours
   claim @suit(course)
 
   leading = course.walk_back(goal, from, to, (at, poses) => {
+    invariant @suit(course)
+
     is_every_pose = poses.covers(course.poses(at))
     if is_every_pose {
       _ = @poses.swap_remove(at)

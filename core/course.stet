@@ -100,8 +100,12 @@ pub fn Course.walk_back(
   is_every_pose: fn(Int, PoseSet) -> Bool,
   sides: [Int] = [],
 ) -> PoseSet {
+  claim if @keeps_endless(goal) { @keeps_endless(result) }
+
   var at = from, poses = goal
   while not poses.is_empty() {
+    invariant if @keeps_endless(old goal) { @keeps_endless(poses) }
+
     if is_every_pose(at, poses) { return @poses(to) }
     if at == to { break }
     if @arrivals[at] is :flip(start) {

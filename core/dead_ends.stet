@@ -4,7 +4,7 @@ import ./course { Arrival, are_arrivals, are_flips, ends, has_no_dead_ends, lead
 import ./pace { Pace }
 import ./poses { PoseSet }
 import ./runs { is_alive, runs_through, starts_alive, stays_alive }
-import ./shot { are_narrowed, are_usable, has_a_pose }
+import ./shot { are_parts_of, are_usable, has_a_pose, is_endless }
 import ./span { Span }
 
 // Returns whether there's a way through with just these flips. It narrows `choices` in place, since
@@ -56,4 +56,10 @@ pub fn drop(edit choices: List<PoseSet>, arrivals: [Arrival], flips: [Span], pac
   }
 
   true
+}
+
+pub spec fn are_narrowed(choices: [PoseSet], before: [PoseSet]) -> Bool {
+  are_parts_of(choices, before) and every axis in 0..3 {
+    if is_endless(before, axis) { is_endless(choices, axis) }
+  }
 }

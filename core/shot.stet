@@ -61,10 +61,12 @@ pub fn Shot.origin(self) -> Pose { @start?.pose else [0, 0, 0] }
 // left.
 pub fn Shot.tighten_at_lock(edit self, tighter: Limits) {
   proved require @is_whole() and are_usable(@choices) and are_tighter(tighter, @limits)
-  claim are_narrowed(@choices, old @choices) and are_usable(@choices)
+  claim are_parts_of(@choices, old @choices) and are_usable(@choices)
+  claim @is_endless_where_unlimited()
 
   for at in 0..@choices.size {
-    invariant are_narrowed(@choices, old @choices) and are_usable(@choices)
+    invariant are_parts_of(@choices, old @choices) and are_usable(@choices)
+    invariant @is_endless_where_unlimited()
     invariant every left in at..@choices.size { identical(@choices[left], (old @choices)[left]) }
 
     all = @choices[at].solutions
@@ -122,14 +124,6 @@ pub spec fn Shot.is_endless_where_unlimited(self) -> Bool {
   }
 }
 
-pub spec fn are_narrowed(choices: [PoseSet], before: [PoseSet]) -> Bool {
-  choices.size == before.size
-    and (every at, choice in choices { choice.is_part_of(before[at]) })
-    and every axis in 0..3 {
-      if is_endless(before, axis) { is_endless(choices, axis) }
-    }
-}
-
 // Whether the gimbal can go from `a` to `b` without a flip, as it arrives at this sample.
 pub spec fn is_step_to(choices: [PoseSet], sample: Int, a: Point, b: Point, pace: Pace) -> Bool {
   0 < sample < choices.size
@@ -151,6 +145,11 @@ pub spec fn are_usable(choices: [PoseSet]) -> Bool {
 
 pub spec fn has_a_pose(choice: PoseSet) -> Bool {
   any pose: Point { choice.has(pose) }
+}
+
+// They're for the same samples, and have only poses that the `wholes` have.
+pub spec fn are_parts_of(choices: [PoseSet], wholes: [PoseSet]) -> Bool {
+  choices.size == wholes.size and every at, choice in choices { choice.is_part_of(wholes[at]) }
 }
 
 // They're for the same samples, whichever of those samples' poses they have.

@@ -57,6 +57,27 @@ proof fn flips_are_unrecorded(
   claim if is_flipping(made.flips, sample) { not is_recorded(sample, track, gimbal, recording) }
 }
 
+// A recorded move is part of no flip, so a plan that keeps the rules makes it by a step.
+proof fn recorded_move_keeps_up(
+  made: Plan,
+  sample: Int,
+  track: [Sample],
+  gimbal: Gimbal,
+  recording: [Window],
+) {
+  require is_in_order(track)
+  claim if keeps_rules(made, track, gimbal, recording)
+      and is_recorded(sample, track, gimbal, recording) {
+    not is_too_fast(sample, track, gimbal)
+  }
+
+  if keeps_rules(made, track, gimbal, recording) and is_recorded(sample, track, gimbal, recording) {
+    flips_are_unrecorded(made, sample, track, gimbal, recording)
+    prove not is_mid_flip(made.flips, sample - 1) and not is_mid_flip(made.flips, sample)
+    prove is_smooth(made, sample, track, gimbal)
+  }
+}
+
 proof fn ends_are_on_track(flips: [Flip], flip: Flip) {
   require are_one_at_a_time(flips), flips.has(flip), every other in flips { other.moves >= 1 }
   claim not is_mid_flip(flips, start_of(flip)) and not is_mid_flip(flips, flip.sample)
