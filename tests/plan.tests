@@ -1,40 +1,41 @@
-import gimbal { Conflict, Degrees, Flip, Gimbal, Plan, Sample, Travel, Window, plan }
-import extra/space
+// Shots for a crane with no timing, and for gimbals that are made from it.
 
-const drone = Gimbal {
+import gimbal { Conflict, Degrees, Flip, Gimbal, Plan, Sample, Travel, plan }
+import extra/space
+import ./helpers { window }
+
+const crane = Gimbal {
   order: :zyx,
   travel: [:between(-180, 180), :between(-120, 120), :between(-180, 180)],
   max_step: 10,
 }
 
 // Makes a track with a sample every 100 ms, from its pan, tilt and roll.
-fn track_of(poses: [(Int, Int, Int)]) -> List<Sample> {
+fn moving(poses: [(Int, Int, Int)]) -> List<Sample> {
   List.filled_by(poses.size, at => {
     (pan, tilt, roll) = poses[at]
     Sample.from_degrees(100 * at, :zyx, F64(pan), F64(tilt), F64(roll))
   })
 }
 
-// Tilts from 50 degrees to 130, through the lock at 400 ms. The drone's tilt ends at 700 ms.
-fn over_the_top() -> List<Sample> { track_of(List.filled_by(9, at => (0, 50 + 10 * at, 0))) }
-
-fn window(start_ms: Int, end_ms: Int) -> Window { Window { start_ms, end_ms } }
+// Tilts from 50 degrees to 130, through the lock at 400 ms. The crane's tilt ends at 700 ms.
+fn over_the_top() -> List<Sample> { moving(List.filled_by(9, at => (0, 50 + 10 * at, 0))) }
 
 fn flipped_samples(made: Plan) -> List<Int> { made.flips.map(flip => flip.sample) }
 
 test "a gentle shot gives back its own angles" {
-  made = plan(track_of([(0, 0, 0), (10, -5, 1), (20, -15, 2)]), drone, [window(0, 300)])
+  made = plan(moving([(0, 0, 0), (10, -5, 1), (20, -15, 2)]), crane, [window(0, 300)])
   expect made == Plan { angles: [[0, 0, 0], [10, -5, 1], [20, -15, 2]], flips: [] }
 }
 
 test "a track may have no samples, or one" {
-  expect plan([], drone, [window(0, 1)]) == Plan { angles: [], flips: [] }
-  expect plan(track_of([(1, 2, 3)]), drone, []) == Plan { angles: [[1, 2, 3]], flips: [] }
+  expect plan([], crane, [window(0, 1)]) == Plan { angles: [], flips: [] }
+  expect plan(moving([(1, 2, 3)]), crane, []) == Plan { angles: [[1, 2, 3]], flips: [] }
 }
 
 test "a gimbal that tilts far enough records straight through the lock" {
-  crane = Gimbal { ..drone, travel: [:endless, :endless, :endless] }
-  made = plan(over_the_top(), crane, [window(0, 900)])
+  slip_rings = Gimbal { ..crane, travel: [:endless, :endless, :endless] }
+  made = plan(over_the_top(), slip_rings, [window(0, 900)])
   expect made.flips.is_empty()
   expect made.angles.map(angles => angles[1]) == [50, 60, 70, 80, 90, 100, 110, 120, 130]
   expect made.angles.all(angles => angles[0] == 0 and angles[2] == 0)
@@ -42,13 +43,13 @@ test "a gimbal that tilts far enough records straight through the lock" {
 
 test "with a step of a quarter turn, changing solution at the lock is still a flip" {
   max_step: Degrees = each(90, 89.999999)
-  stiff = Gimbal { ..drone, travel: [:endless, :between(-90, 90), :endless], max_step }
+  stiff = Gimbal { ..crane, travel: [:endless, :between(-90, 90), :endless], max_step }
   expect plan(over_the_top(), stiff, [window(0, 900)]) fails :blocked(_)
   expect flipped_samples(plan(over_the_top(), stiff, [])) == [5]
 }
 
 test "into the lock or out of it, a move is a flip if both outer axes go over 45 degrees" {
-  rig = Gimbal { ..drone, travel: [:endless, :between(-90, 0), :endless], max_step: 100 }
+  rig = Gimbal { ..crane, travel: [:endless, :between(-90, 0), :endless], max_step: 100 }
 
   // The outer axes share this spin, and one of them can take 100 degrees of it.
   (spin, flips) = each((145.0, 0), (145.000001, 1))
@@ -63,52 +64,52 @@ test "into the lock or out of it, a move is a flip if both outer axes go over 45
 
 test "a flip within the maximum step isn't too fast, however far the lock tolerance reaches" {
   rig = Gimbal {
-    ..drone,
+    ..crane,
     travel: [:endless, :between(-90, 90), :endless],
     max_step: 90,
     lock_tolerance: 80,
   }
 
-  expect flipped_samples(plan(track_of([(0, -50, 0), (80, -49, 80)]), rig, [])) == [1]
+  expect flipped_samples(plan(moving([(0, -50, 0), (80, -49, 80)]), rig, [])) == [1]
   expect plan(
-    track_of([(0, -50, 0), (80, -49, 80)]),
+    moving([(0, -50, 0), (80, -49, 80)]),
     Gimbal { ..rig, max_step: 79 },
     [],
   ) fails :too_fast(1)
 }
 
 test "a plan starts wound back to put off a flip that it can't save" {
-  level = Gimbal { ..drone, travel: [:between(-400, 400), :between(-90, 30), :between(-45, 45)] }
+  level = Gimbal { ..crane, travel: [:between(-400, 400), :between(-90, 30), :between(-45, 45)] }
   made = plan(spin(0, 10, 91), level, [])
   expect made.angles[0] == [-360, 0, 0] and flipped_samples(made) == [77]
 }
 
 test "a flip is brought forward to before the window" {
-  expect plan(over_the_top(), drone, []).flips
+  expect plan(over_the_top(), crane, []).flips
     == [Flip { sample: 8, start_ms: 700, end_ms: 800, kind: :other_solution }]
 
-  made = plan(over_the_top(), drone, [window(250, 900)])
+  made = plan(over_the_top(), crane, [window(250, 900)])
   expect made.flips == [Flip { sample: 2, start_ms: 100, end_ms: 200, kind: :other_solution }]
   expect made.angles[1] == [0, 60, 0] and made.angles[2] == [180, 110, 180]
 }
 
 test "a flip may start as a window ends, but has to end before the next starts" {
-  expect flipped_samples(plan(over_the_top(), drone, [window(0, 300), window(401, 900)])) == [4]
-  expect plan(over_the_top(), drone, [window(0, 301), window(401, 900)]) fails :blocked(_)
-  expect plan(over_the_top(), drone, [window(0, 300), window(400, 900)]) fails :blocked(_)
+  expect flipped_samples(plan(over_the_top(), crane, [window(0, 300), window(401, 900)])) == [4]
+  expect plan(over_the_top(), crane, [window(0, 301), window(401, 900)]) fails :blocked(_)
+  expect plan(over_the_top(), crane, [window(0, 300), window(400, 900)]) fails :blocked(_)
 }
 
 test "a flip that can't be avoided is reported with its merged window and the lock angle" {
   conflict = Conflict { window: window(0, 900), lock_angle: 90, clearance: 30, sample: 8 }
-  expect plan(over_the_top(), drone, [window(500, 900), window(0, 500)]) fails :blocked([conflict])
+  expect plan(over_the_top(), crane, [window(500, 900), window(0, 500)]) fails :blocked([conflict])
   expect "{conflict}"
     == "the window from 0 to 900 ms needs a flip by sample 8, 30° from the lock at 90°"
 }
 
 test "each window in trouble is reported once" {
-  stiff = Gimbal { ..drone, travel: [:endless, :between(-90, 90), :endless] }
+  stiff = Gimbal { ..crane, travel: [:endless, :between(-90, 90), :endless] }
   tilts = [-85, -95, -85, -85, -85, -85, -95, -95]
-  track = track_of(tilts.map(tilt => (0, tilt, 0)))
+  track = moving(tilts.map(tilt => (0, tilt, 0)))
 
   // The second window has no sample in it, and the third is fine.
   expect plan(track, stiff, [window(0, 250), window(540, 560), window(650, 800)]) fails :blocked([
@@ -130,10 +131,10 @@ test "each window in trouble is reported once" {
 }
 
 test "however many windows are in trouble, the report has just those, and the rest can be shot" {
-  stiff = Gimbal { ..drone, travel: [:endless, :between(-90, 90), :endless] }
+  stiff = Gimbal { ..crane, travel: [:endless, :between(-90, 90), :endless] }
 
   // There are four samples to a take, and every other take crosses the lock.
-  track = track_of(List.filled_by(2000, at => (0, if at % 8 == 1 { -95 } else { -85 }, 0)))
+  track = moving(List.filled_by(2000, at => (0, if at % 8 == 1 { -95 } else { -85 }, 0)))
   takes = List.filled_by(500, at => window(400 * at, 400 * at + 250))
   crossing = takes.filter(shot => shot.start_ms % 800 == 0)
   conflicts = crossing.map(seen => Conflict {
@@ -169,12 +170,12 @@ test "each lock of each axis order is reported by its own angle" {
 test "the lock is taken from the nearer end of the move, and from the earlier on a tie" {
   (from, to, lock_angle, clearance) = each((20, -10, 90, 70), (10, -20, -90, 70), (15, -15, 90, 75))
   rig = Gimbal {
-    ..drone,
+    ..crane,
     travel: [:between(-180, 180), :between(-90, 90), :between(0, 0)],
     max_step: 30,
   }
 
-  expect plan(track_of([(175, from, 0), (185, to, 0)]), rig, [window(0, 200)]) fails :blocked([
+  expect plan(moving([(175, from, 0), (185, to, 0)]), rig, [window(0, 200)]) fails :blocked([
     Conflict {
       window: window(0, 200),
       lock_angle: Degrees.units(1_000_000 * lock_angle),
@@ -186,17 +187,17 @@ test "the lock is taken from the nearer end of the move, and from the earlier on
 }
 
 test "every window that one move crosses is reported" {
-  stiff = Gimbal { ..drone, travel: [:endless, :between(-90, 90), :endless] }
+  stiff = Gimbal { ..crane, travel: [:endless, :between(-90, 90), :endless] }
   crossed = [window(-50, 1), window(40, 60), window(100, 150)]
   recording = [window(200, 300), crossed[2], crossed[0], crossed[1], window(-90, -80)]
   conflicts =
     crossed.map(seen => Conflict { window: seen, lock_angle: 90, clearance: 5, sample: 1 })
-  expect plan(track_of([(0, 85, 0), (0, 95, 0)]), stiff, recording) fails :blocked(conflicts)
+  expect plan(moving([(0, 85, 0), (0, 95, 0)]), stiff, recording) fails :blocked(conflicts)
 }
 
 // Returns a track that turns one axis by `pace` for each sample.
 fn spin(axis: Int, pace: Int, samples: Size) -> List<Sample> {
-  track_of(List.filled_by(samples, at => {
+  moving(List.filled_by(samples, at => {
     var pose = [0, 0, 0]
     pose[axis] = pace * at
     (pose[0], pose[1], pose[2])
@@ -205,7 +206,7 @@ fn spin(axis: Int, pace: Int, samples: Size) -> List<Sample> {
 
 test "any axis may be the one that unwinds, in either direction" {
   axis = each(0..3)
-  var rig = Gimbal { ..drone, travel: [:between(0, 0), :between(0, 0), :between(0, 0)] }
+  var rig = Gimbal { ..crane, travel: [:between(0, 0), :between(0, 0), :between(0, 0)] }
   rig.travel[axis] = :between(-180, 180)
   expect plan(spin(axis, each(-10, 10), 25), rig, []).flips
     == [Flip { sample: 19, start_ms: 1800, end_ms: 1900, kind: :unwind }]
@@ -217,7 +218,7 @@ test "a wide limit holds against the fastest spin, wherever it is" {
   for reach in 180..2600 by 20 {
     limit = Degrees.units(1_000_000 * reach)
     for travel in [Travel.between(-limit, limit), :between(-limit, 9000), :between(-9000, limit)] {
-      var rig = Gimbal { ..drone, travel: [:endless, :endless, :endless], max_step: 180 }
+      var rig = Gimbal { ..crane, travel: [:endless, :endless, :endless], max_step: 180 }
       rig.travel[axis] = travel
       :between(low, high) = travel else continue
       expect plan(track, rig, []).angles.all(pose => low <= pose[axis] <= high)
@@ -226,17 +227,17 @@ test "a wide limit holds against the fastest spin, wherever it is" {
 }
 
 test "a pan that reaches its limit is unwound between takes" {
-  level = Gimbal { ..drone, travel: [:between(-200, 200), :between(-90, 30), :between(-45, 45)] }
-  track = track_of(List.filled_by(50, at => (10 * at, 0, 0)))
+  level = Gimbal { ..crane, travel: [:between(-200, 200), :between(-90, 30), :between(-45, 45)] }
+  track = moving(List.filled_by(50, at => (10 * at, 0, 0)))
   made = plan(track, level, [window(0, 1700), window(1900, 5000)])
   expect made.flips == [Flip { sample: 18, start_ms: 1700, end_ms: 1800, kind: :unwind }]
   expect made.angles[17][0] == 170 and made.angles[18][0] == -180
 }
 
 test "a track that just misses the lock swings, unless the tolerance lets it through" {
-  level = Gimbal { ..drone, travel: [:endless, :between(-120, 30), :endless] }
+  level = Gimbal { ..crane, travel: [:endless, :between(-120, 30), :endless] }
 
-  // The camera tilts under the drone, and passes a quarter of a degree to one side.
+  // The camera tilts under the crane, and passes a quarter of a degree to one side.
   track =
     List.filled_by(5, at => Sample.from_degrees(100 * at, :yzx, -80.0 - 5.0 * F64(at), 0.25, 0.0))
   made = plan(track, level, [])
@@ -257,19 +258,19 @@ test "a track that just misses the lock swings, unless the tolerance lets it thr
 
 test "a track that outruns the motors isn't passed off as a flip" {
   poses = each([(0, 0, 0), (10, 0, 0), (21, 0, 0)], [(0, 59, 0), (0, 69, 0), (0, 80, 0)])
-  expect plan(track_of(poses), drone, [window(each(0, 1000), 2000)]) fails :too_fast(2)
+  expect plan(moving(poses), crane, [window(each(0, 1000), 2000)]) fails :too_fast(2)
 }
 
 test "near the lock, a pan that outruns the motors is a swing" {
-  track = track_of([(0, 80, 0), (10, 80, 0), (21, 80, 0)])
-  expect plan(track, drone, [window(1000, 2000)]).flips.map(flip => flip.kind) == [:swing]
-  expect plan(track, drone, [window(0, 2000)]) fails :blocked(_)
+  track = moving([(0, 80, 0), (10, 80, 0), (21, 80, 0)])
+  expect plan(track, crane, [window(1000, 2000)]).flips.map(flip => flip.kind) == [:swing]
+  expect plan(track, crane, [window(0, 2000)]) fails :blocked(_)
 }
 
 test "the lock takes the blame if the middle axis could keep up in either solution" {
-  rig = Gimbal { ..drone, travel: [:endless, each(Travel.endless, :between(70, 90)), :endless] }
-  expect flipped_samples(plan(track_of([(0, 85, 0), (0, 105, 0)]), rig, [])) == [1]
-  expect plan(track_of([(0, 85, 0), (0, 106, 0)]), rig, []) fails :too_fast(1)
+  rig = Gimbal { ..crane, travel: [:endless, each(Travel.endless, :between(70, 90)), :endless] }
+  expect flipped_samples(plan(moving([(0, 85, 0), (0, 105, 0)]), rig, [])) == [1]
+  expect plan(moving([(0, 85, 0), (0, 106, 0)]), rig, []) fails :too_fast(1)
 }
 
 test "a pan at just the maximum step may start from an encoder's count" {
@@ -278,7 +279,7 @@ test "a pan at just the maximum step may start from an encoder's count" {
     Sample.from_degrees(100 * at, :zyx, start + 10.0 * F64(at), -20.0, 0.0)
   })
 
-  expect plan(track, drone, [window(0, 1500)]).flips.is_empty()
+  expect plan(track, crane, [window(0, 1500)]).flips.is_empty()
 }
 
 // Returns a track in which the tilted camera turns 9 degrees to its own side.
@@ -287,12 +288,12 @@ fn glance_aside(tilt: F64) -> List<Sample> {
 }
 
 test "the lock only takes the blame for a long move within 30 degrees of it" {
-  expect plan(glance_aside(60.0), drone, []).flips.map(flip => flip.kind) == [:swing]
-  expect plan(glance_aside(59.0), drone, []) fails :too_fast(1)
+  expect plan(glance_aside(60.0), crane, []).flips.map(flip => flip.kind) == [:swing]
+  expect plan(glance_aside(59.0), crane, []) fails :too_fast(1)
 }
 
 test "by default, only a sample within half a thousandth of a degree counts as at the lock" {
-  no_roll = Gimbal { ..drone, travel: [:endless, :between(-90, 30), :between(0, 0)] }
+  no_roll = Gimbal { ..crane, travel: [:endless, :between(-90, 30), :between(0, 0)] }
   expect plan([Sample.from_degrees(0, :zyx, 0.0, -89.9995, 40.0)], no_roll, []).angles
     == [[40, -89.9995, 0]]
   expect plan(
@@ -303,14 +304,14 @@ test "by default, only a sample within half a thousandth of a degree counts as a
 }
 
 test "at lock the third axis stays where it is, if the first can take the spin" {
-  track = track_of([(0, -80, 30), (0, -90, 30), (5, -90, 30), (0, -90, 30), (0, -90, 25)])
-  expect plan(track, drone, []).angles
+  track = moving([(0, -80, 30), (0, -90, 30), (5, -90, 30), (0, -90, 30), (0, -90, 25)])
+  expect plan(track, crane, []).angles
     == [[0, -80, 30], [0, -90, 30], [5, -90, 30], [0, -90, 30], [-5, -90, 30]]
 }
 
 test "a spin straight down survives the rounding of 32-bit floats" {
-  level = Gimbal { ..drone, travel: [:endless, :between(-90, 30), :between(-45, 45)] }
-  track = track_of(List.filled_by(200, at => (7 * at, -90, 0))).map(sample => {
+  level = Gimbal { ..crane, travel: [:endless, :between(-90, 30), :between(-45, 45)] }
+  track = moving(List.filled_by(200, at => (7 * at, -90, 0))).map(sample => {
     parts = sample.orientation.to_f32().parts
     tilted = [F64(parts[0]) + 3e-8, F64(parts[1]), F64(parts[2]), F64(parts[3])]
     Sample { ..sample, orientation: space.Quat { parts: tilted } }
@@ -324,8 +325,8 @@ test "a spin straight down survives the rounding of 32-bit floats" {
 
 test "a long spin straight down is planned in good time, however wide the limits are" {
   wide: Travel = :between(-99_999, 99_999)
-  rig = Gimbal { ..drone, travel: [wide, :between(-120, 30), wide] }
-  made = plan(track_of(List.filled_by(10_000, at => (9 * at, -90, 0))), rig, [])
+  rig = Gimbal { ..crane, travel: [wide, :between(-120, 30), wide] }
+  made = plan(moving(List.filled_by(10_000, at => (9 * at, -90, 0))), rig, [])
   expect made.flips.is_empty() and made.angles[9999] == [89_991, -90, 0]
 }
 
@@ -350,23 +351,23 @@ test "a quaternion's sign and length don't matter" {
     }
   })
 
-  expect plan(track, drone, []) == plan(over_the_top(), drone, [])
+  expect plan(track, crane, []) == plan(over_the_top(), crane, [])
 }
 
 test "a sample that the limits rule out is named" {
-  narrow = Gimbal { ..drone, travel: [:endless, :between(-90, 60), :endless] }
+  narrow = Gimbal { ..crane, travel: [:endless, :between(-90, 60), :endless] }
   expect plan(over_the_top(), narrow, []) fails :out_of_reach(2)
 }
 
 test "a bad track or window is refused" {
   var track = over_the_top()
-  expect plan(track, drone, [window(5, 5)]) fails :empty_window(window(5, 5))
+  expect plan(track, crane, [window(5, 5)]) fails :empty_window(window(5, 5))
 
   track[3].orientation.parts = [each(0.0, F64.nan(), F64.infinity()), 0.0, 0.0, 0.0]
-  expect plan(track, drone, []) fails :not_a_rotation(3)
+  expect plan(track, crane, []) fails :not_a_rotation(3)
 
   track[2].time_ms = each(100, 99)
-  expect plan(track, drone, []) fails :out_of_order(2)
+  expect plan(track, crane, []) fails :out_of_order(2)
 }
 
 test "a caller can merge windows as a plan does" {
@@ -375,12 +376,12 @@ test "a caller can merge windows as a plan does" {
 }
 
 test "a bad gimbal is refused" {
-  expect plan([], Gimbal { ..drone, max_step: -0.000001 }, []) fails :negative_step
-  expect plan([], Gimbal { ..drone, lock_tolerance: -1 }, []) fails :negative_tolerance
+  expect plan([], Gimbal { ..crane, max_step: -0.000001 }, []) fails :negative_step
+  expect plan([], Gimbal { ..crane, lock_tolerance: -1 }, []) fails :negative_tolerance
   high: Degrees = each(-1, 1_000_000_000_001)
   expect plan(
     [],
-    Gimbal { ..drone, travel: [:endless, :between(0, high), :endless] },
+    Gimbal { ..crane, travel: [:endless, :between(0, high), :endless] },
     [],
   ) fails :bad_travel(1)
 }

@@ -3,26 +3,17 @@
 import gimbal { Conflict, Degrees, Gimbal, Plan, Sample, Timing, Travel, Window, plan }
 import random
 import extra/space
+import ./helpers { Path, float, in_32_bits, track_of, whole_shot }
 import ./matrices { degrees_apart, rotation }
-import ./helpers { in_32_bits }
-
-const whole_shot = Window { start_ms: 0, end_ms: 1000 }
 
 // `path` has the motor angles that the track was made from. The samples are 10 ms apart.
-data Shot { gimbal: Gimbal, path: List<[Degrees; 3]> }
+data Shot { gimbal: Gimbal, path: Path }
 
 fn floats(angles: [Degrees; 3]) -> [F64; 3] {
   [float(angles[0]), float(angles[1]), float(angles[2])]
 }
 
-fn float(angle: Degrees) -> F64 { F64(angle.units) / 1e6 }
-
-fn Shot.track(self) -> List<Sample> {
-  List.filled_by(@path.size, at => {
-    [first, second, third] = floats(@path[at])
-    Sample.from_degrees(10 * at, @gimbal.order, first, second, third)
-  })
-}
+fn Shot.track(self) -> List<Sample> { track_of(@path, 10, @gimbal.order) }
 
 fn random_angle(edit rng: random.Rng, most: Degrees) -> Degrees {
   Degrees.units(rng.below(2 * most.units + 1)) - most
@@ -42,7 +33,7 @@ fn random_shot(edit rng: random.Rng) -> Shot {
     rest + random_angle(edit rng, max_step * 3),
     random_angle(edit rng, 400),
   ]
-  var velocity: [Degrees; 3] = [0, 0, 0], path = List<[Degrees; 3]>()
+  var velocity: [Degrees; 3] = [0, 0, 0], path = Path()
   for _ in 0..1 + rng.below(60) {
     path.push(pose)
     for axis in 0..3 {
@@ -511,7 +502,7 @@ fn steady_shot(edit rng: random.Rng) -> Shot {
   place = rng.below(17) - 8
 
   var pose = [random_angle(edit rng, 400), lock + notch * place, random_angle(edit rng, 400)]
-  var spin: Degrees = 0, tilt: Degrees = 0, path = List<[Degrees; 3]>()
+  var spin: Degrees = 0, tilt: Degrees = 0, path = Path()
   for _ in 0..1 + rng.below(60) {
     path.push(pose)
     if rng.below(9) == 0 { spin = random_angle(edit rng, max_step) * rng.below(2) }
@@ -527,7 +518,7 @@ fn steady_shot(edit rng: random.Rng) -> Shot {
 
 // Gives the path a gimbal that can follow it, with or without timing, and with some room or none.
 fn Shot.around(
-  take path: List<[Degrees; 3]>,
+  take path: Path,
   order: space.EulerOrder,
   max_step: Degrees,
   lock_tolerance: Degrees,
@@ -664,7 +655,7 @@ fn nodding_shot(edit rng: random.Rng) -> Shot {
   fastest: [Degrees; 4] = [0.02, 2, 2, 30]
   paces = fastest.map(pace => min(pace, Degrees.units(max_step.units / 2)))
 
-  var place = rng.below(19) - 9, mark = -place, path = List<[Degrees; 3]>()
+  var place = rng.below(19) - 9, mark = -place, path = Path()
   var first = random_angle(edit rng, 400), third = random_angle(edit rng, 400)
   var pan: Degrees = 0, roll = random_angle(edit rng, paces[0])
   for _ in 0..2 + rng.below(80) {

@@ -1,45 +1,22 @@
 // The owner's shots that start from where the motors are, on the owner's drone.
 
-import gimbal {
-  Conflict, Degrees, FlipKind, Gimbal, Plan, PlanError, Sample, Timing, Travel, Window, plan,
-}
-import ./helpers { in_32_bits }
-
-const drone = Gimbal {
-  order: :zyx,
-  travel: [:between(-320, 320), :between(-120, 30), :between(-200, 200)],
-  max_step: 15,
-  timing: Timing { speeds: [90, 60, 90] },
-}
+import gimbal { Conflict, Degrees, Gimbal, Plan, PlanError, Sample, Timing, Travel, plan }
+import ./helpers { angles_of, drone, flip_times, in_32_bits, panning, tilting, untimed, window }
 
 fn parked_at(start: [Degrees; 3]) -> Gimbal { Gimbal { ..drone, start } }
-
-fn untimed(rig: Gimbal) -> Gimbal { Gimbal { ..rig, timing: none } }
 
 fn with_pan(rig: Gimbal, pan: Travel) -> Gimbal {
   Gimbal { ..rig, travel: [pan, rig.travel[1], rig.travel[2]] }
 }
 
-fn panning(pans: [F64]) -> List<Sample> {
-  List.filled_by(pans.size, at => Sample.from_degrees(500 * at, :zyx, pans[at], -10.0, 0.0))
-}
-
-fn tilting(tilts: [F64]) -> List<Sample> {
-  List.filled_by(tilts.size, at => Sample.from_degrees(500 * at, :zyx, 0.0, tilts[at], 0.0))
-}
-
 // Pans from -60 degrees to 40.
-fn sweep() -> List<Sample> { panning(List.filled_by(11, at => 10.0 * F64(at) - 60.0)) }
-
-fn on_the_mark() -> List<Sample> { panning([90.0; 6]) }
-
-fn window(start_ms: Int, end_ms: Int) -> Window { Window { start_ms, end_ms } }
-
-fn flip_times(made: Plan) -> List<(FlipKind, Int, Int)> {
-  made.flips.map(flip => (flip.kind, flip.start_ms, flip.end_ms))
+fn sweep() -> List<Sample> {
+  panning(List.filled_by(11, at => 10.0 * F64(at) - 60.0), -10.0)
 }
 
-fn pans_of(made: Plan) -> List<Degrees> { made.angles.map(angles => angles[0]) }
+fn on_the_mark() -> List<Sample> { panning([90.0; 6], -10.0) }
+
+fn pans_of(made: Plan) -> List<Degrees> { angles_of(made, 0) }
 
 test "a pan that starts wound round is unwound before the take" {
   (rig, takes) = (parked_at([300, -10, 0]), [window(4600, 5001)])
@@ -102,12 +79,12 @@ test "a start at the lock is kept, and has to line up for the way out" {
 test "an endless axis counts on from the start" {
   pan: Degrees = each(725, -999_999_999_715)
   rig = with_pan(parked_at([pan, -10, 0]), :endless)
-  made = plan(panning([5.0, 15.0, 25.0]), rig, [window(0, 1001)])
+  made = plan(panning([5.0, 15.0, 25.0], -10.0), rig, [window(0, 1001)])
   expect made.flips.is_empty() and pans_of(made) == [pan, pan + 10, pan + 20]
 }
 
 test "a start beyond a trillion degrees is refused, naming its axis" {
-  track = each(panning([5.0, 15.0, 25.0]), [])
+  track = each(panning([5.0, 15.0, 25.0], -10.0), [])
   rig = with_pan(parked_at([1_000_000_000_001, -10, 0]), :endless)
   expect plan(track, rig, [window(0, 1001)]) fails :bad_start(0)
   expect plan(track, parked_at([0, 0, -1_000_000_000_000.000001]), []) fails :bad_start(2)
@@ -140,7 +117,7 @@ test "a limit that's too wide to matter from zero still holds for a start beside
   side = each(-1, 1)
   last = Degrees.units(side * 36_000_000_000)
   rig = untimed(with_pan(parked_at([last, -10, 0]), :between(-36_000, 36_000)))
-  made = plan(panning([0.0, 10.0 * F64(side)]), rig, [])
+  made = plan(panning([0.0, 10.0 * F64(side)], -10.0), rig, [])
   expect flip_times(made) == [(:unwind, 0, 500)]
   expect pans_of(made) == [last, Degrees.units(side * 35_650_000_000)]
 }
@@ -157,13 +134,13 @@ test "a flip's kind and a conflict's lock come from the start, and not from the 
 }
 
 test "the first sample's own orientation makes no move too fast" {
-  made = plan(panning([170.0, 0.0]), untimed(parked_at([0, -10, 0])), [])
+  made = plan(panning([170.0, 0.0], -10.0), untimed(parked_at([0, -10, 0])), [])
   expect made == Plan { angles: [[0, -10, 0], [0, -10, 0]], flips: [] }
 }
 
 test "a start that's off the track is refused while recording, and the window is named" {
   rig = each(parked_at([75, -10, 0]), untimed(parked_at([75, -10, 0])))
-  track = each(on_the_mark(), panning([90.0]))
+  track = each(on_the_mark(), panning([90.0], -10.0))
   takes = [window(0, 1), window(-900, -800), window(-100, 0), window(400, 900)]
   expect plan(track, rig, takes) fails :start_off_track(window(-100, 1))
   after_start = window(if track.size == 1 { 1 } else { 501 }, 900)
@@ -204,14 +181,14 @@ test "a start has to be on the track for the settling time before a take too" {
   expect plan(on_the_mark(), rig, takes) fails :start_off_track(window(100, 200))
   expect plan(on_the_mark(), rig, takes[1..]) fails :start_off_track(window(300, 900))
   expect pans_of(plan(on_the_mark(), rig, [window(801, 900)]))[..2] == [75, 90]
-  expect plan(panning([90.0]), rig, takes[1..]) fails :start_off_track(window(300, 900))
-  expect pans_of(plan(panning([90.0]), rig, [window(301, 900)])) == [75]
+  expect plan(panning([90.0], -10.0), rig, takes[1..]) fails :start_off_track(window(300, 900))
+  expect pans_of(plan(panning([90.0], -10.0), rig, [window(301, 900)])) == [75]
 }
 
 test "a shot that's too fast or blocked from an off-track start is refused as that" {
   seen = window(0, 2501)
   expect plan(on_the_mark(), parked_at([74, -10, 0]), [seen]) fails :too_fast(1)
-  expect plan(panning([320.0, 330.0]), parked_at([319, -10, 0]), [seen]) fails :blocked([_])
+  expect plan(panning([320.0, 330.0], -10.0), parked_at([319, -10, 0]), [seen]) fails :blocked([_])
 }
 
 test "a start is on the track to within the lock tolerance, and the allowance of a limit it's on" {
@@ -229,7 +206,7 @@ test "a start is on the track to within the lock tolerance, and the allowance of
 }
 
 test "a track of 32-bit floats may be recorded from its own first angles" {
-  track = panning([33.3, 40.0]).map(sample => in_32_bits(sample))
+  track = panning([33.3, 40.0], -10.0).map(sample => in_32_bits(sample))
   expect plan(track, parked_at([33.3, -10, 0]), [window(0, 1001)]).angles[0] == [33.3, -10, 0]
 }
 

@@ -1,13 +1,7 @@
 // The owner's shots, on the owner's drone with its timing.
 
-import gimbal { Conflict, Degrees, FlipKind, Gimbal, Plan, Sample, Timing, Travel, Window, plan }
-
-const drone = Gimbal {
-  order: :zyx,
-  travel: [:between(-320, 320), :between(-120, 30), :between(-200, 200)],
-  max_step: 15,
-  timing: Timing { speeds: [90, 60, 90] },
-}
+import gimbal { Conflict, Degrees, Gimbal, Sample, Timing, Travel, Window, plan }
+import ./helpers { angles_of, drone, flip_times, panning, tilting, untimed, window }
 
 fn with_speeds(speeds: [Int; 3]) -> Gimbal { Gimbal { ..drone, timing: Timing { speeds } } }
 
@@ -17,23 +11,9 @@ fn with_settling(settling_ms: Int) -> Gimbal {
 
 // Tilts from -45 degrees to -145. The drone's tilt ends at sample 15, and the other solution is in
 // reach from sample 3.
-fn under_the_drone() -> List<Sample> {
-  List.filled_by(21, at => Sample.from_degrees(500 * at, :zyx, 0.0, -45.0 - 5.0 * F64(at), 0.0))
-}
-
-fn panning(pans: [F64], tilt: F64 = 0.0, apart_ms: Int = 500) -> List<Sample> {
-  List.filled_by(pans.size, at => Sample.from_degrees(apart_ms * at, :zyx, pans[at], tilt, 0.0))
-}
-
-fn window(start_ms: Int, end_ms: Int) -> Window { Window { start_ms, end_ms } }
+fn under_the_drone() -> List<Sample> { tilting(List.filled_by(21, at => -45.0 - 5.0 * F64(at))) }
 
 const two_takes = [window(0, 2000), window(8001, 10001)]
-
-fn flip_times(made: Plan) -> List<(FlipKind, Int, Int)> {
-  made.flips.map(flip => (flip.kind, flip.start_ms, flip.end_ms))
-}
-
-fn angles_of(made: Plan, axis: Int) -> List<Degrees> { made.angles.map(angles => angles[axis]) }
 
 test "a motor's step is what its speed allows, if that's less than the maximum" {
   shot = window(0, 1000)
@@ -57,7 +37,7 @@ test "each motor has its own speed, each move its own time, and the maximum step
 }
 
 test "a shot that's too fast has the same message, with or without timing" {
-  rig = each(drone, Gimbal { ..drone, timing: none })
+  rig = each(drone, untimed(drone))
   var message = ""
   _ = plan(panning([0.0, 0.0, 0.0, 0.0, 0.0, 90.0]), rig, [window(0, 9000)]) catch e {
     message = e.text()
@@ -107,7 +87,7 @@ test "a settling time brings a flip forward, and a slower motor makes it longer"
     (with_settling(500), 5500, 7500),
     (with_settling(501), 5000, 7000),
     (with_speeds([90, 60, 60]), 5000, 8000),
-    (Gimbal { ..drone, timing: none }, 7500, 8000),
+    (untimed(drone), 7500, 8000),
   )
 
   expect flip_times(plan(under_the_drone(), rig, two_takes))
@@ -185,7 +165,7 @@ test "one swing covers several long moves" {
   made = plan(track, drone, takes)
   expect flip_times(made) == [(:swing, 1000, 2500)]
   expect angles_of(made, 0)[2..=5] == [0, 40, 80, 120]
-  expect flip_times(plan(track, Gimbal { ..drone, timing: none }, takes))
+  expect flip_times(plan(track, untimed(drone), takes))
     == [(:swing, 1000, 1500), (:swing, 1500, 2000), (:swing, 2000, 2500)]
 }
 
@@ -197,14 +177,13 @@ test "a flip may take the whole track, which is too fast if that isn't enough" {
 
 test "a flip from a limit's allowance moves evenly from the limit, and is timed from the track" {
   tilts = [30.0009, 30.0009, 30.0009, each(-29.9991, -29.9992)]
-  track = List.filled_by(4, at => Sample.from_degrees(500 * at, :zyx, 0.0, tilts[at], 0.0))
   expected: List<Degrees> = if tilts[3] == -29.9991 {
     [30, 30, 0.00045, -29.9991]
   } else {
     [30, 10.000266, -9.999467, -29.9992]
   }
 
-  expect angles_of(plan(track, drone, []), 1) == expected
+  expect angles_of(plan(tilting(tilts), drone, []), 1) == expected
 }
 
 test "the motors move evenly in time, however the samples are spaced" {
@@ -215,9 +194,7 @@ test "the motors move evenly in time, however the samples are spaced" {
 }
 
 test "a sample in the middle of a flip still has to be in reach" {
-  tilts = [0.0, 0.0, 45.0, 0.0, 0.0]
-  track = List.filled_by(5, at => Sample.from_degrees(500 * at, :zyx, 0.0, tilts[at], 0.0))
-  expect plan(track, drone, []) fails :out_of_reach(2)
+  expect plan(tilting([0.0, 0.0, 45.0, 0.0, 0.0]), drone, []) fails :out_of_reach(2)
 }
 
 test "the fastest motors, the widest limits and the furthest times don't overflow" {
