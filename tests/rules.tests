@@ -61,27 +61,45 @@ fn random_shot(edit rng: random.Rng) -> Shot {
 fn Shot.expect_rules(self, made: Plan, recording: [Window], past_limit: F64 = 0.0) {
   expect made.angles.size == @path.size
   for at, angles in made.angles {
-    wanted = rotation(@gimbal.order, floats(@path[at]))
-    error = degrees_apart(rotation(@gimbal.order, floats(angles)), wanted)
+    flip = made.flips.first_where(flip => flip.start_sample() < at <= flip.sample)
     var allowed = float(@gimbal.lock_tolerance) + 2e-6
     for axis, travel in @gimbal.travel {
+      move = (angles[axis] - made.angles[max(at - 1, 0)][axis]).abs()
+      expect flip is not none or move <= @gimbal.max_step
+      if @gimbal.timing is some(timing) {
+        expect move.units * 100 <= timing.speeds[axis] * 1_000_000
+      }
+
       :between(low, high) = travel else continue
       expect low <= angles[axis] <= high
       if angles[axis] == low or angles[axis] == high { allowed += past_limit }
     }
 
-    expect error <= allowed
-    if at > 0 and not made.flips.any(flip => flip.sample == at) {
-      expect [0, 1, 2].all(
-        axis => (angles[axis] - made.angles[at - 1][axis]).abs() <= @gimbal.max_step
-      )
+    if flip is some(found) and at < found.sample {
+      for axis, from in made.angles[found.start_sample()] {
+        whole = (made.angles[found.sample][axis] - from).units
+        done = (angles[axis] - from).units
+        expect (done * found.moves - whole * (at - found.start_sample())).abs() <= found.moves
+      }
+    } else {
+      expect @error_at(at, angles) <= allowed
     }
   }
 
   for flip in made.flips {
-    expect flip.start_ms == 10 * (flip.sample - 1) and flip.end_ms == 10 * flip.sample
-    expect recording.all(window => flip.end_ms < window.start_ms or window.end_ms <= flip.start_ms)
+    expect @gimbal.timing is not none or flip.moves == 1
+    expect flip.start_ms == 10 * flip.start_sample() and flip.end_ms == 10 * flip.sample
+    settled_ms = flip.end_ms + (@gimbal.timing?.settling_ms else 0)
+    expect recording.all(window => settled_ms < window.start_ms or window.end_ms <= flip.start_ms)
   }
+}
+
+// Returns how far these angles point the camera from the path's, in degrees.
+fn Shot.error_at(self, sample: Int, angles: [Degrees; 3]) -> F64 {
+  degrees_apart(
+    rotation(@gimbal.order, floats(angles)),
+    rotation(@gimbal.order, floats(@path[sample])),
+  )
 }
 
 fn Shot.is_at_lock(self, at: Int) -> Bool {
@@ -326,37 +344,6 @@ fn random_takes(edit rng: random.Rng) -> List<Window> {
   })
 }
 
-fn Shot.expect_timed_rules(self, made: Plan, recording: [Window], timing: Timing) {
-  for at, angles in made.angles {
-    flip = made.flips.first_where(flip => flip.start_sample() < at <= flip.sample)
-    for axis, travel in @gimbal.travel {
-      if travel is :between(low, high) { expect low <= angles[axis] <= high }
-      move = (angles[axis] - made.angles[max(at - 1, 0)][axis]).abs()
-      expect move.units * 100 <= timing.speeds[axis] * 1_000_000
-      expect flip is not none or move <= @gimbal.max_step
-    }
-
-    if flip is some(found) and at < found.sample {
-      for axis, from in made.angles[found.start_sample()] {
-        whole = (made.angles[found.sample][axis] - from).units
-        done = (angles[axis] - from).units
-        expect (done * found.moves - whole * (at - found.start_sample())).abs() <= found.moves
-      }
-    } else {
-      wanted = rotation(@gimbal.order, floats(@path[at]))
-      expect degrees_apart(rotation(@gimbal.order, floats(angles)), wanted)
-        <= float(@gimbal.lock_tolerance) + 0.003002
-    }
-  }
-
-  for flip in made.flips {
-    expect flip.start_ms == 10 * flip.start_sample() and flip.end_ms == 10 * flip.sample
-    expect recording.all(window => {
-      flip.end_ms + timing.settling_ms < window.start_ms or window.end_ms <= flip.start_ms
-    })
-  }
-}
-
 test "a timed plan keeps to the speeds, and only leaves the track in a flip" {
   var rng = random.new(4), long_flips = 0
   for _ in 0..6000 {
@@ -367,7 +354,7 @@ test "a timed plan keeps to the speeds, and only leaves the track in a flip" {
       continue
     }
 
-    shot.expect_timed_rules(made, recording, shot.gimbal.timing else panic("it's timed"))
+    shot.expect_rules(made, recording, past_limit: 0.001)
     long_flips += made.flips.count(flip => flip.moves > 1)
   }
 
@@ -456,7 +443,7 @@ test "a timed plan from any start keeps the rules, and is on the track if that's
   var rng = random.new(8), first_flips = 0
   for _ in 0..6000 {
     var shot = timed_shot(edit rng)
-    (track, wanted) = (shot.track(), rotation(shot.gimbal.order, floats(shot.path[0])))
+    (track, wanted) = (shot.track(), shot.path[0])
     timing = shot.gimbal.timing else panic("it's timed")
     most: Degrees = [0.002, shot.gimbal.max_step, 400][rng.below(3)]
     for axis in 0..3 { shot.path[0][axis] += random_angle(edit rng, most) }
@@ -476,11 +463,10 @@ test "a timed plan from any start keeps the rules, and is on the track if that's
     }
 
     expect made.angles[0] == shot.path[0]
-    shot.expect_timed_rules(made, recording, timing)
+    shot.expect_rules(made, recording, past_limit: 0.001)
     first_move_ms = 10 * min(1, track.size - 1)
     if recording.any(window => window.start_ms <= first_move_ms + timing.settling_ms) {
-      expect degrees_apart(rotation(shot.gimbal.order, floats(shot.path[0])), wanted)
-        <= float(shot.gimbal.lock_tolerance) + 0.003003
+      expect shot.error_at(0, wanted) <= float(shot.gimbal.lock_tolerance) + 0.003003
     }
 
     first_flips += made.flips.count(flip => flip.start_sample() == 0)
@@ -554,10 +540,9 @@ fn Shot.is_followed_exactly(self, made: Plan) -> Bool {
     flip = made.flips.first_where(flip => flip.start_sample() < at <= flip.sample)
     if flip is none and angles[2] != made.angles[max(at - 1, 0)][2] { return false }
     if flip is some(found) and at < found.sample { continue }
-    wanted = rotation(@gimbal.order, floats(@path[at]))
     is_stopped = @gimbal.travel[1] is :between(low, high) and [low, high].has(angles[1])
     allowed = 2e-6 + if is_stopped { 0.001 } else { 0.0 }
-    if degrees_apart(rotation(@gimbal.order, floats(angles)), wanted) > allowed { return false }
+    if @error_at(at, angles) > allowed { return false }
   }
 
   true
@@ -635,8 +620,7 @@ test "a tilt of 32-bit floats goes straight through the lock, and may begin besi
 
     made = plan(shot.track().map(sample => in_32_bits(sample)), shot.gimbal, [whole_shot])
     for at, angles in made.angles {
-      wanted = rotation(order, floats(shot.path[at]))
-      expect degrees_apart(rotation(order, floats(angles)), wanted) <= 0.0001
+      expect shot.error_at(at, angles) <= 0.0001
       expect (angles[2] - made.angles[0][2]).abs() <= 0.01
     }
   }
