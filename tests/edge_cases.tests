@@ -2,7 +2,8 @@
 // several. These are the owner's shots, on the owner's drone.
 
 import gimbal { Conflict, Degrees, Flip, Gimbal, Sample, Timing, Window, plan }
-import ./helpers { Path, drone, track_of, whole_shot, window }
+import ./helpers { Path, drone, float, in_32_bits, panning, track_of, whole_shot, window }
+import ./matrices { degrees_apart, rotation }
 
 fn refusal(track: [Sample], rig: Gimbal, recording: [Window]) -> Text? {
   _ = plan(track, rig, recording) catch e { return e.text() }
@@ -35,6 +36,16 @@ test "lining up at lock is left to the last moment, even if a pause had room for
   expect made.angles[7..] == [[10, -90, -10], [25, -90, -25], [40, -80, -40]]
 }
 
+test "lining up beside the lock moves the picture, within the tolerance" {
+  var path: Path = [[0, -80, 0]]
+  path.grow_by(20, [0, -88, 0])
+  path.push([80, -80, -80])
+  rig = Gimbal { ..drone, lock_tolerance: 5 }
+  [pan, tilt, roll] = plan(track_of(path), rig, [window(0, 501), window(7000, 10501)]).angles[20]
+  given = rotation(:zyx, [float(pan), float(tilt), float(roll)])
+  expect degrees_apart(given, rotation(:zyx, [0.0, -88.0, 0.0])).to_fixed(2) == "2.15"
+}
+
 test "the fewest flips may leave out a mark that the track only visits in a pause" {
   pans: [Degrees; 8] = [0, 0, 90, 90, 90, 90, 0, 0]
   made = plan(track_of(pans.map(pan => [pan, -10, 0])), drone, [])
@@ -49,6 +60,20 @@ test "the lock tolerance also excuses a start that's far from the lock" {
   expect plan(track, Gimbal { ..rig, lock_tolerance: 5 }, [whole_shot]).angles
     == [[85, -10, 0], [90, -10, 0], [90, -10, 0]]
   expect plan(track, Gimbal { ..rig, lock_tolerance: 0.8 }, [whole_shot]) fails :start_off_track(_)
+}
+
+test "a start that's read from the encoders is easily refused" {
+  track = panning([90.0; 3], -10.0)
+  expect plan(track, Gimbal { ..drone, start: [90.002, -10, 0] }, [
+    whole_shot,
+  ]) fails :start_off_track(_)
+  expect plan(track, Gimbal { ..drone, start: [90, 30.0005, 0] }, []) fails :start_past_limit(1)
+}
+
+test "a track of 32-bit floats that moves at just a motor's speed may be too fast" {
+  track = panning([0.0, 9.0, 18.0], -10.0, 100)
+  expect plan(track, drone, [whole_shot]) succeeds
+  expect plan(track.map(sample => in_32_bits(sample)), drone, [whole_shot]) fails :too_fast(2)
 }
 
 test "the lock tolerance doesn't help the middle axis reach" {
