@@ -169,7 +169,7 @@ The package first works out which motor angles give each orientation, and whethe
 - No flip is hidden. Only a listed one changes solution between two samples that aren't at lock, or turns both outer axes over 45° into or out of the lock. Each has the right kind.
 - A well-formed shot that needs no flip gets a plan with none.
 - Without timing, the flips are as few and as late as they can be.
-- A shot is only blocked if no plan keeps the rules. Each conflict has a window that belongs to its move, and the lock that's nearest to that move. Without timing, no plan could avoid any of the conflicts.
+- A shot is only blocked if no plan keeps the rules. Each conflict has a window that belongs to its move, and the lock that's nearest to that move. Without timing, each conflict is real, since any plan would have to flip in the unbroken series of recorded moves that ends at its sample.
 - The refusals `:out_of_reach` and `:start_off_track` are true. So is `:too_fast`, and with timing it means that no plan keeps the rules. A move that's too fast is never passed off as a flip, except in a pause with timing.
 
 These proofs judge the track at its samples, and not between them. When they say that there's no plan, or no better one, they count only plans that use the tolerance to turn the outer axes against each other at lock, and that begin at your start if you gave one.

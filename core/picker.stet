@@ -7,6 +7,8 @@
 //   3. Partway through the lock, it keeps the solution that the gimbal went in with.
 //   4. If the gimbal is to go through the lock, it's exact.
 //   5. It's the nearest.
+// With timing, the flip has to be able to get there. If no sample is beside the lock, only the last
+// of those counts for the plan's first pose.
 //
 // For a step, these count:
 //   1. It's exact, leaves the third axis still, and ends on a steady pose.
