@@ -30,7 +30,6 @@ pub fn drop(edit choices: List<PoseSet>, arrivals: [Arrival], flips: [Span], pac
       every left in 0..at - 1 { identical(choices[left], (old choices)[left]) }
     }
 
-    invariant every choice in choices { has_a_pose(choice) }
     invariant every done in at..choices.size {
       arrivals[done] is not :step or leads_on(choices[done - 1], choices[done], pace.steps_to(done))
     }

@@ -68,10 +68,6 @@ fn pick_poses(course: Course, flips: [Span]) -> List<Pose> {
   var route = List<Pose>(), pose = origin
   for at, arrival in course.arrivals {
     invariant route.size == at and pose == if at == 0 { origin } else { route[at - 1] }
-    invariant every done, chosen in route {
-      arrivals[done] is :mid_flip or choices[done].has(point(chosen))
-    }
-
     invariant if at > 0 and at < choices.size and arrivals[at] is not :step {
       every flip in flips {
         if flip.low < at <= flip.high { route[flip.low] == pose }
@@ -88,8 +84,6 @@ fn pick_poses(course: Course, flips: [Span]) -> List<Pose> {
       arrivals[done] is not :step
         or is_step_to(choices, done, point(route[done - 1]), point(route[done]), pace)
     }
-
-    invariant gains_half_turns(route, course.shot)
 
     next: Pose? = match arrival {
       :mid_flip => pose

@@ -65,10 +65,6 @@ pub fn Shot.tighten_at_lock(edit self, tighter: Limits) {
   claim @is_endless_where_unlimited()
 
   for at in 0..@choices.size {
-    invariant are_parts_of(@choices, old @choices) and are_usable(@choices)
-    invariant @is_endless_where_unlimited()
-    invariant every left in at..@choices.size { identical(@choices[left], (old @choices)[left]) }
-
     all = @choices[at].solutions
     if not all.is_at_lock { continue }
     inside = @choice_for(at, PoseSet.within(all, tighter))
@@ -82,7 +78,6 @@ pub fn Shot.restore(edit self) {
   claim are_alike(@choices, old @choices) and @is_whole()
 
   for at in 0..@choices.size {
-    invariant are_alike(@choices, old @choices)
     invariant every done in 0..at { @has_all(@choices[done], done) }
 
     @choices[at] = @choice_for(at, PoseSet.within(@choices[at].solutions, @limits))

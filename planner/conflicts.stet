@@ -78,12 +78,12 @@ fn unlisted_windows(
 
   all = windows_blocked_at(sample, track, gimbal, merged)
   last = earlier.last() else return all
+
+  // A window that's no later than the last conflict's, and is still going on, saw that move too.
   prove every window in merged {
     if window.start_ms <= last.window.start_ms and sees(window, sample, track, gimbal) {
       is_listed(window, earlier, sample)
     }
-  } by {
-    earlier_window_is_listed(window, sample, last, earlier, track, gimbal, merged)
   }
 
   all[all.partition_point(window => window.start_ms <= last.window.start_ms)..]

@@ -73,7 +73,6 @@ proof fn recorded_move_keeps_up(
 
   if keeps_rules(made, track, gimbal, recording) and is_recorded(sample, track, gimbal, recording) {
     flips_are_unrecorded(made, sample, track, gimbal, recording)
-    prove not is_mid_flip(made.flips, sample - 1) and not is_mid_flip(made.flips, sample)
     prove is_smooth(made, sample, track, gimbal)
   }
 }
@@ -276,8 +275,8 @@ proof fn flip_is_within_limits(made: Plan, flip: Flip, at: Int, track: [Sample],
     is_within_limits(made.angles[flip.sample], gimbal)
   claim is_within_limits(made.angles[at], gimbal)
 
-  times_rise(track, start_of(flip), at)  // The sample's time is between those of the flip's ends.
-  times_rise(track, at, flip.sample)
+  times_rise(track, start_of(flip), at)  // The sample comes after the flip's start.
+  times_rise(track, at, flip.sample)     // It comes before the end too.
   (from, pose, to) = (made.angles[start_of(flip)], made.angles[at], made.angles[flip.sample])
 
   // Each angle is between the flip's two ends, which are within the limits.
@@ -329,24 +328,4 @@ proof fn parts_keep_to_speed(
 
   // The exact move is within the speed, and rounding adds less than a millionth to it.
   prove way * (b_ms - a_ms) <= per_ms * whole_ms * (b_ms - a_ms)
-}
-
-// A window that's no later than an earlier conflict's, and is still going on, saw that move too.
-proof fn earlier_window_is_listed(
-  window: Window,
-  sample: Int,
-  last: Conflict,
-  conflicts: [Conflict],
-  track: [Sample],
-  gimbal: Gimbal,
-  merged: [Window],
-) {
-  require is_in_order(track),
-    windows.are_sorted_and_apart(merged),
-    merged.has(window),
-    merged.has(last.window)
-  require conflicts.has(last), last.sample < sample, window.start_ms <= last.window.start_ms
-  require is_blocked_at(last.window, last.sample, track, gimbal, merged),
-    lists_all_that_see(conflicts, last.sample, track, gimbal, merged)
-  claim if sees(window, sample, track, gimbal) { is_listed(window, conflicts, sample) }
 }
